@@ -1,0 +1,18 @@
+// The reasons for which a rig's assets are refused.
+
+pub table Part | noun: Str {
+  bone         | "bone"
+}
+
+pub table Fault | reason: Str {
+  unknown_bone  | "names a bone that doesn't exist"
+  no_root       | "has a cycle among its ancestors"
+  bad_transform | "has a transform that isn't finite, or whose rotation is zero"
+}
+
+// `index` is the position of the bad part in the list that the caller gave.
+pub data BadRig { part: Part, index: Int, fault: Fault }
+
+BadRig is Shown {
+  fn text(self) -> Text { "{@part.noun} {@index} {@fault.reason}" }
+}

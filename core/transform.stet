@@ -1,0 +1,63 @@
+// A bone's place relative to its parent, and how to blend several of them.
+
+import vectors { Vec3, vec3 }
+import extra/space
+
+// A rotation. `w` is the real part.
+pub data Quat { x: F32, y: F32, z: F32, w: F32 }
+
+Quat is vector
+
+fn Quat.dot(self, other: Quat) -> F32 { @x * other.x + @y * other.y + @z * other.z + @w * other.w }
+
+// Scales, then rotates, and then translates.
+pub data Transform {
+  translation: Vec3<F32> = vec3(0.0, 0.0, 0.0),
+  rotation: Quat = Quat { x: 0.0, y: 0.0, z: 0.0, w: 1.0 },
+  scale: Vec3<F32> = vec3(1.0, 1.0, 1.0),
+}
+
+// A 4 by 4 matrix, stored one column after another.
+pub type Matrix = space.Mat4<F32>
+
+// Returns the transform with its rotation scaled to a length of 1, since assets are seldom exact.
+// Returns none if a number isn't finite, or the rotation is zero.
+pub fn Transform.normalized(self) -> Transform? {
+  if not (@translation.is_finite() and @scale.is_finite()) { return none }
+  unit = try vectors.vec4(@rotation.x, @rotation.y, @rotation.z, @rotation.w).normalize()
+  Transform { ..self, rotation: Quat { x: unit.x, y: unit.y, z: unit.z, w: unit.w } }
+}
+
+pub fn Transform.matrix(self) -> Matrix {
+  rotation = space.Quat { parts: [@rotation.x, @rotation.y, @rotation.z, @rotation.w] }
+  space.Mat4.from_scale_rotation_translation(@scale, rotation, @translation)
+}
+
+// Returns the transform that's `fraction` of the way to `other`, by the shorter way around.
+pub fn Transform.toward(self, other: Transform, fraction: F32) -> Transform {
+  var average = Average {}
+  average.add(self, 1.0 - fraction)
+  average.add(other, fraction)
+  average.finish()
+}
+
+// A weighted average of transforms, whose weights add up to 1.
+pub data Average {
+  translation: Vec3<F32> = vec3(0.0, 0.0, 0.0),
+  rotation: Quat = Quat { x: 0.0, y: 0.0, z: 0.0, w: 0.0 },
+  scale: Vec3<F32> = vec3(0.0, 0.0, 0.0),
+}
+
+pub fn Average.add(edit self, transform: Transform, weight: F32) {
+  // q and -q are the same rotation. Adding the one that's nearer to the sum takes the shorter way
+  // around, and means that the sum never shrinks to zero.
+  signed_weight = if @rotation.dot(transform.rotation) < 0.0 { -weight } else { weight }
+  @translation += transform.translation * weight
+  @rotation += transform.rotation * signed_weight
+  @scale += transform.scale * weight
+}
+
+pub fn Average.finish(self) -> Transform {
+  rotation = @rotation * (1.0 / @rotation.dot(@rotation).sqrt())
+  Transform { translation: @translation, rotation, scale: @scale }
+}
