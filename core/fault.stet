@@ -2,12 +2,18 @@
 
 pub table Part | noun: Str {
   bone         | "bone"
+  clip         | "clip"
 }
 
-pub table Fault | reason: Str {
-  unknown_bone  | "names a bone that doesn't exist"
-  no_root       | "has a cycle among its ancestors"
-  bad_transform | "has a transform that isn't finite, or whose rotation is zero"
+pub table Fault     | reason: Str {
+  unknown_bone      | "names a bone that doesn't exist"
+  no_root           | "has a cycle among its ancestors"
+  bad_transform     | "has a transform that isn't finite, or whose rotation is zero"
+  no_duration       | "has a duration that isn't above zero"
+  no_keys           | "has a track with no keys"
+  repeated_track    | "has two tracks for one bone"
+  keys_out_of_order | "has keys that are out of order"
+  outside_clip      | "has a key or a marker outside its duration"
 }
 
 // `index` is the position of the bad part in the list that the caller gave.

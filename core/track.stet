@@ -1,0 +1,64 @@
+// The keyframes of one bone.
+
+import ./fault { Fault }
+import ./transform { Transform }
+
+// A bone's local pose at one time in a clip.
+pub data Key { at: Duration, transform: Transform }
+
+// The keys are in order of time. Two at the same time make a jump.
+pub data Track { bone: Int, keys: List<Key> }
+
+// Keys that have been checked, which give a pose for any time.
+pub type Curve { keys: List<Key> } where keys.size > 0
+
+pub fn Curve.constant(transform: Transform) -> Curve { Curve { keys: [Key { at: 0s, transform }] } }
+
+fn Curve.new(keys: [Key], duration: Duration) -> Curve fails Fault {
+  if keys.is_empty() { fail :no_keys }
+  var checked = List<Key>()
+  for key in keys {
+    if not 0s <= key.at <= duration { fail :outside_clip }
+    if checked.last() is some(last) and key.at < last.at { fail :keys_out_of_order }
+    transform = key.transform.normalized() else fail :bad_transform
+    checked.push(Key { ..key, transform })
+  }
+
+  Curve { keys: checked }
+}
+
+// Checks the tracks, and returns each bone's curve, or none for a bone that has no track.
+pub fn curves_by_bone(tracks: [Track], bone_count: Size, duration: Duration) -> List<Curve?>
+    fails Fault {
+  claim if succeeds { result.size == bone_count }
+
+  var curves = List<Curve?>.filled(bone_count, none)
+  for track in tracks {
+    if not 0 <= track.bone < bone_count { fail :unknown_bone }
+    if curves[track.bone] is not none { fail :repeated_track }
+    curves[track.bone] = Curve.new(track.keys, duration)
+  }
+
+  curves
+}
+
+// Returns the curve with its last key leading around to its first, for a clip that loops.
+pub fn Curve.looped(self, duration: Duration) -> Curve {
+  if @keys.size == 1 { return self }
+  first = @keys[0]
+  last = @keys[@keys.size - 1]
+  var keys = [Key { ..last, at: last.at - duration }] + @keys
+  keys.push(Key { ..first, at: first.at + duration })
+  Curve { keys }
+}
+
+// The first and last keys are held before and after their times.
+pub fn Curve.sample(self, time: Duration) -> Transform {
+  next = @keys.partition_point(key => key.at <= time)
+  if next == 0 { return @keys[0].transform }
+  before = @keys[next - 1]
+  after = @keys.get(next) else return before.transform
+  before.transform.toward(after.transform, F32(ratio(time - before.at, after.at - before.at)))
+}
+
+pub fn ratio(part: Duration, whole: Duration) -> F64 { F64(part.micros()) / F64(whole.micros()) }
