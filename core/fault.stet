@@ -14,6 +14,8 @@ pub table Fault     | reason: Str {
   repeated_track    | "has two tracks for one bone"
   keys_out_of_order | "has keys that are out of order"
   outside_clip      | "has a key or a marker outside its duration"
+  feet_out_of_turn  | "has footfalls that don't alternate left and right around the loop"
+  bad_distance      | "needs a finite distance above zero if it has footfalls, and otherwise none"
 }
 
 // `index` is the position of the bad part in the list that the caller gave.

@@ -1,6 +1,7 @@
 // Small assets that the tests share.
 
 import vectors { vec3 }
+import ./gait { FootfallMarker }
 import ./skeleton { Bone }
 import ./track { Key, Track }
 import ./transform { Quat, Transform }
@@ -30,3 +31,6 @@ pub fn chain(size: Size) -> List<Bone> {
     rest: moved(-1.0),
   })
 }
+
+pub fn left(ms: Int) -> FootfallMarker { FootfallMarker { at: ms * 1ms, foot: :left } }
+pub fn right(ms: Int) -> FootfallMarker { FootfallMarker { at: ms * 1ms, foot: :right } }

@@ -1,0 +1,75 @@
+// Lines clips up by their footfalls.
+//
+// Gaits have no clocks of their own. They all follow one Stride, which counts steps, so they can't
+// drift apart, and a footfall is just that count going up.
+
+import ./fault { Fault }
+
+pub type Foot = left | right
+
+// The time in a clip at which a foot lands.
+pub data FootfallMarker { at: Duration, foot: Foot }
+
+pub const whole_step = 1 << 32
+
+// How far a step has gone, in parts of `whole_step`.
+pub type Progress = Int where 0 <= it < whole_step
+
+pub data Stride { step: Size = 0, progress: Progress = 0 }
+
+// Returns the foot whose landing begins a step.
+pub fn foot_of(step: Int) -> Foot {
+  if step % 2 == 0 { :left } else { :right }
+}
+
+// The part of a clip from one footfall to the next, which may run past the end of the loop.
+// `length` is the ground that it covers.
+pub data Step { foot: Foot, start: Duration, duration: Duration, length: F64 }
+  where start >= 0s, duration > 0s
+
+// A clip's steps, from its first left footfall on.
+pub type Gait { pub readonly steps: List<Step> } where steps.size > 0
+  claim @steps.size % 2 == 0, every i in 0..@steps.size { @steps[i].foot == foot_of(i) }
+
+// `distance` is the ground that one loop covers. The markers may be in any order.
+pub fn Gait.new(markers: [FootfallMarker], duration: Duration, distance: F32) -> Gait fails Fault {
+  require markers.size > 0, duration > 0s
+
+  if not (distance > 0.0 and distance.is_finite()) { fail :bad_distance }
+  if markers.any(marker => not 0s <= marker.at <= duration) { fail :outside_clip }
+
+  // The end of a loop is also its start, and a footfall that's marked at both is still just one.
+  var landings = markers.map(marker => FootfallMarker { ..marker, at: marker.at % duration })
+  landings.sort_by(landing => landing.at)
+  landings.dedup()
+
+  count = landings.size
+  if count % 2 != 0 { fail :feet_out_of_turn }
+  first = if landings[0].foot == :left { 0 } else { 1 }
+  var steps = List<Step>()
+  for i in 0..count {
+    landing = landings[(first + i) % count]
+    gap = landings[(first + i + 1) % count].at - landing.at
+    if landing.foot != foot_of(i) or gap == 0s { fail :feet_out_of_turn }
+    lasts = if gap > 0s { gap } else { gap + duration }
+    length = F64(distance) * F64(lasts.micros()) / F64(duration.micros())
+    steps.push(Step { foot: landing.foot, start: landing.at, duration: lasts, length })
+  }
+
+  Gait { steps }
+}
+
+// Returns the part of the clip that plays during a step of the stride.
+pub fn Gait.step(self, number: Size) -> Step {
+  claim result.foot == foot_of(number)
+
+  @steps[number % @steps.size]
+}
+
+// Returns how much of the step has played. Rounding down means that a clip never shows a footfall
+// before the stride has reported it.
+pub fn Step.played(self, progress: Progress) -> Duration {
+  claim 0s <= result < @duration, if progress == 0 { result == 0s }
+
+  (@duration.micros().mul_div(progress, whole_step, :floor) else never) * 1us
+}
