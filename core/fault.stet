@@ -16,6 +16,9 @@ pub table Fault     | reason: Str {
   outside_clip      | "has a key or a marker outside its duration"
   feet_out_of_turn  | "has footfalls that don't alternate left and right around the loop"
   bad_distance      | "needs a finite distance above zero if it has footfalls, and otherwise none"
+  unknown_clip      | "names a clip that doesn't exist"
+  no_speeds         | "has no speed in its range"
+  bad_fade          | "has a negative fade"
 }
 
 // `index` is the position of the bad part in the list that the caller gave.
