@@ -1,8 +1,12 @@
 // Blends a character's walking, running and one-off gestures, with the footfalls kept in step.
 
+import ./core/events { Events, Footfall }
 import ./core/fault { BadRig }
 import ./core/library { Assets, Library }
+import ./core/mix { whole_weight }
+import ./core/motion { Motion }
 import ./core/transform { Matrix, Transform }
+import ./core/transition { choose }
 
 // Checked assets, which any number of characters can share.
 pub type Rig { library: Frozen<Library> }
@@ -19,38 +23,83 @@ export fn explain_bad_rig(problem: BadRig) -> Text { "{problem}" }
 pub table Refusal | reason: Str {
   unknown_clip    | "there's no such clip"
   negative_time   | "the elapsed time is negative"
+  bad_speed       | "the speed is negative, or isn't finite"
+  too_far         | "the tick is long or fast enough for more than max_repeats steps"
   wrong_size      | "there has to be one matrix for each bone"
 }
 
 export fn explain_refusal(refusal: Refusal) -> Str { refusal.reason }
 
+// Each step is reported, so without a limit, one wild tick could use up the game's time and memory.
+// This is about half a day of walking.
+export const max_repeats = 100_000
+
 // What a tick yields.
 pub data Frame {
   // Each bone's transform, relative to its parent.
   pose: [Transform],
+  // The ground that the feet covered.
+  distance: F64,
+  // The feet that landed, in order.
+  footfalls: [Footfall],
+  // The clip that the character is in, or is fading to.
+  clip: Int,
 }
 
 // One animated character. It keeps its rig's assets alive.
-pub type Character { library: Frozen<Library>, clip: Int, time: Duration, pose: List<Transform> }
-
-// Creates a character at the start of a clip.
-export fn Character.new(rig: Rig, clip: Int) -> Character fails Refusal {
-  first = rig.library.clips.get(clip) else fail :unknown_clip
-  pose = first.curves.map(curve => curve.sample(0s))
-  Character { library: rig.library, clip, time: 0s, pose }
+pub type Character {
+  library: Frozen<Library>,
+  motion: Motion,
+  pose: List<Transform>,
+  events: Events = Events {},
 }
 
-// Plays `elapsed` more of the animation. `frame` then has the result.
-export fn Character.tick(edit self, elapsed: Duration) fails Refusal {
-  if elapsed < 0s { fail :negative_time }
+// Creates a character that shows just this clip.
+export fn Character.new(rig: Rig, clip: Int) -> Character fails Refusal {
+  library = rig.library
+  if not 0 <= clip < library.clips.size { fail :unknown_clip }
+  motion = Motion.new(library.clips, clip)
+  pose = List.filled_by(library.skeleton.bones.size, bone => motion.bone_pose(library.clips, bone))
+  Character { library, motion, pose }
+}
 
-  clip = @library.clips[@clip]
-  @time = (@time + elapsed) % clip.duration
-  for bone, curve in clip.curves { @pose[bone] = curve.sample(@time) }
+// Takes the transition that wins at this speed, if any does, and then plays `elapsed` more of the
+// animation. The speed is in the clips' units of distance per second. `frame` then has the result.
+export fn Character.tick(edit self, elapsed: Duration, speed: F32) fails Refusal {
+  if refusal_of_tick(@library, elapsed, speed) is some(refusal) { fail refusal }
+
+  if choose(@library.transitions, @motion.mix.target, speed) is some(winner) {
+    transition = @library.transitions[winner]
+    @motion.mix.head_for(transition.to, transition.fade)
+  }
+
+  @events.clear()
+  @motion.advance(@library.clips, elapsed, speed, edit @events)
+  for bone in 0..@pose.size { @pose[bone] = @motion.bone_pose(@library.clips, bone) }
+}
+
+fn refusal_of_tick(library: Library, elapsed: Duration, speed: F32) -> Refusal? {
+  if elapsed < 0s { return :negative_time }
+  if not (speed >= 0.0 and speed.is_finite()) { return :bad_speed }
+  ground = F64(speed) * elapsed.float_seconds()
+  if ground > library.shortest_step * F64(max_repeats) { :too_far } else { none }
 }
 
 // Returns what the latest tick yielded. It's valid until the character is next changed.
-export fn Character.frame(self) -> Frame { Frame { pose: @pose } }
+export fn Character.frame(self) -> Frame {
+  Frame {
+    pose: @pose,
+    distance: @events.distance,
+    footfalls: @events.footfalls,
+    clip: @motion.mix.target,
+  }
+}
+
+// Returns a clip's share of the pose that's shown now, from 0 to 1.
+export fn Character.weight(self, clip: Int) -> F64 fails Refusal {
+  if not 0 <= clip < @library.clips.size { fail :unknown_clip }
+  F64(@motion.mix.weight_of(clip)) / F64(whole_weight)
+}
 
 // Writes the pose that's shown now, as a matrix from each bone's space to the model's.
 export fn Character.model_pose(self, edit matrices: [Matrix]) fails Refusal {

@@ -1,5 +1,7 @@
 import ./core/clip { Clip }
-import ./core/samples { chain, sliding }
+import ./core/gait { Foot }
+import ./core/samples { badge, chain, idle, legs, run, sliding, walk, walker_assets }
+import ./core/transition { Transition }
 
 fn Character.xs(self) -> List<F32> { @frame().pose.map(bone => bone.translation.x) }
 
@@ -12,15 +14,15 @@ fn swaying_rig() -> Rig { Rig.new(Assets { bones: chain(2), clips: [swaying()] }
 test "a clip loops, and a bone without a track stays at rest" {
   var character = Character.new(swaying_rig(), 0)
   expect character.xs() == [-1.0, 0.0]
-  character.tick(250ms)
+  character.tick(250ms, 0.0)
   expect character.xs() == [-1.0, 2.0]
-  character.tick(3250ms)
+  character.tick(3250ms, 0.0)
   expect character.xs() == [-1.0, 4.0]
 }
 
 test "the model pose has one matrix for each bone" {
   var character = Character.new(swaying_rig(), 0), matrices = List.filled(3, Transform {}.matrix())
-  character.tick(500ms)
+  character.tick(500ms, 0.0)
   expect character.model_pose(edit matrices) fails :wrong_size
   character.model_pose(edit matrices[..2])
   expect matrices[1].columns[3] == [3.0, 0.0, 0.0, 1.0]
@@ -37,8 +39,119 @@ test "a bad clip is named by its position" {
   expect explain_bad_rig(problem) == "clip 1 has a duration that isn't above zero"
 }
 
-test "a character can't start in a clip that doesn't exist, or go back in time" {
+test "a bad transition is named by its position" {
+  transitions = [Transition { from: none, to: 1, fade: 0s }]
+  expect Rig.new(Assets { bones: chain(2), clips: [swaying()], transitions }) fails BadRig {
+    part: :transition,
+    index: 0,
+    fault: :unknown_clip,
+  }
+}
+
+test "a clip without footfalls can't cover ground" {
+  expect Rig.new(Assets {
+    bones: chain(2),
+    clips: [Clip { ..swaying(), distance: 1.0 }],
+  }) fails BadRig { fault: :bad_distance, .. }
+}
+
+test "a clip that doesn't exist is refused" {
   expect Character.new(swaying_rig(), each(-1, 1)) fails :unknown_clip
-  var character = Character.new(swaying_rig(), 0)
-  expect character.tick(-1us) fails :negative_time
+  expect Character.new(swaying_rig(), 0).weight(each(-1, 1)) fails :unknown_clip
+}
+
+fn walker(clip: Int) -> Character { Character.new(Rig.new(walker_assets()), clip) }
+
+fn Character.landings(self) -> List<(Foot, Int)> {
+  @frame().footfalls.map(footfall => (footfall.foot, footfall.after.ms()))
+}
+
+test "a bad tick is refused, and changes nothing" {
+  var character = walker(walk)
+  character.tick(600ms, 1.0)
+  before = copy character
+  expect character.tick(-1us, 4.0) fails :negative_time
+  expect character.tick(1s, each(-1.0, F32.nan(), F32.infinity())) fails :bad_speed
+  expect character.tick(50_001s, 1.0) fails :too_far
+  expect character.tick(1us, F32.max_value()) fails :too_far
+  expect character.motion == before.motion and character.events == before.events
+}
+
+test "a footfall at the very end of a tick belongs to that tick alone" {
+  var character = walker(walk)
+  character.tick(500ms, 1.0)
+  expect character.landings() == [(:right, 500)]
+  character.tick(0s, 1.0)
+  expect character.landings() == []
+  character.tick(499ms, 1.0)
+  expect character.landings() == []
+}
+
+test "a tick that crosses the end of the loop several times reports every footfall" {
+  var character = walker(walk)
+  character.tick(400ms, 1.0)
+  character.tick(2200ms, 1.0)
+  expect character.landings()
+    == [(:right, 100), (:left, 600), (:right, 1100), (:left, 1600), (:right, 2100)]
+  expect character.frame().distance.is_near(2.2, 1e-9)
+}
+
+test "a gait plays faster to keep up with the speed" {
+  var character = walker(walk)
+  character.tick(500ms, 2.0)
+  expect character.landings() == [(:right, 250), (:left, 500)]
+  expect character.frame().distance == 1.0
+}
+
+test "a character covers ground only as far as its gaits are showing" {
+  var character = walker(idle)
+  character.tick(1s, 0.05)
+  expect character.frame().distance == 0.0 and character.frame().clip == idle
+
+  // The fade takes 400 ms, in which the feet cover half of the ground.
+  character.tick(1s, 1.0)
+  expect character.frame().distance.is_near(0.8, 1e-9) and character.weight(walk) == 1.0
+}
+
+test "a transition that interrupts another starts from the pose that's shown" {
+  var character = walker(idle)
+  character.tick(100ms, 1.0)
+  shown = copy character.frame().pose
+  character.tick(0s, 4.0)
+  expect character.frame().clip == run and character.frame().pose == shown
+  character.tick(400ms, 4.0)
+  expect [idle, walk, run].map(clip => character.weight(clip)) == [0.375, 0.125, 0.5]
+  expect character.xs()[badge] == 0.125 * 10.0 + 0.5 * 20.0
+}
+
+test "a winning transition to the present clip keeps the character there" {
+  var assets = walker_assets()
+  assets.transitions.push(Transition { from: none, to: walk, priority: 9, fade: 1s })
+  var character = Character.new(Rig.new(assets), walk)
+  character.tick(1s, 4.0)
+  expect character.weight(walk) == 1.0
+}
+
+test "a transition with no fade is a cut, as soon as any time passes" {
+  var assets = walker_assets()
+  assets.transitions = [Transition { from: idle, to: run, fade: 0s }]
+  var character = Character.new(Rig.new(assets), idle)
+  character.tick(0s, 4.0)
+  expect character.xs()[badge] == 0.0
+  character.tick(1us, 4.0)
+  expect character.xs()[badge] == 20.0
+}
+
+test "walking and running land on the same foot at once, all through their blend" {
+  var character = walker(walk), landed = 0
+  character.tick(each(0..10) * 100ms, 1.0)
+  for _ in 0..790 {
+    character.tick(1ms, 3.0)
+    for footfall in character.frame().footfalls {
+      landed += 1
+      expect character.xs()[legs].is_near(if footfall.foot == :left { 1.0 } else { -1.0 }, 0.02)
+    }
+  }
+
+  expect landed >= 3 and character.weight(walk) > 0.0
 }

@@ -3,6 +3,7 @@
 pub table Part | noun: Str {
   bone         | "bone"
   clip         | "clip"
+  transition   | "transition"
 }
 
 pub table Fault     | reason: Str {

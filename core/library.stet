@@ -3,11 +3,18 @@
 import ./clip { Clip, Loop }
 import ./fault { BadRig }
 import ./skeleton { Bone, Skeleton }
+import ./transition { Transition }
 
 // Everything refers to a bone or a clip by its position in these lists.
-pub data Assets { bones: List<Bone>, clips: List<Clip> }
+pub data Assets { bones: List<Bone>, clips: List<Clip>, transitions: List<Transition> = [] }
 
-pub type Library { pub readonly skeleton: Skeleton, pub readonly clips: List<Loop> }
+pub type Library {
+  pub readonly skeleton: Skeleton,
+  pub readonly clips: List<Loop>,
+  pub readonly transitions: List<Transition>,
+  // The least ground that a step of any gait covers, or infinity if there are no gaits.
+  pub readonly shortest_step: F64,
+}
 
 pub fn Library.new(assets: Assets) -> Library fails BadRig {
   skeleton = Skeleton.new(assets.bones)
@@ -17,5 +24,19 @@ pub fn Library.new(assets: Assets) -> Library fails BadRig {
     clips.push(Loop.new(clip, skeleton) catch fault { fail BadRig { part: :clip, index, fault } })
   }
 
-  Library { skeleton, clips }
+  for index, transition in assets.transitions {
+    transition.check(clips.size) catch fault { fail BadRig { part: :transition, index, fault } }
+  }
+
+  Library { skeleton, clips, transitions: assets.transitions, shortest_step: shortest_step(clips) }
+}
+
+fn shortest_step(clips: [Loop]) -> F64 {
+  var shortest = F64.infinity()
+  for clip in clips {
+    gait = clip.gait else continue
+    for step in gait.steps { shortest = min(shortest, step.length) }
+  }
+
+  shortest
 }

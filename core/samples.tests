@@ -1,7 +1,10 @@
 // Small assets that the tests share.
 
 import vectors { vec3 }
+import ./transition { Transition }
+import ./clip { Clip }
 import ./gait { FootfallMarker }
+import ./library { Assets }
 import ./skeleton { Bone }
 import ./track { Key, Track }
 import ./transform { Quat, Transform }
@@ -34,3 +37,47 @@ pub fn chain(size: Size) -> List<Bone> {
 
 pub fn left(ms: Int) -> FootfallMarker { FootfallMarker { at: ms * 1ms, foot: :left } }
 pub fn right(ms: Int) -> FootfallMarker { FootfallMarker { at: ms * 1ms, foot: :right } }
+
+// The walker's clips.
+pub const idle = 0
+pub const walk = 1
+pub const run = 2
+
+// The walker's bones. In each gait, `legs` is at 1 as the left foot lands, and -1 as the right
+// does. `badge` is at ten times the clip's number, so it shows the mix.
+pub const legs = 0
+pub const badge = 1
+
+// The walk has two steps of 0.5 m. The run has four of 1 m, and starts between two footfalls, with
+// the right foot next.
+pub fn walker_assets() -> Assets {
+  clips: List<Clip> = [
+    Clip {
+      duration: 2s,
+      tracks: [sliding(legs, [(0, 0.0), (1000, 0.5)]), sliding(badge, [(0, 0.0)])],
+    },
+    Clip {
+      duration: 1s,
+      tracks: [sliding(legs, [(0, 1.0), (500, -1.0)]), sliding(badge, [(0, 10.0)])],
+      footfalls: [left(0), right(500)],
+      distance: 1.0,
+    },
+    Clip {
+      duration: 1200ms,
+      tracks: [
+        sliding(legs, [(100, -1.0), (400, 1.0), (700, -1.0), (1000, 1.0)]),
+        sliding(badge, [(0, 20.0)]),
+      ],
+      footfalls: [right(100), left(400), right(700), left(1000)],
+      distance: 4.0,
+    },
+  ]
+
+  transitions: List<Transition> = [
+    Transition { from: none, to: walk, min_speed: 0.1, fade: 400ms },
+    Transition { from: none, to: run, min_speed: 2.5, priority: 1, fade: 800ms },
+    Transition { from: none, to: idle, max_speed: 0.1, fade: 200ms },
+  ]
+
+  Assets { bones: chain(3), clips, transitions }
+}

@@ -3,7 +3,9 @@
 #pragma once
 
 #include <chrono>
+#include <limits>
 #include <memory>
+#include <optional>
 #include <span>
 #include <stdexcept>
 #include <string>
@@ -20,10 +22,13 @@ namespace blend {
 // Times inside assets are counts of microseconds.
 using Micros = blend_Duration;
 using Bone = blend_Bone;
+using Footfall = blend_Footfall;
+using FootfallMarker = blend_FootfallMarker;
 using Key = blend_Key;
 using Matrix = blend_Mat4F32;
 using Transform = blend_Transform;
 
+inline constexpr blend_Foot left = blend_Foot_left, right = blend_Foot_right;
 inline constexpr Transform identity = {{0, 0, 0}, {0, 0, 0, 1}, {1, 1, 1}};
 
 inline Bone root_bone(Transform rest = identity) { return {{false, 0}, rest}; }
@@ -37,16 +42,31 @@ struct Track {
 struct Clip {
   Micros duration = 0;
   std::vector<Track> tracks = {};
+  std::vector<FootfallMarker> footfalls = {};
+  float distance = 0;
+};
+
+struct Transition {
+  std::optional<int64_t> from = std::nullopt;
+  int64_t to = 0;
+  float min_speed = 0;
+  float max_speed = std::numeric_limits<float>::infinity();
+  int64_t priority = 0;
+  Micros fade = 0;
 };
 
 struct Assets {
   std::vector<Bone> bones = {};
   std::vector<Clip> clips = {};
+  std::vector<Transition> transitions = {};
 };
 
 // It points into its character, and is valid until that's next changed.
 struct Frame {
   std::span<const Transform> pose;
+  double distance;
+  std::span<const Footfall> footfalls;
+  int64_t clip;
 };
 
 struct Error : std::runtime_error {
@@ -102,12 +122,27 @@ class Rig {
       clips.push_back({
           .duration = clip.duration,
           .tracks = lend_tracks(clip.tracks),
+          .footfalls = lend<blend_FootfallMarkerList>(clip.footfalls),
+          .distance = clip.distance,
+      });
+    }
+
+    std::vector<blend_Transition> transitions;
+    for (const Transition &transition : assets.transitions) {
+      transitions.push_back({
+          .from = {transition.from.has_value(), transition.from.value_or(0)},
+          .to = transition.to,
+          .min_speed = transition.min_speed,
+          .max_speed = transition.max_speed,
+          .priority = transition.priority,
+          .fade = transition.fade,
       });
     }
 
     blend_Assets lent = {
         .bones = lend<blend_BoneList>(assets.bones),
         .clips = lend<blend_ClipList>(clips),
+        .transitions = lend<blend_TransitionList>(transitions),
     };
 
     // A plain call would abort the process on a value that's outside its type.
@@ -136,11 +171,11 @@ class Character {
     handle_.reset(new blend_Character(made.ok));
   }
 
-  Frame tick(std::chrono::microseconds elapsed) {
+  Frame tick(std::chrono::microseconds elapsed, float speed) {
     // The library would abort the process on a time that's outside its Duration type.
     constexpr std::chrono::microseconds longest(int64_t{1} << 60);
     if (elapsed < -longest || elapsed > longest) throw Error("the elapsed time is out of range");
-    detail::check(blend_Character_tick(handle_.get(), elapsed.count()));
+    detail::check(blend_Character_tick(handle_.get(), elapsed.count(), speed));
     return frame();
   }
 
@@ -148,7 +183,16 @@ class Character {
     blend_Frame latest = blend_Character_frame(handle_.get());
     return {
         .pose = {latest.pose.data, latest.pose.size},
+        .distance = latest.distance,
+        .footfalls = {latest.footfalls.data, latest.footfalls.size},
+        .clip = latest.clip,
     };
+  }
+
+  double weight(int64_t clip) const {
+    blend_F64OrRefusal share = blend_Character_weight(handle_.get(), clip);
+    if (share.kind == blend_F64OrRefusal_failed) detail::refuse(share.failed);
+    return share.ok;
   }
 
   void model_pose(std::span<Matrix> matrices) const {

@@ -16,7 +16,7 @@ enum Bones {
   left_arm, left_forearm, left_hand, right_arm, right_forearm, right_hand,
   bone_count,
 };
-enum Clips { idle };
+enum Clips { idle, walk, run };
 
 inline constexpr double tau = 2 * std::numbers::pi;
 
@@ -57,10 +57,36 @@ inline blend::Clip idling() {
   };
 }
 
+// The left foot lands, at the front of its swing, when `landing` of the clip has played.
+inline blend::Clip gait(blend::Micros duration, float distance, double landing, double swing, double bend) {
+  blend::Clip clip = {.duration = duration, .distance = distance};
+  clip.tracks.push_back(swinging(hips, duration, [=](double) { return -0.12 * bend; }));
+  for (blend_Foot foot : {blend::left, blend::right}) {
+    bool is_left = foot == blend::left;
+    double lands = std::fmod(landing + (is_left ? 0 : 0.5), 1);
+    auto forward = [=](double t) { return std::cos(tau * (t - lands)); };
+    auto lifted = [=](double t) { return std::max(0.0, -std::sin(tau * (t - lands))); };
+
+    clip.footfalls.push_back({std::llround(double(duration) * lands), foot});
+    clip.tracks.insert(clip.tracks.end(), {
+        swinging(is_left ? left_thigh : right_thigh, duration, [=](double t) { return swing * forward(t) + 0.2 * bend; }),
+        swinging(is_left ? left_shin : right_shin, duration, [=](double t) { return -bend * (0.2 + lifted(t)); }),
+        swinging(is_left ? left_arm : right_arm, duration, [=](double t) { return -swing * forward(t); }),
+        swinging(is_left ? left_forearm : right_forearm, duration, [=](double) { return bend; }),
+    });
+  }
+  return clip;
+}
+
 inline blend::Assets assets() {
   return {
       .bones = bones(),
-      .clips = {idling()},
+      .clips = {idling(), gait(1'000'000, 1.4f, 0, 0.4, 0.5), gait(700'000, 2.8f, 0.7, 0.75, 1.3)},
+      .transitions = {
+          {.to = idle, .max_speed = 0.1f, .fade = 400'000},
+          {.to = walk, .min_speed = 0.1f, .fade = 400'000},
+          {.to = run, .min_speed = 2.5f, .priority = 1, .fade = 800'000},
+      },
   };
 }
 

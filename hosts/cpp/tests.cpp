@@ -1,7 +1,6 @@
 // Tests the built library through its C++ classes.
 #include <cstdio>
 #include <cstdlib>
-#include <cstring>
 
 #include "figure.hpp"
 
@@ -34,9 +33,36 @@ static blend_Vec3F32 position_of(const blend::Character &character, figure::Bone
 
 static void a_character_outlives_its_rig_and_assets() {
   blend::Character character(blend::Rig(figure::assets()), figure::idle);
-  EXPECT(character.tick(750ms).pose.size() == figure::bone_count);
+  EXPECT(character.tick(750ms, 0).pose.size() == figure::bone_count);
   EXPECT(std::abs(position_of(character, figure::head).x + 0.2 * std::sin(0.06)) < 1e-5);
   EXPECT(std::abs(position_of(character, figure::left_foot).y) < 1e-5);
+}
+
+// The speed keeps changing before a fade can end, so the two gaits are blended throughout.
+static void each_footfall_is_the_foot_that_is_in_front() {
+  blend::Character character(blend::Rig(figure::assets()), figure::walk);
+  blend_Foot last = blend::left;
+  int landed = 0;
+  double distance = 0;
+  for (int tick = 0; tick < 1000; tick++) {
+    blend::Frame frame = character.tick(10ms, tick / 25 % 2 ? 2.0f : 3.0f);
+    EXPECT(character.weight(figure::walk) > 0 && character.weight(figure::run) > 0);
+    distance += frame.distance;
+    for (blend::Footfall footfall : frame.footfalls) {
+      float lead = position_of(character, figure::left_foot).x - position_of(character, figure::right_foot).x;
+      EXPECT(footfall.foot != last && (footfall.foot == blend::left ? lead : -lead) > 0.6);
+      last = footfall.foot;
+      landed++;
+    }
+  }
+  EXPECT(std::abs(distance - 25) < 1e-6);
+  EXPECT(25 / 1.4 < landed && landed < 25 / 0.7);
+}
+
+static void the_longest_tick_reports_every_step() {
+  blend::Character character(blend::Rig(figure::assets()), figure::walk);
+  EXPECT(character.tick(500ms * blend_max_repeats, 1.4f).footfalls.size() == blend_max_repeats);
+  EXPECT(error_of([&] { character.tick(501ms * blend_max_repeats, 1.4f); }) != "");
 }
 
 static void bad_assets_throw() {
@@ -54,14 +80,18 @@ static void bad_calls_throw() {
   EXPECT(error_of([&] { blend::Character(rig, 99); }) == "there's no such clip");
 
   blend::Character character(rig, figure::idle);
-  EXPECT(error_of([&] { character.tick(-1us); }) == "the elapsed time is negative");
-  EXPECT(error_of([&] { character.tick(std::chrono::microseconds::min()); }) ==
+  EXPECT(error_of([&] { character.tick(-1us, 0); }) == "the elapsed time is negative");
+  EXPECT(error_of([&] { character.tick(std::chrono::microseconds::min(), 0); }) ==
          "the elapsed time is out of range");
+  EXPECT(error_of([&] { character.tick(1s, NAN); }) == "the speed is negative, or isn't finite");
+  EXPECT(error_of([&] { character.weight(-1); }) == "there's no such clip");
   EXPECT(error_of([&] { character.model_pose({}); }) == "there has to be one matrix for each bone");
 }
 
 int main() {
   a_character_outlives_its_rig_and_assets();
+  each_footfall_is_the_foot_that_is_in_front();
+  the_longest_tick_reports_every_step();
   bad_assets_throw();
   bad_calls_throw();
   std::puts("The C++ tests passed.");

@@ -1,0 +1,25 @@
+// What happens during a tick.
+
+import ./gait { Foot }
+
+// A foot landed, this long after the tick began.
+pub data Footfall { foot: Foot, after: Duration }
+
+pub data Events { distance: F64 = 0.0, footfalls: List<Footfall> = [] }
+
+// Keeps the lists' memory for the next tick.
+pub fn Events.clear(edit self) {
+  @distance = 0.0
+  @footfalls.clear()
+}
+
+// A part of a tick, measured from the tick's start.
+pub data Span { from: Duration, to: Duration }
+
+pub fn Span.duration(self) -> Duration { @to - @from }
+
+// Returns the time that's `fraction` of the way through. Rounding never takes it outside the span.
+pub fn Span.at(self, fraction: F64) -> Duration {
+  micros = @duration().micros()
+  @from + (F64(micros) * fraction).round().to_int_clamped(0, micros) * 1us
+}

@@ -1,0 +1,115 @@
+// Plays the clips of a mix together.
+
+import ./clip { Loop }
+import ./events { Events, Footfall, Span }
+import ./gait { Stride, foot_of, whole_step }
+import ./mix { Layer, Mix, whole_weight }
+import ./transform { Average, Transform }
+
+// Everything that decides a character's pose, apart from its gestures.
+pub data Motion { mix: Mix, stride: Stride = Stride {} }
+
+// A gait begins at its first left footfall, and any other clip at its start.
+pub fn Motion.new(clips: [Loop], clip: Int) -> Motion {
+  var motion = Motion { mix: Mix.of(clip) }
+  line_up_gaits(edit motion.mix.layers, clips, motion.stride)
+  motion
+}
+
+pub fn Motion.advance(
+  edit self,
+  clips: [Loop],
+  elapsed: Duration,
+  speed: F32,
+  edit events: Events,
+) {
+  require elapsed >= 0s
+
+  // A fade may end partway through the tick.
+  fading = min(elapsed, @mix.fade_left)
+  if fading > 0s {
+    @play(clips, Span { from: 0s, to: fading }, speed, edit events)
+  }
+
+  if elapsed > fading {
+    @play(clips, Span { from: fading, to: elapsed }, speed, edit events)
+  }
+}
+
+// The weights change evenly through the span, so the clips play with those at its middle.
+fn Motion.play(edit self, clips: [Loop], span: Span, speed: F32, edit events: Events) {
+  first_half = span.duration() / 2
+  @mix.fade(first_half)
+
+  for edit layer in @mix.layers {
+    clip = clips[layer.clip]
+    if clip.gait is none { layer.time = (layer.time + span.duration()) % clip.duration }
+  }
+
+  walk(edit @stride, @mix.layers, clips, span, speed, edit events)
+  @mix.fade(span.duration() - first_half)
+  line_up_gaits(edit @mix.layers, clips, @stride)
+}
+
+// Moves the stride on until the blended gait has covered the ground that the speed asks for. It
+// goes a step at a time, since steps may differ in length.
+fn walk(
+  edit stride: Stride,
+  layers: [Layer],
+  clips: [Loop],
+  span: Span,
+  speed: F32,
+  edit events: Events,
+) {
+  gaits_weight = layers.sum(layer => if clips[layer.clip].gait is none { 0 } else { layer.weight })
+  if gaits_weight == 0 or speed == 0.0 { return }
+
+  // Blending with a standing clip shortens the steps, and doesn't slow them down.
+  ground = F64(speed) * span.duration().float_seconds()
+  events.distance += ground * F64(gaits_weight) / F64(whole_weight)
+
+  var covered = 0.0
+  loop {
+    length = weighted_step_length(layers, clips, stride.step) / F64(gaits_weight)
+    rest = whole_step - stride.progress
+
+    // Rounding may leave `covered` a little past `ground`.
+    gain = ((ground - covered) / length * F64(whole_step)).round().to_int_clamped(0, rest)
+    if gain < rest {
+      stride.progress += gain
+      return
+    }
+
+    covered += length * F64(rest) / F64(whole_step)
+    stride = Stride { step: stride.step + 1 }
+    events.footfalls.push(Footfall { foot: foot_of(stride.step), after: span.at(covered / ground) })
+  }
+}
+
+fn weighted_step_length(layers: [Layer], clips: [Loop], step: Size) -> F64 {
+  var total = 0.0
+  for layer in layers {
+    if clips[layer.clip].gait is some(gait) { total += gait.step(step).length * F64(layer.weight) }
+  }
+
+  total
+}
+
+fn line_up_gaits(edit layers: [Layer], clips: [Loop], stride: Stride) {
+  for edit layer in layers {
+    if clips[layer.clip].time_in_step(stride) is some(time) { layer.time = time }
+  }
+}
+
+// Returns the bone's local pose in the blend.
+pub fn Motion.bone_pose(self, clips: [Loop], bone: Int) -> Transform {
+  if @mix.layers is [only] { return clips[only.clip].curves[bone].sample(only.time) }
+
+  var average = Average {}
+  for layer in @mix.layers {
+    share = F32(layer.weight) / F32(whole_weight)
+    average.add(clips[layer.clip].curves[bone].sample(layer.time), share)
+  }
+
+  average.finish()
+}
