@@ -2,6 +2,7 @@
 
 import ./core/events { Events, Footfall }
 import ./core/fault { BadRig }
+import ./core/gesture { Playing, advance_gestures }
 import ./core/library { Assets, Library }
 import ./core/mix { whole_weight }
 import ./core/motion { Motion }
@@ -22,6 +23,7 @@ export fn explain_bad_rig(problem: BadRig) -> Text { "{problem}" }
 // Why a call on a character was refused. A call that's refused changes nothing.
 pub table Refusal | reason: Str {
   unknown_clip    | "there's no such clip"
+  unknown_gesture | "there's no such gesture"
   negative_time   | "the elapsed time is negative"
   bad_speed       | "the speed is negative, or isn't finite"
   too_far         | "the tick is long or fast enough for more than max_repeats steps"
@@ -50,6 +52,7 @@ pub data Frame {
 pub type Character {
   library: Frozen<Library>,
   motion: Motion,
+  gestures: List<Playing> = [],
   pose: List<Transform>,
   events: Events = Events {},
 }
@@ -61,6 +64,12 @@ export fn Character.new(rig: Rig, clip: Int) -> Character fails Refusal {
   motion = Motion.new(library.clips, clip)
   pose = List.filled_by(library.skeleton.bones.size, bone => motion.bone_pose(library.clips, bone))
   Character { library, motion, pose }
+}
+
+// Begins a gesture, which shows from the next tick, on top of any that are under way.
+export fn Character.play(edit self, gesture: Int) fails Refusal {
+  if not 0 <= gesture < @library.gestures.size { fail :unknown_gesture }
+  @gestures.push(Playing { gesture })
 }
 
 // Takes the transition that wins at this speed, if any does, and then plays `elapsed` more of the
@@ -75,7 +84,15 @@ export fn Character.tick(edit self, elapsed: Duration, speed: F32) fails Refusal
 
   @events.clear()
   @motion.advance(@library.clips, elapsed, speed, edit @events)
-  for bone in 0..@pose.size { @pose[bone] = @motion.bone_pose(@library.clips, bone) }
+  advance_gestures(edit @gestures, @library.gestures, elapsed)
+  write_pose(@library, @motion, @gestures, edit @pose)
+}
+
+fn write_pose(library: Library, motion: Motion, gestures: [Playing], edit pose: [Transform]) {
+  for bone in 0..pose.size { pose[bone] = motion.bone_pose(library.clips, bone) }
+  for playing in gestures {
+    library.gestures[playing.gesture].apply(playing.time, edit pose)
+  }
 }
 
 fn refusal_of_tick(library: Library, elapsed: Duration, speed: F32) -> Refusal? {

@@ -1,6 +1,8 @@
 import ./core/clip { Clip }
 import ./core/gait { Foot }
-import ./core/samples { badge, chain, idle, legs, run, sliding, walk, walker_assets }
+import ./core/samples {
+  arm, badge, chain, idle, legs, point, run, sliding, walk, walker_assets, wave,
+}
 import ./core/transition { Transition }
 
 fn Character.xs(self) -> List<F32> { @frame().pose.map(bone => bone.translation.x) }
@@ -154,4 +156,37 @@ test "walking and running land on the same foot at once, all through their blend
   }
 
   expect landed >= 3 and character.weight(walk) > 0.0
+}
+
+test "a gesture plays once, and changes nothing but its own bones" {
+  var waving = walker(walk), plain = walker(walk), arms = List<F32>()
+  waving.play(wave)
+  for elapsed in [50ms, 950ms, 950ms, 50ms, 1s] {
+    waving.tick(elapsed, 3.0)
+    plain.tick(elapsed, 3.0)
+    expect waving.frame().pose[..arm] == plain.frame().pose[..arm] and waving.events == plain.events
+    arms.push(waving.xs()[arm])
+  }
+
+  expect arms == [3.0, 7.0, 3.0, -1.0, -1.0] and waving.gestures.is_empty()
+}
+
+test "a later gesture fades in over an earlier one, and back out to it" {
+  var character = walker(idle), arms = List<F32>()
+  character.play(wave)
+  character.tick(500ms, 0.0)
+  character.play(point)
+  for elapsed in [0ms, 50ms, 200ms, 250ms] {
+    character.tick(elapsed, 0.0)
+    arms.push(character.xs()[arm])
+  }
+
+  expect arms == [7.0, 5.0, 3.0, 7.0]
+}
+
+test "a gesture that's bad, or doesn't exist, is refused" {
+  var character = walker(idle), assets = walker_assets()
+  expect character.play(each(-1, 2)) fails :unknown_gesture
+  assets.gestures[point].mask = [3]
+  expect Rig.new(assets) fails BadRig { part: :gesture, index: 1, fault: :unknown_bone }
 }

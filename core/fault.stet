@@ -4,6 +4,7 @@ pub table Part | noun: Str {
   bone         | "bone"
   clip         | "clip"
   transition   | "transition"
+  gesture      | "gesture"
 }
 
 pub table Fault     | reason: Str {

@@ -2,16 +2,23 @@
 
 import ./clip { Clip, Loop }
 import ./fault { BadRig }
+import ./gesture { Gesture, Overlay }
 import ./skeleton { Bone, Skeleton }
 import ./transition { Transition }
 
-// Everything refers to a bone or a clip by its position in these lists.
-pub data Assets { bones: List<Bone>, clips: List<Clip>, transitions: List<Transition> = [] }
+// Everything refers to a bone, a clip or a gesture by its position in these lists.
+pub data Assets {
+  bones: List<Bone>,
+  clips: List<Clip>,
+  transitions: List<Transition> = [],
+  gestures: List<Gesture> = [],
+}
 
 pub type Library {
   pub readonly skeleton: Skeleton,
   pub readonly clips: List<Loop>,
   pub readonly transitions: List<Transition>,
+  pub readonly gestures: List<Overlay>,
   // The least ground that a step of any gait covers, or infinity if there are no gaits.
   pub readonly shortest_step: F64,
 }
@@ -28,7 +35,22 @@ pub fn Library.new(assets: Assets) -> Library fails BadRig {
     transition.check(clips.size) catch fault { fail BadRig { part: :transition, index, fault } }
   }
 
-  Library { skeleton, clips, transitions: assets.transitions, shortest_step: shortest_step(clips) }
+  var gestures = List<Overlay>()
+  for index, gesture in assets.gestures {
+    overlay = Overlay.new(gesture, assets.bones.size) catch fault {
+      fail BadRig { part: :gesture, index, fault }
+    }
+
+    gestures.push(overlay)
+  }
+
+  Library {
+    skeleton,
+    clips,
+    transitions: assets.transitions,
+    gestures,
+    shortest_step: shortest_step(clips),
+  }
 }
 
 fn shortest_step(clips: [Loop]) -> F64 {

@@ -4,6 +4,7 @@ import vectors { vec3 }
 import ./transition { Transition }
 import ./clip { Clip }
 import ./gait { FootfallMarker }
+import ./gesture { Gesture }
 import ./library { Assets }
 import ./skeleton { Bone }
 import ./track { Key, Track }
@@ -47,6 +48,16 @@ pub const run = 2
 // does. `badge` is at ten times the clip's number, so it shows the mix.
 pub const legs = 0
 pub const badge = 1
+pub const arm = 2
+
+// The walker's gestures. Both have a track for every bone, and a mask of just the arm.
+pub const wave = 0
+pub const point = 1
+
+fn holding(x: F32, duration: Duration) -> Gesture {
+  tracks = [legs, badge, arm].map(bone => sliding(bone, [(0, x)]))
+  Gesture { duration, tracks, mask: [arm], fade_in: 100ms, fade_out: 100ms }
+}
 
 // The walk has two steps of 0.5 m. The run has four of 1 m, and starts between two footfalls, with
 // the right foot next.
@@ -79,5 +90,5 @@ pub fn walker_assets() -> Assets {
     Transition { from: none, to: idle, max_speed: 0.1, fade: 200ms },
   ]
 
-  Assets { bones: chain(3), clips, transitions }
+  Assets { bones: chain(3), clips, transitions, gestures: [holding(7.0, 2s), holding(3.0, 500ms)] }
 }

@@ -55,10 +55,19 @@ struct Transition {
   Micros fade = 0;
 };
 
+struct Gesture {
+  Micros duration = 0;
+  std::vector<Track> tracks = {};
+  std::vector<int64_t> mask = {};
+  Micros fade_in = 0;
+  Micros fade_out = 0;
+};
+
 struct Assets {
   std::vector<Bone> bones = {};
   std::vector<Clip> clips = {};
   std::vector<Transition> transitions = {};
+  std::vector<Gesture> gestures = {};
 };
 
 // It points into its character, and is valid until that's next changed.
@@ -139,10 +148,22 @@ class Rig {
       });
     }
 
+    std::vector<blend_Gesture> gestures;
+    for (const Gesture &gesture : assets.gestures) {
+      gestures.push_back({
+          .duration = gesture.duration,
+          .tracks = lend_tracks(gesture.tracks),
+          .mask = lend<blend_IntList>(gesture.mask),
+          .fade_in = gesture.fade_in,
+          .fade_out = gesture.fade_out,
+      });
+    }
+
     blend_Assets lent = {
         .bones = lend<blend_BoneList>(assets.bones),
         .clips = lend<blend_ClipList>(clips),
         .transitions = lend<blend_TransitionList>(transitions),
+        .gestures = lend<blend_GestureList>(gestures),
     };
 
     // A plain call would abort the process on a value that's outside its type.
@@ -170,6 +191,8 @@ class Character {
     if (made.kind == blend_CharacterOrRefusal_failed) detail::refuse(made.failed);
     handle_.reset(new blend_Character(made.ok));
   }
+
+  void play(int64_t gesture) { detail::check(blend_Character_play(handle_.get(), gesture)); }
 
   Frame tick(std::chrono::microseconds elapsed, float speed) {
     // The library would abort the process on a time that's outside its Duration type.

@@ -17,6 +17,7 @@ enum Bones {
   bone_count,
 };
 enum Clips { idle, walk, run };
+enum Gestures { wave };
 
 inline constexpr double tau = 2 * std::numbers::pi;
 
@@ -78,6 +79,22 @@ inline blend::Clip gait(blend::Micros duration, float distance, double landing, 
   return clip;
 }
 
+// The animator keyed a leg too, which the mask leaves out.
+inline blend::Gesture waving() {
+  constexpr blend::Micros duration = 1'600'000;
+  return {
+      .duration = duration,
+      .tracks = {
+          swinging(right_arm, duration, [](double) { return 2.0; }),
+          swinging(right_forearm, duration, [](double t) { return 0.7 + 0.6 * std::sin(3 * tau * t); }),
+          swinging(right_thigh, duration, [](double) { return 1.0; }),
+      },
+      .mask = {right_arm, right_forearm, right_hand},
+      .fade_in = 300'000,
+      .fade_out = 300'000,
+  };
+}
+
 inline blend::Assets assets() {
   return {
       .bones = bones(),
@@ -87,6 +104,7 @@ inline blend::Assets assets() {
           {.to = walk, .min_speed = 0.1f, .fade = 400'000},
           {.to = run, .min_speed = 2.5f, .priority = 1, .fade = 800'000},
       },
+      .gestures = {waving()},
   };
 }
 

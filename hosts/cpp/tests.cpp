@@ -1,6 +1,7 @@
 // Tests the built library through its C++ classes.
 #include <cstdio>
 #include <cstdlib>
+#include <cstring>
 
 #include "figure.hpp"
 
@@ -59,6 +60,17 @@ static void each_footfall_is_the_foot_that_is_in_front() {
   EXPECT(25 / 1.4 < landed && landed < 25 / 0.7);
 }
 
+static void a_wave_raises_the_hand_and_leaves_the_other_bones_alone() {
+  blend::Rig rig(figure::assets());
+  blend::Character waving(rig, figure::walk), plain(rig, figure::walk);
+  waving.play(figure::wave);
+  for (int tick = 0; tick < 80; tick++) {
+    auto with = waving.tick(10ms, 3).pose, without = plain.tick(10ms, 3).pose;
+    EXPECT(std::memcmp(with.data(), without.data(), figure::right_arm * sizeof with[0]) == 0);
+  }
+  EXPECT(position_of(waving, figure::right_hand).y > position_of(waving, figure::head).y);
+}
+
 static void the_longest_tick_reports_every_step() {
   blend::Character character(blend::Rig(figure::assets()), figure::walk);
   EXPECT(character.tick(500ms * blend_max_repeats, 1.4f).footfalls.size() == blend_max_repeats);
@@ -85,12 +97,14 @@ static void bad_calls_throw() {
          "the elapsed time is out of range");
   EXPECT(error_of([&] { character.tick(1s, NAN); }) == "the speed is negative, or isn't finite");
   EXPECT(error_of([&] { character.weight(-1); }) == "there's no such clip");
+  EXPECT(error_of([&] { character.play(1); }) == "there's no such gesture");
   EXPECT(error_of([&] { character.model_pose({}); }) == "there has to be one matrix for each bone");
 }
 
 int main() {
   a_character_outlives_its_rig_and_assets();
   each_footfall_is_the_foot_that_is_in_front();
+  a_wave_raises_the_hand_and_leaves_the_other_bones_alone();
   the_longest_tick_reports_every_step();
   bad_assets_throw();
   bad_calls_throw();

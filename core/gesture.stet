@@ -1,0 +1,76 @@
+// One-off clips that are layered onto chosen bones.
+
+import ./fault { Fault }
+import ./track { Curve, Track, curves_by_bone, ratio }
+import ./transform { Transform }
+
+// A clip that plays once, on top of whatever else the character is doing.
+pub data Gesture {
+  duration: Duration,
+  // Those for bones outside the mask are ignored, so a clip of the whole body will do.
+  tracks: List<Track>,
+  // The bones that it may move. A bone's children aren't included unless they're listed too.
+  mask: List<Int>,
+  // Both fades are part of the duration.
+  fade_in: Duration = 0s,
+  fade_out: Duration = 0s,
+}
+
+data BoneCurve { bone: Int, curve: Curve }
+
+// A gesture that has been checked. It keeps no curve for a bone outside its mask.
+pub type Overlay {
+  pub readonly duration: Duration,
+  pub readonly mask: List<Int>,
+  curves: List<BoneCurve>,
+  fade_in: Duration,
+  fade_out: Duration,
+}
+  claim every moved in @curves { @mask.has(moved.bone) }
+
+pub fn Overlay.new(gesture: Gesture, bone_count: Size) -> Overlay fails Fault {
+  claim if succeeds { result.mask == gesture.mask }
+
+  if gesture.duration <= 0s { fail :no_duration }
+  if gesture.fade_in < 0s or gesture.fade_out < 0s { fail :bad_fade }
+  if gesture.mask.any(bone => not 0 <= bone < bone_count) { fail :unknown_bone }
+
+  // Taking each curve out means that a bone which is listed twice is only moved once.
+  var tracked = curves_by_bone(gesture.tracks, bone_count, gesture.duration)
+  var curves = List<BoneCurve>()
+  for bone in gesture.mask {
+    if tracked[bone].take() is some(curve) { curves.push(BoneCurve { bone, curve }) }
+  }
+
+  Overlay {
+    duration: gesture.duration,
+    mask: gesture.mask,
+    curves,
+    fade_in: gesture.fade_in,
+    fade_out: gesture.fade_out,
+  }
+}
+
+// Layers the gesture onto the pose, as it is `time` after it began.
+pub fn Overlay.apply(self, time: Duration, edit pose: [Transform]) {
+  claim every bone in 0..pose.size { @mask.has(bone) or identical(pose[bone], old pose[bone]) }
+
+  if not 0s < time < @duration { return }
+  weight = F32(min(ramp(time, @fade_in), ramp(@duration - time, @fade_out)))
+  for moved in @curves {
+    pose[moved.bone] = pose[moved.bone].toward(moved.curve.sample(time), weight)
+  }
+}
+
+fn ramp(time: Duration, fade: Duration) -> F64 {
+  if time >= fade { 1.0 } else { ratio(time, fade) }
+}
+
+// A gesture that's under way.
+pub data Playing { gesture: Int, time: Duration = 0s }
+
+// Moves each gesture on, and forgets those that end.
+pub fn advance_gestures(edit playing: List<Playing>, overlays: [Overlay], elapsed: Duration) {
+  for edit one in playing { one.time += elapsed }
+  playing.retain(one => one.time < overlays[one.gesture].duration)
+}
