@@ -1,6 +1,6 @@
 // Blends a character's walking, running and one-off gestures, with the footfalls kept in step.
 
-import ./core/events { Events, Footfall }
+import ./core/events { Cue, Events, Footfall }
 import ./core/fault { BadRig }
 import ./core/gesture { Playing, advance_gestures }
 import ./core/library { Assets, Library }
@@ -26,14 +26,14 @@ pub table Refusal | reason: Str {
   unknown_gesture | "there's no such gesture"
   negative_time   | "the elapsed time is negative"
   bad_speed       | "the speed is negative, or isn't finite"
-  too_far         | "the tick is long or fast enough for more than max_repeats steps"
+  too_far         | "the tick could cover more than max_repeats steps or loops"
   wrong_size      | "there has to be one matrix for each bone"
 }
 
 export fn explain_refusal(refusal: Refusal) -> Str { refusal.reason }
 
-// Each step is reported, so without a limit, one wild tick could use up the game's time and memory.
-// This is about half a day of walking.
+// Each marker is reported, so without a limit, one wild tick could use up the game's time and
+// memory. This is about half a day of walking.
 export const max_repeats = 100_000
 
 // What a tick yields.
@@ -44,6 +44,8 @@ pub data Frame {
   distance: F64,
   // The feet that landed, in order.
   footfalls: [Footfall],
+  // The other markers that were crossed, in order, by every clip and gesture that was showing.
+  cues: [Cue],
   // The clip that the character is in, or is fading to.
   clip: Int,
 }
@@ -84,7 +86,8 @@ export fn Character.tick(edit self, elapsed: Duration, speed: F32) fails Refusal
 
   @events.clear()
   @motion.advance(@library.clips, elapsed, speed, edit @events)
-  advance_gestures(edit @gestures, @library.gestures, elapsed)
+  advance_gestures(edit @gestures, @library.gestures, elapsed, edit @events.cues)
+  @events.cues.sort_by(cue => cue.after)
   write_pose(@library, @motion, @gestures, edit @pose)
 }
 
@@ -98,6 +101,7 @@ fn write_pose(library: Library, motion: Motion, gestures: [Playing], edit pose: 
 fn refusal_of_tick(library: Library, elapsed: Duration, speed: F32) -> Refusal? {
   if elapsed < 0s { return :negative_time }
   if not (speed >= 0.0 and speed.is_finite()) { return :bad_speed }
+  if library.shortest_cued_loop is some(lap) and elapsed > lap * max_repeats { return :too_far }
   ground = F64(speed) * elapsed.float_seconds()
   if ground > library.shortest_step * F64(max_repeats) { :too_far } else { none }
 }
@@ -108,6 +112,7 @@ export fn Character.frame(self) -> Frame {
     pose: @pose,
     distance: @events.distance,
     footfalls: @events.footfalls,
+    cues: @events.cues,
     clip: @motion.mix.target,
   }
 }

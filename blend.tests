@@ -1,4 +1,5 @@
 import ./core/clip { Clip }
+import ./core/events { CueMarker }
 import ./core/gait { Foot }
 import ./core/samples {
   arm, badge, chain, idle, legs, point, run, sliding, walk, walker_assets, wave,
@@ -189,4 +190,66 @@ test "a gesture that's bad, or doesn't exist, is refused" {
   expect character.play(each(-1, 2)) fails :unknown_gesture
   assets.gestures[point].mask = [3]
   expect Rig.new(assets) fails BadRig { part: :gesture, index: 1, fault: :unknown_bone }
+}
+
+// Each cue's id is its time in milliseconds.
+fn cues_at(times: [Int]) -> List<CueMarker> { times.map(ms => CueMarker { at: ms * 1ms, id: ms }) }
+
+fn Character.heard(self) -> List<(Int, Int)> { @frame().cues.map(cue => (cue.id, cue.after.ms())) }
+
+test "a loop's cues are reported on every lap, in order" {
+  var assets = walker_assets()
+  assets.clips[idle].cues = cues_at([1500, 0]) + [CueMarker { at: 2s, id: 0 }]
+  var character = Character.new(Rig.new(assets), idle)
+  character.tick(4s, 0.0)
+  expect character.heard() == [(1500, 1500), (0, 2000), (1500, 3500), (0, 4000)]
+  character.tick(1s, 0.0)
+  expect character.heard() == []
+  expect character.tick(2s * max_repeats + 1us, 0.0) fails :too_far
+}
+
+test "a gait's cues keep pace with its steps" {
+  var assets = walker_assets()
+  assets.clips[run].cues = cues_at([40, 400, 1150])
+  var character = Character.new(Rig.new(assets), run)
+
+  // The run starts 400 ms in, and this speed plays it three times as fast as it was made.
+  character.tick(270ms, 10.0)
+  expect character.heard() == [(1150, 250)]
+  character.tick(140ms, 10.0)
+  expect character.heard() == [(40, 10), (400, 130)]
+}
+
+test "both clips of a blend report their cues, until one has faded out" {
+  var assets = walker_assets()
+  assets.clips[idle].cues = cues_at([300, 401])
+  assets.clips[walk].cues = cues_at([200])
+  var character = Character.new(Rig.new(assets), idle)
+  character.tick(1s, 1.0)
+  expect character.frame().cues == [
+    Cue { id: 200, source: :clip(walk), after: 200ms },
+    Cue { id: 300, source: :clip(idle), after: 300ms },
+  ]
+}
+
+test "a gesture's cues are reported once, including those at its ends" {
+  var assets = walker_assets()
+  assets.gestures[point].cues = cues_at([500, 100, 0])
+  var character = Character.new(Rig.new(assets), idle)
+  character.play(point)
+  character.tick(0s, 0.0)
+  expect character.heard() == []
+  character.tick(100ms, 0.0)
+  expect character.heard() == [(0, 0), (100, 100)]
+  character.tick(1h, 0.0)
+  expect character.frame().cues == [Cue { id: 500, source: :gesture(point), after: 400ms }]
+}
+
+test "a cue outside its clip is refused" {
+  var assets = walker_assets()
+  late = cues_at([each(-1, 2001)])
+  assets.gestures[wave].cues = late
+  expect Rig.new(assets) fails BadRig { part: :gesture, fault: :outside_clip, .. }
+  assets.clips[idle].cues = late
+  expect Rig.new(assets) fails BadRig { part: :clip, fault: :outside_clip, .. }
 }

@@ -1,5 +1,6 @@
 // Clips that loop, and move the whole body.
 
+import ./events { Cue, CueMarker, Span }
 import ./fault { Fault }
 import ./gait { FootfallMarker, Gait, Stride }
 import ./skeleton { Skeleton }
@@ -13,6 +14,7 @@ pub data Clip {
   footfalls: List<FootfallMarker> = [],
   // The ground that a gait covers in one loop. It's 0 for any other clip.
   distance: F32 = 0.0,
+  cues: List<CueMarker> = [],
 }
 
 // A clip that has been checked, with a curve for every bone.
@@ -20,6 +22,7 @@ pub type Loop {
   pub readonly duration: Duration,
   pub readonly curves: List<Curve>,
   pub readonly gait: Gait?,
+  pub readonly cues: List<CueMarker>,
 } where duration > 0s
 
 pub fn Loop.new(clip: Clip, skeleton: Skeleton) -> Loop fails Fault {
@@ -30,17 +33,50 @@ pub fn Loop.new(clip: Clip, skeleton: Skeleton) -> Loop fails Fault {
     none => Curve.constant(skeleton.bones[bone].rest)
   })
 
-  if clip.footfalls.is_empty() {
-    if clip.distance != 0.0 { fail :bad_distance }
-    return Loop { duration: clip.duration, curves, gait: none }
+  if clip.footfalls.is_empty() and clip.distance != 0.0 { fail :bad_distance }
+  var gait: Gait? = none
+  if not clip.footfalls.is_empty() {
+    gait = Gait.new(clip.footfalls, clip.duration, clip.distance)
   }
 
-  gait = Gait.new(clip.footfalls, clip.duration, clip.distance)
-  Loop { duration: clip.duration, curves, gait }
+  // As with a footfall, a cue that's marked at both ends of the loop is just one.
+  if clip.cues.any(cue => not 0s <= cue.at <= clip.duration) { fail :outside_clip }
+  var cues = clip.cues.map(cue => CueMarker { ..cue, at: cue.at % clip.duration })
+  cues.sort_by(cue => (cue.at, cue.id))
+  cues.dedup()
+
+  Loop { duration: clip.duration, curves, gait, cues }
+}
+
+// Returns the time in the clip after `played` more of it. The sum is of Ints, since one of
+// Durations would be clamped.
+pub fn Loop.time_after(self, time: Duration, played: Duration) -> Duration {
+  ((time.micros() + played.micros()) % @duration.micros()) * 1us
 }
 
 // Returns the time in the clip that's in step with the stride, or none if the clip isn't a gait.
 pub fn Loop.time_in_step(self, stride: Stride) -> Duration? {
   step = (try @gait).step(stride.step)
-  (step.start + step.played(stride.progress)) % @duration
+  @time_after(step.start, step.played(stride.progress))
+}
+
+// Reports the cues that are crossed as `played` of the clip goes by during the span. One that's
+// exactly at `from` belongs to the stretch before. `clip` is this clip's number.
+pub fn Loop.cross_cues(
+  self,
+  clip: Int,
+  from: Duration,
+  played: Duration,
+  span: Span,
+  edit cues: List<Cue>,
+) {
+  lap = @duration.micros()
+  for marker in @cues {
+    var ahead = (marker.at.micros() - from.micros() - 1).floor_mod(lap) + 1
+    while ahead <= played.micros() {
+      after = span.at(F64(ahead) / F64(played.micros()))
+      cues.push(Cue { id: marker.id, source: :clip(clip), after })
+      ahead += lap
+    }
+  }
 }

@@ -5,12 +5,21 @@ import ./gait { Foot }
 // A foot landed, this long after the tick began.
 pub data Footfall { foot: Foot, after: Duration }
 
-pub data Events { distance: F64 = 0.0, footfalls: List<Footfall> = [] }
+// Any marker that isn't a footfall, such as for a breath or a clap. The game chooses the id.
+pub data CueMarker { at: Duration, id: Int }
+
+pub type Source = clip(Int) | gesture(Int)
+
+// A cue's marker was crossed, this long after the tick began.
+pub data Cue { id: Int, source: Source, after: Duration }
+
+pub data Events { distance: F64 = 0.0, footfalls: List<Footfall> = [], cues: List<Cue> = [] }
 
 // Keeps the lists' memory for the next tick.
 pub fn Events.clear(edit self) {
   @distance = 0.0
   @footfalls.clear()
+  @cues.clear()
 }
 
 // A part of a tick, measured from the tick's start.

@@ -68,8 +68,11 @@ pub fn Gait.step(self, number: Size) -> Step {
 
 // Returns how much of the step has played. Rounding down means that a clip never shows a footfall
 // before the stride has reported it.
-pub fn Step.played(self, progress: Progress) -> Duration {
-  claim 0s <= result < @duration, if progress == 0 { result == 0s }
+pub fn Step.played(self, progress: Int) -> Duration {
+  require 0 <= progress <= whole_step
+
+  claim 0s <= result <= @duration, (result == @duration) == (progress == whole_step)
+  claim if progress == 0 { result == 0s }
 
   (@duration.micros().mul_div(progress, whole_step, :floor) else never) * 1us
 }

@@ -1,5 +1,6 @@
 // One-off clips that are layered onto chosen bones.
 
+import ./events { Cue, CueMarker }
 import ./fault { Fault }
 import ./track { Curve, Track, curves_by_bone, ratio }
 import ./transform { Transform }
@@ -14,6 +15,7 @@ pub data Gesture {
   // Both fades are part of the duration.
   fade_in: Duration = 0s,
   fade_out: Duration = 0s,
+  cues: List<CueMarker> = [],
 }
 
 data BoneCurve { bone: Int, curve: Curve }
@@ -25,6 +27,7 @@ pub type Overlay {
   curves: List<BoneCurve>,
   fade_in: Duration,
   fade_out: Duration,
+  cues: List<CueMarker>,
 }
   claim every moved in @curves { @mask.has(moved.bone) }
 
@@ -34,6 +37,7 @@ pub fn Overlay.new(gesture: Gesture, bone_count: Size) -> Overlay fails Fault {
   if gesture.duration <= 0s { fail :no_duration }
   if gesture.fade_in < 0s or gesture.fade_out < 0s { fail :bad_fade }
   if gesture.mask.any(bone => not 0 <= bone < bone_count) { fail :unknown_bone }
+  if gesture.cues.any(cue => not 0s <= cue.at <= gesture.duration) { fail :outside_clip }
 
   // Taking each curve out means that a bone which is listed twice is only moved once.
   var tracked = curves_by_bone(gesture.tracks, bone_count, gesture.duration)
@@ -48,6 +52,7 @@ pub fn Overlay.new(gesture: Gesture, bone_count: Size) -> Overlay fails Fault {
     curves,
     fade_in: gesture.fade_in,
     fade_out: gesture.fade_out,
+    cues: gesture.cues,
   }
 }
 
@@ -69,8 +74,25 @@ fn ramp(time: Duration, fade: Duration) -> F64 {
 // A gesture that's under way.
 pub data Playing { gesture: Int, time: Duration = 0s }
 
-// Moves each gesture on, and forgets those that end.
-pub fn advance_gestures(edit playing: List<Playing>, overlays: [Overlay], elapsed: Duration) {
-  for edit one in playing { one.time += elapsed }
+// Moves each gesture on, reports its cues, and forgets those that end.
+pub fn advance_gestures(
+  edit playing: List<Playing>,
+  overlays: [Overlay],
+  elapsed: Duration,
+  edit cues: List<Cue>,
+) {
+  if elapsed == 0s { return }
+  for edit one in playing {
+    for marker in overlays[one.gesture].cues {
+      // A cue at the very start belongs to the first tick.
+      after = marker.at - one.time
+      if (after > 0s or one.time == 0s) and after <= elapsed {
+        cues.push(Cue { id: marker.id, source: :gesture(one.gesture), after })
+      }
+    }
+
+    one.time += elapsed
+  }
+
   playing.retain(one => one.time < overlays[one.gesture].duration)
 }

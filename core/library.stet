@@ -21,6 +21,8 @@ pub type Library {
   pub readonly gestures: List<Overlay>,
   // The least ground that a step of any gait covers, or infinity if there are no gaits.
   pub readonly shortest_step: F64,
+  // The shortest duration of a clip that has cues and isn't a gait.
+  pub readonly shortest_cued_loop: Duration?,
 }
 
 pub fn Library.new(assets: Assets) -> Library fails BadRig {
@@ -44,12 +46,19 @@ pub fn Library.new(assets: Assets) -> Library fails BadRig {
     gestures.push(overlay)
   }
 
+  cued_loops = clips.filter_map(clip => if clip.gait is none and clip.cues.size > 0 {
+    clip.duration
+  } else {
+    none
+  })
+
   Library {
     skeleton,
     clips,
     transitions: assets.transitions,
     gestures,
     shortest_step: shortest_step(clips),
+    shortest_cued_loop: cued_loops.min(),
   }
 }
 

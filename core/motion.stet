@@ -1,7 +1,7 @@
 // Plays the clips of a mix together.
 
 import ./clip { Loop }
-import ./events { Events, Footfall, Span }
+import ./events { Cue, Events, Footfall, Span }
 import ./gait { Stride, foot_of, whole_step }
 import ./mix { Layer, Mix, whole_weight }
 import ./transform { Average, Transform }
@@ -43,7 +43,9 @@ fn Motion.play(edit self, clips: [Loop], span: Span, speed: F32, edit events: Ev
 
   for edit layer in @mix.layers {
     clip = clips[layer.clip]
-    if clip.gait is none { layer.time = (layer.time + span.duration()) % clip.duration }
+    if clip.gait is not none { continue }
+    clip.cross_cues(layer.clip, layer.time, span.duration(), span, edit events.cues)
+    layer.time = clip.time_after(layer.time, span.duration())
   }
 
   walk(edit @stride, @mix.layers, clips, span, speed, edit events)
@@ -68,7 +70,7 @@ fn walk(
   ground = F64(speed) * span.duration().float_seconds()
   events.distance += ground * F64(gaits_weight) / F64(whole_weight)
 
-  var covered = 0.0
+  var covered = 0.0, now = span.from
   loop {
     length = weighted_step_length(layers, clips, stride.step) / F64(gaits_weight)
     rest = whole_step - stride.progress
@@ -76,13 +78,36 @@ fn walk(
     // Rounding may leave `covered` a little past `ground`.
     gain = ((ground - covered) / length * F64(whole_step)).round().to_int_clamped(0, rest)
     if gain < rest {
+      last_part = Span { from: now, to: span.to }
+      cross_gait_cues(layers, clips, stride, gain, last_part, edit events.cues)
       stride.progress += gain
       return
     }
 
     covered += length * F64(rest) / F64(whole_step)
+    landing = span.at(covered / ground)
+    cross_gait_cues(layers, clips, stride, rest, Span { from: now, to: landing }, edit events.cues)
     stride = Stride { step: stride.step + 1 }
-    events.footfalls.push(Footfall { foot: foot_of(stride.step), after: span.at(covered / ground) })
+    events.footfalls.push(Footfall { foot: foot_of(stride.step), after: landing })
+    now = landing
+  }
+}
+
+// Reports each gait's cues as the stride goes `gain` further, at most to the end of its step.
+fn cross_gait_cues(
+  layers: [Layer],
+  clips: [Loop],
+  stride: Stride,
+  gain: Int,
+  span: Span,
+  edit cues: List<Cue>,
+) {
+  for layer in layers {
+    clip = clips[layer.clip]
+    step = (clip.gait else continue).step(stride.step)
+    before = step.played(stride.progress)
+    played = step.played(stride.progress + gain) - before
+    clip.cross_cues(layer.clip, clip.time_after(step.start, before), played, span, edit cues)
   }
 }
 

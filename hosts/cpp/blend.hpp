@@ -22,6 +22,8 @@ namespace blend {
 // Times inside assets are counts of microseconds.
 using Micros = blend_Duration;
 using Bone = blend_Bone;
+using Cue = blend_Cue;
+using CueMarker = blend_CueMarker;
 using Footfall = blend_Footfall;
 using FootfallMarker = blend_FootfallMarker;
 using Key = blend_Key;
@@ -44,6 +46,7 @@ struct Clip {
   std::vector<Track> tracks = {};
   std::vector<FootfallMarker> footfalls = {};
   float distance = 0;
+  std::vector<CueMarker> cues = {};
 };
 
 struct Transition {
@@ -61,6 +64,7 @@ struct Gesture {
   std::vector<int64_t> mask = {};
   Micros fade_in = 0;
   Micros fade_out = 0;
+  std::vector<CueMarker> cues = {};
 };
 
 struct Assets {
@@ -75,6 +79,7 @@ struct Frame {
   std::span<const Transform> pose;
   double distance;
   std::span<const Footfall> footfalls;
+  std::span<const Cue> cues;
   int64_t clip;
 };
 
@@ -133,6 +138,7 @@ class Rig {
           .tracks = lend_tracks(clip.tracks),
           .footfalls = lend<blend_FootfallMarkerList>(clip.footfalls),
           .distance = clip.distance,
+          .cues = lend<blend_CueMarkerList>(clip.cues),
       });
     }
 
@@ -156,6 +162,7 @@ class Rig {
           .mask = lend<blend_IntList>(gesture.mask),
           .fade_in = gesture.fade_in,
           .fade_out = gesture.fade_out,
+          .cues = lend<blend_CueMarkerList>(gesture.cues),
       });
     }
 
@@ -208,6 +215,7 @@ class Character {
         .pose = {latest.pose.data, latest.pose.size},
         .distance = latest.distance,
         .footfalls = {latest.footfalls.data, latest.footfalls.size},
+        .cues = {latest.cues.data, latest.cues.size},
         .clip = latest.clip,
     };
   }

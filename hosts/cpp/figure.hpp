@@ -18,6 +18,7 @@ enum Bones {
 };
 enum Clips { idle, walk, run };
 enum Gestures { wave };
+enum Cues { breath, hello };
 
 inline constexpr double tau = 2 * std::numbers::pi;
 
@@ -55,6 +56,7 @@ inline blend::Clip idling() {
   return {
       .duration = duration,
       .tracks = {swinging(neck, duration, [](double t) { return 0.06 * std::sin(tau * t); })},
+      .cues = {{750'000, breath}},
   };
 }
 
@@ -92,6 +94,7 @@ inline blend::Gesture waving() {
       .mask = {right_arm, right_forearm, right_hand},
       .fade_in = 300'000,
       .fade_out = 300'000,
+      .cues = {{400'000, hello}},
   };
 }
 

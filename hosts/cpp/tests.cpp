@@ -71,6 +71,17 @@ static void a_wave_raises_the_hand_and_leaves_the_other_bones_alone() {
   EXPECT(position_of(waving, figure::right_hand).y > position_of(waving, figure::head).y);
 }
 
+static void cues_say_where_they_came_from() {
+  blend::Character character(blend::Rig(figure::assets()), figure::idle);
+  character.play(figure::wave);
+  auto cues = character.tick(1s, 0).cues;
+  EXPECT(cues.size() == 2);
+  EXPECT(cues[0].id == figure::hello && cues[0].after == 400'000);
+  EXPECT(cues[0].source.kind == blend_Source_gesture && cues[0].source.gesture == figure::wave);
+  EXPECT(cues[1].id == figure::breath && cues[1].after == 750'000);
+  EXPECT(cues[1].source.kind == blend_Source_clip && cues[1].source.clip == figure::idle);
+}
+
 static void the_longest_tick_reports_every_step() {
   blend::Character character(blend::Rig(figure::assets()), figure::walk);
   EXPECT(character.tick(500ms * blend_max_repeats, 1.4f).footfalls.size() == blend_max_repeats);
@@ -105,6 +116,7 @@ int main() {
   a_character_outlives_its_rig_and_assets();
   each_footfall_is_the_foot_that_is_in_front();
   a_wave_raises_the_hand_and_leaves_the_other_bones_alone();
+  cues_say_where_they_came_from();
   the_longest_tick_reports_every_step();
   bad_assets_throw();
   bad_calls_throw();
