@@ -103,7 +103,8 @@ fn refusal_of_tick(library: Library, elapsed: Duration, speed: F32) -> Refusal? 
   if not (speed >= 0.0 and speed.is_finite()) { return :bad_speed }
   if library.shortest_cued_loop is some(lap) and elapsed > lap * max_repeats { return :too_far }
   ground = F64(speed) * elapsed.float_seconds()
-  if ground > library.shortest_step * F64(max_repeats) { :too_far } else { none }
+  if library.shortest_step is some(step) and ground > step * F64(max_repeats) { return :too_far }
+  none
 }
 
 // Returns what the latest tick yielded. It's valid until the character is next changed.

@@ -59,6 +59,12 @@ pub fn Gait.new(markers: [FootfallMarker], duration: Duration, distance: F32) ->
   Gait { steps }
 }
 
+pub fn Gait.mean_step_length(self) -> F64 {
+  var total = 0.0
+  for step in @steps { total += step.length }
+  total / F64(@steps.size)
+}
+
 // Returns the part of the clip that plays during a step of the stride.
 pub fn Gait.step(self, number: Size) -> Step {
   claim result.foot == foot_of(number)

@@ -19,8 +19,8 @@ pub type Library {
   pub readonly clips: List<Loop>,
   pub readonly transitions: List<Transition>,
   pub readonly gestures: List<Overlay>,
-  // The least ground that a step of any gait covers, or infinity if there are no gaits.
-  pub readonly shortest_step: F64,
+  // The least that any gait covers in an average step.
+  pub readonly shortest_step: F64?,
   // The shortest duration of a clip that has cues and isn't a gait.
   pub readonly shortest_cued_loop: Duration?,
 }
@@ -57,17 +57,7 @@ pub fn Library.new(assets: Assets) -> Library fails BadRig {
     clips,
     transitions: assets.transitions,
     gestures,
-    shortest_step: shortest_step(clips),
+    shortest_step: clips.filter_map(clip => clip.gait.map(gait => gait.mean_step_length())).min(),
     shortest_cued_loop: cued_loops.min(),
   }
-}
-
-fn shortest_step(clips: [Loop]) -> F64 {
-  var shortest = F64.infinity()
-  for clip in clips {
-    gait = clip.gait else continue
-    for step in gait.steps { shortest = min(shortest, step.length) }
-  }
-
-  shortest
 }

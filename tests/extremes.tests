@@ -1,0 +1,90 @@
+// Gives the library the strangest assets and ticks that a game could.
+
+import ../blend { Character, Rig }
+import ../core/clip { Clip }
+import ../core/events { CueMarker }
+import ../core/gait { Foot, FootfallMarker }
+import ../core/library { Assets }
+import ../core/samples { chain, idle, walker_assets }
+import ../core/transition { Transition }
+
+const longest = (1 << 60) * 1us
+
+test "any assets are either refused or playable" (assets: Assets, speed: F32) {
+  rig = Rig.new(assets) catch problem {
+    sizes = [assets.bones.size, assets.clips.size, assets.transitions.size, assets.gestures.size]
+    expect 0 <= problem.index < sizes[Int(problem.part)]
+    return
+  }
+
+  for clip in 0..assets.clips.size {
+    var character = Character.new(rig, clip)
+    for gesture in 0..assets.gestures.size { character.play(gesture) }
+    character.tick(1us, speed) catch _ {}
+  }
+}
+
+test "any footfalls that are accepted are each heard once a lap" {
+  // Each of the times from 0 to 4 seconds has no marker, a left one or a right one.
+  var footfalls = List<FootfallMarker>()
+  for second in reverse 0..5 {
+    if each(none, some(Foot.left), some(Foot.right)) is some(foot) {
+      footfalls.push(FootfallMarker { at: second * 1s, foot })
+    }
+  }
+
+  clips: List<Clip> = [Clip { duration: 4s, tracks: [], footfalls, distance: 4.0 }]
+  rig = Rig.new(Assets { bones: chain(1), clips }) catch _ { return }
+  var character = Character.new(rig, 0)
+  character.tick(4s, 1.0)
+
+  marked = Set.of(footfalls.map(marker => (marker.at.seconds() % 4, marker.foot)))
+  start = marked.keys().filter(((_, foot)) => foot == :left).map(((at, _)) => at).min() else 0
+  heard = character.frame().footfalls
+    .map(footfall => ((start + footfall.after.seconds()) % 4, footfall.foot))
+  expect heard.size == marked.size and Set.of(heard) == marked
+}
+
+test "any tick is either refused or gives a finite pose" (ticks: List<(Duration, F32)>) {
+  var character = Character.new(Rig.new(walker_assets()), idle)
+  for (elapsed, speed) in ticks {
+    character.tick(elapsed, speed) catch _ {}
+    frame = character.frame()
+    expect frame.pose.all(bone => bone.normalized() is not none) and frame.distance.is_finite()
+  }
+}
+
+fn two_steps(duration: Duration, distance: F32) -> Clip {
+  footfalls: List<FootfallMarker> = [
+    FootfallMarker { at: duration, foot: :left },
+    FootfallMarker { at: duration - 1us, foot: :right },
+  ]
+
+  Clip { duration, tracks: [], footfalls, distance, cues: [CueMarker { at: 1us, id: 0 }] }
+}
+
+test "the shortest and longest clips, fades and ticks all play" {
+  lengths = [2us, 1s, longest]
+  clips: List<Clip> = [
+    Clip { duration: each(lengths), tracks: [] },
+    two_steps(each(lengths), each(1e-45, 1.0, F32.max_value())),
+  ]
+
+  transitions: List<Transition> = [Transition { from: none, to: 1, fade: each(1us, longest) }]
+  var character = Character.new(Rig.new(Assets { bones: chain(1), clips, transitions }), 0)
+  for elapsed in [1us, 1s, longest] {
+    for speed in [0.0, 1e-45, F32(1.0), F32.max_value()] {
+      character.tick(elapsed, speed) catch :too_far { continue }
+      frame = character.frame()
+      expect frame.pose[0].normalized() is not none and frame.distance.is_finite()
+      expect frame.cues.all(cue => 0s <= cue.after <= elapsed)
+    }
+  }
+}
+
+test "a rig may have no bones, and one tiny step doesn't make an ordinary tick too far" {
+  clips: List<Clip> = [two_steps(1s, 1.0)]
+  var character = Character.new(Rig.new(Assets { bones: [], clips }), 0)
+  character.tick(1s, 1.0)
+  expect character.frame().footfalls.size == 2
+}
