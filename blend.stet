@@ -5,15 +5,17 @@ import ./core/fault { BadRig }
 import ./core/gesture { Playing, advance_gestures }
 import ./core/library { Assets, Library }
 import ./core/mix { whole_weight }
-import ./core/motion { Motion }
+import ./core/motion { Motion, are_heard_once, are_in_step }
 import ./core/transform { Matrix, Transform }
-import ./core/transition { choose }
+import ./core/transition { choose, wins }
 
 // Checked assets, which any number of characters can share.
 pub type Rig { library: Frozen<Library> }
 
 // Checks and copies the assets, so the caller may free them afterward.
 export fn Rig.new(assets: Assets) -> Rig fails BadRig {
+  claim if succeeds { result.library.is_from(assets) }
+
   Rig { library: Frozen.of(Library.new(assets)) }
 }
 
@@ -58,6 +60,25 @@ pub type Character {
   pose: List<Transform>,
   events: Events = Events {},
 }
+  // **In step.**
+  claim are_in_step(@motion.mix.layers, @library.clips, @motion.stride)
+  // **Masks.**
+  claim is_blend_outside_masks(@pose, @library, @motion, @gestures)
+
+// Whether each bone that's in no playing gesture's mask has exactly the pose that the clips give
+// it.
+spec fn is_blend_outside_masks(
+  pose: [Transform],
+  library: Library,
+  motion: Motion,
+  gestures: [Playing],
+) -> Bool {
+  every bone in 0..pose.size {
+    gestures.any(
+      playing => library.gestures.get(playing.gesture) is some(gesture) and gesture.mask.has(bone)
+    ) or identical(pose[bone], motion.bone_pose(library.clips, bone))
+  }
+}
 
 // Creates a character that shows just this clip.
 export fn Character.new(rig: Rig, clip: Int) -> Character fails Refusal {
@@ -77,6 +98,33 @@ export fn Character.play(edit self, gesture: Int) fails Refusal {
 // Takes the transition that wins at this speed, if any does, and then plays `elapsed` more of the
 // animation. The speed is in the clips' units of distance per second. `frame` then has the result.
 export fn Character.tick(edit self, elapsed: Duration, speed: F32) fails Refusal {
+  // **One event for each footfall.**
+  claim if succeeds {
+    are_heard_once(@frame().footfalls, old @motion.stride.step, @motion.stride.step)
+  }
+
+  // **Priority.**
+  spec from = old @motion.mix.target
+  claim if succeeds {
+    if @library.transitions.any(transition => transition.is_eligible(from, speed)) {
+      any index in 0..@library.transitions.size {
+        wins(@library.transitions, index, from, speed)
+          and @frame().clip == @library.transitions[index].to
+      }
+    } else {
+      @frame().clip == from
+    }
+  }
+
+  // **No jump.** Taking a transition changes nothing that's shown. Only time does.
+  claim if elapsed == 0s {
+    @motion.mix.layers == old @motion.mix.layers and @motion.stride == old @motion.stride
+  }
+
+  // **Refusals.**
+  claim fails == (refusal_of_tick(@library, elapsed, speed) is not none)
+  claim if fails { identical(self, old self) }
+
   if refusal_of_tick(@library, elapsed, speed) is some(refusal) { fail refusal }
 
   if choose(@library.transitions, @motion.mix.target, speed) is some(winner) {
@@ -92,6 +140,8 @@ export fn Character.tick(edit self, elapsed: Duration, speed: F32) fails Refusal
 }
 
 fn write_pose(library: Library, motion: Motion, gestures: [Playing], edit pose: [Transform]) {
+  claim is_blend_outside_masks(pose, library, motion, gestures)
+
   for bone in 0..pose.size { pose[bone] = motion.bone_pose(library.clips, bone) }
   for playing in gestures {
     library.gestures[playing.gesture].apply(playing.time, edit pose)

@@ -2,7 +2,7 @@
 
 import ./events { Cue, CueMarker, Span }
 import ./fault { Fault }
-import ./gait { FootfallMarker, Gait, Stride }
+import ./gait { FootfallMarker, Gait, Stride, foot_of, whole_step }
 import ./skeleton { Skeleton }
 import ./track { Curve, Track, curves_by_bone }
 
@@ -54,8 +54,21 @@ pub fn Loop.time_after(self, time: Duration, played: Duration) -> Duration {
   ((time.micros() + played.micros()) % @duration.micros()) * 1us
 }
 
+// Whether this time in a gait is the stride's share of the way through a step that the stride's
+// foot began. It's true of any time in another clip.
+pub spec fn Loop.is_in_step(self, time: Duration, stride: Stride) -> Bool {
+  gait = @gait else return true
+  step = gait.steps[stride.step % gait.steps.size]
+  played = step.duration.micros() * stride.progress / whole_step
+  step.foot == foot_of(stride.step)
+    and time.micros() == (step.start.micros() + played) % @duration.micros()
+}
+
 // Returns the time in the clip that's in step with the stride, or none if the clip isn't a gait.
 pub fn Loop.time_in_step(self, stride: Stride) -> Duration? {
+  claim (result is none) == (@gait is none)
+  claim if result is some(time) { @is_in_step(time, stride) }
+
   step = (try @gait).step(stride.step)
   @time_after(step.start, step.played(stride.progress))
 }

@@ -35,21 +35,37 @@ pub type Gait { pub readonly steps: List<Step> } where steps.size > 0
 pub fn Gait.new(markers: [FootfallMarker], duration: Duration, distance: F32) -> Gait fails Fault {
   require markers.size > 0, duration > 0s
 
+  // Every step begins at one of the markers, and every marker begins a step.
+  claim if succeeds {
+    every step in result.steps {
+      any marker in markers {
+        marker.foot == step.foot and marker.at % duration == step.start
+      }
+    }
+  }
+
+  claim if succeeds {
+    every marker in markers {
+      any step in result.steps {
+        marker.foot == step.foot and marker.at % duration == step.start
+      }
+    }
+  }
+
   if not (distance > 0.0 and distance.is_finite()) { fail :bad_distance }
   if markers.any(marker => not 0s <= marker.at <= duration) { fail :outside_clip }
 
-  // The end of a loop is also its start, and a footfall that's marked at both is still just one.
-  var landings = markers.map(marker => FootfallMarker { ..marker, at: marker.at % duration })
-  landings.sort_by(landing => landing.at)
-  landings.dedup()
-
+  landings = in_order_from_left(markers, duration)
   count = landings.size
   if count % 2 != 0 { fail :feet_out_of_turn }
-  first = if landings[0].foot == :left { 0 } else { 1 }
   var steps = List<Step>()
-  for i in 0..count {
-    landing = landings[(first + i) % count]
-    gap = landings[(first + i + 1) % count].at - landing.at
+  for i, landing in landings {
+    invariant steps.size == i
+    invariant every j in 0..i {
+      steps[j].foot == landings[j].foot and steps[j].start == landings[j].at
+    }
+
+    gap = landings[(i + 1) % count].at - landing.at
     if landing.foot != foot_of(i) or gap == 0s { fail :feet_out_of_turn }
     lasts = if gap > 0s { gap } else { gap + duration }
     length = F64(distance) * F64(lasts.micros()) / F64(duration.micros())
@@ -57,6 +73,26 @@ pub fn Gait.new(markers: [FootfallMarker], duration: Duration, distance: F32) ->
   }
 
   Gait { steps }
+}
+
+// The end of a loop is also its start, so a footfall that's marked at both is still just one.
+fn in_order_from_left(markers: [FootfallMarker], duration: Duration) -> List<FootfallMarker> {
+  require markers.size > 0, duration > 0s
+
+  claim every landing in result {
+    any marker in markers { landing == marker.wrapped(duration) }
+  }
+
+  claim every marker in markers { result.has(marker.wrapped(duration)) }
+
+  var landings = markers.map(marker => marker.wrapped(duration))
+  landings.sort_by(landing => landing.at)
+  landings.dedup()
+  if landings[0].foot == :left { landings } else { landings[1..] + landings[..1] }
+}
+
+fn FootfallMarker.wrapped(self, duration: Duration) -> FootfallMarker {
+  FootfallMarker { ..self, at: @at % duration }
 }
 
 pub fn Gait.mean_step_length(self) -> F64 {
@@ -78,7 +114,7 @@ pub fn Step.played(self, progress: Int) -> Duration {
   require 0 <= progress <= whole_step
 
   claim 0s <= result <= @duration, (result == @duration) == (progress == whole_step)
-  claim if progress == 0 { result == 0s }
+  claim result.micros() == @duration.micros() * progress / whole_step
 
   (@duration.micros().mul_div(progress, whole_step, :floor) else never) * 1us
 }

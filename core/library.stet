@@ -25,7 +25,16 @@ pub type Library {
   pub readonly shortest_cued_loop: Duration?,
 }
 
+// Whether the library has the very transitions and masks that the caller gave.
+pub spec fn Library.is_from(self, assets: Assets) -> Bool {
+  identical(@transitions, assets.transitions)
+    and @gestures.size == assets.gestures.size
+    and every i in 0..@gestures.size { @gestures[i].mask == assets.gestures[i].mask }
+}
+
 pub fn Library.new(assets: Assets) -> Library fails BadRig {
+  claim if succeeds { result.is_from(assets) }
+
   skeleton = Skeleton.new(assets.bones)
 
   var clips = List<Loop>()

@@ -13,7 +13,7 @@ pub type Weight = Int where 0 <= it <= whole_weight
 pub data Layer { clip: Int, weight: Weight, time: Duration = 0s }
 
 // `target` is the clip that the character is in, or is fading to.
-pub data Mix { layers: List<Layer>, target: Int, fade_left: Duration = 0s }
+pub data Mix { layers: List<Layer>, target: Int, fade_left: Duration = 0s } where fade_left >= 0s
 
 pub fn Mix.of(clip: Int) -> Mix {
   Mix { layers: [Layer { clip, weight: whole_weight }], target: clip }
@@ -47,6 +47,14 @@ pub fn faded(weight: Weight, before: Duration, after: Duration) -> Weight {
 // what they lose.
 pub fn Mix.fade(edit self, elapsed: Duration) {
   require elapsed >= 0s
+
+  // The clips that are fading out lose just the share that the time calls for, and keep their
+  // times.
+  claim @fade_left == max(old @fade_left - elapsed, 0s), @target == old @target
+  claim every before in old @layers {
+    kept = faded(before.weight, old @fade_left, @fade_left)
+    before.clip == @target or kept == 0 or @layers.has(Layer { ..before, weight: kept })
+  }
 
   left = max(@fade_left - elapsed, 0s)
   var outgoing = 0

@@ -9,8 +9,29 @@ import ./transform { Average, Transform }
 // Everything that decides a character's pose, apart from its gestures.
 pub data Motion { mix: Mix, stride: Stride = Stride {} }
 
+// Whether every gait in the blend is at the same point of the same foot's step.
+pub spec fn are_in_step(layers: [Layer], clips: [Loop], stride: Stride) -> Bool {
+  every layer in layers {
+    0 <= layer.clip < clips.size and clips[layer.clip].is_in_step(layer.time, stride)
+  }
+}
+
+// Whether there's one footfall for each step that began after `first` and up to `last`. Left begins
+// the even steps.
+pub spec fn are_heard_once(footfalls: [Footfall], first: Int, last: Int) -> Bool {
+  footfalls.size == last - first
+    and every i in 0..footfalls.size { (footfalls[i].foot == :left) == ((first + 1 + i) % 2 == 0) }
+}
+
+spec fn stays_heard_once(before: [Footfall], from: Int, after: [Footfall], to: Int) -> Bool {
+  first = from - before.size
+  if are_heard_once(before, first, from) { are_heard_once(after, first, to) }
+}
+
 // A gait begins at its first left footfall, and any other clip at its start.
 pub fn Motion.new(clips: [Loop], clip: Int) -> Motion {
+  claim are_in_step(result.mix.layers, clips, result.stride)
+
   var motion = Motion { mix: Mix.of(clip) }
   line_up_gaits(edit motion.mix.layers, clips, motion.stride)
   motion
@@ -23,7 +44,11 @@ pub fn Motion.advance(
   speed: F32,
   edit events: Events,
 ) {
-  require elapsed >= 0s
+  require elapsed >= 0s, events.footfalls.is_empty()
+
+  claim are_heard_once(events.footfalls, old @stride.step, @stride.step)
+  claim if elapsed == 0s { self == old self } else { are_in_step(@mix.layers, clips, @stride) }
+  claim @mix.target == old @mix.target
 
   // A fade may end partway through the tick.
   fading = min(elapsed, @mix.fade_left)
@@ -38,6 +63,9 @@ pub fn Motion.advance(
 
 // The weights change evenly through the span, so the clips play with those at its middle.
 fn Motion.play(edit self, clips: [Loop], span: Span, speed: F32, edit events: Events) {
+  claim are_in_step(@mix.layers, clips, @stride), @mix.target == old @mix.target
+  claim stays_heard_once(old events.footfalls, old @stride.step, events.footfalls, @stride.step)
+
   first_half = span.duration() / 2
   @mix.fade(first_half)
 
@@ -63,6 +91,8 @@ fn walk(
   speed: F32,
   edit events: Events,
 ) {
+  claim stays_heard_once(old events.footfalls, old stride.step, events.footfalls, stride.step)
+
   gaits_weight = layers.sum(layer => if clips[layer.clip].gait is none { 0 } else { layer.weight })
   if gaits_weight == 0 or speed == 0.0 { return }
 
@@ -72,6 +102,8 @@ fn walk(
 
   var covered = 0.0, now = span.from
   loop {
+    invariant stays_heard_once(old events.footfalls, old stride.step, events.footfalls, stride.step)
+
     length = weighted_step_length(layers, clips, stride.step) / F64(gaits_weight)
     rest = whole_step - stride.progress
 
@@ -121,6 +153,8 @@ fn weighted_step_length(layers: [Layer], clips: [Loop], step: Size) -> F64 {
 }
 
 fn line_up_gaits(edit layers: [Layer], clips: [Loop], stride: Stride) {
+  claim are_in_step(layers, clips, stride)
+
   for edit layer in layers {
     if clips[layer.clip].time_in_step(stride) is some(time) { layer.time = time }
   }
