@@ -27,6 +27,11 @@ pub fn foot_of(step: Int) -> Foot {
 pub data Step { foot: Foot, start: Duration, duration: Duration, length: F64 }
   where start >= 0s, duration > 0s
 
+spec fn Step.leads_to(self, time: Duration, lap: Duration) -> Bool {
+  end = @start.micros() + @duration.micros()
+  end == time.micros() or end == time.micros() + lap.micros()
+}
+
 // A clip's steps, from its first left footfall on.
 pub type Gait { pub readonly steps: List<Step> } where steps.size > 0
   claim @steps.size % 2 == 0, every i in 0..@steps.size { @steps[i].foot == foot_of(i) }
@@ -52,6 +57,13 @@ pub fn Gait.new(markers: [FootfallMarker], duration: Duration, distance: F32) ->
     }
   }
 
+  // Each step ends just where the next begins.
+  claim if succeeds {
+    every i in 0..result.steps.size {
+      result.steps[i].leads_to(result.steps[(i + 1) % result.steps.size].start, duration)
+    }
+  }
+
   if not (distance > 0.0 and distance.is_finite()) { fail :bad_distance }
   if markers.any(marker => not 0s <= marker.at <= duration) { fail :outside_clip }
 
@@ -64,6 +76,8 @@ pub fn Gait.new(markers: [FootfallMarker], duration: Duration, distance: F32) ->
     invariant every j in 0..i {
       steps[j].foot == landings[j].foot and steps[j].start == landings[j].at
     }
+
+    invariant every j in 0..i { steps[j].leads_to(landings[(j + 1) % count].at, duration) }
 
     gap = landings[(i + 1) % count].at - landing.at
     if landing.foot != foot_of(i) or gap == 0s { fail :feet_out_of_turn }

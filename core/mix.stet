@@ -48,6 +48,8 @@ pub fn faded(weight: Weight, before: Duration, after: Duration) -> Weight {
 pub fn Mix.fade(edit self, elapsed: Duration) {
   require elapsed >= 0s
 
+  claim @layers.sum(layer => layer.weight) == whole_weight
+
   // The clips that are fading out lose just the share that the time calls for, and keep their
   // times.
   claim @fade_left == max(old @fade_left - elapsed, 0s), @target == old @target
@@ -57,19 +59,16 @@ pub fn Mix.fade(edit self, elapsed: Duration) {
   }
 
   left = max(@fade_left - elapsed, 0s)
-  var outgoing = 0
   for edit layer in @layers {
-    if layer.clip == @target { continue }
-    layer.weight = faded(layer.weight, @fade_left, left)
-    outgoing += layer.weight
+    if layer.clip != @target { layer.weight = faded(layer.weight, @fade_left, left) }
   }
 
   @layers.retain(layer => layer.weight > 0)
-  weight = whole_weight - outgoing
+  lost = whole_weight - @layers.sum(layer => layer.weight)
   if @layers.find_where(layer => layer.clip == @target) is some(index) {
-    @layers[index].weight = weight
-  } else if weight > 0 {
-    @layers.push(Layer { clip: @target, weight })
+    @layers[index].weight += lost
+  } else if lost != 0 {
+    @layers.push(Layer { clip: @target, weight: lost })
   }
 
   @fade_left = left
