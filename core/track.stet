@@ -47,18 +47,31 @@ pub fn Curve.looped(self, duration: Duration) -> Curve {
   if @keys.size == 1 { return self }
   first = @keys[0]
   last = @keys[@keys.size - 1]
-  var keys = [Key { ..last, at: last.at - duration }] + @keys
-  keys.push(Key { ..first, at: first.at + duration })
+  var keys = @keys
+  if first.at > 0s { keys.insert(0, Key { ..last, at: last.at - duration }) }
+  if last.at < duration { keys.push(Key { ..first, at: first.at + duration }) }
   Curve { keys }
 }
 
 // The first and last keys are held before and after their times.
 pub fn Curve.sample(self, time: Duration) -> Transform {
-  next = @keys.partition_point(key => key.at <= time)
+  next = @first_key_after(time)
   if next == 0 { return @keys[0].transform }
   before = @keys[next - 1]
   after = @keys.get(next) else return before.transform
   before.transform.toward(after.transform, F32(ratio(time - before.at, after.at - before.at)))
+}
+
+// Most clips are baked at an even rate, and for those, a guess saves a binary search.
+fn Curve.first_key_after(self, time: Duration) -> Int {
+  last = @keys.size - 1
+  if time < @keys[0].at { return 0 }
+  if time >= @keys[last].at { return last + 1 }
+
+  fraction = ratio(time - @keys[0].at, @keys[last].at - @keys[0].at)
+  guess = (fraction * F64(last)).to_int_clamped(0, last - 1) + 1
+  if @keys[guess - 1].at <= time < @keys[guess].at { return guess }
+  @keys.partition_point(key => key.at <= time)
 }
 
 pub fn ratio(part: Duration, whole: Duration) -> F64 { F64(part.micros()) / F64(whole.micros()) }

@@ -27,3 +27,11 @@ test "bad tracks are refused" {
   expect curves_by_bone([sliding(0, [(2, 0.0), (1, 0.0)])], 1, 1s) fails :keys_out_of_order
   expect curves_by_bone([sliding(0, [(0, F32.nan())])], 1, 1s) fails :bad_transform
 }
+
+test "guessing finds the same key as a plain search" (gaps: List<u8>, micros: i16) {
+  var keys = List.filled(gaps.size + 1, Key { at: 0s, transform: moved(0.0) })
+  for i, gap in gaps { keys[i + 1].at = keys[i].at + Int(gap) * 1us }
+  time = Int(micros) * 1us
+  expect Curve { keys }.first_key_after(time)
+    == (keys.find_where(key => key.at > time) else keys.size)
+}
