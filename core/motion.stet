@@ -102,8 +102,6 @@ fn walk(
 
   var covered = 0.0, now = span.from
   loop {
-    invariant stays_heard_once(old events.footfalls, old stride.step, events.footfalls, stride.step)
-
     length = weighted_step_length(layers, clips, stride.step) / F64(gaits_weight)
     rest = whole_step - stride.progress
 

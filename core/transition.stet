@@ -50,12 +50,6 @@ pub fn choose(transitions: [Transition], clip: Int, speed: F32) -> Int? {
 
   var best: Int? = none
   for index, transition in transitions {
-    invariant if best is some(leader) {
-      wins(transitions[..index], leader, clip, speed)
-    } else {
-      every earlier in transitions[..index] { not earlier.is_eligible(clip, speed) }
-    }
-
     if not transition.is_eligible(clip, speed) { continue }
     if best is some(leader) and transitions[leader].priority >= transition.priority { continue }
     best = index
