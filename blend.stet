@@ -60,6 +60,7 @@ pub type Character {
   pose: List<Transform>,
   events: Events = Events {},
 }
+  claim every method { identical(@library, old @library) }
   // **In step.**
   claim are_in_step(@motion.mix.layers, @library.clips, @motion.stride)
   // **Masks.**
@@ -82,6 +83,8 @@ spec fn is_blend_outside_masks(
 
 // Creates a character that shows just this clip.
 export fn Character.new(rig: Rig, clip: Int) -> Character fails Refusal {
+  claim if succeeds { identical(result.library, rig.library) }
+
   library = rig.library
   if not 0 <= clip < library.clips.size { fail :unknown_clip }
   motion = Motion.new(library.clips, clip)

@@ -2,6 +2,7 @@
 #include <cstdio>
 #include <cstdlib>
 #include <cstring>
+#include <future>
 
 #include "figure.hpp"
 
@@ -88,6 +89,24 @@ static void the_longest_tick_reports_every_step() {
   EXPECT(error_of([&] { character.tick(501ms * blend_max_repeats, 1.4f); }) != "");
 }
 
+static void threads_with_their_own_rigs_do_not_disturb_each_other() {
+  auto count_footfalls = [] {
+    blend::Rig rig(figure::assets());
+    blend::Character leader(rig, figure::idle), follower(rig, figure::run);
+    size_t count = 0;
+    for (int tick = 0; tick < 20'000; tick++) {
+      count += leader.tick(16ms, float(tick / 20 % 5)).footfalls.size();
+      count += follower.tick(16ms, float(tick / 30 % 4)).footfalls.size();
+    }
+    return count;
+  };
+
+  size_t alone = count_footfalls();
+  std::vector<std::future<size_t>> threads;
+  for (int i = 0; i < 4; i++) threads.push_back(std::async(std::launch::async, count_footfalls));
+  for (auto &thread : threads) EXPECT(thread.get() == alone);
+}
+
 static void bad_assets_throw() {
   blend::Assets assets = figure::assets();
   assets.bones[figure::hips].parent = {true, figure::head};
@@ -118,6 +137,7 @@ int main() {
   a_wave_raises_the_hand_and_leaves_the_other_bones_alone();
   cues_say_where_they_came_from();
   the_longest_tick_reports_every_step();
+  threads_with_their_own_rigs_do_not_disturb_each_other();
   bad_assets_throw();
   bad_calls_throw();
   std::puts("The C++ tests passed.");
