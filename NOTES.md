@@ -16,3 +16,21 @@
 4. A transition starts from the pose that's on the screen, even in the middle of another.
 5. A gesture never changes the local pose of a bone outside its mask.
 6. A bad asset or a bad tick is refused, changes nothing, and doesn't crash the game.
+
+## Other rules that a user would notice
+- A character begins a gait with its left foot already down, so its first footfall is the right's.
+- After a stop, the stride resumes where it left off, so the feet always alternate.
+- Footfalls are reported while any gait is showing, however faintly.
+- A marker at the very end of a tick belongs to that tick. One that's at both ends of a loop counts
+  once.
+- A clip without footfalls begins from its start, unless it's still showing from before. A cue at the
+  point where a loop begins to play waits for the next lap, but one at a gesture's start is reported.
+- At most one transition is taken in a tick, at its start. One with no fade is a cut.
+- Nothing that's shown changes in a tick of no time, though a transition may be taken.
+- Playing a gesture that's under way starts a second one on top of it. A gesture can't be canceled.
+- A bone without a track is at rest in a clip, and is left alone by a gesture.
+- A clip's last key leads around to its first. A gesture holds its first and last keys.
+- Rotations are blended along a chord and normalized, by the shorter way around. So keys that are far
+  apart turn a little unevenly, and a bone flips sides if two blended clips pass half a turn apart.
+- While the gaits' weights are changing, the length of the ticks slightly affects when the feet land.
+  It doesn't affect the distance.
