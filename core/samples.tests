@@ -1,6 +1,6 @@
 // Small assets that the tests share.
 
-import vectors { vec3 }
+import vectors { vec3, vec4 }
 import ./transition { Transition }
 import ./clip { Clip }
 import ./gait { FootfallMarker }
@@ -21,6 +21,22 @@ pub fn turned(degrees: F32) -> Transform {
 // Returns the angle of a rotation about the z axis, from 0 up to 360.
 pub fn degrees_of(transform: Transform) -> F32 {
   (2.0 * transform.rotation.z.atan2(transform.rotation.w)).to_degrees().floor_mod(360.0)
+}
+
+// Returns the angle between two rotations, by the shorter way around.
+pub fn degrees_between(a: Transform, b: Transform) -> F32 {
+  p = vec4(a.rotation.x, a.rotation.y, a.rotation.z, a.rotation.w)
+  q = vec4(b.rotation.x, b.rotation.y, b.rotation.z, b.rotation.w)
+  chord = min((p - q).length(), (p + q).length())
+  (4.0 * (chord / 2.0).asin()).to_degrees()
+}
+
+// A track that turns a bone about z, given as pairs of milliseconds and degrees.
+pub fn turning(bone: Int, keys: [(Int, F32)]) -> Track {
+  Track {
+    bone,
+    keys: keys.map(((ms, degrees)) => Key { at: ms * 1ms, transform: turned(degrees) }),
+  }
 }
 
 // A track that moves a bone along x, given as pairs of milliseconds and positions.

@@ -1,0 +1,126 @@
+// Fades one bone between rotations about z that are around half a turn apart.
+
+import ../blend { Character, Rig }
+import ../core/clip { Clip }
+import ../core/gesture { Gesture }
+import ../core/library { Assets }
+import ../core/samples { chain, degrees_between, left, right, turned, turning }
+import ../core/track { Track }
+import ../core/transition { Transition }
+
+fn looping(duration: Duration, keys: [(Int, F32)]) -> Clip {
+  Clip { duration, tracks: [turning(0, keys)] }
+}
+
+fn still(degrees: F32) -> Clip { looping(1s, [(0, degrees)]) }
+
+fn run() -> Clip {
+  swing = looping(700ms, [(0, 40.0), (350, -40.0)])
+  Clip { ..swing, footfalls: [left(0), right(350)], distance: 2.8 }
+}
+
+fn wave(keys: [(Int, F32)]) -> Gesture {
+  tracks: List<Track> = [turning(0, keys)]
+  Gesture { duration: 1600ms, tracks, mask: [0], fade_in: 300ms, fade_out: 300ms }
+}
+
+// The character begins in the first clip, and a speed of n fades it to clip n.
+fn fading(clips: [Clip], fade: Duration, gestures: [Gesture] = []) -> Character {
+  transitions = List.filled_by(clips.size, to => Transition {
+    from: none,
+    to,
+    min_speed: F32(to),
+    max_speed: F32(to + 1),
+    fade,
+  })
+
+  Character.new(Rig.new(Assets { bones: chain(1), clips, transitions, gestures }), 0)
+}
+
+fn gesturing(clip: Clip, gesture: Gesture) -> Character { fading([clip], 0s, [gesture]) }
+
+fn Character.is_at(self, degrees: F32) -> Bool {
+  degrees_between(@frame().pose[0], turned(degrees)) < 0.05
+}
+
+// Plays in ticks of 1 ms, none of which may turn the bone by more than 3°.
+fn Character.glide(edit self, ms: Int, speed: F32) {
+  for _ in 0..ms {
+    before = @frame().pose[0]
+    @tick(1ms, speed)
+    expect degrees_between(before, @frame().pose[0]) <= 3.0
+  }
+}
+
+test "a runner's arm rises smoothly into a wave, holds it, and comes back to the run" {
+  var waving = gesturing(run(), wave([(0, 160.0)])), plain = copy waving
+  waving.glide(100, 4.0)
+  waving.play(0)
+  waving.glide(299, 4.0)
+  for _ in 300..=1300 {
+    waving.glide(1, 4.0)
+    expect waving.is_at(160.0)
+  }
+
+  waving.glide(300, 4.0)
+  plain.glide(1700, 4.0)
+  expect waving.is_at(-29.1) and waving.frame().pose == plain.frame().pose
+}
+
+test "a wave is smooth wherever in the run it begins" {
+  var character = gesturing(run(), wave([(0, 160.0)]))
+  character.glide(each(0..70) * 10, 4.0)
+  character.play(0)
+  character.glide(1600, 4.0)
+}
+
+test "a fade to a still clip is smooth wherever in the run it begins" {
+  transitions: List<Transition> = [Transition { from: 0, to: 1, max_speed: 3.0, fade: 300ms }]
+  rig = Rig.new(Assets { bones: chain(1), clips: [run(), still(160.0)], transitions })
+  var character = Character.new(rig, 0)
+  character.glide(each(0..70) * 10, 4.0)
+  character.glide(300, 2.8)
+  expect character.is_at(160.0)
+}
+
+test "interrupted fades among three still clips are smooth" {
+  var character = fading([still(0.0), still(100.0), still(-100.0)], 1s)
+  character.glide(900, 1.0)
+  character.glide(400, 2.0)
+  character.glide(1000, 0.0)
+  expect character.is_at(0.0)
+}
+
+test "a fade between still clips takes the shorter way" {
+  var character = fading([still(170.0), still(-170.0)], 1s)
+  character.glide(500, 1.0)
+  expect character.is_at(180.0)
+}
+
+test "a gesture is halfway there in the middle of each of its fades" {
+  var character = gesturing(still(0.0), wave([(0, 90.0)]))
+  character.play(0)
+  character.glide(150, 0.0)
+  expect character.is_at(45.0)
+  character.glide(1300, 0.0)
+  expect character.is_at(45.0)
+}
+
+fn wheel() -> Clip { looping(300ms, [(0, 0.0), (100, 120.0), (200, 240.0)]) }
+
+test "a wheel's rotation stays valid as it fades to a still clip" {
+  var character = fading([wheel(), still(0.0)], 900ms)
+  for _ in 0..900 {
+    character.tick(1ms, 1.0)
+    q = character.frame().pose[0].rotation
+    expect (q.x * q.x + q.y * q.y + q.z * q.z + q.w * q.w).is_near(1.0, 0.00001)
+  }
+
+  expect character.is_at(0.0)
+}
+
+test "a bone goes just one way between keys that are half a turn apart" {
+  from = F32(each(0..36) * 10)
+  var character = fading([looping(400ms, [(0, from), (200, from + 180.0)])], 0s)
+  character.glide(400, 0.0)
+}
