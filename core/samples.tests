@@ -52,6 +52,17 @@ pub fn chain(size: Size) -> List<Bone> {
   })
 }
 
+// Transitions by which a speed of n fades any clip to clip n.
+pub fn fades_by_speed(clip_count: Size, fade: Duration) -> List<Transition> {
+  List.filled_by(clip_count, to => Transition {
+    from: none,
+    to,
+    min_speed: F32(to),
+    max_speed: F32(to + 1),
+    fade,
+  })
+}
+
 pub fn left(ms: Int) -> FootfallMarker { FootfallMarker { at: ms * 1ms, foot: :left } }
 pub fn right(ms: Int) -> FootfallMarker { FootfallMarker { at: ms * 1ms, foot: :right } }
 

@@ -4,7 +4,7 @@ import ../blend { Character, Rig }
 import ../core/clip { Clip }
 import ../core/gesture { Gesture }
 import ../core/library { Assets }
-import ../core/samples { chain, degrees_between, left, right, turned, turning }
+import ../core/samples { chain, degrees_between, fades_by_speed, left, right, turned, turning }
 import ../core/track { Track }
 import ../core/transition { Transition }
 
@@ -26,14 +26,7 @@ fn wave(keys: [(Int, F32)]) -> Gesture {
 
 // The character begins in the first clip, and a speed of n fades it to clip n.
 fn fading(clips: [Clip], fade: Duration, gestures: [Gesture] = []) -> Character {
-  transitions = List.filled_by(clips.size, to => Transition {
-    from: none,
-    to,
-    min_speed: F32(to),
-    max_speed: F32(to + 1),
-    fade,
-  })
-
+  transitions = fades_by_speed(clips.size, fade)
   Character.new(Rig.new(Assets { bones: chain(1), clips, transitions, gestures }), 0)
 }
 

@@ -1,0 +1,277 @@
+// Plays random games on random rigs of one bone, and watches its rotation.
+
+import random { Rng }
+import vectors { Vec4, vec4 }
+import ../blend { Character, Rig }
+import ../core/clip { Clip }
+import ../core/gesture { Gesture }
+import ../core/library { Assets }
+import ../core/samples { chain, degrees_between, fades_by_speed }
+import ../core/track { Key, Track }
+import ../core/transform { Quat, Transform }
+
+type Rotation = Vec4<F64>
+
+fn transform_of(q: Rotation) -> Transform {
+  unit = q.normalize_or_zero().to_f32()
+  Transform { rotation: Quat { x: unit.x, y: unit.y, z: unit.z, w: unit.w } }
+}
+
+// Rotations about just z meet half a turn apart far more often than others do.
+fn any_rotation(edit rng: Rng, is_flat: Bool) -> Rotation {
+  tilt = if is_flat { 0.0 } else { 1.0 }
+  vec4(rng.normal() * tilt, rng.normal() * tilt, rng.normal(), rng.normal()).normalize_or_zero()
+}
+
+// What kind of rig and game to draw. A track's keys are within `reach` degrees of its center.
+data Style {
+  reach: F64,
+  shares_center: Bool = false,
+  has_jumps: Bool = false,
+  fades: List<Int>,
+  longest_tick: Int,
+}
+
+const lap_ms = 1500
+const clip_count = 4
+const gesture_count = 3
+
+// Keys at pairs of milliseconds and rotations, which all have the sign that's nearer to the center.
+data Swing { keys: List<(Int, Rotation)> }
+
+fn any_swing(edit rng: Rng, style: Style, center: Rotation, is_flat: Bool) -> Swing {
+  times: List<Int> = if style.has_jumps { [0, 500, 500, 1000, lap_ms] } else { [0, 500, 1000] }
+  var keys = List<(Int, Rotation)>()
+  for ms in times {
+    toward = any_rotation(edit rng, is_flat)
+    across = (toward - center * toward.dot(center)).normalize_or_zero()
+    half = (style.reach * rng.float().sqrt()).to_radians() / 2.0
+    keys.push((ms, center * half.cos() + across * half.sin()))
+  }
+
+  if not style.has_jumps { keys.push((lap_ms, keys[0].1)) }
+  Swing { keys }
+}
+
+fn Swing.at(self, ms: Int) -> Rotation {
+  next = @keys.find_where(key => key.0 > ms) else panic("the time is inside the lap")
+  (from, to) = (@keys[next - 1], @keys[next])
+  from.1.mix(to.1, F64(ms - from.0) / F64(to.0 - from.0)).normalize_or_zero()
+}
+
+// An asset may spell any key as q or as -q.
+fn Swing.tracks(self, edit rng: Rng) -> List<Track> {
+  var keys = List<Key>()
+  for (ms, q) in @keys {
+    keys.push(Key { at: ms * 1ms, transform: transform_of(if rng.chance(0.5) { q } else { -q }) })
+  }
+
+  [Track { bone: 0, keys }]
+}
+
+type Action = play(Int) | tick(Int, Int)  // A tick has a clip to head for, and milliseconds.
+
+// `swings` has the clips' and then the gestures'.
+data Game { swings: List<Swing>, assets: Assets, actions: List<Action> }
+
+fn any_game(seed: u32, style: Style) -> Game {
+  var rng = random.new(seed), swings = List<Swing>()
+  is_flat = rng.chance(0.5)
+  var center = any_rotation(edit rng, is_flat)
+  var assets = Assets { bones: chain(1), clips: [], transitions: fades_by_speed(clip_count, 0s) }
+  for edit transition in assets.transitions { transition.fade = style.any_fade(edit rng) }
+  for index in 0..clip_count + gesture_count {
+    if not style.shares_center { center = any_rotation(edit rng, is_flat) }
+    swings.push(any_swing(edit rng, style, center, is_flat))
+    (duration, tracks) = (lap_ms * 1ms, swings[index].tracks(edit rng))
+    if index < clip_count {
+      assets.clips.push(Clip { duration, tracks })
+    } else {
+      (fade_in, fade_out) = (style.any_fade(edit rng), style.any_fade(edit rng))
+      assets.gestures.push(Gesture { duration, tracks, mask: [0], fade_in, fade_out })
+    }
+  }
+
+  var actions = List<Action>(), clip = 0
+  for _ in 0..40 {
+    if rng.chance(0.12) { actions.push(:play(rng.below(gesture_count))) }
+    if rng.chance(0.3) { clip = rng.below(clip_count) }
+    actions.push(:tick(clip, 1 + rng.below(style.longest_tick)))
+  }
+
+  Game { swings, assets, actions }
+}
+
+fn Style.any_fade(self, edit rng: Rng) -> Duration { @fades[rng.below(@fades.size)] * 1ms }
+
+fn gentle() -> Style {
+  Style { reach: 80.0, fades: [600, 750, 1000], longest_tick: 250 }
+}
+
+test "no bone snaps, whatever fades and gestures are under way" (seed: u32) {
+  game = any_game(seed, gentle())
+  var character = Character.new(Rig.new(game.assets), 0)
+  for action in game.actions {
+    match action {
+      :play(gesture) => character.play(gesture)
+      :tick(clip, ms) => {
+        shown = character.frame().pose[0]
+        character.tick(0s, F32(clip))
+        expect character.frame().pose[0] == shown
+        for _ in 0..ms {
+          before = character.frame().pose[0]
+          character.tick(1ms, F32(clip))
+          expect degrees_between(before, character.frame().pose[0]) <= 3.0
+        }
+      }
+    }
+  }
+}
+
+test "fades and gestures that have ended leave no trace" (seed: u32) {
+  game = any_game(seed, gentle())
+
+  // The twin has the same timing, but only the first clip turns its bone.
+  var bare = copy game.assets
+  for edit clip in bare.clips[1..] { clip.tracks.clear() }
+  var character = Character.new(Rig.new(game.assets), 0), twin = Character.new(Rig.new(bare), 0)
+  for action in game.actions + List.filled(lap_ms / 50, Action.tick(0, 50)) {
+    match action {
+      :play(gesture) => character.play(gesture)
+      :tick(clip, ms) => {
+        character.tick(ms * 1ms, F32(clip))
+        twin.tick(ms * 1ms, F32(clip))
+      }
+    }
+  }
+
+  expect character.frame().pose == twin.frame().pose
+}
+
+// A fade that has begun. `sign` is the way around that it took, and `weight` is what's left of it.
+data Term { swing: Int, sign: F64, weight: F64 }
+
+// A gesture, which stays in the model after it ends. It fades in and out as two terms.
+data Layered { gesture: Int, ms: Int = 0, weight: F64 = 0.0, terms: List<Term> }
+
+// Keeps every fade that ever began, with the way that was shorter when it first showed.
+data Model {
+  times: List<Int> = List.filled(clip_count, 0),
+  terms: List<Term> = [Term { swing: 0, sign: 1.0, weight: 1.0 }],
+  left_ms: Int = 0,
+  gestures: List<Layered> = [],
+  // Whether a blend has had rotations two thirds of a turn apart, which the model doesn't cover.
+  is_stretched: Bool = false,
+}
+
+// Keeps `kept` of the terms, gives the rest to `to`, and returns the blend.
+fn Model.fade(
+  edit self,
+  edit terms: List<Term>,
+  rotations: [Rotation],
+  to: Int,
+  kept: F64,
+) -> Rotation {
+  if terms[terms.size - 1].swing != to {
+    sign = if total(terms, rotations).dot(rotations[to]) < 0.0 { -1.0 } else { 1.0 }
+    terms.push(Term { swing: to, sign, weight: 0.0 })
+  }
+
+  for edit term in terms { term.weight *= kept }
+  terms[terms.size - 1].weight += 1.0 - kept
+  if total(terms, rotations).length() < 0.501 { @is_stretched = true }
+  total(terms, rotations).normalize_or_zero()
+}
+
+fn total(terms: [Term], rotations: [Rotation]) -> Rotation {
+  var sum = Vec4<F64>.zero()
+  for term in terms { sum += rotations[term.swing] * (term.sign * term.weight) }
+  sum
+}
+
+fn Model.tick(edit self, game: Game, clip: Int, ms: Int) -> Rotation {
+  if clip != @terms[@terms.size - 1].swing { @left_ms = game.assets.transitions[clip].fade.ms() }
+  kept = if ms >= @left_ms { 0.0 } else { 1.0 - F64(ms) / F64(@left_ms) }
+  @left_ms = max(@left_ms - ms, 0)
+  for index in 0..clip_count {
+    is_showing = @terms.any(term => term.swing == index and term.weight > 0.0)
+    @times[index] = (if is_showing { @times[index] + ms } else { ms }) % lap_ms
+  }
+
+  var terms = copy @terms, gestures = copy @gestures
+  clips = List.filled_by(clip_count, index => game.swings[index].at(@times[index]))
+  var shown = @fade(edit terms, clips, clip, kept)
+  for edit one in gestures {
+    gesture = game.assets.gestures[one.gesture]
+    (rise, fall, was) = (gesture.fade_in.ms(), gesture.fade_out.ms(), one.ms)
+    one.ms = min(one.ms + ms, lap_ms)
+    both = [shown, game.swings[clip_count + one.gesture].at(min(one.ms, lap_ms - 1))]
+    if was < rise <= lap_ms - fall < one.ms {
+      _ = @fade(edit one.terms, both, 1, 0.0)
+      one.weight = 1.0
+    }
+
+    weight = if one.ms == lap_ms {
+      0.0
+    } else {
+      min(ramp(one.ms, rise), ramp(lap_ms - one.ms, fall))
+    }
+
+    shown = if weight == 0.0 or weight == 1.0 {
+      @fade(edit one.terms, both, if weight == 1.0 { 1 } else { 0 }, 0.0)
+    } else if weight == one.weight {
+      total(one.terms, both).normalize_or_zero()
+    } else if weight > one.weight {
+      @fade(edit one.terms, both, 1, (1.0 - weight) / (1.0 - one.weight))
+    } else {
+      @fade(edit one.terms, both, 0, weight / one.weight)
+    }
+
+    one.weight = weight
+  }
+
+  (@terms, @gestures) = (terms, gestures)
+  shown
+}
+
+fn ramp(ms: Int, fade: Int) -> F64 {
+  if ms >= fade { 1.0 } else { F64(ms) / F64(fade) }
+}
+
+// Returns whether the model covered the whole game.
+fn compare_with_model(game: Game) -> Bool {
+  var character = Character.new(Rig.new(game.assets), 0), model = Model {}
+  for action in game.actions {
+    match action {
+      :play(gesture) => {
+        character.play(gesture)
+        model.gestures.push(Layered { gesture, terms: [Term { swing: 0, sign: 1.0, weight: 1.0 }] })
+      }
+      :tick(clip, ms) => {
+        character.tick(ms * 1ms, F32(clip))
+        expected = transform_of(model.tick(game, clip, ms))
+        if model.is_stretched { return false }
+        expect degrees_between(character.frame().pose[0], expected) < 0.01
+      }
+    }
+  }
+
+  true
+}
+
+test "each fade keeps to the way that was shorter when it first showed" (seed: u32) {
+  _ = compare_with_model(any_game(seed, gentle()))
+}
+
+// Here every sign in the model is 1, so it's a plain weighted average.
+test "rotations that stay well under half a turn apart are just averaged" (seed: u32) {
+  style = Style {
+    reach: 74.0,
+    shares_center: true,
+    has_jumps: true,
+    fades: [0, 40, 300, 1000],
+    longest_tick: each(30, 300, 2000),
+  }
+
+  expect compare_with_model(any_game(seed, style))
+}
