@@ -10,6 +10,8 @@ Quat is vector
 
 fn Quat.dot(self, other: Quat) -> F32 { @x * other.x + @y * other.y + @z * other.z + @w * other.w }
 
+fn Quat.unit(self) -> Quat { self * (1.0 / @dot(self).sqrt()) }
+
 // Scales, then rotates, and then translates.
 pub data Transform {
   translation: Vec3<F32> = vec3(0.0, 0.0, 0.0),
@@ -35,10 +37,15 @@ pub fn Transform.matrix(self) -> Matrix {
 
 // Returns the transform that's `fraction` of the way to `other`, by the shorter way around.
 pub fn Transform.toward(self, other: Transform, fraction: F32) -> Transform {
-  var average = Average {}
-  average.add(self, 1.0 - fraction)
-  average.add(other, fraction)
-  average.finish()
+  // q and -q are the same rotation, and the nearer one is the shorter way. The fraction has no part
+  // in that choice, or rounding could change it partway between two that are half a turn apart.
+  signed_fraction = if @rotation.dot(other.rotation) < 0.0 { -fraction } else { fraction }
+  rest = 1.0 - fraction
+  Transform {
+    translation: @translation * rest + other.translation * fraction,
+    rotation: (@rotation * rest + other.rotation * signed_fraction).unit(),
+    scale: @scale * rest + other.scale * fraction,
+  }
 }
 
 // A weighted average of transforms, whose weights add up to 1.
@@ -58,6 +65,5 @@ pub fn Average.add(edit self, transform: Transform, weight: F32) {
 }
 
 pub fn Average.finish(self) -> Transform {
-  rotation = @rotation * (1.0 / @rotation.dot(@rotation).sqrt())
-  Transform { translation: @translation, rotation, scale: @scale }
+  Transform { translation: @translation, rotation: @rotation.unit(), scale: @scale }
 }
