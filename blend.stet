@@ -136,16 +136,17 @@ export fn Character.tick(edit self, elapsed: Duration, speed: F32) fails Refusal
   }
 
   @events.clear()
+  if elapsed == 0s { return }
   @motion.advance(@library.clips, elapsed, speed, edit @events)
   advance_gestures(edit @gestures, @library.gestures, elapsed, edit @events.cues)
   @events.cues.sort_by(cue => cue.after)
-  write_pose(@library, @motion, @gestures, edit @pose)
+  write_pose(@library, edit @motion, @gestures, edit @pose)
 }
 
-fn write_pose(library: Library, motion: Motion, gestures: [Playing], edit pose: [Transform]) {
+fn write_pose(library: Library, edit motion: Motion, gestures: [Playing], edit pose: [Transform]) {
   claim is_blend_outside_masks(pose, library, motion, gestures)
 
-  for bone in 0..pose.size { pose[bone] = motion.bone_pose(library.clips, bone) }
+  motion.write_pose(library.clips, edit pose)
   for playing in gestures {
     library.gestures[playing.gesture].apply(playing.time, edit pose)
   }

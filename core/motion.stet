@@ -4,10 +4,16 @@ import ./clip { Loop }
 import ./events { Cue, Events, Footfall, Span }
 import ./gait { Stride, foot_of, whole_step }
 import ./mix { Layer, Mix, whole_weight }
-import ./transform { Average, Transform }
+import ./route { Route, Source }
+import ./transform { Transform }
 
 // Everything that decides a character's pose, apart from its gestures.
-pub data Motion { mix: Mix, stride: Stride = Stride {} }
+pub data Motion {
+  mix: Mix,
+  stride: Stride = Stride {},
+  // There's one for each bone during a fade, and otherwise none.
+  routes: List<Route> = [],
+}
 
 // Whether every gait in the blend is at the same point of the same foot's step.
 pub spec fn are_in_step(layers: [Layer], clips: [Loop], stride: Stride) -> Bool {
@@ -49,6 +55,11 @@ pub fn Motion.advance(
   claim are_heard_once(events.footfalls, old @stride.step, @stride.step)
   claim if elapsed == 0s { self == old self } else { are_in_step(@mix.layers, clips, @stride) }
   claim @mix.target == old @mix.target
+
+  shown = @mix.layers[0].clip
+  if elapsed > 0s and @routes.is_empty() and shown != @mix.target {
+    @routes = List.filled(clips[shown].curves.size, Route.at(shown))
+  }
 
   // A fade may end partway through the tick.
   fading = min(elapsed, @mix.fade_left)
@@ -158,15 +169,33 @@ fn line_up_gaits(edit layers: [Layer], clips: [Loop], stride: Stride) {
   }
 }
 
-// Returns the bone's local pose in the blend.
-pub fn Motion.bone_pose(self, clips: [Loop], bone: Int) -> Transform {
-  if @mix.layers is [only] { return clips[only.clip].curves[bone].sample(only.time) }
+// Writes each bone's local pose in the blend, after time has passed.
+pub fn Motion.write_pose(edit self, clips: [Loop], edit pose: [Transform]) {
+  claim @mix == old @mix, @stride == old @stride
+  claim every bone in 0..pose.size { identical(pose[bone], @bone_pose(clips, bone)) }
 
-  var average = Average {}
-  for layer in @mix.layers {
-    share = F32(layer.weight) / F32(whole_weight)
-    average.add(clips[layer.clip].curves[bone].sample(layer.time), share)
+  if @mix.layers is [only] {
+    @routes.clear()
+    for bone in 0..pose.size { pose[bone] = clips[only.clip].curves[bone].sample(only.time) }
+    return
   }
 
-  average.finish()
+  var sources = List<Source>()
+  for bone in 0..pose.size {
+    sources.clear()
+    for layer in @mix.layers { sources.push(source_of(layer, clips, bone)) }
+    @routes[bone].follow(sources)
+    pose[bone] = @routes[bone].blend(sources)
+  }
+}
+
+// Returns the bone's local pose in the blend, as it was last written.
+pub fn Motion.bone_pose(self, clips: [Loop], bone: Int) -> Transform {
+  if @mix.layers is [only] { return clips[only.clip].curves[bone].sample(only.time) }
+  @routes[bone].blend(@mix.layers.map(layer => source_of(layer, clips, bone)))
+}
+
+fn source_of(layer: Layer, clips: [Loop], bone: Int) -> Source {
+  transform = clips[layer.clip].curves[bone].sample(layer.time)
+  Source { id: layer.clip, weight: F64(layer.weight) / F64(whole_weight), transform }
 }

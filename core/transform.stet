@@ -6,11 +6,13 @@ import extra/space
 // A rotation. `w` is the real part.
 pub data Quat { x: F32, y: F32, z: F32, w: F32 }
 
-Quat is vector
+pub Quat is vector
 
-fn Quat.dot(self, other: Quat) -> F32 { @x * other.x + @y * other.y + @z * other.z + @w * other.w }
+pub fn Quat.dot(self, other: Quat) -> F32 {
+  @x * other.x + @y * other.y + @z * other.z + @w * other.w
+}
 
-fn Quat.unit(self) -> Quat { self * (1.0 / @dot(self).sqrt()) }
+pub fn Quat.unit(self) -> Quat { self * (1.0 / @dot(self).sqrt()) }
 
 // Scales, then rotates, and then translates.
 pub data Transform {
@@ -46,24 +48,4 @@ pub fn Transform.toward(self, other: Transform, fraction: F32) -> Transform {
     rotation: (@rotation * rest + other.rotation * signed_fraction).unit(),
     scale: @scale * rest + other.scale * fraction,
   }
-}
-
-// A weighted average of transforms, whose weights add up to 1.
-pub data Average {
-  translation: Vec3<F32> = vec3(0.0, 0.0, 0.0),
-  rotation: Quat = Quat { x: 0.0, y: 0.0, z: 0.0, w: 0.0 },
-  scale: Vec3<F32> = vec3(0.0, 0.0, 0.0),
-}
-
-pub fn Average.add(edit self, transform: Transform, weight: F32) {
-  // q and -q are the same rotation. Adding the one that's nearer to the sum takes the shorter way
-  // around, and means that the sum never shrinks to zero.
-  signed_weight = if @rotation.dot(transform.rotation) < 0.0 { -weight } else { weight }
-  @translation += transform.translation * weight
-  @rotation += transform.rotation * signed_weight
-  @scale += transform.scale * weight
-}
-
-pub fn Average.finish(self) -> Transform {
-  Transform { translation: @translation, rotation: @rotation.unit(), scale: @scale }
 }

@@ -1,0 +1,102 @@
+// Blends one bone's transforms from tick to tick, and remembers which way around it's going.
+//
+// A blended rotation is a weighted sum of quaternions, scaled to a length of 1. Since q and -q are
+// the same rotation, each term's sign picks a way around. A fade picks the shorter way once, when
+// it first shows, and the term keeps that sign however its rotation moves afterward.
+
+import vectors { Vec3 }
+import ./transform { Quat, Transform }
+
+// One of the transforms to blend. Its id is the same on every tick. The weights add up to 1.
+pub data Source { id: Int, weight: F64, transform: Transform }
+
+const zero = Quat { x: 0.0, y: 0.0, z: 0.0, w: 0.0 }
+
+// The dot product of two rotations that are 60° apart. After a larger jump, there's no side to
+// keep.
+const jump_limit: F32 = 0.866
+
+// What's remembered of a source.
+data Term {
+  id: Int,
+  weight: F64 = 0.0,
+  rotation: Quat = zero,
+  // How much of `rotation` is in the sum. It can be smaller than the weight, as when a fade comes
+  // back to a clip from the other side.
+  share: F64 = 0.0,
+  // The sign with which the latest fade to this source adds to its share.
+  way: F64 = 1.0,
+  has_jumped: Bool = false,
+}
+
+fn Term.value(self) -> Quat { @rotation * F32(@share) }
+
+fn Term.reverse(edit self) { (@share, @way) = (-@share, -@way) }
+
+// Moves on to the source's present rotation, so that the term's value changes smoothly if it can.
+fn Term.follow(edit self, source: Source) {
+  nearness = @rotation.dot(source.transform.rotation)
+  if nearness < 0.0 { @reverse() }
+  @has_jumped = nearness.abs() < jump_limit
+  (@weight, @rotation) = (source.weight, source.transform.rotation)
+}
+
+// `target` is the id of the source that's being faded to.
+pub type Route { terms: List<Term>, target: Int, rotation: Quat = zero }
+
+// Begins wholly at one source.
+pub fn Route.at(id: Int) -> Route {
+  Route { terms: [Term { id, weight: 1.0, share: 1.0 }], target: id }
+}
+
+// Moves on by one tick, in which at most one source has gained weight, and the others have lost it
+// in proportion. The sources stay in order, though some may leave, and new ones may come at the
+// end.
+pub fn Route.follow(edit self, sources: [Source]) {
+  was_target = @target
+  for i, source in sources {
+    while i < @terms.size and @terms[i].id != source.id { _ = @terms.remove(i) }
+    if i == @terms.size { @terms.push(Term { id: source.id }) }
+    if source.weight > @terms[i].weight { @target = source.id }
+  }
+
+  @terms.truncate(sources.size)
+  to = sources.find_where(source => source.id == @target) else panic("the target is a source")
+  has_arrived = sources[to].weight == 1.0
+  kept = if has_arrived { 0.0 } else { (1.0 - sources[to].weight) / (1.0 - @terms[to].weight) }
+
+  var sum = zero
+  for i, edit term in @terms {
+    term.follow(sources[i])
+    term.share *= kept
+    if not term.has_jumped { sum += term.value() }
+  }
+
+  // A source that has jumped joins the rest by the shorter way.
+  for edit term in @terms {
+    if not term.has_jumped { continue }
+    if sum.dot(term.value()) < 0.0 { term.reverse() }
+    sum += term.value()
+  }
+
+  edit goal = @terms[to]
+  if @target != was_target or goal.has_jumped or has_arrived {
+    goal.way = if sum.dot(goal.rotation) < 0.0 { -1.0 } else { 1.0 }
+  }
+
+  gain = goal.way * (1.0 - kept)
+  goal.share += gain
+  sum += goal.rotation * F32(gain)
+  @rotation = if has_arrived { goal.rotation } else { sum.unit() }
+}
+
+// Returns the blend of the sources that it last followed.
+pub fn Route.blend(self, sources: [Source]) -> Transform {
+  var translation = Vec3<F32>.zero(), scale = Vec3<F32>.zero()
+  for source in sources {
+    translation += source.transform.translation * F32(source.weight)
+    scale += source.transform.scale * F32(source.weight)
+  }
+
+  Transform { translation, rotation: @rotation, scale }
+}
