@@ -95,7 +95,7 @@ export fn Character.new(rig: Rig, clip: Int) -> Character fails Refusal {
 // Begins a gesture, which shows from the next tick, on top of any that are under way.
 export fn Character.play(edit self, gesture: Int) fails Refusal {
   if not 0 <= gesture < @library.gestures.size { fail :unknown_gesture }
-  @gestures.push(Playing { gesture })
+  @gestures.push(Playing { gesture, routes: @library.gestures[gesture].routes() })
 }
 
 // Takes the transition that wins at this speed, if any does, and then plays `elapsed` more of the
@@ -140,15 +140,21 @@ export fn Character.tick(edit self, elapsed: Duration, speed: F32) fails Refusal
   @motion.advance(@library.clips, elapsed, speed, edit @events)
   advance_gestures(edit @gestures, @library.gestures, elapsed, edit @events.cues)
   @events.cues.sort_by(cue => cue.after)
-  write_pose(@library, edit @motion, @gestures, edit @pose)
+  write_pose(@library, edit @motion, edit @gestures, elapsed, edit @pose)
 }
 
-fn write_pose(library: Library, edit motion: Motion, gestures: [Playing], edit pose: [Transform]) {
+fn write_pose(
+  library: Library,
+  edit motion: Motion,
+  edit gestures: [Playing],
+  elapsed: Duration,
+  edit pose: [Transform],
+) {
   claim is_blend_outside_masks(pose, library, motion, gestures)
 
   motion.write_pose(library.clips, edit pose)
-  for playing in gestures {
-    library.gestures[playing.gesture].apply(playing.time, edit pose)
+  for edit playing in gestures {
+    library.gestures[playing.gesture].apply(edit playing, elapsed, edit pose)
   }
 }
 

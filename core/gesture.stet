@@ -2,6 +2,7 @@
 
 import ./events { Cue, CueMarker }
 import ./fault { Fault }
+import ./route { Route, Source }
 import ./track { Curve, Track, curves_by_bone, ratio }
 import ./transform { Transform }
 
@@ -56,15 +57,39 @@ pub fn Overlay.new(gesture: Gesture, bone_count: Size) -> Overlay fails Fault {
   }
 }
 
-// Layers the gesture onto the pose, as it is `time` after it began.
-pub fn Overlay.apply(self, time: Duration, edit pose: [Transform]) {
+// The ids of a gesture's two sources.
+const beneath = 0
+const own = 1
+
+// Returns the routes that the gesture begins with, one for each bone that it moves.
+pub fn Overlay.routes(self) -> List<Route> { List.filled(@curves.size, Route.at(beneath)) }
+
+// Layers the gesture onto the pose, as it is at the end of a tick that played `elapsed` of it.
+pub fn Overlay.apply(self, edit playing: Playing, elapsed: Duration, edit pose: [Transform]) {
+  claim playing.gesture == old playing.gesture, playing.time == old playing.time
   claim every bone in 0..pose.size { @mask.has(bone) or identical(pose[bone], old pose[bone]) }
 
+  time = playing.time
   if not 0s < time < @duration { return }
-  weight = F32(min(ramp(time, @fade_in), ramp(@duration - time, @fade_out)))
-  for moved in @curves {
-    pose[moved.bone] = pose[moved.bone].toward(moved.curve.sample(time), weight)
+  weight = F64(F32(min(ramp(time, @fade_in), ramp(@duration - time, @fade_out))))
+
+  // The fade in has still ended if one tick passes over all of the time at full weight.
+  skips_hold = time - elapsed < @fade_in <= @duration - @fade_out < time
+  for i, moved in @curves {
+    edit route = playing.routes[i]
+    (below, above) = (pose[moved.bone], moved.curve.sample(time))
+    if skips_hold { route.follow(sources(below, above, 1.0)) }
+    both = sources(below, above, weight)
+    route.follow(both)
+    pose[moved.bone] = route.blend(both)
   }
+}
+
+fn sources(below: Transform, above: Transform, weight: F64) -> [Source; 2] {
+  [
+    Source { id: beneath, weight: 1.0 - weight, transform: below },
+    Source { id: own, weight, transform: above },
+  ]
 }
 
 fn ramp(time: Duration, fade: Duration) -> F64 {
@@ -72,7 +97,7 @@ fn ramp(time: Duration, fade: Duration) -> F64 {
 }
 
 // A gesture that's under way.
-pub data Playing { gesture: Int, time: Duration = 0s }
+pub data Playing { gesture: Int, time: Duration = 0s, routes: List<Route> }
 
 // Moves each gesture on, reports its cues, and forgets those that end.
 pub fn advance_gestures(

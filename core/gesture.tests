@@ -7,8 +7,10 @@ fn raise() -> Gesture {
 }
 
 fn xs_at(gesture: Gesture, time: Duration) -> List<F32> {
+  overlay = Overlay.new(gesture, 3)
   var pose = List.filled(3, moved(1.0))
-  Overlay.new(gesture, 3).apply(time, edit pose)
+  var playing = Playing { gesture: 0, time, routes: overlay.routes() }
+  overlay.apply(edit playing, time, edit pose)
   pose.map(bone => bone.translation.x)
 }
 

@@ -99,6 +99,38 @@ test "a gesture is halfway there in the middle of each of its fades" {
   expect character.is_at(45.0)
 }
 
+test "a gesture's fade out picks its own way, even after a tick that skips its middle" {
+  var character = gesturing(still(0.0), wave([(300, 20.0), (800, 180.0), (1300, 340.0)]))
+  character.play(0)
+  character.glide(150, 0.0)
+  if each(false, true) { character.tick(1300ms, 0.0) } else { character.glide(1300, 0.0) }
+  expect character.is_at(-10.0)
+}
+
+test "a fade back to a clip that's still showing takes the shorter way from what's shown" {
+  var character = fading([still(0.0), still(150.0), still(300.0)], 1s)
+  character.glide(950, 1.0)
+  character.glide(950, 2.0)
+  character.glide(500, 0.0)
+  expect degrees_between(character.frame().pose[0], turned(330.0)) < 5.0
+}
+
+test "a keyed jump still jumps in a fade, which then takes the shorter way" {
+  jumping = looping(1s, [(0, 100.0), (500, 100.0), (500, -100.0), (1000, -100.0)])
+  var character = fading([still(0.0), jumping], 1s)
+  character.glide(499, 1.0)
+  character.tick(1ms, 1.0)
+  expect character.is_at(-50.0)
+}
+
+test "a small keyed jump doesn't send a bone to the other side" {
+  jumping = looping(1s, [(0, 170.0), (500, 170.0), (500, 200.0), (1000, 200.0)])
+  var character = fading([still(0.0), jumping], 1s)
+  character.glide(499, 1.0)
+  character.tick(1ms, 1.0)
+  expect character.is_at(100.0)
+}
+
 fn wheel() -> Clip { looping(300ms, [(0, 0.0), (100, 120.0), (200, 240.0)]) }
 
 test "a wheel's rotation stays valid as it fades to a still clip" {
