@@ -6,7 +6,7 @@ import ./core/gesture { Playing, advance_gestures }
 import ./core/library { Assets, Library }
 import ./core/mix { whole_weight }
 import ./core/motion { Motion, are_heard_once, are_in_step }
-import ./core/transform { Matrix, Transform }
+import ./core/transform { Link, Matrix, Transform }
 import ./core/transition { choose, wins }
 
 // Checked assets, which any number of characters can share.
@@ -143,19 +143,23 @@ export fn Character.tick(edit self, elapsed: Duration, speed: F32) fails Refusal
   write_pose(@library, edit @motion, edit @gestures, elapsed, edit @pose)
 }
 
+// Writes the pose at the end of a tick, and forgets the gestures that have ended.
 fn write_pose(
   library: Library,
   edit motion: Motion,
-  edit gestures: [Playing],
+  edit gestures: List<Playing>,
   elapsed: Duration,
   edit pose: [Transform],
 ) {
   claim is_blend_outside_masks(pose, library, motion, gestures)
 
-  motion.write_pose(library.clips, edit pose)
+  var links = List.filled(pose.size, Link.unknown)
+  motion.write_pose(library.clips, edit pose, edit links)
   for edit playing in gestures {
-    library.gestures[playing.gesture].apply(edit playing, elapsed, edit pose)
+    library.gestures[playing.gesture].apply(edit playing, elapsed, edit pose, edit links)
   }
+
+  gestures.retain(playing => playing.time < library.gestures[playing.gesture].duration)
 }
 
 fn refusal_of_tick(library: Library, elapsed: Duration, speed: F32) -> Refusal? {

@@ -4,7 +4,7 @@ import ./events { Cue, CueMarker }
 import ./fault { Fault }
 import ./route { Route, Source }
 import ./track { Curve, Track, curves_by_bone, ratio }
-import ./transform { Transform }
+import ./transform { Link, Transform }
 
 // A clip that plays once, on top of whatever else the character is doing.
 pub data Gesture {
@@ -64,32 +64,42 @@ const own = 1
 // Returns the routes that the gesture begins with, one for each bone that it moves.
 pub fn Overlay.routes(self) -> List<Route> { List.filled(@curves.size, Route.at(beneath)) }
 
-// Layers the gesture onto the pose, as it is at the end of a tick that played `elapsed` of it.
-pub fn Overlay.apply(self, edit playing: Playing, elapsed: Duration, edit pose: [Transform]) {
+// Layers the gesture onto the pose, as it is at the end of a tick that played `elapsed` of it. In
+// the tick in which it ends, it changes just the links.
+pub fn Overlay.apply(
+  self,
+  edit playing: Playing,
+  elapsed: Duration,
+  edit pose: [Transform],
+  edit links: [Link],
+) {
   claim playing.gesture == old playing.gesture, playing.time == old playing.time
-  claim every bone in 0..pose.size { @mask.has(bone) or identical(pose[bone], old pose[bone]) }
+  claim every bone in 0..pose.size {
+    (@mask.has(bone) and playing.time < @duration) or identical(pose[bone], old pose[bone])
+  }
 
   time = playing.time
-  if not 0s < time < @duration { return }
-  weight = F64(F32(min(ramp(time, @fade_in), ramp(@duration - time, @fade_out))))
+  is_showing = 0s < time < @duration
+  weight = if is_showing {
+    F64(F32(min(ramp(time, @fade_in), ramp(@duration - time, @fade_out))))
+  } else {
+    0.0
+  }
 
   // The fade in has still ended if one tick passes over all of the time at full weight.
   skips_hold = time - elapsed < @fade_in <= @duration - @fade_out < time
-  for i, moved in @curves {
+  for i, BoneCurve { bone, curve } in @curves {
     edit route = playing.routes[i]
-    (below, above) = (pose[moved.bone], moved.curve.sample(time))
-    if skips_hold { route.follow(sources(below, above, 1.0)) }
-    both = sources(below, above, weight)
-    route.follow(both)
-    pose[moved.bone] = route.blend(both)
-  }
-}
+    var sources = [
+      Source { id: beneath, weight: 0.0, transform: pose[bone], link: links[bone] },
+      Source { id: own, weight: 1.0, transform: curve.sample(time), link: curve.link },
+    ]
 
-fn sources(below: Transform, above: Transform, weight: F64) -> [Source; 2] {
-  [
-    Source { id: beneath, weight: 1.0 - weight, transform: below },
-    Source { id: own, weight, transform: above },
-  ]
+    if skips_hold { sources[own].link = route.follow(sources) }
+    (sources[beneath].weight, sources[own].weight) = (1.0 - weight, weight)
+    links[bone] = route.follow(sources)
+    if is_showing { pose[bone] = route.blend(sources) }
+  }
 }
 
 fn ramp(time: Duration, fade: Duration) -> F64 {
@@ -99,14 +109,15 @@ fn ramp(time: Duration, fade: Duration) -> F64 {
 // A gesture that's under way.
 pub data Playing { gesture: Int, time: Duration = 0s, routes: List<Route> }
 
-// Moves each gesture on, reports its cues, and forgets those that end.
+// Moves each gesture on, and reports its cues.
 pub fn advance_gestures(
-  edit playing: List<Playing>,
+  edit playing: [Playing],
   overlays: [Overlay],
   elapsed: Duration,
   edit cues: List<Cue>,
 ) {
-  if elapsed == 0s { return }
+  require elapsed > 0s
+
   for edit one in playing {
     for marker in overlays[one.gesture].cues {
       // A cue at the very start belongs to the first tick.
@@ -118,6 +129,4 @@ pub fn advance_gestures(
 
     one.time += elapsed
   }
-
-  playing.retain(one => one.time < overlays[one.gesture].duration)
 }

@@ -8,9 +8,9 @@ fn raise() -> Gesture {
 
 fn xs_at(gesture: Gesture, time: Duration) -> List<F32> {
   overlay = Overlay.new(gesture, 3)
-  var pose = List.filled(3, moved(1.0))
+  var pose = List.filled(3, moved(1.0)), links = List.filled(3, Link.kept)
   var playing = Playing { gesture: 0, time, routes: overlay.routes() }
-  overlay.apply(edit playing, time, edit pose)
+  overlay.apply(edit playing, time, edit pose, edit links)
   pose.map(bone => bone.translation.x)
 }
 

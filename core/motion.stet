@@ -5,7 +5,7 @@ import ./events { Cue, Events, Footfall, Span }
 import ./gait { Stride, foot_of, whole_step }
 import ./mix { Layer, Mix, whole_weight }
 import ./route { Route, Source }
-import ./transform { Transform }
+import ./transform { Link, Transform }
 
 // Everything that decides a character's pose, apart from its gestures.
 pub data Motion {
@@ -169,14 +169,17 @@ fn line_up_gaits(edit layers: [Layer], clips: [Loop], stride: Stride) {
   }
 }
 
-// Writes each bone's local pose in the blend, after time has passed.
-pub fn Motion.write_pose(edit self, clips: [Loop], edit pose: [Transform]) {
+// Writes each bone's local pose in the blend, and its link, after time has passed.
+pub fn Motion.write_pose(edit self, clips: [Loop], edit pose: [Transform], edit links: [Link]) {
   claim @mix == old @mix, @stride == old @stride
   claim every bone in 0..pose.size { identical(pose[bone], @bone_pose(clips, bone)) }
 
-  if @mix.layers is [only] {
-    @routes.clear()
-    for bone in 0..pose.size { pose[bone] = clips[only.clip].curves[bone].sample(only.time) }
+  if @routes.is_empty() and @mix.layers is [only] {
+    for bone in 0..pose.size {
+      curve = clips[only.clip].curves[bone]
+      (pose[bone], links[bone]) = (curve.sample(only.time), curve.link)
+    }
+
     return
   }
 
@@ -184,9 +187,11 @@ pub fn Motion.write_pose(edit self, clips: [Loop], edit pose: [Transform]) {
   for bone in 0..pose.size {
     sources.clear()
     for layer in @mix.layers { sources.push(source_of(layer, clips, bone)) }
-    @routes[bone].follow(sources)
-    pose[bone] = @routes[bone].blend(sources)
+    links[bone] = @routes[bone].follow(sources)
+    pose[bone] = if sources is [only] { only.transform } else { @routes[bone].blend(sources) }
   }
+
+  if @mix.layers.size == 1 { @routes.clear() }
 }
 
 // Returns the bone's local pose in the blend, as it was last written.
@@ -196,6 +201,7 @@ pub fn Motion.bone_pose(self, clips: [Loop], bone: Int) -> Transform {
 }
 
 fn source_of(layer: Layer, clips: [Loop], bone: Int) -> Source {
-  transform = clips[layer.clip].curves[bone].sample(layer.time)
-  Source { id: layer.clip, weight: F64(layer.weight) / F64(whole_weight), transform }
+  curve = clips[layer.clip].curves[bone]
+  weight = F64(layer.weight) / F64(whole_weight)
+  Source { id: layer.clip, weight, transform: curve.sample(layer.time), link: curve.link }
 }

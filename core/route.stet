@@ -5,16 +5,12 @@
 // it first shows, and the term keeps that sign however its rotation moves afterward.
 
 import vectors { Vec3 }
-import ./transform { Quat, Transform }
+import ./transform { Link, Quat, Transform, jump_limit }
 
 // One of the transforms to blend. Its id is the same on every tick. The weights add up to 1.
-pub data Source { id: Int, weight: F64, transform: Transform }
+pub data Source { id: Int, weight: F64, transform: Transform, link: Link }
 
 const zero = Quat { x: 0.0, y: 0.0, z: 0.0, w: 0.0 }
-
-// The dot product of two rotations that are 60° apart. After a larger jump, there's no side to
-// keep.
-const jump_limit: F32 = 0.866
 
 // What's remembered of a source.
 data Term {
@@ -36,8 +32,8 @@ fn Term.reverse(edit self) { (@share, @way) = (-@share, -@way) }
 // Moves on to the source's present rotation, so that the term's value changes smoothly if it can.
 fn Term.follow(edit self, source: Source) {
   nearness = @rotation.dot(source.transform.rotation)
-  if nearness < 0.0 { @reverse() }
-  @has_jumped = nearness.abs() < jump_limit
+  if source.link == :flipped or (source.link == :unknown and nearness < 0.0) { @reverse() }
+  @has_jumped = source.link == :unknown and nearness.abs() < jump_limit
   (@weight, @rotation) = (source.weight, source.transform.rotation)
 }
 
@@ -52,7 +48,8 @@ pub fn Route.at(id: Int) -> Route {
 // Moves on by one tick, in which at most one source has gained weight, and the others have lost it
 // in proportion. The sources stay in order, though some may leave, and new ones may come at the
 // end.
-pub fn Route.follow(edit self, sources: [Source]) {
+// Returns the link from the last tick's blend to this one's.
+pub fn Route.follow(edit self, sources: [Source]) -> Link {
   was_target = @target
   for i, source in sources {
     while i < @terms.size and @terms[i].id != source.id { _ = @terms.remove(i) }
@@ -80,14 +77,23 @@ pub fn Route.follow(edit self, sources: [Source]) {
   }
 
   edit goal = @terms[to]
-  if @target != was_target or goal.has_jumped or has_arrived {
+  is_new = @target != was_target
+  if is_new or goal.has_jumped {
     goal.way = if sum.dot(goal.rotation) < 0.0 { -1.0 } else { 1.0 }
   }
 
   gain = goal.way * (1.0 - kept)
   goal.share += gain
   sum += goal.rotation * F32(gain)
+
+  // A fade that has ended leaves nothing behind, not even its sign.
+  is_flipped = has_arrived and goal.way < 0.0
+  if is_flipped { goal.reverse() }
   @rotation = if has_arrived { goal.rotation } else { sum.unit() }
+
+  is_cut = is_new and has_arrived
+  may_jump = is_cut or sources.any(source => source.weight > 0.0 and source.link == :unknown)
+  if may_jump { :unknown } else if is_flipped { :flipped } else { :kept }
 }
 
 // Returns the blend of the sources that it last followed.

@@ -1,7 +1,7 @@
 // The keyframes of one bone.
 
 import ./fault { Fault }
-import ./transform { Transform }
+import ./transform { Link, Transform, jump_limit }
 
 // A bone's local pose at one time in a clip.
 pub data Key { at: Duration, transform: Transform }
@@ -9,8 +9,8 @@ pub data Key { at: Duration, transform: Transform }
 // The keys are in order of time. Two at the same time make a jump.
 pub data Track { bone: Int, keys: List<Key> }
 
-// Keys that have been checked, which give a pose for any time.
-pub type Curve { keys: List<Key> } where keys.size > 0
+// Keys that have been checked, which give a pose for any time. `link` is between any two samples.
+pub type Curve { keys: List<Key>, pub readonly link: Link = :kept } where keys.size > 0
 
 pub fn Curve.constant(transform: Transform) -> Curve { Curve { keys: [Key { at: 0s, transform }] } }
 
@@ -24,7 +24,19 @@ fn Curve.new(keys: [Key], duration: Duration) -> Curve fails Fault {
     checked.push(Key { ..key, transform })
   }
 
-  Curve { keys: checked }
+  Curve.through(checked)
+}
+
+// Gives each key the sign that's nearer to the one before, so that the samples' signs run on too.
+fn Curve.through(take keys: List<Key>) -> Curve {
+  var link = Link.kept
+  for i in 1..keys.size {
+    nearness = keys[i - 1].transform.rotation.dot(keys[i].transform.rotation)
+    if nearness < 0.0 { keys[i].transform.rotation *= -1.0 }
+    if keys[i - 1].at == keys[i].at and nearness.abs() < jump_limit { link = :unknown }
+  }
+
+  Curve { keys, link }
 }
 
 // Checks the tracks, and returns each bone's curve, or none for a bone that has no track.
@@ -50,7 +62,14 @@ pub fn Curve.looped(self, duration: Duration) -> Curve {
   var keys = @keys
   if first.at > 0s { keys.insert(0, Key { ..last, at: last.at - duration }) }
   if last.at < duration { keys.push(Key { ..first, at: first.at + duration }) }
-  Curve { keys }
+  var curve = Curve.through(keys)
+
+  // A lap may end in a jump, and a wheel ends each one with the opposite sign.
+  if curve.sample(duration).rotation.dot(curve.sample(0s).rotation) < jump_limit {
+    curve.link = :unknown
+  }
+
+  curve
 }
 
 // The first and last keys are held before and after their times.

@@ -14,6 +14,17 @@ pub fn Quat.dot(self, other: Quat) -> F32 {
 
 pub fn Quat.unit(self) -> Quat { self * (1.0 / @dot(self).sqrt()) }
 
+// How a quaternion follows from the one that the same bone had on the tick before. q and -q are the
+// same rotation, so this is what tells a turn of 10° from one of 350° the other way.
+pub type Link =
+  | kept     // It got here without a jump, however far it turned.
+  | flipped  // Its negation did.
+  | unknown
+
+// The dot product of two rotations that are 60° apart. After a larger jump, a fade has no side to
+// keep.
+pub const jump_limit: F32 = 0.866
+
 // Scales, then rotates, and then translates.
 pub data Transform {
   translation: Vec3<F32> = vec3(0.0, 0.0, 0.0),

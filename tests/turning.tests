@@ -131,6 +131,14 @@ test "a small keyed jump doesn't send a bone to the other side" {
   expect character.is_at(100.0)
 }
 
+test "a long tick takes a bone the same way as short ones" {
+  swinging = looping(1s, [(0, 100.0), (500, 220.0)])
+  var character = fading([still(0.0), swinging], 1s)
+  character.glide(1, 1.0)
+  character.tick(499ms, 1.0)
+  expect character.is_at(110.0)
+}
+
 fn wheel() -> Clip { looping(300ms, [(0, 0.0), (100, 120.0), (200, 240.0)]) }
 
 test "a wheel's rotation stays valid as it fades to a still clip" {
@@ -142,6 +150,14 @@ test "a wheel's rotation stays valid as it fades to a still clip" {
   }
 
   expect character.is_at(0.0)
+}
+
+test "wheels that turn together blend as any close rotations do, with ticks of any length" {
+  ahead = looping(300ms, [(0, 100.0), (100, 220.0), (200, 340.0)])
+  var character = fading([wheel(), ahead], 3s)
+  ms = each(1, 20, 100, 150, 250, 500)
+  for _ in 0..1500 / ms { character.tick(ms * 1ms, 1.0) }
+  expect character.is_at(50.0)
 }
 
 test "a bone goes just one way between keys that are half a turn apart" {
