@@ -12,6 +12,13 @@ pub data Source { id: Int, weight: F64, transform: Transform, link: Link }
 
 const zero = Quat { x: 0.0, y: 0.0, z: 0.0, w: 0.0 }
 
+// The sum of two rotations gets this short when they're two thirds of a turn apart. A shorter one
+// would whip around at the least change, and at a whole turn apart it would be zero.
+const shortest_sum: F32 = 0.5
+
+// The dot product of two rotations that are five sixths of a turn apart.
+const longest_way: F32 = -0.866
+
 // What's remembered of a source.
 data Term {
   id: Int,
@@ -37,8 +44,15 @@ fn Term.follow(edit self, source: Source) {
   (@weight, @rotation) = (source.weight, source.transform.rotation)
 }
 
-// `target` is the id of the source that's being faded to.
-pub type Route { terms: List<Term>, target: Int, rotation: Quat = zero }
+pub type Route {
+  terms: List<Term>,
+  // The part of the sum that holds still, which is what's left of the pose at a restart.
+  held: Quat = zero,
+  // The id of the source that's being faded to.
+  target: Int,
+  // The latest blend's rotation.
+  rotation: Quat = zero,
+}
 
 // Begins wholly at one source.
 pub fn Route.at(id: Int) -> Route {
@@ -62,7 +76,8 @@ pub fn Route.follow(edit self, sources: [Source]) -> Link {
   has_arrived = sources[to].weight == 1.0
   kept = if has_arrived { 0.0 } else { (1.0 - sources[to].weight) / (1.0 - @terms[to].weight) }
 
-  var sum = zero
+  @held *= F32(kept)
+  var sum = @held
   for i, edit term in @terms {
     term.follow(sources[i])
     term.share *= kept
@@ -85,15 +100,27 @@ pub fn Route.follow(edit self, sources: [Source]) -> Link {
   gain = goal.way * (1.0 - kept)
   goal.share += gain
   sum += goal.rotation * F32(gain)
+  if sum.dot(sum) < shortest_sum * shortest_sum { sum = @restart(to, kept) }
 
   // A fade that has ended leaves nothing behind, not even its sign.
-  is_flipped = has_arrived and goal.way < 0.0
-  if is_flipped { goal.reverse() }
-  @rotation = if has_arrived { goal.rotation } else { sum.unit() }
+  is_flipped = has_arrived and @terms[to].way < 0.0
+  if is_flipped { @terms[to].reverse() }
+  @rotation = if has_arrived { @terms[to].rotation } else { sum.unit() }
 
   is_cut = is_new and has_arrived
   may_jump = is_cut or sources.any(source => source.weight > 0.0 and source.link == :unknown)
   if may_jump { :unknown } else if is_flipped { :flipped } else { :kept }
+}
+
+// Begins the fade to a term again, from the last tick's rotation, and returns the new sum. The
+// limit on the way keeps that sum's length above a quarter.
+fn Route.restart(edit self, to: Int, kept: F64) -> Quat {
+  for edit term in @terms { term.share = 0.0 }
+  @held = @rotation * F32(kept)
+  edit goal = @terms[to]
+  if @rotation.dot(goal.rotation) * F32(goal.way) < longest_way { goal.reverse() }
+  goal.share = goal.way * (1.0 - kept)
+  @held + goal.value()
 }
 
 // Returns the blend of the sources that it last followed.

@@ -220,7 +220,7 @@ fn Model.tick(edit self, game: Game, clip: Int, ms: Int) -> Rotation {
     shown = if weight == 0.0 or weight == 1.0 {
       @fade(edit one.terms, both, if weight == 1.0 { 1 } else { 0 }, 0.0)
     } else if weight == one.weight {
-      total(one.terms, both).normalize_or_zero()
+      @fade(edit one.terms, both, one.terms[one.terms.size - 1].swing, 1.0)
     } else if weight > one.weight {
       @fade(edit one.terms, both, 1, (1.0 - weight) / (1.0 - one.weight))
     } else {
@@ -262,6 +262,9 @@ fn compare_with_model(game: Game) -> Bool {
 test "each fade keeps to the way that was shorter when it first showed" (seed: u32) {
   _ = compare_with_model(any_game(seed, gentle()))
 }
+
+// A gesture has the same weight on both sides of its peak, as its rotations get too far apart.
+expect not compare_with_model(any_game(4169945953, gentle()))
 
 // Here every sign in the model is 1, so it's a plain weighted average.
 test "rotations that stay well under half a turn apart are just averaged" (seed: u32) {

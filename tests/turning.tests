@@ -4,7 +4,9 @@ import ../blend { Character, Rig }
 import ../core/clip { Clip }
 import ../core/gesture { Gesture }
 import ../core/library { Assets }
-import ../core/samples { chain, degrees_between, fades_by_speed, left, right, turned, turning }
+import ../core/samples {
+  chain, degrees_between, degrees_of, fades_by_speed, left, right, turned, turning,
+}
 import ../core/track { Track }
 import ../core/transition { Transition }
 
@@ -149,6 +151,36 @@ test "a wheel's rotation stays valid as it fades to a still clip" {
     expect (q.x * q.x + q.y * q.y + q.z * q.z + q.w * q.w).is_near(1.0, 0.00001)
   }
 
+  expect character.is_at(0.0)
+}
+
+test "a wheel doesn't snap as it fades in or out" {
+  (wheel_first, delay) = (each(false, true), each(0..6) * 50)
+  var character =
+    fading(if wheel_first { [wheel(), still(0.0)] } else { [still(0.0), wheel()] }, 900ms)
+  character.glide(delay, 0.0)
+  character.glide(900, 1.0)
+}
+
+test "a bone keeps to its side while its rotations drift up to 320° apart" {
+  // The second clip gets to its farthest at some point in the fade, and stays there.
+  ms = each(1..10) * 200
+  farthest = each(F32(200.0), 240.0, 280.0, 319.0)
+  var character =
+    fading([still(0.0), looping(3s, [(0, 170.0), (ms, farthest), (2000, farthest)])], 2s)
+  for _ in 0..2000 {
+    character.glide(1, 1.0)
+    expect 0.0 < degrees_of(character.frame().pose[0]) < farthest + 0.05
+  }
+
+  expect character.is_at(farthest)
+}
+
+test "rotations that stop a whole turn apart don't make a bone snap" {
+  ms = each(1..10) * 200
+  keys: List<(Int, F32)> = [(0, 170.0), (ms / 2, 265.0), (ms, 360.0), (2000, 360.0)]
+  var character = fading([still(0.0), looping(3s, keys)], 2s)
+  character.glide(2000, 1.0)
   expect character.is_at(0.0)
 }
 
