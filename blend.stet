@@ -76,7 +76,9 @@ spec fn is_blend_outside_masks(
 ) -> Bool {
   every bone in 0..pose.size {
     gestures.any(
-      playing => library.gestures.get(playing.gesture) is some(gesture) and gesture.mask.has(bone)
+      playing => library.gestures.get(playing.gesture) is some(gesture)
+        and gesture.mask.has(bone)
+        and playing.time < gesture.duration
     ) or identical(pose[bone], motion.bone_pose(library.clips, bone))
   }
 }
@@ -122,6 +124,15 @@ export fn Character.tick(edit self, elapsed: Duration, speed: F32) fails Refusal
   // **No jump.** Taking a transition changes nothing that's shown. Only time does.
   claim if elapsed == 0s {
     @motion.mix.layers == old @motion.mix.layers and @motion.stride == old @motion.stride
+  }
+
+  // **No trace.** A clip that's showing alone has just its own pose, whatever came before.
+  claim if @motion.mix.layers is [only] and @gestures.is_empty() {
+    every bone in 0..@pose.size {
+      if @library.clips[only.clip].curves.get(bone) is some(curve) {
+        identical(@pose[bone], curve.sample(only.time))
+      }
+    }
   }
 
   // **Refusals.**

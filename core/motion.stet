@@ -53,7 +53,12 @@ pub fn Motion.advance(
   require elapsed >= 0s, events.footfalls.is_empty()
 
   claim are_heard_once(events.footfalls, old @stride.step, @stride.step)
-  claim if elapsed == 0s { self == old self } else { are_in_step(@mix.layers, clips, @stride) }
+  claim if elapsed == 0s {
+    identical(self, old self)
+  } else {
+    are_in_step(@mix.layers, clips, @stride)
+  }
+
   claim @mix.target == old @mix.target
 
   shown = @mix.layers[0].clip
@@ -169,35 +174,49 @@ fn line_up_gaits(edit layers: [Layer], clips: [Loop], stride: Stride) {
   }
 }
 
-// Writes each bone's local pose in the blend, and its link, after time has passed.
+// Writes each bone's local pose in the blend, and its link to the last one that was written.
 pub fn Motion.write_pose(edit self, clips: [Loop], edit pose: [Transform], edit links: [Link]) {
   claim @mix == old @mix, @stride == old @stride
   claim every bone in 0..pose.size { identical(pose[bone], @bone_pose(clips, bone)) }
 
-  if @routes.is_empty() and @mix.layers is [only] {
+  if @mix.layers is [only] {
     for bone in 0..pose.size {
-      curve = clips[only.clip].curves[bone]
-      (pose[bone], links[bone]) = (curve.sample(only.time), curve.link)
+      source = source_of(only, clips, bone)
+      pose[bone] = source.transform
+
+      // In the tick in which a fade ends, the link depends on the way that it took.
+      links[bone] = if @routes.is_empty() { source.link } else { @routes[bone].follow([source]) }
     }
 
+    @routes.clear()
     return
   }
 
   var sources = List<Source>()
   for bone in 0..pose.size {
-    sources.clear()
-    for layer in @mix.layers { sources.push(source_of(layer, clips, bone)) }
-    links[bone] = @routes[bone].follow(sources)
-    pose[bone] = if sources is [only] { only.transform } else { @routes[bone].blend(sources) }
-  }
+    invariant every done in 0..bone {
+      @bone_pose(clips, done) returns _ and identical(pose[done], @bone_pose(clips, done))
+    }
 
-  if @mix.layers.size == 1 { @routes.clear() }
+    sources.clear()
+    prove identical(sources, List<Source>())
+    sample_layers(@mix.layers, clips, bone, edit sources)
+    links[bone] = @routes[bone].follow(sources)
+    pose[bone] = @routes[bone].blend(sources)
+  }
 }
 
 // Returns the bone's local pose in the blend, as it was last written.
 pub fn Motion.bone_pose(self, clips: [Loop], bone: Int) -> Transform {
-  if @mix.layers is [only] { return clips[only.clip].curves[bone].sample(only.time) }
-  @routes[bone].blend(@mix.layers.map(layer => source_of(layer, clips, bone)))
+  if @mix.layers is [only] { return source_of(only, clips, bone).transform }
+  var sources = List<Source>()
+  sample_layers(@mix.layers, clips, bone, edit sources)
+  @routes[bone].blend(sources)
+}
+
+// Adds the bone's pose in each layer to the sources. Returning a new list would be slower.
+fn sample_layers(layers: [Layer], clips: [Loop], bone: Int, edit sources: List<Source>) {
+  for layer in layers { sources.push(source_of(layer, clips, bone)) }
 }
 
 fn source_of(layer: Layer, clips: [Loop], bone: Int) -> Source {
