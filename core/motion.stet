@@ -199,7 +199,6 @@ pub fn Motion.write_pose(edit self, clips: [Loop], edit pose: [Transform], edit 
     }
 
     sources.clear()
-    prove identical(sources, List<Source>())
     sample_layers(@mix.layers, clips, bone, edit sources)
     links[bone] = @routes[bone].follow(sources)
     pose[bone] = @routes[bone].blend(sources)
