@@ -61,8 +61,7 @@ pub fn Route.at(id: Int) -> Route {
 
 // Moves on by one tick, in which at most one source has gained weight, and the others have lost it
 // in proportion. The sources stay in order, though some may leave, and new ones may come at the
-// end.
-// Returns the link from the last tick's blend to this one's.
+// end. Returns the link from the last tick's blend to this one's.
 pub fn Route.follow(edit self, sources: [Source]) -> Link {
   was_target = @target
   for i, source in sources {

@@ -4,8 +4,9 @@ import ../blend { Character, Rig }
 import ../core/clip { Clip }
 import ../core/events { CueMarker }
 import ../core/gait { Foot, FootfallMarker }
+import ../core/gesture { Gesture }
 import ../core/library { Assets }
-import ../core/samples { chain, idle, walker_assets }
+import ../core/samples { chain, idle, turning, walker_assets }
 import ../core/transition { Transition }
 
 const longest = (1 << 60) * 1us
@@ -80,6 +81,28 @@ test "the shortest and longest clips, fades and ticks all play" {
       expect frame.cues.all(cue => 0s <= cue.after <= elapsed)
     }
   }
+}
+
+test "the shortest and longest gestures all play" {
+  fades = [0s, 1us, 1s, longest]
+  gesture = Gesture {
+    duration: each(2us, 1s, longest),
+    tracks: [turning(0, [(0, 180.0)])],
+    mask: [0],
+    fade_in: each(fades),
+    fade_out: each(fades),
+  }
+
+  clips: List<Clip> = [Clip { duration: 1s, tracks: [] }]
+  var character = Character.new(Rig.new(Assets { bones: chain(1), clips, gestures: [gesture] }), 0)
+  at_rest = character.frame().pose[0]
+  character.play(0)
+  for elapsed in [1us, 1us, 1s, longest / 2, 1us, longest] {
+    character.tick(elapsed, 0.0)
+    expect character.frame().pose[0].normalized() is not none
+  }
+
+  expect character.frame().pose[0] == at_rest
 }
 
 test "a rig may have no bones, and one tiny step doesn't make an ordinary tick too far" {

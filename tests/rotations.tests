@@ -148,6 +148,27 @@ test "fades and gestures that have ended leave no trace" (seed: u32) {
   expect character.frame().pose == twin.frame().pose
 }
 
+test "a rotation has a length of 1, however wild the keys and the ticks are" (seed: u32) {
+  style = Style {
+    reach: 360.0,
+    has_jumps: each(false, true),
+    fades: [0, 1, 300, 3000],
+    longest_tick: each(30, 1000),
+  }
+
+  game = any_game(seed, style)
+  var character = Character.new(Rig.new(game.assets), 0)
+  for action in game.actions {
+    match action {
+      :play(gesture) => character.play(gesture)
+      :tick(clip, ms) => character.tick(ms * 1ms, F32(clip))
+    }
+
+    rotation = character.frame().pose[0].rotation
+    expect rotation.dot(rotation).is_near(1.0, 0.00001)
+  }
+}
+
 // A fade that has begun. `sign` is the way around that it took, and `weight` is what's left of it.
 data Term { swing: Int, sign: F64, weight: F64 }
 

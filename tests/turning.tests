@@ -1,4 +1,4 @@
-// Fades one bone between rotations about z that are around half a turn apart.
+// Fades bones between rotations about z that are around half a turn apart.
 
 import ../blend { Character, Rig }
 import ../core/clip { Clip }
@@ -139,6 +139,32 @@ test "a long tick takes a bone the same way as short ones" {
   character.glide(1, 1.0)
   character.tick(499ms, 1.0)
   expect character.is_at(110.0)
+}
+
+test "each bone keeps to its own side" {
+  // Bones 1 and 2 pass half a turn from their rest in opposite directions.
+  tracks: List<Track> = [
+    turning(1, [(0, 170.0), (500, 200.0)]),
+    turning(2, [(0, -170.0), (500, -200.0)]),
+  ]
+
+  var character = Character.new(
+    Rig.new(Assets {
+      bones: chain(3),
+      clips: [still(0.0), Clip { duration: 1s, tracks }],
+      transitions: fades_by_speed(2, 1s),
+      gestures: [Gesture { duration: 2s, tracks, mask: [2, 1], fade_in: 1s }],
+    }),
+    0,
+  )
+
+  is_gesture = each(false, true)
+  if is_gesture { character.play(0) }
+  for _ in 0..50 {
+    character.tick(10ms, if is_gesture { 0.0 } else { 1.0 })
+  }
+
+  expect character.frame().pose.map(bone => degrees_of(bone).round()) == [0.0, 100.0, 260.0]
 }
 
 fn wheel() -> Clip { looping(300ms, [(0, 0.0), (100, 120.0), (200, 240.0)]) }
