@@ -1,12 +1,7 @@
 # Notes
 
 ## Open questions about the spec
-- **What does the speed do?** It's taken to choose the transitions, and also to set how fast a gait
-  plays, so that the feet cover just the ground that the game asked for. It's never negative.
-- **What makes a transition eligible?** Only the clip that the character is in, and the speed. There
-  are no triggers, and any fade may be interrupted, even by a transition of lower priority.
-- **How many feet are there?** Two, which land in turn. A hop or a gallop can't be lined up with a
-  walk, so a clip whose footfalls don't alternate is refused.
+None.
 
 ## Rules that must always hold
 1. Each footfall is heard exactly once, however many clips are blended, and even when a tick crosses
@@ -16,8 +11,15 @@
 4. A transition starts from the pose that's on the screen, even in the middle of another.
 5. A gesture never changes the local pose of a bone outside its mask.
 6. A bad asset or a bad tick is refused, changes nothing, and doesn't crash the game.
+7. No bone snaps in the middle of a fade, within the limit that README.md gives.
+8. Once a fade or a gesture has ended, it leaves no trace in the pose.
 
 ## Other rules that a user would notice
+- The speed chooses the transitions, and also sets how fast a gait plays, so that the feet cover just
+  the ground that the game asked for.
+- Only the clip and the speed make a transition eligible. There are no triggers, and any fade may be
+  interrupted, even by a transition of lower priority.
+- A gait has two feet, which land in turn. A clip whose footfalls don't alternate is refused.
 - A character begins a gait with its left foot already down, so its first footfall is the right's.
 - After a stop, the stride resumes where it left off, so the feet always alternate.
 - Footfalls are reported while any gait is showing, however faintly.
@@ -30,7 +32,9 @@
 - Playing a gesture that's under way starts a second one on top of it. A gesture can't be canceled.
 - A bone without a track is at rest in a clip, and is left alone by a gesture.
 - A clip's last key leads around to its first. A gesture holds its first and last keys.
-- Rotations are blended along a chord and normalized, by the shorter way around. So keys that are far
-  apart turn a little unevenly, and a bone flips sides if two blended clips pass half a turn apart.
+- Rotations are blended along a chord and normalized, so those that are far apart turn a little
+  unevenly. From one key to the next, a bone takes the shorter way around.
+- A fade picks its way around at the end of the first tick that shows it. A fade that interrupts
+  another picks its own, and so does a gesture's fade out. One that's over within a tick is a cut.
 - While the gaits' weights are changing, the length of the ticks slightly affects when the feet land.
   It doesn't affect the distance.

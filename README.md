@@ -79,6 +79,9 @@ It prints `right`, `left`, `right` and then `4.0 m, with the arm at 1.0`.
   fading to, and `min_speed <= speed < max_speed`. The highest priority wins, and the first listed
   wins a tie. If the winner leads to the present clip, the character stays there.
 - **A gesture** plays once, on just the bones in its mask, over any gestures that began earlier.
+- **A fade turns a bone** by the shorter way from what's shown, and keeps to that side even if the
+  clips or gestures then move more than half a turn apart. Cuts and keyed jumps still jump, and one
+  of more than 60° lets the fade choose its side again.
 - **Cues** are markers other than footfalls. Every clip and gesture that's showing reports its own.
 - **Errors** are thrown as `blend::Error`. A tick is refused if its time or speed is negative, its
   speed isn't finite, or it could cover more than 100,000 steps, or as many laps of a loop with cues.
@@ -86,7 +89,18 @@ It prints `right`, `left`, `right` and then `4.0 m, with the arm at 1.0`.
   each worker thread its own rig.
 
 The generated out/blend.h documents each field, and can be called from C too. NOTES.md has the finer
-rules. With two gaits blended, a tick and its matrices take about 12 µs for 100 bones.
+rules. With two gaits blended, a tick and its matrices take about 20 µs for 100 bones.
+
+### Bones that turn right around
+Blended rotations cancel out as they near a whole turn apart, as a wheel's do on each lap. So once
+they've drifted more than 240° apart, counted the way that the fade took, **that bone's fade may start
+again from the rotation that's shown.** It still ends on time, but what's fading out no longer turns
+that bone. The rotation stays valid and doesn't jump, though it can briefly turn several times as
+fast as any clip does.
+
+**The limit:** a bone keeps to its side while it has at most 300° left to go. Past that, it may turn
+back and take the shorter way. And in a track that turns right around on each lap, or has a jump of
+more than 60°, any tick that turns the bone by more than 60° counts as a jump.
 
 ## What's proved
 - **Footfalls.** A tick reports exactly one footfall for each step that it begins, left and right in
@@ -98,6 +112,8 @@ rules. With two gaits blended, a tick and its matrices take about 12 µs for 100
   clips from their present weights, in proportion to the time, and the weights add up to the whole.
 - **Masks.** A bone that's outside the masks of the gestures that are playing has exactly the local
   pose that the blended clips give it.
+- **No trace.** When one clip is showing alone and no gesture is playing, each bone has exactly the
+  pose that's sampled from that clip, whatever came before.
 - A tick that's refused changes nothing.
 
 ## What's only tested
@@ -105,6 +121,8 @@ rules. With two gaits blended, a tick and its matrices take about 12 µs for 100
 - That each clip's gait is built from its own markers, and each fade gets its transition's duration
   and the tick's time.
 - The arithmetic of sampling, blending and matrices, and so that the pose itself moves smoothly.
+- That no bone snaps or changes sides in a fade, and the rule for bones that turn right around.
+- That a fade which has ended leaves its clip showing alone.
 - What a gesture does inside its mask, when it ends, and that it doesn't affect the stride or the fades.
 - Cues, which assets and ticks are refused, and the C++ classes.
 
