@@ -1,0 +1,178 @@
+// Draws whole rigs, and games to play on them.
+
+import random { Rng }
+import vectors { Vec3, vec3 }
+import ../blend { Character, Rig }
+import ../core/clip { Clip }
+import ../core/events { CueMarker }
+import ../core/gait { FootfallMarker }
+import ../core/gesture { Gesture }
+import ../core/library { Assets }
+import ../core/skeleton { Bone }
+import ../core/track { Key, Track }
+import ../core/transform { Quat, Transform }
+import ../core/transition { Transition }
+
+pub type Action = play(Int) | tick(Int, F32)  // A tick has milliseconds and a speed.
+
+pub data Game { assets: Assets, first_clip: Int, actions: List<Action> }
+
+pub fn Game.character(self) -> Character { Character.new(Rig.new(@assets), @first_clip) }
+
+pub fn perform(edit character: Character, action: Action) {
+  match action {
+    :play(gesture) => character.play(gesture)
+    :tick(ms, speed) => character.tick(ms * 1ms, speed)
+  }
+}
+
+// Times are multiples of this many milliseconds, so that keys, markers and ticks often coincide.
+pub const grid_ms = 20
+
+pub fn any_game(seed: u32) -> Game {
+  var rng = random.new(seed)
+  var assets = Assets { bones: any_tree(edit rng, 1 + rng.below(5)), clips: [] }
+  for _ in 0..2 + rng.below(4) { assets.clips.push(any_clip(edit rng, assets.bones.size)) }
+  for _ in 0..1 + rng.below(3) {
+    assets.gestures.push(any_gesture(edit rng, assets.bones.size))
+  }
+
+  for _ in 0..3 + rng.below(10) {
+    assets.transitions.push(any_transition(edit rng, assets.clips.size))
+  }
+
+  var actions = List<Action>(), speed: F32 = 1.0
+  for _ in 0..40 {
+    if rng.chance(0.15) { actions.push(:play(rng.below(assets.gestures.size))) }
+    if rng.chance(0.4) { speed = F32(rng.below(5)) }
+    ms = match rng.below(10) {
+      0 => 0
+      1 => rng.below(3000)
+      2..=5 => rng.below(8) * grid_ms
+      else => rng.below(100)
+    }
+
+    actions.push(:tick(ms, speed))
+  }
+
+  Game { first_clip: rng.below(assets.clips.size), assets, actions }
+}
+
+// A parent may be listed before or after its children, and there may be several roots.
+fn any_tree(edit rng: Rng, size: Size) -> List<Bone> {
+  var order = List.filled_by(size, bone => bone)
+  rng.shuffle(edit order)
+  var bones = List.filled_by(size, _ => Bone { parent: none, rest: any_transform(edit rng) })
+  for i in 1..size {
+    if rng.chance(0.8) { bones[order[i]].parent = order[rng.below(i)] }
+  }
+
+  bones
+}
+
+fn any_clip(edit rng: Rng, bone_count: Size) -> Clip {
+  duration = any_duration(edit rng)
+  tracks = any_tracks(edit rng, bone_count, duration)
+  var clip = Clip { duration, tracks, cues: any_cues(edit rng, duration) }
+  if rng.chance(0.65) {
+    clip.footfalls = any_footfalls(edit rng, duration)
+    clip.distance = F32(1.0 + 3.0 * rng.float())
+  }
+
+  clip
+}
+
+// Two, four or six uneven steps, which begin with either foot, and are listed in any order.
+pub fn any_footfalls(edit rng: Rng, duration: Duration) -> List<FootfallMarker> {
+  var markers = List<FootfallMarker>()
+  first = rng.below(2)
+  for i, at in any_times(edit rng, 2 + 2 * rng.below(3), duration - 1us) {
+    marker = FootfallMarker { at, foot: if (first + i) % 2 == 0 { :left } else { :right } }
+
+    // One at the start of the loop may be marked there, at the end, or at both.
+    is_at_end = at == 0s and rng.chance(0.6)
+    if is_at_end { markers.push(FootfallMarker { ..marker, at: duration }) }
+    if not is_at_end or rng.chance(0.5) { markers.push(marker) }
+  }
+
+  rng.shuffle(edit markers)
+  markers
+}
+
+fn any_gesture(edit rng: Rng, bone_count: Size) -> Gesture {
+  duration = any_duration(edit rng)
+  Gesture {
+    duration,
+    tracks: any_tracks(edit rng, bone_count, duration),
+    mask: List.filled_by(rng.below(bone_count + 2), _ => rng.below(bone_count)),
+    fade_in: any_fade(edit rng),
+    fade_out: any_fade(edit rng),
+    cues: any_cues(edit rng, duration),
+  }
+}
+
+fn any_transition(edit rng: Rng, clip_count: Size) -> Transition {
+  min_speed = F32(rng.below(5))
+  Transition {
+    from: if rng.chance(0.5) { rng.below(clip_count) } else { none },
+    to: rng.below(clip_count),
+    min_speed,
+    max_speed: if rng.chance(0.2) { F32.infinity() } else { min_speed + F32(1 + rng.below(2)) },
+    priority: rng.below(3) - 1,
+    fade: any_fade(edit rng),
+  }
+}
+
+fn any_duration(edit rng: Rng) -> Duration { (10 + rng.below(60)) * grid_ms * 1ms }
+
+fn any_fade(edit rng: Rng) -> Duration {
+  if rng.chance(0.15) { 0s } else { (1 + rng.below(40)) * grid_ms * 1ms }
+}
+
+// Returns different times up to `last`, in order. The ends are drawn more often than the others.
+fn any_times(edit rng: Rng, count: Size, last: Duration) -> List<Duration> {
+  var slots = Set<Int>()
+  top = last.ms() / grid_ms
+  while slots.size < count {
+    slots.add(if rng.chance(0.25) { top * rng.below(2) } else { rng.below(top + 1) })
+  }
+
+  slots.keys().sorted().map(slot => slot * grid_ms * 1ms)
+}
+
+fn any_cues(edit rng: Rng, duration: Duration) -> List<CueMarker> {
+  any_times(edit rng, rng.below(4), duration).map(at => CueMarker { at, id: rng.below(2) })
+}
+
+fn any_tracks(edit rng: Rng, bone_count: Size, duration: Duration) -> List<Track> {
+  var tracks = List<Track>()
+  for bone in 0..bone_count {
+    if rng.chance(0.2) { continue }
+    times = any_times(edit rng, 1 + rng.below(4), duration)
+    var keys = times.map(at => Key { at, transform: any_transform(edit rng) })
+
+    // Keys at both ends of a loop would otherwise make a jump.
+    if times[0] == 0s and times.last() == duration {
+      keys[keys.size - 1].transform = keys[0].transform
+    }
+
+    tracks.push(Track { bone, keys })
+  }
+
+  rng.shuffle(edit tracks)
+  tracks
+}
+
+fn any_transform(edit rng: Rng) -> Transform {
+  [x, y, z, w] = List.filled_by(4, _ => F32(rng.normal())) else never
+  Transform {
+    translation: any_vector(edit rng),
+    rotation: Quat { x, y, z, w },
+    scale: any_vector(edit rng) + 0.5,
+  }
+}
+
+// Each part is from 0 to 1.
+fn any_vector(edit rng: Rng) -> Vec3<F32> {
+  vec3(F32(rng.float()), F32(rng.float()), F32(rng.float()))
+}
