@@ -1,9 +1,113 @@
 // Plays random games on random rigs.
 
 import vectors { Vec3, vec3 }
+import ../blend { Frame }
+import ../core/events { Source }
 import ../core/skeleton { Bone }
+import ../core/track { Key }
 import ../core/transform { Transform }
 import ./games { any_game, perform }
+import ./playback { Heard, Playback }
+
+fn ms_of(time: Duration) -> F64 { F64(time.micros()) / 1000.0 }
+
+fn rank(source: Source) -> Int {
+  match source {
+    :clip(clip) => clip
+    :gesture(gesture) => -1 - gesture
+  }
+}
+
+fn expect_events(frame: Frame, heard: Heard) {
+  expect frame.distance.is_near(heard.distance, 1e-7)
+  expect frame.footfalls.map(footfall => footfall.foot) == heard.footfalls.map(((foot, _)) => foot)
+  for i, (_, after) in heard.footfalls {
+    expect ms_of(frame.footfalls[i].after).is_near(after, 0.1)
+  }
+
+  expect frame.cues.map(cue => cue.after).is_sorted()
+  cues = frame.cues.sorted_by(cue => (rank(cue.source), cue.id, cue.after))
+  expected = heard.cues.sorted_by(cue => (rank(cue.source), cue.id, cue.after))
+  expect cues.map(cue => (cue.source, cue.id)) == expected.map(cue => (cue.source, cue.id))
+  for i, cue in cues { expect ms_of(cue.after).is_near(expected[i].after, 0.1) }
+}
+
+// The parts of a transform that are blended in a straight line.
+data Place { translation: Vec3<F32>, scale: Vec3<F32> }
+
+fn place_of(transform: Transform) -> Place {
+  Place { translation: transform.translation, scale: transform.scale }
+}
+
+fn Place.mix(self, other: Place, share: F64) -> Place {
+  Place {
+    translation: @translation.mix(other.translation, F32(share)),
+    scale: @scale.mix(other.scale, F32(share)),
+  }
+}
+
+// The first and last keys are held.
+fn place_at(keys: [Key], ms: F64) -> Place {
+  before = keys.last_where(key => ms_of(key.at) <= ms) else return place_of(keys[0].transform)
+  after = keys.first_where(key => ms_of(key.at) > ms) else return place_of(before.transform)
+  share = (ms - ms_of(before.at)) / ms_of(after.at - before.at)
+  place_of(before.transform).mix(place_of(after.transform), share)
+}
+
+fn expected_place(model: Playback, bone: Int) -> Place {
+  rest = place_of(model.assets.bones[bone].rest)
+  var place = rest, total = 0.0
+  for number, clip in model.assets.clips {
+    weight = model.weight(number)
+    if weight == 0.0 { continue }
+    var own = rest
+    if clip.tracks.first_where(track => track.bone == bone) is some(track) {
+      laps = [-1, 0, 1].flat_map(lap => track.keys.map(key => Key {
+        ..key,
+        at: key.at + clip.duration * lap,
+      }))
+
+      own = place_at(laps, model.time(number).floor_mod(ms_of(clip.duration)))
+    }
+
+    total += weight
+    place = place.mix(own, weight / total)
+  }
+
+  for (number, ms) in model.gestures {
+    gesture = model.assets.gestures[number]
+    if not (gesture.mask.has(bone) and 0 < ms < gesture.duration.ms()) { continue }
+    track = gesture.tracks.first_where(track => track.bone == bone) else continue
+    rising = F64(ms) / ms_of(gesture.fade_in)
+    falling = F64(gesture.duration.ms() - ms) / ms_of(gesture.fade_out)
+    place = place.mix(place_at(track.keys, F64(ms)), min(min(rising, falling), 1.0))
+  }
+
+  place
+}
+
+test "on any rig, the weights, distance, markers and places agree with a plain model" (seed: u32) {
+  game = any_game(seed)
+  var character = game.character(), model = Playback.new(game.assets, game.first_clip)
+  for action in game.actions {
+    perform(edit character, action)
+    match action {
+      :play(gesture) => model.play(gesture)
+      :tick(ms, speed) => expect_events(character.frame(), model.tick(ms, speed))
+    }
+
+    expect character.frame().clip == model.target
+    for clip in 0..game.assets.clips.size {
+      expect character.weight(clip).is_near(model.weight(clip), 1e-7)
+    }
+
+    for bone, shown in character.frame().pose {
+      place = expected_place(model, bone)
+      expect (shown.translation - place.translation).length() < 0.001
+      expect (shown.scale - place.scale).length() < 0.001
+    }
+  }
+}
 
 test "on any rig, a gesture changes only the bones in its mask, and only while it plays" (
   seed: u32,
