@@ -9,6 +9,7 @@ import ../core/library { Assets }
 import ../core/samples { chain, degrees_between, fades_by_speed }
 import ../core/track { Key, Track }
 import ../core/transform { Quat, Transform }
+import ./playback { Playback }
 
 type Rotation = Vec4<F64>
 
@@ -28,15 +29,18 @@ data Style {
   reach: F64,
   shares_center: Bool = false,
   has_jumps: Bool = false,
+  has_wheels: Bool = false,
   fades: List<Int>,
   longest_tick: Int,
+  tick_count: Int = 40,
 }
 
 const lap_ms = 1500
 const clip_count = 4
 const gesture_count = 3
 
-// Keys at pairs of milliseconds and rotations, which all have the sign that's nearer to the center.
+// Keys at pairs of milliseconds and rotations. Except in a wheel, they all have the sign that's
+// nearer to the center.
 data Swing { keys: List<(Int, Rotation)> }
 
 fn any_swing(edit rng: Rng, style: Style, center: Rotation, is_flat: Bool) -> Swing {
@@ -53,10 +57,26 @@ fn any_swing(edit rng: Rng, style: Style, center: Rotation, is_flat: Bool) -> Sw
   Swing { keys }
 }
 
-fn Swing.at(self, ms: Int) -> Rotation {
-  next = @keys.find_where(key => key.0 > ms) else panic("the time is inside the lap")
+// Turns right around on each lap.
+fn any_wheel(edit rng: Rng, center: Rotation, is_flat: Bool) -> Swing {
+  toward = any_rotation(edit rng, is_flat)
+  across = (toward - center * toward.dot(center)).normalize_or_zero()
+  keys = List.filled_by(4, third => {
+    half = F64(third * 60).to_radians()
+    (third * lap_ms / 3, center * half.cos() + across * half.sin())
+  })
+
+  Swing { keys }
+}
+
+// The time runs on from one lap into the next, and so does the rotation's sign.
+fn Swing.at(self, time: F64) -> Rotation {
+  ms = time.floor_mod(F64(lap_ms))
+  next = @keys.find_where(key => F64(key.0) > ms) else panic("the time is inside the lap")
   (from, to) = (@keys[next - 1], @keys[next])
-  from.1.mix(to.1, F64(ms - from.0) / F64(to.0 - from.0)).normalize_or_zero()
+  q = from.1.mix(to.1, (ms - F64(from.0)) / F64(to.0 - from.0)).normalize_or_zero()
+  is_wheel = @keys[0].1.dot(@keys[@keys.size - 1].1) < 0.0
+  if is_wheel and time.floor_mod(F64(2 * lap_ms)) >= F64(lap_ms) { -q } else { q }
 }
 
 // An asset may spell any key as q or as -q.
@@ -82,7 +102,14 @@ fn any_game(seed: u32, style: Style) -> Game {
   for edit transition in assets.transitions { transition.fade = style.any_fade(edit rng) }
   for index in 0..clip_count + gesture_count {
     if not style.shares_center { center = any_rotation(edit rng, is_flat) }
-    swings.push(any_swing(edit rng, style, center, is_flat))
+    swings.push(
+      if style.has_wheels and rng.chance(0.5) {
+        any_wheel(edit rng, center, is_flat)
+      } else {
+        any_swing(edit rng, style, center, is_flat)
+      }
+    )
+
     (duration, tracks) = (lap_ms * 1ms, swings[index].tracks(edit rng))
     if index < clip_count {
       assets.clips.push(Clip { duration, tracks })
@@ -93,9 +120,10 @@ fn any_game(seed: u32, style: Style) -> Game {
   }
 
   var actions = List<Action>(), clip = 0
-  for _ in 0..40 {
-    if rng.chance(0.12) { actions.push(:play(rng.below(gesture_count))) }
-    if rng.chance(0.3) { clip = rng.below(clip_count) }
+  calm = F64(style.tick_count) / 40.0
+  for _ in 0..style.tick_count {
+    if rng.chance(0.12 / calm) { actions.push(:play(rng.below(gesture_count))) }
+    if rng.chance(0.3 / calm) { clip = rng.below(clip_count) }
     actions.push(:tick(clip, 1 + rng.below(style.longest_tick)))
   }
 
@@ -172,63 +200,68 @@ test "a rotation has a length of 1, however wild the keys and the ticks are" (se
 // A fade that has begun. `sign` is the way around that it took, and `weight` is what's left of it.
 data Term { swing: Int, sign: F64, weight: F64 }
 
-// A gesture, which stays in the model after it ends. It fades in and out as two terms.
-data Layered { gesture: Int, ms: Int = 0, weight: F64 = 0.0, terms: List<Term> }
-
-// Keeps every fade that ever began, with the way that was shorter when it first showed.
-data Model {
-  times: List<Int> = List.filled(clip_count, 0),
+// Keeps every fade since the last restart, with the way that was shorter when it first showed.
+data Fades {
   terms: List<Term> = [Term { swing: 0, sign: 1.0, weight: 1.0 }],
-  left_ms: Int = 0,
-  gestures: List<Layered> = [],
-  // Whether a blend has had rotations two thirds of a turn apart, which the model doesn't cover.
-  is_stretched: Bool = false,
+  // What's left of the rotation that was shown at the last restart.
+  held: Rotation = Vec4<F64>.zero(),
+  shown: Rotation = Vec4<F64>.zero(),
+  // A sum that's shorter than this starts the fade again.
+  shortest: F64,
+  restarts: Int = 0,
+  turns_back: Int = 0,
 }
 
-// Keeps `kept` of the terms, gives the rest to `to`, and returns the blend.
-fn Model.fade(
-  edit self,
-  edit terms: List<Term>,
-  rotations: [Rotation],
-  to: Int,
-  kept: F64,
-) -> Rotation {
-  if terms[terms.size - 1].swing != to {
-    sign = if total(terms, rotations).dot(rotations[to]) < 0.0 { -1.0 } else { 1.0 }
-    terms.push(Term { swing: to, sign, weight: 0.0 })
-  }
+fn Fades.target(self) -> Int { @terms[@terms.size - 1].swing }
 
-  for edit term in terms { term.weight *= kept }
-  terms[terms.size - 1].weight += 1.0 - kept
-  if total(terms, rotations).length() < 0.501 { @is_stretched = true }
-  total(terms, rotations).normalize_or_zero()
-}
-
-fn total(terms: [Term], rotations: [Rotation]) -> Rotation {
-  var sum = Vec4<F64>.zero()
-  for term in terms { sum += rotations[term.swing] * (term.sign * term.weight) }
+fn Fades.total(self, rotations: [Rotation]) -> Rotation {
+  var sum = @held
+  for term in @terms { sum += rotations[term.swing] * (term.sign * term.weight) }
   sum
 }
 
-fn Model.tick(edit self, game: Game, clip: Int, ms: Int) -> Rotation {
-  if clip != @terms[@terms.size - 1].swing { @left_ms = game.assets.transitions[clip].fade.ms() }
-  kept = if ms >= @left_ms { 0.0 } else { 1.0 - F64(ms) / F64(@left_ms) }
-  @left_ms = max(@left_ms - ms, 0)
-  for index in 0..clip_count {
-    is_showing = @terms.any(term => term.swing == index and term.weight > 0.0)
-    @times[index] = (if is_showing { @times[index] + ms } else { ms }) % lap_ms
+// Keeps `kept` of what's showing, gives the rest to `to`, and returns the blend.
+fn Fades.fade(edit self, rotations: [Rotation], to: Int, kept: F64) -> Rotation {
+  if @target() != to {
+    sign = if @total(rotations).dot(rotations[to]) < 0.0 { -1.0 } else { 1.0 }
+    @terms.push(Term { swing: to, sign, weight: 0.0 })
   }
 
-  var terms = copy @terms, gestures = copy @gestures
-  clips = List.filled_by(clip_count, index => game.swings[index].at(@times[index]))
-  var shown = @fade(edit terms, clips, clip, kept)
-  for edit one in gestures {
+  @held *= kept
+  for edit term in @terms { term.weight *= kept }
+  @terms[@terms.size - 1].weight += 1.0 - kept
+  if @total(rotations).length() < @shortest {
+    var sign = @terms[@terms.size - 1].sign
+    left_to_go = 2.0 * (@shown.dot(rotations[to]) * sign).clamp(-1.0, 1.0).acos().to_degrees()
+    if left_to_go > 300.0 { (sign, @turns_back) = (-sign, @turns_back + 1) }
+    (@held, @terms) = (@shown * kept, [Term { swing: to, sign, weight: 1.0 - kept }])
+    @restarts += 1
+  }
+
+  @shown = @total(rotations).normalize_or_zero()
+  @shown
+}
+
+// A gesture, which stays in the model after it ends. It fades in and out as two terms.
+data Layered { gesture: Int, ms: Int = 0, weight: F64 = 0.0, fades: Fades }
+
+data Model { clips: Fades, left_ms: Int = 0, gestures: List<Layered> = [] }
+
+// `playback` has already had the tick.
+fn Model.tick(edit self, game: Game, playback: Playback, ms: Int) -> Rotation {
+  if playback.target != @clips.target() { @left_ms = playback.fade_ms }
+  kept = if ms >= @left_ms { 0.0 } else { 1.0 - F64(ms) / F64(@left_ms) }
+  @left_ms = max(@left_ms - ms, 0)
+
+  rotations = List.filled_by(clip_count, clip => game.swings[clip].at(playback.time(clip)))
+  var shown = @clips.fade(rotations, playback.target, kept)
+  for edit one in @gestures {
     gesture = game.assets.gestures[one.gesture]
     (rise, fall, was) = (gesture.fade_in.ms(), gesture.fade_out.ms(), one.ms)
     one.ms = min(one.ms + ms, lap_ms)
-    both = [shown, game.swings[clip_count + one.gesture].at(min(one.ms, lap_ms - 1))]
+    both = [shown, game.swings[clip_count + one.gesture].at(F64(min(one.ms, lap_ms - 1)))]
     if was < rise <= lap_ms - fall < one.ms {
-      _ = @fade(edit one.terms, both, 1, 0.0)
+      _ = one.fades.fade(both, 1, 0.0)
       one.weight = 1.0
     }
 
@@ -239,19 +272,18 @@ fn Model.tick(edit self, game: Game, clip: Int, ms: Int) -> Rotation {
     }
 
     shown = if weight == 0.0 or weight == 1.0 {
-      @fade(edit one.terms, both, if weight == 1.0 { 1 } else { 0 }, 0.0)
+      one.fades.fade(both, if weight == 1.0 { 1 } else { 0 }, 0.0)
     } else if weight == one.weight {
-      @fade(edit one.terms, both, one.terms[one.terms.size - 1].swing, 1.0)
+      one.fades.fade(both, one.fades.target(), 1.0)
     } else if weight > one.weight {
-      @fade(edit one.terms, both, 1, (1.0 - weight) / (1.0 - one.weight))
+      one.fades.fade(both, 1, (1.0 - weight) / (1.0 - one.weight))
     } else {
-      @fade(edit one.terms, both, 0, weight / one.weight)
+      one.fades.fade(both, 0, weight / one.weight)
     }
 
     one.weight = weight
   }
 
-  (@terms, @gestures) = (terms, gestures)
   shown
 }
 
@@ -259,25 +291,47 @@ fn ramp(ms: Int, fade: Int) -> F64 {
   if ms >= fade { 1.0 } else { F64(ms) / F64(fade) }
 }
 
-// Returns whether the model covered the whole game.
-fn compare_with_model(game: Game) -> Bool {
-  var character = Character.new(Rig.new(game.assets), 0), model = Model {}
+// `miss` is the most degrees by which the library and the model differed.
+data Comparison { miss: F32, restarts: Int, turns_back: Int }
+
+fn compare(game: Game, shortest: F64) -> Comparison {
+  var character = Character.new(Rig.new(game.assets), 0), playback = Playback.new(game.assets, 0)
+  var model = Model { clips: Fades { shortest } }, miss: F32 = 0.0
   for action in game.actions {
     match action {
       :play(gesture) => {
         character.play(gesture)
-        model.gestures.push(Layered { gesture, terms: [Term { swing: 0, sign: 1.0, weight: 1.0 }] })
+        model.gestures.push(Layered { gesture, fades: Fades { shortest } })
       }
       :tick(clip, ms) => {
         character.tick(ms * 1ms, F32(clip))
-        expected = transform_of(model.tick(game, clip, ms))
-        if model.is_stretched { return false }
-        expect degrees_between(character.frame().pose[0], expected) < 0.01
+        _ = playback.tick(ms, F32(clip))
+        expected = transform_of(model.tick(game, playback, ms))
+        degrees = degrees_between(character.frame().pose[0], expected)
+        expect degrees.is_finite()
+        miss = max(miss, degrees)
       }
     }
   }
 
-  true
+  fades = model.gestures.map(one => one.fades) + [model.clips]
+  Comparison {
+    miss,
+    restarts: fades.sum(one => one.restarts),
+    turns_back: fades.sum(one => one.turns_back),
+  }
+}
+
+// The sum of two rotations that are 240° apart has a length of 0.5. When one is within a rounding
+// error of that, the library's F32s may put the restart a tick to either side of the model's.
+fn compare_with_model(game: Game) -> Comparison {
+  var comparison = compare(game, 0.5)
+  for error in [2e-7, -2e-7, 1e-6, -1e-6] {
+    if comparison.miss >= 0.01 { comparison = compare(game, 0.5 + error) }
+  }
+
+  expect comparison.miss < 0.01
+  comparison
 }
 
 test "each fade keeps to the way that was shorter when it first showed" (seed: u32) {
@@ -285,7 +339,28 @@ test "each fade keeps to the way that was shorter when it first showed" (seed: u
 }
 
 // A gesture has the same weight on both sides of its peak, as its rotations get too far apart.
-expect not compare_with_model(any_game(4169945953, gentle()))
+expect compare_with_model(any_game(4169945953, gentle())).restarts > 0
+
+// The ticks are short enough that none turns a bone by 60°, which would count as a jump.
+fn spinning() -> Style {
+  Style {
+    reach: 80.0,
+    has_wheels: true,
+    fades: [700, 1500, 3000],
+    longest_tick: 12,
+    tick_count: 700,
+  }
+}
+
+test "a fade whose rotations drift too far apart starts again from what's shown" (seed: u32) {
+  _ = compare_with_model(any_game(seed, spinning()))
+}
+
+test "the games with wheels do start fades again, and some of those turn back" {
+  games = List.filled_by(200, seed => compare_with_model(any_game(u32(seed), spinning())))
+  expect games.count(game => game.restarts > 0) >= 100
+  expect games.count(game => game.turns_back > 0) >= 10
+}
 
 // Here every sign in the model is 1, so it's a plain weighted average.
 test "rotations that stay well under half a turn apart are just averaged" (seed: u32) {
@@ -297,5 +372,5 @@ test "rotations that stay well under half a turn apart are just averaged" (seed:
     longest_tick: each(30, 300, 2000),
   }
 
-  expect compare_with_model(any_game(seed, style))
+  expect compare_with_model(any_game(seed, style)).restarts == 0
 }
