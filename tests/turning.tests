@@ -1,5 +1,6 @@
 // Fades bones between rotations about z that are around half a turn apart.
 
+import random { Rng }
 import ../blend { Character, Rig }
 import ../core/clip { Clip }
 import ../core/gesture { Gesture }
@@ -222,4 +223,82 @@ test "a bone goes just one way between keys that are half a turn apart" {
   from = F32(each(0..36) * 10)
   var character = fading([looping(400ms, [(0, from), (200, from + 180.0)])], 0s)
   character.glide(400, 0.0)
+}
+
+// Angles at every 250 ms, which may wander around any number of times, at up to 0.4° a millisecond.
+fn any_path(edit rng: Rng) -> List<(Int, F32)> {
+  var degrees = 360.0 * rng.float()
+  drift = 120.0 * rng.float() - 60.0
+  List.filled_by(10, i => {
+    degrees += drift + 80.0 * rng.float() - 40.0
+    (i * 250, F32(degrees))
+  })
+}
+
+// Adds whole turns to the bone's angle, to bring it within half a turn of `near`.
+fn Character.angle_near(self, near: F32) -> F32 {
+  near + (degrees_of(@frame().pose[0]) - near + 180.0).floor_mod(360.0) - 180.0
+}
+
+// Plays 1 ms. A fade that has started again may turn the bone by over 3° in that time, but unlike a
+// jump, such a turn shrinks with the tick.
+fn Character.sweep(edit self, speed: F32) {
+  var finer = copy self
+  @tick(1ms, speed)
+  if degrees_between(finer.frame().pose[0], @frame().pose[0]) <= 3.0 { return }
+  for _ in 0..100 {
+    before = finer.frame().pose[0]
+    finer.tick(10us, speed)
+    expect degrees_between(before, finer.frame().pose[0]) <= 0.1
+  }
+}
+
+// Watches a fade of 2 s between two paths, with no model. Returns the most degrees that its ends
+// were apart, or none if it ever had over 300° left to go.
+fn watch_fade(seed: u32, is_gesture: Bool) -> F32? {
+  var rng = random.new(seed)
+  (from, to) = (looping(3s, any_path(edit rng)), looping(3s, any_path(edit rng)))
+  gesture = Gesture { duration: 3s, tracks: to.tracks, mask: [0], fade_in: 2s }
+  var character = fading([from, to], 2s, [gesture])
+  var leaving = fading([from], 0s), arriving = fading([to], 0s)
+  if is_gesture { character.play(0) }
+
+  var shown: F32 = 0.0, source: F32 = 0.0, target: F32 = 0.0, widest: F32 = 0.0, is_in_limit = true
+  for ms in 1..=2000 {
+    character.sweep(if is_gesture { 0.0 } else { 1.0 })
+    leaving.tick(1ms, 0.0)
+    arriving.tick(1ms, 0.0)
+    was = shown
+    (shown, source) = (character.angle_near(shown), leaving.angle_near(source))
+    target = arriving.angle_near(if ms == 1 { source } else { target })
+    widest = max(widest, (target - source).abs())
+
+    // Rounding could settle a tie either way, at half a turn or at the limit.
+    if ms == 1 and widest > 179.99 { is_in_limit = false }
+    if ms > 1 and (target - was).abs() > 299.9 { is_in_limit = false }
+  }
+
+  expect degrees_between(character.frame().pose[0], arriving.frame().pose[0]) < 0.001
+  if not is_in_limit { return none }
+
+  // A bone that had changed sides would end a whole turn away.
+  expect shown.is_near(target, 0.01)
+  widest
+}
+
+test "any fade is smooth, ends on time, and keeps its side with at most 300° to go" (
+  seed: u32,
+  is_gesture: Bool,
+) {
+  _ = watch_fade(seed, is_gesture)
+}
+
+test "a fade that keeps starting again until it's nearly over turns fast, but doesn't jump" {
+  _ = watch_fade(197608, false)
+}
+
+test "the drawn fades include some past the limit, and some within it that get a whole turn apart" {
+  fades = List.filled_by(100, seed => watch_fade(u32(seed), seed % 2 == 0))
+  expect fades.count(widest => widest is none) >= 5
+  expect fades.count(widest => (widest else 0.0) > 360.0) >= 10
 }
