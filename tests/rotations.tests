@@ -1,4 +1,4 @@
-// Plays random games on random rigs of one bone, and watches its rotation.
+// Plays random games on random rigs, and watches the bones' rotations.
 
 import random { Rng }
 import vectors { Vec4, vec4 }
@@ -9,6 +9,7 @@ import ../core/library { Assets }
 import ../core/samples { chain, degrees_between, fades_by_speed }
 import ../core/track { Key, Track }
 import ../core/transform { Quat, Transform }
+import ./games { any_footfalls }
 import ./playback { Playback }
 
 type Rotation = Vec4<F64>
@@ -33,7 +34,12 @@ data Style {
   fades: List<Int>,
   longest_tick: Int,
   tick_count: Int = 40,
+  // A whole body has three bones, gestures with different masks, and mostly gaits for clips.
+  is_whole_body: Bool = false,
 }
+
+// Runs the test both with one bone and with a whole body.
+fn Style.on_each_body(self) -> Style { Style { ..self, is_whole_body: each(false, true) } }
 
 const lap_ms = 1500
 const clip_count = 4
@@ -80,42 +86,55 @@ fn Swing.at(self, time: F64) -> Rotation {
 }
 
 // An asset may spell any key as q or as -q.
-fn Swing.tracks(self, edit rng: Rng) -> List<Track> {
+fn Swing.track(self, edit rng: Rng, bone: Int) -> Track {
   var keys = List<Key>()
   for (ms, q) in @keys {
     keys.push(Key { at: ms * 1ms, transform: transform_of(if rng.chance(0.5) { q } else { -q }) })
   }
 
-  [Track { bone: 0, keys }]
+  Track { bone, keys }
 }
 
 type Action = play(Int) | tick(Int, Int)  // A tick has a clip to head for, and milliseconds.
 
-// `swings` has the clips' and then the gestures'.
-data Game { swings: List<Swing>, assets: Assets, actions: List<Action> }
+fn speed_for(clip: Int) -> F32 { F32(clip) + 0.5 }
+
+// For each bone, `swings` has the clips' and then the gestures'.
+data Game { swings: List<List<Swing>>, assets: Assets, actions: List<Action> }
 
 fn any_game(seed: u32, style: Style) -> Game {
-  var rng = random.new(seed), swings = List<Swing>()
+  bones = chain(if style.is_whole_body { 3 } else { 1 })
+  var rng = random.new(seed), swings = List.filled(bones.size, List<Swing>())
   is_flat = rng.chance(0.5)
-  var center = any_rotation(edit rng, is_flat)
-  var assets = Assets { bones: chain(1), clips: [], transitions: fades_by_speed(clip_count, 0s) }
+  var centers = bones.map(_ => any_rotation(edit rng, is_flat))
+  var assets = Assets { bones, clips: [], transitions: fades_by_speed(clip_count, 0s) }
   for edit transition in assets.transitions { transition.fade = style.any_fade(edit rng) }
+  duration = lap_ms * 1ms
   for index in 0..clip_count + gesture_count {
-    if not style.shares_center { center = any_rotation(edit rng, is_flat) }
-    swings.push(
-      if style.has_wheels and rng.chance(0.5) {
-        any_wheel(edit rng, center, is_flat)
-      } else {
-        any_swing(edit rng, style, center, is_flat)
-      }
-    )
+    var tracks = List<Track>()
+    for bone, edit center in centers {
+      if not style.shares_center { center = any_rotation(edit rng, is_flat) }
+      swings[bone].push(
+        if style.has_wheels and rng.chance(0.5) {
+          any_wheel(edit rng, center, is_flat)
+        } else {
+          any_swing(edit rng, style, center, is_flat)
+        }
+      )
 
-    (duration, tracks) = (lap_ms * 1ms, swings[index].tracks(edit rng))
-    if index < clip_count {
-      assets.clips.push(Clip { duration, tracks })
-    } else {
+      tracks.push(swings[bone][index].track(edit rng, bone))
+    }
+
+    if index >= clip_count {
       (fade_in, fade_out) = (style.any_fade(edit rng), style.any_fade(edit rng))
-      assets.gestures.push(Gesture { duration, tracks, mask: [0], fade_in, fade_out })
+      mask = if style.is_whole_body { List.filled_by(3, _ => rng.below(3)) } else { [0] }
+      assets.gestures.push(Gesture { duration, tracks, mask, fade_in, fade_out })
+    } else if style.is_whole_body and rng.chance(0.7) {
+      footfalls = any_footfalls(edit rng, duration)
+      distance = F32(5.0 + 3.0 * rng.float())
+      assets.clips.push(Clip { duration, tracks, footfalls, distance })
+    } else {
+      assets.clips.push(Clip { duration, tracks })
     }
   }
 
@@ -137,19 +156,21 @@ fn gentle() -> Style {
 }
 
 test "no bone snaps, whatever fades and gestures are under way" (seed: u32) {
-  game = any_game(seed, gentle())
+  game = any_game(seed, gentle().on_each_body())
   var character = Character.new(Rig.new(game.assets), 0)
   for action in game.actions {
     match action {
       :play(gesture) => character.play(gesture)
       :tick(clip, ms) => {
-        shown = character.frame().pose[0]
-        character.tick(0s, F32(clip))
-        expect character.frame().pose[0] == shown
+        shown = copy character.frame().pose
+        character.tick(0s, speed_for(clip))
+        expect character.frame().pose == shown
         for _ in 0..ms {
-          before = character.frame().pose[0]
-          character.tick(1ms, F32(clip))
-          expect degrees_between(before, character.frame().pose[0]) <= 3.0
+          before = copy character.frame().pose
+          character.tick(1ms, speed_for(clip))
+          for bone, now in character.frame().pose {
+            expect degrees_between(before[bone], now) <= 3.0
+          }
         }
       }
     }
@@ -157,9 +178,9 @@ test "no bone snaps, whatever fades and gestures are under way" (seed: u32) {
 }
 
 test "fades and gestures that have ended leave no trace" (seed: u32) {
-  game = any_game(seed, gentle())
+  game = any_game(seed, gentle().on_each_body())
 
-  // The twin has the same timing, but only the first clip turns its bone.
+  // The twin has the same timing, but only the first clip turns its bones.
   var bare = copy game.assets
   for edit clip in bare.clips[1..] { clip.tracks.clear() }
   var character = Character.new(Rig.new(game.assets), 0), twin = Character.new(Rig.new(bare), 0)
@@ -167,8 +188,8 @@ test "fades and gestures that have ended leave no trace" (seed: u32) {
     match action {
       :play(gesture) => character.play(gesture)
       :tick(clip, ms) => {
-        character.tick(ms * 1ms, F32(clip))
-        twin.tick(ms * 1ms, F32(clip))
+        character.tick(ms * 1ms, speed_for(clip))
+        twin.tick(ms * 1ms, speed_for(clip))
       }
     }
   }
@@ -184,16 +205,17 @@ test "a rotation has a length of 1, however wild the keys and the ticks are" (se
     longest_tick: each(30, 1000),
   }
 
-  game = any_game(seed, style)
+  game = any_game(seed, style.on_each_body())
   var character = Character.new(Rig.new(game.assets), 0)
   for action in game.actions {
     match action {
       :play(gesture) => character.play(gesture)
-      :tick(clip, ms) => character.tick(ms * 1ms, F32(clip))
+      :tick(clip, ms) => character.tick(ms * 1ms, speed_for(clip))
     }
 
-    rotation = character.frame().pose[0].rotation
-    expect rotation.dot(rotation).is_near(1.0, 0.00001)
+    for bone in character.frame().pose {
+      expect bone.rotation.dot(bone.rotation).is_near(1.0, 0.00001)
+    }
   }
 }
 
@@ -245,7 +267,8 @@ fn Fades.fade(edit self, rotations: [Rotation], to: Int, kept: F64) -> Rotation 
 // A gesture, which stays in the model after it ends. It fades in and out as two terms.
 data Layered { gesture: Int, ms: Int = 0, weight: F64 = 0.0, fades: Fades }
 
-data Model { clips: Fades, left_ms: Int = 0, gestures: List<Layered> = [] }
+// One bone's rotation.
+data Model { bone: Int, clips: Fades, left_ms: Int = 0, gestures: List<Layered> = [] }
 
 // `playback` has already had the tick.
 fn Model.tick(edit self, game: Game, playback: Playback, ms: Int) -> Rotation {
@@ -253,13 +276,13 @@ fn Model.tick(edit self, game: Game, playback: Playback, ms: Int) -> Rotation {
   kept = if ms >= @left_ms { 0.0 } else { 1.0 - F64(ms) / F64(@left_ms) }
   @left_ms = max(@left_ms - ms, 0)
 
-  rotations = List.filled_by(clip_count, clip => game.swings[clip].at(playback.time(clip)))
+  rotations = List.filled_by(clip_count, clip => game.swings[@bone][clip].at(playback.time(clip)))
   var shown = @clips.fade(rotations, playback.target, kept)
   for edit one in @gestures {
     gesture = game.assets.gestures[one.gesture]
     (rise, fall, was) = (gesture.fade_in.ms(), gesture.fade_out.ms(), one.ms)
     one.ms = min(one.ms + ms, lap_ms)
-    both = [shown, game.swings[clip_count + one.gesture].at(F64(min(one.ms, lap_ms - 1)))]
+    both = [shown, game.swings[@bone][clip_count + one.gesture].at(F64(min(one.ms, lap_ms - 1)))]
     if was < rise <= lap_ms - fall < one.ms {
       _ = one.fades.fade(both, 1, 0.0)
       one.weight = 1.0
@@ -294,20 +317,22 @@ fn ramp(ms: Int, fade: Int) -> F64 {
 // `miss` is the most degrees by which the library and the model differed.
 data Comparison { miss: F32, restarts: Int, turns_back: Int }
 
-fn compare(game: Game, shortest: F64) -> Comparison {
+fn compare(game: Game, bone: Int, shortest: F64) -> Comparison {
   var character = Character.new(Rig.new(game.assets), 0), playback = Playback.new(game.assets, 0)
-  var model = Model { clips: Fades { shortest } }, miss: F32 = 0.0
+  var model = Model { bone, clips: Fades { shortest } }, miss: F32 = 0.0
   for action in game.actions {
     match action {
       :play(gesture) => {
         character.play(gesture)
-        model.gestures.push(Layered { gesture, fades: Fades { shortest } })
+        if game.assets.gestures[gesture].mask.has(bone) {
+          model.gestures.push(Layered { gesture, fades: Fades { shortest } })
+        }
       }
       :tick(clip, ms) => {
-        character.tick(ms * 1ms, F32(clip))
-        _ = playback.tick(ms, F32(clip))
+        character.tick(ms * 1ms, speed_for(clip))
+        _ = playback.tick(ms, speed_for(clip))
         expected = transform_of(model.tick(game, playback, ms))
-        degrees = degrees_between(character.frame().pose[0], expected)
+        degrees = degrees_between(character.frame().pose[bone], expected)
         expect degrees.is_finite()
         miss = max(miss, degrees)
       }
@@ -324,22 +349,24 @@ fn compare(game: Game, shortest: F64) -> Comparison {
 
 // The sum of two rotations that are 240° apart has a length of 0.5. When one is within a rounding
 // error of that, the library's F32s may put the restart a tick to either side of the model's.
-fn compare_with_model(game: Game) -> Comparison {
-  var comparison = compare(game, 0.5)
-  for error in [2e-7, -2e-7, 1e-6, -1e-6] {
-    if comparison.miss >= 0.01 { comparison = compare(game, 0.5 + error) }
-  }
+fn compare_with_model(game: Game) -> List<Comparison> {
+  List.filled_by(game.assets.bones.size, bone => {
+    var comparison = compare(game, bone, 0.5)
+    for error in [2e-7, -2e-7, 1e-6, -1e-6] {
+      if comparison.miss >= 0.01 { comparison = compare(game, bone, 0.5 + error) }
+    }
 
-  expect comparison.miss < 0.01
-  comparison
+    expect comparison.miss < 0.01
+    comparison
+  })
 }
 
 test "each fade keeps to the way that was shorter when it first showed" (seed: u32) {
-  _ = compare_with_model(any_game(seed, gentle()))
+  _ = compare_with_model(any_game(seed, gentle().on_each_body()))
 }
 
 // A gesture has the same weight on both sides of its peak, as its rotations get too far apart.
-expect compare_with_model(any_game(4169945953, gentle())).restarts > 0
+expect compare_with_model(any_game(4169945953, gentle()))[0].restarts > 0
 
 // The ticks are short enough that none turns a bone by 60°, which would count as a jump.
 fn spinning() -> Style {
@@ -353,11 +380,11 @@ fn spinning() -> Style {
 }
 
 test "a fade whose rotations drift too far apart starts again from what's shown" (seed: u32) {
-  _ = compare_with_model(any_game(seed, spinning()))
+  _ = compare_with_model(any_game(seed, spinning().on_each_body()))
 }
 
 test "the games with wheels do start fades again, and some of those turn back" {
-  games = List.filled_by(200, seed => compare_with_model(any_game(u32(seed), spinning())))
+  games = List.filled_by(200, seed => compare_with_model(any_game(u32(seed), spinning()))[0])
   expect games.count(game => game.restarts > 0) >= 100
   expect games.count(game => game.turns_back > 0) >= 10
 }
@@ -372,5 +399,5 @@ test "rotations that stay well under half a turn apart are just averaged" (seed:
     longest_tick: each(30, 300, 2000),
   }
 
-  expect compare_with_model(any_game(seed, style)).restarts == 0
+  expect compare_with_model(any_game(seed, style.on_each_body())).all(bone => bone.restarts == 0)
 }
