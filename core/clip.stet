@@ -25,7 +25,16 @@ pub type Loop {
   pub readonly cues: List<CueMarker>,
 } where duration > 0s
 
+// Whether this has the clip's duration, and a gait of the clip's own footfalls if there are any.
+pub spec fn Loop.is_from(self, clip: Clip) -> Bool {
+  @duration == clip.duration
+    and (@gait is none) == clip.footfalls.is_empty()
+    and if @gait is some(gait) { gait.is_from(clip.footfalls, clip.duration) }
+}
+
 pub fn Loop.new(clip: Clip, skeleton: Skeleton) -> Loop fails Fault {
+  claim if succeeds { result.is_from(clip) }
+
   if clip.duration <= 0s { fail :no_duration }
   tracked = curves_by_bone(clip.tracks, skeleton.bones.size, clip.duration)
   curves = List.filled_by(tracked.size, bone => match tracked[bone] {

@@ -32,37 +32,41 @@ spec fn Step.leads_to(self, time: Duration, lap: Duration) -> Bool {
   end == time.micros() or end == time.micros() + lap.micros()
 }
 
+spec fn Step.passes(self, time: Duration, lap: Duration) -> Bool {
+  end = @start.micros() + @duration.micros()
+  @start.micros() < time.micros() < end or @start.micros() < time.micros() + lap.micros() < end
+}
+
 // A clip's steps, from its first left footfall on.
 pub type Gait { pub readonly steps: List<Step> } where steps.size > 0
   claim @steps.size % 2 == 0, every i in 0..@steps.size { @steps[i].foot == foot_of(i) }
+
+// Whether the steps are just the stretches from each of these markers to the next, around a loop.
+pub spec fn Gait.is_from(self, markers: [FootfallMarker], lap: Duration) -> Bool {
+  if lap <= 0s { return false }
+  begin_at_markers = every step in @steps {
+    any marker in markers { marker.foot == step.foot and marker.at % lap == step.start }
+  }
+
+  miss_no_marker = every marker in markers {
+    any step in @steps { marker.foot == step.foot and marker.at % lap == step.start }
+  }
+
+  meet = every i in 0..@steps.size { @steps[i].leads_to(@steps[(i + 1) % @steps.size].start, lap) }
+
+  // Otherwise a foot could be seen to land in the middle of a step, and not be heard.
+  pass_no_start = every step in @steps {
+    every other in @steps { not step.passes(other.start, lap) }
+  }
+
+  begin_at_markers and miss_no_marker and meet and pass_no_start
+}
 
 // `distance` is the ground that one loop covers. The markers may be in any order.
 pub fn Gait.new(markers: [FootfallMarker], duration: Duration, distance: F32) -> Gait fails Fault {
   require markers.size > 0, duration > 0s
 
-  // Every step begins at one of the markers, and every marker begins a step.
-  claim if succeeds {
-    every step in result.steps {
-      any marker in markers {
-        marker.foot == step.foot and marker.at % duration == step.start
-      }
-    }
-  }
-
-  claim if succeeds {
-    every marker in markers {
-      any step in result.steps {
-        marker.foot == step.foot and marker.at % duration == step.start
-      }
-    }
-  }
-
-  // Each step ends just where the next begins.
-  claim if succeeds {
-    every i in 0..result.steps.size {
-      result.steps[i].leads_to(result.steps[(i + 1) % result.steps.size].start, duration)
-    }
-  }
+  claim if succeeds { result.is_from(markers, duration) }
 
   if not (distance > 0.0 and distance.is_finite()) { fail :bad_distance }
   if markers.any(marker => not 0s <= marker.at <= duration) { fail :outside_clip }
@@ -78,6 +82,9 @@ pub fn Gait.new(markers: [FootfallMarker], duration: Duration, distance: F32) ->
     }
 
     invariant every j in 0..i { steps[j].leads_to(landings[(j + 1) % count].at, duration) }
+    invariant every j in 0..i {
+      every other in landings { not steps[j].passes(other.at, duration) }
+    }
 
     gap = landings[(i + 1) % count].at - landing.at
     if landing.foot != foot_of(i) or gap == 0s { fail :feet_out_of_turn }
@@ -98,6 +105,11 @@ fn in_order_from_left(markers: [FootfallMarker], duration: Duration) -> List<Foo
   }
 
   claim every marker in markers { result.has(marker.wrapped(duration)) }
+  claim every i in 0..result.size {
+    every other in result {
+      not is_between(result[i].at, other.at, result[(i + 1) % result.size].at)
+    }
+  }
 
   var landings = markers.map(marker => marker.wrapped(duration))
   landings.sort_by(landing => landing.at)
@@ -105,7 +117,14 @@ fn in_order_from_left(markers: [FootfallMarker], duration: Duration) -> List<Foo
   if landings[0].foot == :left { landings } else { landings[1..] + landings[..1] }
 }
 
+// Whether `time` comes after `from` and before `to`, going forward around a loop.
+spec fn is_between(from: Duration, time: Duration, to: Duration) -> Bool {
+  if from <= to { from < time < to } else { from < time or time < to }
+}
+
 fn FootfallMarker.wrapped(self, duration: Duration) -> FootfallMarker {
+  require duration > 0s
+
   FootfallMarker { ..self, at: @at % duration }
 }
 

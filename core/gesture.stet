@@ -33,7 +33,9 @@ pub type Overlay {
   claim every moved in @curves { @mask.has(moved.bone) }
 
 pub fn Overlay.new(gesture: Gesture, bone_count: Size) -> Overlay fails Fault {
-  claim if succeeds { result.mask == gesture.mask }
+  claim if succeeds {
+    result.mask == gesture.mask and result.duration == gesture.duration
+  }
 
   if gesture.duration <= 0s { fail :no_duration }
   if gesture.fade_in < 0s or gesture.fade_out < 0s { fail :bad_fade }

@@ -25,11 +25,17 @@ pub type Library {
   pub readonly shortest_cued_loop: Duration?,
 }
 
-// Whether the library has the very transitions and masks that the caller gave.
+// Whether the library has the very transitions, footfalls, masks and durations that the caller
+// gave.
 pub spec fn Library.is_from(self, assets: Assets) -> Bool {
   identical(@transitions, assets.transitions)
+    and @clips.size == assets.clips.size
+    and every i in 0..@clips.size { @clips[i].is_from(assets.clips[i]) }
     and @gestures.size == assets.gestures.size
-    and every i in 0..@gestures.size { @gestures[i].mask == assets.gestures[i].mask }
+    and every i in 0..@gestures.size {
+      @gestures[i].mask == assets.gestures[i].mask
+        and @gestures[i].duration == assets.gestures[i].duration
+    }
 }
 
 pub fn Library.new(assets: Assets) -> Library fails BadRig {
