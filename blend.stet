@@ -4,7 +4,7 @@ import ./core/events { Cue, Events, Footfall }
 import ./core/fault { BadRig }
 import ./core/gesture { Playing, advance_gestures }
 import ./core/library { Assets, Library }
-import ./core/mix { whole_weight }
+import ./core/mix { are_whole, weight_in, whole_weight }
 import ./core/motion { Motion, are_heard_once, are_in_step }
 import ./core/transform { Link, Matrix, Transform }
 import ./core/transition { choose, wins }
@@ -61,6 +61,7 @@ pub type Character {
   events: Events = Events {},
 }
   claim every method { identical(@library, old @library) }
+  claim are_whole(@motion.mix.layers)
   // **In step.**
   claim are_in_step(@motion.mix.layers, @library.clips, @motion.stride)
   // **Masks.**
@@ -126,7 +127,40 @@ export fn Character.tick(edit self, elapsed: Duration, speed: F32) fails Refusal
     @motion.mix.layers == old @motion.mix.layers and @motion.stride == old @motion.stride
   }
 
-  // **No trace.** A clip that's showing alone has just its own pose, whatever came before.
+  // **Fades.** A winner that leads to another clip begins a fade of its own length. Any other tick
+  // carries on with the fade that's under way.
+  spec before = old @motion.mix
+  claim if succeeds and elapsed > 0s {
+    if @frame().clip == from {
+      @motion.mix.has_faded(before.layers, before.fade_left, elapsed, 1)
+    } else {
+      every index, transition in @library.transitions {
+        if wins(@library.transitions, index, from, speed) {
+          @motion.mix.has_faded(before.layers, transition.fade, elapsed, 1)
+        }
+      }
+    }
+  }
+
+  // A fade that's chosen in a tick of no time is still all to come.
+  claim if succeeds and elapsed == 0s {
+    if @frame().clip == from {
+      @motion.mix.fade_left == before.fade_left
+    } else {
+      every index, transition in @library.transitions {
+        if wins(@library.transitions, index, from, speed) {
+          @motion.mix.fade_left == transition.fade
+        }
+      }
+    }
+  }
+
+  // **No trace.** A fade whose time is up leaves its clip showing alone.
+  claim if succeeds and elapsed > 0s and @motion.mix.fade_left == 0s {
+    @motion.mix.layers is [only] and only.clip == @frame().clip
+  }
+
+  // A clip that's showing alone has just its own pose, whatever came before.
   claim if @motion.mix.layers is [only] and @gestures.is_empty() {
     every bone in 0..@pose.size {
       if @library.clips[only.clip].curves.get(bone) is some(curve) {
@@ -163,6 +197,7 @@ fn write_pose(
   edit pose: [Transform],
 ) {
   claim is_blend_outside_masks(pose, library, motion, gestures)
+  claim motion.mix == old motion.mix, motion.stride == old motion.stride
 
   var links = List.filled(pose.size, Link.unknown)
   motion.write_pose(library.clips, edit pose, edit links)
@@ -195,6 +230,11 @@ export fn Character.frame(self) -> Frame {
 
 // Returns a clip's share of the pose that's shown now, from 0 to 1.
 export fn Character.weight(self, clip: Int) -> F64 fails Refusal {
+  claim fails == not 0 <= clip < @library.clips.size
+  claim if succeeds {
+    result == F64(weight_in(@motion.mix.layers, clip)) / F64(whole_weight)
+  }
+
   if not 0 <= clip < @library.clips.size { fail :unknown_clip }
   F64(@motion.mix.weight_of(clip)) / F64(whole_weight)
 }

@@ -4,6 +4,8 @@
 // present weights, so interrupting one needs no snapshot of the pose, and the clips that are fading
 // out keep playing in step.
 
+part proofs/mix
+
 pub const whole_weight = 1 << 32
 
 // A share of the pose, in parts of `whole_weight`.
@@ -15,11 +17,56 @@ pub data Layer { clip: Int, weight: Weight, time: Duration = 0s }
 // `target` is the clip that the character is in, or is fading to.
 pub data Mix { layers: List<Layer>, target: Int, fade_left: Duration = 0s } where fade_left >= 0s
 
+// Whether each clip that's showing has just one layer, and their weights add up to the whole.
+pub spec fn are_whole(layers: [Layer]) -> Bool {
+  layers.sum(layer => layer.weight) == whole_weight
+    and every layer in layers { layer.weight > 0 }
+    and are_distinct(layers)
+}
+
+spec fn are_distinct(layers: [Layer]) -> Bool {
+  every j in 0..layers.size {
+    every i in 0..j { layers[i].clip != layers[j].clip }
+  }
+}
+
+// Whether the layers differ in nothing but their times.
+pub spec fn have_same_weights(a: [Layer], b: [Layer]) -> Bool {
+  a.size == b.size
+    and every i in 0..a.size { a[i].clip == b[i].clip and a[i].weight == b[i].weight }
+}
+
+// Whether this is what `elapsed` makes of the layers, in a fade to the target that had `fade` left.
+// Each other clip keeps the share of its weight that the fade has of its time, less at most `slack`
+// parts for rounding.
+pub spec fn Mix.has_faded(
+  self,
+  before: [Layer],
+  fade: Duration,
+  elapsed: Duration,
+  slack: Int,
+) -> Bool {
+  @fade_left == max(fade - elapsed, 0s) and every clip: Int {
+    exact = kept(weight_in(before, clip), fade, @fade_left)
+    clip == @target or exact - slack <= weight_in(@layers, clip) <= exact
+  }
+}
+
+pub spec fn weight_in(layers: [Layer], clip: Int) -> Int {
+  if layers.find_where(layer => layer.clip == clip) is some(i) { layers[i].weight } else { 0 }
+}
+
+spec fn kept(weight: Int, before: Duration, after: Duration) -> Int {
+  if after <= 0s or before <= 0s { 0 } else { weight * after.micros() / before.micros() }
+}
+
 pub fn Mix.of(clip: Int) -> Mix {
   Mix { layers: [Layer { clip, weight: whole_weight }], target: clip }
 }
 
 pub fn Mix.weight_of(self, clip: Int) -> Int {
+  claim result == weight_in(@layers, clip)
+
   @layers.first_where(layer => layer.clip == clip)?.weight else 0
 }
 
@@ -47,28 +94,67 @@ pub fn faded(weight: Weight, before: Duration, after: Duration) -> Weight {
 // what they lose.
 pub fn Mix.fade(edit self, elapsed: Duration) {
   require elapsed >= 0s
+  proved require are_whole(@layers)
 
-  claim @layers.sum(layer => layer.weight) == whole_weight
+  claim are_whole(@layers)
+  claim @has_faded(old @layers, old @fade_left, elapsed, 0)
+  claim if @fade_left == 0s { @layers is [only] and only.clip == @target }
 
   // The clips that are fading out lose just the share that the time calls for, and keep their
   // times.
   claim @fade_left == max(old @fade_left - elapsed, 0s), @target == old @target
   claim every before in old @layers {
-    kept = faded(before.weight, old @fade_left, @fade_left)
-    before.clip == @target or kept == 0 or @layers.has(Layer { ..before, weight: kept })
+    weight = faded(before.weight, old @fade_left, @fade_left)
+    before.clip == @target or weight == 0 or @layers.has(Layer { ..before, weight })
   }
 
   left = max(@fade_left - elapsed, 0s)
-  for edit layer in @layers {
+  spec before = @layers
+  for at, edit layer in @layers {
+    invariant @layers[..at].sum(one => one.weight) <= before[..at].sum(one => one.weight)
+    invariant @layers.size == before.size
+    invariant every i in at..@layers.size { @layers[i] == before[i] }
+    invariant every i in 0..at {
+      @layers[i].clip == before[i].clip
+        and @layers[i].time == before[i].time
+        and @layers[i].weight
+          == if before[i].clip == @target {
+            before[i].weight
+          } else {
+            kept(before[i].weight, @fade_left, left)
+          }
+    }
+
     if layer.clip != @target { layer.weight = faded(layer.weight, @fade_left, left) }
   }
 
+  spec shrunk = @layers
+  prove are_distinct(shrunk)
+  prove shrunk.sum(layer => layer.weight) <= whole_weight
+  prove every clip: Int {
+    clip == @target or weight_in(shrunk, clip) == kept(weight_in(before, clip), @fade_left, left)
+  }
+
   @layers.retain(layer => layer.weight > 0)
+  spec showing = @layers
+  prove are_distinct(showing)
+  prove showing.sum(layer => layer.weight) <= whole_weight
+  prove every clip: Int { weight_in(showing, clip) == weight_in(shrunk, clip) }
+  prove if left == 0s {
+    every layer in showing { layer.clip == @target }
+  }
+
+  prove if left == 0s and showing.size > 1 { showing[0].clip == showing[1].clip }
+  prove if left == 0s { showing.size <= 1 }
   lost = whole_weight - @layers.sum(layer => layer.weight)
   if @layers.find_where(layer => layer.clip == @target) is some(index) {
     @layers[index].weight += lost
   } else if lost != 0 {
     @layers.push(Layer { clip: @target, weight: lost })
+  }
+
+  prove every clip: Int {
+    clip == @target or weight_in(@layers, clip) == weight_in(showing, clip)
   }
 
   @fade_left = left

@@ -3,7 +3,9 @@
 import ./clip { Loop }
 import ./events { Cue, Events, Footfall, Span }
 import ./gait { Stride, foot_of, whole_step }
-import ./mix { Layer, Mix, whole_weight }
+import ./mix {
+  Layer, Mix, are_whole, fades_add_up, have_same_weights, times_are_ignored, whole_weight,
+}
 import ./route { Route, Source }
 import ./transform { Link, Transform }
 
@@ -36,7 +38,7 @@ spec fn stays_heard_once(before: [Footfall], from: Int, after: [Footfall], to: I
 
 // A gait begins at its first left footfall, and any other clip at its start.
 pub fn Motion.new(clips: [Loop], clip: Int) -> Motion {
-  claim are_in_step(result.mix.layers, clips, result.stride)
+  claim are_in_step(result.mix.layers, clips, result.stride), are_whole(result.mix.layers)
 
   var motion = Motion { mix: Mix.of(clip) }
   line_up_gaits(edit motion.mix.layers, clips, motion.stride)
@@ -51,6 +53,7 @@ pub fn Motion.advance(
   edit events: Events,
 ) {
   require elapsed >= 0s, events.footfalls.is_empty()
+  proved require are_whole(@mix.layers)
 
   claim are_heard_once(events.footfalls, old @stride.step, @stride.step)
   claim if elapsed == 0s {
@@ -59,7 +62,14 @@ pub fn Motion.advance(
     are_in_step(@mix.layers, clips, @stride)
   }
 
-  claim @mix.target == old @mix.target
+  claim @mix.target == old @mix.target, are_whole(@mix.layers)
+  claim if elapsed > 0s {
+    @mix.has_faded(old @mix.layers, old @mix.fade_left, elapsed, 1)
+  }
+
+  claim if elapsed > 0s and @mix.fade_left == 0s {
+    @mix.layers is [only] and only.clip == @mix.target
+  }
 
   shown = @mix.layers[0].clip
   if elapsed > 0s and @routes.is_empty() and shown != @mix.target {
@@ -79,22 +89,37 @@ pub fn Motion.advance(
 
 // The weights change evenly through the span, so the clips play with those at its middle.
 fn Motion.play(edit self, clips: [Loop], span: Span, speed: F32, edit events: Events) {
+  proved require 0s <= span.from <= span.to, are_whole(@mix.layers)
+
   claim are_in_step(@mix.layers, clips, @stride), @mix.target == old @mix.target
+  claim are_whole(@mix.layers),
+    @mix.has_faded(old @mix.layers, old @mix.fade_left, span.duration(), 1)
+  claim if @mix.fade_left == 0s { @mix.layers is [only] and only.clip == @mix.target }
   claim stays_heard_once(old events.footfalls, old @stride.step, events.footfalls, @stride.step)
 
   first_half = span.duration() / 2
   @mix.fade(first_half)
-
-  for edit layer in @mix.layers {
-    clip = clips[layer.clip]
-    if clip.gait is not none { continue }
-    clip.cross_cues(layer.clip, layer.time, span.duration(), span, edit events.cues)
-    layer.time = clip.time_after(layer.time, span.duration())
-  }
-
+  spec middle = @mix
+  run_clocks(edit @mix.layers, clips, span, edit events.cues)
+  proof times_are_ignored(middle.layers, @mix.layers)
   walk(edit @stride, @mix.layers, clips, span, speed, edit events)
   @mix.fade(span.duration() - first_half)
+  spec end = @mix
   line_up_gaits(edit @mix.layers, clips, @stride)
+  proof times_are_ignored(end.layers, @mix.layers)
+  proof fades_add_up(old @mix, first_half, middle, span.duration() - first_half, @mix)
+}
+
+// Plays the clips that aren't gaits, each at its own rate.
+fn run_clocks(edit layers: [Layer], clips: [Loop], span: Span, edit cues: List<Cue>) {
+  claim have_same_weights(old layers, layers)
+
+  for edit layer in layers {
+    clip = clips[layer.clip]
+    if clip.gait is not none { continue }
+    clip.cross_cues(layer.clip, layer.time, span.duration(), span, edit cues)
+    layer.time = clip.time_after(layer.time, span.duration())
+  }
 }
 
 // Moves the stride on until the blended gait has covered the ground that the speed asks for. It
@@ -167,7 +192,7 @@ fn weighted_step_length(layers: [Layer], clips: [Loop], step: Size) -> F64 {
 }
 
 fn line_up_gaits(edit layers: [Layer], clips: [Loop], stride: Stride) {
-  claim are_in_step(layers, clips, stride)
+  claim are_in_step(layers, clips, stride), have_same_weights(old layers, layers)
 
   for edit layer in layers {
     if clips[layer.clip].time_in_step(stride) is some(time) { layer.time = time }

@@ -1,0 +1,48 @@
+// Lemmas about a mix's weights.
+
+part of mix
+
+pub proof fn times_are_ignored(a: [Layer], b: [Layer]) {
+  require have_same_weights(a, b)
+
+  claim are_whole(a) == are_whole(b), every clip: Int { weight_in(a, clip) == weight_in(b, clip) }
+}
+
+// Fading for two stretches of time is the same as fading for both at once, apart from rounding.
+pub proof fn fades_add_up(start: Mix, first: Duration, middle: Mix, second: Duration, end: Mix) {
+  require first >= 0s, second >= 0s, first.micros() + second.micros() == (first + second).micros()
+  require middle.target == end.target
+  require middle.has_faded(start.layers, start.fade_left, first, 0)
+  require end.has_faded(middle.layers, middle.fade_left, second, 0)
+
+  claim end.has_faded(start.layers, start.fade_left, first + second, 1)
+
+  prove every clip: Int {
+    exact = kept(weight_in(start.layers, clip), start.fade_left, end.fade_left)
+    clip == end.target or exact - 1 <= weight_in(end.layers, clip) <= exact
+  } by {
+    if end.fade_left > 0s {
+      (a, b, c) = (start.fade_left.micros(), middle.fade_left.micros(), end.fade_left.micros())
+      rounding_twice(weight_in(start.layers, clip), a, b, c)
+    }
+  }
+}
+
+// Rounding down twice loses at most one more part than rounding down once.
+proof fn rounding_twice(weight: Int, a: Int, b: Int, c: Int) {
+  require weight >= 0, 0 < c <= b <= a
+
+  claim weight * c / a - 1 <= weight * b / a * c / b <= weight * c / a
+
+  once = weight * b / a
+  twice = once * c / b
+  prove once * a <= weight * b < (once + 1) * a
+  prove twice * b <= once * c < (twice + 1) * b
+  prove twice * b * a <= once * c * a
+  prove once * a * c <= weight * b * c
+  prove twice * a <= weight * c
+  prove weight * b * c < (once + 1) * a * c
+  prove (once + 1) * c <= (twice + 2) * b
+  prove (once + 1) * c * a <= (twice + 2) * b * a
+  prove weight * c < (twice + 2) * a
+}
