@@ -2,7 +2,7 @@
 
 import ./core/events { Cue, Events, Footfall }
 import ./core/fault { BadRig }
-import ./core/gesture { Playing, advance_gestures }
+import ./core/gesture { Playing, advance_gestures, later, times_of, unfinished }
 import ./core/library { Assets, Library }
 import ./core/mix { are_whole, weight_in, whole_weight }
 import ./core/motion { Motion, are_heard_once, are_in_step }
@@ -97,6 +97,13 @@ export fn Character.new(rig: Rig, clip: Int) -> Character fails Refusal {
 
 // Begins a gesture, which shows from the next tick, on top of any that are under way.
 export fn Character.play(edit self, gesture: Int) fails Refusal {
+  claim fails == not 0 <= gesture < @library.gestures.size
+  claim if succeeds {
+    times_of(@gestures) == times_of(old @gestures) + [(gesture, 0s)]
+  }
+
+  claim if fails { identical(self, old self) }
+
   if not 0 <= gesture < @library.gestures.size { fail :unknown_gesture }
   @gestures.push(Playing { gesture, routes: @library.gestures[gesture].routes() })
 }
@@ -160,6 +167,11 @@ export fn Character.tick(edit self, elapsed: Duration, speed: F32) fails Refusal
     @motion.mix.layers is [only] and only.clip == @frame().clip
   }
 
+  // Each gesture moves on by the tick's time, and is forgotten just when its time is up.
+  claim if succeeds and elapsed > 0s {
+    times_of(@gestures) == unfinished(later(times_of(old @gestures), elapsed), @library.gestures)
+  }
+
   // A clip that's showing alone has just its own pose, whatever came before.
   claim if @motion.mix.layers is [only] and @gestures.is_empty() {
     every bone in 0..@pose.size {
@@ -198,6 +210,7 @@ fn write_pose(
 ) {
   claim is_blend_outside_masks(pose, library, motion, gestures)
   claim motion.mix == old motion.mix, motion.stride == old motion.stride
+  claim times_of(gestures) == unfinished(times_of(old gestures), library.gestures)
 
   var links = List.filled(pose.size, Link.unknown)
   motion.write_pose(library.clips, edit pose, edit links)
@@ -205,6 +218,7 @@ fn write_pose(
     library.gestures[playing.gesture].apply(edit playing, elapsed, edit pose, edit links)
   }
 
+  prove times_of(gestures) == times_of(old gestures)
   gestures.retain(playing => playing.time < library.gestures[playing.gesture].duration)
 }
 

@@ -29,7 +29,7 @@ pub type Overlay {
   fade_in: Duration,
   fade_out: Duration,
   cues: List<CueMarker>,
-}
+} where duration > 0s
   claim every moved in @curves { @mask.has(moved.bone) }
 
 pub fn Overlay.new(gesture: Gesture, bone_count: Size) -> Overlay fails Fault {
@@ -111,6 +111,20 @@ fn ramp(time: Duration, fade: Duration) -> F64 {
 // A gesture that's under way.
 pub data Playing { gesture: Int, time: Duration = 0s, routes: List<Route> }
 
+// Which gestures are playing, in order, and how long each has been.
+pub spec fn times_of(playing: [Playing]) -> [(Int, Duration)] {
+  playing.map(one => (one.gesture, one.time))
+}
+
+pub spec fn later(times: [(Int, Duration)], elapsed: Duration) -> [(Int, Duration)] {
+  times.map(one => (one.0, one.1 + elapsed))
+}
+
+// Leaves out the gestures whose time is up.
+pub spec fn unfinished(times: [(Int, Duration)], overlays: [Overlay]) -> [(Int, Duration)] {
+  times.filter(one => overlays.get(one.0) is some(overlay) and one.1 < overlay.duration)
+}
+
 // Moves each gesture on, and reports its cues.
 pub fn advance_gestures(
   edit playing: [Playing],
@@ -119,6 +133,8 @@ pub fn advance_gestures(
   edit cues: List<Cue>,
 ) {
   require elapsed > 0s
+
+  claim times_of(playing) == later(times_of(old playing), elapsed)
 
   for edit one in playing {
     for marker in overlays[one.gesture].cues {
