@@ -61,6 +61,12 @@ pub type Character {
   events: Events = Events {},
 }
   claim every method { identical(@library, old @library) }
+  // Only a tick changes what's shown, or how the clips are playing.
+  claim every method except [tick] {
+    identical(@pose, old @pose)
+      and identical(@motion, old @motion)
+      and identical(@events, old @events)
+  }
   claim are_whole(@motion.mix.layers)
   // **In step.**
   claim are_in_step(@motion.mix.layers, @library.clips, @motion.stride)
@@ -131,7 +137,15 @@ export fn Character.tick(edit self, elapsed: Duration, speed: F32) fails Refusal
 
   // **No jump.** Taking a transition changes nothing that's shown. Only time does.
   claim if elapsed == 0s {
-    @motion.mix.layers == old @motion.mix.layers and @motion.stride == old @motion.stride
+    identical(@frame().pose, (old self).frame().pose)
+      and @motion.mix.layers == old @motion.mix.layers
+      and @motion.stride == old @motion.stride
+      and identical(@motion.routes, old @motion.routes)
+      and identical(@gestures, old @gestures)
+  }
+
+  claim if succeeds and elapsed == 0s {
+    @frame().distance == 0.0 and @frame().footfalls.is_empty() and @frame().cues.is_empty()
   }
 
   // **Fades.** A winner that leads to another clip begins a fade of its own length. Any other tick
@@ -184,6 +198,7 @@ export fn Character.tick(edit self, elapsed: Duration, speed: F32) fails Refusal
   // **Refusals.**
   claim fails == (refusal_of_tick(@library, elapsed, speed) is not none)
   claim if fails { identical(self, old self) }
+  claim if elapsed < 0s or speed < 0.0 or not speed.is_finite() { fails }
 
   if refusal_of_tick(@library, elapsed, speed) is some(refusal) { fail refusal }
 
