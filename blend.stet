@@ -223,6 +223,8 @@ fn write_pose(
   elapsed: Duration,
   edit pose: [Transform],
 ) {
+  proved require motion.mix.shows_target()
+
   claim is_blend_outside_masks(pose, library, motion, gestures)
   claim motion.mix == old motion.mix, motion.stride == old motion.stride
   claim times_of(gestures) == unfinished(times_of(old gestures), library.gestures)

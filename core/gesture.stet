@@ -97,11 +97,17 @@ pub fn Overlay.apply(
       Source { id: own, weight: 1.0, transform: curve.sample(time), link: curve.link },
     ]
 
-    if skips_hold { sources[own].link = route.follow(sources) }
+    if skips_hold { sources[own].link = route.follow(sources, own) }
     (sources[beneath].weight, sources[own].weight) = (1.0 - weight, weight)
-    links[bone] = route.follow(sources)
+    links[bone] = route.follow(sources, heading(route, sources))
     if is_showing { pose[bone] = route.blend(sources) }
   }
+}
+
+// Returns the source that's being faded to. While the weights hold still, that doesn't change.
+fn heading(route: Route, sources: [Source; 2]) -> Int {
+  if route.is_gaining(sources[own]) { return own }
+  if route.target == own and not route.is_gaining(sources[beneath]) { own } else { beneath }
 }
 
 fn ramp(time: Duration, fade: Duration) -> F64 {

@@ -60,6 +60,10 @@ spec fn kept(weight: Int, before: Duration, after: Duration) -> Int {
   if after <= 0s or before <= 0s { 0 } else { weight * after.micros() / before.micros() }
 }
 
+pub spec fn Mix.shows_target(self) -> Bool {
+  any layer in @layers { layer.clip == @target }
+}
+
 pub fn Mix.of(clip: Int) -> Mix {
   Mix { layers: [Layer { clip, weight: whole_weight }], target: clip }
 }
@@ -84,6 +88,7 @@ pub fn faded(weight: Weight, before: Duration, after: Duration) -> Weight {
   require 0s <= after, after == 0s or after <= before
 
   claim result <= weight, if after == 0s { result == 0 }
+  claim if after < before and weight > 0 { result < weight }
   claim if after > 0s { result == weight * after.micros() / before.micros() }
 
   if after == 0s { return 0 }
@@ -98,6 +103,7 @@ pub fn Mix.fade(edit self, elapsed: Duration) {
 
   claim are_whole(@layers)
   claim @has_faded(old @layers, old @fade_left, elapsed, 0)
+  claim if elapsed > 0s { @shows_target() }
   claim if @fade_left == 0s { @layers is [only] and only.clip == @target }
 
   // The clips that are fading out lose just the share that the time calls for, and keep their
@@ -112,6 +118,10 @@ pub fn Mix.fade(edit self, elapsed: Duration) {
   spec before = @layers
   for at, edit layer in @layers {
     invariant @layers[..at].sum(one => one.weight) <= before[..at].sum(one => one.weight)
+    invariant if elapsed > 0s and at > 0 and before[0].clip != @target {
+      @layers[..at].sum(one => one.weight) < before[..at].sum(one => one.weight)
+    }
+
     invariant @layers.size == before.size
     invariant every i in at..@layers.size { @layers[i] == before[i] }
     invariant every i in 0..at {

@@ -64,7 +64,7 @@ pub fn Motion.advance(
 
   claim @mix.target == old @mix.target, are_whole(@mix.layers)
   claim if elapsed > 0s {
-    @mix.has_faded(old @mix.layers, old @mix.fade_left, elapsed, 1)
+    @mix.has_faded(old @mix.layers, old @mix.fade_left, elapsed, 1) and @mix.shows_target()
   }
 
   claim if elapsed > 0s and @mix.fade_left == 0s {
@@ -89,11 +89,11 @@ pub fn Motion.advance(
 
 // The weights change evenly through the span, so the clips play with those at its middle.
 fn Motion.play(edit self, clips: [Loop], span: Span, speed: F32, edit events: Events) {
-  proved require 0s <= span.from <= span.to, are_whole(@mix.layers)
+  proved require 0s <= span.from < span.to, are_whole(@mix.layers)
 
   claim are_in_step(@mix.layers, clips, @stride), @mix.target == old @mix.target
-  claim are_whole(@mix.layers),
-    @mix.has_faded(old @mix.layers, old @mix.fade_left, span.duration(), 1)
+  claim are_whole(@mix.layers), @mix.shows_target()
+  claim @mix.has_faded(old @mix.layers, old @mix.fade_left, span.duration(), 1)
   claim if @mix.fade_left == 0s { @mix.layers is [only] and only.clip == @mix.target }
   claim stays_heard_once(old events.footfalls, old @stride.step, events.footfalls, @stride.step)
 
@@ -201,6 +201,8 @@ fn line_up_gaits(edit layers: [Layer], clips: [Loop], stride: Stride) {
 
 // Writes each bone's local pose in the blend, and its link to the last one that was written.
 pub fn Motion.write_pose(edit self, clips: [Loop], edit pose: [Transform], edit links: [Link]) {
+  proved require @mix.shows_target()
+
   claim @mix == old @mix, @stride == old @stride
   claim every bone in 0..pose.size { identical(pose[bone], @bone_pose(clips, bone)) }
 
@@ -210,13 +212,14 @@ pub fn Motion.write_pose(edit self, clips: [Loop], edit pose: [Transform], edit 
       pose[bone] = source.transform
 
       // In the tick in which a fade ends, the link depends on the way that it took.
-      links[bone] = if @routes.is_empty() { source.link } else { @routes[bone].follow([source]) }
+      links[bone] = if @routes.is_empty() { source.link } else { @routes[bone].follow([source], 0) }
     }
 
     @routes.clear()
     return
   }
 
+  to = @mix.layers.find_where(layer => layer.clip == @mix.target) else never
   var sources = List<Source>()
   for bone in 0..pose.size {
     invariant every done in 0..bone {
@@ -225,7 +228,7 @@ pub fn Motion.write_pose(edit self, clips: [Loop], edit pose: [Transform], edit 
 
     sources.clear()
     sample_layers(@mix.layers, clips, bone, edit sources)
-    links[bone] = @routes[bone].follow(sources)
+    links[bone] = @routes[bone].follow(sources, to)
     pose[bone] = @routes[bone].blend(sources)
   }
 }
@@ -240,6 +243,8 @@ pub fn Motion.bone_pose(self, clips: [Loop], bone: Int) -> Transform {
 
 // Adds the bone's pose in each layer to the sources. Returning a new list would be slower.
 fn sample_layers(layers: [Layer], clips: [Loop], bone: Int, edit sources: List<Source>) {
+  claim sources.size == old sources.size + layers.size
+
   for layer in layers { sources.push(source_of(layer, clips, bone)) }
 }
 

@@ -49,7 +49,7 @@ pub type Route {
   // The part of the sum that holds still, which is what's left of the pose at a restart.
   held: Quat = zero,
   // The id of the source that's being faded to.
-  target: Int,
+  pub readonly target: Int,
   // The latest blend's rotation.
   rotation: Quat = zero,
 }
@@ -59,19 +59,25 @@ pub fn Route.at(id: Int) -> Route {
   Route { terms: [Term { id, weight: 1.0, share: 1.0 }], target: id }
 }
 
-// Moves on by one tick, in which at most one source has gained weight, and the others have lost it
-// in proportion. The sources stay in order, though some may leave, and new ones may come at the
-// end. Returns the link from the last tick's blend to this one's.
-pub fn Route.follow(edit self, sources: [Source]) -> Link {
-  was_target = @target
+// Whether the source has more weight than it had on the last tick.
+pub fn Route.is_gaining(self, source: Source) -> Bool {
+  source.weight > (@terms.first_where(term => term.id == source.id)?.weight else 0.0)
+}
+
+// Moves on by one tick, in which only `sources[to]` may have gained weight, and the others have
+// lost it in proportion. The sources stay in order, though some may leave, and new ones may come at
+// the end. Returns the link from the last tick's blend to this one's.
+pub fn Route.follow(edit self, sources: [Source], to: Int) -> Link {
+  require 0 <= to < sources.size
+
+  is_new = sources[to].id != @target
+  @target = sources[to].id
   for i, source in sources {
     while i < @terms.size and @terms[i].id != source.id { _ = @terms.remove(i) }
     if i == @terms.size { @terms.push(Term { id: source.id }) }
-    if source.weight > @terms[i].weight { @target = source.id }
   }
 
   @terms.truncate(sources.size)
-  to = sources.find_where(source => source.id == @target) else panic("the target is a source")
   has_arrived = sources[to].weight == 1.0
   kept = if has_arrived { 0.0 } else { (1.0 - sources[to].weight) / (1.0 - @terms[to].weight) }
 
@@ -91,7 +97,6 @@ pub fn Route.follow(edit self, sources: [Source]) -> Link {
   }
 
   edit goal = @terms[to]
-  is_new = @target != was_target
   if is_new or goal.has_jumped {
     goal.way = if sum.dot(goal.rotation) < 0.0 { -1.0 } else { 1.0 }
   }
