@@ -33,7 +33,9 @@ pub spec fn Loop.is_from(self, clip: Clip) -> Bool {
 }
 
 pub fn Loop.new(clip: Clip, skeleton: Skeleton) -> Loop fails Fault {
-  claim if succeeds { result.is_from(clip) }
+  claim if succeeds {
+    result.is_from(clip) and result.curves.size == skeleton.bones.size
+  }
 
   if clip.duration <= 0s { fail :no_duration }
   tracked = curves_by_bone(clip.tracks, skeleton.bones.size, clip.duration)

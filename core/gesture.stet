@@ -3,6 +3,7 @@
 import ./events { Cue, CueMarker }
 import ./fault { Fault }
 import ./route { Route, Source }
+import ./skeleton { are_below }
 import ./track { Curve, Track, curves_by_bone, ratio }
 import ./transform { Link, Transform }
 
@@ -36,6 +37,8 @@ pub fn Overlay.new(gesture: Gesture, bone_count: Size) -> Overlay fails Fault {
   claim if succeeds {
     result.mask == gesture.mask and result.duration == gesture.duration
   }
+
+  claim if succeeds { are_below(result.mask, bone_count) }
 
   if gesture.duration <= 0s { fail :no_duration }
   if gesture.fade_in < 0s or gesture.fade_out < 0s { fail :bad_fade }

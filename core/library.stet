@@ -3,7 +3,7 @@
 import ./clip { Clip, Loop }
 import ./fault { BadRig }
 import ./gesture { Gesture, Overlay }
-import ./skeleton { Bone, Skeleton }
+import ./skeleton { Bone, Skeleton, are_below }
 import ./transition { Transition }
 
 // Everything refers to a bone, a clip or a gesture by its position in these lists.
@@ -24,6 +24,11 @@ pub type Library {
   // The shortest duration of a clip that has cues and isn't a gait.
   pub readonly shortest_cued_loop: Duration?,
 }
+  claim every clip in @clips { clip.curves.size == @skeleton.bones.size }
+  claim every transition in @transitions {
+    0 <= transition.to < @clips.size and transition.fade >= 0s
+  }
+  claim every gesture in @gestures { are_below(gesture.mask, @skeleton.bones.size) }
 
 // Whether the library has the very transitions, footfalls, masks and durations that the caller
 // gave.

@@ -8,8 +8,22 @@ import ./transform { Matrix, Transform }
 pub data Bone { parent: Int?, rest: Transform }
 
 pub type Skeleton { pub readonly bones: List<Bone>, parents_first: List<Int> }
+  claim have_known_parents(@bones), are_below(@parents_first, @bones.size)
+
+spec fn have_known_parents(bones: [Bone]) -> Bool {
+  every bone in bones {
+    if bone.parent is some(parent) { 0 <= parent < bones.size }
+  }
+}
+
+// Whether each of the numbers is a position in a list of this size.
+pub spec fn are_below(numbers: [Int], size: Int) -> Bool {
+  every number in numbers { 0 <= number < size }
+}
 
 pub fn Skeleton.new(bones: [Bone]) -> Skeleton fails BadRig {
+  claim if succeeds { result.bones.size == bones.size }
+
   var checked = List<Bone>()
   for index, bone in bones {
     if bone.parent is some(parent) and not 0 <= parent < bones.size {
@@ -25,13 +39,21 @@ pub fn Skeleton.new(bones: [Bone]) -> Skeleton fails BadRig {
 }
 
 fn order_parents_first(bones: [Bone]) -> List<Int> fails BadRig {
+  proved require have_known_parents(bones)
+
+  claim if succeeds { are_below(result, bones.size) }
+
   var order = List<Int>(), children = List.filled(bones.size, List<Int>())
   for index, bone in bones {
+    invariant are_below(order, bones.size), every list in children { are_below(list, bones.size) }
+
     if bone.parent is some(parent) { children[parent].push(index) } else { order.push(index) }
   }
 
   var is_reached = List.filled(bones.size, false), next = 0
   while next < order.size {
+    invariant are_below(order, bones.size)
+
     bone = order[next]
     is_reached[bone] = true
     order.extend(children[bone])

@@ -29,6 +29,8 @@ fn Curve.new(keys: [Key], duration: Duration) -> Curve fails Fault {
 
 // Gives each key the sign that's nearer to the one before, so that the samples' signs run on too.
 fn Curve.through(take keys: List<Key>) -> Curve {
+  require keys.size > 0
+
   var link = Link.kept
   for i in 1..keys.size {
     nearness = keys[i - 1].transform.rotation.dot(keys[i].transform.rotation)

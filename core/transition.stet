@@ -15,6 +15,8 @@ pub data Transition {
 }
 
 pub fn Transition.check(self, clip_count: Int) fails Fault {
+  claim if succeeds { 0 <= @to < clip_count and @fade >= 0s }
+
   if not 0 <= @to < clip_count { fail :unknown_clip }
   if @from is some(from) and not 0 <= from < clip_count { fail :unknown_clip }
   if not @min_speed < @max_speed { fail :no_speeds }
