@@ -1,10 +1,13 @@
 // Blends a character's walking, running and one-off gestures, with the footfalls kept in step.
 
+// A panic would abort the game, so every index and sum has to be proved safe.
+must only panic explicitly
+
 import ./core/events { Cue, Events, Footfall }
 import ./core/fault { BadRig }
-import ./core/gesture { Playing, advance_gestures, later, times_of, unfinished }
+import ./core/gesture { Playing, advance_gestures, are_playable, later, times_of, unfinished }
 import ./core/library { Assets, Library }
-import ./core/mix { are_whole, weight_in, whole_weight }
+import ./core/mix { weight_in, whole_weight }
 import ./core/motion { Motion, are_heard_once, are_in_step }
 import ./core/transform { Link, Matrix, Transform }
 import ./core/transition { choose, wins }
@@ -67,7 +70,8 @@ pub type Character {
       and identical(@motion, old @motion)
       and identical(@events, old @events)
   }
-  claim are_whole(@motion.mix.layers)
+  claim @pose.size == @library.skeleton.bones.size, @motion.fits(@library.clips, @pose.size)
+  claim are_playable(@gestures, @library.gestures)
   // **In step.**
   claim are_in_step(@motion.mix.layers, @library.clips, @motion.stride)
   // **Masks.**
@@ -81,7 +85,7 @@ spec fn is_blend_outside_masks(
   motion: Motion,
   gestures: [Playing],
 ) -> Bool {
-  every bone in 0..pose.size {
+  motion.fits(library.clips, pose.size) and every bone in 0..pose.size {
     gestures.any(
       playing => library.gestures.get(playing.gesture) is some(gesture)
         and gesture.mask.has(bone)
@@ -223,8 +227,10 @@ fn write_pose(
   elapsed: Duration,
   edit pose: [Transform],
 ) {
-  proved require motion.mix.shows_target()
+  proved require pose.size == library.skeleton.bones.size, are_playable(gestures, library.gestures)
+  proved require motion.fits(library.clips, pose.size), motion.mix.shows_target()
 
+  claim are_playable(gestures, library.gestures)
   claim is_blend_outside_masks(pose, library, motion, gestures)
   claim motion.mix == old motion.mix, motion.stride == old motion.stride
   claim times_of(gestures) == unfinished(times_of(old gestures), library.gestures)
@@ -240,6 +246,8 @@ fn write_pose(
 }
 
 fn refusal_of_tick(library: Library, elapsed: Duration, speed: F32) -> Refusal? {
+  claim if result is none { elapsed >= 0s and speed >= 0.0 and speed.is_finite() }
+
   if elapsed < 0s { return :negative_time }
   if not (speed >= 0.0 and speed.is_finite()) { return :bad_speed }
   if library.shortest_cued_loop is some(lap) and elapsed > lap * max_repeats { return :too_far }

@@ -94,6 +94,8 @@ pub fn Loop.cross_cues(
   span: Span,
   edit cues: List<Cue>,
 ) {
+  proved require 0s <= span.from <= span.to
+
   lap = @duration.micros()
   for marker in @cues {
     var ahead = (marker.at.micros() - from.micros() - 1).floor_mod(lap) + 1

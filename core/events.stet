@@ -29,6 +29,10 @@ pub fn Span.duration(self) -> Duration { @to - @from }
 
 // Returns the time that's `fraction` of the way through. Rounding never takes it outside the span.
 pub fn Span.at(self, fraction: F64) -> Duration {
+  proved require 0s <= @from <= @to
+
+  claim @from <= result <= @to
+
   micros = @duration().micros()
   @from + (F64(micros) * fraction).round().to_int_clamped(0, micros) * 1us
 }

@@ -67,7 +67,13 @@ const beneath = 0
 const own = 1
 
 // Returns the routes that the gesture begins with, one for each bone that it moves.
-pub fn Overlay.routes(self) -> List<Route> { List.filled(@curves.size, Route.at(beneath)) }
+pub fn Overlay.routes(self) -> List<Route> {
+  claim @has_routes(result)
+
+  List.filled(@curves.size, Route.at(beneath))
+}
+
+pub spec fn Overlay.has_routes(self, routes: [Route]) -> Bool { routes.size == @curves.size }
 
 // Layers the gesture onto the pose, as it is at the end of a tick that played `elapsed` of it. In
 // the tick in which it ends, it changes just the links.
@@ -78,7 +84,10 @@ pub fn Overlay.apply(
   edit pose: [Transform],
   edit links: [Link],
 ) {
+  proved require @has_routes(playing.routes), are_below(@mask, pose.size), links.size == pose.size
+
   claim playing.gesture == old playing.gesture, playing.time == old playing.time
+  claim @has_routes(playing.routes)
   claim every bone in 0..pose.size {
     (@mask.has(bone) and playing.time < @duration) or identical(pose[bone], old pose[bone])
   }
@@ -120,6 +129,13 @@ fn ramp(time: Duration, fade: Duration) -> F64 {
 // A gesture that's under way.
 pub data Playing { gesture: Int, time: Duration = 0s, routes: List<Route> }
 
+// Whether each of these is one of the overlays, and has a route for each bone that it moves.
+pub spec fn are_playable(playing: [Playing], overlays: [Overlay]) -> Bool {
+  every one in playing {
+    0 <= one.gesture < overlays.size and overlays[one.gesture].has_routes(one.routes)
+  }
+}
+
 // Which gestures are playing, in order, and how long each has been.
 pub spec fn times_of(playing: [Playing]) -> [(Int, Duration)] {
   playing.map(one => (one.gesture, one.time))
@@ -142,7 +158,9 @@ pub fn advance_gestures(
   edit cues: List<Cue>,
 ) {
   require elapsed > 0s
+  proved require are_playable(playing, overlays)
 
+  claim are_playable(playing, overlays)
   claim times_of(playing) == later(times_of(old playing), elapsed)
 
   for edit one in playing {

@@ -60,6 +60,13 @@ spec fn kept(weight: Int, before: Duration, after: Duration) -> Int {
   if after <= 0s or before <= 0s { 0 } else { weight * after.micros() / before.micros() }
 }
 
+// Whether the only clip that may have begun to show since `before` is the target.
+pub spec fn Mix.adds_just_target(self, before: [Layer]) -> Bool {
+  every layer in @layers {
+    layer.clip == @target or any was in before { was.clip == layer.clip }
+  }
+}
+
 pub spec fn Mix.shows_target(self) -> Bool {
   any layer in @layers { layer.clip == @target }
 }
@@ -76,6 +83,8 @@ pub fn Mix.weight_of(self, clip: Int) -> Int {
 
 // Begins a fade to `clip`. A fade that's already going there isn't restarted.
 pub fn Mix.head_for(edit self, clip: Int, fade: Duration) {
+  require fade >= 0s
+
   claim @layers == old @layers, @target == clip
   claim @fade_left == if clip == old @target { old @fade_left } else { fade }
 
@@ -101,7 +110,7 @@ pub fn Mix.fade(edit self, elapsed: Duration) {
   require elapsed >= 0s
   proved require are_whole(@layers)
 
-  claim are_whole(@layers)
+  claim are_whole(@layers), @adds_just_target(old @layers)
   claim @has_faded(old @layers, old @fade_left, elapsed, 0)
   claim if elapsed > 0s { @shows_target() }
   claim if @fade_left == 0s { @layers is [only] and only.clip == @target }
@@ -156,6 +165,7 @@ pub fn Mix.fade(edit self, elapsed: Duration) {
 
   prove if left == 0s and showing.size > 1 { showing[0].clip == showing[1].clip }
   prove if left == 0s { showing.size <= 1 }
+  prove every n in 0..=showing.size { 0 <= showing[..n].sum(layer => layer.weight) <= whole_weight }
   lost = whole_weight - @layers.sum(layer => layer.weight)
   if @layers.find_where(layer => layer.clip == @target) is some(index) {
     @layers[index].weight += lost

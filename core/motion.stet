@@ -1,10 +1,12 @@
 // Plays the clips of a mix together.
 
+part proofs/motion
+
 import ./clip { Loop }
 import ./events { Cue, Events, Footfall, Span }
 import ./gait { Stride, foot_of, whole_step }
 import ./mix {
-  Layer, Mix, are_whole, fades_add_up, have_same_weights, times_are_ignored, whole_weight,
+  Layer, Mix, Weight, are_whole, fades_add_up, have_same_weights, times_are_ignored, whole_weight,
 }
 import ./route { Route, Source }
 import ./transform { Link, Transform }
@@ -15,6 +17,21 @@ pub data Motion {
   stride: Stride = Stride {},
   // There's one for each bone during a fade, and otherwise none.
   routes: List<Route> = [],
+}
+
+spec fn are_known(layers: [Layer], clips: [Loop]) -> Bool {
+  every layer in layers { 0 <= layer.clip < clips.size }
+}
+
+spec fn is_playable(mix: Mix, clips: [Loop]) -> Bool {
+  are_whole(mix.layers) and are_known(mix.layers, clips) and 0 <= mix.target < clips.size
+}
+
+// Whether the weights are whole, and every clip, curve and route that the motion needs is there.
+pub spec fn Motion.fits(self, clips: [Loop], bone_count: Int) -> Bool {
+  is_playable(@mix, clips)
+    and every clip in clips { clip.curves.size == bone_count }
+    and (@routes.size == bone_count or (@routes.is_empty() and @mix.layers.size == 1))
 }
 
 // Whether every gait in the blend is at the same point of the same foot's step.
@@ -38,7 +55,10 @@ spec fn stays_heard_once(before: [Footfall], from: Int, after: [Footfall], to: I
 
 // A gait begins at its first left footfall, and any other clip at its start.
 pub fn Motion.new(clips: [Loop], clip: Int) -> Motion {
-  claim are_in_step(result.mix.layers, clips, result.stride), are_whole(result.mix.layers)
+  require 0 <= clip < clips.size
+
+  claim are_in_step(result.mix.layers, clips, result.stride), is_playable(result.mix, clips)
+  claim result.mix.layers.size == 1, result.routes.is_empty()
 
   var motion = Motion { mix: Mix.of(clip) }
   line_up_gaits(edit motion.mix.layers, clips, motion.stride)
@@ -53,7 +73,9 @@ pub fn Motion.advance(
   edit events: Events,
 ) {
   require elapsed >= 0s, events.footfalls.is_empty()
-  proved require are_whole(@mix.layers)
+  proved require clips.size > 0 and @fits(clips, clips[0].curves.size),
+    speed >= 0.0,
+    speed.is_finite()
 
   claim are_heard_once(events.footfalls, old @stride.step, @stride.step)
   claim if elapsed == 0s {
@@ -62,7 +84,7 @@ pub fn Motion.advance(
     are_in_step(@mix.layers, clips, @stride)
   }
 
-  claim @mix.target == old @mix.target, are_whole(@mix.layers)
+  claim @mix.target == old @mix.target, @fits(clips, clips[0].curves.size)
   claim if elapsed > 0s {
     @mix.has_faded(old @mix.layers, old @mix.fade_left, elapsed, 1) and @mix.shows_target()
   }
@@ -89,10 +111,14 @@ pub fn Motion.advance(
 
 // The weights change evenly through the span, so the clips play with those at its middle.
 fn Motion.play(edit self, clips: [Loop], span: Span, speed: F32, edit events: Events) {
-  proved require 0s <= span.from < span.to, are_whole(@mix.layers)
+  proved require 0s <= span.from < span.to,
+    is_playable(@mix, clips),
+    speed >= 0.0,
+    speed.is_finite()
 
   claim are_in_step(@mix.layers, clips, @stride), @mix.target == old @mix.target
-  claim are_whole(@mix.layers), @mix.shows_target()
+  claim is_playable(@mix, clips), @mix.shows_target(), @mix.adds_just_target(old @mix.layers)
+  claim identical(@routes, old @routes)
   claim @mix.has_faded(old @mix.layers, old @mix.fade_left, span.duration(), 1)
   claim if @mix.fade_left == 0s { @mix.layers is [only] and only.clip == @mix.target }
   claim stays_heard_once(old events.footfalls, old @stride.step, events.footfalls, @stride.step)
@@ -112,6 +138,8 @@ fn Motion.play(edit self, clips: [Loop], span: Span, speed: F32, edit events: Ev
 
 // Plays the clips that aren't gaits, each at its own rate.
 fn run_clocks(edit layers: [Layer], clips: [Loop], span: Span, edit cues: List<Cue>) {
+  proved require are_known(layers, clips), 0s <= span.from <= span.to
+
   claim have_same_weights(old layers, layers)
 
   for edit layer in layers {
@@ -132,17 +160,23 @@ fn walk(
   speed: F32,
   edit events: Events,
 ) {
+  proved require are_whole(layers), are_known(layers, clips), 0s <= span.from < span.to
+  proved require speed >= 0.0, speed.is_finite()
+
   claim stays_heard_once(old events.footfalls, old stride.step, events.footfalls, stride.step)
 
-  gaits_weight = layers.sum(layer => if clips[layer.clip].gait is none { 0 } else { layer.weight })
+  gaits_weight = weight_of_gaits(layers, clips)
   if gaits_weight == 0 or speed == 0.0 { return }
 
   // Blending with a standing clip shortens the steps, and doesn't slow them down.
   ground = F64(speed) * span.duration().float_seconds()
   events.distance += ground * F64(gaits_weight) / F64(whole_weight)
 
+  proof ground_is_in_range(speed, span.duration())
   var covered = 0.0, now = span.from
   loop {
+    invariant covered >= 0.0, span.from <= now <= span.at(covered / ground)
+
     length = weighted_step_length(layers, clips, stride.step) / F64(gaits_weight)
     rest = whole_step - stride.progress
 
@@ -155,10 +189,12 @@ fn walk(
       return
     }
 
+    proof landings_are_in_order(span, ground, covered, length, rest)
     covered += length * F64(rest) / F64(whole_step)
     landing = span.at(covered / ground)
     cross_gait_cues(layers, clips, stride, rest, Span { from: now, to: landing }, edit events.cues)
-    stride = Stride { step: stride.step + 1 }
+    stride.step += 1
+    stride.progress = 0
     events.footfalls.push(Footfall { foot: foot_of(stride.step), after: landing })
     now = landing
   }
@@ -173,6 +209,9 @@ fn cross_gait_cues(
   span: Span,
   edit cues: List<Cue>,
 ) {
+  proved require are_known(layers, clips), 0s <= span.from <= span.to
+  proved require 0 <= gain <= whole_step - stride.progress
+
   for layer in layers {
     clip = clips[layer.clip]
     step = (clip.gait else continue).step(stride.step)
@@ -182,9 +221,31 @@ fn cross_gait_cues(
   }
 }
 
+fn weight_of_gaits(layers: [Layer], clips: [Loop]) -> Weight {
+  proved require are_whole(layers), are_known(layers, clips)
+
+  claim result == layers.sum(one => if clips[one.clip].gait is none { 0 } else { one.weight })
+
+  var total = 0
+  for at, layer in layers {
+    invariant 0 <= total <= layers[..at].sum(one => one.weight)
+
+    prove layers[..at + 1].sum(one => one.weight) <= whole_weight
+    if clips[layer.clip].gait is not none { total += layer.weight }
+  }
+
+  total
+}
+
 fn weighted_step_length(layers: [Layer], clips: [Loop], step: Size) -> F64 {
+  proved require are_whole(layers), are_known(layers, clips)
+
+  claim result >= 0.0
+
   var total = 0.0
   for layer in layers {
+    invariant total >= 0.0
+
     if clips[layer.clip].gait is some(gait) { total += gait.step(step).length * F64(layer.weight) }
   }
 
@@ -192,6 +253,8 @@ fn weighted_step_length(layers: [Layer], clips: [Loop], step: Size) -> F64 {
 }
 
 fn line_up_gaits(edit layers: [Layer], clips: [Loop], stride: Stride) {
+  proved require are_known(layers, clips)
+
   claim are_in_step(layers, clips, stride), have_same_weights(old layers, layers)
 
   for edit layer in layers {
@@ -201,9 +264,9 @@ fn line_up_gaits(edit layers: [Layer], clips: [Loop], stride: Stride) {
 
 // Writes each bone's local pose in the blend, and its link to the last one that was written.
 pub fn Motion.write_pose(edit self, clips: [Loop], edit pose: [Transform], edit links: [Link]) {
-  proved require @mix.shows_target()
+  proved require @fits(clips, pose.size), @mix.shows_target(), links.size == pose.size
 
-  claim @mix == old @mix, @stride == old @stride
+  claim @mix == old @mix, @stride == old @stride, @fits(clips, pose.size)
   claim every bone in 0..pose.size { identical(pose[bone], @bone_pose(clips, bone)) }
 
   if @mix.layers is [only] {
@@ -233,8 +296,19 @@ pub fn Motion.write_pose(edit self, clips: [Loop], edit pose: [Transform], edit 
   }
 }
 
+spec fn has_curve(layer: Layer, clips: [Loop], bone: Int) -> Bool {
+  0 <= layer.clip < clips.size and 0 <= bone < clips[layer.clip].curves.size
+}
+
+spec fn have_curves(layers: [Layer], clips: [Loop], bone: Int) -> Bool {
+  every layer in layers { has_curve(layer, clips, bone) }
+}
+
 // Returns the bone's local pose in the blend, as it was last written.
 pub fn Motion.bone_pose(self, clips: [Loop], bone: Int) -> Transform {
+  proved require have_curves(@mix.layers, clips, bone),
+    @mix.layers.size == 1 or 0 <= bone < @routes.size
+
   if @mix.layers is [only] { return source_of(only, clips, bone).transform }
   var sources = List<Source>()
   sample_layers(@mix.layers, clips, bone, edit sources)
@@ -243,12 +317,16 @@ pub fn Motion.bone_pose(self, clips: [Loop], bone: Int) -> Transform {
 
 // Adds the bone's pose in each layer to the sources. Returning a new list would be slower.
 fn sample_layers(layers: [Layer], clips: [Loop], bone: Int, edit sources: List<Source>) {
+  proved require have_curves(layers, clips, bone)
+
   claim sources.size == old sources.size + layers.size
 
   for layer in layers { sources.push(source_of(layer, clips, bone)) }
 }
 
 fn source_of(layer: Layer, clips: [Loop], bone: Int) -> Source {
+  proved require has_curve(layer, clips, bone)
+
   curve = clips[layer.clip].curves[bone]
   weight = F64(layer.weight) / F64(whole_weight)
   Source { id: layer.clip, weight, transform: curve.sample(layer.time), link: curve.link }

@@ -119,6 +119,8 @@ pub fn Route.follow(edit self, sources: [Source], to: Int) -> Link {
 // Begins the fade to a term again, from the last tick's rotation, and returns the new sum. The
 // limit on the way keeps that sum's length above a quarter.
 fn Route.restart(edit self, to: Int, kept: F64) -> Quat {
+  require 0 <= to < @terms.size
+
   for edit term in @terms { term.share = 0.0 }
   @held = @rotation * F32(kept)
   edit goal = @terms[to]

@@ -1,0 +1,42 @@
+// Lemmas about the floats with which a stride moves on.
+
+part of motion
+
+proof fn ground_is_in_range(speed: F32, time: Duration) {
+  require speed > 0.0, speed.is_finite(), time > 0s
+
+  claim 0.0 < F64(speed) * time.float_seconds() <= 1e55
+
+  prove 1e-46 <= F64(speed) <= 1e39
+  prove 1e-7 <= time.float_seconds() <= 1e13
+}
+
+// Rounding never puts a footfall before the last one.
+proof fn landings_are_in_order(span: Span, ground: F64, covered: F64, length: F64, rest: Int) {
+  require 0s <= span.from < span.to, 0.0 < ground <= 1e55
+  require covered >= 0.0, length >= 0.0, 0 < rest <= whole_step
+
+  spec next = covered + length * F64(rest) / F64(whole_step)
+  claim next >= 0.0, span.at(covered / ground) <= span.at(next / ground)
+
+  prove length * F64(rest) / F64(whole_step) >= 0.0
+  prove covered <= next
+  prove covered / ground <= next / ground
+  later_fraction_is_later(span, covered / ground, next / ground)
+}
+
+proof fn later_fraction_is_later(span: Span, a: F64, b: F64) {
+  require 0s <= span.from < span.to, 0.0 <= a <= b
+
+  claim span.at(a) <= span.at(b)
+
+  // The prover only follows rounding in a range, and past this one, the answer is the span's end.
+  micros = span.duration().micros()
+  (x, y) = (F64(micros) * a, F64(micros) * b)
+  prove 0.0 <= x <= y
+  if y <= 1e30 {
+    prove x.round() <= y.round()
+  } else {
+    prove y.round().to_int_clamped(0, micros) == micros
+  }
+}
