@@ -8,7 +8,7 @@ import ./core/fault { BadRig }
 import ./core/gesture { Playing, advance_gestures, are_playable, later, times_of, unfinished }
 import ./core/library { Assets, Library }
 import ./core/mix { weight_in, whole_weight }
-import ./core/motion { Motion, are_heard_once, are_in_step }
+import ./core/motion { Motion, are_heard_once, are_in_step, out_of_steps }
 import ./core/transform { Link, Matrix, Transform }
 import ./core/transition { choose, wins }
 
@@ -17,6 +17,7 @@ pub type Rig { library: Frozen<Library> }
 
 // Checks and copies the assets, so the caller may free them afterward.
 export fn Rig.new(assets: Assets) -> Rig fails BadRig {
+  claim never panics
   claim if succeeds { result.library.is_from(assets) }
 
   Rig { library: Frozen.of(Library.new(assets)) }
@@ -96,6 +97,8 @@ spec fn is_blend_outside_masks(
 
 // Creates a character that shows just this clip.
 export fn Character.new(rig: Rig, clip: Int) -> Character fails Refusal {
+  claim never panics
+  claim fails == not 0 <= clip < rig.library.clips.size
   claim if succeeds { identical(result.library, rig.library) }
 
   library = rig.library
@@ -107,6 +110,7 @@ export fn Character.new(rig: Rig, clip: Int) -> Character fails Refusal {
 
 // Begins a gesture, which shows from the next tick, on top of any that are under way.
 export fn Character.play(edit self, gesture: Int) fails Refusal {
+  claim never panics
   claim fails == not 0 <= gesture < @library.gestures.size
   claim if succeeds {
     times_of(@gestures) == times_of(old @gestures) + [(gesture, 0s)]
@@ -121,6 +125,8 @@ export fn Character.play(edit self, gesture: Int) fails Refusal {
 // Takes the transition that wins at this speed, if any does, and then plays `elapsed` more of the
 // animation. The speed is in the clips' units of distance per second. `frame` then has the result.
 export fn Character.tick(edit self, elapsed: Duration, speed: F32) fails Refusal {
+  claim never panics except [out_of_steps]
+
   // **One event for each footfall.**
   claim if succeeds {
     are_heard_once(@frame().footfalls, old @motion.stride.step, @motion.stride.step)
@@ -258,6 +264,8 @@ fn refusal_of_tick(library: Library, elapsed: Duration, speed: F32) -> Refusal? 
 
 // Returns what the latest tick yielded. It's valid until the character is next changed.
 export fn Character.frame(self) -> Frame {
+  claim never panics
+
   Frame {
     pose: @pose,
     distance: @events.distance,
@@ -269,6 +277,7 @@ export fn Character.frame(self) -> Frame {
 
 // Returns a clip's share of the pose that's shown now, from 0 to 1.
 export fn Character.weight(self, clip: Int) -> F64 fails Refusal {
+  claim never panics
   claim fails == not 0 <= clip < @library.clips.size
   claim if succeeds {
     result == F64(weight_in(@motion.mix.layers, clip)) / F64(whole_weight)
@@ -280,6 +289,9 @@ export fn Character.weight(self, clip: Int) -> F64 fails Refusal {
 
 // Writes the pose that's shown now, as a matrix from each bone's space to the model's.
 export fn Character.model_pose(self, edit matrices: [Matrix]) fails Refusal {
+  claim never panics
+  claim fails == (matrices.size != @library.skeleton.bones.size)
+
   if matrices.size != @pose.size { fail :wrong_size }
   @library.skeleton.write_matrices(@pose, edit matrices)
 }

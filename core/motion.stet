@@ -193,12 +193,14 @@ fn walk(
     covered += length * F64(rest) / F64(whole_step)
     landing = span.at(covered / ground)
     cross_gait_cues(layers, clips, stride, rest, Span { from: now, to: landing }, edit events.cues)
-    stride.step += 1
-    stride.progress = 0
+    stride = Stride { step: Size.of(stride.step + 1) else out_of_steps() }
     events.footfalls.push(Footfall { foot: foot_of(stride.step), after: landing })
     now = landing
   }
 }
+
+// At a thousand steps a second, this would take two million years.
+pub fn out_of_steps() -> never { panic("a character has taken 2^56 steps") }
 
 // Reports each gait's cues as the stride goes `gain` further, at most to the end of its step.
 fn cross_gait_cues(
