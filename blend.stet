@@ -3,6 +3,8 @@
 // A panic would abort the game, so every index and sum has to be proved safe.
 must only panic explicitly
 
+part proofs/blend
+
 import ./core/events { Cue, Events, Footfall }
 import ./core/fault { BadRig }
 import ./core/gesture { Playing, advance_gestures, are_playable, later, times_of, unfinished }
@@ -87,12 +89,17 @@ spec fn is_blend_outside_masks(
   gestures: [Playing],
 ) -> Bool {
   motion.fits(library.clips, pose.size) and every bone in 0..pose.size {
-    gestures.any(
-      playing => library.gestures.get(playing.gesture) is some(gesture)
-        and gesture.mask.has(bone)
-        and playing.time < gesture.duration
-    ) or identical(pose[bone], motion.bone_pose(library.clips, bone))
+    is_masked(bone, library, gestures)
+      or identical(pose[bone], motion.bone_pose(library.clips, bone))
   }
+}
+
+spec fn is_masked(bone: Int, library: Library, gestures: [Playing]) -> Bool {
+  gestures.any(
+    playing => library.gestures.get(playing.gesture) is some(gesture)
+      and gesture.mask.has(bone)
+      and playing.time < gesture.duration
+  )
 }
 
 // Creates a character that shows just this clip.
@@ -239,6 +246,7 @@ fn write_pose(
   claim are_playable(gestures, library.gestures)
   claim is_blend_outside_masks(pose, library, motion, gestures)
   claim motion.mix == old motion.mix, motion.stride == old motion.stride
+  claim motion.has_routes_after(old motion.routes, library.clips)
   claim times_of(gestures) == unfinished(times_of(old gestures), library.gestures)
 
   var links = List.filled(pose.size, Link.unknown)

@@ -81,6 +81,15 @@ pub fn Mix.weight_of(self, clip: Int) -> Int {
   @layers.first_where(layer => layer.clip == clip)?.weight else 0
 }
 
+// Returns the position of the target's layer.
+pub fn Mix.target_layer(self) -> Int {
+  proved require @shows_target()
+
+  claim 0 <= result < @layers.size and @layers[result].clip == @target
+
+  @layers.find_where(layer => layer.clip == @target) else never
+}
+
 // Begins a fade to `clip`. A fade that's already going there isn't restarted.
 pub fn Mix.head_for(edit self, clip: Int, fade: Duration) {
   require fade >= 0s

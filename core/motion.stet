@@ -271,6 +271,9 @@ pub fn Motion.write_pose(edit self, clips: [Loop], edit pose: [Transform], edit 
   claim @mix == old @mix, @stride == old @stride, @fits(clips, pose.size)
   claim every bone in 0..pose.size { identical(pose[bone], @bone_pose(clips, bone)) }
 
+  // The routes don't depend on the pose that's overwritten, which may have had gestures in it.
+  claim @has_routes_after(old @routes, clips)
+
   if @mix.layers is [only] {
     for bone in 0..pose.size {
       source = source_of(only, clips, bone)
@@ -284,12 +287,19 @@ pub fn Motion.write_pose(edit self, clips: [Loop], edit pose: [Transform], edit 
     return
   }
 
-  to = @mix.layers.find_where(layer => layer.clip == @mix.target) else never
+  to = @mix.target_layer()
   var sources = List<Source>()
   for bone in 0..pose.size {
     invariant every done in 0..bone {
       @bone_pose(clips, done) returns _ and identical(pose[done], @bone_pose(clips, done))
     }
+
+    invariant every done in 0..bone {
+      next_route((old @routes)[done], @mix.layers, clips, done, to) returns _
+        and identical(@routes[done], next_route((old @routes)[done], @mix.layers, clips, done, to))
+    }
+
+    invariant every rest in bone..pose.size { identical(@routes[rest], (old @routes)[rest]) }
 
     sources.clear()
     sample_layers(@mix.layers, clips, bone, edit sources)

@@ -1,0 +1,42 @@
+// Rules that compare two characters. These functions are only here for their claims.
+
+part of blend
+
+// Whether the characters' clips are playing alike, and their latest ticks were alike but for cues.
+spec fn are_twins(a: Character, b: Character) -> Bool {
+  identical(a.library, b.library)
+    and identical(a.motion, b.motion)
+    and identical(a.frame().distance, b.frame().distance)
+    and a.frame().footfalls == b.frame().footfalls
+}
+
+// **Masks.** Twins that get the same ticks stay twins, whatever gestures either of them plays.
+pub fn gestures_leave_twins_alike(
+  edit a: Character,
+  edit b: Character,
+  gesture: Int?,
+  tick: (Duration, F32)?,
+) {
+  claim if are_twins(old a, old b) { are_twins(a, b) }
+
+  if gesture is some(number) {
+    a.play(number) catch _ {}
+  }
+
+  if tick is some((elapsed, speed)) {
+    a.tick(elapsed, speed) catch _ {}
+    b.tick(elapsed, speed) catch _ {}
+  }
+}
+
+// A bone can only differ between twins if it's in the mask of a gesture that's playing.
+pub proof fn twins_differ_only_in_masks(a: Character, b: Character) {
+  require are_twins(a, b)
+
+  claim a.frame().pose.size == b.frame().pose.size
+  claim every bone in 0..a.frame().pose.size {
+    is_masked(bone, a.library, a.gestures)
+      or is_masked(bone, b.library, b.gestures)
+      or identical(a.frame().pose[bone], b.frame().pose[bone])
+  }
+}
