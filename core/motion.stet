@@ -127,7 +127,6 @@ fn Motion.play(edit self, clips: [Loop], span: Span, speed: F32, edit events: Ev
   @mix.fade(first_half)
   spec middle = @mix
   run_clocks(edit @mix.layers, clips, span, edit events.cues)
-  proof times_are_ignored(middle.layers, @mix.layers)
   walk(edit @stride, @mix.layers, clips, span, speed, edit events)
   @mix.fade(span.duration() - first_half)
   spec end = @mix
@@ -232,7 +231,6 @@ fn weight_of_gaits(layers: [Layer], clips: [Loop]) -> Weight {
   for at, layer in layers {
     invariant 0 <= total <= layers[..at].sum(one => one.weight)
 
-    prove layers[..at + 1].sum(one => one.weight) <= whole_weight
     if clips[layer.clip].gait is not none { total += layer.weight }
   }
 
@@ -246,8 +244,6 @@ fn weighted_step_length(layers: [Layer], clips: [Loop], step: Size) -> F64 {
 
   var total = 0.0
   for layer in layers {
-    invariant total >= 0.0
-
     if clips[layer.clip].gait is some(gait) { total += gait.step(step).length * F64(layer.weight) }
   }
 
@@ -290,17 +286,6 @@ pub fn Motion.write_pose(edit self, clips: [Loop], edit pose: [Transform], edit 
   to = @mix.target_layer()
   var sources = List<Source>()
   for bone in 0..pose.size {
-    invariant every done in 0..bone {
-      @bone_pose(clips, done) returns _ and identical(pose[done], @bone_pose(clips, done))
-    }
-
-    invariant every done in 0..bone {
-      next_route((old @routes)[done], @mix.layers, clips, done, to) returns _
-        and identical(@routes[done], next_route((old @routes)[done], @mix.layers, clips, done, to))
-    }
-
-    invariant every rest in bone..pose.size { identical(@routes[rest], (old @routes)[rest]) }
-
     sources.clear()
     sample_layers(@mix.layers, clips, bone, edit sources)
     links[bone] = @routes[bone].follow(sources, to)

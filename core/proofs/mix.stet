@@ -36,13 +36,6 @@ proof fn rounding_twice(weight: Int, a: Int, b: Int, c: Int) {
 
   once = weight * b / a
   twice = once * c / b
-  prove once * a <= weight * b < (once + 1) * a
-  prove twice * b <= once * c < (twice + 1) * b
   prove twice * b * a <= once * c * a
-  prove once * a * c <= weight * b * c
-  prove twice * a <= weight * c
   prove weight * b * c < (once + 1) * a * c
-  prove (once + 1) * c <= (twice + 2) * b
-  prove (once + 1) * c * a <= (twice + 2) * b * a
-  prove weight * c < (twice + 2) * a
 }

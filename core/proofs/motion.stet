@@ -8,7 +8,6 @@ proof fn ground_is_in_range(speed: F32, time: Duration) {
   claim 0.0 < F64(speed) * time.float_seconds() <= 1e55
 
   prove 1e-46 <= F64(speed) <= 1e39
-  prove 1e-7 <= time.float_seconds() <= 1e13
 }
 
 // Rounding never puts a footfall before the last one.
