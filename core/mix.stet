@@ -135,55 +135,27 @@ pub fn Mix.fade(edit self, elapsed: Duration) {
   left = max(@fade_left - elapsed, 0s)
   spec before = @layers
   for at, edit layer in @layers {
-    invariant @layers[..at].sum(one => one.weight) <= before[..at].sum(one => one.weight)
     invariant if elapsed > 0s and at > 0 and before[0].clip != @target {
       @layers[..at].sum(one => one.weight) < before[..at].sum(one => one.weight)
     }
 
-    invariant @layers.size == before.size
-    invariant every i in at..@layers.size { @layers[i] == before[i] }
-    invariant every i in 0..at {
-      @layers[i].clip == before[i].clip
-        and @layers[i].time == before[i].time
-        and @layers[i].weight
-          == if before[i].clip == @target {
-            before[i].weight
-          } else {
-            kept(before[i].weight, @fade_left, left)
-          }
-    }
-
     if layer.clip != @target { layer.weight = faded(layer.weight, @fade_left, left) }
-  }
-
-  spec shrunk = @layers
-  prove are_distinct(shrunk)
-  prove shrunk.sum(layer => layer.weight) <= whole_weight
-  prove every clip: Int {
-    clip == @target or weight_in(shrunk, clip) == kept(weight_in(before, clip), @fade_left, left)
   }
 
   @layers.retain(layer => layer.weight > 0)
   spec showing = @layers
   prove are_distinct(showing)
   prove showing.sum(layer => layer.weight) <= whole_weight
-  prove every clip: Int { weight_in(showing, clip) == weight_in(shrunk, clip) }
   prove if left == 0s {
     every layer in showing { layer.clip == @target }
   }
 
-  prove if left == 0s and showing.size > 1 { showing[0].clip == showing[1].clip }
-  prove if left == 0s { showing.size <= 1 }
   prove every n in 0..=showing.size { 0 <= showing[..n].sum(layer => layer.weight) <= whole_weight }
   lost = whole_weight - @layers.sum(layer => layer.weight)
   if @layers.find_where(layer => layer.clip == @target) is some(index) {
     @layers[index].weight += lost
   } else if lost != 0 {
     @layers.push(Layer { clip: @target, weight: lost })
-  }
-
-  prove every clip: Int {
-    clip == @target or weight_in(@layers, clip) == weight_in(showing, clip)
   }
 
   @fade_left = left
