@@ -103,28 +103,43 @@ back and take the shorter way. And in a track that turns right around on each la
 more than 60°, any tick that turns the bone by more than 60° counts as a jump.
 
 ## What's proved
+These hold for every rig that's accepted, and for any ticks and gestures.
 - **Footfalls.** A tick reports exactly one footfall for each step that it begins, left and right in
-  turn. A gait's steps begin at just its footfall markers, and meet end to end around the loop.
+  turn. Each gait's steps run from each of its own clip's footfall markers to the next, around the
+  loop. How far a speed moves the stride, and so when the steps begin, is only tested.
 - **In step.** Every gait that's showing is the same share of the way through a step of the same foot.
 - **Priority.** After a tick, the character is in or fading to the clip of the eligible transition
   with the highest priority. If none is eligible, that clip hasn't changed.
-- **No jump.** Taking a transition changes no clip's weight or time. A fade then shrinks the other
-  clips from their present weights, in proportion to the time, and the weights add up to the whole.
-- **Masks.** A bone that's outside the masks of the gestures that are playing has exactly the local
-  pose that the blended clips give it.
-- **No trace.** When one clip is showing alone and no gesture is playing, each bone has exactly the
-  pose that's sampled from that clip, whatever came before.
-- A tick that's refused changes nothing.
+- **No jump.** A tick of no time leaves the pose and the weights exactly as they were, even if it
+  takes a transition. So does beginning a gesture. That the pose then moves smoothly is only tested.
+- **Fades.** A fade lasts as long as the transition that won says. Each tick shrinks the other clips
+  from their present weights, in proportion to the time that's left, to within two parts in 2^32.
+  The weights add up to the whole.
+- **Masks.** Take two characters that are alike and get the same ticks, whatever gestures either
+  plays. They have exactly the same weights, footfalls and distance, and the same local pose in each
+  bone that's outside the masks of the gestures that are playing.
+- **No trace.** A fade whose time is up leaves its clip showing alone, and a gesture is forgotten
+  just when its time is up. When one clip is showing alone and no gesture is playing, each bone has
+  exactly the pose that's sampled from that clip. The sampling itself is only tested.
+- **Refusals.** A call that's refused changes nothing. A negative time or a bad speed is refused,
+  and a clip's or a gesture's number is refused just if there's no such one.
+- **No crash.** No index is out of range, no sum overflows, and no call on a rig or a character
+  panics, whatever the assets are. The exception is below.
 
 ## What's only tested
-- How far a speed moves the stride, and so the times of footfalls, and the distance.
-- That each clip's gait is built from its own markers, and each fade gets its transition's duration
-  and the tick's time.
-- The arithmetic of sampling, blending and matrices, and so that the pose itself moves smoothly.
-- That no bone snaps or changes sides in a fade, and the rule for bones that turn right around.
-- That a fade which has ended leaves its clip showing alone.
-- What a gesture does inside its mask, when it ends, and that it doesn't affect the stride or the fades.
-- Cues, which assets and ticks are refused, and the C++ classes.
+Random games on random rigs compare these with plain models:
+- The distance, the times of footfalls, and the cues.
+- Each bone's translation and scale, through sampling, fades and gestures, and the matrices.
+- Each bone's rotation, with gaits, masks and wheels, including after a fade starts again. That
+  model leaves out jumps of more than 60° among rotations that are far apart.
 
-The library's own indexes and sums are checked at run time, and aren't all proved. A bug there, or
-running out of memory, would abort the process.
+Other tests cover:
+- That no bone snaps, and that one keeps its side within the limit above. Jumps that let a fade
+  choose its side again have only fixed cases, and a random test that the rotation stays valid.
+- Which assets are refused, and which ticks are too far.
+- That a call ends, and the C++ classes.
+
+## What's checked at run time
+A character's count of steps has to stay below 2^56. Passing that would abort the process, and so
+would running out of memory. A time has to be within 2^60 µs of zero. The C++ classes throw if it
+isn't, but a plain call from C aborts.
