@@ -299,6 +299,7 @@ export fn Character.weight(self, clip: Int) -> F64 fails Refusal {
 export fn Character.model_pose(self, edit matrices: [Matrix]) fails Refusal {
   claim never panics
   claim fails == (matrices.size != @library.skeleton.bones.size)
+  claim if fails { identical(matrices, old matrices) }
 
   if matrices.size != @pose.size { fail :wrong_size }
   @library.skeleton.write_matrices(@pose, edit matrices)
