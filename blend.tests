@@ -90,6 +90,15 @@ test "a footfall at the very end of a tick belongs to that tick alone" {
   expect character.landings() == []
 }
 
+test "a step that takes five ticks lands in the fifth, even if the character then stops" {
+  var character = walker(walk)
+  for _ in 0..5 { character.tick(100ms, 1.0) }
+  expect character.landings() == [(:right, 100)]
+  character.tick(1s, 0.0)
+  character.tick(1ms, 1.0)
+  expect character.landings() == []
+}
+
 test "a tick that crosses the end of the loop several times reports every footfall" {
   var character = walker(walk)
   character.tick(400ms, 1.0)
@@ -218,6 +227,14 @@ test "a gait's cues keep pace with its steps" {
   expect character.heard() == [(1150, 250)]
   character.tick(140ms, 10.0)
   expect character.heard() == [(40, 10), (400, 130)]
+}
+
+test "a gait's cue at the very end of a tick belongs to that tick" {
+  var assets = walker_assets()
+  assets.clips[walk].cues = cues_at([100])
+  var character = Character.new(Rig.new(assets), walk)
+  character.tick(100ms, 1.0)
+  expect character.heard() == [(100, 100)]
 }
 
 test "both clips of a blend report their cues, until one has faded out" {
