@@ -1,0 +1,80 @@
+// Ends ticks on markers, and just before them. The model here has no floats, so it knows exactly
+// which tick each marker belongs to.
+
+import random { Rng }
+import ../blend { Character, Frame, Rig }
+import ../core/clip { Clip }
+import ../core/gait { Foot }
+import ../core/library { Assets }
+import ./games { any_game, grid_ms }
+
+type Sound = footfall(Foot) | cue(Int)
+
+data Due { at: Duration, sound: Sound }
+
+const game_length = 5s
+
+// A gait takes this many hundredths of its own time. Each makes a speed that an F32 holds exactly.
+const paces = [25, 50, 100, 125, 200]
+
+// Returns each marker that's crossed in the game, and when.
+fn schedule(clip: Clip, pace: Int) -> List<Due> {
+  lap = clip.duration
+  lefts = clip.footfalls.filter(marker => marker.foot == :left)
+  start = lefts.map(marker => marker.at % lap).min() else 0s
+  markers = clip.footfalls.map(marker => Due { at: marker.at % lap, sound: :footfall(marker.foot) })
+    + clip.cues.map(marker => Due { at: marker.at % lap, sound: :cue(marker.id) })
+
+  var due = List<Due>()
+  for marker in markers {
+    var played = marker.at - start
+    while played * pace / 100 <= game_length {
+      if played > 0s {
+        _ = due.push_unique(Due { ..marker, at: played * pace / 100 })
+      }
+
+      played += lap
+    }
+  }
+
+  due
+}
+
+fn any_tick_ends(edit rng: Rng, due: [Due]) -> List<Duration> {
+  var ends: List<Duration> = [game_length]
+  for marker in due {
+    if rng.chance(0.5) { ends.push(marker.at) }
+    if rng.chance(0.2) { ends.push(marker.at - 1us) }
+  }
+
+  // Half of the games also have a steady frame rate.
+  if rng.chance(0.5) {
+    frame = (1 + rng.below(5)) * grid_ms * 1ms
+    for i in 1..game_length.ms() / frame.ms() { ends.push(frame * i) }
+  }
+
+  ends.sorted()
+}
+
+fn sounds_in(frame: Frame) -> List<Sound> {
+  frame.footfalls.map(footfall => Sound.footfall(footfall.foot))
+    + frame.cues.map(cue => Sound.cue(cue.id))
+}
+
+test "each marker is heard in just the tick that reaches it" (seed: u32) {
+  var rng = random.new(seed), clip = any_game(seed).assets.clips[0], pace = 100
+  clip.tracks.clear()
+  if not clip.footfalls.is_empty() {
+    (clip.distance, pace) = (F32(clip.duration.ms()), paces[rng.below(paces.size)])
+  }
+
+  due = schedule(clip, pace)
+  var character = Character.new(Rig.new(Assets { bones: [], clips: [clip] }), 0), now = 0s
+  for end in any_tick_ends(edit rng, due) {
+    character.tick(end - now, F32(100_000 / pace))
+    heard = sounds_in(character.frame())
+    expected = due.filter(marker => now < marker.at <= end).map(marker => marker.sound)
+    expect heard.map(sound => "{sound}").sorted() == expected.map(sound => "{sound}").sorted()
+    now = end
+  }
+}
