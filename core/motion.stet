@@ -149,6 +149,9 @@ fn run_clocks(edit layers: [Layer], clips: [Loop], span: Span, edit cues: List<C
   }
 }
 
+// The most by which rounding can overstate the sum of a tick's steps, as a share of that sum.
+const sum_error = 1e-11
+
 // Moves the stride on until the blended gait has covered the ground that the speed asks for. It
 // goes a step at a time, since steps may differ in length.
 fn walk(
@@ -179,8 +182,10 @@ fn walk(
     length = weighted_step_length(layers, clips, stride.step) / F64(gaits_weight)
     rest = whole_step - stride.progress
 
-    // Rounding may leave `covered` a little past `ground`.
-    gain = ((ground - covered) / length * F64(whole_step)).round().to_int_clamped(0, rest)
+    // Rounding up means that the stride never falls short of a marker at the very end of the span.
+    // It may leave `covered` a little past `ground`.
+    steps_left = (ground * (1.0 + sum_error) - covered) / length
+    gain = (steps_left * F64(whole_step)).ceil().to_int_clamped(0, rest)
     if gain < rest {
       last_part = Span { from: now, to: span.to }
       cross_gait_cues(layers, clips, stride, gain, last_part, edit events.cues)

@@ -2,10 +2,11 @@
 // which tick each marker belongs to.
 
 import random { Rng }
-import ../blend { Character, Frame, Rig }
+import ../blend { Character, Frame, Rig, max_repeats }
 import ../core/clip { Clip }
 import ../core/gait { Foot }
 import ../core/library { Assets }
+import ../core/samples { left, right }
 import ./games { any_game, grid_ms }
 
 type Sound = footfall(Foot) | cue(Int)
@@ -77,4 +78,14 @@ test "each marker is heard in just the tick that reaches it" (seed: u32) {
     expect heard.map(sound => "{sound}").sorted() == expected.map(sound => "{sound}").sorted()
     now = end
   }
+}
+
+// The steps' lengths add up inexactly, and a tick of this many gathers the most error.
+test "a footfall at the very end of one of the longest ticks belongs to that tick" {
+  (ms, early) = (each(1..=20), each(0, 1))
+  clip = Clip { duration: 1s, tracks: [], footfalls: [left(0), right(ms)], distance: 1.4 }
+  var character = Character.new(Rig.new(Assets { bones: [], clips: [clip] }), 0)
+  laps = max_repeats / 2 - 1
+  character.tick(laps * 1s + ms * 1ms - early * 1us, 1.4)
+  expect character.frame().footfalls.size == 2 * laps + 1 - early
 }
