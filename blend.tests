@@ -237,6 +237,18 @@ test "a gait's cue at the very end of a tick belongs to that tick" {
   expect character.heard() == [(100, 100)]
 }
 
+test "a clip that fades in for just a microsecond plays from the start of the tick" {
+  var assets = walker_assets()
+  assets.clips[idle].cues = cues_at([500])
+  for edit transition in assets.transitions { transition.fade = 1us }
+  rig = Rig.new(assets)
+  var stopping = Character.new(rig, walk), starting = Character.new(rig, idle)
+  stopping.tick(500ms, 0.0)
+  expect stopping.heard() == [(500, 500)]
+  starting.tick(500ms, 1.0)
+  expect starting.landings() == [(:right, 500)]
+}
+
 test "both clips of a blend report their cues, until one has faded out" {
   var assets = walker_assets()
   assets.clips[idle].cues = cues_at([300, 401])
