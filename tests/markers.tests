@@ -7,6 +7,7 @@ import ../core/clip { Clip }
 import ../core/gait { Foot }
 import ../core/library { Assets }
 import ../core/samples { left, right }
+import ../core/transition { Transition }
 import ./games { any_game, grid_ms }
 
 type Sound = footfall(Foot) | cue(Int)
@@ -43,6 +44,7 @@ fn schedule(clip: Clip, pace: Int) -> List<Due> {
 
 fn any_tick_ends(edit rng: Rng, due: [Due]) -> List<Duration> {
   var ends: List<Duration> = [game_length]
+  for _ in 0..rng.below(4) { ends.push(rng.below(4) * 1us) }
   for marker in due {
     if rng.chance(0.5) { ends.push(marker.at) }
     if rng.chance(0.2) { ends.push(marker.at - 1us) }
@@ -57,20 +59,29 @@ fn any_tick_ends(edit rng: Rng, due: [Due]) -> List<Duration> {
   ends.sorted()
 }
 
+// The character may begin in the clip, or fade to it from standing or from the same clip with no
+// cues. Its markers are due at the same times in each case.
+fn any_start(edit rng: Rng, clip: Clip) -> Character {
+  clips: List<Clip> = [clip, Clip { duration: 1s, tracks: [] }, Clip { ..clip, cues: [] }]
+  fade = if rng.chance(0.5) { rng.below(4) * 1us } else { rng.below(1_000_000) * 1us }
+  transitions: List<Transition> = [Transition { from: none, to: 0, fade }]
+  Character.new(Rig.new(Assets { bones: [], clips, transitions }), rng.below(clips.size))
+}
+
 fn sounds_in(frame: Frame) -> List<Sound> {
   frame.footfalls.map(footfall => Sound.footfall(footfall.foot))
     + frame.cues.map(cue => Sound.cue(cue.id))
 }
 
 test "each marker is heard in just the tick that reaches it" (seed: u32) {
-  var rng = random.new(seed), clip = any_game(seed).assets.clips[0], pace = 100
+  var rng = random.new(seed), clip = copy any_game(seed).assets.clips[0], pace = 100
   clip.tracks.clear()
   if not clip.footfalls.is_empty() {
     (clip.distance, pace) = (F32(clip.duration.ms()), paces[rng.below(paces.size)])
   }
 
   due = schedule(clip, pace)
-  var character = Character.new(Rig.new(Assets { bones: [], clips: [clip] }), 0), now = 0s
+  var character = any_start(edit rng, clip), now = 0s
   for end in any_tick_ends(edit rng, due) {
     character.tick(end - now, F32(100_000 / pace))
     heard = sounds_in(character.frame())
