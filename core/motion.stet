@@ -123,7 +123,9 @@ fn Motion.play(edit self, clips: [Loop], span: Span, speed: F32, edit events: Ev
   claim if @mix.fade_left == 0s { @mix.layers is [only] and only.clip == @mix.target }
   claim stays_heard_once(old events.footfalls, old @stride.step, events.footfalls, @stride.step)
 
-  first_half = span.duration() / 2
+  // Even in a span of 1 µs, a new target has to be showing by the middle, or it wouldn't play.
+  is_showing = @mix.weight_of(@mix.target) > 0
+  first_half = max(span.duration() / 2, if is_showing { 0s } else { 1us })
   @mix.fade(first_half)
   spec middle = @mix
   run_clocks(edit @mix.layers, clips, span, edit events.cues)
