@@ -1,7 +1,11 @@
 # Notes
 
 ## Open questions about the spec
-None.
+- **Is it acceptable for a spinning bone to whip around at the end of a fade?** Today it keeps to its
+  side, and may cover 100° or more in one frame to end on time (README.md). It could instead turn at an
+  even rate, or give up its side sooner. Either would change how those fades look.
+- **Should a character be able to step on the spot?** Today a gait has to cover ground, and a tiny
+  distance gets ordinary ticks refused. A gait with no distance could instead play at its own rate.
 
 ## Rules that must always hold
 1. Each footfall is heard exactly once, however many clips are blended, and even when a tick crosses
@@ -25,6 +29,10 @@ None.
 - Footfalls are reported while any gait is showing, however faintly.
 - A marker at the very end of a tick belongs to that tick. One that's at both ends of a loop counts
   once.
+- A clip's cues at the same time are reported in order of id, and those with the same id count once. A
+  gesture's are all reported, as they're listed.
+- Whether a tick is too far goes by the rig's shortest gait and its shortest loop with cues, even if
+  they aren't showing.
 - A clip without footfalls begins from its start, unless it's still showing from before. A cue at the
   point where a loop begins to play waits for the next lap, but one at a gesture's start is reported.
 - At most one transition is taken in a tick, at its start. One with no fade is a cut.
