@@ -95,15 +95,16 @@ rules. With two gaits blended, a tick and its matrices take about 20 µs for 100
 Blended rotations cancel out as they near a whole turn apart, as a wheel's do on each lap. So once
 they've drifted more than 240° apart, counted the way that the fade took, **that bone's fade may start
 again from the rotation that's shown.** It still ends on time, but what's fading out no longer turns
-that bone. The rotation stays valid and doesn't jump, though it can briefly turn several times as
-fast as any clip does.
+that bone. The rotation stays valid and doesn't jump, but it can turn fast enough to look like a snap.
+At the end of a 1 s fade to a wheel that turns 6° a frame, the bone can turn over 100° in one frame.
 
 **The limit:** a bone keeps to its side while it has at most 300° left to go. Past that, it may turn
 back and take the shorter way. And in a track that turns right around on each lap, or has a jump of
 more than 60°, any tick that turns the bone by more than 60° counts as a jump.
 
 ## What's proved
-These hold for every rig that's accepted, and for any ticks and gestures.
+These hold for every rig, tick and gesture that's accepted. That good rigs and ticks are accepted is
+only tested, and so is working out a pose from the clips' keys, times and weights.
 - **Footfalls.** A tick reports exactly one footfall for each step that it begins, left and right in
   turn. Each gait's steps run from each of its own clip's footfall markers to the next, around the
   loop. How far a speed moves the stride, and so when the steps begin, is only tested.
@@ -120,15 +121,15 @@ These hold for every rig that's accepted, and for any ticks and gestures.
   bone that's outside the masks of the gestures that are playing.
 - **No trace.** A fade whose time is up leaves its clip showing alone, and a gesture is forgotten
   just when its time is up. When one clip is showing alone and no gesture is playing, each bone has
-  exactly the pose that's sampled from that clip. The sampling itself is only tested.
-- **Refusals.** A call that's refused changes nothing. A negative time or a bad speed is refused,
-  and a clip's or a gesture's number is refused just if there's no such one.
-- **No crash.** No index is out of range, no sum overflows, and no call on a rig or a character
-  panics, whatever the assets are. The exception is below.
+  exactly the pose that's sampled from that clip.
+- **Refusals.** A call that's refused changes nothing. A negative time or a bad speed is refused.
+  A clip's or a gesture's number is refused if it doesn't exist, and never otherwise.
+- **No crash.** No index is out of range, no integer overflows, and no call on a rig or a character
+  panics, whatever the assets are. The exceptions are under "What's checked at run time".
 
 ## What's only tested
 Random games on random rigs compare these with plain models:
-- The distance, the times of footfalls, and the cues.
+- The distance, the times of footfalls and cues, and which tick reports each of them.
 - Each bone's translation and scale, through sampling, fades and gestures, and the matrices.
 - Each bone's rotation, with gaits, masks and wheels, including after a fade starts again. That
   model leaves out jumps of more than 60° among rotations that are far apart.
@@ -141,5 +142,5 @@ Other tests cover:
 
 ## What's checked at run time
 A character's count of steps has to stay below 2^56. Passing that would abort the process, and so
-would running out of memory. A time has to be within 2^60 µs of zero. The C++ classes throw if it
-isn't, but a plain call from C aborts.
+would running out of memory. A time has to be within 2^60 µs of zero, and a foot has to be left or
+right. The C++ classes throw if one isn't, but a plain call from C aborts.
