@@ -1,29 +1,30 @@
 # Notes
 
 ## Open questions about the spec
-- **Is it acceptable for a spinning bone to whip around at the end of a fade?** Today it keeps to its
-  side, and may cover 100° or more in one frame to end on time (README.md). It could instead turn at an
-  even rate, or give up its side sooner. Either would change how those fades look.
-- **Should a character be able to step on the spot?** Today a gait has to cover ground, and a tiny
-  distance gets ordinary ticks refused. A gait with no distance could instead play at its own rate.
+- **Which number should name a blend that's refused?** Today it's the blend's position in the list of
+  blends, as for any other part, so the first is "blend 0" even if a transition knows it as 3.
 
 ## Rules that must always hold
-1. Each footfall is heard exactly once, however many clips are blended, and even when a tick crosses
-   the end of a loop.
+1. Each footfall is heard exactly once, in a fade or a blend of any number of clips, and even when a
+   tick crosses the end of a loop.
 2. Blended clips put the same foot down at the same moment.
 3. Of the transitions that are eligible, the one with the highest priority wins.
 4. A transition starts from the pose that's on the screen, even in the middle of another.
 5. A gesture never changes the local pose of a bone outside its mask.
 6. A bad asset or a bad tick is refused, changes nothing, and doesn't crash the game.
-7. No bone snaps in the middle of a fade, within the limit that README.md gives.
+7. No bone snaps in a fade or a blend, however abruptly the speed changes, within README.md's limits.
 8. Once a fade or a gesture has ended, it leaves no trace in the pose.
+9. Once its pace has settled, a blend that's showing alone covers just the ground that the speed asks
+   for.
+10. A blend that's showing alone has a pose that depends only on its pace and its clips' times.
 
 ## Other rules that a user would notice
 - The speed chooses the transitions, and also sets how fast a gait plays, so that the feet cover just
-  the ground that the game asked for.
-- Only the clip and the speed make a transition eligible. There are no triggers, and any fade may be
-  interrupted, even by a transition of lower priority.
+  the ground that the game asked for. A blend with a standing clip is the exception (README.md).
+- Only the clip or blend and the speed make a transition eligible. There are no triggers, and any
+  fade may be interrupted, even by a transition of lower priority.
 - A gait has two feet, which land in turn. A clip whose footfalls don't alternate is refused.
+- A gait has to cover ground, so a character can't step on the spot.
 - A character begins a gait with its left foot already down, so its first footfall is the right's.
 - After a stop, the stride resumes where it left off, so the feet always alternate.
 - Footfalls are reported while any gait is showing, however faintly.
@@ -32,9 +33,12 @@
 - A clip's cues at the same time are reported in order of id, and those with the same id count once. A
   gesture's are all reported, as they're listed.
 - Whether a tick is too far goes by the rig's shortest gait and its shortest loop with cues, even if
-  they aren't showing.
-- A clip without footfalls begins from its start, unless it's still showing from before. A cue at the
-  point where a loop begins to play waits for the next lap, but one at a gesture's start is reported.
+  they aren't showing. While a blend with a standing clip is showing or being faded to, the speed
+  counts as at least its second point's, unless both its pace and the speed are 0.
+- A clip without footfalls begins from its start, unless it's still showing from before, alone or
+  through a blend. So a blend's standing clip begins again when the pace falls below the second point.
+- A cue at the point where a loop begins to play waits for the next lap, but one at a gesture's start
+  is reported.
 - At most one transition is taken in a tick, at its start. One with no fade is a cut.
 - Nothing that's shown changes in a tick of no time, though a transition may be taken.
 - Playing a gesture that's under way starts a second one on top of it. A gesture can't be canceled.
@@ -45,4 +49,16 @@
 - A fade picks its way around at the end of the first tick that shows it. A fade that interrupts
   another picks its own, and so does a gesture's fade out. One that's over within a tick is a cut.
 - While the gaits' weights are changing, the length of the ticks slightly affects when the feet land.
-  It doesn't affect the distance.
+  It doesn't affect the weights or the distance.
+- A new character's pace is its blend's first speed. Any other blend takes its pace from the speed of
+  the first tick that shows it, which is never a tick of no time. One that's still showing keeps its
+  pace, which goes on moving while it fades out.
+- In a fade, each side covers its share of the ground at its own speed, and the stride keeps up with
+  the total.
+- A blend's leader is chosen when a step begins, or when the blend begins to show. It leads for the
+  whole step, even through a stop, or after its own weight has gone. A cue on a footfall belongs to
+  the step that ends there.
+- The slower gait wins a tie for the lead. Halfway is rounded as a speed is, so 2.7 is a tie between
+  1.4 and 4.
+- A clip that shows in several ways has one time, and reports each cue once. A gait that's showing by
+  itself reports its cues even if another leads a blend.
