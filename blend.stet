@@ -10,7 +10,7 @@ import ./core/fault { BadRig }
 import ./core/gesture { Playing, advance_gestures, are_playable, later, times_of, unfinished }
 import ./core/library { Assets, Library }
 import ./core/mix { weight_in, whole_weight }
-import ./core/motion { Motion, are_heard_once, are_in_step, out_of_steps }
+import ./core/motion { Motion, are_heard_once, out_of_steps }
 import ./core/transform { Link, Matrix, Transform }
 import ./core/transition { choose, wins }
 
@@ -73,10 +73,10 @@ pub type Character {
       and identical(@motion, old @motion)
       and identical(@events, old @events)
   }
-  claim @pose.size == @library.skeleton.bones.size, @motion.fits(@library.clips, @pose.size)
+  claim @pose.size == @library.skeleton.bones.size, @motion.fits(@library)
   claim are_playable(@gestures, @library.gestures)
   // **In step.**
-  claim are_in_step(@motion.mix.layers, @library.clips, @motion.stride)
+  claim @motion.is_in_step(@library.clips)
   // **Masks.**
   claim is_blend_outside_masks(@pose, @library, @motion, @gestures)
 
@@ -88,9 +88,8 @@ spec fn is_blend_outside_masks(
   motion: Motion,
   gestures: [Playing],
 ) -> Bool {
-  motion.fits(library.clips, pose.size) and every bone in 0..pose.size {
-    is_masked(bone, library, gestures)
-      or identical(pose[bone], motion.bone_pose(library.clips, bone))
+  motion.fits(library) and pose.size == library.skeleton.bones.size and every bone in 0..pose.size {
+    is_masked(bone, library, gestures) or identical(pose[bone], motion.bone_pose(library, bone))
   }
 }
 
@@ -110,8 +109,8 @@ export fn Character.new(rig: Rig, clip: Int) -> Character fails Refusal {
 
   library = rig.library
   if not 0 <= clip < library.clips.size { fail :unknown_clip }
-  motion = Motion.new(library.clips, clip)
-  pose = List.filled_by(library.skeleton.bones.size, bone => motion.bone_pose(library.clips, bone))
+  motion = Motion.new(library, clip)
+  pose = List.filled_by(library.skeleton.bones.size, bone => motion.bone_pose(library, bone))
   Character { library, motion, pose }
 }
 
@@ -157,6 +156,7 @@ export fn Character.tick(edit self, elapsed: Duration, speed: F32) fails Refusal
     identical(@frame().pose, (old self).frame().pose)
       and @motion.mix.layers == old @motion.mix.layers
       and @motion.stride == old @motion.stride
+      and @motion.playheads == old @motion.playheads
       and identical(@motion.routes, old @motion.routes)
       and identical(@gestures, old @gestures)
   }
@@ -207,7 +207,7 @@ export fn Character.tick(edit self, elapsed: Duration, speed: F32) fails Refusal
   claim if @motion.mix.layers is [only] and @gestures.is_empty() {
     every bone in 0..@pose.size {
       if @library.clips[only.clip].curves.get(bone) is some(curve) {
-        identical(@pose[bone], curve.sample(only.time))
+        identical(@pose[bone], curve.sample(@motion.time_in(@library.clips, only.clip)))
       }
     }
   }
@@ -226,7 +226,7 @@ export fn Character.tick(edit self, elapsed: Duration, speed: F32) fails Refusal
 
   @events.clear()
   if elapsed == 0s { return }
-  @motion.advance(@library.clips, elapsed, speed, edit @events)
+  @motion.advance(@library, elapsed, speed, edit @events)
   advance_gestures(edit @gestures, @library.gestures, elapsed, edit @events.cues)
   @events.cues.sort_by(cue => cue.after)
   write_pose(@library, edit @motion, edit @gestures, elapsed, edit @pose)
@@ -241,16 +241,16 @@ fn write_pose(
   edit pose: [Transform],
 ) {
   proved require pose.size == library.skeleton.bones.size, are_playable(gestures, library.gestures)
-  proved require motion.fits(library.clips, pose.size), motion.mix.shows_target()
+  proved require motion.fits(library), motion.mix.shows_target()
 
   claim are_playable(gestures, library.gestures)
   claim is_blend_outside_masks(pose, library, motion, gestures)
-  claim motion.mix == old motion.mix, motion.stride == old motion.stride
-  claim motion.has_routes_after(old motion.routes, library.clips)
+  claim identical(motion, Motion { ..old motion, routes: motion.routes })
+  claim motion.has_routes_after(old motion.routes, library)
   claim times_of(gestures) == unfinished(times_of(old gestures), library.gestures)
 
   var links = List.filled(pose.size, Link.unknown)
-  motion.write_pose(library.clips, edit pose, edit links)
+  motion.write_pose(library, edit pose, edit links)
   for edit playing in gestures {
     library.gestures[playing.gesture].apply(edit playing, elapsed, edit pose, edit links)
   }

@@ -11,8 +11,8 @@ pub const whole_weight = 1 << 32
 // A share of the pose, in parts of `whole_weight`.
 pub type Weight = Int where 0 <= it <= whole_weight
 
-// A clip that's showing, and the time in it that's shown.
-pub data Layer { clip: Int, weight: Weight, time: Duration = 0s }
+// A clip that's showing.
+pub data Layer { clip: Int, weight: Weight }
 
 // `target` is the clip that the character is in, or is fading to.
 pub data Mix { layers: List<Layer>, target: Int, fade_left: Duration = 0s } where fade_left >= 0s
@@ -28,12 +28,6 @@ spec fn are_distinct(layers: [Layer]) -> Bool {
   every j in 0..layers.size {
     every i in 0..j { layers[i].clip != layers[j].clip }
   }
-}
-
-// Whether the layers differ in nothing but their times.
-pub spec fn have_same_weights(a: [Layer], b: [Layer]) -> Bool {
-  a.size == b.size
-    and every i in 0..a.size { a[i].clip == b[i].clip and a[i].weight == b[i].weight }
 }
 
 // Whether this is what `elapsed` makes of the layers, in a fade to the target that had `fade` left.
@@ -124,8 +118,7 @@ pub fn Mix.fade(edit self, elapsed: Duration) {
   claim if elapsed > 0s { @shows_target() }
   claim if @fade_left == 0s { @layers is [only] and only.clip == @target }
 
-  // The clips that are fading out lose just the share that the time calls for, and keep their
-  // times.
+  // The clips that are fading out lose just the share that the time calls for.
   claim @fade_left == max(old @fade_left - elapsed, 0s), @target == old @target
   claim every before in old @layers {
     weight = faded(before.weight, old @fade_left, @fade_left)

@@ -5,40 +5,43 @@ part proofs/motion
 import ./clip { Loop }
 import ./events { Cue, Events, Footfall, Span }
 import ./gait { Stride, foot_of, whole_step }
-import ./mix {
-  Layer, Mix, Weight, are_whole, fades_add_up, have_same_weights, times_are_ignored, whole_weight,
-}
+import ./library { Library }
+import ./mix { Layer, Mix, Weight, are_whole, fades_add_up, whole_weight }
 import ./route { Route, Source }
+import ./sampler { Sampler, sample_layers }
 import ./transform { Link, Transform }
+
+// The time in a clip that isn't a gait.
+pub data Playhead { clip: Int, time: Duration }
 
 // Everything that decides a character's pose, apart from its gestures.
 pub data Motion {
   mix: Mix,
   stride: Stride = Stride {},
+  // There's one for each clip that's showing, isn't a gait, and has begun to play.
+  playheads: List<Playhead> = [],
   // There's one for each bone during a fade, and otherwise none.
   routes: List<Route> = [],
 }
 
-spec fn are_known(layers: [Layer], clips: [Loop]) -> Bool {
-  every layer in layers { 0 <= layer.clip < clips.size }
+spec fn are_known(layers: [Layer], library: Library) -> Bool {
+  every layer in layers { 0 <= layer.clip < library.clips.size }
 }
 
-spec fn is_playable(mix: Mix, clips: [Loop]) -> Bool {
-  are_whole(mix.layers) and are_known(mix.layers, clips) and 0 <= mix.target < clips.size
+spec fn is_playable(mix: Mix, library: Library) -> Bool {
+  are_whole(mix.layers) and are_known(mix.layers, library) and 0 <= mix.target < library.clips.size
 }
 
-// Whether the weights are whole, and every clip, curve and route that the motion needs is there.
-pub spec fn Motion.fits(self, clips: [Loop], bone_count: Int) -> Bool {
-  is_playable(@mix, clips)
-    and every clip in clips { clip.curves.size == bone_count }
-    and (@routes.size == bone_count or (@routes.is_empty() and @mix.layers.size == 1))
+// Whether the weights are whole, and every clip and route that the motion needs is there.
+pub spec fn Motion.fits(self, library: Library) -> Bool {
+  is_playable(@mix, library)
+    and (@routes.size == library.skeleton.bones.size
+      or (@routes.is_empty() and @mix.layers.size == 1))
 }
 
-// Whether every gait in the blend is at the same point of the same foot's step.
-pub spec fn are_in_step(layers: [Layer], clips: [Loop], stride: Stride) -> Bool {
-  every layer in layers {
-    0 <= layer.clip < clips.size and clips[layer.clip].is_in_step(layer.time, stride)
-  }
+// Whether every gait is at the same point of the same foot's step.
+pub spec fn Motion.is_in_step(self, clips: [Loop]) -> Bool {
+  every clip in 0..clips.size { clips[clip].is_in_step(@time_in(clips, clip), @stride) }
 }
 
 // Whether there's one footfall for each step that began after `first` and up to `last`. Left begins
@@ -53,38 +56,37 @@ spec fn stays_heard_once(before: [Footfall], from: Int, after: [Footfall], to: I
   if are_heard_once(before, first, from) { are_heard_once(after, first, to) }
 }
 
-// A gait begins at its first left footfall, and any other clip at its start.
-pub fn Motion.new(clips: [Loop], clip: Int) -> Motion {
-  require 0 <= clip < clips.size
+pub fn Motion.new(library: Library, clip: Int) -> Motion {
+  require 0 <= clip < library.clips.size
 
-  claim are_in_step(result.mix.layers, clips, result.stride), is_playable(result.mix, clips)
-  claim result.mix.layers.size == 1, result.routes.is_empty()
+  claim result.fits(library), result.mix.layers.size == 1
 
-  var motion = Motion { mix: Mix.of(clip) }
-  line_up_gaits(edit motion.mix.layers, clips, motion.stride)
-  motion
+  Motion { mix: Mix.of(clip) }
+}
+
+// Returns the time in a clip. A gait begins at its first left footfall, and any other clip at its
+// start.
+pub fn Motion.time_in(self, clips: [Loop], clip: Int) -> Duration {
+  proved require 0 <= clip < clips.size
+
+  claim clips[clip].is_in_step(result, @stride)
+
+  clips[clip].time_in_step(@stride) else time_at(@playheads, clip)
 }
 
 pub fn Motion.advance(
   edit self,
-  clips: [Loop],
+  library: Library,
   elapsed: Duration,
   speed: F32,
   edit events: Events,
 ) {
   require elapsed >= 0s, events.footfalls.is_empty()
-  proved require clips.size > 0 and @fits(clips, clips[0].curves.size),
-    speed >= 0.0,
-    speed.is_finite()
+  proved require @fits(library), speed >= 0.0, speed.is_finite()
 
   claim are_heard_once(events.footfalls, old @stride.step, @stride.step)
-  claim if elapsed == 0s {
-    identical(self, old self)
-  } else {
-    are_in_step(@mix.layers, clips, @stride)
-  }
-
-  claim @mix.target == old @mix.target, @fits(clips, clips[0].curves.size)
+  claim if elapsed == 0s { identical(self, old self) }
+  claim @mix.target == old @mix.target, @fits(library)
   claim if elapsed > 0s {
     @mix.has_faded(old @mix.layers, old @mix.fade_left, elapsed, 1) and @mix.shows_target()
   }
@@ -93,31 +95,34 @@ pub fn Motion.advance(
     @mix.layers is [only] and only.clip == @mix.target
   }
 
+  if elapsed == 0s { return }
   shown = @mix.layers[0].clip
-  if elapsed > 0s and @routes.is_empty() and shown != @mix.target {
-    @routes = List.filled(clips[shown].curves.size, Route.at(shown))
+  if @routes.is_empty() and shown != @mix.target {
+    @routes = List.filled(library.skeleton.bones.size, Route.at(shown))
   }
 
   // A fade may end partway through the tick.
   fading = min(elapsed, @mix.fade_left)
   if fading > 0s {
-    @play(clips, Span { from: 0s, to: fading }, speed, edit events)
+    @play(library, Span { from: 0s, to: fading }, speed, edit events)
   }
 
   if elapsed > fading {
-    @play(clips, Span { from: fading, to: elapsed }, speed, edit events)
+    @play(library, Span { from: fading, to: elapsed }, speed, edit events)
   }
+
+  @playheads.retain(playhead => @mix.weight_of(playhead.clip) > 0)
 }
 
 // The weights change evenly through the span, so the clips play with those at its middle.
-fn Motion.play(edit self, clips: [Loop], span: Span, speed: F32, edit events: Events) {
+fn Motion.play(edit self, library: Library, span: Span, speed: F32, edit events: Events) {
   proved require 0s <= span.from < span.to,
-    is_playable(@mix, clips),
+    is_playable(@mix, library),
     speed >= 0.0,
     speed.is_finite()
 
-  claim are_in_step(@mix.layers, clips, @stride), @mix.target == old @mix.target
-  claim is_playable(@mix, clips), @mix.shows_target(), @mix.adds_just_target(old @mix.layers)
+  claim @mix.target == old @mix.target
+  claim is_playable(@mix, library), @mix.shows_target(), @mix.adds_just_target(old @mix.layers)
   claim identical(@routes, old @routes)
   claim @mix.has_faded(old @mix.layers, old @mix.fade_left, span.duration(), 1)
   claim if @mix.fade_left == 0s { @mix.layers is [only] and only.clip == @mix.target }
@@ -128,27 +133,36 @@ fn Motion.play(edit self, clips: [Loop], span: Span, speed: F32, edit events: Ev
   first_half = max(span.duration() / 2, if is_showing { 0s } else { 1us })
   @mix.fade(first_half)
   spec middle = @mix
-  run_clocks(edit @mix.layers, clips, span, edit events.cues)
-  walk(edit @stride, @mix.layers, clips, span, speed, edit events)
+  run_clocks(edit @playheads, @mix.layers, library, span, edit events.cues)
+  walk(edit @stride, @mix.layers, library, span, speed, edit events)
   @mix.fade(span.duration() - first_half)
-  spec end = @mix
-  line_up_gaits(edit @mix.layers, clips, @stride)
-  proof times_are_ignored(end.layers, @mix.layers)
   proof fades_add_up(old @mix, first_half, middle, span.duration() - first_half, @mix)
 }
 
 // Plays the clips that aren't gaits, each at its own rate.
-fn run_clocks(edit layers: [Layer], clips: [Loop], span: Span, edit cues: List<Cue>) {
-  proved require are_known(layers, clips), 0s <= span.from <= span.to
+fn run_clocks(
+  edit playheads: List<Playhead>,
+  layers: [Layer],
+  library: Library,
+  span: Span,
+  edit cues: List<Cue>,
+) {
+  proved require are_known(layers, library), 0s <= span.from <= span.to
 
-  claim have_same_weights(old layers, layers)
-
-  for edit layer in layers {
-    clip = clips[layer.clip]
+  var moved = List<Playhead>()
+  for layer in layers {
+    clip = library.clips[layer.clip]
     if clip.gait is not none { continue }
-    clip.cross_cues(layer.clip, layer.time, span.duration(), span, edit cues)
-    layer.time = clip.time_after(layer.time, span.duration())
+    time = time_at(playheads, layer.clip)
+    clip.cross_cues(layer.clip, time, span.duration(), span, edit cues)
+    moved.push(Playhead { clip: layer.clip, time: clip.time_after(time, span.duration()) })
   }
+
+  playheads = moved
+}
+
+fn time_at(playheads: [Playhead], clip: Int) -> Duration {
+  playheads.first_where(playhead => playhead.clip == clip)?.time else 0s
 }
 
 // The most by which rounding can overstate the sum of a tick's steps, as a share of that sum.
@@ -159,17 +173,17 @@ const sum_error = 1e-11
 fn walk(
   edit stride: Stride,
   layers: [Layer],
-  clips: [Loop],
+  library: Library,
   span: Span,
   speed: F32,
   edit events: Events,
 ) {
-  proved require are_whole(layers), are_known(layers, clips), 0s <= span.from < span.to
+  proved require are_whole(layers), are_known(layers, library), 0s <= span.from < span.to
   proved require speed >= 0.0, speed.is_finite()
 
   claim stays_heard_once(old events.footfalls, old stride.step, events.footfalls, stride.step)
 
-  gaits_weight = weight_of_gaits(layers, clips)
+  gaits_weight = weight_of_gaits(layers, library)
   if gaits_weight == 0 or speed == 0.0 { return }
 
   // Blending with a standing clip shortens the steps, and doesn't slow them down.
@@ -181,7 +195,7 @@ fn walk(
   loop {
     invariant covered >= 0.0, span.from <= now <= span.at(covered / ground)
 
-    length = weighted_step_length(layers, clips, stride.step) / F64(gaits_weight)
+    length = weighted_step_length(layers, library, stride.step) / F64(gaits_weight)
     rest = whole_step - stride.progress
 
     // Rounding up means that the stride never falls short of a marker at the very end of the span.
@@ -190,7 +204,7 @@ fn walk(
     gain = (steps_left * F64(whole_step)).ceil().to_int_clamped(0, rest)
     if gain < rest {
       last_part = Span { from: now, to: span.to }
-      cross_gait_cues(layers, clips, stride, gain, last_part, edit events.cues)
+      cross_gait_cues(layers, library, stride, gain, last_part, edit events.cues)
       stride.progress += gain
       return
     }
@@ -198,7 +212,14 @@ fn walk(
     proof landings_are_in_order(span, ground, covered, length, rest)
     covered += length * F64(rest) / F64(whole_step)
     landing = span.at(covered / ground)
-    cross_gait_cues(layers, clips, stride, rest, Span { from: now, to: landing }, edit events.cues)
+    cross_gait_cues(
+      layers,
+      library,
+      stride,
+      rest,
+      Span { from: now, to: landing },
+      edit events.cues,
+    )
     stride = Stride { step: Size.of(stride.step + 1) else out_of_steps() }
     events.footfalls.push(Footfall { foot: foot_of(stride.step), after: landing })
     now = landing
@@ -211,17 +232,17 @@ pub fn out_of_steps() -> never { panic("a character has taken 2^56 steps") }
 // Reports each gait's cues as the stride goes `gain` further, at most to the end of its step.
 fn cross_gait_cues(
   layers: [Layer],
-  clips: [Loop],
+  library: Library,
   stride: Stride,
   gain: Int,
   span: Span,
   edit cues: List<Cue>,
 ) {
-  proved require are_known(layers, clips), 0s <= span.from <= span.to
+  proved require are_known(layers, library), 0s <= span.from <= span.to
   proved require 0 <= gain <= whole_step - stride.progress
 
   for layer in layers {
-    clip = clips[layer.clip]
+    clip = library.clips[layer.clip]
     step = (clip.gait else continue).step(stride.step)
     before = step.played(stride.progress)
     played = step.played(stride.progress + gain) - before
@@ -229,57 +250,52 @@ fn cross_gait_cues(
   }
 }
 
-fn weight_of_gaits(layers: [Layer], clips: [Loop]) -> Weight {
-  proved require are_whole(layers), are_known(layers, clips)
+fn weight_of_gaits(layers: [Layer], library: Library) -> Weight {
+  proved require are_whole(layers), are_known(layers, library)
 
-  claim result == layers.sum(one => if clips[one.clip].gait is none { 0 } else { one.weight })
+  claim result
+    == layers.sum(one => if library.clips[one.clip].gait is none { 0 } else { one.weight })
 
   var total = 0
   for at, layer in layers {
     invariant 0 <= total <= layers[..at].sum(one => one.weight)
 
-    if clips[layer.clip].gait is not none { total += layer.weight }
+    if library.clips[layer.clip].gait is not none { total += layer.weight }
   }
 
   total
 }
 
-fn weighted_step_length(layers: [Layer], clips: [Loop], step: Size) -> F64 {
-  proved require are_whole(layers), are_known(layers, clips)
+fn weighted_step_length(layers: [Layer], library: Library, step: Size) -> F64 {
+  proved require are_whole(layers), are_known(layers, library)
 
   claim result >= 0.0
 
   var total = 0.0
   for layer in layers {
-    if clips[layer.clip].gait is some(gait) { total += gait.step(step).length * F64(layer.weight) }
+    if library.clips[layer.clip].gait is some(gait) {
+      total += gait.step(step).length * F64(layer.weight)
+    }
   }
 
   total
 }
 
-fn line_up_gaits(edit layers: [Layer], clips: [Loop], stride: Stride) {
-  proved require are_known(layers, clips)
+// Writes each bone's local pose in the mix, and its link to the last one that was written.
+pub fn Motion.write_pose(edit self, library: Library, edit pose: [Transform], edit links: [Link]) {
+  proved require @fits(library), @mix.shows_target()
+  proved require pose.size == library.skeleton.bones.size, links.size == pose.size
 
-  claim are_in_step(layers, clips, stride), have_same_weights(old layers, layers)
-
-  for edit layer in layers {
-    if clips[layer.clip].time_in_step(stride) is some(time) { layer.time = time }
-  }
-}
-
-// Writes each bone's local pose in the blend, and its link to the last one that was written.
-pub fn Motion.write_pose(edit self, clips: [Loop], edit pose: [Transform], edit links: [Link]) {
-  proved require @fits(clips, pose.size), @mix.shows_target(), links.size == pose.size
-
-  claim @mix == old @mix, @stride == old @stride, @fits(clips, pose.size)
-  claim every bone in 0..pose.size { identical(pose[bone], @bone_pose(clips, bone)) }
+  claim identical(self, Motion { ..old self, routes: @routes }), @fits(library)
+  claim every bone in 0..pose.size { identical(pose[bone], @bone_pose(library, bone)) }
 
   // The routes don't depend on the pose that's overwritten, which may have had gestures in it.
-  claim @has_routes_after(old @routes, clips)
+  claim @has_routes_after(old @routes, library)
 
-  if @mix.layers is [only] {
+  samplers = @samplers(library)
+  if samplers is [only] {
     for bone in 0..pose.size {
-      source = source_of(only, clips, bone)
+      source = only.source(library, bone)
       pose[bone] = source.transform
 
       // In the tick in which a fade ends, the link depends on the way that it took.
@@ -294,44 +310,26 @@ pub fn Motion.write_pose(edit self, clips: [Loop], edit pose: [Transform], edit 
   var sources = List<Source>()
   for bone in 0..pose.size {
     sources.clear()
-    sample_layers(@mix.layers, clips, bone, edit sources)
+    sample_layers(samplers, library, bone, edit sources)
     links[bone] = @routes[bone].follow(sources, to)
     pose[bone] = @routes[bone].blend(sources)
   }
 }
 
-spec fn has_curve(layer: Layer, clips: [Loop], bone: Int) -> Bool {
-  0 <= layer.clip < clips.size and 0 <= bone < clips[layer.clip].curves.size
-}
+// Returns the bone's local pose in the mix, as it was last written.
+pub fn Motion.bone_pose(self, library: Library, bone: Int) -> Transform {
+  proved require @fits(library), 0 <= bone < library.skeleton.bones.size
 
-spec fn have_curves(layers: [Layer], clips: [Loop], bone: Int) -> Bool {
-  every layer in layers { has_curve(layer, clips, bone) }
-}
-
-// Returns the bone's local pose in the blend, as it was last written.
-pub fn Motion.bone_pose(self, clips: [Loop], bone: Int) -> Transform {
-  proved require have_curves(@mix.layers, clips, bone),
-    @mix.layers.size == 1 or 0 <= bone < @routes.size
-
-  if @mix.layers is [only] { return source_of(only, clips, bone).transform }
+  samplers = @samplers(library)
+  if samplers is [only] { return only.source(library, bone).transform }
   var sources = List<Source>()
-  sample_layers(@mix.layers, clips, bone, edit sources)
+  sample_layers(samplers, library, bone, edit sources)
   @routes[bone].blend(sources)
 }
 
-// Adds the bone's pose in each layer to the sources. Returning a new list would be slower.
-fn sample_layers(layers: [Layer], clips: [Loop], bone: Int, edit sources: List<Source>) {
-  proved require have_curves(layers, clips, bone)
+// Returns one for each layer.
+fn Motion.samplers(self, library: Library) -> List<Sampler> {
+  proved require are_known(@mix.layers, library)
 
-  claim sources.size == old sources.size + layers.size
-
-  for layer in layers { sources.push(source_of(layer, clips, bone)) }
-}
-
-fn source_of(layer: Layer, clips: [Loop], bone: Int) -> Source {
-  proved require has_curve(layer, clips, bone)
-
-  curve = clips[layer.clip].curves[bone]
-  weight = F64(layer.weight) / F64(whole_weight)
-  Source { id: layer.clip, weight, transform: curve.sample(layer.time), link: curve.link }
+  @mix.layers.map(layer => Sampler { layer, time: @time_in(library.clips, layer.clip) })
 }

@@ -2,12 +2,6 @@
 
 part of mix
 
-pub proof fn times_are_ignored(a: [Layer], b: [Layer]) {
-  require have_same_weights(a, b)
-
-  claim are_whole(a) == are_whole(b), every clip: Int { weight_in(a, clip) == weight_in(b, clip) }
-}
-
 // Fading for two stretches of time is the same as fading for both at once, apart from rounding.
 pub proof fn fades_add_up(start: Mix, first: Duration, middle: Mix, second: Duration, end: Mix) {
   require first >= 0s, second >= 0s, first.micros() + second.micros() == (first + second).micros()

@@ -41,23 +41,29 @@ proof fn later_fraction_is_later(span: Span, a: F64, b: F64) {
 }
 
 // Whether the routes are those that were there before, each moved on to the clips' present poses.
-pub spec fn Motion.has_routes_after(self, before: [Route], clips: [Loop]) -> Bool {
+pub spec fn Motion.has_routes_after(self, before: [Route], library: Library) -> Bool {
   if @mix.layers.size == 1 { return @routes.is_empty() }
-  if not @mix.shows_target() or @routes.size != before.size { return false }
-  to = @mix.target_layer()
+  if not @fits(library) or not @mix.shows_target() or @routes.size != before.size { return false }
+  (samplers, to) = (@samplers(library), @mix.target_layer())
   every bone in 0..before.size {
-    have_curves(@mix.layers, clips, bone)
-      and next_route(before[bone], @mix.layers, clips, bone, to) returns _
-      and identical(@routes[bone], next_route(before[bone], @mix.layers, clips, bone, to))
+    next_route(before[bone], samplers, library, bone, to) returns _
+      and identical(@routes[bone], next_route(before[bone], samplers, library, bone, to))
   }
 }
 
 // Only claims call this.
-fn next_route(take route: Route, layers: [Layer], clips: [Loop], bone: Int, to: Int) -> Route {
-  proved require have_curves(layers, clips, bone), 0 <= to < layers.size
+fn next_route(
+  take route: Route,
+  samplers: [Sampler],
+  library: Library,
+  bone: Int,
+  to: Int,
+) -> Route {
+  proved require every sampler in samplers { sampler.fits(library) }
+  proved require 0 <= bone < library.skeleton.bones.size, 0 <= to < samplers.size
 
   var sources = List<Source>()
-  sample_layers(layers, clips, bone, edit sources)
+  sample_layers(samplers, library, bone, edit sources)
   _ = route.follow(sources, to)
   route
 }
