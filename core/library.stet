@@ -3,6 +3,7 @@
 import ./clip { Clip, Loop }
 import ./fault { BadRig }
 import ./gesture { Gesture, Overlay }
+import ./ladder { Blend, Ladder }
 import ./skeleton { Bone, Skeleton, are_below }
 import ./transition { Transition }
 
@@ -12,11 +13,13 @@ pub data Assets {
   clips: List<Clip>,
   transitions: List<Transition> = [],
   gestures: List<Gesture> = [],
+  blends: List<Blend> = [],
 }
 
 pub type Library {
   pub readonly skeleton: Skeleton,
   pub readonly clips: List<Loop>,
+  pub readonly blends: List<Ladder>,
   pub readonly transitions: List<Transition>,
   pub readonly gestures: List<Overlay>,
   // The least that any gait covers in an average step.
@@ -53,6 +56,11 @@ pub fn Library.new(assets: Assets) -> Library fails BadRig {
     clips.push(Loop.new(clip, skeleton) catch fault { fail BadRig { part: :clip, index, fault } })
   }
 
+  var blends = List<Ladder>()
+  for index, blend in assets.blends {
+    blends.push(Ladder.new(blend, clips) catch fault { fail BadRig { part: :blend, index, fault } })
+  }
+
   for index, transition in assets.transitions {
     transition.check(clips.size) catch fault { fail BadRig { part: :transition, index, fault } }
   }
@@ -75,6 +83,7 @@ pub fn Library.new(assets: Assets) -> Library fails BadRig {
   Library {
     skeleton,
     clips,
+    blends,
     transitions: assets.transitions,
     gestures,
     shortest_step: clips.filter_map(clip => clip.gait.map(gait => gait.mean_step_length())).min(),

@@ -3,8 +3,10 @@
 import vectors { vec3, vec4 }
 import ./transition { Transition }
 import ./clip { Clip }
+import ./events { CueMarker }
 import ./gait { FootfallMarker }
 import ./gesture { Gesture }
+import ./ladder { Blend, BlendPoint }
 import ./library { Assets }
 import ./skeleton { Bone }
 import ./track { Key, Track }
@@ -118,4 +120,36 @@ pub fn walker_assets() -> Assets {
   ]
 
   Assets { bones: chain(3), clips, transitions, gestures: [holding(7.0, 2s), holding(3.0, 500ms)] }
+}
+
+// A blend, given as pairs of clips and speeds.
+pub fn blend_of(points: [(Int, F32)], acceleration: F32 = 4.0) -> Blend {
+  Blend { acceleration, points: points.map(((clip, speed)) => BlendPoint { clip, speed }) }
+}
+
+// The pacer's blend.
+pub const moving = 3
+
+// The pacer has one bone, clips that are numbered as the walker's are, and a blend of all three.
+// Its walk has steps of 0.7 m, and its run of 1.4 m.
+pub fn pacer_assets() -> Assets {
+  clips: List<Clip> = [
+    Clip { duration: 2s, tracks: [] },
+    Clip {
+      duration: 1s,
+      tracks: [turning(0, [(0, 40.0), (500, -40.0)])],
+      footfalls: [left(0), right(500)],
+      distance: 1.4,
+      cues: [CueMarker { at: 200ms, id: 7 }],
+    },
+    Clip {
+      duration: 700ms,
+      tracks: [turning(0, [(0, 160.0)])],
+      footfalls: [left(0), right(350)],
+      distance: 2.8,
+      cues: [CueMarker { at: 210ms, id: 7 }],
+    },
+  ]
+
+  Assets { bones: chain(1), clips, blends: [blend_of([(idle, 0.0), (walk, 1.4), (run, 4.0)])] }
 }

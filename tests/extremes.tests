@@ -13,7 +13,13 @@ const longest = (1 << 60) * 1us
 
 test "any assets are either refused or playable" (assets: Assets, speed: F32) {
   rig = Rig.new(assets) catch problem {
-    sizes = [assets.bones.size, assets.clips.size, assets.transitions.size, assets.gestures.size]
+    sizes = [
+      assets.bones.size,
+      assets.clips.size,
+      assets.transitions.size,
+      assets.gestures.size,
+      assets.blends.size,
+    ]
     expect 0 <= problem.index < sizes[Int(problem.part)]
     return
   }

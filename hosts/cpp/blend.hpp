@@ -21,6 +21,7 @@ namespace blend {
 
 // Times inside assets are counts of microseconds.
 using Micros = blend_Duration;
+using BlendPoint = blend_BlendPoint;
 using Bone = blend_Bone;
 using Cue = blend_Cue;
 using CueMarker = blend_CueMarker;
@@ -67,11 +68,17 @@ struct Gesture {
   std::vector<CueMarker> cues = {};
 };
 
+struct Blend {
+  float acceleration = 0;
+  std::vector<BlendPoint> points = {};
+};
+
 struct Assets {
   std::vector<Bone> bones = {};
   std::vector<Clip> clips = {};
   std::vector<Transition> transitions = {};
   std::vector<Gesture> gestures = {};
+  std::vector<Blend> blends = {};
 };
 
 // It points into its character, and is valid until that's next changed.
@@ -166,11 +173,17 @@ class Rig {
       });
     }
 
+    std::vector<blend_Blend> blends;
+    for (const Blend &one : assets.blends) {
+      blends.push_back({.acceleration = one.acceleration, .points = lend<blend_BlendPointList>(one.points)});
+    }
+
     blend_Assets lent = {
         .bones = lend<blend_BoneList>(assets.bones),
         .clips = lend<blend_ClipList>(clips),
         .transitions = lend<blend_TransitionList>(transitions),
         .gestures = lend<blend_GestureList>(gestures),
+        .blends = lend<blend_BlendList>(blends),
     };
 
     // A plain call would abort the process on a value that's outside its type.

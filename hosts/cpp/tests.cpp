@@ -113,6 +113,10 @@ static void bad_assets_throw() {
   EXPECT(error_of([&] { blend::Rig rig(assets); }) == "bone 0 has a cycle among its ancestors");
 
   assets = figure::assets();
+  assets.blends = {{.acceleration = 4, .points = {{figure::walk, 1.4f}, {figure::walk, 4}}}};
+  EXPECT(error_of([&] { blend::Rig rig(assets); }) == "blend 0 has two points for one clip");
+
+  assets = figure::assets();
   assets.clips[figure::idle].duration = INT64_MAX;
   EXPECT(error_of([&] { blend::Rig rig(assets); }) != "");
 }
