@@ -54,7 +54,7 @@ pub data Frame {
   footfalls: [Footfall],
   // The other markers that were crossed, in order, by every clip and gesture that was showing.
   cues: [Cue],
-  // The clip that the character is in, or is fading to.
+  // The clip or blend that the character is in, or is fading to.
   clip: Int,
 }
 
@@ -101,14 +101,14 @@ spec fn is_masked(bone: Int, library: Library, gestures: [Playing]) -> Bool {
   )
 }
 
-// Creates a character that shows just this clip.
+// Creates a character that shows just this clip or blend.
 export fn Character.new(rig: Rig, clip: Int) -> Character fails Refusal {
   claim never panics
-  claim fails == not 0 <= clip < rig.library.clips.size
+  claim fails == not 0 <= clip < rig.library.clips.size + rig.library.blends.size
   claim if succeeds { identical(result.library, rig.library) }
 
   library = rig.library
-  if not 0 <= clip < library.clips.size { fail :unknown_clip }
+  if not library.has(clip) { fail :unknown_clip }
   motion = Motion.new(library, clip)
   pose = List.filled_by(library.skeleton.bones.size, bone => motion.bone_pose(library, bone))
   Character { library, motion, pose }
@@ -157,6 +157,7 @@ export fn Character.tick(edit self, elapsed: Duration, speed: F32) fails Refusal
       and @motion.mix.layers == old @motion.mix.layers
       and @motion.stride == old @motion.stride
       and @motion.playheads == old @motion.playheads
+      and identical(@motion.paces, old @motion.paces)
       and identical(@motion.routes, old @motion.routes)
       and identical(@gestures, old @gestures)
   }
@@ -204,7 +205,9 @@ export fn Character.tick(edit self, elapsed: Duration, speed: F32) fails Refusal
   }
 
   // A clip that's showing alone has just its own pose, whatever came before.
-  claim if @motion.mix.layers is [only] and @gestures.is_empty() {
+  claim if @motion.mix.layers is [only]
+      and only.clip < @library.clips.size
+      and @gestures.is_empty() {
     every bone in 0..@pose.size {
       if @library.clips[only.clip].curves.get(bone) is some(curve) {
         identical(@pose[bone], curve.sample(@motion.time_in(@library.clips, only.clip)))
@@ -283,16 +286,17 @@ export fn Character.frame(self) -> Frame {
   }
 }
 
-// Returns a clip's share of the pose that's shown now, from 0 to 1.
+// Returns a clip's or a blend's share of the pose that's shown now, from 0 to 1. A clip's is all
+// that it has, alone and through blends.
 export fn Character.weight(self, clip: Int) -> F64 fails Refusal {
   claim never panics
-  claim fails == not 0 <= clip < @library.clips.size
-  claim if succeeds {
+  claim fails == not 0 <= clip < @library.clips.size + @library.blends.size
+  claim if succeeds and @motion.mix.layers.all(layer => layer.clip < @library.clips.size) {
     result == F64(weight_in(@motion.mix.layers, clip)) / F64(whole_weight)
   }
 
-  if not 0 <= clip < @library.clips.size { fail :unknown_clip }
-  F64(@motion.mix.weight_of(clip)) / F64(whole_weight)
+  if not @library.has(clip) { fail :unknown_clip }
+  @motion.share_of(@library, clip)
 }
 
 // Writes the pose that's shown now, as a matrix from each bone's space to the model's.

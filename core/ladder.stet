@@ -2,6 +2,7 @@
 
 import ./clip { Loop }
 import ./fault { Fault }
+import ./transform { Transform }
 
 // The speed at which a blend shows just this clip.
 pub data BlendPoint { clip: Int, speed: F32 }
@@ -36,4 +37,53 @@ pub fn Ladder.new(blend: Blend, clips: [Loop]) -> Ladder fails Fault {
   }
 
   Ladder { acceleration, points }
+}
+
+// A speed in millionths. An acceleration times a count of microseconds then adds to it with no
+// rounding, for any ordinary numbers, so a pace reaches a point on time however it's ticked.
+pub type Pace = F64
+
+fn pace_of(speed: F32) -> Pace { F64(speed) * 1e6 }
+
+// Returns the pace that a steady speed leads to.
+pub fn Ladder.settled_pace(self, speed: F32) -> Pace {
+  pace_of(speed.clamp(@points[0].speed, @points[@points.size - 1].speed))
+}
+
+pub fn Ladder.pace_after(self, pace: Pace, speed: F32, time: Duration) -> Pace {
+  change = F64(@acceleration) * F64(time.micros())
+  @settled_pace(speed).clamp(pace - change, pace + change)
+}
+
+// Returns the position of the slower of the two points that are on either side of the pace.
+pub fn Ladder.lower_point(self, pace: Pace) -> Int {
+  claim 0 <= result < @points.size - 1
+
+  @points[1..@points.size - 1].partition_point(point => pace_of(point.speed) <= pace)
+}
+
+// Returns how far the pace is from the point at `lower` to the next, which is that one's share.
+pub fn Ladder.upper_share(self, lower: Int, pace: Pace) -> F64 {
+  require 0 <= lower < @points.size - 1
+
+  (low, high) = (pace_of(@points[lower].speed), pace_of(@points[lower + 1].speed))
+  (pace - low) / (high - low)
+}
+
+pub fn Ladder.share_of(self, clip: Int, pace: Pace) -> F64 {
+  lower = @lower_point(pace)
+  share = @upper_share(lower, pace)
+  if clip == @points[lower].clip { return 1.0 - share }
+  if clip == @points[lower + 1].clip { share } else { 0.0 }
+}
+
+// All that a blend's pose depends on: two neighboring points, and the times in their clips.
+pub data Stance { lower: Int, upper_share: F64, lower_time: Duration, upper_time: Duration }
+
+pub fn Ladder.sample(self, clips: [Loop], bone: Int, stance: Stance) -> Transform {
+  from = clips[@points[stance.lower].clip].curves[bone].sample(stance.lower_time)
+  to = clips[@points[stance.lower + 1].clip].curves[bone].sample(stance.upper_time)
+  if stance.upper_share == 0.0 { return from }
+  if stance.upper_share == 1.0 { return to }
+  from.toward(to, F32(stance.upper_share))
 }

@@ -7,7 +7,9 @@ import ./ladder { Blend, Ladder }
 import ./skeleton { Bone, Skeleton, are_below }
 import ./transition { Transition }
 
-// Everything refers to a bone, a clip or a gesture by its position in these lists.
+// Everything refers to a bone, a clip or a gesture by its position in these lists. Blends are
+// numbered after the clips, and a blend's number can be used wherever a clip's can, except in a
+// blend.
 pub data Assets {
   bones: List<Bone>,
   clips: List<Clip>,
@@ -29,7 +31,7 @@ pub type Library {
 }
   claim every clip in @clips { clip.curves.size == @skeleton.bones.size }
   claim every transition in @transitions {
-    0 <= transition.to < @clips.size and transition.fade >= 0s
+    0 <= transition.to < @clips.size + @blends.size and transition.fade >= 0s
   }
   claim every gesture in @gestures { are_below(gesture.mask, @skeleton.bones.size) }
 
@@ -62,7 +64,9 @@ pub fn Library.new(assets: Assets) -> Library fails BadRig {
   }
 
   for index, transition in assets.transitions {
-    transition.check(clips.size) catch fault { fail BadRig { part: :transition, index, fault } }
+    transition.check(clips.size + blends.size) catch fault {
+      fail BadRig { part: :transition, index, fault }
+    }
   }
 
   var gestures = List<Overlay>()
@@ -89,4 +93,12 @@ pub fn Library.new(assets: Assets) -> Library fails BadRig {
     shortest_step: clips.filter_map(clip => clip.gait.map(gait => gait.mean_step_length())).min(),
     shortest_cued_loop: cued_loops.min(),
   }
+}
+
+// Whether the number is a clip's or a blend's.
+pub fn Library.has(self, number: Int) -> Bool { 0 <= number < @clips.size + @blends.size }
+
+// Returns the position in `blends` of the blend with this number, or none for a clip's number.
+pub fn Library.blend_at(self, number: Int) -> Int? {
+  if number >= @clips.size { number - @clips.size } else { none }
 }

@@ -1,4 +1,4 @@
-// How much of each clip is showing.
+// How much of each clip is showing. A blend fades as a clip does, so here it counts as one.
 //
 // A fade only remembers where it's going and how long it has left. It always proceeds from the
 // present weights, so interrupting one needs no snapshot of the pose, and the clips that are fading
@@ -74,6 +74,8 @@ pub fn Mix.weight_of(self, clip: Int) -> Int {
 
   @layers.first_where(layer => layer.clip == clip)?.weight else 0
 }
+
+pub fn Layer.share(self) -> F64 { F64(@weight) / F64(whole_weight) }
 
 // Returns the position of the target's layer.
 pub fn Mix.target_layer(self) -> Int {

@@ -5,8 +5,10 @@ part proofs/motion
 import ./clip { Loop }
 import ./events { Cue, Events, Footfall, Span }
 import ./gait { Stride, foot_of, whole_step }
+import ./ladder { Pace, Stance }
 import ./library { Library }
-import ./mix { Layer, Mix, Weight, are_whole, fades_add_up, whole_weight }
+import ./mix { Layer, Mix, are_whole, fades_add_up, whole_weight }
+import ./parts { Part, are_clips, parts_of }
 import ./route { Route, Source }
 import ./sampler { Sampler, sample_layers }
 import ./transform { Link, Transform }
@@ -20,21 +22,24 @@ pub data Motion {
   stride: Stride = Stride {},
   // There's one for each clip that's showing, isn't a gait, and has begun to play.
   playheads: List<Playhead> = [],
+  // There's one for each of the library's blends. It only matters while that blend is showing.
+  paces: List<Pace>,
   // There's one for each bone during a fade, and otherwise none.
   routes: List<Route> = [],
 }
 
 spec fn are_known(layers: [Layer], library: Library) -> Bool {
-  every layer in layers { 0 <= layer.clip < library.clips.size }
+  every layer in layers { library.has(layer.clip) }
 }
 
 spec fn is_playable(mix: Mix, library: Library) -> Bool {
-  are_whole(mix.layers) and are_known(mix.layers, library) and 0 <= mix.target < library.clips.size
+  are_whole(mix.layers) and are_known(mix.layers, library) and library.has(mix.target)
 }
 
-// Whether the weights are whole, and every clip and route that the motion needs is there.
+// Whether the weights are whole, and every clip, pace and route that the motion needs is there.
 pub spec fn Motion.fits(self, library: Library) -> Bool {
   is_playable(@mix, library)
+    and @paces.size == library.blends.size
     and (@routes.size == library.skeleton.bones.size
       or (@routes.is_empty() and @mix.layers.size == 1))
 }
@@ -57,11 +62,11 @@ spec fn stays_heard_once(before: [Footfall], from: Int, after: [Footfall], to: I
 }
 
 pub fn Motion.new(library: Library, clip: Int) -> Motion {
-  require 0 <= clip < library.clips.size
+  require library.has(clip)
 
   claim result.fits(library), result.mix.layers.size == 1
 
-  Motion { mix: Mix.of(clip) }
+  Motion { mix: Mix.of(clip), paces: library.blends.map(ladder => ladder.settled_pace(0.0)) }
 }
 
 // Returns the time in a clip. A gait begins at its first left footfall, and any other clip at its
@@ -72,6 +77,17 @@ pub fn Motion.time_in(self, clips: [Loop], clip: Int) -> Duration {
   claim clips[clip].is_in_step(result, @stride)
 
   clips[clip].time_in_step(@stride) else time_at(@playheads, clip)
+}
+
+// Returns a blend's share of the pose, or all that a clip has, alone and through blends.
+pub fn Motion.share_of(self, library: Library, number: Int) -> F64 {
+  var total = F64(@mix.weight_of(number)) / F64(whole_weight)
+  for layer in @mix.layers {
+    blend = library.blend_at(layer.clip) else continue
+    total += layer.share() * library.blends[blend].share_of(number, @paces[blend])
+  }
+
+  total
 }
 
 pub fn Motion.advance(
@@ -101,6 +117,10 @@ pub fn Motion.advance(
     @routes = List.filled(library.skeleton.bones.size, Route.at(shown))
   }
 
+  if library.blend_at(@mix.target) is some(blend) and @mix.weight_of(@mix.target) == 0 {
+    @paces[blend] = library.blends[blend].settled_pace(speed)
+  }
+
   // A fade may end partway through the tick.
   fading = min(elapsed, @mix.fade_left)
   if fading > 0s {
@@ -111,7 +131,7 @@ pub fn Motion.advance(
     @play(library, Span { from: fading, to: elapsed }, speed, edit events)
   }
 
-  @playheads.retain(playhead => @mix.weight_of(playhead.clip) > 0)
+  @playheads = @playheads.filter(playhead => @share_of(library, playhead.clip) > 0.0)
 }
 
 // The weights change evenly through the span, so the clips play with those at its middle.
@@ -133,8 +153,14 @@ fn Motion.play(edit self, library: Library, span: Span, speed: F32, edit events:
   first_half = max(span.duration() / 2, if is_showing { 0s } else { 1us })
   @mix.fade(first_half)
   spec middle = @mix
-  run_clocks(edit @playheads, @mix.layers, library, span, edit events.cues)
-  walk(edit @stride, @mix.layers, library, span, speed, edit events)
+  parts = parts_of(@mix, @paces, library)
+  run_clocks(edit @playheads, parts, library, span, edit events.cues)
+  walk(edit @stride, parts, library, span, speed, edit events)
+  for layer in @mix.layers {
+    blend = library.blend_at(layer.clip) else continue
+    @paces[blend] = library.blends[blend].pace_after(@paces[blend], speed, span.duration())
+  }
+
   @mix.fade(span.duration() - first_half)
   proof fades_add_up(old @mix, first_half, middle, span.duration() - first_half, @mix)
 }
@@ -142,20 +168,20 @@ fn Motion.play(edit self, library: Library, span: Span, speed: F32, edit events:
 // Plays the clips that aren't gaits, each at its own rate.
 fn run_clocks(
   edit playheads: List<Playhead>,
-  layers: [Layer],
+  parts: [Part],
   library: Library,
   span: Span,
   edit cues: List<Cue>,
 ) {
-  proved require are_known(layers, library), 0s <= span.from <= span.to
+  proved require are_clips(parts, library), 0s <= span.from <= span.to
 
   var moved = List<Playhead>()
-  for layer in layers {
-    clip = library.clips[layer.clip]
-    if clip.gait is not none { continue }
-    time = time_at(playheads, layer.clip)
-    clip.cross_cues(layer.clip, time, span.duration(), span, edit cues)
-    moved.push(Playhead { clip: layer.clip, time: clip.time_after(time, span.duration()) })
+  for part in parts {
+    clip = library.clips[part.clip]
+    if clip.gait is not none or moved.any(playhead => playhead.clip == part.clip) { continue }
+    time = time_at(playheads, part.clip)
+    clip.cross_cues(part.clip, time, span.duration(), span, edit cues)
+    moved.push(Playhead { clip: part.clip, time: clip.time_after(time, span.duration()) })
   }
 
   playheads = moved
@@ -172,30 +198,30 @@ const sum_error = 1e-11
 // goes a step at a time, since steps may differ in length.
 fn walk(
   edit stride: Stride,
-  layers: [Layer],
+  parts: [Part],
   library: Library,
   span: Span,
   speed: F32,
   edit events: Events,
 ) {
-  proved require are_whole(layers), are_known(layers, library), 0s <= span.from < span.to
+  proved require are_clips(parts, library), 0s <= span.from < span.to
   proved require speed >= 0.0, speed.is_finite()
 
   claim stays_heard_once(old events.footfalls, old stride.step, events.footfalls, stride.step)
 
-  gaits_weight = weight_of_gaits(layers, library)
-  if gaits_weight == 0 or speed == 0.0 { return }
+  gaits_weight = weight_of_gaits(parts, library)
+  if gaits_weight == 0.0 or speed == 0.0 { return }
 
   // Blending with a standing clip shortens the steps, and doesn't slow them down.
   ground = F64(speed) * span.duration().float_seconds()
-  events.distance += ground * F64(gaits_weight) / F64(whole_weight)
+  events.distance += ground * gaits_weight
 
   proof ground_is_in_range(speed, span.duration())
   var covered = 0.0, now = span.from
   loop {
     invariant covered >= 0.0, span.from <= now <= span.at(covered / ground)
 
-    length = weighted_step_length(layers, library, stride.step) / F64(gaits_weight)
+    length = weighted_step_length(parts, library, stride.step) / gaits_weight
     rest = whole_step - stride.progress
 
     // Rounding up means that the stride never falls short of a marker at the very end of the span.
@@ -204,7 +230,7 @@ fn walk(
     gain = (steps_left * F64(whole_step)).ceil().to_int_clamped(0, rest)
     if gain < rest {
       last_part = Span { from: now, to: span.to }
-      cross_gait_cues(layers, library, stride, gain, last_part, edit events.cues)
+      cross_gait_cues(parts, library, stride, gain, last_part, edit events.cues)
       stride.progress += gain
       return
     }
@@ -212,14 +238,7 @@ fn walk(
     proof landings_are_in_order(span, ground, covered, length, rest)
     covered += length * F64(rest) / F64(whole_step)
     landing = span.at(covered / ground)
-    cross_gait_cues(
-      layers,
-      library,
-      stride,
-      rest,
-      Span { from: now, to: landing },
-      edit events.cues,
-    )
+    cross_gait_cues(parts, library, stride, rest, Span { from: now, to: landing }, edit events.cues)
     stride = Stride { step: Size.of(stride.step + 1) else out_of_steps() }
     events.footfalls.push(Footfall { foot: foot_of(stride.step), after: landing })
     now = landing
@@ -231,51 +250,44 @@ pub fn out_of_steps() -> never { panic("a character has taken 2^56 steps") }
 
 // Reports each gait's cues as the stride goes `gain` further, at most to the end of its step.
 fn cross_gait_cues(
-  layers: [Layer],
+  parts: [Part],
   library: Library,
   stride: Stride,
   gain: Int,
   span: Span,
   edit cues: List<Cue>,
 ) {
-  proved require are_known(layers, library), 0s <= span.from <= span.to
+  proved require are_clips(parts, library), 0s <= span.from <= span.to
   proved require 0 <= gain <= whole_step - stride.progress
 
-  for layer in layers {
-    clip = library.clips[layer.clip]
+  for part in parts {
+    clip = library.clips[part.clip]
     step = (clip.gait else continue).step(stride.step)
     before = step.played(stride.progress)
     played = step.played(stride.progress + gain) - before
-    clip.cross_cues(layer.clip, clip.time_after(step.start, before), played, span, edit cues)
+    clip.cross_cues(part.clip, clip.time_after(step.start, before), played, span, edit cues)
   }
 }
 
-fn weight_of_gaits(layers: [Layer], library: Library) -> Weight {
-  proved require are_whole(layers), are_known(layers, library)
+fn weight_of_gaits(parts: [Part], library: Library) -> F64 {
+  proved require are_clips(parts, library)
 
-  claim result
-    == layers.sum(one => if library.clips[one.clip].gait is none { 0 } else { one.weight })
-
-  var total = 0
-  for at, layer in layers {
-    invariant 0 <= total <= layers[..at].sum(one => one.weight)
-
-    if library.clips[layer.clip].gait is not none { total += layer.weight }
+  var total = 0.0
+  for part in parts {
+    if library.clips[part.clip].gait is not none { total += part.weight }
   }
 
   total
 }
 
-fn weighted_step_length(layers: [Layer], library: Library, step: Size) -> F64 {
-  proved require are_whole(layers), are_known(layers, library)
+fn weighted_step_length(parts: [Part], library: Library, step: Size) -> F64 {
+  proved require are_clips(parts, library)
 
   claim result >= 0.0
 
   var total = 0.0
-  for layer in layers {
-    if library.clips[layer.clip].gait is some(gait) {
-      total += gait.step(step).length * F64(layer.weight)
-    }
+  for part in parts {
+    if library.clips[part.clip].gait is some(gait) { total += gait.step(step).length * part.weight }
   }
 
   total
@@ -331,5 +343,18 @@ pub fn Motion.bone_pose(self, library: Library, bone: Int) -> Transform {
 fn Motion.samplers(self, library: Library) -> List<Sampler> {
   proved require are_known(@mix.layers, library)
 
-  @mix.layers.map(layer => Sampler { layer, time: @time_in(library.clips, layer.clip) })
+  @mix.layers.map(layer => @sampler(library, layer))
+}
+
+fn Motion.sampler(self, library: Library, layer: Layer) -> Sampler {
+  clips = library.clips
+  blend = library.blend_at(layer.clip) else return :clip(layer, @time_in(clips, layer.clip))
+  ladder = library.blends[blend]
+  lower = ladder.lower_point(@paces[blend])
+  :blend(layer, Stance {
+    lower,
+    upper_share: ladder.upper_share(lower, @paces[blend]),
+    lower_time: @time_in(clips, ladder.points[lower].clip),
+    upper_time: @time_in(clips, ladder.points[lower + 1].clip),
+  })
 }

@@ -1,20 +1,40 @@
 // Samples the layers of a mix, one bone at a time.
 
+import ./ladder { Stance }
 import ./library { Library }
-import ./mix { Layer, whole_weight }
+import ./mix { Layer }
 import ./route { Source }
 
 // What's the same for all of a layer's bones, which is worked out once in a tick.
-pub data Sampler { layer: Layer, time: Duration }
+pub type Sampler = clip(Layer, Duration) | blend(Layer, Stance)
 
-pub spec fn Sampler.fits(self, library: Library) -> Bool { 0 <= @layer.clip < library.clips.size }
+pub spec fn Sampler.fits(self, library: Library) -> Bool {
+  match self {
+    :clip(layer, _) => 0 <= layer.clip < library.clips.size
+    :blend(layer, stance) => library.blends.get(layer.clip - library.clips.size) is some(ladder)
+      and 0 <= stance.lower < ladder.points.size - 1
+  }
+}
 
 pub fn Sampler.source(self, library: Library, bone: Int) -> Source {
   proved require @fits(library), 0 <= bone < library.skeleton.bones.size
 
-  curve = library.clips[@layer.clip].curves[bone]
-  weight = F64(@layer.weight) / F64(whole_weight)
-  Source { id: @layer.clip, weight, transform: curve.sample(@time), link: curve.link }
+  match self {
+    :clip(layer, time) => {
+      curve = library.clips[layer.clip].curves[bone]
+      Source {
+        id: layer.clip,
+        weight: layer.share(),
+        transform: curve.sample(time),
+        link: curve.link,
+      }
+    }
+    :blend(layer, stance) => {
+      ladder = library.blends[layer.clip - library.clips.size]
+      transform = ladder.sample(library.clips, bone, stance)
+      Source { id: layer.clip, weight: layer.share(), transform, link: :unknown }
+    }
+  }
 }
 
 // Adds the bone's pose in each layer to the sources. Returning a new list would be slower.

@@ -3,7 +3,7 @@
 import ./fault { Fault }
 
 // Allows a fade to the clip `to`, while the speed is at least `min_speed` and below `max_speed`,
-// which may be infinity.
+// which may be infinity. Either end may be a blend, and being in a blend isn't being in its clips.
 pub data Transition {
   // The clip that the character has to be in, or be fading to. If it's none, any will do.
   from: Int?,

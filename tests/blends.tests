@@ -1,0 +1,121 @@
+// Plays the pacer's blend of standing, walking and running.
+
+import ../blend { Character, Rig }
+import ../core/events { Cue, Events, Footfall }
+import ../core/fault { BadRig }
+import ../core/library { Assets }
+import ../core/samples { idle, moving, pacer_assets, run, sliding, walk }
+import ../core/transition { Transition }
+
+fn pacer(start: Int, transitions: [Transition] = [], assets: Assets = pacer_assets()) -> Character {
+  Character.new(Rig.new(Assets { ..assets, transitions }), start)
+}
+
+fn into_blend(fade: Duration) -> Transition { Transition { from: walk, to: moving, fade } }
+
+fn cut_in(assets: Assets = pacer_assets()) -> Character { pacer(walk, [into_blend(0s)], assets) }
+
+// Plays in ticks of one length, and returns their events as if they had been one tick's.
+fn Character.go(edit self, ms: Int, speed: F32, tick: Duration = 1ms) -> Events {
+  var events = Events {}, now = 0s
+  while now < ms * 1ms {
+    @tick(min(tick, ms * 1ms - now), speed)
+    frame = @frame()
+    events.distance += frame.distance
+    events.footfalls.extend(frame.footfalls.map(one => Footfall { ..one, after: now + one.after }))
+    events.cues.extend(frame.cues.map(one => Cue { ..one, after: now + one.after }))
+    now += tick
+  }
+
+  events
+}
+
+// The weights are the stand's, the walk's, the run's and the blend's.
+fn Character.weighs(self, weights: [F64; 4]) -> Bool {
+  [idle, walk, run, moving].all(number => @weight(number).is_near(weights[number], 0.001))
+}
+
+fn is_at(time: Duration, ms: F64) -> Bool { (time.float_seconds() * 1000.0).is_near(ms, 1.0) }
+
+test "a blend holds a character between the walk and the run" {
+  to_stand = Transition { from: run, to: idle, priority: Int.max_value(), fade: 0s }
+  var character = pacer(walk, [into_blend(0s), to_stand]), twin = copy character
+  for _ in 0..10_000 {
+    twin.tick(1ms, 2.7)
+    expect twin.frame().clip == moving and twin.weighs([0.0, 0.5, 0.5, 1.0])
+  }
+
+  events = character.go(10_000, 2.7)
+  expect events.distance.is_near(27.0, 0.001)
+  expect events.footfalls.size == 25 and events.footfalls[0].foot == :right
+  for i, footfall in events.footfalls { expect is_at(footfall.after, F64(i + 1) * 388.889) }
+}
+
+test "past its last point, a blend plays that gait faster" {
+  var character = cut_in()
+  events = character.go(10_000, 6.0)
+  expect character.weighs([0.0, 0.0, 1.0, 1.0])
+  expect events.distance.is_near(60.0, 0.001) and events.footfalls.size == 42
+}
+
+test "a new character's pace begins at the first point, and follows the speed" {
+  var character = pacer(moving)
+  tick = each(1ms, 7ms, 1s)
+  expect character.weighs([1.0, 0.0, 0.0, 1.0])
+  _ = character.go(175, 4.0, tick)
+  expect character.weighs([0.5, 0.5, 0.0, 1.0])
+  _ = character.go(500, 4.0, tick)
+  expect character.weighs([0.0, 0.5, 0.5, 1.0])
+  _ = character.go(325, 4.0, tick)
+  expect character.weight(run) == 1.0
+  _ = character.go(1000, 0.0, tick)
+  expect character.weight(idle) == 1.0
+}
+
+fn there_and_back() -> List<Transition> {
+  [
+    Transition { from: walk, to: moving, min_speed: 2.0, fade: 1s },
+    Transition { from: moving, to: walk, max_speed: 2.0, fade: 1s },
+  ]
+}
+
+test "a blend fades as a clip does, and its pace keeps moving as it fades out" {
+  var character = pacer(walk, there_and_back())
+  tick = each(1ms, 1s)
+  expect character.go(500, 2.7, tick).distance.is_near(1.35, 0.001)
+  expect character.weighs([0.0, 0.75, 0.25, 0.5])
+  expect character.go(250, 1.4, tick).distance.is_near(0.35, 0.001)
+  expect character.weighs([0.0, 0.957, 0.043, 0.375])
+  expect character.go(250, 4.0, tick).distance.is_near(1.0, 0.001)
+  expect character.weighs([0.0, 0.734, 0.266, 0.531])
+}
+
+test "a blend takes its pace from the first tick that shows it, each time" {
+  var character = pacer(walk, there_and_back())
+  character.tick(0s, 2.0)
+  character.tick(1s, 4.0)
+  expect character.weight(run) == 1.0
+  character.tick(1s, 0.0)
+  character.tick(500ms, 2.7)
+  expect character.weighs([0.0, 0.75, 0.25, 0.5])
+}
+
+test "a blend's bone is where its clips' weights put it" {
+  var assets = pacer_assets()
+  for number, edit clip in assets.clips { clip.tracks = [sliding(0, [(0, F32(10 * number))])] }
+  var character = pacer(walk, [into_blend(1s)], assets)
+  character.tick(500ms, 2.7)
+  expect character.frame().pose[0].translation.x.is_near(12.5, 0.001)
+}
+
+test "a number past the last blend's is refused" {
+  expect pacer(moving + 1) fails :unknown_clip
+  expect pacer(moving).weight(moving + 1) fails :unknown_clip
+  (from, to) = each((walk, moving + 1), (moving + 1, walk))
+  transitions: List<Transition> = [Transition { from, to, fade: 0s }]
+  expect Rig.new(Assets { ..pacer_assets(), transitions }) fails BadRig {
+    part: :transition,
+    fault: :unknown_clip,
+    ..,
+  }
+}
