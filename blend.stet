@@ -216,14 +216,16 @@ export fn Character.tick(edit self, elapsed: Duration, speed: F32) fails Refusal
   }
 
   // **Refusals.**
-  claim fails == (refusal_of_tick(@library, elapsed, speed) is not none)
+  spec chosen = choose((old @library).transitions, from, speed)
+  claim fails == (refusal_of_tick(@library, old @motion, chosen, elapsed, speed) is not none)
   claim if fails { identical(self, old self) }
   claim if elapsed < 0s or speed < 0.0 or not speed.is_finite() { fails }
 
-  if refusal_of_tick(@library, elapsed, speed) is some(refusal) { fail refusal }
+  winner = choose(@library.transitions, @motion.mix.target, speed)
+  if refusal_of_tick(@library, @motion, winner, elapsed, speed) is some(refusal) { fail refusal }
 
-  if choose(@library.transitions, @motion.mix.target, speed) is some(winner) {
-    transition = @library.transitions[winner]
+  if winner is some(index) {
+    transition = @library.transitions[index]
     @motion.mix.head_for(transition.to, transition.fade)
   }
 
@@ -262,13 +264,21 @@ fn write_pose(
   gestures.retain(playing => playing.time < library.gestures[playing.gesture].duration)
 }
 
-fn refusal_of_tick(library: Library, elapsed: Duration, speed: F32) -> Refusal? {
+// `winner` is the transition that the tick would take.
+fn refusal_of_tick(
+  library: Library,
+  motion: Motion,
+  winner: Int?,
+  elapsed: Duration,
+  speed: F32,
+) -> Refusal? {
   claim if result is none { elapsed >= 0s and speed >= 0.0 and speed.is_finite() }
 
   if elapsed < 0s { return :negative_time }
   if not (speed >= 0.0 and speed.is_finite()) { return :bad_speed }
   if library.shortest_cued_loop is some(lap) and elapsed > lap * max_repeats { return :too_far }
-  ground = F64(speed) * elapsed.float_seconds()
+  target = if winner is some(index) { library.transitions[index].to } else { motion.mix.target }
+  ground = F64(motion.top_speed(library, target, speed)) * elapsed.float_seconds()
   if library.shortest_step is some(step) and ground > step * F64(max_repeats) { return :too_far }
   none
 }

@@ -18,8 +18,12 @@ pub data Blend {
 }
 
 // A blend that has been checked.
-pub type Ladder { pub readonly acceleration: F32, pub readonly points: List<BlendPoint> }
-  where points.size >= 2
+pub type Ladder {
+  pub readonly acceleration: F32,
+  pub readonly points: List<BlendPoint>,
+  // Its gaits play as if the speed were at least this. It's 0 unless there's a standing clip.
+  pub readonly least_speed: F32,
+} where points.size >= 2
 
 pub fn Ladder.new(blend: Blend, clips: [Loop]) -> Ladder fails Fault {
   Blend { acceleration, points } = blend
@@ -36,7 +40,8 @@ pub fn Ladder.new(blend: Blend, clips: [Loop]) -> Ladder fails Fault {
     seen.add(clip)
   }
 
-  Ladder { acceleration, points }
+  least_speed = if clips[points[0].clip].gait is none { points[1].speed } else { 0.0 }
+  Ladder { acceleration, points, least_speed }
 }
 
 // A speed in millionths. An acceleration times a count of microseconds then adds to it with no
@@ -55,6 +60,25 @@ pub fn Ladder.pace_after(self, pace: Pace, speed: F32, time: Duration) -> Pace {
   @settled_pace(speed).clamp(pace - change, pace + change)
 }
 
+// Returns how long the points' shares go on changing evenly, up to `longest`. That's until the pace
+// settles or meets a point. The microsecond in which it does so is left as a stretch of its own.
+pub fn Ladder.steady_time(self, pace: Pace, speed: F32, longest: Duration) -> Duration {
+  require longest > 0s
+
+  claim 0s < result <= longest
+
+  goal = @settled_pace(speed)
+  if pace == goal { return longest }
+  turn = if pace < goal {
+    min(goal, pace_of(@points[@lower_point(pace) + 1].speed))
+  } else {
+    below = @points[1..].partition_point(point => pace_of(point.speed) < pace)
+    max(goal, pace_of(@points[below].speed))
+  }
+
+  ((turn - pace).abs() / F64(@acceleration)).to_int_clamped(1, longest.micros()) * 1us
+}
+
 // Returns the position of the slower of the two points that are on either side of the pace.
 pub fn Ladder.lower_point(self, pace: Pace) -> Int {
   claim 0 <= result < @points.size - 1
@@ -63,11 +87,12 @@ pub fn Ladder.lower_point(self, pace: Pace) -> Int {
 }
 
 // Returns how far the pace is from the point at `lower` to the next, which is that one's share.
+// A pace that's beyond them gives 0 or 1.
 pub fn Ladder.upper_share(self, lower: Int, pace: Pace) -> F64 {
   require 0 <= lower < @points.size - 1
 
   (low, high) = (pace_of(@points[lower].speed), pace_of(@points[lower + 1].speed))
-  (pace - low) / (high - low)
+  ((pace - low) / (high - low)).clamp(0.0, 1.0)
 }
 
 pub fn Ladder.share_of(self, clip: Int, pace: Pace) -> F64 {

@@ -77,6 +77,13 @@ pub fn Mix.weight_of(self, clip: Int) -> Int {
 
 pub fn Layer.share(self) -> F64 { F64(@weight) / F64(whole_weight) }
 
+// Returns the share that the fade gives a layer this many microseconds later, or earlier.
+pub fn Mix.share_after(self, layer: Layer, micros: F64) -> F64 {
+  if @fade_left == 0s { return layer.share() }
+  goal = if layer.clip == @target { 1.0 } else { 0.0 }
+  (layer.share() + (goal - layer.share()) * micros / F64(@fade_left.micros())).clamp(0.0, 1.0)
+}
+
 // Returns the position of the target's layer.
 pub fn Mix.target_layer(self) -> Int {
   proved require @shows_target()

@@ -90,6 +90,22 @@ pub fn Motion.share_of(self, library: Library, number: Int) -> F64 {
   total
 }
 
+// Returns the fastest that a gait could play in a tick at this speed that heads for `target`.
+pub fn Motion.top_speed(self, library: Library, target: Int, speed: F32) -> F32 {
+  var top = speed
+  if library.blend_at(target) is some(blend) and speed > 0.0 {
+    top = max(top, library.blends[blend].least_speed)
+  }
+
+  for layer in @mix.layers {
+    blend = library.blend_at(layer.clip) else continue
+    is_still = speed == 0.0 and @paces[blend] == 0.0
+    if not is_still { top = max(top, library.blends[blend].least_speed) }
+  }
+
+  top
+}
+
 pub fn Motion.advance(
   edit self,
   library: Library,
@@ -134,7 +150,8 @@ pub fn Motion.advance(
   @playheads = @playheads.filter(playhead => @share_of(library, playhead.clip) > 0.0)
 }
 
-// The weights change evenly through the span, so the clips play with those at its middle.
+// The weights change evenly through the span, so the clips play with those at its middle. If blends
+// are showing, it's split into stretches in which their points' shares change evenly too.
 fn Motion.play(edit self, library: Library, span: Span, speed: F32, edit events: Events) {
   proved require 0s <= span.from < span.to,
     is_playable(@mix, library),
@@ -153,16 +170,33 @@ fn Motion.play(edit self, library: Library, span: Span, speed: F32, edit events:
   first_half = max(span.duration() / 2, if is_showing { 0s } else { 1us })
   @mix.fade(first_half)
   spec middle = @mix
-  parts = parts_of(@mix, @paces, library)
-  run_clocks(edit @playheads, parts, library, span, edit events.cues)
-  walk(edit @stride, parts, library, span, speed, edit events)
-  for layer in @mix.layers {
-    blend = library.blend_at(layer.clip) else continue
-    @paces[blend] = library.blends[blend].pace_after(@paces[blend], speed, span.duration())
+  var now = span.from
+  while now < span.to {
+    stretch = Span { from: now, to: now + @steady_time(library, speed, span.to - now) }
+    parts = parts_of(@mix, @paces, library, span, stretch, speed)
+    run_clocks(edit @playheads, parts, library, stretch, edit events.cues)
+    walk(edit @stride, parts, library, stretch, speed, edit events)
+    for layer in @mix.layers {
+      blend = library.blend_at(layer.clip) else continue
+      @paces[blend] = library.blends[blend].pace_after(@paces[blend], speed, stretch.duration())
+    }
+
+    now = stretch.to
   }
 
   @mix.fade(span.duration() - first_half)
   proof fades_add_up(old @mix, first_half, middle, span.duration() - first_half, @mix)
+}
+
+// Returns how long the shares in every blend that's showing go on changing evenly, up to `longest`.
+fn Motion.steady_time(self, library: Library, speed: F32, longest: Duration) -> Duration {
+  var time = longest
+  for layer in @mix.layers {
+    blend = library.blend_at(layer.clip) else continue
+    time = library.blends[blend].steady_time(@paces[blend], speed, time)
+  }
+
+  time
 }
 
 // Plays the clips that aren't gaits, each at its own rate.
@@ -210,10 +244,12 @@ fn walk(
   claim stays_heard_once(old events.footfalls, old stride.step, events.footfalls, stride.step)
 
   gaits_weight = weight_of_gaits(parts, library)
-  if gaits_weight == 0.0 or speed == 0.0 { return }
+  if gaits_weight == 0.0 { return }
+  mean_speed = F64(speed) + weighted_extra_speed(parts, library, speed) / gaits_weight
+  if mean_speed == 0.0 { return }
 
   // Blending with a standing clip shortens the steps, and doesn't slow them down.
-  ground = F64(speed) * span.duration().float_seconds()
+  ground = mean_speed * span.duration().float_seconds()
   events.distance += ground * gaits_weight
 
   proof ground_is_in_range(speed, span.duration())
@@ -275,6 +311,19 @@ fn weight_of_gaits(parts: [Part], library: Library) -> F64 {
   var total = 0.0
   for part in parts {
     if library.clips[part.clip].gait is not none { total += part.weight }
+  }
+
+  total
+}
+
+// Adds up how much faster than the tick's speed the gaits play, by their weights.
+fn weighted_extra_speed(parts: [Part], library: Library, speed: F32) -> F64 {
+  proved require are_clips(parts, library)
+
+  var total = 0.0
+  for part in parts {
+    if library.clips[part.clip].gait is none { continue }
+    total += (F64(part.speed) - F64(speed)) * part.weight
   }
 
   total

@@ -1,34 +1,72 @@
 // Breaks the layers of a mix down into the clips that they play.
 
+import ./events { Span }
 import ./ladder { Pace }
 import ./library { Library }
 import ./mix { Mix }
 
-// One way in which a clip is showing, alone or through a blend. `weight` is its share of the pose.
-pub data Part { clip: Int, weight: F64 }
+// One way in which a clip is showing, alone or through a blend.
+pub data Part {
+  clip: Int,
+  // Its mean share of the pose.
+  weight: F64,
+  // The speed at which it covers its share of the ground, if it's a gait.
+  speed: F32,
+}
 
 pub spec fn are_clips(parts: [Part], library: Library) -> Bool {
   every part in parts { 0 <= part.clip < library.clips.size }
 }
 
-// `paces` has one for each of the library's blends.
-pub fn parts_of(mix: Mix, paces: [Pace], library: Library) -> List<Part> {
+// Returns the clips that show during a stretch of a span, in which the paces change evenly. The mix
+// is as it is in the middle of the span. `paces` has each blend's at the start of the stretch.
+pub fn parts_of(
+  mix: Mix,
+  paces: [Pace],
+  library: Library,
+  span: Span,
+  stretch: Span,
+  speed: F32,
+) -> List<Part> {
+  half = F64(span.duration().micros()) / 2.0
+  from = F64((stretch.from - span.from).micros()) - half
+  to = half - F64((span.to - stretch.to).micros())
+
   var parts = List<Part>()
   for layer in mix.layers {
     blend = library.blend_at(layer.clip) else {
-      parts.push(Part { clip: layer.clip, weight: layer.share() })
+      parts.push(Part {
+        clip: layer.clip,
+        weight: mix.share_after(layer, (from + to) / 2.0),
+        speed,
+      })
+
       continue
     }
 
     ladder = library.blends[blend]
-    lower = ladder.lower_point(paces[blend])
-    for point in ladder.points[lower..lower + 2] {
-      share = ladder.share_of(point.clip, paces[blend])
-      if share > 0.0 {
-        parts.push(Part { clip: point.clip, weight: layer.share() * share })
+    (first, last) = (paces[blend], ladder.pace_after(paces[blend], speed, stretch.duration()))
+    lower = ladder.lower_point((first + last) / 2.0)
+    fade = Ramp { from: mix.share_after(layer, from), to: mix.share_after(layer, to) }
+    upper = Ramp { from: ladder.upper_share(lower, first), to: ladder.upper_share(lower, last) }
+    for i, share in [upper.rest(), upper] {
+      weight = fade.mean_product(share)
+      clip = ladder.points[lower + i].clip
+      if weight > 0.0 {
+        parts.push(Part { clip, weight, speed: max(speed, ladder.least_speed) })
       }
     }
   }
 
   parts
+}
+
+// A share that changes evenly.
+data Ramp { from: F64, to: F64 }
+
+fn Ramp.rest(self) -> Ramp { Ramp { from: 1.0 - @from, to: 1.0 - @to } }
+
+// The product is a parabola, so its value in the middle would make a long tick's distance wrong.
+fn Ramp.mean_product(self, other: Ramp) -> F64 {
+  (@from * (2.0 * other.from + other.to) + @to * (other.from + 2.0 * other.to)) / 6.0
 }

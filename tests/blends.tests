@@ -1,10 +1,10 @@
 // Plays the pacer's blend of standing, walking and running.
 
-import ../blend { Character, Rig }
+import ../blend { Character, Rig, max_repeats }
 import ../core/events { Cue, Events, Footfall }
 import ../core/fault { BadRig }
 import ../core/library { Assets }
-import ../core/samples { idle, moving, pacer_assets, run, sliding, walk }
+import ../core/samples { blend_of, idle, moving, pacer_assets, run, sliding, walk }
 import ../core/transition { Transition }
 
 fn pacer(start: Int, transitions: [Transition] = [], assets: Assets = pacer_assets()) -> Character {
@@ -118,4 +118,77 @@ test "a number past the last blend's is refused" {
     fault: :unknown_clip,
     ..,
   }
+}
+
+fn lands_at(events: Events, times: [F64]) -> Bool {
+  events.footfalls.size == times.size
+    and every i in 0..times.size { is_at(events.footfalls[i].after, times[i]) }
+}
+
+test "a slow walk takes short steps at the usual rate" {
+  var character = cut_in()
+  events = character.go(10_200, 0.35, each(1ms, 10_200ms))
+  expect character.weighs([0.75, 0.25, 0.0, 1.0]) and events.distance.is_near(3.57, 0.001)
+  expect lands_at(events, List.filled_by(20, i => F64(i + 1) * 500.0))
+}
+
+test "the legs keep stepping through a start and a stop, and then stand" {
+  var character = pacer(moving)
+  start = character.go(1000, 4.0)
+  expect start.distance.is_near(3.3, 0.001) and lands_at(start, [175.0, 350.0, 551.0, 814.0])
+  stop = character.go(1000, 0.0)
+  expect stop.distance.is_near(1.155, 0.001) and lands_at(stop, [363.0, 912.0])
+  expect character.weight(idle) == 1.0 and character.go(2000, 0.0) == Events {}
+}
+
+test "one long tick covers the same ground as many short ones" {
+  var character = pacer(moving)
+  expect character.go(1000, 4.0, 1s).distance.is_near(3.3, 1e-6) and character.weight(run) == 1.0
+  expect character.go(1000, 0.0, 1s).distance.is_near(1.155, 1e-6) and character.weight(idle) == 1.0
+}
+
+test "in a fade, each side covers its share of the ground at its own speed" {
+  var character = pacer(walk, [into_blend(1s)])
+  events = character.go(1000, 0.7)
+  expect events.distance.is_near(0.7, 0.001) and character.weighs([0.5, 0.5, 0.0, 1.0])
+  expect lands_at(events, [787.0]) and events.footfalls[0].foot == :right
+}
+
+test "a blend with no standing clip slows down with the speed, and stops with it" {
+  var character =
+    pacer(moving, [], Assets { ..pacer_assets(), blends: [blend_of([(walk, 1.4), (run, 4.0)])] })
+
+  events = character.go(2000, 0.7)
+  expect events.distance.is_near(1.4, 1e-6) and lands_at(events, [1000.0, 2000.0])
+  expect character.go(1000, 0.0) == Events {} and character.weight(walk) == 1.0
+}
+
+fn far_apart() -> Assets {
+  Assets { ..pacer_assets(), blends: [blend_of([(idle, 0.0), (walk, 1e9)])] }
+}
+
+test "a tick is too far if a blend's gaits would play too fast, and then changes nothing" {
+  var character = pacer(each(moving, walk), [into_blend(0s)], far_apart())
+  before = copy character
+  expect character.tick(1s, 1.0) fails :too_far
+  expect character == before
+}
+
+test "a blend that isn't showing, or is standing still, doesn't make a tick too far" {
+  var walking = pacer(walk, [], far_apart()), standing = pacer(moving, [], far_apart())
+  expect walking.go(1000, 1.4, 1s).footfalls.size == 2
+  expect standing.go(1000, 0.0, 1s) == Events {}
+}
+
+test "a slow walk may take as many steps in a tick as any other, and no more" {
+  var character = cut_in()
+  character.tick(500ms * max_repeats, 0.35)
+  expect character.frame().footfalls.size == max_repeats
+  expect character.tick(500ms * max_repeats + 1ms, 0.35) fails :too_far
+}
+
+test "however faint its gait is, a blend covers the ground that the speed asks for" {
+  var character = cut_in(far_apart())
+  character.tick(10us, 1.0)
+  expect character.frame().distance.is_near(0.00001, 1e-15)
 }
