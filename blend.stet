@@ -53,6 +53,7 @@ pub data Frame {
   // The feet that landed, in order.
   footfalls: [Footfall],
   // The other markers that were crossed, in order, by every clip and gesture that was showing.
+  // Of a blend's gaits, just the one that leads the step reports its own.
   cues: [Cue],
   // The clip or blend that the character is in, or is fading to.
   clip: Int,
@@ -157,7 +158,7 @@ export fn Character.tick(edit self, elapsed: Duration, speed: F32) fails Refusal
       and @motion.mix.layers == old @motion.mix.layers
       and @motion.stride == old @motion.stride
       and @motion.playheads == old @motion.playheads
-      and identical(@motion.paces, old @motion.paces)
+      and identical(@motion.tempos, old @motion.tempos)
       and identical(@motion.routes, old @motion.routes)
       and identical(@gestures, old @gestures)
   }

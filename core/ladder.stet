@@ -51,7 +51,7 @@ pub type Pace = F64
 fn pace_of(speed: F32) -> Pace { F64(speed) * 1e6 }
 
 // Returns the pace that a steady speed leads to.
-pub fn Ladder.settled_pace(self, speed: F32) -> Pace {
+fn Ladder.settled_pace(self, speed: F32) -> Pace {
   pace_of(speed.clamp(@points[0].speed, @points[@points.size - 1].speed))
 }
 
@@ -100,6 +100,31 @@ pub fn Ladder.share_of(self, clip: Int, pace: Pace) -> F64 {
   share = @upper_share(lower, pace)
   if clip == @points[lower].clip { return 1.0 - share }
   if clip == @points[lower + 1].clip { share } else { 0.0 }
+}
+
+// Returns the clip of the gait whose speed is nearest the pace. The slower wins a tie.
+pub fn Ladder.nearest_gait(self, pace: Pace) -> Int {
+  lower = @lower_point(pace)
+  (slower, faster) = (@points[lower], @points[lower + 1])
+  is_standing = slower.speed < @least_speed
+
+  // Halfway is rounded as a speed is, or 2.7 would be nearer to 4 than to 1.4.
+  halfway = F32((F64(slower.speed) + F64(faster.speed)) / 2.0)
+  is_faster = pace > pace_of(halfway) or pace == pace_of(faster.speed)
+  if is_standing or is_faster { faster.clip } else { slower.clip }
+}
+
+// How fast a blend is going.
+pub data Tempo {
+  pace: Pace,
+  // The pace when the step began, or when the blend began to show. The nearest gait leads the step.
+  step_pace: Pace,
+}
+
+// Returns the tempo with which the blend begins to show at this speed.
+pub fn Ladder.first_tempo(self, speed: F32) -> Tempo {
+  pace = @settled_pace(speed)
+  Tempo { pace, step_pace: pace }
 }
 
 // All that a blend's pose depends on: two neighboring points, and the times in their clips.

@@ -5,7 +5,7 @@ part proofs/motion
 import ./clip { Loop }
 import ./events { Cue, Events, Footfall, Span }
 import ./gait { Stride, foot_of, whole_step }
-import ./ladder { Pace, Stance }
+import ./ladder { Stance, Tempo }
 import ./library { Library }
 import ./mix { Layer, Mix, are_whole, fades_add_up, whole_weight }
 import ./parts { Part, are_clips, parts_of }
@@ -23,7 +23,7 @@ pub data Motion {
   // There's one for each clip that's showing, isn't a gait, and has begun to play.
   playheads: List<Playhead> = [],
   // There's one for each of the library's blends. It only matters while that blend is showing.
-  paces: List<Pace>,
+  tempos: List<Tempo>,
   // There's one for each bone during a fade, and otherwise none.
   routes: List<Route> = [],
 }
@@ -36,10 +36,10 @@ spec fn is_playable(mix: Mix, library: Library) -> Bool {
   are_whole(mix.layers) and are_known(mix.layers, library) and library.has(mix.target)
 }
 
-// Whether the weights are whole, and every clip, pace and route that the motion needs is there.
+// Whether the weights are whole, and every clip, tempo and route that the motion needs is there.
 pub spec fn Motion.fits(self, library: Library) -> Bool {
   is_playable(@mix, library)
-    and @paces.size == library.blends.size
+    and @tempos.size == library.blends.size
     and (@routes.size == library.skeleton.bones.size
       or (@routes.is_empty() and @mix.layers.size == 1))
 }
@@ -66,7 +66,7 @@ pub fn Motion.new(library: Library, clip: Int) -> Motion {
 
   claim result.fits(library), result.mix.layers.size == 1
 
-  Motion { mix: Mix.of(clip), paces: library.blends.map(ladder => ladder.settled_pace(0.0)) }
+  Motion { mix: Mix.of(clip), tempos: library.blends.map(ladder => ladder.first_tempo(0.0)) }
 }
 
 // Returns the time in a clip. A gait begins at its first left footfall, and any other clip at its
@@ -84,7 +84,7 @@ pub fn Motion.share_of(self, library: Library, number: Int) -> F64 {
   var total = F64(@mix.weight_of(number)) / F64(whole_weight)
   for layer in @mix.layers {
     blend = library.blend_at(layer.clip) else continue
-    total += layer.share() * library.blends[blend].share_of(number, @paces[blend])
+    total += layer.share() * library.blends[blend].share_of(number, @tempos[blend].pace)
   }
 
   total
@@ -99,7 +99,7 @@ pub fn Motion.top_speed(self, library: Library, target: Int, speed: F32) -> F32 
 
   for layer in @mix.layers {
     blend = library.blend_at(layer.clip) else continue
-    is_still = speed == 0.0 and @paces[blend] == 0.0
+    is_still = speed == 0.0 and @tempos[blend].pace == 0.0
     if not is_still { top = max(top, library.blends[blend].least_speed) }
   }
 
@@ -134,7 +134,7 @@ pub fn Motion.advance(
   }
 
   if library.blend_at(@mix.target) is some(blend) and @mix.weight_of(@mix.target) == 0 {
-    @paces[blend] = library.blends[blend].settled_pace(speed)
+    @tempos[blend] = library.blends[blend].first_tempo(speed)
   }
 
   // A fade may end partway through the tick.
@@ -173,12 +173,13 @@ fn Motion.play(edit self, library: Library, span: Span, speed: F32, edit events:
   var now = span.from
   while now < span.to {
     stretch = Span { from: now, to: now + @steady_time(library, speed, span.to - now) }
-    parts = parts_of(@mix, @paces, library, span, stretch, speed)
+    parts = parts_of(@mix, @tempos, library, span, stretch, speed)
     run_clocks(edit @playheads, parts, library, stretch, edit events.cues)
-    walk(edit @stride, parts, library, stretch, speed, edit events)
+    @walk(parts, library, stretch, speed, edit events)
     for layer in @mix.layers {
       blend = library.blend_at(layer.clip) else continue
-      @paces[blend] = library.blends[blend].pace_after(@paces[blend], speed, stretch.duration())
+      edit tempo = @tempos[blend]
+      tempo.pace = library.blends[blend].pace_after(tempo.pace, speed, stretch.duration())
     }
 
     now = stretch.to
@@ -193,7 +194,7 @@ fn Motion.steady_time(self, library: Library, speed: F32, longest: Duration) -> 
   var time = longest
   for layer in @mix.layers {
     blend = library.blend_at(layer.clip) else continue
-    time = library.blends[blend].steady_time(@paces[blend], speed, time)
+    time = library.blends[blend].steady_time(@tempos[blend].pace, speed, time)
   }
 
   time
@@ -230,8 +231,8 @@ const sum_error = 1e-11
 
 // Moves the stride on until the blended gait has covered the ground that the speed asks for. It
 // goes a step at a time, since steps may differ in length.
-fn walk(
-  edit stride: Stride,
+fn Motion.walk(
+  edit self,
   parts: [Part],
   library: Library,
   span: Span,
@@ -241,7 +242,7 @@ fn walk(
   proved require are_clips(parts, library), 0s <= span.from < span.to
   proved require speed >= 0.0, speed.is_finite()
 
-  claim stays_heard_once(old events.footfalls, old stride.step, events.footfalls, stride.step)
+  claim stays_heard_once(old events.footfalls, old @stride.step, events.footfalls, @stride.step)
 
   gaits_weight = weight_of_gaits(parts, library)
   if gaits_weight == 0.0 { return }
@@ -257,8 +258,8 @@ fn walk(
   loop {
     invariant covered >= 0.0, span.from <= now <= span.at(covered / ground)
 
-    length = weighted_step_length(parts, library, stride.step) / gaits_weight
-    rest = whole_step - stride.progress
+    length = weighted_step_length(parts, library, @stride.step) / gaits_weight
+    rest = whole_step - @stride.progress
 
     // Rounding up means that the stride never falls short of a marker at the very end of the span.
     // It may leave `covered` a little past `ground`.
@@ -266,42 +267,55 @@ fn walk(
     gain = (steps_left * F64(whole_step)).ceil().to_int_clamped(0, rest)
     if gain < rest {
       last_part = Span { from: now, to: span.to }
-      cross_gait_cues(parts, library, stride, gain, last_part, edit events.cues)
-      stride.progress += gain
+      @cross_gait_cues(parts, library, gain, last_part, edit events.cues)
+      @stride.progress += gain
       return
     }
 
     proof landings_are_in_order(span, ground, covered, length, rest)
     covered += length * F64(rest) / F64(whole_step)
     landing = span.at(covered / ground)
-    cross_gait_cues(parts, library, stride, rest, Span { from: now, to: landing }, edit events.cues)
-    stride = Stride { step: Size.of(stride.step + 1) else out_of_steps() }
-    events.footfalls.push(Footfall { foot: foot_of(stride.step), after: landing })
+    @cross_gait_cues(parts, library, rest, Span { from: now, to: landing }, edit events.cues)
+    @stride = Stride { step: Size.of(@stride.step + 1) else out_of_steps() }
+    events.footfalls.push(Footfall { foot: foot_of(@stride.step), after: landing })
+    @choose_leaders(library, speed, landing - span.from)
     now = landing
+  }
+}
+
+// Has each blend choose the leader of a step that begins this long after its pace was last moved
+// on.
+fn Motion.choose_leaders(edit self, library: Library, speed: F32, after: Duration) {
+  for layer in @mix.layers {
+    blend = library.blend_at(layer.clip) else continue
+    edit tempo = @tempos[blend]
+    tempo.step_pace = library.blends[blend].pace_after(tempo.pace, speed, after)
   }
 }
 
 // At a thousand steps a second, this would take two million years.
 pub fn out_of_steps() -> never { panic("a character has taken 2^56 steps") }
 
-// Reports each gait's cues as the stride goes `gain` further, at most to the end of its step.
-fn cross_gait_cues(
+// Reports the gaits' cues as the stride goes `gain` further, at most to the end of its step.
+fn Motion.cross_gait_cues(
+  self,
   parts: [Part],
   library: Library,
-  stride: Stride,
   gain: Int,
   span: Span,
   edit cues: List<Cue>,
 ) {
   proved require are_clips(parts, library), 0s <= span.from <= span.to
-  proved require 0 <= gain <= whole_step - stride.progress
+  proved require 0 <= gain <= whole_step - @stride.progress
 
-  for part in parts {
-    clip = library.clips[part.clip]
-    step = (clip.gait else continue).step(stride.step)
-    before = step.played(stride.progress)
-    played = step.played(stride.progress + gain) - before
-    clip.cross_cues(part.clip, clip.time_after(step.start, before), played, span, edit cues)
+  for i, part in parts {
+    voice = part.voice(@tempos, library) else continue
+    if parts[..i].any(earlier => earlier.voice(@tempos, library) == voice) { continue }
+    clip = library.clips[voice]
+    step = (clip.gait else continue).step(@stride.step)
+    before = step.played(@stride.progress)
+    played = step.played(@stride.progress + gain) - before
+    clip.cross_cues(voice, clip.time_after(step.start, before), played, span, edit cues)
   }
 }
 
@@ -399,10 +413,10 @@ fn Motion.sampler(self, library: Library, layer: Layer) -> Sampler {
   clips = library.clips
   blend = library.blend_at(layer.clip) else return :clip(layer, @time_in(clips, layer.clip))
   ladder = library.blends[blend]
-  lower = ladder.lower_point(@paces[blend])
+  lower = ladder.lower_point(@tempos[blend].pace)
   :blend(layer, Stance {
     lower,
-    upper_share: ladder.upper_share(lower, @paces[blend]),
+    upper_share: ladder.upper_share(lower, @tempos[blend].pace),
     lower_time: @time_in(clips, ladder.points[lower].clip),
     upper_time: @time_in(clips, ladder.points[lower + 1].clip),
   })

@@ -1,7 +1,7 @@
 // Breaks the layers of a mix down into the clips that they play.
 
 import ./events { Span }
-import ./ladder { Pace }
+import ./ladder { Tempo }
 import ./library { Library }
 import ./mix { Mix }
 
@@ -12,6 +12,16 @@ pub data Part {
   weight: F64,
   // The speed at which it covers its share of the ground, if it's a gait.
   speed: F32,
+  // The position of the blend that it's showing through.
+  blend: Int? = none,
+}
+
+// Returns the gait whose cues are reported for this part, or none if it isn't a gait. That's its
+// own clip, or its blend's leader.
+pub fn Part.voice(self, tempos: [Tempo], library: Library) -> Int? {
+  if library.clips[@clip].gait is none { return none }
+  blend = @blend else return @clip
+  library.blends[blend].nearest_gait(tempos[blend].step_pace)
 }
 
 pub spec fn are_clips(parts: [Part], library: Library) -> Bool {
@@ -19,10 +29,10 @@ pub spec fn are_clips(parts: [Part], library: Library) -> Bool {
 }
 
 // Returns the clips that show during a stretch of a span, in which the paces change evenly. The mix
-// is as it is in the middle of the span. `paces` has each blend's at the start of the stretch.
+// is as it is in the middle of the span. `tempos` has each blend's at the start of the stretch.
 pub fn parts_of(
   mix: Mix,
-  paces: [Pace],
+  tempos: [Tempo],
   library: Library,
   span: Span,
   stretch: Span,
@@ -45,7 +55,8 @@ pub fn parts_of(
     }
 
     ladder = library.blends[blend]
-    (first, last) = (paces[blend], ladder.pace_after(paces[blend], speed, stretch.duration()))
+    first = tempos[blend].pace
+    last = ladder.pace_after(first, speed, stretch.duration())
     lower = ladder.lower_point((first + last) / 2.0)
     fade = Ramp { from: mix.share_after(layer, from), to: mix.share_after(layer, to) }
     upper = Ramp { from: ladder.upper_share(lower, first), to: ladder.upper_share(lower, last) }
@@ -53,7 +64,7 @@ pub fn parts_of(
       weight = fade.mean_product(share)
       clip = ladder.points[lower + i].clip
       if weight > 0.0 {
-        parts.push(Part { clip, weight, speed: max(speed, ladder.least_speed) })
+        parts.push(Part { clip, weight, speed: max(speed, ladder.least_speed), blend })
       }
     }
   }

@@ -1,7 +1,7 @@
 // Plays the pacer's blend of standing, walking and running.
 
 import ../blend { Character, Rig, max_repeats }
-import ../core/events { Cue, Events, Footfall }
+import ../core/events { Cue, CueMarker, Events, Footfall, Source }
 import ../core/fault { BadRig }
 import ../core/library { Assets }
 import ../core/samples { blend_of, idle, moving, pacer_assets, run, sliding, walk }
@@ -191,4 +191,84 @@ test "however faint its gait is, a blend covers the ground that the speed asks f
   var character = cut_in(far_apart())
   character.tick(10us, 1.0)
   expect character.frame().distance.is_near(0.00001, 1e-15)
+}
+
+// Whether the cues are just these pairs of clips and milliseconds.
+fn sounds_at(events: Events, cues: [(Int, F64)]) -> Bool {
+  events.cues.size == cues.size and every i, (clip, ms) in cues {
+    events.cues[i].source == :clip(clip) and is_at(events.cues[i].after, ms)
+  }
+}
+
+test "the gait that leads a step keeps the lead, though the other gets heavier" {
+  var character = cut_in()
+  expect sounds_at(character.go(200, 2.6), [(walk, 157.0)])
+  expect sounds_at(character.go(1000, 4.0), [(run, 674.0)])
+}
+
+test "a step's leader goes by the pace as it begins, even in the middle of a long tick" {
+  var character = pacer(moving)
+  events = character.go(1500, 4.0, each(1ms, 1500ms))
+
+  // The left foot begins steps at paces of 0, 1.4 and over 3.
+  expect events.cues.map(cue => cue.source) == [Source.clip(walk), :clip(walk), :clip(run)]
+}
+
+test "the slower gait wins a tie for the lead" {
+  (speed, leader) = each((F32(2.7), walk), (F32(2.700001), run))
+  var character = cut_in()
+  expect character.go(700, speed).cues.map(cue => cue.source) == [Source.clip(leader)]
+}
+
+// The pacer, with a pace that takes only 4 ms to go from end to end.
+fn abrupt() -> Assets {
+  var assets = pacer_assets()
+  assets.blends[0].acceleration = 1000.0
+  assets
+}
+
+test "a leader reports its cues after its own weight has gone, and through a stop" {
+  var character = cut_in(abrupt())
+  _ = character.go(1, 4.0)
+  if each(false, true) { expect character.go(1000, 0.0).cues.is_empty() }
+  events = character.go(400, 1.4)
+  expect events.cues.map(cue => cue.source) == [Source.clip(run)] and character.weight(run) == 0.0
+}
+
+test "a cue on a footfall belongs to the step that ends there" {
+  var assets = abrupt()
+  assets.clips[walk].cues = [CueMarker { at: 500ms, id: 7 }]
+  assets.clips[run].cues = [CueMarker { at: 350ms, id: 7 }]
+  var character = cut_in(assets)
+  _ = character.go(1, 1.4)
+  events = character.go(400, 4.0)
+  expect events.cues == [Cue { id: 7, source: :clip(walk), after: events.footfalls[0].after }]
+}
+
+test "a gait that shows alone and through a blend reports each cue once" {
+  var leading = pacer(walk, [into_blend(2s)]), following = copy leading
+  expect leading.go(400, 2.0).cues.map(cue => cue.source) == [Source.clip(walk)]
+  expect following.go(400, 3.0).cues.map(cue => cue.source) == [Source.clip(walk), :clip(run)]
+}
+
+// The pacer, whose stand has a cue at 100 ms, and is the only clip that has one.
+fn breathing() -> Assets {
+  var assets = pacer_assets()
+  for edit clip in assets.clips { clip.cues.clear() }
+  assets.clips[idle].cues = [CueMarker { at: 100ms, id: 1 }]
+  assets
+}
+
+test "a standing clip that shows alone and through a blend has one time" {
+  transition = Transition { from: idle, to: moving, min_speed: 0.1, fade: each(0s, 3s) }
+  var character = pacer(idle, [transition], breathing())
+  _ = character.go(50, 0.0)
+  expect sounds_at(character.go(2500, 0.5), [(idle, 50.0), (idle, 2050.0)])
+}
+
+test "a blend's standing clip reports its cues just while it shows, and then begins again" {
+  var character = pacer(moving, [], breathing())
+  tick = each(1ms, 3s)
+  expect sounds_at(character.go(3000, 4.0, tick), [(idle, 100.0)])
+  expect sounds_at(character.go(1000, 0.0, tick), [(idle, 750.0)])
 }
