@@ -2,7 +2,8 @@
 
 import ./clip { Loop }
 import ./fault { Fault }
-import ./transform { Transform }
+import ./sides { Sides }
+import ./transform { Link, Transform }
 
 // The speed at which a blend shows just this clip.
 pub data BlendPoint { clip: Int, speed: F32 }
@@ -23,9 +24,11 @@ pub type Ladder {
   pub readonly points: List<BlendPoint>,
   // Its gaits play as if the speed were at least this. It's 0 unless there's a standing clip.
   pub readonly least_speed: F32,
+  // There's one for each bone.
+  sides: List<Sides>,
 } where points.size >= 2
 
-pub fn Ladder.new(blend: Blend, clips: [Loop]) -> Ladder fails Fault {
+pub fn Ladder.new(blend: Blend, clips: [Loop], bone_count: Size) -> Ladder fails Fault {
   Blend { acceleration, points } = blend
   if not (acceleration > 0.0 and acceleration.is_finite()) { fail :bad_acceleration }
   if points.size < 2 { fail :too_few_points }
@@ -41,7 +44,9 @@ pub fn Ladder.new(blend: Blend, clips: [Loop]) -> Ladder fails Fault {
   }
 
   least_speed = if clips[points[0].clip].gait is none { points[1].speed } else { 0.0 }
-  Ladder { acceleration, points, least_speed }
+  numbers = points.map(point => point.clip)
+  sides = List.filled_by(bone_count, bone => Sides.new(clips, numbers, bone))
+  Ladder { acceleration, points, least_speed, sides }
 }
 
 // A speed in millionths. An acceleration times a count of microseconds then adds to it with no
@@ -131,9 +136,23 @@ pub fn Ladder.first_tempo(self, speed: F32) -> Tempo {
 pub data Stance { lower: Int, upper_share: F64, lower_time: Duration, upper_time: Duration }
 
 pub fn Ladder.sample(self, clips: [Loop], bone: Int, stance: Stance) -> Transform {
-  from = clips[@points[stance.lower].clip].curves[bone].sample(stance.lower_time)
-  to = clips[@points[stance.lower + 1].clip].curves[bone].sample(stance.upper_time)
+  (lower, upper) = (stance.lower, stance.lower + 1)
+  slower = clips[@points[lower].clip].curves[bone]
+  faster = clips[@points[upper].clip].curves[bone]
+  var from = slower.sample(stance.lower_time), to = faster.sample(stance.upper_time)
+  from.rotation *= @sides[bone].signs[lower]
+  to.rotation *= @sides[bone].signs[upper]
   if stance.upper_share == 0.0 { return from }
   if stance.upper_share == 1.0 { return to }
-  from.toward(to, F32(stance.upper_share))
+
+  // A wheel is on the other side after each lap, and the times don't say which lap it is.
+  share = F32(stance.upper_share)
+  if slower.is_wheel or faster.is_wheel {
+    from.toward(to, share)
+  } else {
+    from.toward_as_signed(to, share)
+  }
 }
+
+// Returns the link between any two of the bone's samples.
+pub fn Ladder.link(self, bone: Int) -> Link { @sides[bone].link }

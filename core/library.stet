@@ -60,7 +60,9 @@ pub fn Library.new(assets: Assets) -> Library fails BadRig {
 
   var blends = List<Ladder>()
   for index, blend in assets.blends {
-    blends.push(Ladder.new(blend, clips) catch fault { fail BadRig { part: :blend, index, fault } })
+    blends.push(Ladder.new(blend, clips, skeleton.bones.size) catch fault {
+      fail BadRig { part: :blend, index, fault }
+    })
   }
 
   for index, transition in assets.transitions {

@@ -32,7 +32,7 @@ pub fn Sampler.source(self, library: Library, bone: Int) -> Source {
     :blend(layer, stance) => {
       ladder = library.blends[layer.clip - library.clips.size]
       transform = ladder.sample(library.clips, bone, stance)
-      Source { id: layer.clip, weight: layer.share(), transform, link: :unknown }
+      Source { id: layer.clip, weight: layer.share(), transform, link: ladder.link(bone) }
     }
   }
 }

@@ -10,7 +10,12 @@ pub data Key { at: Duration, transform: Transform }
 pub data Track { bone: Int, keys: List<Key> }
 
 // Keys that have been checked, which give a pose for any time. `link` is between any two samples.
-pub type Curve { keys: List<Key>, pub readonly link: Link = :kept } where keys.size > 0
+pub type Curve {
+  keys: List<Key>,
+  pub readonly link: Link = :kept,
+  // Whether it turns right around, and so ends each lap with the opposite sign.
+  pub readonly is_wheel: Bool = false,
+} where keys.size > 0
 
 pub fn Curve.constant(transform: Transform) -> Curve { Curve { keys: [Key { at: 0s, transform }] } }
 
@@ -67,10 +72,9 @@ pub fn Curve.looped(self, duration: Duration) -> Curve {
   var curve = Curve.through(keys)
 
   // A lap may end in a jump, and a wheel ends each one with the opposite sign.
-  if curve.sample(duration).rotation.dot(curve.sample(0s).rotation) < jump_limit {
-    curve.link = :unknown
-  }
-
+  nearness = curve.sample(duration).rotation.dot(curve.sample(0s).rotation)
+  if nearness < jump_limit { curve.link = :unknown }
+  curve.is_wheel = nearness < 0.0
   curve
 }
 

@@ -60,3 +60,13 @@ pub fn Transform.toward(self, other: Transform, fraction: F32) -> Transform {
     scale: @scale * rest + other.scale * fraction,
   }
 }
+
+// As `toward`, but by the way that the rotations' signs give, even if it's the longer one.
+pub fn Transform.toward_as_signed(self, other: Transform, fraction: F32) -> Transform {
+  var mixed = @toward(other, fraction)
+  sum = @rotation * (1.0 - fraction) + other.rotation * fraction
+
+  // Rotations that are a whole turn apart cancel out halfway, and there's no such way.
+  if sum.dot(sum) > 1e-12 { mixed.rotation = sum.unit() }
+  mixed
+}

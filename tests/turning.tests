@@ -3,12 +3,16 @@
 import random { Rng }
 import ../blend { Character, Rig }
 import ../core/clip { Clip }
+import ../core/gait { FootfallMarker }
 import ../core/gesture { Gesture }
+import ../core/ladder { Blend }
 import ../core/library { Assets }
 import ../core/samples {
-  chain, degrees_between, degrees_of, fades_by_speed, left, right, turned, turning,
+  blend_of, chain, degrees_between, degrees_of, fades_by_speed, left, moving, pacer_assets, right,
+  walk, turned, turning,
 }
 import ../core/track { Track }
+import ../core/transform { Transform }
 import ../core/transition { Transition }
 
 fn looping(duration: Duration, keys: [(Int, F32)]) -> Clip {
@@ -301,4 +305,131 @@ test "the drawn fades include some past the limit, and some within it that get a
   fades = List.filled_by(100, seed => watch_fade(u32(seed), seed % 2 == 0))
   expect fades.count(widest => widest is none) >= 5
   expect fades.count(widest => (widest else 0.0) > 360.0) >= 10
+}
+
+// Plays on to the next left footfall, and returns the bone's pose there.
+fn Character.at_left_foot(edit self, speed: F32) -> Transform {
+  loop {
+    @glide(1, speed)
+    if @frame().footfalls.any(footfall => footfall.foot == :left) { return @frame().pose[0] }
+  }
+}
+
+test "a blend keeps to one side, however its speed has jumped" (seed: u32) {
+  transitions: List<Transition> = [Transition { from: walk, to: moving, fade: 0s }]
+  var character = Character.new(Rig.new(Assets { ..pacer_assets(), transitions }), walk)
+  var rng = random.new(seed)
+  character.tick(1ms, 2.7)
+  first = character.at_left_foot(2.7)
+  expect degrees_between(first, turned(100.0)) < 1.0
+  character.glide(3000, 2.7)
+  speeds: List<F32> = [0.0, 2.7, 4.0]
+  for _ in 0..3 {
+    for _ in 0..4 { character.glide(rng.below(1200), speeds[rng.below(3)]) }
+    character.glide(675, 2.7)
+    expect degrees_between(character.at_left_foot(2.7), first) < 1.0
+  }
+}
+
+// Makes a gait of the clip, which plays at its own rate at a speed of 1.
+fn stepping(clip: Clip) -> Clip {
+  footfalls: List<FootfallMarker> = [left(0), right(clip.duration.ms() / 2)]
+  Clip { ..clip, footfalls, distance: F32(clip.duration.float_seconds()) }
+}
+
+// The character has just begun in a blend that a speed of 1 holds halfway between the clips.
+fn halfway(slower: Clip, faster: Clip) -> Character {
+  var character = Character.new(
+    Rig.new(Assets {
+      bones: chain(1),
+      clips: [slower, stepping(faster)],
+      blends: [blend_of([(0, 0.0), (1, 2.0)], 1e9)],
+    }),
+    2,
+  )
+
+  character.tick(1us, 1.0)
+  character
+}
+
+test "a blend takes the shorter way between clips that never pass half a turn apart" {
+  // The gaits swing together, through most of a turn.
+  gap = each(F32(-170.0), -20.0, 170.0)
+  from = F32(each(0..6) * 60)
+  path: List<(Int, F32)> = [
+    (0, from),
+    (250, from + 170.0),
+    (500, from + 340.0),
+    (750, from + 170.0),
+  ]
+  ahead = path.map(((ms, degrees)) => (ms, degrees + gap))
+  var character = halfway(stepping(looping(1s, path)), looping(1s, ahead))
+  for (_, degrees) in path {
+    expect character.is_at(degrees + gap / 2.0)
+    character.glide(250, 1.0)
+  }
+}
+
+test "a blend takes the side on which its clips stay closer, though the other begins shorter" {
+  swinging = looping(1s, [(0, 170.0), (500, 345.0)])
+  var character = halfway(each(still(0.0), stepping(still(0.0))), swinging)
+  expect character.is_at(-95.0)
+  character.glide(2000, 1.0)
+}
+
+test "a keyed jump doesn't stop a blend from keeping its side in between" {
+  var character = halfway(stepping(still(0.0)), looping(1s, [(0, 120.0), (1000, 220.0)]))
+  character.glide(999, 1.0)
+  expect character.is_at(109.95)
+  character.tick(1ms, 1.0)
+  expect character.is_at(60.0)
+}
+
+test "wheels that turn together are smooth in a blend" {
+  ahead = looping(300ms, [(0, 100.0), (100, 220.0), (200, 340.0)])
+  var character = halfway(stepping(wheel()), ahead)
+  character.glide(900, 1.0)
+  expect character.is_at(50.0)
+}
+
+test "a wheel takes the shorter way in a blend, and jumps just as it passes half a turn apart" {
+  var character = halfway(stepping(looping(300ms, [(0, 0.0)])), wheel())
+  character.glide(149, 1.0)
+  expect degrees_between(character.frame().pose[0], turned(90.0)) < 1.0
+  character.tick(1ms, 1.0)
+  expect degrees_between(character.frame().pose[0], turned(-90.0)) < 1.0
+  character.glide(299, 1.0)
+}
+
+test "a blend's rotation is valid even where its clips cancel out" {
+  // On either side, they stop a whole turn apart.
+  var keys = List.filled_by(7, i => (i * 50, F32(i * 120)))
+  keys.extend([
+    (400, 720.0),
+    (450, 600.0),
+    (500, 480.0),
+    (550, 360.0),
+    (700, 360.0),
+    (750, 240.0),
+    (800, 120.0),
+    (850, 0.0),
+  ])
+  var character = halfway(stepping(still(0.0)), looping(1s, keys))
+  for _ in 0..1000 {
+    character.tick(1ms, 1.0)
+    q = character.frame().pose[0].rotation
+    expect q.dot(q).is_near(1.0, 0.00001)
+  }
+}
+
+test "a gesture keeps its side over a blend whose pace passes a point, with ticks of any length" {
+  // The last clip's rotation is written with the opposite sign.
+  clips: List<Clip> = [still(0.0), stepping(still(-100.0)), stepping(still(160.0))]
+  gestures: List<Gesture> = [Gesture { ..wave([(0, 40.0)]), duration: 5s, fade_in: 4s }]
+  blends: List<Blend> = [blend_of([(0, 0.0), (1, 1.0), (2, 2.0)], 1.0)]
+  var character = Character.new(Rig.new(Assets { bones: chain(1), clips, gestures, blends }), 3)
+  character.play(0)
+  character.tick(1ms, 2.0)
+  if each(false, true) { character.tick(1999ms, 2.0) } else { character.glide(1999, 2.0) }
+  expect character.is_at(-80.0)
 }
