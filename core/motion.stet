@@ -146,8 +146,6 @@ pub fn Motion.advance(
   if elapsed > fading {
     @play(library, Span { from: fading, to: elapsed }, speed, edit events)
   }
-
-  @playheads = @playheads.filter(playhead => @share_of(library, playhead.clip) > 0.0)
 }
 
 // The weights change evenly through the span, so the clips play with those at its middle. If blends
@@ -182,11 +180,18 @@ fn Motion.play(edit self, library: Library, span: Span, speed: F32, edit events:
       tempo.pace = library.blends[blend].pace_after(tempo.pace, speed, stretch.duration())
     }
 
+    @playheads = @showing_playheads(library)
     now = stretch.to
   }
 
   @mix.fade(span.duration() - first_half)
   proof fades_add_up(old @mix, first_half, middle, span.duration() - first_half, @mix)
+  @playheads = @showing_playheads(library)
+}
+
+// A clip that stops showing begins again, even if that's for an instant in the middle of a tick.
+fn Motion.showing_playheads(self, library: Library) -> List<Playhead> {
+  @playheads.filter(playhead => @share_of(library, playhead.clip) > 0.0)
 }
 
 // Returns how long the shares in every blend that's showing go on changing evenly, up to `longest`.

@@ -7,6 +7,7 @@ import ../core/clip { Clip }
 import ../core/events { CueMarker }
 import ../core/gait { FootfallMarker }
 import ../core/gesture { Gesture }
+import ../core/ladder { Blend, BlendPoint }
 import ../core/library { Assets }
 import ../core/skeleton { Bone }
 import ../core/track { Key, Track }
@@ -56,6 +57,48 @@ pub fn any_game(seed: u32) -> Game {
   }
 
   Game { first_clip: rng.below(assets.clips.size), assets, actions }
+}
+
+// Returns a game whose rig also has blends, which most of its transitions lead to.
+pub fn any_game_with_blends(seed: u32) -> Game {
+  var game = any_game(seed), rng = random.new(seed ^ 0x5555_5555)
+  edit assets = game.assets
+  while assets.clips.count(clip => not clip.footfalls.is_empty()) < 2 {
+    assets.clips.push(any_clip(edit rng, assets.bones.size))
+  }
+
+  for _ in 0..1 + rng.below(3) { assets.blends.push(any_blend(edit rng, assets.clips)) }
+  (first, count) = (assets.clips.size, assets.blends.size)
+  for edit transition in assets.transitions {
+    if rng.chance(0.6) { transition.to = first + rng.below(count) }
+    if transition.from is not none and rng.chance(0.6) {
+      transition.from = first + rng.below(count)
+    }
+  }
+
+  if rng.chance(0.5) { game.first_clip = first + rng.below(count) }
+  game
+}
+
+// The speeds are multiples of 0.5, and a pace takes whole milliseconds to go from one to another.
+pub fn any_blend(edit rng: Rng, clips: [Clip]) -> Blend {
+  var numbers = List.filled_by(clips.size, clip => clip), points = List<BlendPoint>()
+  rng.shuffle(edit numbers)
+  var speed = F32(rng.below(3)) / 2.0
+  if rng.chance(0.8)
+      and numbers.first_where(clip => clips[clip].footfalls.is_empty()) is some(clip) {
+    points.push(BlendPoint { clip, speed: 0.0 })
+    speed += F32(1 + rng.below(3)) / 2.0
+  }
+
+  for clip in numbers {
+    if clips[clip].footfalls.is_empty() or (points.size >= 2 and rng.chance(0.2)) { continue }
+    points.push(BlendPoint { clip, speed })
+    speed += F32(1 + rng.below(3)) / 2.0
+  }
+
+  accelerations: List<F32> = [1.0, 2.0, 4.0, 10.0, 50.0]
+  Blend { acceleration: accelerations[rng.below(accelerations.size)], points }
 }
 
 // A parent may be listed before or after its children, and there may be several roots.

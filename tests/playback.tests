@@ -1,10 +1,12 @@
 // A plain model of what's playing, written from README.md and NOTES.md. It shares no code with the
 // library, and keeps each fade's starting weights, where the library keeps only the present ones.
-// Times are in milliseconds.
+// Times are in milliseconds, and paces in thousandths. The games choose speeds and accelerations
+// for which both are whole numbers whenever a pace meets a point.
 
 import ../core/clip { Clip }
 import ../core/events { Source }
 import ../core/gait { Foot }
+import ../core/ladder { Blend }
 import ../core/library { Assets }
 
 pub data HeardCue { source: Source, id: Int, after: F64 }
@@ -20,6 +22,11 @@ pub data Playback {
   faded_ms: Int = 0,
   // How long each clip has been showing.
   clocks: List<Int>,
+  // Each blend's pace, and the clip that leads it.
+  paces: List<Int>,
+  leaders: List<Int>,
+  // The latest tick's speed.
+  speed: F32 = 0.0,
   // How many steps have ended, and the share of the next that has gone by.
   steps: Int = 0,
   share: F64 = 0.0,
@@ -28,14 +35,100 @@ pub data Playback {
 }
 
 pub fn Playback.new(assets: Assets, clip: Int) -> Playback {
-  start_weights = List.filled_by(assets.clips.size, other => if other == clip { 1.0 } else { 0.0 })
-  Playback { assets, target: clip, start_weights, clocks: List.filled(assets.clips.size, 0) }
+  count = assets.clips.size + assets.blends.size
+  var playback = Playback {
+    assets,
+    target: clip,
+    start_weights: List.filled_by(count, other => if other == clip { 1.0 } else { 0.0 }),
+    clocks: List.filled(assets.clips.size, 0),
+    paces: assets.blends.map(blend => thousandths(blend.points[0].speed)),
+    leaders: List.filled(assets.blends.size, 0),
+  }
+
+  for blend in 0..assets.blends.size { playback.choose_leader(blend, 0.0) }
+  playback
 }
 
-pub fn Playback.weight(self, clip: Int, later: F64 = 0.0) -> F64 {
+fn thousandths(speed: F32) -> Int { (speed * 1000.0).to_int() else panic("a speed is finite") }
+
+fn goal_of(blend: Blend, speed: F32) -> Int {
+  speeds = blend.points.map(point => thousandths(point.speed))
+  thousandths(speed).clamp(speeds[0], speeds[speeds.size - 1])
+}
+
+fn Playback.pace(self, blend: Int, later: F64) -> F64 {
+  (pace, goal) = (F64(@paces[blend]), F64(goal_of(@assets.blends[blend], @speed)))
+  change = F64(@assets.blends[blend].acceleration) * later
+  if pace < goal { min(pace + change, goal) } else { max(pace - change, goal) }
+}
+
+fn Playback.choose_leader(edit self, blend: Int, later: F64) {
+  pace = @pace(blend, later)
+  gaits = @assets.blends[blend].points.filter(point => @is_gait(point.clip))
+  by_nearness = gaits.sorted_by(point => (F64(thousandths(point.speed)) - pace).abs())
+  @leaders[blend] = by_nearness[0].clip
+}
+
+fn Playback.is_gait(self, clip: Int) -> Bool { not @assets.clips[clip].footfalls.is_empty() }
+
+// Returns the weight that the fades give to a clip by itself, or to a blend.
+fn Playback.own_weight(self, number: Int, later: F64 = 0.0) -> F64 {
   faded = F64(@faded_ms) + later
   done = if faded == 0.0 { 0.0 } else { min(faded / F64(@fade_ms), 1.0) }
-  @start_weights[clip] * (1.0 - done) + if clip == @target { done } else { 0.0 }
+  @start_weights[number] * (1.0 - done) + if number == @target { done } else { 0.0 }
+}
+
+fn Playback.weight_through(self, blend: Int, clip: Int, later: F64) -> F64 {
+  points = @assets.blends[blend].points
+  at = points.find_where(point => point.clip == clip) else return 0.0
+  (pace, own) = (@pace(blend, later), F64(thousandths(points[at].speed)))
+  var share = 1.0
+  if pace != own {
+    neighbor =
+      points.get(if pace < own { at - 1 } else { at + 1 }) else panic("the pace is in range")
+    share = max(1.0 - (pace - own) / (F64(thousandths(neighbor.speed)) - own), 0.0)
+  }
+
+  share * @own_weight(@assets.clips.size + blend, later)
+}
+
+pub fn Playback.weight(self, number: Int, later: F64 = 0.0) -> F64 {
+  var total = @own_weight(number, later)
+  for blend in 0..@paces.size { total += @weight_through(blend, number, later) }
+  total
+}
+
+// Returns the ground that a gait covers in a second, by itself and through blends.
+fn Playback.ground_speed(self, gait: Int, later: F64) -> F64 {
+  var total = @own_weight(gait, later) * F64(@speed)
+  for number, blend in @assets.blends {
+    least = if @is_gait(blend.points[0].clip) { 0.0 } else { blend.points[1].speed }
+    total += @weight_through(number, gait, later) * F64(max(@speed, least))
+  }
+
+  total
+}
+
+// Gauss's rule, which is exact for a parabola.
+fn mean_over(ms: Int, value: fn(F64) -> F64) -> F64 {
+  (half, offset) = (F64(ms) / 2.0, F64(ms) / F64(12).sqrt())
+  (value(half - offset) + value(half + offset)) / 2.0
+}
+
+// Returns how long it is until the fade ends, or a pace that matters settles or meets a point.
+fn Playback.even_ms(self, longest: Int) -> Int {
+  var ends: List<Int> = [longest, @fade_ms - @faded_ms]
+  for number, blend in @assets.blends {
+    if @own_weight(@assets.clips.size + number, 0.5) == 0.0 { continue }
+    (pace, goal) = (@paces[number], goal_of(blend, @speed))
+    for stop in blend.points.map(point => thousandths(point.speed)) + [goal] {
+      if min(pace, goal) <= stop <= max(pace, goal) {
+        ends.push((stop - pace).abs() * 1000 / thousandths(blend.acceleration))
+      }
+    }
+  }
+
+  ends.filter(ms => ms > 0).min() else panic("the longest is above zero")
 }
 
 // Returns the time in the clip. It runs on from one lap into the next.
@@ -63,16 +156,25 @@ pub fn Playback.tick(edit self, ms: Int, speed: F32) -> Heard {
   )
 
   if eligible.sorted_by(one => -one.priority).first() is some(winner) and winner.to != @target {
-    @start_weights = List.filled_by(@assets.clips.size, clip => @weight(clip))
+    @start_weights = List.filled_by(@start_weights.size, number => @own_weight(number))
     (@target, @fade_ms, @faded_ms) = (winner.to, winner.fade.ms(), 0)
   }
 
   var heard = Heard {}
   if ms == 0 { return heard }
-  if @weight(@target) == 0.0 { @clocks[@target] = 0 }
-  fading = (@fade_ms - @faded_ms).clamp(0, ms)
-  if fading > 0 { @run(0, fading, F64(speed), edit heard) }
-  if ms > fading { @run(fading, ms, F64(speed), edit heard) }
+  @speed = speed
+  if @target >= @assets.clips.size and @weight(@target) == 0.0 {
+    blend = @target - @assets.clips.size
+    @paces[blend] = goal_of(@assets.blends[blend], speed)
+    @choose_leader(blend, 0.0)
+  }
+
+  var now = 0
+  while now < ms {
+    until = now + @even_ms(ms - now)
+    @run(now, until, edit heard)
+    now = until
+  }
 
   for edit playing in @gestures {
     (gesture, was) = playing
@@ -90,25 +192,26 @@ pub fn Playback.tick(edit self, ms: Int, speed: F32) -> Heard {
 }
 
 // Plays a part of a tick in which the weights change evenly.
-fn Playback.run(edit self, from: Int, to: Int, speed: F64, edit heard: Heard) {
-  var gaits = List<(Int, F64)>(), gaits_weight = 0.0
-  for number, clip in @assets.clips {
-    weight = @weight(number, F64(to - from) / 2.0)
+fn Playback.run(edit self, from: Int, to: Int, edit heard: Heard) {
+  var gaits = List<(Int, F64)>(), gaits_weight = 0.0, ground_speed = 0.0
+  for number in 0..@assets.clips.size {
+    if @weight(number) == 0.0 { @clocks[number] = 0 }
+    weight = mean_over(to - from, later => @weight(number, later))
     if weight == 0.0 { continue }
-    if clip.footfalls.is_empty() {
+    if @is_gait(number) {
+      gaits.push((number, weight))
+      gaits_weight += weight
+      ground_speed += mean_over(to - from, later => @ground_speed(number, later))
+    } else {
       was = @time(number)
       @clocks[number] += to - from
       @hear_cues(number, was, F64(from), F64(to), edit heard)
-    } else {
-      gaits.push((number, weight))
-      gaits_weight += weight
     }
   }
 
-  @faded_ms += to - from
-  heard.distance += speed * F64(to - from) / 1000.0 * gaits_weight
+  heard.distance += ground_speed * F64(to - from) / 1000.0
   var now = F64(from)
-  while speed > 0.0 and gaits_weight > 0.0 and now < F64(to) {
+  while ground_speed > 0.0 and now < F64(to) {
     var length = 0.0
     for (number, weight) in gaits {
       gait = @assets.clips[number]
@@ -116,20 +219,41 @@ fn Playback.run(edit self, from: Int, to: Int, speed: F64, edit heard: Heard) {
       length += F64(gait.distance) * lasts / F64(gait.duration.ms()) * weight / gaits_weight
     }
 
-    step_ms = length / speed * 1000.0
+    step_ms = length / (ground_speed / gaits_weight) * 1000.0
     lands = now + (1.0 - @share) * step_ms
     until = min(lands, F64(to))
-    times = gaits.map(((number, _)) => @time(number))
+    voices = @voices(F64(to - from) / 2.0).map(gait => (gait, @time(gait)))
     if lands <= F64(to) {
       (@steps, @share) = (@steps + 1, 0.0)
       heard.footfalls.push((if @steps % 2 == 0 { :left } else { :right }, lands))
+      for blend in 0..@paces.size { @choose_leader(blend, lands - F64(from)) }
     } else {
       @share += (until - now) / step_ms
     }
 
-    for i, (number, _) in gaits { @hear_cues(number, times[i], now, until, edit heard) }
+    for (gait, was) in voices { @hear_cues(gait, was, now, until, edit heard) }
     now = until
   }
+
+  @paces = List.filled_by(
+    @paces.size,
+    blend => @pace(blend, F64(to - from)).to_int() else panic("a pace is finite"),
+  )
+  @faded_ms += to - from
+}
+
+// Returns the gaits whose cues are reported.
+fn Playback.voices(self, later: F64) -> Set<Int> {
+  var voices = Set<Int>()
+  for gait in 0..@assets.clips.size {
+    if not @is_gait(gait) { continue }
+    if @own_weight(gait, later) > 0.0 { voices.add(gait) }
+    for blend, leader in @leaders {
+      if @weight_through(blend, gait, later) > 0.0 { voices.add(leader) }
+    }
+  }
+
+  voices
 }
 
 // The clip has played evenly from the time `was` to its present time, between `from` and `to`.

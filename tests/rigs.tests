@@ -1,12 +1,13 @@
 // Plays random games on random rigs.
 
+import random
 import vectors { Vec3, vec3 }
 import ../blend { Frame }
 import ../core/events { Source }
 import ../core/skeleton { Bone }
 import ../core/track { Key }
 import ../core/transform { Transform }
-import ./games { any_game, perform }
+import ./games { Game, any_game, any_game_with_blends, perform }
 import ./playback { Heard, Playback }
 
 fn ms_of(time: Duration) -> F64 { F64(time.micros()) / 1000.0 }
@@ -87,7 +88,18 @@ fn expected_place(model: Playback, bone: Int) -> Place {
 }
 
 test "on any rig, the weights, distance, markers and places agree with a plain model" (seed: u32) {
-  game = any_game(seed)
+  compare_with_model(any_game(seed))
+}
+
+test "on any rig with blends, they agree with the model too" (seed: u32) {
+  compare_with_model(any_game_with_blends(seed))
+}
+
+test "a standing clip begins again if one fade hides it just as a blend shows it" {
+  compare_with_model(any_game_with_blends(16388))
+}
+
+fn compare_with_model(game: Game) {
   var character = game.character(), model = Playback.new(game.assets, game.first_clip)
   for action in game.actions {
     perform(edit character, action)
@@ -97,7 +109,7 @@ test "on any rig, the weights, distance, markers and places agree with a plain m
     }
 
     expect character.frame().clip == model.target
-    for clip in 0..game.assets.clips.size {
+    for clip in 0..game.assets.clips.size + game.assets.blends.size {
       expect character.weight(clip).is_near(model.weight(clip), 1e-7)
     }
 
@@ -112,7 +124,7 @@ test "on any rig, the weights, distance, markers and places agree with a plain m
 test "on any rig, a gesture changes only the bones in its mask, and only while it plays" (
   seed: u32,
 ) {
-  game = any_game(seed)
+  game = if each(false, true) { any_game_with_blends(seed) } else { any_game(seed) }
   var gesturing = game.character(), plain = game.character(), now = 0
   var masked_until = List.filled(game.assets.bones.size, 0)
   for action in game.actions {
@@ -157,5 +169,35 @@ test "on any rig, a bone's matrix moves a point as the bone and its ancestors do
   for bone, matrix in matrices {
     expected = in_model(point, bone, game.assets.bones, character.frame().pose)
     expect (matrix.transform_point(point) - expected).length() < 0.0001
+  }
+}
+
+test "on any rig with blends, the ticks' lengths don't affect the weights or the distance" (
+  seed: u32,
+) {
+  var game = any_game_with_blends(seed), rng = random.new(seed)
+
+  // Unlike the model's, these paces meet their points between one microsecond and the next.
+  for edit blend in game.assets.blends { blend.acceleration *= F32(0.5 + rng.float()) }
+  var whole = game.character(), split = game.character()
+  for action in game.actions {
+    :tick(ms, speed) = action else continue
+    whole.tick(ms * 1ms, speed)
+
+    // Each tick may take a transition, so a tick is only split if it would take no second one.
+    var later = copy whole, left = ms * 1000, distance = 0.0
+    later.tick(0s, speed)
+    loop {
+      micros = if later.frame().clip == whole.frame().clip { rng.below(left + 1) } else { left }
+      split.tick(micros * 1us, speed)
+      distance += split.frame().distance
+      left -= micros
+      if left == 0 { break }
+    }
+
+    expect distance.is_near(whole.frame().distance, 1e-5)
+    for number in 0..game.assets.clips.size + game.assets.blends.size {
+      expect split.weight(number).is_near(whole.weight(number), 1e-6)
+    }
   }
 }
