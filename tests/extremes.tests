@@ -1,12 +1,12 @@
 // Gives the library the strangest assets and ticks that a game could.
 
-import ../blend { Character, Rig }
+import ../blend { Character, Rig, max_repeats }
 import ../core/clip { Clip }
 import ../core/events { CueMarker }
 import ../core/gait { Foot, FootfallMarker }
 import ../core/gesture { Gesture }
 import ../core/library { Assets }
-import ../core/samples { chain, idle, turning, walker_assets }
+import ../core/samples { blend_of, chain, idle, turning, walker_assets }
 import ../core/transition { Transition }
 
 const longest = (1 << 60) * 1us
@@ -24,7 +24,7 @@ test "any assets are either refused or playable" (assets: Assets, speed: F32) {
     return
   }
 
-  for clip in 0..assets.clips.size {
+  for clip in 0..assets.clips.size + assets.blends.size {
     var character = Character.new(rig, clip)
     for gesture in 0..assets.gestures.size { character.play(gesture) }
     character.tick(1us, speed) catch _ {}
@@ -116,4 +116,26 @@ test "a rig may have no bones, and one tiny step doesn't make an ordinary tick t
   var character = Character.new(Rig.new(Assets { bones: [], clips }), 0)
   character.tick(1s, 1.0)
   expect character.frame().footfalls.size == 2
+}
+
+test "the slowest and fastest blends all play" {
+  (tiny, huge) = (F32(1e-45), F32.max_value())
+  gait = two_steps(1s, each(1.0, huge))
+  clips: List<Clip> = [Clip { duration: 1s, tracks: [] }, gait, gait]
+  (second, third) =
+    each((tiny, 2.0 * tiny), (tiny, huge), (F32(1.0), F32(1.0000001)), (huge / 2.0, huge))
+  blend = blend_of([(0, 0.0), (1, second), (2, third)], each(tiny, 1.0, huge))
+  transitions: List<Transition> = [Transition { from: none, to: 3, fade: each(1us, longest) }]
+  rig = Rig.new(Assets { bones: chain(1), clips, transitions, blends: [blend] })
+  var character = Character.new(rig, each(0, 3))
+  for elapsed in [1us, 1s, longest] {
+    for speed in [0.0, tiny, 1.0, huge, 0.0] {
+      character.tick(elapsed, speed) catch :too_far { continue }
+      frame = character.frame()
+      expect frame.pose[0].normalized() is not none and frame.distance.is_finite()
+      expect frame.distance >= 0.0 and frame.footfalls.size <= max_repeats + 1
+      expect frame.cues.all(cue => 0s <= cue.after <= elapsed)
+      expect [0, 1, 2].sum(clip => character.weight(clip)).is_near(1.0, 1e-9)
+    }
+  }
 }

@@ -5,6 +5,7 @@ import vectors { Vec4, vec4 }
 import ../blend { Character, Rig }
 import ../core/clip { Clip }
 import ../core/gesture { Gesture }
+import ../core/ladder { Blend, BlendPoint }
 import ../core/library { Assets }
 import ../core/samples { chain, degrees_between, fades_by_speed }
 import ../core/track { Key, Track }
@@ -205,7 +206,10 @@ test "a rotation has a length of 1, however wild the keys and the ticks are" (se
     longest_tick: each(30, 1000),
   }
 
-  game = any_game(seed, style.on_each_body())
+  expect_valid_rotations(any_game(seed, style.on_each_body()))
+}
+
+fn expect_valid_rotations(game: Game) {
   var character = Character.new(Rig.new(game.assets), 0)
   for action in game.actions {
     match action {
@@ -400,4 +404,127 @@ test "rotations that stay well under half a turn apart are just averaged" (seed:
   }
 
   expect compare_with_model(any_game(seed, style.on_each_body())).all(bone => bone.restarts == 0)
+}
+
+// Has the game's transitions head for blends of its clips, in place of the first three clips.
+// Clip 0 stands, and the rest are gaits.
+fn any_game_with_blends(seed: u32, style: Style) -> Game {
+  var game = any_game(seed, style.on_each_body()), rng = random.new(seed ^ 0x5555_5555)
+  for number, edit clip in game.assets.clips {
+    clip.footfalls = if number == 0 { [] } else { any_footfalls(edit rng, clip.duration) }
+    clip.distance = if number == 0 { 0.0 } else { F32(5.0 + 3.0 * rng.float()) }
+  }
+
+  for edit transition in game.assets.transitions[..3] {
+    var gaits: List<Int> = [1, 2, 3]
+    rng.shuffle(edit gaits)
+    numbers = if rng.chance(0.7) { [0] + gaits } else { gaits }
+    points = List.filled_by(numbers.size, i => BlendPoint { clip: numbers[i], speed: F32(i) })
+    transition.to = clip_count + game.assets.blends.size
+    game.assets.blends.push(Blend { acceleration: 2.0, points })
+  }
+
+  game
+}
+
+// Has the game stay in its first blend, whatever the speed.
+fn Game.alone(self) -> Character {
+  Character.new(Rig.new(Assets { ..@assets, transitions: [] }), clip_count)
+}
+
+test "no bone snaps in a blend, however abruptly the speed changes" (seed: u32, is_alone: Bool) {
+  // Rotations that are within 60° of their centers stay within 300° of each other.
+  game = any_game_with_blends(seed, Style { ..gentle(), reach: 60.0 })
+  var character = if is_alone { game.alone() } else { Character.new(Rig.new(game.assets), 0) }
+  for action in game.actions {
+    match action {
+      :play(gesture) => character.play(gesture)
+      :tick(clip, ms) => for _ in 0..ms { sweep(edit character, speed_for(clip)) }
+    }
+  }
+}
+
+// Plays 1 ms. Uneven steps can turn a bone by over 3° in that time, but unlike a jump, such a turn
+// shrinks with the tick.
+fn sweep(edit character: Character, speed: F32) {
+  before = copy character
+  character.tick(1ms, speed)
+  expect widest_turn(before, character) <= 3.0 or widest_turn_in_10us(before, speed) <= 1.0
+}
+
+// Plays 1 ms in a hundred ticks.
+fn widest_turn_in_10us(take character: Character, speed: F32) -> F32 {
+  var widest: F32 = 0.0
+  for _ in 0..100 {
+    before = copy character
+    character.tick(10us, speed)
+    widest = max(widest, widest_turn(before, character))
+  }
+
+  widest
+}
+
+fn widest_turn(from: Character, to: Character) -> F32 {
+  var widest: F32 = 0.0
+  for bone, was in from.frame().pose {
+    widest = max(widest, degrees_between(was, to.frame().pose[bone]))
+  }
+
+  widest
+}
+
+// Returns the rotations of the two points that are showing, with their weights, or of just one.
+fn neighbors(game: Game, playback: Playback, bone: Int) -> List<(Rotation, F64)> {
+  game.assets.blends[0].points
+    .map(
+      point => (
+        game.swings[bone][point.clip].at(playback.time(point.clip)),
+        playback.weight(point.clip),
+      )
+    )
+    .filter(((_, weight)) => weight > 0.0)
+}
+
+test "a lone blend mixes its neighbors by one way around, which only the assets decide" (
+  seed: u32,
+) {
+  style = Style { ..gentle(), reach: 74.0, shares_center: each(false, true), longest_tick: 700 }
+  game = any_game_with_blends(seed, style)
+  var character = game.alone()
+  var playback = Playback.new(Assets { ..game.assets, transitions: [] }, clip_count)
+
+  // For each bone and slower point, these signs have been seen to be wrong.
+  var ruled_out = Set<(Int, Int, Int)>()
+  for action in game.actions {
+    :tick(clip, ms) = action else continue
+    character.tick(ms * 1ms, speed_for(clip))
+    _ = playback.tick(ms, speed_for(clip))
+    slower = playback.paces[0] / 1000
+    for bone, shown in character.frame().pose {
+      both = neighbors(game, playback, bone)
+      for sign in [1, -1] {
+        var sum = both[0].0 * both[0].1
+        if both.get(1) is some((rotation, weight)) { sum += rotation * (weight * F64(sign)) }
+        if not degrees_between(shown, transform_of(sum)) < 0.1 {
+          ruled_out.add((bone, slower, sign))
+        }
+      }
+
+      // Rotations about one center never pass half a turn apart, so they take the shorter way.
+      expect not ruled_out.has((bone, slower, 1))
+        or (not style.shares_center and not ruled_out.has((bone, slower, -1)))
+    }
+  }
+}
+
+test "a blend's rotation has a length of 1, however wild the keys and the ticks are" (seed: u32) {
+  style = Style {
+    reach: 360.0,
+    has_jumps: each(false, true),
+    has_wheels: true,
+    fades: [0, 1, 300, 3000],
+    longest_tick: each(30, 1000),
+  }
+
+  expect_valid_rotations(any_game_with_blends(seed, style))
 }
