@@ -6,8 +6,7 @@
 using namespace std::chrono_literals;
 
 // Adds a tail of bones to the figure, each of which has its own track in every clip.
-static blend::Assets with_bones(int count) {
-  blend::Assets assets = figure::assets();
+static blend::Assets with_bones(blend::Assets assets, int count) {
   for (int bone = figure::bone_count; bone < count; bone++) {
     assets.bones.push_back(blend::child_bone(bone - 1));
     for (blend::Clip &clip : assets.clips) clip.tracks.push_back({bone, clip.tracks.back().keys});
@@ -15,10 +14,11 @@ static blend::Assets with_bones(int count) {
   return assets;
 }
 
-static void time_ticks(int character_count, int bone_count, int tick_count) {
-  blend::Rig rig(with_bones(bone_count));
+static void time_ticks(int character_count, int bone_count, int tick_count, bool has_blend) {
+  blend::Rig rig(with_bones(has_blend ? figure::blended_assets() : figure::assets(), bone_count));
+  int64_t first_clip = has_blend ? int64_t{figure::moving} : int64_t{figure::walk};
   std::vector<blend::Character> crowd;
-  for (int i = 0; i < character_count; i++) crowd.emplace_back(rig, figure::walk);
+  for (int i = 0; i < character_count; i++) crowd.emplace_back(rig, first_clip);
   std::vector<blend::Matrix> matrices(bone_count);
 
   // The speed keeps changing, so that walking and running are always blended.
@@ -32,10 +32,13 @@ static void time_ticks(int character_count, int bone_count, int tick_count) {
   }
 
   std::chrono::duration<double, std::milli> spent = std::chrono::steady_clock::now() - start;
-  std::printf("%d x %d bones: %.2f ms a tick\n", character_count, bone_count, spent.count() / tick_count);
+  std::printf("%d x %d bones, in a %s: %.2f ms a tick\n", character_count, bone_count, has_blend ? "blend" : "fade",
+              spent.count() / tick_count);
 }
 
 int main() {
-  time_ticks(1000, 100, 100);
-  time_ticks(1, 20'000, 20);
+  for (bool has_blend : {false, true}) {
+    time_ticks(1000, 100, 100, has_blend);
+    time_ticks(1, 20'000, 20, has_blend);
+  }
 }

@@ -1,5 +1,5 @@
-// Plays a stick figure for a few seconds, and prints what happens. Given a file's name, it also
-// draws the figure there, ten times a second, as an SVG.
+// Plays a stick figure for a few seconds with fades, and then with a blend, and prints what happens.
+// Given a file's name, it also draws the figure there, ten times a second, as an SVG.
 #include <cstdio>
 #include <fstream>
 #include <sstream>
@@ -9,12 +9,18 @@
 using namespace std::chrono_literals;
 
 // The player sets off, breaks into a run, eases off before that fade has ended, runs again, and stops.
-static float speed_at(std::chrono::milliseconds time) {
+static float speed_with_fades(std::chrono::milliseconds time) {
   if (time < 200ms) return 0;
   if (time < 1400ms) return 1.4f;
   if (time < 1800ms) return 3.5f;
   if (time < 2000ms) return 2;
   return time < 3500ms ? 4 : 0;
+}
+
+// The player strolls, jogs at a speed that neither gait was made for, and stops.
+static float speed_with_blend(std::chrono::milliseconds time) {
+  if (time < 1200ms) return 0.7f;
+  return time < 3200ms ? 2.7f : 0;
 }
 
 // Draws each bone as a line from its parent, in one cell of a grid. The left limbs are orange.
@@ -35,17 +41,16 @@ static void draw(std::ostream &svg, const blend::Character &character, int cell)
   svg << "<circle cx='" << x(figure::head) << "' cy='" << y(figure::head) << "' r='9' fill='navy'/>\n";
 }
 
-int main(int argc, char **argv) {
+// Plays for four seconds, which fill four rows of the drawing.
+static void play(blend::Character character, float speed_at(std::chrono::milliseconds), std::ostream &drawing,
+                 int first_cell) {
   const char *clip_names[] = {"idle", "walk", "run"}, *cue_names[] = {"breath", "hello"};
-  blend::Rig rig(figure::assets());
-  blend::Character character(rig, figure::idle);
-  std::ostringstream drawing;
-  int64_t clip = figure::idle;
+  int64_t clip = character.frame().clip;
   double distance = 0;
 
   for (auto time = 0ms; time < 4s; time += 20ms) {
     if (time == 900ms) character.play(figure::wave);
-    if (time % 100ms == 0ms) draw(drawing, character, int(time / 100ms));
+    if (time % 100ms == 0ms) draw(drawing, character, first_cell + int(time / 100ms));
     double walking = character.weight(figure::walk), running = character.weight(figure::run);
 
     blend::Frame frame = character.tick(20ms, speed_at(time));
@@ -58,15 +63,25 @@ int main(int argc, char **argv) {
                   100 * walking, 100 * running);
     }
     for (blend::Footfall footfall : frame.footfalls) {
-      std::printf("%.2f s    %s foot\n", seconds(footfall.after), footfall.foot == blend::left ? "left" : "right");
+      std::printf("%.2f s    %s foot", seconds(footfall.after), footfall.foot == blend::left ? "left" : "right");
+      if (clip == figure::moving) std::printf(", at %.0f%% walk and %.0f%% run", 100 * walking, 100 * running);
+      std::puts("");
     }
     for (blend::Cue cue : frame.cues) std::printf("%.2f s    %s\n", seconds(cue.after), cue_names[cue.id]);
   }
   std::printf("Traveled %.2f m.\n", distance);
+}
+
+int main(int argc, char **argv) {
+  std::ostringstream drawing;
+  std::puts("With fades:");
+  play({blend::Rig(figure::assets()), figure::idle}, speed_with_fades, drawing, 0);
+  std::puts("\nWith a blend:");
+  play({blend::Rig(figure::blended_assets()), figure::moving}, speed_with_blend, drawing, 40);
 
   if (argc < 2) return 0;
   std::ofstream file(argv[1]);
-  file << "<svg xmlns='http://www.w3.org/2000/svg' width='1300' height='730' stroke-width='4' "
+  file << "<svg xmlns='http://www.w3.org/2000/svg' width='1300' height='1450' stroke-width='4' "
        << "stroke-linecap='round' style='background:white'>\n" << drawing.str() << "</svg>\n";
   if (file.flush()) return 0;
   std::fprintf(stderr, "Couldn't write %s.\n", argv[1]);

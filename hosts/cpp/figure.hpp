@@ -17,6 +17,7 @@ enum Bones {
   bone_count,
 };
 enum Clips { idle, walk, run };
+enum Blends { moving = run + 1 };
 enum Gestures { wave };
 enum Cues { breath, hello };
 
@@ -109,6 +110,14 @@ inline blend::Assets assets() {
       },
       .gestures = {waving()},
   };
+}
+
+// The same figure, with a blend of its three clips in place of its transitions.
+inline blend::Assets blended_assets() {
+  blend::Assets blended = assets();
+  blended.transitions.clear();
+  blended.blends = {{.acceleration = 4, .points = {{idle, 0}, {walk, 1.4f}, {run, 4}}}};
+  return blended;
 }
 
 }  // namespace figure

@@ -89,6 +89,27 @@ static void the_longest_tick_reports_every_step() {
   EXPECT(error_of([&] { character.tick(501ms * blend_max_repeats, 1.4f); }) != "");
 }
 
+static void a_blend_holds_the_figure_between_its_gaits() {
+  blend::Character character(blend::Rig(figure::blended_assets()), figure::moving);
+  EXPECT(character.weight(figure::idle) == 1);
+  character.tick(1s, 2.7f);
+  blend::Frame frame = character.tick(7s, 2.7f);
+  EXPECT(frame.clip == figure::moving && frame.footfalls.size() == 18 && std::abs(frame.distance - 18.9) < 1e-5);
+  EXPECT(character.weight(figure::moving) == 1 && std::abs(character.weight(figure::run) - 0.5) < 1e-6);
+}
+
+static void one_tick_may_cross_a_great_many_points() {
+  constexpr int count = 20'000;
+  blend::Assets assets = {.bones = {blend::root_bone()}, .blends = {{.acceleration = 1000}}};
+  for (int clip = 0; clip < count; clip++) {
+    assets.clips.push_back({.duration = 2, .footfalls = {{0, blend::left}, {1, blend::right}}, .distance = 10});
+    assets.blends[0].points.push_back({clip, float(clip)});
+  }
+  blend::Character character(blend::Rig(assets), count);
+  EXPECT(character.tick(20s, 24'999.9f).footfalls.size() == blend_max_repeats - 1);
+  EXPECT(character.weight(count - 1) == 1);
+}
+
 static void threads_with_their_own_rigs_do_not_disturb_each_other() {
   auto count_footfalls = [] {
     blend::Rig rig(figure::assets());
@@ -141,6 +162,8 @@ int main() {
   a_wave_raises_the_hand_and_leaves_the_other_bones_alone();
   cues_say_where_they_came_from();
   the_longest_tick_reports_every_step();
+  a_blend_holds_the_figure_between_its_gaits();
+  one_tick_may_cross_a_great_many_points();
   threads_with_their_own_rigs_do_not_disturb_each_other();
   bad_assets_throw();
   bad_calls_throw();
