@@ -11,6 +11,7 @@ import ./core/gesture { Playing, advance_gestures, are_playable, later, times_of
 import ./core/library { Assets, Library }
 import ./core/mix { weight_in, whole_weight }
 import ./core/motion { Motion, are_heard_once, out_of_steps }
+import ./core/parts { share_of }
 import ./core/transform { Link, Matrix, Transform }
 import ./core/transition { choose, wins }
 
@@ -307,7 +308,7 @@ export fn Character.weight(self, clip: Int) -> F64 fails Refusal {
   }
 
   if not @library.has(clip) { fail :unknown_clip }
-  @motion.share_of(@library, clip)
+  share_of(clip, @motion.mix, @motion.tempos, @library)
 }
 
 // Writes the pose that's shown now, as a matrix from each bone's space to the model's.

@@ -7,8 +7,8 @@ import ./events { Cue, Events, Footfall, Span }
 import ./gait { Stride, foot_of, whole_step }
 import ./ladder { Stance, Tempo }
 import ./library { Library }
-import ./mix { Layer, Mix, are_whole, fades_add_up, whole_weight }
-import ./parts { Part, are_clips, parts_of }
+import ./mix { Layer, Mix, are_whole, fades_add_up }
+import ./parts { Part, are_clips, parts_of, share_of }
 import ./route { Route, Source }
 import ./sampler { Sampler, sample_layers }
 import ./transform { Link, Transform }
@@ -77,17 +77,6 @@ pub fn Motion.time_in(self, clips: [Loop], clip: Int) -> Duration {
   claim clips[clip].is_in_step(result, @stride)
 
   clips[clip].time_in_step(@stride) else time_at(@playheads, clip)
-}
-
-// Returns a blend's share of the pose, or all that a clip has, alone and through blends.
-pub fn Motion.share_of(self, library: Library, number: Int) -> F64 {
-  var total = F64(@mix.weight_of(number)) / F64(whole_weight)
-  for layer in @mix.layers {
-    blend = library.blend_at(layer.clip) else continue
-    total += layer.share() * library.blends[blend].share_of(number, @tempos[blend].pace)
-  }
-
-  total
 }
 
 // Returns the fastest that a gait could play in a tick at this speed that heads for `target`.
@@ -180,18 +169,18 @@ fn Motion.play(edit self, library: Library, span: Span, speed: F32, edit events:
       tempo.pace = library.blends[blend].pace_after(tempo.pace, speed, stretch.duration())
     }
 
-    @playheads = @showing_playheads(library)
+    @forget_hidden_clips(library)
     now = stretch.to
   }
 
   @mix.fade(span.duration() - first_half)
   proof fades_add_up(old @mix, first_half, middle, span.duration() - first_half, @mix)
-  @playheads = @showing_playheads(library)
+  @forget_hidden_clips(library)
 }
 
 // A clip that stops showing begins again, even if that's for an instant in the middle of a tick.
-fn Motion.showing_playheads(self, library: Library) -> List<Playhead> {
-  @playheads.filter(playhead => @share_of(library, playhead.clip) > 0.0)
+fn Motion.forget_hidden_clips(edit self, library: Library) {
+  @playheads.retain(playhead => share_of(playhead.clip, @mix, @tempos, library) > 0.0)
 }
 
 // Returns how long the shares in every blend that's showing go on changing evenly, up to `longest`.
@@ -215,16 +204,15 @@ fn run_clocks(
 ) {
   proved require are_clips(parts, library), 0s <= span.from <= span.to
 
-  var moved = List<Playhead>()
-  for part in parts {
+  playheads.retain(playhead => parts.any(part => part.clip == playhead.clip))
+  for i, part in parts {
     clip = library.clips[part.clip]
-    if clip.gait is not none or moved.any(playhead => playhead.clip == part.clip) { continue }
+    if clip.gait is not none or parts[..i].any(earlier => earlier.clip == part.clip) { continue }
     time = time_at(playheads, part.clip)
     clip.cross_cues(part.clip, time, span.duration(), span, edit cues)
-    moved.push(Playhead { clip: part.clip, time: clip.time_after(time, span.duration()) })
+    playheads.retain(playhead => playhead.clip != part.clip)
+    playheads.push(Playhead { clip: part.clip, time: clip.time_after(time, span.duration()) })
   }
-
-  playheads = moved
 }
 
 fn time_at(playheads: [Playhead], clip: Int) -> Duration {
@@ -372,10 +360,10 @@ pub fn Motion.write_pose(edit self, library: Library, edit pose: [Transform], ed
   // The routes don't depend on the pose that's overwritten, which may have had gestures in it.
   claim @has_routes_after(old @routes, library)
 
-  samplers = @samplers(library)
-  if samplers is [only] {
+  if @mix.layers is [only] {
+    sampler = @sampler(library, only)
     for bone in 0..pose.size {
-      source = only.source(library, bone)
+      source = sampler.source(library, bone)
       pose[bone] = source.transform
 
       // In the tick in which a fade ends, the link depends on the way that it took.
@@ -386,7 +374,7 @@ pub fn Motion.write_pose(edit self, library: Library, edit pose: [Transform], ed
     return
   }
 
-  to = @mix.target_layer()
+  (samplers, to) = (@samplers(library), @mix.target_layer())
   var sources = List<Source>()
   for bone in 0..pose.size {
     sources.clear()
@@ -400,10 +388,12 @@ pub fn Motion.write_pose(edit self, library: Library, edit pose: [Transform], ed
 pub fn Motion.bone_pose(self, library: Library, bone: Int) -> Transform {
   proved require @fits(library), 0 <= bone < library.skeleton.bones.size
 
-  samplers = @samplers(library)
-  if samplers is [only] { return only.source(library, bone).transform }
+  if @mix.layers is [only] {
+    return @sampler(library, only).source(library, bone).transform
+  }
+
   var sources = List<Source>()
-  sample_layers(samplers, library, bone, edit sources)
+  sample_layers(@samplers(library), library, bone, edit sources)
   @routes[bone].blend(sources)
 }
 

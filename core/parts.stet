@@ -3,7 +3,7 @@
 import ./events { Span }
 import ./ladder { Tempo }
 import ./library { Library }
-import ./mix { Mix }
+import ./mix { Mix, whole_weight }
 
 // One way in which a clip is showing, alone or through a blend.
 pub data Part {
@@ -26,6 +26,17 @@ pub fn Part.voice(self, tempos: [Tempo], library: Library) -> Int? {
 
 pub spec fn are_clips(parts: [Part], library: Library) -> Bool {
   every part in parts { 0 <= part.clip < library.clips.size }
+}
+
+// Returns a blend's share of the pose, or all that a clip has, alone and through blends.
+pub fn share_of(number: Int, mix: Mix, tempos: [Tempo], library: Library) -> F64 {
+  var total = F64(mix.weight_of(number)) / F64(whole_weight)
+  for layer in mix.layers {
+    blend = library.blend_at(layer.clip) else continue
+    total += layer.share() * library.blends[blend].share_of(number, tempos[blend].pace)
+  }
+
+  total
 }
 
 // Returns the clips that show during a stretch of a span, in which the paces change evenly. The mix

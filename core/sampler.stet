@@ -16,7 +16,7 @@ pub spec fn Sampler.fits(self, library: Library) -> Bool {
   }
 }
 
-pub fn Sampler.source(self, library: Library, bone: Int) -> Source {
+pub inline fn Sampler.source(self, library: Library, bone: Int) -> Source {
   proved require @fits(library), 0 <= bone < library.skeleton.bones.size
 
   match self {
