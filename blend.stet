@@ -274,6 +274,9 @@ fn refusal_of_tick(
   elapsed: Duration,
   speed: F32,
 ) -> Refusal? {
+  proved require motion.fits(library)
+  proved require if winner is some(index) { 0 <= index < library.transitions.size }
+
   claim if result is none { elapsed >= 0s and speed >= 0.0 and speed.is_finite() }
 
   if elapsed < 0s { return :negative_time }
@@ -303,7 +306,11 @@ export fn Character.frame(self) -> Frame {
 export fn Character.weight(self, clip: Int) -> F64 fails Refusal {
   claim never panics
   claim fails == not 0 <= clip < @library.clips.size + @library.blends.size
-  claim if succeeds and @motion.mix.layers.all(layer => layer.clip < @library.clips.size) {
+
+  // A blend has just the weight that the fades give it, and so does a clip if no blend is showing.
+  claim if succeeds
+      and (clip >= @library.clips.size
+        or @motion.mix.layers.all(layer => layer.clip < @library.clips.size)) {
     result == F64(weight_in(@motion.mix.layers, clip)) / F64(whole_weight)
   }
 

@@ -25,7 +25,7 @@ pub fn foot_of(step: Int) -> Foot {
 // The part of a clip from one footfall to the next, which may run past the end of the loop.
 // `length` is the ground that it covers.
 pub data Step { foot: Foot, start: Duration, duration: Duration, length: F64 }
-  where start >= 0s, duration > 0s, length >= 0.0
+  where start >= 0s, duration > 0s, 0.0 <= length <= 1e58
 
 spec fn Step.leads_to(self, time: Duration, lap: Duration) -> Bool {
   end = @start.micros() + @duration.micros()

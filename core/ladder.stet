@@ -27,14 +27,53 @@ pub type Ladder {
   // There's one for each bone.
   sides: List<Sides>,
 } where points.size >= 2
+  claim every side in @sides { side.signs.size == @points.size }
+  claim have_rising_speeds(@points), @acceleration > 0.0, @acceleration.is_finite()
+
+spec fn have_rising_speeds(points: [BlendPoint]) -> Bool {
+  every point in points { point.speed >= 0.0 and point.speed.is_finite() }
+    and every i in 1..points.size { points[i - 1].speed < points[i].speed }
+}
+
+// Whether the blend's points name clips that exist, and it has a side for every bone.
+pub spec fn Ladder.fits(self, clip_count: Int, bone_count: Int) -> Bool {
+  @sides.size == bone_count and every point in @points { 0 <= point.clip < clip_count }
+}
+
+spec fn Blend.is_allowed(self, clips: [Loop]) -> Bool {
+  @acceleration > 0.0
+    and @acceleration.is_finite()
+    and @points.size >= 2
+    and have_rising_speeds(@points)
+    and every i, point in @points {
+      0 <= point.clip < clips.size
+        and (clips[point.clip].gait is not none or (i == 0 and point.speed == 0.0))
+        and every earlier in 0..i { @points[earlier].clip != point.clip }
+    }
+}
+
+pub spec fn Ladder.is_from(self, blend: Blend) -> Bool {
+  identical(@acceleration, blend.acceleration) and identical(@points, blend.points)
+}
 
 pub fn Ladder.new(blend: Blend, clips: [Loop], bone_count: Size) -> Ladder fails Fault {
+  proved require every clip in clips { clip.curves.size == bone_count }
+
+  claim succeeds == blend.is_allowed(clips)
+  claim if succeeds {
+    result.is_from(blend) and result.fits(clips.size, bone_count)
+  }
+
   Blend { acceleration, points } = blend
   if not (acceleration > 0.0 and acceleration.is_finite()) { fail :bad_acceleration }
   if points.size < 2 { fail :too_few_points }
 
   var seen = Set<Int>()
   for i, BlendPoint { clip, speed } in points {
+    invariant every number: Int {
+      seen.has(number) == any j in 0..i { points[j].clip == number }
+    }
+
     if not (speed >= 0.0 and speed.is_finite()) { fail :bad_speed }
     if i > 0 and speed <= points[i - 1].speed { fail :speeds_out_of_order }
     if not 0 <= clip < clips.size { fail :unknown_clip }
@@ -55,12 +94,25 @@ pub type Pace = F64
 
 fn pace_of(speed: F32) -> Pace { F64(speed) * 1e6 }
 
+// Whether the pace is within the points' speeds.
+pub spec fn Ladder.holds(self, pace: Pace) -> Bool {
+  F64(@points[0].speed) * 1e6 <= pace <= F64(@points[@points.size - 1].speed) * 1e6
+}
+
 // Returns the pace that a steady speed leads to.
 fn Ladder.settled_pace(self, speed: F32) -> Pace {
+  proved require speed >= 0.0
+
+  claim @holds(result)
+
   pace_of(speed.clamp(@points[0].speed, @points[@points.size - 1].speed))
 }
 
 pub fn Ladder.pace_after(self, pace: Pace, speed: F32, time: Duration) -> Pace {
+  proved require @holds(pace), speed >= 0.0, time >= 0s
+
+  claim @holds(result)
+
   change = F64(@acceleration) * F64(time.micros())
   @settled_pace(speed).clamp(pace - change, pace + change)
 }
@@ -68,7 +120,7 @@ pub fn Ladder.pace_after(self, pace: Pace, speed: F32, time: Duration) -> Pace {
 // Returns how long the points' shares go on changing evenly, up to `longest`. That's until the pace
 // settles or meets a point. The microsecond in which it does so is left as a stretch of its own.
 pub fn Ladder.steady_time(self, pace: Pace, speed: F32, longest: Duration) -> Duration {
-  require longest > 0s
+  proved require longest > 0s, speed >= 0.0
 
   claim 0s < result <= longest
 
@@ -94,13 +146,20 @@ pub fn Ladder.lower_point(self, pace: Pace) -> Int {
 // Returns how far the pace is from the point at `lower` to the next, which is that one's share.
 // A pace that's beyond them gives 0 or 1.
 pub fn Ladder.upper_share(self, lower: Int, pace: Pace) -> F64 {
-  require 0 <= lower < @points.size - 1
+  proved require 0 <= lower < @points.size - 1, @holds(pace)
+
+  claim 0.0 <= result <= 1.0
 
   (low, high) = (pace_of(@points[lower].speed), pace_of(@points[lower + 1].speed))
-  ((pace - low) / (high - low)).clamp(0.0, 1.0)
+  if pace <= low { return 0.0 }
+  if pace >= high { 1.0 } else { (pace - low) / (high - low) }
 }
 
 pub fn Ladder.share_of(self, clip: Int, pace: Pace) -> F64 {
+  proved require @holds(pace)
+
+  claim if @points.all(point => point.clip != clip) { result == 0.0 }
+
   lower = @lower_point(pace)
   share = @upper_share(lower, pace)
   if clip == @points[lower].clip { return 1.0 - share }
@@ -109,6 +168,8 @@ pub fn Ladder.share_of(self, clip: Int, pace: Pace) -> F64 {
 
 // Returns the clip of the gait whose speed is nearest the pace. The slower wins a tie.
 pub fn Ladder.nearest_gait(self, pace: Pace) -> Int {
+  claim any point in @points { point.clip == result }
+
   lower = @lower_point(pace)
   (slower, faster) = (@points[lower], @points[lower + 1])
   is_standing = slower.speed < @least_speed
@@ -128,6 +189,10 @@ pub data Tempo {
 
 // Returns the tempo with which the blend begins to show at this speed.
 pub fn Ladder.first_tempo(self, speed: F32) -> Tempo {
+  proved require speed >= 0.0
+
+  claim @holds(result.pace)
+
   pace = @settled_pace(speed)
   Tempo { pace, step_pace: pace }
 }
@@ -136,6 +201,11 @@ pub fn Ladder.first_tempo(self, speed: F32) -> Tempo {
 pub data Stance { lower: Int, upper_share: F64, lower_time: Duration, upper_time: Duration }
 
 pub fn Ladder.sample(self, clips: [Loop], bone: Int, stance: Stance) -> Transform {
+  proved require 0 <= bone < @sides.size, 0 <= stance.lower < @points.size - 1
+  proved require every point in @points {
+    0 <= point.clip < clips.size and bone < clips[point.clip].curves.size
+  }
+
   (lower, upper) = (stance.lower, stance.lower + 1)
   slower = clips[@points[lower].clip].curves[bone]
   faster = clips[@points[upper].clip].curves[bone]
@@ -155,4 +225,8 @@ pub fn Ladder.sample(self, clips: [Loop], bone: Int, stance: Stance) -> Transfor
 }
 
 // Returns the link between any two of the bone's samples.
-pub fn Ladder.link(self, bone: Int) -> Link { @sides[bone].link }
+pub fn Ladder.link(self, bone: Int) -> Link {
+  proved require 0 <= bone < @sides.size
+
+  @sides[bone].link
+}

@@ -3,7 +3,8 @@
 import ./clip { Clip, Loop }
 import ./fault { BadRig }
 import ./gesture { Gesture, Overlay }
-import ./ladder { Blend, Ladder }
+import ./ladder { Blend, Ladder, Tempo }
+import ./mix { Layer }
 import ./skeleton { Bone, Skeleton, are_below }
 import ./transition { Transition }
 
@@ -30,17 +31,20 @@ pub type Library {
   pub readonly shortest_cued_loop: Duration?,
 }
   claim every clip in @clips { clip.curves.size == @skeleton.bones.size }
+  claim every blend in @blends { blend.fits(@clips.size, @skeleton.bones.size) }
   claim every transition in @transitions {
     0 <= transition.to < @clips.size + @blends.size and transition.fade >= 0s
   }
   claim every gesture in @gestures { are_below(gesture.mask, @skeleton.bones.size) }
 
-// Whether the library has the very transitions, footfalls, masks and durations that the caller
-// gave.
+// Whether the library has the very transitions, blends, footfalls, masks and durations that the
+// caller gave.
 pub spec fn Library.is_from(self, assets: Assets) -> Bool {
   identical(@transitions, assets.transitions)
     and @clips.size == assets.clips.size
     and every i in 0..@clips.size { @clips[i].is_from(assets.clips[i]) }
+    and @blends.size == assets.blends.size
+    and every i in 0..@blends.size { @blends[i].is_from(assets.blends[i]) }
     and @gestures.size == assets.gestures.size
     and every i in 0..@gestures.size {
       @gestures[i].mask == assets.gestures[i].mask
@@ -99,6 +103,13 @@ pub fn Library.new(assets: Assets) -> Library fails BadRig {
 
 // Whether the number is a clip's or a blend's.
 pub fn Library.has(self, number: Int) -> Bool { 0 <= number < @clips.size + @blends.size }
+
+// Whether each layer is a clip or a blend, and each blend has a pace within its points' speeds.
+pub spec fn Library.can_play(self, layers: [Layer], tempos: [Tempo]) -> Bool {
+  tempos.size == @blends.size
+    and every i in 0..tempos.size { @blends[i].holds(tempos[i].pace) }
+    and every layer in layers { @has(layer.clip) }
+}
 
 // Returns the position in `blends` of the blend with this number, or none for a clip's number.
 pub fn Library.blend_at(self, number: Int) -> Int? {

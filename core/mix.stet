@@ -79,6 +79,10 @@ pub fn Layer.share(self) -> F64 { F64(@weight) / F64(whole_weight) }
 
 // Returns the share that the fade gives a layer this many microseconds later, or earlier.
 pub fn Mix.share_after(self, layer: Layer, micros: F64) -> F64 {
+  proved require micros.abs() <= 1e20
+
+  claim 0.0 <= result <= 1.0
+
   if @fade_left == 0s { return layer.share() }
   goal = if layer.clip == @target { 1.0 } else { 0.0 }
   (layer.share() + (goal - layer.share()) * micros / F64(@fade_left.micros())).clamp(0.0, 1.0)
@@ -124,7 +128,7 @@ pub fn Mix.fade(edit self, elapsed: Duration) {
 
   claim are_whole(@layers), @adds_just_target(old @layers)
   claim @has_faded(old @layers, old @fade_left, elapsed, 0)
-  claim if elapsed > 0s { @shows_target() }
+  claim if elapsed > 0s or (old self).shows_target() { @shows_target() }
   claim if @fade_left == 0s { @layers is [only] and only.clip == @target }
 
   // The clips that are fading out lose just the share that the time calls for.

@@ -8,7 +8,7 @@ import ./gait { Stride, foot_of, whole_step }
 import ./ladder { Stance, Tempo }
 import ./library { Library }
 import ./mix { Layer, Mix, are_whole, fades_add_up }
-import ./parts { Part, are_clips, parts_of, share_of }
+import ./parts { Part, all_fit, parts_of, share_of }
 import ./route { Route, Source }
 import ./sampler { Sampler, sample_layers }
 import ./transform { Link, Transform }
@@ -28,18 +28,13 @@ pub data Motion {
   routes: List<Route> = [],
 }
 
-spec fn are_known(layers: [Layer], library: Library) -> Bool {
-  every layer in layers { library.has(layer.clip) }
-}
-
-spec fn is_playable(mix: Mix, library: Library) -> Bool {
-  are_whole(mix.layers) and are_known(mix.layers, library) and library.has(mix.target)
+spec fn Motion.is_playable(self, library: Library) -> Bool {
+  are_whole(@mix.layers) and library.can_play(@mix.layers, @tempos) and library.has(@mix.target)
 }
 
 // Whether the weights are whole, and every clip, tempo and route that the motion needs is there.
 pub spec fn Motion.fits(self, library: Library) -> Bool {
-  is_playable(@mix, library)
-    and @tempos.size == library.blends.size
+  @is_playable(library)
     and (@routes.size == library.skeleton.bones.size
       or (@routes.is_empty() and @mix.layers.size == 1))
 }
@@ -81,6 +76,8 @@ pub fn Motion.time_in(self, clips: [Loop], clip: Int) -> Duration {
 
 // Returns the fastest that a gait could play in a tick at this speed that heads for `target`.
 pub fn Motion.top_speed(self, library: Library, target: Int, speed: F32) -> F32 {
+  proved require library.can_play(@mix.layers, @tempos), library.has(target)
+
   var top = speed
   if library.blend_at(target) is some(blend) and speed > 0.0 {
     top = max(top, library.blends[blend].least_speed)
@@ -140,13 +137,10 @@ pub fn Motion.advance(
 // The weights change evenly through the span, so the clips play with those at its middle. If blends
 // are showing, it's split into stretches in which their points' shares change evenly too.
 fn Motion.play(edit self, library: Library, span: Span, speed: F32, edit events: Events) {
-  proved require 0s <= span.from < span.to,
-    is_playable(@mix, library),
-    speed >= 0.0,
-    speed.is_finite()
+  proved require 0s <= span.from < span.to, @is_playable(library), speed >= 0.0, speed.is_finite()
 
   claim @mix.target == old @mix.target
-  claim is_playable(@mix, library), @mix.shows_target(), @mix.adds_just_target(old @mix.layers)
+  claim @is_playable(library), @mix.shows_target(), @mix.adds_just_target(old @mix.layers)
   claim identical(@routes, old @routes)
   claim @mix.has_faded(old @mix.layers, old @mix.fade_left, span.duration(), 1)
   claim if @mix.fade_left == 0s { @mix.layers is [only] and only.clip == @mix.target }
@@ -159,6 +153,14 @@ fn Motion.play(edit self, library: Library, span: Span, speed: F32, edit events:
   spec middle = @mix
   var now = span.from
   while now < span.to {
+    invariant @mix == middle, span.from <= now, library.can_play(@mix.layers, @tempos)
+    invariant stays_heard_once(
+      old events.footfalls,
+      old @stride.step,
+      events.footfalls,
+      @stride.step,
+    )
+
     stretch = Span { from: now, to: now + @steady_time(library, speed, span.to - now) }
     parts = parts_of(@mix, @tempos, library, span, stretch, speed)
     run_clocks(edit @playheads, parts, library, stretch, edit events.cues)
@@ -180,11 +182,17 @@ fn Motion.play(edit self, library: Library, span: Span, speed: F32, edit events:
 
 // A clip that stops showing begins again, even if that's for an instant in the middle of a tick.
 fn Motion.forget_hidden_clips(edit self, library: Library) {
+  proved require library.can_play(@mix.layers, @tempos)
+
   @playheads.retain(playhead => share_of(playhead.clip, @mix, @tempos, library) > 0.0)
 }
 
 // Returns how long the shares in every blend that's showing go on changing evenly, up to `longest`.
 fn Motion.steady_time(self, library: Library, speed: F32, longest: Duration) -> Duration {
+  proved require library.can_play(@mix.layers, @tempos), longest > 0s, speed >= 0.0
+
+  claim 0s < result <= longest
+
   var time = longest
   for layer in @mix.layers {
     blend = library.blend_at(layer.clip) else continue
@@ -202,7 +210,7 @@ fn run_clocks(
   span: Span,
   edit cues: List<Cue>,
 ) {
-  proved require are_clips(parts, library), 0s <= span.from <= span.to
+  proved require all_fit(parts, library), 0s <= span.from <= span.to
 
   playheads.retain(playhead => parts.any(part => part.clip == playhead.clip))
   for i, part in parts {
@@ -232,21 +240,21 @@ fn Motion.walk(
   speed: F32,
   edit events: Events,
 ) {
-  proved require are_clips(parts, library), 0s <= span.from < span.to
-  proved require speed >= 0.0, speed.is_finite()
+  proved require all_fit(parts, library), 0s <= span.from < span.to
+  proved require library.can_play(@mix.layers, @tempos), speed >= 0.0
 
+  claim library.can_play(@mix.layers, @tempos)
   claim stays_heard_once(old events.footfalls, old @stride.step, events.footfalls, @stride.step)
 
   gaits_weight = weight_of_gaits(parts, library)
   if gaits_weight == 0.0 { return }
   mean_speed = F64(speed) + weighted_extra_speed(parts, library, speed) / gaits_weight
-  if mean_speed == 0.0 { return }
 
   // Blending with a standing clip shortens the steps, and doesn't slow them down.
   ground = mean_speed * span.duration().float_seconds()
+  if not ground > 0.0 { return }
   events.distance += ground * gaits_weight
 
-  proof ground_is_in_range(speed, span.duration())
   var covered = 0.0, now = span.from
   loop {
     invariant covered >= 0.0, span.from <= now <= span.at(covered / ground)
@@ -279,6 +287,10 @@ fn Motion.walk(
 // Has each blend choose the leader of a step that begins this long after its pace was last moved
 // on.
 fn Motion.choose_leaders(edit self, library: Library, speed: F32, after: Duration) {
+  proved require library.can_play(@mix.layers, @tempos), speed >= 0.0, after >= 0s
+
+  claim library.can_play(@mix.layers, @tempos)
+
   for layer in @mix.layers {
     blend = library.blend_at(layer.clip) else continue
     edit tempo = @tempos[blend]
@@ -298,8 +310,8 @@ fn Motion.cross_gait_cues(
   span: Span,
   edit cues: List<Cue>,
 ) {
-  proved require are_clips(parts, library), 0s <= span.from <= span.to
-  proved require 0 <= gain <= whole_step - @stride.progress
+  proved require all_fit(parts, library), 0s <= span.from <= span.to
+  proved require 0 <= gain <= whole_step - @stride.progress, @tempos.size == library.blends.size
 
   for i, part in parts {
     voice = part.voice(@tempos, library) else continue
@@ -313,10 +325,14 @@ fn Motion.cross_gait_cues(
 }
 
 fn weight_of_gaits(parts: [Part], library: Library) -> F64 {
-  proved require are_clips(parts, library)
+  proved require all_fit(parts, library)
+
+  claim 0.0 <= result <= 1e18
 
   var total = 0.0
-  for part in parts {
+  for at, part in parts {
+    invariant 0.0 <= total <= 4.0 * F64(at)
+
     if library.clips[part.clip].gait is not none { total += part.weight }
   }
 
@@ -325,7 +341,7 @@ fn weight_of_gaits(parts: [Part], library: Library) -> F64 {
 
 // Adds up how much faster than the tick's speed the gaits play, by their weights.
 fn weighted_extra_speed(parts: [Part], library: Library, speed: F32) -> F64 {
-  proved require are_clips(parts, library)
+  proved require all_fit(parts, library)
 
   var total = 0.0
   for part in parts {
@@ -337,7 +353,7 @@ fn weighted_extra_speed(parts: [Part], library: Library, speed: F32) -> F64 {
 }
 
 fn weighted_step_length(parts: [Part], library: Library, step: Size) -> F64 {
-  proved require are_clips(parts, library)
+  proved require all_fit(parts, library)
 
   claim result >= 0.0
 
@@ -399,12 +415,18 @@ pub fn Motion.bone_pose(self, library: Library, bone: Int) -> Transform {
 
 // Returns one for each layer.
 fn Motion.samplers(self, library: Library) -> List<Sampler> {
-  proved require are_known(@mix.layers, library)
+  proved require library.can_play(@mix.layers, @tempos)
+
+  claim result.size == @mix.layers.size, every sampler in result { sampler.fits(library) }
 
   @mix.layers.map(layer => @sampler(library, layer))
 }
 
 fn Motion.sampler(self, library: Library, layer: Layer) -> Sampler {
+  proved require library.has(layer.clip), library.can_play(@mix.layers, @tempos)
+
+  claim result.fits(library)
+
   clips = library.clips
   blend = library.blend_at(layer.clip) else return :clip(layer, @time_in(clips, layer.clip))
   ladder = library.blends[blend]

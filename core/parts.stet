@@ -3,7 +3,7 @@
 import ./events { Span }
 import ./ladder { Tempo }
 import ./library { Library }
-import ./mix { Mix, whole_weight }
+import ./mix { Mix, weight_in, whole_weight }
 
 // One way in which a clip is showing, alone or through a blend.
 pub data Part {
@@ -19,17 +19,34 @@ pub data Part {
 // Returns the gait whose cues are reported for this part, or none if it isn't a gait. That's its
 // own clip, or its blend's leader.
 pub fn Part.voice(self, tempos: [Tempo], library: Library) -> Int? {
+  proved require @fits(library), tempos.size == library.blends.size
+
+  claim if result is some(clip) { 0 <= clip < library.clips.size }
+
   if library.clips[@clip].gait is none { return none }
   blend = @blend else return @clip
   library.blends[blend].nearest_gait(tempos[blend].step_pace)
 }
 
-pub spec fn are_clips(parts: [Part], library: Library) -> Bool {
-  every part in parts { 0 <= part.clip < library.clips.size }
+spec fn Part.fits(self, library: Library) -> Bool {
+  0 <= @clip < library.clips.size
+    and 0.0 <= @weight <= 2.0  // This leaves room for rounding.
+    and if @blend is some(blend) { 0 <= blend < library.blends.size }
+}
+
+pub spec fn all_fit(parts: [Part], library: Library) -> Bool {
+  every part in parts { part.fits(library) }
 }
 
 // Returns a blend's share of the pose, or all that a clip has, alone and through blends.
 pub fn share_of(number: Int, mix: Mix, tempos: [Tempo], library: Library) -> F64 {
+  proved require library.can_play(mix.layers, tempos)
+
+  claim if number >= library.clips.size
+      or mix.layers.all(layer => layer.clip < library.clips.size) {
+    result == F64(weight_in(mix.layers, number)) / F64(whole_weight)
+  }
+
   var total = F64(mix.weight_of(number)) / F64(whole_weight)
   for layer in mix.layers {
     blend = library.blend_at(layer.clip) else continue
@@ -49,12 +66,18 @@ pub fn parts_of(
   stretch: Span,
   speed: F32,
 ) -> List<Part> {
+  proved require library.can_play(mix.layers, tempos), speed >= 0.0, stretch.from <= stretch.to
+
+  claim all_fit(result, library)
+
   half = F64(span.duration().micros()) / 2.0
   from = F64((stretch.from - span.from).micros()) - half
   to = half - F64((span.to - stretch.to).micros())
 
   var parts = List<Part>()
   for layer in mix.layers {
+    invariant all_fit(parts, library)
+
     blend = library.blend_at(layer.clip) else {
       parts.push(Part {
         clip: layer.clip,
@@ -72,6 +95,8 @@ pub fn parts_of(
     fade = Ramp { from: mix.share_after(layer, from), to: mix.share_after(layer, to) }
     upper = Ramp { from: ladder.upper_share(lower, first), to: ladder.upper_share(lower, last) }
     for i, share in [upper.rest(), upper] {
+      invariant all_fit(parts, library)
+
       weight = fade.mean_product(share)
       clip = ladder.points[lower + i].clip
       if weight > 0.0 {
@@ -86,9 +111,13 @@ pub fn parts_of(
 // A share that changes evenly.
 data Ramp { from: F64, to: F64 }
 
+spec fn Ramp.is_share(self) -> Bool { 0.0 <= @from <= 1.0 and 0.0 <= @to <= 1.0 }
+
 fn Ramp.rest(self) -> Ramp { Ramp { from: 1.0 - @from, to: 1.0 - @to } }
 
 // The product is a parabola, so its value in the middle would make a long tick's distance wrong.
 fn Ramp.mean_product(self, other: Ramp) -> F64 {
+  claim if @is_share() and other.is_share() { result <= 2.0 }
+
   (@from * (2.0 * other.from + other.to) + @to * (other.from + 2.0 * other.to)) / 6.0
 }

@@ -40,3 +40,22 @@ pub proof fn twins_differ_only_in_masks(a: Character, b: Character) {
       or identical(a.frame().pose[bone], b.frame().pose[bone])
   }
 }
+
+// **No history.** Two characters that each show just the same blend, at the same pace and with the
+// same times in its clips, have exactly the same pose.
+pub proof fn a_lone_blend_has_no_history(a: Character, b: Character, blend: Int) {
+  require identical(a.library, b.library), 0 <= blend < a.library.blends.size
+  require shows_just(a, a.library.clips.size + blend), shows_just(b, a.library.clips.size + blend)
+  require identical(a.motion.tempos[blend].pace, b.motion.tempos[blend].pace)
+  require every point in a.library.blends[blend].points {
+    a.motion.time_in(a.library.clips, point.clip) == b.motion.time_in(b.library.clips, point.clip)
+  }
+
+  claim every bone in 0..a.frame().pose.size {
+    identical(a.frame().pose[bone], b.frame().pose[bone])
+  }
+}
+
+spec fn shows_just(character: Character, number: Int) -> Bool {
+  character.gestures.is_empty() and character.motion.mix.layers is [only] and only.clip == number
+}

@@ -2,17 +2,9 @@
 
 part of motion
 
-proof fn ground_is_in_range(speed: F32, time: Duration) {
-  require speed > 0.0, speed.is_finite(), time > 0s
-
-  claim 0.0 < F64(speed) * time.float_seconds() <= 1e55
-
-  prove 1e-46 <= F64(speed) <= 1e39
-}
-
 // Rounding never puts a footfall before the last one.
 proof fn landings_are_in_order(span: Span, ground: F64, covered: F64, length: F64, rest: Int) {
-  require 0s <= span.from < span.to, 0.0 < ground <= 1e55
+  require 0s <= span.from < span.to, ground > 0.0
   require covered >= 0.0, length >= 0.0, 0 < rest <= whole_step
 
   spec next = covered + length * F64(rest) / F64(whole_step)
@@ -20,8 +12,12 @@ proof fn landings_are_in_order(span: Span, ground: F64, covered: F64, length: F6
 
   prove length * F64(rest) / F64(whole_step) >= 0.0
   prove covered <= next
-  prove covered / ground <= next / ground
-  later_fraction_is_later(span, covered / ground, next / ground)
+  if ground.is_finite() {
+    prove covered / ground <= next / ground
+    later_fraction_is_later(span, covered / ground, next / ground)
+  } else {
+    prove span.at(covered / ground) == span.from
+  }
 }
 
 proof fn later_fraction_is_later(span: Span, a: F64, b: F64) {
