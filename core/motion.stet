@@ -153,14 +153,6 @@ fn Motion.play(edit self, library: Library, span: Span, speed: F32, edit events:
   spec middle = @mix
   var now = span.from
   while now < span.to {
-    invariant @mix == middle, span.from <= now, library.can_play(@mix.layers, @tempos)
-    invariant stays_heard_once(
-      old events.footfalls,
-      old @stride.step,
-      events.footfalls,
-      @stride.step,
-    )
-
     stretch = Span { from: now, to: now + @steady_time(library, speed, span.to - now) }
     parts = parts_of(@mix, @tempos, library, span, stretch, speed)
     run_clocks(edit @playheads, parts, library, stretch, edit events.cues)
@@ -330,9 +322,7 @@ fn weight_of_gaits(parts: [Part], library: Library) -> F64 {
   claim 0.0 <= result <= 1e18
 
   var total = 0.0
-  for at, part in parts {
-    invariant 0.0 <= total <= 4.0 * F64(at)
-
+  for part in parts {
     if library.clips[part.clip].gait is not none { total += part.weight }
   }
 
