@@ -201,3 +201,18 @@ test "on any rig with blends, the ticks' lengths don't affect the weights or the
     }
   }
 }
+
+test "on any rig, a lone blend that has settled covers just the ground that the speed asks for" (
+  seed: u32,
+  hundredths: u16,
+) {
+  var game = any_game_with_blends(seed)
+  (game.assets.transitions, game.first_clip) = ([], game.assets.clips.size)
+  var character = game.character()
+  for action in game.actions { perform(edit character, action) }
+
+  speed = F32(hundredths % 1000) / 100.0
+  character.tick(20s, speed)
+  character.tick(3s, speed)
+  expect character.frame().distance.is_near(3.0 * F64(speed), 1e-9)
+}
