@@ -1,9 +1,9 @@
 # Skeleton Animation Blender
 
 A library for C++ games that blends a character's walking, running and one-off gestures, with the
-footfalls kept in step. The game supplies bones, keyframed clips, the allowed transitions and the
-current speed. Each tick yields a pose, the distance traveled and the markers that were crossed.
-Loading and drawing stay with the game. The library is written in Stet.
+footfalls kept in step. The game supplies bones, keyframed clips, any blends of them, the allowed
+transitions and the current speed. Each tick yields a pose, the distance traveled and the markers that
+were crossed. Loading and drawing stay with the game. The library is written in Stet.
 
 ## Building it
 This builds the library and the demo, with a C++20 compiler such as g++ 12.
@@ -17,8 +17,9 @@ c++ -std=c++20 -O2 -iquote out -iquote hosts/cpp hosts/cpp/demo.cpp \
 out/demo out/demo.svg
 ```
 
-The demo prints a stick figure's transitions and footfalls, and draws it in out/demo.svg. Build your
-own program in the same way. `test/hosts.sh` runs the C++ tests, and times a crowd.
+The demo plays a stick figure with fades, and then with a blend. It prints the transitions and
+footfalls, and draws the figure in out/demo.svg. Build your own program in the same way.
+`test/hosts.sh` runs the C++ tests, and times a crowd.
 
 ## Using it
 ```cpp
@@ -82,7 +83,8 @@ It prints `right`, `left`, `right` and then `4.0 m, with the arm at 1.0`.
 - **A fade turns a bone** by the shorter way from what's shown, and keeps to that side even if the
   clips or gestures then move more than half a turn apart. Cuts and keyed jumps still jump, and one
   of more than 60° lets the fade choose its side again.
-- **Cues** are markers other than footfalls. Every clip and gesture that's showing reports its own.
+- **Cues** are markers other than footfalls. Every clip and gesture that's showing reports its own,
+  except that a blend's gaits take turns (below).
 - **Errors** are thrown as `blend::Error`. A tick is refused if its time or speed is negative, its
   speed isn't finite, or it could cover more than 100,000 steps, or as many laps of a loop with cues.
 - **Threads.** A rig and its characters share memory, so use them from one thread at a time. Give
@@ -91,7 +93,45 @@ It prints `right`, `left`, `right` and then `4.0 m, with the arm at 1.0`.
 The generated out/blend.h documents each field, and can be called from C too. NOTES.md has the finer
 rules. With two gaits blended, a tick and its matrices take about 20 µs for 100 bones.
 
-### Bones that turn right around
+### Blends
+A *blend* holds a character between clips, according to its speed. Blends are numbered after the
+clips, and a blend's number serves as a character's start, either end of a transition, and the clip
+that a tick reports. Being in a blend isn't being in any of its clips.
+```cpp
+enum { stand, walk, run, moving };  // Three clips, and then the first blend.
+assets.blends = {{.acceleration = 4, .points = {{stand, 0}, {walk, 1.4f}, {run, 4}}}};
+blend::Character character(blend::Rig(assets), moving);
+character.tick(1s, 2.7f);  // The walk and the run now weigh 0.5 each, and the blend weighs 1.
+```
+- **Assets.** The acceleration is finite and above 0. There are two or more points, whose speeds are
+  finite, not negative and strictly rising. Their clips are different gaits, except that the first may
+  be a *standing* clip, without footfalls, at speed 0. An error names a blend by its position in
+  `blends`.
+- **Weights.** A blend's *pace* stays within its points' speeds, and moves toward the tick's speed by
+  the acceleration each second. The points on either side of it share the blend linearly. A blend
+  fades as a clip does. A clip's weight is all that it has, alone and through blends.
+- **Feet.** The gaits are lined up, and their steps' lengths averaged, as in a fade. A blend with a
+  standing clip plays its gaits as if the speed were at least its second point's, so a slow walk takes
+  short steps at the usual rate, and the legs don't freeze in a stop. Its distance is that speed times
+  the time, scaled by the gaits' share.
+- **Cues.** The gait whose speed is nearest the pace as a step begins *leads* that step. While any of
+  its gaits shows, a blend reports its leader's cues, and no other gait's. A standing clip reports its
+  own while it shows.
+- **Rotations.** Between two neighboring points, a bone keeps to one side, which is chosen when the rig
+  is made. It's the shorter way if their rotations never pass half a turn apart. Otherwise it's the
+  side on which they stay closer, going by 64 moments of each clip.
+- **A bone that turns right around** has no side to keep, so next to such a clip **it takes the shorter
+  way at each moment.** That means a track that ends each lap one turn from where it began, or any odd
+  number of turns, with each keyed jump counted by its shorter way.
+
+**The limits in a blend:** a bone that turns right around jumps whenever its two rotations pass half a
+turn apart, so it's only smooth if both clips turn it together. Any other bone is smooth while its two
+rotations are within 300° of each other on its side. Nearer to a whole turn apart, as a wheel with two
+turns to a lap gets, it stays valid but can whip around like a snap. Keyed jumps still jump. And the
+pace crosses from one point to the next in their speeds' difference over the acceleration, so too high
+an acceleration looks like a cut.
+
+### Bones that turn right around in a fade
 Blended rotations cancel out as they near a whole turn apart, as a wheel's do on each lap. So once
 they've drifted more than 240° apart, counted the way that the fade took, **that bone's fade may start
 again from the rotation that's shown.** It still ends on time, but what's fading out no longer turns
@@ -100,11 +140,13 @@ At the end of a 1 s fade to a wheel that turns 6° a frame, the bone can turn ov
 
 **The limit:** a bone keeps to its side while it has at most 300° left to go. Past that, it may turn
 back and take the shorter way. And in a track that turns right around on each lap, or has a jump of
-more than 60°, any tick that turns the bone by more than 60° counts as a jump.
+more than 60°, any tick that turns the bone by more than 60° counts as a jump. The same goes for a
+blend that has such a track at any of its points.
 
 ## What's proved
 These hold for every rig, tick and gesture that's accepted. That good rigs and ticks are accepted is
-only tested, and so is working out a pose from the clips' keys, times and weights.
+only tested, and so is working out a pose from the clips' keys, times and weights. In Priority, Fades
+and Refusals, a blend counts as a clip, and a clip's weight is what it has apart from blends.
 - **Footfalls.** A tick reports exactly one footfall for each step that it begins, left and right in
   turn. Each gait's steps run from each of its own clip's footfall markers to the next, around the
   loop. How far a speed moves the stride, and so when the steps begin, is only tested.
@@ -116,12 +158,15 @@ only tested, and so is working out a pose from the clips' keys, times and weight
 - **Fades.** A fade lasts as long as the transition that won says. Each tick shrinks the other clips
   from their present weights, in proportion to the time that's left, to within two parts in 2^32.
   The weights add up to the whole.
+- **Blends.** The check of a blend accepts just those that keep the rules under Assets. A pace stays
+  within its points' speeds. Two characters that show just the same blend and no gesture, at the same
+  pace and with the same times in its clips, have exactly the same pose.
 - **Masks.** Take two characters that are alike and get the same ticks, whatever gestures either
   plays. They have exactly the same weights, footfalls and distance, and the same local pose in each
   bone that's outside the masks of the gestures that are playing.
-- **No trace.** A fade whose time is up leaves its clip showing alone, and a gesture is forgotten
-  just when its time is up. When one clip is showing alone and no gesture is playing, each bone has
-  exactly the pose that's sampled from that clip.
+- **No trace.** A fade whose time is up leaves its clip or blend showing alone, and a gesture is
+  forgotten just when its time is up. When one clip is showing alone, not through a blend, and no
+  gesture is playing, each bone has exactly the pose that's sampled from that clip.
 - **Refusals.** A call that's refused changes nothing. A negative time or a bad speed is refused.
   A clip's or a gesture's number is refused if it doesn't exist, and never otherwise.
 - **No crash.** No index is out of range, no integer overflows, and no call on a rig or a character
@@ -130,14 +175,18 @@ only tested, and so is working out a pose from the clips' keys, times and weight
 ## What's only tested
 Random games on random rigs compare these with plain models:
 - The distance, the times of footfalls and cues, and which tick reports each of them.
-- Each bone's translation and scale, through sampling, fades and gestures, and the matrices.
+- How a blend's pace moves, the weights that it gives its clips, and which gait leads each step.
+- Each bone's translation and scale, through sampling, blends, fades and gestures, and the matrices.
 - Each bone's rotation, with gaits, masks and wheels, including after a fade starts again. That
-  model leaves out jumps of more than 60° among rotations that are far apart.
+  model leaves out jumps of more than 60° among rotations that are far apart, and has no blends.
+- A lone blend's rotations, apart from wheels and jumps, which have fixed cases.
 
 Other tests cover:
-- That no bone snaps, and that one keeps its side within the limit above. Jumps that let a fade
+- That no bone snaps, and that one keeps its side within the limits above. Jumps that let a fade
   choose its side again have only fixed cases, and a random test that the rotation stays valid.
-- Which assets are refused, and which ticks are too far.
+- That the ticks' lengths don't affect a blend's weights or distance, and that a settled blend covers
+  the ground that the speed asks for.
+- Which other assets are refused, and which ticks are too far.
 - That a call ends, and the C++ classes.
 
 ## What's checked at run time
