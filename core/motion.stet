@@ -320,9 +320,15 @@ fn weight_of_gaits(parts: [Part], library: Library) -> F64 {
   proved require all_fit(parts, library)
 
   claim 0.0 <= result <= 1e18
+  claim result
+    == parts.sum(one => if library.clips[one.clip].gait is none { 0.0 } else { one.weight })
 
   var total = 0.0
-  for part in parts {
+  for at, part in parts {
+    invariant 0.0 <= total <= 4.0 * F64(at)
+    invariant total
+      == parts[..at].sum(one => if library.clips[one.clip].gait is none { 0.0 } else { one.weight })
+
     if library.clips[part.clip].gait is not none { total += part.weight }
   }
 
