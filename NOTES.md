@@ -1,8 +1,10 @@
 # Notes
 
 ## Open questions about the spec
-- **Which number should name a blend that's refused?** Today it's the blend's position in the list of
-  blends, as for any other part, so the first is "blend 0" even if a transition knows it as 3.
+- **What should a stopped play weigh if it isn't at full weight?** The ticket says the share of the
+  stop's time that's left. That would snap a bone (rule 7) if the play is fading in, fading out or
+  already stopped, or if the stop outlasts it. So today that share is multiplied by the weight that the
+  play had at the stop, and the play never weighs more than it would have without the stop.
 
 ## Rules that must always hold
 1. Each footfall is heard exactly once, in a fade or a blend of any number of clips, and even when a
@@ -17,6 +19,10 @@
 9. Once its pace has settled, a blend that's showing alone covers just the ground that the speed asks
    for.
 10. A blend that's showing alone has a pose that depends only on its pace and its clips' times.
+11. A play of a gesture reports no cue once it has been stopped, and is over by the end of the stop's
+    time. A stop never makes it last longer.
+12. A stop doesn't affect when any other gesture ends or reports its cues, or the clips' weights, the
+    footfalls or the distance.
 
 ## Other rules that a user would notice
 - The speed chooses the transitions, and also sets how fast a gait plays, so that the feet cover just
@@ -41,13 +47,18 @@
   is reported.
 - At most one transition is taken in a tick, at its start. One with no fade is a cut.
 - Nothing that's shown changes in a tick of no time, though a transition may be taken.
-- Playing a gesture that's under way starts a second one on top of it. A gesture can't be canceled.
+- Playing a gesture that's under way starts a second one on top of it.
+- A second stop takes over only if its time is up sooner than the first's.
+- A play that's stopped before any of it has played reports no cue, even at its start. It never shows,
+  unless it has no fade in, and so begins at full weight.
+- A stop's bad time is refused in the same words as a tick's.
 - A bone without a track is at rest in a clip, and is left alone by a gesture.
 - A clip's last key leads around to its first. A gesture holds its first and last keys.
 - Rotations are blended along a chord and normalized, so those that are far apart turn a little
   unevenly. From one key to the next, a bone takes the shorter way around.
 - A fade picks its way around at the end of the first tick that shows it. A fade that interrupts
-  another picks its own, and so does a gesture's fade out. One that's over within a tick is a cut.
+  another picks its own, and so do a gesture's fade out and a stop that brings a play's end nearer. One
+  that's over within a tick is a cut.
 - While the gaits' weights are changing, the length of the ticks slightly affects when the feet land.
   It doesn't affect the weights or the distance.
 - A new character's pace is its blend's first speed. Any other blend takes its pace from the speed of
