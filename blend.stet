@@ -54,7 +54,8 @@ pub data Frame {
   // The feet that landed, in order.
   footfalls: [Footfall],
   // The other markers that were crossed, in order, by every clip and gesture that was showing.
-  // Of a blend's gaits, just the one that leads the step reports its own.
+  // Of a blend's gaits, just the one that leads the step reports its own. A play of a gesture
+  // reports none once it has been stopped.
   cues: [Cue],
   // The clip or blend that the character is in, or is fading to.
   clip: Int,
@@ -128,6 +129,20 @@ export fn Character.play(edit self, gesture: Int) fails Refusal {
 
   if not 0 <= gesture < @library.gestures.size { fail :unknown_gesture }
   @gestures.push(Playing { gesture, routes: @library.gestures[gesture].routes() })
+}
+
+// Stops every play of the gesture that's under way. From the next tick, each fades out over `fade`,
+// unless it would end sooner anyway, and reports no more cues. A fade of 0 is a cut.
+export fn Character.stop(edit self, gesture: Int, fade: Duration) fails Refusal {
+  claim never panics
+  claim fails == (not 0 <= gesture < @library.gestures.size or fade < 0s)
+  claim if fails { identical(self, old self) }
+
+  if not 0 <= gesture < @library.gestures.size { fail :unknown_gesture }
+  if fade < 0s { fail :negative_time }
+  for edit playing in @gestures {
+    if playing.gesture == gesture { @library.gestures[gesture].stop(edit playing, fade) }
+  }
 }
 
 // Takes the transition that wins at this speed, if any does, and then plays `elapsed` more of the
@@ -263,7 +278,7 @@ fn write_pose(
   }
 
   prove times_of(gestures) == times_of(old gestures)
-  gestures.retain(playing => playing.time < library.gestures[playing.gesture].duration)
+  gestures.retain(playing => library.gestures[playing.gesture].has_time_left(playing))
 }
 
 // `winner` is the transition that the tick would take.

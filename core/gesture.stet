@@ -93,15 +93,11 @@ pub fn Overlay.apply(
   }
 
   time = playing.time
-  is_showing = 0s < time < @duration
-  weight = if is_showing {
-    F64(F32(min(ramp(time, @fade_in), ramp(@duration - time, @fade_out))))
-  } else {
-    0.0
-  }
+  is_showing = time > 0s and @has_time_left(playing)
+  weight = if is_showing { @weight(playing) } else { 0.0 }
 
   // The fade in has still ended if one tick passes over all of the time at full weight.
-  skips_hold = time - elapsed < @fade_in <= @duration - @fade_out < time
+  skips_hold = playing.stop is none and time - elapsed < @fade_in <= @duration - @fade_out < time
   for i, BoneCurve { bone, curve } in @curves {
     edit route = playing.routes[i]
     var sources = [
@@ -116,6 +112,33 @@ pub fn Overlay.apply(
   }
 }
 
+pub fn Overlay.has_time_left(self, playing: Playing) -> Bool {
+  playing.time < @duration and not (playing.stop is some(stop) and stop.left <= 0s)
+}
+
+// Returns the weight of a play that has time left. A stop fades it from the weight that it had, and
+// its own fade out still applies, or a bone would snap as the stop began or as the gesture ended.
+fn Overlay.weight(self, playing: Playing) -> F64 {
+  var weight = min(ramp(playing.time, @fade_in), ramp(@duration - playing.time, @fade_out))
+  if playing.stop is some(stop) {
+    weight = min(weight, stop.weight * ramp(stop.left, stop.fade))
+  }
+
+  F64(F32(weight))
+}
+
+// Has the play fade out, unless an earlier stop will end it at least as soon.
+pub fn Overlay.stop(self, edit playing: Playing, fade: Duration) {
+  if playing.stop is some(earlier) and earlier.left <= fade { return }
+  weight = @weight(playing)
+  playing.stop = Stop { weight, fade, left: fade }
+
+  // There's no fade to interrupt if the play isn't showing, or will run to its own end.
+  if playing.time > 0s and weight > 0.0 and fade < @duration - playing.time {
+    for edit route in playing.routes { route.interrupt() }
+  }
+}
+
 // Returns the source that's being faded to. While the weights hold still, that doesn't change.
 fn heading(route: Route, sources: [Source; 2]) -> Int {
   if route.is_gaining(sources[own]) { return own }
@@ -126,8 +149,11 @@ fn ramp(time: Duration, fade: Duration) -> F64 {
   if time >= fade { 1.0 } else { ratio(time, fade) }
 }
 
+// A fade from the weight that a play had when it was stopped. `left` of it is still to come.
+pub data Stop { weight: F64, fade: Duration, left: Duration }
+
 // A gesture that's under way.
-pub data Playing { gesture: Int, time: Duration = 0s, routes: List<Route> }
+pub data Playing { gesture: Int, time: Duration = 0s, stop: Stop? = none, routes: List<Route> }
 
 // Whether each of these is one of the overlays, and has a route for each bone that it moves.
 pub spec fn are_playable(playing: [Playing], overlays: [Overlay]) -> Bool {
@@ -150,7 +176,7 @@ pub spec fn unfinished(times: [(Int, Duration)], overlays: [Overlay]) -> [(Int, 
   times.filter(one => overlays.get(one.0) is some(overlay) and one.1 < overlay.duration)
 }
 
-// Moves each gesture on, and reports its cues.
+// Moves each gesture on, and reports its cues unless it has been stopped.
 pub fn advance_gestures(
   edit playing: [Playing],
   overlays: [Overlay],
@@ -164,11 +190,15 @@ pub fn advance_gestures(
   claim times_of(playing) == later(times_of(old playing), elapsed)
 
   for edit one in playing {
-    for marker in overlays[one.gesture].cues {
-      // A cue at the very start belongs to the first tick.
-      after = marker.at - one.time
-      if (after > 0s or one.time == 0s) and after <= elapsed {
-        cues.push(Cue { id: marker.id, source: :gesture(one.gesture), after })
+    if edit one.stop is some(stop) {
+      stop.left -= elapsed
+    } else {
+      for marker in overlays[one.gesture].cues {
+        // A cue at the very start belongs to the first tick.
+        after = marker.at - one.time
+        if (after > 0s or one.time == 0s) and after <= elapsed {
+          cues.push(Cue { id: marker.id, source: :gesture(one.gesture), after })
+        }
       }
     }
 

@@ -19,6 +19,9 @@ const shortest_sum: F32 = 0.5
 // The dot product of two rotations that are five sixths of a turn apart.
 const longest_way: F32 = -0.866
 
+// No source has this id.
+const no_source = -1
+
 // What's remembered of a source.
 data Term {
   id: Int,
@@ -58,6 +61,9 @@ pub type Route {
 pub fn Route.at(id: Int) -> Route {
   Route { terms: [Term { id, weight: 1.0, share: 1.0 }], target: id }
 }
+
+// Has the next tick begin a new fade, which picks its own way even if it's to the same source.
+pub fn Route.interrupt(edit self) { @target = no_source }
 
 // Whether the source has more weight than it had on the last tick.
 pub fn Route.is_gaining(self, source: Source) -> Bool {

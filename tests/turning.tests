@@ -114,6 +114,37 @@ test "a gesture's fade out picks its own way, even after a tick that skips its m
   expect character.is_at(-10.0)
 }
 
+test "a stopped wave is smooth wherever in the wave the stop comes" {
+  var character = gesturing(run(), wave([(0, 160.0)]))
+  character.play(0)
+  character.glide(each(0..32) * 50, 4.0)
+  character.stop(0, 400ms)
+  character.glide(401, 4.0)
+}
+
+test "a gesture that's stopped as it fades in never gets to its middle, even in a long tick" {
+  var character = gesturing(still(0.0), wave([(300, 20.0), (800, 120.0), (1300, 220.0)]))
+  character.play(0)
+  character.glide(150, 0.0)
+  character.stop(0, 10h)
+  character.glide(10, 0.0)
+  if each(false, true) { character.tick(1200ms, 0.0) } else { character.glide(1200, 0.0) }
+  expect character.is_at(110.0)
+}
+
+test "a cut lets a later gesture choose its side again, even if the play was already fading out" {
+  lower = Gesture { ..wave([(0, 90.0)]), fade_out: each(300ms, 1200ms) }
+  upper = Gesture { ..wave([(0, 200.0)]), fade_in: 400ms }
+  var character = fading([still(0.0)], 0s, [lower, upper])
+  character.play(0)
+  character.glide(300, 0.0)
+  character.play(1)
+  character.glide(199, 0.0)
+  character.stop(0, 0s)
+  character.tick(1ms, 0.0)
+  expect character.is_at(-80.0)
+}
+
 test "a fade back to a clip that's still showing takes the shorter way from what's shown" {
   var character = fading([still(0.0), still(150.0), still(300.0)], 1s)
   character.glide(950, 1.0)
