@@ -111,6 +111,13 @@ inline void check(blend_NothingOrRefusal result) {
   if (result.kind == blend_NothingOrRefusal_failed) refuse(result.failed);
 }
 
+// The library would abort the process on a time that's outside its Duration type.
+inline Micros checked_micros(std::chrono::microseconds time) {
+  constexpr std::chrono::microseconds longest(int64_t{1} << 60);
+  if (time < -longest || time > longest) throw Error("the elapsed time is out of range");
+  return time.count();
+}
+
 template <class Handle, void (*drop)(Handle *)>
 struct Dropper {
   void operator()(Handle *handle) const {
@@ -214,11 +221,12 @@ class Character {
 
   void play(int64_t gesture) { detail::check(blend_Character_play(handle_.get(), gesture)); }
 
+  void stop(int64_t gesture, std::chrono::microseconds fade) {
+    detail::check(blend_Character_stop(handle_.get(), gesture, detail::checked_micros(fade)));
+  }
+
   Frame tick(std::chrono::microseconds elapsed, float speed) {
-    // The library would abort the process on a time that's outside its Duration type.
-    constexpr std::chrono::microseconds longest(int64_t{1} << 60);
-    if (elapsed < -longest || elapsed > longest) throw Error("the elapsed time is out of range");
-    detail::check(blend_Character_tick(handle_.get(), elapsed.count(), speed));
+    detail::check(blend_Character_tick(handle_.get(), detail::checked_micros(elapsed), speed));
     return frame();
   }
 

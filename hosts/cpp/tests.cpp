@@ -16,6 +16,8 @@ using namespace std::chrono_literals;
     }                                                                    \
   } while (false)
 
+constexpr std::chrono::microseconds longest_time(int64_t{1} << 60);
+
 // Returns the message that the call throws, or an empty string if it returns.
 static std::string error_of(std::function<void()> call) {
   try {
@@ -81,6 +83,33 @@ static void cues_say_where_they_came_from() {
   EXPECT(cues[0].source.kind == blend_Source_gesture && cues[0].source.gesture == figure::wave);
   EXPECT(cues[1].id == figure::breath && cues[1].after == 750'000);
   EXPECT(cues[1].source.kind == blend_Source_clip && cues[1].source.clip == figure::idle);
+}
+
+static void a_stopped_wave_is_silent_and_lowers_the_hand_on_time() {
+  blend::Rig rig(figure::assets());
+  blend::Character waving(rig, figure::walk), plain(rig, figure::walk);
+  auto is_showing_after = [&](std::chrono::microseconds elapsed) {
+    blend::Frame with = waving.tick(elapsed, 1.4f), without = plain.tick(elapsed, 1.4f);
+    EXPECT(with.cues.empty());
+    return std::memcmp(with.pose.data(), without.pose.data(), with.pose.size_bytes()) != 0;
+  };
+
+  waving.play(figure::wave);
+  EXPECT(is_showing_after(350ms));
+  waving.stop(figure::wave, 200ms);
+  EXPECT(is_showing_after(199ms));
+  EXPECT(!is_showing_after(1ms));
+}
+
+static void one_stop_may_take_a_great_many_plays_and_the_longest_time() {
+  blend::Character character(blend::Rig(figure::assets()), figure::walk);
+  for (int play = 0; play < 100'000; play++) character.play(figure::wave);
+  character.tick(350ms, 1.4f);
+  character.stop(figure::wave, longest_time);
+  EXPECT(character.tick(450ms, 1.4f).cues.empty());
+  EXPECT(position_of(character, figure::right_hand).y > position_of(character, figure::head).y);
+  character.tick(800ms, 1.4f);
+  EXPECT(position_of(character, figure::right_hand).y < position_of(character, figure::neck).y);
 }
 
 static void the_longest_tick_reports_every_step() {
@@ -153,6 +182,9 @@ static void bad_calls_throw() {
   EXPECT(error_of([&] { character.tick(1s, NAN); }) == "the speed is negative, or isn't finite");
   EXPECT(error_of([&] { character.weight(-1); }) == "there's no such clip");
   EXPECT(error_of([&] { character.play(1); }) == "there's no such gesture");
+  EXPECT(error_of([&] { character.stop(1, 0s); }) == "there's no such gesture");
+  EXPECT(error_of([&] { character.stop(figure::wave, -1us); }) == "the elapsed time is negative");
+  EXPECT(error_of([&] { character.stop(figure::wave, longest_time + 1us); }) == "the elapsed time is out of range");
   EXPECT(error_of([&] { character.model_pose({}); }) == "there has to be one matrix for each bone");
 }
 
@@ -161,6 +193,8 @@ int main() {
   each_footfall_is_the_foot_that_is_in_front();
   a_wave_raises_the_hand_and_leaves_the_other_bones_alone();
   cues_say_where_they_came_from();
+  a_stopped_wave_is_silent_and_lowers_the_hand_on_time();
+  one_stop_may_take_a_great_many_plays_and_the_longest_time();
   the_longest_tick_reports_every_step();
   a_blend_holds_the_figure_between_its_gaits();
   one_tick_may_cross_a_great_many_points();
