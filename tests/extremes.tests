@@ -89,7 +89,7 @@ test "the shortest and longest clips, fades and ticks all play" {
   }
 }
 
-test "the shortest and longest gestures all play" {
+test "the shortest and longest gestures all play, and all stop" {
   fades = [0s, 1us, 1s, longest]
   gesture = Gesture {
     duration: each(2us, 1s, longest),
@@ -103,7 +103,9 @@ test "the shortest and longest gestures all play" {
   var character = Character.new(Rig.new(Assets { bones: chain(1), clips, gestures: [gesture] }), 0)
   at_rest = character.frame().pose[0]
   character.play(0)
-  for elapsed in [1us, 1us, 1s, longest / 2, 1us, longest] {
+  stop = if each(false, true) { some((each(0..6), each(fades))) } else { none }
+  for tick, elapsed in [1us, 1us, 1s, longest / 2, 1us, longest] {
+    if stop is some((at, fade)) and at == tick { character.stop(0, fade) }
     character.tick(elapsed, 0.0)
     expect character.frame().pose[0].normalized() is not none
   }

@@ -14,7 +14,8 @@ import ../core/track { Key, Track }
 import ../core/transform { Quat, Transform }
 import ../core/transition { Transition }
 
-pub type Action = play(Int) | tick(Int, F32)  // A tick has milliseconds and a speed.
+// A stop has a gesture and milliseconds, and a tick has milliseconds and a speed.
+pub type Action = play(Int) | stop(Int, Int) | tick(Int, F32)
 
 pub data Game { assets: Assets, first_clip: Int, actions: List<Action> }
 
@@ -23,6 +24,7 @@ pub fn Game.character(self) -> Character { Character.new(Rig.new(@assets), @firs
 pub fn perform(edit character: Character, action: Action) {
   match action {
     :play(gesture) => character.play(gesture)
+    :stop(gesture, ms) => character.stop(gesture, ms * 1ms)
     :tick(ms, speed) => character.tick(ms * 1ms, speed)
   }
 }
@@ -78,6 +80,19 @@ pub fn any_game_with_blends(seed: u32) -> Game {
 
   if rng.chance(0.5) { game.first_clip = first + rng.below(count) }
   game
+}
+
+// Returns the game with stops added, some of which come straight after a play or another stop.
+pub fn Game.with_stops(self, seed: u32) -> Game {
+  var actions = List<Action>(), rng = random.new(seed ^ 0x3333_3333)
+  for action in @actions {
+    actions.push(action)
+    while rng.chance(0.2) {
+      actions.push(:stop(rng.below(@assets.gestures.size), any_fade(edit rng).ms()))
+    }
+  }
+
+  Game { ..self, actions }
 }
 
 // The speeds are multiples of 0.5, and a pace takes whole milliseconds to go from one to another.

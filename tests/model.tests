@@ -15,7 +15,8 @@ table Pace  | speed: F32 {
 
 type TickLength = Int where 0 <= it <= 1500  // In milliseconds.
 type GestureNumber = Int where 0 <= it <= 1
-type Action = tick(Pace, TickLength) | play(GestureNumber)
+type StopLength = Int where 100 <= it <= 3000  // None is quicker than the gestures' own fades.
+type Action = tick(Pace, TickLength) | play(GestureNumber) | stop(GestureNumber, StopLength)
 type Actions = List<Action> where it.size <= 24
 
 // The walker's clips, a millisecond at a time. It keeps each fade's starting weights, where the
@@ -62,6 +63,7 @@ test "the weights, the distance and the pose agree with a plain model" (actions:
   for action in actions {
     match action {
       :play(gesture) => character.play(gesture)
+      :stop(gesture, ms) => character.stop(gesture, ms * 1ms)
       :tick(pace, ms) => {
         character.tick(ms * 1ms, pace.speed)
         expect character.frame().distance.is_near(model.tick(ms, pace.speed), 1e-6)
@@ -139,6 +141,7 @@ test "the pose never jumps, whatever is interrupted" (actions: Actions, next: Pa
   for action in actions {
     match action {
       :play(gesture) => character.play(gesture)
+      :stop(gesture, ms) => character.stop(gesture, ms * 1ms)
       :tick(pace, ms) => character.tick(ms * 1ms, pace.speed)
     }
 
@@ -164,6 +167,7 @@ test "gestures change nothing outside their masks" (actions: Actions) {
   for action in actions {
     match action {
       :play(gesture) => gesturing.play(gesture)
+      :stop(gesture, ms) => gesturing.stop(gesture, ms * 1ms)
       :tick(pace, ms) => {
         gesturing.tick(ms * 1ms, pace.speed)
         plain.tick(ms * 1ms, pace.speed)

@@ -6,6 +6,7 @@
 import ../core/clip { Clip }
 import ../core/events { Source }
 import ../core/gait { Foot }
+import ../core/gesture { Gesture }
 import ../core/ladder { Blend }
 import ../core/library { Assets }
 
@@ -13,6 +14,43 @@ pub data HeardCue { source: Source, id: Int, after: F64 }
 
 // What a tick yields, apart from the pose.
 pub data Heard { distance: F64 = 0.0, footfalls: List<(Foot, F64)> = [], cues: List<HeardCue> = [] }
+
+// A play that began `ms` ago. It keeps every stop, as its time in the play and its length, where
+// the library keeps only one.
+pub data Play { gesture: Int, ms: Int = 0, stops: List<(Int, Int)> = [] }
+
+pub fn Play.end(self, gesture: Gesture) -> Int {
+  var end = gesture.duration.ms()
+  for (at, length) in @stops { end = min(end, at + length) }
+  end
+}
+
+pub fn Play.weight(self, gesture: Gesture) -> F64 {
+  // A stop doesn't show until some time has passed.
+  shown = Play { ..self, stops: @stops.filter(((at, _)) => at < @ms) }
+  if 0 < @ms < shown.end(gesture) { weight_at(@ms, gesture, shown.stops) } else { 0.0 }
+}
+
+fn weight_at(ms: Int, gesture: Gesture, stops: [(Int, Int)]) -> F64 {
+  // These are the weights at each stop, and then at `ms`.
+  times = stops.map(((at, _)) => at) + [ms]
+  var weights = times.map(
+    at => min(ramp(at, gesture.fade_in), ramp(gesture.duration.ms() - at, gesture.fade_out))
+  )
+
+  for i, (at, length) in stops {
+    for later in i + 1..times.size {
+      share_left = 1.0 - F64(times[later] - at) / F64(length)
+      weights[later] = min(weights[later], weights[i] * share_left)
+    }
+  }
+
+  weights[stops.size]
+}
+
+fn ramp(ms: Int, fade: Duration) -> F64 {
+  if ms >= fade.ms() { 1.0 } else { F64(ms) / F64(fade.ms()) }
+}
 
 pub data Playback {
   assets: Assets,
@@ -30,8 +68,8 @@ pub data Playback {
   // How many steps have ended, and the share of the next that has gone by.
   steps: Int = 0,
   share: F64 = 0.0,
-  // Every gesture that was ever played, and how long ago that was.
-  gestures: List<(Int, Int)> = [],
+  // Every gesture that was ever played.
+  gestures: List<Play> = [],
 }
 
 pub fn Playback.new(assets: Assets, clip: Int) -> Playback {
@@ -148,7 +186,13 @@ fn landing(gait: Clip, number: Int) -> F64 {
   F64(marks[nth % marks.size].0 + nth / marks.size * lap)
 }
 
-pub fn Playback.play(edit self, gesture: Int) { @gestures.push((gesture, 0)) }
+pub fn Playback.play(edit self, gesture: Int) { @gestures.push(Play { gesture }) }
+
+pub fn Playback.stop(edit self, gesture: Int, ms: Int) {
+  for edit play in @gestures {
+    if play.gesture == gesture { play.stops.push((play.ms, ms)) }
+  }
+}
 
 pub fn Playback.tick(edit self, ms: Int, speed: F32) -> Heard {
   eligible = @assets.transitions.filter(
@@ -177,15 +221,15 @@ pub fn Playback.tick(edit self, ms: Int, speed: F32) -> Heard {
   }
 
   for edit playing in @gestures {
-    (gesture, was) = playing
+    (gesture, was) = (playing.gesture, playing.ms)
     for cue in @assets.gestures[gesture].cues {
-      if was < max(cue.at.ms(), 1) <= was + ms {
+      if playing.stops.is_empty() and was < max(cue.at.ms(), 1) <= was + ms {
         after = F64(cue.at.ms() - was)
         heard.cues.push(HeardCue { source: :gesture(gesture), id: cue.id, after })
       }
     }
 
-    playing.1 += ms
+    playing.ms += ms
   }
 
   heard

@@ -75,13 +75,11 @@ fn expected_place(model: Playback, bone: Int) -> Place {
     place = place.mix(own, weight / total)
   }
 
-  for (number, ms) in model.gestures {
-    gesture = model.assets.gestures[number]
-    if not (gesture.mask.has(bone) and 0 < ms < gesture.duration.ms()) { continue }
+  for play in model.gestures {
+    gesture = model.assets.gestures[play.gesture]
+    if not gesture.mask.has(bone) { continue }
     track = gesture.tracks.first_where(track => track.bone == bone) else continue
-    rising = F64(ms) / ms_of(gesture.fade_in)
-    falling = F64(gesture.duration.ms() - ms) / ms_of(gesture.fade_out)
-    place = place.mix(place_at(track.keys, F64(ms)), min(min(rising, falling), 1.0))
+    place = place.mix(place_at(track.keys, F64(play.ms)), play.weight(gesture))
   }
 
   place
@@ -95,6 +93,10 @@ test "on any rig with blends, they agree with the model too" (seed: u32) {
   compare_with_model(any_game_with_blends(seed))
 }
 
+test "on any rig, they agree with the model when gestures are stopped" (seed: u32) {
+  compare_with_model(any_game(seed).with_stops(seed))
+}
+
 test "a standing clip begins again if one fade hides it just as a blend shows it" {
   compare_with_model(any_game_with_blends(16388))
 }
@@ -105,6 +107,7 @@ fn compare_with_model(game: Game) {
     perform(edit character, action)
     match action {
       :play(gesture) => model.play(gesture)
+      :stop(gesture, ms) => model.stop(gesture, ms)
       :tick(ms, speed) => expect_events(character.frame(), model.tick(ms, speed))
     }
 
@@ -124,18 +127,16 @@ fn compare_with_model(game: Game) {
 test "on any rig, a gesture changes only the bones in its mask, and only while it plays" (
   seed: u32,
 ) {
-  game = if each(false, true) { any_game_with_blends(seed) } else { any_game(seed) }
+  var game = if each(false, true) { any_game_with_blends(seed) } else { any_game(seed) }
+  if each(false, true) { game = game.with_stops(seed) }
   var gesturing = game.character(), plain = game.character(), now = 0
-  var masked_until = List.filled(game.assets.bones.size, 0)
+  var ends = List.filled(game.assets.gestures.size, 0)
   for action in game.actions {
     perform(edit gesturing, action)
     match action {
-      :play(number) => {
-        gesture = game.assets.gestures[number]
-        for bone in gesture.mask {
-          masked_until[bone] = max(masked_until[bone], now + gesture.duration.ms())
-        }
-      }
+      :play(number) => ends[number] = now + game.assets.gestures[number].duration.ms()
+      // Even a cut waits for some time to pass.
+      :stop(number, ms) => ends[number] = min(ends[number], now + max(ms, 1))
       :tick(ms, _) => {
         perform(edit plain, action)
         now += ms
@@ -145,7 +146,28 @@ test "on any rig, a gesture changes only the bones in its mask, and only while i
     (ours, theirs) = (gesturing.frame(), plain.frame())
     expect ours.footfalls == theirs.footfalls and ours.distance == theirs.distance
     expect ours.clip == theirs.clip
-    for bone, until in masked_until { expect now < until or ours.pose[bone] == theirs.pose[bone] }
+    var masked = Set<Int>()
+    for number, end in ends {
+      if now < end { masked.extend(game.assets.gestures[number].mask) }
+    }
+
+    for bone, shown in ours.pose { expect masked.has(bone) or shown == theirs.pose[bone] }
+  }
+}
+
+test "on any rig, stopping one gesture leaves the others' cues and bones as they were" (seed: u32) {
+  game = any_game_with_blends(seed).with_stops(seed)
+  var stopping = game.character(), plain = game.character()
+  for action in game.actions {
+    perform(edit stopping, action)
+    if action is not :stop(0, _) { perform(edit plain, action) }
+
+    (ours, theirs) = (stopping.frame(), plain.frame())
+    expect ours.cues.filter(cue => cue.source != :gesture(0))
+      == theirs.cues.filter(cue => cue.source != :gesture(0))
+    for bone, shown in ours.pose {
+      expect game.assets.gestures[0].mask.has(bone) or shown == theirs.pose[bone]
+    }
   }
 }
 
