@@ -11,7 +11,7 @@ import ../core/samples { chain, degrees_between, fades_by_speed }
 import ../core/track { Key, Track }
 import ../core/transform { Quat, Transform }
 import ./games { any_footfalls }
-import ./playback { Playback }
+import ./playback { Play, Playback }
 
 type Rotation = Vec4<F64>
 
@@ -76,14 +76,15 @@ fn any_wheel(edit rng: Rng, center: Rotation, is_flat: Bool) -> Swing {
   Swing { keys }
 }
 
+fn Swing.is_wheel(self) -> Bool { @keys[0].1.dot(@keys[@keys.size - 1].1) < 0.0 }
+
 // The time runs on from one lap into the next, and so does the rotation's sign.
 fn Swing.at(self, time: F64) -> Rotation {
   ms = time.floor_mod(F64(lap_ms))
   next = @keys.find_where(key => F64(key.0) > ms) else panic("the time is inside the lap")
   (from, to) = (@keys[next - 1], @keys[next])
   q = from.1.mix(to.1, (ms - F64(from.0)) / F64(to.0 - from.0)).normalize_or_zero()
-  is_wheel = @keys[0].1.dot(@keys[@keys.size - 1].1) < 0.0
-  if is_wheel and time.floor_mod(F64(2 * lap_ms)) >= F64(lap_ms) { -q } else { q }
+  if @is_wheel() and time.floor_mod(F64(2 * lap_ms)) >= F64(lap_ms) { -q } else { q }
 }
 
 // An asset may spell any key as q or as -q.
@@ -96,7 +97,8 @@ fn Swing.track(self, edit rng: Rng, bone: Int) -> Track {
   Track { bone, keys }
 }
 
-type Action = play(Int) | tick(Int, Int)  // A tick has a clip to head for, and milliseconds.
+// A stop has a gesture and milliseconds. A tick has a clip to head for, and milliseconds.
+type Action = play(Int) | stop(Int, Int) | tick(Int, Int)
 
 fn speed_for(clip: Int) -> F32 { F32(clip) + 0.5 }
 
@@ -150,6 +152,20 @@ fn any_game(seed: u32, style: Style) -> Game {
   Game { swings, assets, actions }
 }
 
+// A stop takes as long as any other fade.
+fn any_game_with_stops(seed: u32, style: Style) -> Game {
+  game = any_game(seed, style.on_each_body())
+  var actions = List<Action>(), rng = random.new(seed ^ 0x3333_3333)
+  for action in game.actions {
+    actions.push(action)
+    while rng.chance(10.0 / F64(style.tick_count)) {
+      actions.push(:stop(rng.below(gesture_count), style.any_fade(edit rng).ms()))
+    }
+  }
+
+  Game { ..game, actions }
+}
+
 fn Style.any_fade(self, edit rng: Rng) -> Duration { @fades[rng.below(@fades.size)] * 1ms }
 
 fn gentle() -> Style {
@@ -157,11 +173,19 @@ fn gentle() -> Style {
 }
 
 test "no bone snaps, whatever fades and gestures are under way" (seed: u32) {
-  game = any_game(seed, gentle().on_each_body())
+  expect_no_snap(any_game(seed, gentle().on_each_body()))
+}
+
+test "no bone snaps, whenever gestures are stopped" (seed: u32) {
+  expect_no_snap(any_game_with_stops(seed, gentle()))
+}
+
+fn expect_no_snap(game: Game) {
   var character = Character.new(Rig.new(game.assets), 0)
   for action in game.actions {
     match action {
       :play(gesture) => character.play(gesture)
+      :stop(gesture, ms) => character.stop(gesture, ms * 1ms)
       :tick(clip, ms) => {
         shown = copy character.frame().pose
         character.tick(0s, speed_for(clip))
@@ -179,7 +203,11 @@ test "no bone snaps, whatever fades and gestures are under way" (seed: u32) {
 }
 
 test "fades and gestures that have ended leave no trace" (seed: u32) {
-  game = any_game(seed, gentle().on_each_body())
+  game = if each(false, true) {
+    any_game_with_stops(seed, gentle())
+  } else {
+    any_game(seed, gentle().on_each_body())
+  }
 
   // The twin has the same timing, but only the first clip turns its bones.
   var bare = copy game.assets
@@ -188,6 +216,7 @@ test "fades and gestures that have ended leave no trace" (seed: u32) {
   for action in game.actions + List.filled(lap_ms / 50, Action.tick(0, 50)) {
     match action {
       :play(gesture) => character.play(gesture)
+      :stop(gesture, ms) => character.stop(gesture, ms * 1ms)
       :tick(clip, ms) => {
         character.tick(ms * 1ms, speed_for(clip))
         twin.tick(ms * 1ms, speed_for(clip))
@@ -206,7 +235,13 @@ test "a rotation has a length of 1, however wild the keys and the ticks are" (se
     longest_tick: each(30, 1000),
   }
 
-  expect_valid_rotations(any_game(seed, style.on_each_body()))
+  expect_valid_rotations(
+    if each(false, true) {
+      any_game_with_stops(seed, style)
+    } else {
+      any_game(seed, style.on_each_body())
+    }
+  )
 }
 
 fn expect_valid_rotations(game: Game) {
@@ -214,6 +249,7 @@ fn expect_valid_rotations(game: Game) {
   for action in game.actions {
     match action {
       :play(gesture) => character.play(gesture)
+      :stop(gesture, ms) => character.stop(gesture, ms * 1ms)
       :tick(clip, ms) => character.tick(ms * 1ms, speed_for(clip))
     }
 
@@ -234,6 +270,8 @@ data Fades {
   shown: Rotation = Vec4<F64>.zero(),
   // A sum that's shorter than this starts the fade again.
   shortest: F64,
+  // Whether a stop or a jump has the fade pick its way again.
+  is_interrupted: Bool = false,
   restarts: Int = 0,
   turns_back: Int = 0,
 }
@@ -246,9 +284,25 @@ fn Fades.total(self, rotations: [Rotation]) -> Rotation {
   sum
 }
 
+// A swing that has jumped joins the rest by the shorter way.
+fn Fades.rejoin(edit self, rotations: [Rotation], swing: Int) {
+  var own = Vec4<F64>.zero()
+  for term in @terms {
+    if term.swing == swing { own += rotations[swing] * (term.sign * term.weight) }
+  }
+
+  is_longer = (@total(rotations) - own).dot(own) < 0.0
+  for edit term in @terms {
+    if term.swing == swing and is_longer { term.sign = -term.sign }
+  }
+
+  if @target() == swing { @is_interrupted = true }
+}
+
 // Keeps `kept` of what's showing, gives the rest to `to`, and returns the blend.
 fn Fades.fade(edit self, rotations: [Rotation], to: Int, kept: F64) -> Rotation {
-  if @target() != to {
+  if @target() != to or @is_interrupted {
+    @is_interrupted = false
     sign = if @total(rotations).dot(rotations[to]) < 0.0 { -1.0 } else { 1.0 }
     @terms.push(Term { swing: to, sign, weight: 0.0 })
   }
@@ -269,10 +323,27 @@ fn Fades.fade(edit self, rotations: [Rotation], to: Int, kept: F64) -> Rotation 
 }
 
 // A gesture, which stays in the model after it ends. It fades in and out as two terms.
-data Layered { gesture: Int, ms: Int = 0, weight: F64 = 0.0, fades: Fades }
+data Layered { play: Play, weight: F64 = 0.0, fades: Fades }
 
 // One bone's rotation.
-data Model { bone: Int, clips: Fades, left_ms: Int = 0, gestures: List<Layered> = [] }
+data Model {
+  bone: Int,
+  clips: Fades,
+  left_ms: Int = 0,
+  gestures: List<Layered> = [],
+  last_rotations: List<Rotation> = [],
+}
+
+fn Model.stop(edit self, game: Game, number: Int, ms: Int) {
+  for edit one in @gestures {
+    if one.play.gesture != number { continue }
+    if one.play.ms + ms < one.play.end(game.assets.gestures[number]) {
+      one.fades.is_interrupted = true
+    }
+
+    one.play.stops.push((one.play.ms, ms))
+  }
+}
 
 // `playback` has already had the tick.
 fn Model.tick(edit self, game: Game, playback: Playback, ms: Int) -> Rotation {
@@ -281,23 +352,27 @@ fn Model.tick(edit self, game: Game, playback: Playback, ms: Int) -> Rotation {
   @left_ms = max(@left_ms - ms, 0)
 
   rotations = List.filled_by(clip_count, clip => game.swings[@bone][clip].at(playback.time(clip)))
+
+  // A tick that turns a wheel by more than 60° counts as a jump.
+  for clip, last in replace(edit @last_rotations, rotations) {
+    if game.swings[@bone][clip].is_wheel() and last.dot(rotations[clip]).abs() < 0.866 {
+      @clips.rejoin(rotations, clip)
+    }
+  }
+
   var shown = @clips.fade(rotations, playback.target, kept)
   for edit one in @gestures {
-    gesture = game.assets.gestures[one.gesture]
-    (rise, fall, was) = (gesture.fade_in.ms(), gesture.fade_out.ms(), one.ms)
-    one.ms = min(one.ms + ms, lap_ms)
-    both = [shown, game.swings[@bone][clip_count + one.gesture].at(F64(min(one.ms, lap_ms - 1)))]
-    if was < rise <= lap_ms - fall < one.ms {
+    edit play = one.play
+    gesture = game.assets.gestures[play.gesture]
+    (rise, fall, was) = (gesture.fade_in.ms(), gesture.fade_out.ms(), play.ms)
+    play.ms = min(play.ms + ms, lap_ms)
+    both = [shown, game.swings[@bone][clip_count + play.gesture].at(F64(min(play.ms, lap_ms - 1)))]
+    if play.stops.is_empty() and was < rise <= lap_ms - fall < play.ms {
       _ = one.fades.fade(both, 1, 0.0)
       one.weight = 1.0
     }
 
-    weight = if one.ms == lap_ms {
-      0.0
-    } else {
-      min(ramp(one.ms, rise), ramp(lap_ms - one.ms, fall))
-    }
-
+    weight = play.weight(gesture)
     shown = if weight == 0.0 or weight == 1.0 {
       one.fades.fade(both, if weight == 1.0 { 1 } else { 0 }, 0.0)
     } else if weight == one.weight {
@@ -314,10 +389,6 @@ fn Model.tick(edit self, game: Game, playback: Playback, ms: Int) -> Rotation {
   shown
 }
 
-fn ramp(ms: Int, fade: Int) -> F64 {
-  if ms >= fade { 1.0 } else { F64(ms) / F64(fade) }
-}
-
 // `miss` is the most degrees by which the library and the model differed.
 data Comparison { miss: F32, restarts: Int, turns_back: Int }
 
@@ -329,8 +400,12 @@ fn compare(game: Game, bone: Int, shortest: F64) -> Comparison {
       :play(gesture) => {
         character.play(gesture)
         if game.assets.gestures[gesture].mask.has(bone) {
-          model.gestures.push(Layered { gesture, fades: Fades { shortest } })
+          model.gestures.push(Layered { play: Play { gesture }, fades: Fades { shortest } })
         }
+      }
+      :stop(gesture, ms) => {
+        character.stop(gesture, ms * 1ms)
+        model.stop(game, gesture, ms)
       }
       :tick(clip, ms) => {
         character.tick(ms * 1ms, speed_for(clip))
@@ -372,7 +447,7 @@ test "each fade keeps to the way that was shorter when it first showed" (seed: u
 // A gesture has the same weight on both sides of its peak, as its rotations get too far apart.
 expect compare_with_model(any_game(4169945953, gentle()))[0].restarts > 0
 
-// The ticks are short enough that none turns a bone by 60°, which would count as a jump.
+// The ticks are short enough that they seldom turn a bone by 60°, which counts as a jump.
 fn spinning() -> Style {
   Style {
     reach: 80.0,
@@ -385,6 +460,13 @@ fn spinning() -> Style {
 
 test "a fade whose rotations drift too far apart starts again from what's shown" (seed: u32) {
   _ = compare_with_model(any_game(seed, spinning().on_each_body()))
+}
+
+// A gait's uneven steps turn a wheel by 65° in one tick.
+expect compare_with_model(any_game(196609, Style { ..spinning(), is_whole_body: true })).size == 3
+
+test "a stop picks its way and keeps to it, as any other fade does" (seed: u32) {
+  _ = compare_with_model(any_game_with_stops(seed, each(gentle(), spinning())))
 }
 
 test "the games with wheels do start fades again, and some of those turn back" {
@@ -439,6 +521,7 @@ test "no bone snaps in a blend, however abruptly the speed changes" (seed: u32, 
   for action in game.actions {
     match action {
       :play(gesture) => character.play(gesture)
+      :stop(gesture, ms) => character.stop(gesture, ms * 1ms)
       :tick(clip, ms) => for _ in 0..ms { sweep(edit character, speed_for(clip)) }
     }
   }
