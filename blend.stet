@@ -7,7 +7,10 @@ part proofs/blend
 
 import ./core/events { Cue, Events, Footfall }
 import ./core/fault { BadRig }
-import ./core/gesture { Playing, advance_gestures, are_playable, later, times_of, unfinished }
+import ./core/gesture {
+  Playing, Timing, advance_gestures, are_playable, later, may_be_heard, times_of, timing_of,
+  unfinished,
+}
 import ./core/library { Assets, Library }
 import ./core/mix { weight_in, whole_weight }
 import ./core/motion { Motion, are_heard_once, out_of_steps }
@@ -122,7 +125,7 @@ export fn Character.play(edit self, gesture: Int) fails Refusal {
   claim never panics
   claim fails == not 0 <= gesture < @library.gestures.size
   claim if succeeds {
-    times_of(@gestures) == times_of(old @gestures) + [(gesture, 0s)]
+    times_of(@gestures) == times_of(old @gestures) + [Timing { gesture, time: 0s, left: none }]
   }
 
   claim if fails { identical(self, old self) }
@@ -137,6 +140,18 @@ export fn Character.stop(edit self, gesture: Int, fade: Duration) fails Refusal 
   claim never panics
   claim fails == (not 0 <= gesture < @library.gestures.size or fade < 0s)
   claim if fails { identical(self, old self) }
+
+  // **Stops.** Every play keeps its place, and those of other gestures don't change at all.
+  claim @gestures.size == old @gestures.size
+  claim if succeeds {
+    every i, was in old @gestures {
+      if was.gesture == gesture {
+        timing_of(@gestures[i]) == timing_of(was).stopped(fade)
+      } else {
+        identical(@gestures[i], was)
+      }
+    }
+  }
 
   if not 0 <= gesture < @library.gestures.size { fail :unknown_gesture }
   if fade < 0s { fail :negative_time }
@@ -216,9 +231,15 @@ export fn Character.tick(edit self, elapsed: Duration, speed: F32) fails Refusal
     @motion.mix.layers is [only] and only.clip == @frame().clip
   }
 
-  // Each gesture moves on by the tick's time, and is forgotten just when its time is up.
+  // Each gesture moves on by the tick's time, and is forgotten just when its time is up, or its
+  // stop's.
   claim if succeeds and elapsed > 0s {
     times_of(@gestures) == unfinished(later(times_of(old @gestures), elapsed), @library.gestures)
+  }
+
+  // **Stops.** No cue comes from a play that has been stopped.
+  claim if succeeds {
+    every cue in @frame().cues { may_be_heard(cue, old @gestures, @library.gestures) }
   }
 
   // A clip that's showing alone has just its own pose, whatever came before.

@@ -1,6 +1,6 @@
 // Clips that loop, and move the whole body.
 
-import ./events { Cue, CueMarker, Span }
+import ./events { Cue, CueMarker, Span, are_from_clips }
 import ./fault { Fault }
 import ./gait { FootfallMarker, Gait, Stride, foot_of, whole_step }
 import ./skeleton { Skeleton }
@@ -95,6 +95,8 @@ pub fn Loop.cross_cues(
   edit cues: List<Cue>,
 ) {
   proved require 0s <= span.from <= span.to
+
+  claim if are_from_clips(old cues) { are_from_clips(cues) }
 
   lap = @duration.micros()
   for marker in @cues {

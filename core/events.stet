@@ -13,6 +13,10 @@ pub type Source = clip(Int) | gesture(Int)
 // A cue's marker was crossed, this long after the tick began.
 pub data Cue { id: Int, source: Source, after: Duration }
 
+pub spec fn are_from_clips(cues: [Cue]) -> Bool {
+  every cue in cues { cue.source is :clip(_) }
+}
+
 pub data Events { distance: F64 = 0.0, footfalls: List<Footfall> = [], cues: List<Cue> = [] }
 
 // Keeps the lists' memory for the next tick.

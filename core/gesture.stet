@@ -1,6 +1,6 @@
 // One-off clips that are layered onto chosen bones.
 
-import ./events { Cue, CueMarker }
+import ./events { Cue, CueMarker, are_from_clips }
 import ./fault { Fault }
 import ./route { Route, Source }
 import ./skeleton { are_below }
@@ -87,9 +87,10 @@ pub fn Overlay.apply(
   proved require @has_routes(playing.routes), are_below(@mask, pose.size), links.size == pose.size
 
   claim playing.gesture == old playing.gesture, playing.time == old playing.time
+  claim identical(playing.stop, old playing.stop)
   claim @has_routes(playing.routes)
   claim every bone in 0..pose.size {
-    (@mask.has(bone) and playing.time < @duration) or identical(pose[bone], old pose[bone])
+    (@mask.has(bone) and @has_time_left(playing)) or identical(pose[bone], old pose[bone])
   }
 
   time = playing.time
@@ -129,6 +130,9 @@ fn Overlay.weight(self, playing: Playing) -> F64 {
 
 // Has the play fade out, unless an earlier stop will end it at least as soon.
 pub fn Overlay.stop(self, edit playing: Playing, fade: Duration) {
+  claim timing_of(playing) == timing_of(old playing).stopped(fade)
+  claim playing.routes.size == old playing.routes.size
+
   if playing.stop is some(earlier) and earlier.left <= fade { return }
   weight = @weight(playing)
   playing.stop = Stop { weight, fade, left: fade }
@@ -162,18 +166,46 @@ pub spec fn are_playable(playing: [Playing], overlays: [Overlay]) -> Bool {
   }
 }
 
-// Which gestures are playing, in order, and how long each has been.
-pub spec fn times_of(playing: [Playing]) -> [(Int, Duration)] {
-  playing.map(one => (one.gesture, one.time))
+// How long a gesture has been playing, and if it has been stopped, how long the stop has to go.
+pub spec data Timing { gesture: Int, time: Duration, left: Duration? }
+
+pub spec fn timing_of(playing: Playing) -> Timing {
+  Timing { gesture: playing.gesture, time: playing.time, left: playing.stop?.left }
 }
 
-pub spec fn later(times: [(Int, Duration)], elapsed: Duration) -> [(Int, Duration)] {
-  times.map(one => (one.0, one.1 + elapsed))
+pub spec fn Timing.stopped(self, fade: Duration) -> Timing {
+  Timing { ..self, left: min(@left else fade, fade) }
 }
 
-// Leaves out the gestures whose time is up.
-pub spec fn unfinished(times: [(Int, Duration)], overlays: [Overlay]) -> [(Int, Duration)] {
-  times.filter(one => overlays.get(one.0) is some(overlay) and one.1 < overlay.duration)
+pub spec fn times_of(playing: [Playing]) -> [Timing] { playing.map(one => timing_of(one)) }
+
+pub spec fn later(times: [Timing], elapsed: Duration) -> [Timing] {
+  times.map(one => Timing {
+    ..one,
+    time: one.time + elapsed,
+    left: if one.left is some(left) { left - elapsed } else { none },
+  })
+}
+
+// Leaves out the gestures whose time is up, or whose stop's is.
+pub spec fn unfinished(times: [Timing], overlays: [Overlay]) -> [Timing] {
+  times.filter(
+    one => overlays.get(one.gesture) is some(overlay)
+      and one.time < overlay.duration
+      and not (one.left is some(left) and left <= 0s)
+  )
+}
+
+// Whether the cue is a clip's, or is due just then from one of these plays that hasn't been
+// stopped.
+pub spec fn may_be_heard(cue: Cue, playing: [Playing], overlays: [Overlay]) -> Bool {
+  cue.source is :clip(_) or any one in playing {
+    one.stop is none
+      and cue.source is :gesture(number)
+      and number == one.gesture
+      and overlays.get(number) is some(overlay)
+      and any marker in overlay.cues { marker.id == cue.id and marker.at - one.time == cue.after }
+  }
 }
 
 // Moves each gesture on, and reports its cues unless it has been stopped.
@@ -188,6 +220,9 @@ pub fn advance_gestures(
 
   claim are_playable(playing, overlays)
   claim times_of(playing) == later(times_of(old playing), elapsed)
+  claim if are_from_clips(old cues) {
+    every cue in cues { may_be_heard(cue, old playing, overlays) }
+  }
 
   for edit one in playing {
     if edit one.stop is some(stop) {

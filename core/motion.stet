@@ -3,7 +3,7 @@
 part proofs/motion
 
 import ./clip { Loop }
-import ./events { Cue, Events, Footfall, Span }
+import ./events { Cue, Events, Footfall, Span, are_from_clips }
 import ./gait { Stride, foot_of, whole_step }
 import ./ladder { Stance, Tempo }
 import ./library { Library }
@@ -103,6 +103,7 @@ pub fn Motion.advance(
   proved require @fits(library), speed >= 0.0, speed.is_finite()
 
   claim are_heard_once(events.footfalls, old @stride.step, @stride.step)
+  claim if are_from_clips(old events.cues) { are_from_clips(events.cues) }
   claim if elapsed == 0s { identical(self, old self) }
   claim @mix.target == old @mix.target, @fits(library)
   claim if elapsed > 0s {
@@ -145,6 +146,7 @@ fn Motion.play(edit self, library: Library, span: Span, speed: F32, edit events:
   claim @mix.has_faded(old @mix.layers, old @mix.fade_left, span.duration(), 1)
   claim if @mix.fade_left == 0s { @mix.layers is [only] and only.clip == @mix.target }
   claim stays_heard_once(old events.footfalls, old @stride.step, events.footfalls, @stride.step)
+  claim if are_from_clips(old events.cues) { are_from_clips(events.cues) }
 
   // Even in a span of 1 µs, a new target has to be showing by the middle, or it wouldn't play.
   is_showing = @mix.weight_of(@mix.target) > 0
@@ -204,6 +206,8 @@ fn run_clocks(
 ) {
   proved require all_fit(parts, library), 0s <= span.from <= span.to
 
+  claim if are_from_clips(old cues) { are_from_clips(cues) }
+
   playheads.retain(playhead => parts.any(part => part.clip == playhead.clip))
   for i, part in parts {
     clip = library.clips[part.clip]
@@ -237,6 +241,7 @@ fn Motion.walk(
 
   claim library.can_play(@mix.layers, @tempos)
   claim stays_heard_once(old events.footfalls, old @stride.step, events.footfalls, @stride.step)
+  claim if are_from_clips(old events.cues) { are_from_clips(events.cues) }
 
   gaits_weight = weight_of_gaits(parts, library)
   if gaits_weight == 0.0 { return }
@@ -304,6 +309,8 @@ fn Motion.cross_gait_cues(
 ) {
   proved require all_fit(parts, library), 0s <= span.from <= span.to
   proved require 0 <= gain <= whole_step - @stride.progress, @tempos.size == library.blends.size
+
+  claim if are_from_clips(old cues) { are_from_clips(cues) }
 
   for i, part in parts {
     voice = part.voice(@tempos, library) else continue

@@ -1,4 +1,4 @@
-// Rules that compare two characters. These functions are only here for their claims.
+// Rules about two characters, or several calls. These functions are only here for their claims.
 
 part of blend
 
@@ -10,17 +10,23 @@ spec fn are_twins(a: Character, b: Character) -> Bool {
     and a.frame().footfalls == b.frame().footfalls
 }
 
-// **Masks.** Twins that get the same ticks stay twins, whatever gestures either of them plays.
+// **Masks.** Twins that get the same ticks stay twins, whatever gestures either of them plays or
+// stops.
 pub fn gestures_leave_twins_alike(
   edit a: Character,
   edit b: Character,
   gesture: Int?,
+  stop: (Int, Duration)?,
   tick: (Duration, F32)?,
 ) {
   claim if are_twins(old a, old b) { are_twins(a, b) }
 
   if gesture is some(number) {
     a.play(number) catch _ {}
+  }
+
+  if stop is some((number, fade)) {
+    a.stop(number, fade) catch _ {}
   }
 
   if tick is some((elapsed, speed)) {
@@ -39,6 +45,28 @@ pub proof fn twins_differ_only_in_masks(a: Character, b: Character) {
       or is_masked(bone, b.library, b.gestures)
       or identical(a.frame().pose[bone], b.frame().pose[bone])
   }
+}
+
+// **Stops.** Once a stop's time has passed, nothing is left of the gesture, and it has been silent.
+pub fn a_stop_ends_the_gesture(
+  edit character: Character,
+  gesture: Int,
+  fade: Duration,
+  elapsed: Duration,
+  speed: F32,
+) fails Refusal {
+  claim if succeeds and elapsed >= fade and elapsed > 0s {
+    every playing in character.gestures { playing.gesture != gesture }
+  }
+
+  claim if succeeds {
+    every cue in character.frame().cues {
+      not (cue.source is :gesture(number) and number == gesture)
+    }
+  }
+
+  character.stop(gesture, fade)
+  character.tick(elapsed, speed)
 }
 
 // **No history.** Two characters that each show just the same blend, at the same pace and with the
