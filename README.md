@@ -93,6 +93,23 @@ It prints `right`, `left`, `right` and then `4.0 m, with the arm at 1.0`.
 The generated out/blend.h documents each field, and can be called from C too. NOTES.md has the finer
 rules. With two gaits blended, a tick and its matrices take about 20 µs for 100 bones.
 
+### Stopping a gesture
+```cpp
+character.play(wave);
+character.tick(500ms, 1.4f);
+character.stop(wave, 400ms);  // Nothing that's shown changes until a tick takes some time.
+character.tick(100ms, 1.4f);  // The wave now weighs 0.75.
+character.tick(300ms, 1.4f);  // It's over.
+```
+A stop takes every play of that gesture that's under way. Each reports no more cues, fades out, and
+ends when the stop's time is up, or sooner if it would have anyway. Meanwhile its keys go on playing,
+and it keeps its place among the other gestures. A time of 0 is a cut. A later play runs in full.
+- **Its weight** is the share of the stop's time that's left, times the weight that it had at the
+  stop. It's never more than it would have been without the stop. So a stop in the middle of a fade,
+  or one that outlasts the gesture, doesn't snap a bone.
+- **Errors.** A stop is refused if the gesture doesn't exist or the time is negative, whether or not
+  anything is playing. Stopping a gesture that isn't under way does nothing.
+
 ### Blends
 A *blend* holds a character between clips, according to its speed. Blends are numbered after the
 clips, and a blend's number serves as a character's start, either end of a transition, and the clip
@@ -154,7 +171,8 @@ and Refusals, a blend counts as a clip, and a clip's weight is what it has apart
 - **Priority.** After a tick, the character is in or fading to the clip of the eligible transition
   with the highest priority. If none is eligible, that clip hasn't changed.
 - **No jump.** A tick of no time leaves the pose and the weights exactly as they were, even if it
-  takes a transition. So does beginning a gesture. That the pose then moves smoothly is only tested.
+  takes a transition. So does beginning or stopping a gesture. That the pose then moves smoothly is
+  only tested.
 - **Fades.** A fade lasts as long as the transition that won says. Each tick shrinks the other clips
   from their present weights, in proportion to the time that's left, to within two parts in 2^32.
   The weights add up to the whole.
@@ -162,13 +180,17 @@ and Refusals, a blend counts as a clip, and a clip's weight is what it has apart
   within its points' speeds. Two characters that show just the same blend and no gesture, at the same
   pace and with the same times in its clips, have exactly the same pose.
 - **Masks.** Take two characters that are alike and get the same ticks, whatever gestures either
-  plays. They have exactly the same weights, footfalls and distance, and the same local pose in each
-  bone that's outside the masks of the gestures that are playing.
+  plays or stops. They have exactly the same weights, footfalls and distance, and the same local pose
+  in each bone that's outside the masks of the gestures that are playing.
+- **Stops.** A stop takes every play of its gesture, and doesn't change any other play or when it
+  ends. A stopped play reports no cue, and is over by the end of the stop's time, or for a cut, once
+  any time has passed. A stop never makes it last longer.
 - **No trace.** A fade whose time is up leaves its clip or blend showing alone, and a gesture is
-  forgotten just when its time is up. When one clip is showing alone, not through a blend, and no
-  gesture is playing, each bone has exactly the pose that's sampled from that clip.
+  forgotten just when its time is up, or its stop's is. When one clip is showing alone, not through a
+  blend, and no gesture is playing, each bone has exactly the pose that's sampled from that clip.
 - **Refusals.** A call that's refused changes nothing. A negative time or a bad speed is refused.
-  A clip's or a gesture's number is refused if it doesn't exist, and never otherwise.
+  A clip's or a gesture's number is refused if it doesn't exist, and never otherwise. A stop is
+  refused just if its gesture doesn't exist or its time is negative.
 - **No crash.** No index is out of range, no integer overflows, and no call on a rig or a character
   panics, whatever the assets are. The exceptions are under "What's checked at run time".
 
@@ -176,9 +198,10 @@ and Refusals, a blend counts as a clip, and a clip's weight is what it has apart
 Random games on random rigs compare these with plain models:
 - The distance, the times of footfalls and cues, and which tick reports each of them.
 - How a blend's pace moves, the weights that it gives its clips, and which gait leads each step.
-- Each bone's translation and scale, through sampling, blends, fades and gestures, and the matrices.
-- Each bone's rotation, with gaits, masks and wheels, including after a fade starts again. That
-  model leaves out jumps of more than 60° among rotations that are far apart, and has no blends.
+- Each bone's translation and scale, through sampling, blends, fades, gestures and stops, and the
+  matrices.
+- Each bone's rotation, with gaits, masks, stops and wheels, including after a fade starts again.
+  That model leaves out jumps of more than 60° among rotations that are far apart, and has no blends.
 - A lone blend's rotations, apart from wheels and jumps, which have fixed cases.
 
 Other tests cover:
@@ -186,6 +209,7 @@ Other tests cover:
   choose its side again have only fixed cases, and a random test that the rotation stays valid.
 - That the ticks' lengths don't affect a blend's weights or distance, and that a settled blend covers
   the ground that the speed asks for.
+- That the clips and the other gestures report just the same cues after a stop.
 - Which other assets are refused, and which ticks are too far.
 - That a call ends, and the C++ classes.
 
