@@ -34,3 +34,64 @@ The first two are also in NOTES.md, with the alternatives.
   and refused assets, under valgrind.
 - Empty rigs, very small and very large quaternions, and a gait with 100,000 footfalls and as many cues.
 - A day of ticks, in which every footfall came in the right one, and four minutes of the random tests.
+
+## 2027-01-06: second review, after blends and stops
+The cases have one bone, at rest at 0°, with angles about z. Ticks are 1 ms at speed 1.4 unless a case
+says otherwise. The clips have no tracks. The *stand* lasts 2 s. The *walk* covers 1.4 in 1 s, and the
+*run* 2.8 in 700 ms, each in two even steps. The *blend* is README's, and gestures play over the walk.
+
+### Bugs found, not yet fixed
+1. **After many interrupted fades, the ticks' lengths change the weights and the distance.**
+   - Input: transitions lead from any clip to the stand below speed 1, to the walk from 1 to below 2,
+     and to the blend from 2 up. Each fades for 300 ms. Start in the blend. Tick for 280 ms at each of
+     the speeds 0, 1.4, 0, 1.4, 0, 1.4 and 0, and then for 400 ms at 4.
+   - Right: the same answer for any length of tick. The ticket for blends says "The ticks' lengths
+     don't affect the weights or the distance", and README.md and NOTES.md agree.
+   - Seen: with ticks of 1 ms, the run ends up weighing 1, and the last 400 ms cover 1.04. With ticks
+     of 10, 20 or 40 ms, it weighs 0.077, and they cover 0.77. Ordinary frame rates differ too: after
+     18 such stretches of 200 ms, the run weighs 1 with ticks of 10 ms, and 0.385 with 20 ms.
+   - It's rare. Of 6,000 random games, the weights differed in one. In three more, a standing clip
+     that weighed under 0.000001 reported a cue with long ticks, and not with short ones.
+2. **Two kinds of cut don't let a gesture above choose its side again, so it goes the long way around.**
+   - Input: gesture 0 lasts 1 s, has one key of 100°, and has no fades. Gesture 1 lasts 3 s, has one
+     key of −160°, and fades in for 400 ms. Play gesture 0. At 900 ms, stop it over 400 ms and play
+     gesture 1. Gesture 0 still ends at 1 s, in a cut of about 76°.
+   - Right: −80° at 1.1 s, as with no stop or a stop of 0. README.md says that a cut of more than 60°
+     lets the fade choose its side again.
+   - Seen: 100°, on the opposite side. The bone takes the 200° way instead of the 160° one.
+   - Likewise: fade for 1 s from a still clip at 100° to one at 0°, and play gesture 1 as that begins.
+     After 199 ms, take a 1 s fade to a third clip, at 100°, in a tick of no time. In the next tick,
+     cut from that to the clip at 0°. The bone is at 100°. Make the empty tick 1 µs, and it's at −80°.
+
+### For the owner to decide
+1. **A character that has all but stopped goes on making footsteps.** In the blend, 10 s at speed
+   0.000001 gives 20 footfalls, as a full walk does. A game that slows down by multiplying its speed by
+   0.9 each 16 ms never quite gets to 0, and heard 120 in a minute, by when the stand weighed 1.
+   NOTES.md allows it ("however faintly"), so today a game has to pass exactly 0.
+2. **A gesture with no fade in still shows if it's stopped before any tick.** Play one with a key of
+   160°, and stop it at once over 400 ms. The next tick jumps the bone to 159.7°. It's in NOTES.md.
+3. **A stop that outlasts a gesture with no fade out still ends in a cut.** Stop that gesture over
+   400 ms when it has 100 ms left. The bone drops from 126° to 0° in the last tick. It would have been
+   cut without the stop too, but README.md says that such a stop "doesn't snap a bone".
+4. **After a stop that outlasts it, a gesture's own fade out doesn't pick its own way.** A 2 s gesture
+   with fades of 200 ms turns evenly to 300° by 1.5 s. Its fade out goes the 60° that are left. Stop it
+   at 500 ms over 10 s, and its last 200 ms swing 290° the other way. NOTES.md can be read both ways.
+5. **A wheel jumps by half a turn on each lap of a slow walk.** Have the walk turn the bone once a lap,
+   and blend it with the stand at speed 0.7. It jumps by 180° once a second. It's in README.md's limits.
+
+### Tried from C++, with nothing found
+- 6,000 random games with two blends, fades, gestures and stops, and rotations about any axis. No tick
+  of 0.5 ms turned a bone by 2°, and the feet always alternated. Played again in long ticks, they gave
+  the gestures' cues at just the same times.
+- 1,120 pairings of a slow speed and a tick in the blend. Each footfall and cue came in the right tick.
+- Four threads at once, each with its own rig, two of them flushing tiny floats to 0, and a fiber with
+  a 64 KB stack. All gave the same totals.
+- A chain of a million bones, a blend of 10,000 points, 200 blends of 500 bones, a new fade on every
+  tick among 200 clips, and a stop and a play on every tick for a minute. None took over 1.1 s.
+
+### What's called proved
+In a scratch copy, all 209 claims still passed with these slips together: accepting a transition from a
+clip that doesn't exist, accepting a gesture's negative fade, naming the wrong blend in an error, giving
+a blend's clips more than its whole weight, never fading a stopped play, and letting a stopped play
+erase the tick's other cues. The code has none of them. README.md's list of what's proved now names
+these gaps.
