@@ -162,35 +162,38 @@ blend that has such a track at any of its points.
 
 ## What's proved
 These hold for every rig, tick and gesture that's accepted. That good rigs and ticks are accepted is
-only tested, and so is working out a pose from the clips' keys, times and weights. In Priority, Fades
-and Refusals, a blend counts as a clip, and a clip's weight is what it has apart from blends.
+only tested. So is working out a pose from the keys, times and weights, and so are the C++ classes.
 - **Footfalls.** A tick reports exactly one footfall for each step that it begins, left and right in
   turn. Each gait's steps run from each of its own clip's footfall markers to the next, around the
   loop. How far a speed moves the stride, and so when the steps begin, is only tested.
 - **In step.** Every gait that's showing is the same share of the way through a step of the same foot.
-- **Priority.** After a tick, the character is in or fading to the clip of the eligible transition
-  with the highest priority. If none is eligible, that clip hasn't changed.
+- **Priority.** After a tick, the character is in or fading to the clip or blend of the eligible
+  transition with the highest priority. If none is eligible, it keeps the one that it had.
 - **No jump.** A tick of no time leaves the pose and the weights exactly as they were, even if it
   takes a transition. So does beginning or stopping a gesture. That the pose then moves smoothly is
   only tested.
-- **Fades.** A fade lasts as long as the transition that won says. Each tick shrinks the other clips
-  from their present weights, in proportion to the time that's left, to within two parts in 2^32.
-  The weights add up to the whole.
-- **Blends.** The check of a blend accepts just those that keep the rules under Assets. A pace stays
-  within its points' speeds. Two characters that show just the same blend and no gesture, at the same
-  pace and with the same times in its clips, have exactly the same pose.
+- **Fades.** A fade lasts as long as the transition that won says. Each tick shrinks the other clips and
+  blends from their present weights, in proportion to the time that's left, to within two parts in
+  2^32. The weights add up to the whole, with each blend counted as one item. How a blend shares its
+  weight among its clips is only tested.
+- **Blends.** A blend passes its check just if its acceleration and points are as Assets says above.
+  That an error names the right blend is only tested. A pace stays within its points' speeds. Two
+  characters that show just the same blend and no gesture, at the same pace and with the same times in
+  its clips, have exactly the same pose.
 - **Masks.** Take two characters that are alike and get the same ticks, whatever gestures either
   plays or stops. They have exactly the same weights, footfalls and distance, and the same local pose
   in each bone that's outside the masks of the gestures that are playing.
 - **Stops.** A stop takes every play of its gesture, and doesn't change any other play or when it
   ends. A stopped play reports no cue, and is over by the end of the stop's time, or for a cut, once
-  any time has passed. A stop never makes it last longer.
+  any time has passed. A stop never makes it last longer. That it fades out meanwhile, and that the
+  clips and other plays still report their cues, is only tested.
 - **No trace.** A fade whose time is up leaves its clip or blend showing alone, and a gesture is
   forgotten just when its time is up, or its stop's is. When one clip is showing alone, not through a
   blend, and no gesture is playing, each bone has exactly the pose that's sampled from that clip.
-- **Refusals.** A call that's refused changes nothing. A negative time or a bad speed is refused.
-  A clip's or a gesture's number is refused if it doesn't exist, and never otherwise. A stop is
-  refused just if its gesture doesn't exist or its time is negative.
+- **Refusals.** A call that's refused changes nothing. A tick with a negative time or a bad speed
+  is refused. A character refuses the number of a clip, blend or gesture just if it doesn't exist, and
+  a stop just if its gesture doesn't exist or its time is negative. That a rig refuses every bad time
+  and number in its assets is only tested.
 - **No crash.** No index is out of range, no integer overflows, and no call on a rig or a character
   panics, whatever the assets are. The exceptions are under "What's checked at run time".
 
