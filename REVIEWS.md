@@ -95,3 +95,64 @@ clip that doesn't exist, accepting a gesture's negative fade, naming the wrong b
 a blend's clips more than its whole weight, never fading a stopped play, and letting a stopped play
 erase the tick's other cues. The code has none of them. README.md's list of what's proved now names
 these gaps.
+
+## 2027-01-06: third review, where the second didn't look
+The cases use the second review's bone, ticks, clips and blend. The code hasn't changed since then.
+
+### Bugs found, not yet fixed
+1. **In a blend, a bone with large stepped keys goes the long way around, and points backward.**
+   - Input: the walk holds the bone at 100° for its first step and at −100° for its second. Its keys
+     are 100° at 0 and 500 ms, and −100° at 500 ms and 1 s. Start in the blend, and tick at speed 0.7,
+     so that the stand and the walk settle at 0.5 each.
+   - Right: 50° at 1.25 s and −50° at 1.75 s. The two clips are 100° apart at every moment, and
+     README.md says "It's the shorter way if their rotations never pass half a turn apart". The ticket
+     for blends says "Neighboring points mix as in a fade between them", and a 3.5 s fade from the stand
+     to this walk does give −50° at 1.75 s. README.md counts a jump as a turn only in saying which bones
+     turn right around, and this isn't one.
+   - Seen: 50° and then 130°, which is half a turn from right. With keys of ±85°, it's ±42.5° as it
+     should be.
+2. **Two cues come in the wrong order if they're 1 µs apart at the end of a gait's loop.**
+   - Input: the walk has cue 2 at 999,999 µs and cue 1 at 0, as for a sound that ends and begins again
+     on each lap. Start in the walk, and tick at speed 2.8 or 4.
+   - Right: cue 2 and then cue 1. blend.h says that a frame has the markers "that were crossed, in
+     order". They do come so at speed 1.4, and at all three speeds if both are 250 ms later in the clip.
+   - Seen: cue 1 and then cue 2, with the same `after`, on every lap. So the sound would stay off.
+     It's minor: cues that were 2 µs apart came in order at these speeds.
+
+### For the owner to decide
+1. **A winning transition's fade is ignored if another is already heading for its clip.** One
+   transition leads from any clip to the run from speed 2.5 up, over 1 s. One of higher priority does
+   from 6 up, over 100 ms. From the walk, 100 ms at speed 7 leaves the run weighing 1. Put 1 ms at speed
+   3 first, and it weighs 0.101. So a character that speeds up gradually never gets the quick fade.
+   README.md says both "the character stays there" and "A fade lasts as long as the transition that won
+   says".
+2. **In a blend, a speed that flickers can lose nearly all of the distance.** A game that measures
+   speed each frame, but moves every other frame, passes 2.8 and 0 in turn. A minute of such 16 ms ticks
+   covers 84 in the walk. In the blend it covers 2.88, and the character stays all but standing while
+   it reports 180 footfalls. That follows the rules for the pace, but nothing tells a game to smooth its
+   speed.
+3. **A change of leader can double a cue that both gaits have, or drop it.** Give the walk cue 7 at
+   10 ms before each footfall, and the run cue 7 at 10 ms after each. Cut from the walk to the blend at
+   speed 2.6, and after 200 ms go to 2.8. It sounds at 381 and 399 ms, around one footfall. From 2.8 to
+   2.6, that footfall has none. The rule for leaders is kept, but its aim in the ticket was that such a
+   cue "mustn't sound twice".
+4. **Two transitions whose speeds overlap hold a character halfway, whatever their priorities.** Lead
+   from the walk to the run from speed 2 up, with the higher priority, and back below 2.5, each over
+   300 ms. At speed 2.2 the reported clip changes on every tick, and after 10 s the run weighs 0.499.
+5. **A gesture whose fades don't fit in it is accepted, and never shows in full.** One of 200 ms with
+   both fades of 200 ms peaks at a weight of 0.5. A test has this as intended, but neither README.md nor
+   NOTES.md mentions it.
+6. **A cue at the start of a standing clip isn't reported as the clip begins.** Fade to the stand, with
+   a cue at 0. It first comes after 2 s, so a shorter halt never has it. It's in NOTES.md.
+
+### Tried from C++, with nothing found
+- 4,000 random games with blends, fades, keyed jumps, gestures and stops, each compared with ten
+  versions that should give the same answers: quaternions negated and scaled, other axes, gaits' loops
+  begun elsewhere, gaits' loops doubled (rotations not compared), clips renumbered, bones renumbered,
+  other units, lists shuffled, unused assets, and added empty ticks, refused ticks and repeated stops.
+- The order of 10,000 tied cues in one tick, a speed of −0, and matrices that are aligned to just 4 bytes.
+- A caller that traps floating-point faults, or rounds toward 0. Its matrices were the same to the bit,
+  and it kept its mode.
+- The library in a plug-in of two files, built with `-flto -ffast-math`, and loaded three times.
+- 1,000 characters that are moved about in a vector and outlive their rig, and 270,000 rigs, two thirds
+  of them refused. Memory didn't grow, and the address sanitizer was quiet.
