@@ -163,6 +163,46 @@ test "a blend with no standing clip slows down with the speed, and stops with it
   expect character.go(1000, 0.0) == Events {} and character.weight(walk) == 1.0
 }
 
+test "a character that eases to a stop comes to stand, and its footfalls end" {
+  var character = pacer(moving), speed: F32 = 1.4, footfalls = List<Footfall>()
+  _ = character.go(150 * 16, speed, 16ms)
+  for tick in 0..3750 {
+    speed *= 0.9
+    character.tick(16ms, speed)
+    frame = character.frame()
+    footfalls.extend(frame.footfalls.map(one => Footfall { ..one, after: tick * 16ms + one.after }))
+    expect frame.cues.is_empty()
+    expect (character.weight(walk) == 0.0) == (tick >= 43)
+    expect (frame.distance == 0.0) == (tick > 43)
+  }
+
+  expect lands_at(Events { footfalls }, [100.0, 600.0])
+}
+
+test "a blend stands below a hundredth of its second point's speed" {
+  var character = pacer(moving)
+  expect character.go(10_200, 0.013) == Events {} and character.weight(idle) == 1.0
+  events = character.go(10_200, 0.015)
+  expect events.footfalls.size == 20 and events.distance.is_near(0.153, 0.001)
+  expect character.weighs([0.989, 0.011, 0.0, 1.0])
+}
+
+test "a gait by itself, or a blend with no standing clip, gets even the slowest speed" {
+  assets = Assets { ..pacer_assets(), blends: [blend_of([(walk, 0.0), (run, 4.0)])] }
+  var character = pacer(each(walk, moving), [], assets)
+  expect character.go(10_200, 0.013).distance.is_near(0.133, 0.001)
+}
+
+test "a transition, and a gait that's fading out, get a speed at which the blend stands" {
+  var character = pacer(walk, [Transition { ..into_blend(1s), min_speed: 0.01 }])
+  var distance = character.go(1, 0.013).distance
+  expect character.frame().clip == moving
+  distance += character.go(499, 0.013).distance
+  expect character.weighs([0.5, 0.5, 0.0, 0.5])
+  distance += character.go(500, 0.013).distance
+  expect character.weight(idle) == 1.0 and distance.is_near(0.0065, 1e-6)
+}
+
 fn far_apart() -> Assets {
   Assets { ..pacer_assets(), blends: [blend_of([(idle, 0.0), (walk, 1e9)])] }
 }
