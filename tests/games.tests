@@ -95,6 +95,20 @@ pub fn Game.with_stops(self, seed: u32) -> Game {
   Game { ..self, actions }
 }
 
+// Returns the game with its halts turned into speeds around a hundredth of a blend's second point's.
+// A pace still takes whole milliseconds to get to each.
+pub fn Game.creeping(self, seed: u32) -> Game {
+  var game = self, rng = random.new(seed ^ 0x0f0f_0f0f)
+  for edit blend in game.assets.blends { blend.acceleration = min(blend.acceleration, 4.0) }
+  for edit action in game.actions {
+    if action is :tick(ms, speed) and speed <= 1.0 {
+      action = :tick(ms, F32(4 * rng.below(7)) / 1000.0)
+    }
+  }
+
+  game
+}
+
 // The speeds are multiples of 0.5, and a pace takes whole milliseconds to go from one to another.
 pub fn any_blend(edit rng: Rng, clips: [Clip]) -> Blend {
   var numbers = List.filled_by(clips.size, clip => clip), points = List<BlendPoint>()

@@ -89,13 +89,14 @@ pub fn Playback.new(assets: Assets, clip: Int) -> Playback {
 
 fn thousandths(speed: F32) -> Int { (speed * 1000.0).to_int() else panic("a speed is finite") }
 
-fn goal_of(blend: Blend, speed: F32) -> Int {
+fn Playback.goal_of(self, blend: Blend, speed: F32) -> Int {
   speeds = blend.points.map(point => thousandths(point.speed))
+  if not @is_gait(blend.points[0].clip) and 100 * thousandths(speed) < speeds[1] { return 0 }
   thousandths(speed).clamp(speeds[0], speeds[speeds.size - 1])
 }
 
 fn Playback.pace(self, blend: Int, later: F64) -> F64 {
-  (pace, goal) = (F64(@paces[blend]), F64(goal_of(@assets.blends[blend], @speed)))
+  (pace, goal) = (F64(@paces[blend]), F64(@goal_of(@assets.blends[blend], @speed)))
   change = F64(@assets.blends[blend].acceleration) * later
   if pace < goal { min(pace + change, goal) } else { max(pace - change, goal) }
 }
@@ -158,7 +159,7 @@ fn Playback.even_ms(self, longest: Int) -> Int {
   var ends: List<Int> = [longest, @fade_ms - @faded_ms]
   for number, blend in @assets.blends {
     if @own_weight(@assets.clips.size + number, 0.5) == 0.0 { continue }
-    (pace, goal) = (@paces[number], goal_of(blend, @speed))
+    (pace, goal) = (@paces[number], @goal_of(blend, @speed))
     for stop in blend.points.map(point => thousandths(point.speed)) + [goal] {
       if min(pace, goal) <= stop <= max(pace, goal) {
         ends.push((stop - pace).abs() * 1000 / thousandths(blend.acceleration))
@@ -209,7 +210,7 @@ pub fn Playback.tick(edit self, ms: Int, speed: F32) -> Heard {
   @speed = speed
   if @target >= @assets.clips.size and @weight(@target) == 0.0 {
     blend = @target - @assets.clips.size
-    @paces[blend] = goal_of(@assets.blends[blend], speed)
+    @paces[blend] = @goal_of(@assets.blends[blend], speed)
     @choose_leader(blend, 0.0)
   }
 

@@ -3,6 +3,7 @@
 import random
 import vectors { Vec3, vec3 }
 import ../blend { Frame }
+import ../core/clip { Clip }
 import ../core/events { Source }
 import ../core/skeleton { Bone }
 import ../core/track { Key }
@@ -95,6 +96,10 @@ test "on any rig with blends, they agree with the model too" (seed: u32) {
 
 test "on any rig, they agree with the model when gestures are stopped" (seed: u32) {
   compare_with_model(any_game(seed).with_stops(seed))
+}
+
+test "on any rig with blends, they agree with the model at the slowest speeds" (seed: u32) {
+  compare_with_model(any_game_with_blends(seed).creeping(seed))
 }
 
 test "a standing clip begins again if one fade hides it just as a blend shows it" {
@@ -237,4 +242,28 @@ test "on any rig, a lone blend that has settled covers just the ground that the 
   character.tick(20s, speed)
   character.tick(3s, speed)
   expect character.frame().distance.is_near(3.0 * F64(speed), 1e-9)
+}
+
+test "in any blend with a standing clip, a character whose speed dies away comes to stand" (
+  seed: u32,
+) {
+  var game = any_game_with_blends(seed), rng = random.new(seed)
+  stand = game.assets.blends[0].points[0].clip
+  game.assets.clips[stand] = Clip { ..game.assets.clips[stand], footfalls: [], distance: 0.0 }
+  game.assets.blends.truncate(1)
+  game.assets.blends[0].points[0].speed = 0.0
+  (game.assets.transitions, game.first_clip) = ([], game.assets.clips.size)
+  var character = game.character()
+  for action in game.actions { perform(edit character, action) }
+
+  // The speed is under 0.005 within 7 s, and the slowest pace takes 4 s to follow it.
+  var speed: F32 = 4.0
+  for tick in 0..150 {
+    speed *= F32(0.7 + 0.2 * rng.float())
+    character.tick(100ms, speed)
+    if tick < 110 { continue }
+    frame = character.frame()
+    expect speed > 0.0 and character.weight(stand) == 1.0 and frame.distance == 0.0
+    expect frame.footfalls.is_empty() and frame.cues.all(cue => cue.source == :clip(stand))
+  }
 }
