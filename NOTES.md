@@ -17,12 +17,14 @@
 7. No bone snaps in a fade or a blend, however abruptly the speed changes, within README.md's limits.
 8. Once a fade or a gesture has ended, it leaves no trace in the pose.
 9. Once its pace has settled, a blend that's showing alone covers just the ground that the speed asks
-   for.
+   for, unless it counts that speed as 0 (README.md).
 10. A blend that's showing alone has a pose that depends only on its pace and its clips' times.
 11. A play of a gesture reports no cue once it has been stopped, and is over by the end of the stop's
     time. A stop never makes it last longer.
 12. A stop doesn't affect when any other gesture ends or reports its cues, or the clips' weights, the
     footfalls or the distance.
+13. In a blend with a standing clip, a character whose speed dies away comes to stand, and its
+    footfalls end.
 
 ## Other rules that a user would notice
 - The speed chooses the transitions, and also sets how fast a gait plays, so that the feet cover just
@@ -40,7 +42,10 @@
   gesture's are all reported, as they're listed.
 - Whether a tick is too far goes by the rig's shortest gait and its shortest loop with cues, even if
   they aren't showing. While a blend with a standing clip is showing or being faded to, the speed
-  counts as at least its second point's, unless both its pace and the speed are 0.
+  counts as at least its second point's, unless its pace is 0 and it counts the speed as 0. If such
+  blends at a stand are all that's showing or being faded to, the tick covers no steps.
+- The hundredth below which a blend stands is rounded as a speed is, so with a second point at 1, a
+  speed of 0.01 still walks.
 - A clip without footfalls begins from its start, unless it's still showing from before, alone or
   through a blend. So a blend's standing clip begins again when the pace falls below the second point.
 - A cue at the point where a loop begins to play waits for the next lap, but one at a gesture's start

@@ -131,6 +131,10 @@ character.tick(1s, 2.7f);  // The walk and the run now weigh 0.5 each, and the b
   standing clip plays its gaits as if the speed were at least its second point's, so a slow walk takes
   short steps at the usual rate, and the legs don't freeze in a stop. Its distance is that speed times
   the time, scaled by the gaits' share.
+- **Standing.** A blend with a standing clip **counts any speed below a hundredth of its second point's
+  as 0,** for its pace, distance, footfalls and cues, and for whether a tick is too far. So a character
+  whose speed dies away comes to stand. This is a deliberate exception to covering the ground that the
+  speed asks for. Transitions, gaits that show by themselves, and other blends get the true speed.
 - **Cues.** The gait whose speed is nearest the pace as a step begins *leads* that step. While any of
   its gaits shows, a blend reports its leader's cues, and no other gait's. A standing clip reports its
   own while it shows.
@@ -211,7 +215,7 @@ Other tests cover:
 - That no bone snaps, and that one keeps its side within the limits above. Jumps that let a fade
   choose its side again have only fixed cases, and a random test that the rotation stays valid.
 - That the ticks' lengths don't affect a blend's weights or distance, and that a settled blend covers
-  the ground that the speed asks for.
+  the ground that the speed asks for, or stands if that's too slow.
 - That the clips and the other gestures report just the same cues after a stop.
 - Which other assets are refused, and which ticks are too far.
 - That a call ends, and the C++ classes.

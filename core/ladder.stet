@@ -99,13 +99,24 @@ pub spec fn Ladder.holds(self, pace: Pace) -> Bool {
   F64(@points[0].speed) * 1e6 <= pace <= F64(@points[@points.size - 1].speed) * 1e6
 }
 
+// Returns the speed that the blend goes by. A speed that decays never quite gets to 0, so with a
+// standing clip, one below a hundredth of the second point's counts as 0.
+fn Ladder.counted_speed(self, speed: F32) -> F32 {
+  if speed < @least_speed / 100.0 { 0.0 } else { speed }
+}
+
+// Returns the fastest that its gaits could play in a tick that begins at this pace.
+pub fn Ladder.top_speed(self, pace: Pace, speed: F32) -> F32 {
+  if pace == 0.0 and @counted_speed(speed) == 0.0 { 0.0 } else { max(speed, @least_speed) }
+}
+
 // Returns the pace that a steady speed leads to.
 fn Ladder.settled_pace(self, speed: F32) -> Pace {
   proved require speed >= 0.0
 
   claim @holds(result)
 
-  pace_of(speed.clamp(@points[0].speed, @points[@points.size - 1].speed))
+  pace_of(@counted_speed(speed).clamp(@points[0].speed, @points[@points.size - 1].speed))
 }
 
 pub fn Ladder.pace_after(self, pace: Pace, speed: F32, time: Duration) -> Pace {

@@ -78,15 +78,17 @@ pub fn Motion.time_in(self, clips: [Loop], clip: Int) -> Duration {
 pub fn Motion.top_speed(self, library: Library, target: Int, speed: F32) -> F32 {
   proved require library.can_play(@mix.layers, @tempos), library.has(target)
 
-  var top = speed
-  if library.blend_at(target) is some(blend) and speed > 0.0 {
-    top = max(top, library.blends[blend].least_speed)
+  // The target has no pace to lose, unless it's one of the layers too.
+  var top = match library.blend_at(target) {
+    some(blend) => library.blends[blend].top_speed(0.0, speed)
+    none => speed
   }
 
   for layer in @mix.layers {
-    blend = library.blend_at(layer.clip) else continue
-    is_still = speed == 0.0 and @tempos[blend].pace == 0.0
-    if not is_still { top = max(top, library.blends[blend].least_speed) }
+    top = match library.blend_at(layer.clip) {
+      some(blend) => max(top, library.blends[blend].top_speed(@tempos[blend].pace, speed))
+      none => max(top, speed)
+    }
   }
 
   top

@@ -3,6 +3,7 @@
 import ../blend { Character, Rig, max_repeats }
 import ../core/events { Cue, CueMarker, Events, Footfall, Source }
 import ../core/fault { BadRig }
+import ../core/ladder { Blend }
 import ../core/library { Assets }
 import ../core/samples { blend_of, idle, moving, pacer_assets, run, sliding, walk }
 import ../core/transition { Transition }
@@ -210,8 +211,21 @@ fn far_apart() -> Assets {
 test "a tick is too far if a blend's gaits would play too fast, and then changes nothing" {
   var character = pacer(each(moving, walk), [into_blend(0s)], far_apart())
   before = copy character
-  expect character.tick(1s, 1.0) fails :too_far
+  expect character.tick(1ms, 2e7) fails :too_far
   expect character == before
+}
+
+test "a speed at which a blend stands is only too far if something else would play at it" {
+  speed = each(F32(1.0), 9e6)
+  var standing = pacer(moving, [], far_apart()), slowing = copy standing
+  expect standing.go(1000, speed, 1s) == Events {} and standing.weight(idle) == 1.0
+  slowing.tick(1us, 2e7)
+  expect slowing.tick(1s, speed) fails :too_far
+
+  (from, to) = each((walk, moving), (moving, walk))
+  var fading = pacer(from, [Transition { from, to, fade: 1s }], far_apart())
+  expect fading.tick(1s, 9e6) fails :too_far
+  expect fading.go(1000, 1.0, 1s).distance.is_near(0.5, 1e-6)
 }
 
 test "a blend that isn't showing, or is standing still, doesn't make a tick too far" {
@@ -227,10 +241,12 @@ test "a slow walk may take as many steps in a tick as any other, and no more" {
   expect character.tick(500ms * max_repeats + 1ms, 0.35) fails :too_far
 }
 
-test "however faint its gait is, a blend covers the ground that the speed asks for" {
-  var character = cut_in(far_apart())
-  character.tick(10us, 1.0)
-  expect character.frame().distance.is_near(0.00001, 1e-15)
+test "at just a hundredth of its second point's speed, a blend covers the ground that's asked for" {
+  (second, speed) = each((F32(1e9), F32(1e7)), (F32(1.4), F32(0.014)), (F32(1.0), F32(0.01)))
+  blends: List<Blend> = [blend_of([(idle, 0.0), (walk, second)])]
+  var character = cut_in(Assets { ..pacer_assets(), blends })
+  character.tick(10us, speed)
+  expect (character.frame().distance / F64(speed)).is_near(0.00001, 1e-15)
 }
 
 // Whether the cues are just these pairs of clips and milliseconds.

@@ -95,15 +95,13 @@ pub fn Game.with_stops(self, seed: u32) -> Game {
   Game { ..self, actions }
 }
 
-// Returns the game with its halts turned into speeds around a hundredth of a blend's second point's.
-// A pace still takes whole milliseconds to get to each.
+// Returns the game with its slow ticks at around a hundredth of a blend's second point's speed. An
+// F32 holds each such speed exactly, and a pace takes a millisecond from one to the next.
 pub fn Game.creeping(self, seed: u32) -> Game {
   var game = self, rng = random.new(seed ^ 0x0f0f_0f0f)
-  for edit blend in game.assets.blends { blend.acceleration = min(blend.acceleration, 4.0) }
+  for edit blend in game.assets.blends { blend.acceleration = 1000.0 / 256.0 }
   for edit action in game.actions {
-    if action is :tick(ms, speed) and speed <= 1.0 {
-      action = :tick(ms, F32(4 * rng.below(7)) / 1000.0)
-    }
+    if action is :tick(ms, speed) and speed <= 1.0 { action = :tick(ms, F32(rng.below(8)) / 256.0) }
   }
 
   game

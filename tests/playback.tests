@@ -1,7 +1,7 @@
 // A plain model of what's playing, written from README.md and NOTES.md. It shares no code with the
 // library, and keeps each fade's starting weights, where the library keeps only the present ones.
 // Times are in milliseconds, and paces in thousandths. The games choose speeds and accelerations
-// for which both are whole numbers whenever a pace meets a point.
+// for which the paces are exact, and meet their points after whole milliseconds.
 
 import ../core/clip { Clip }
 import ../core/events { Source }
@@ -10,7 +10,8 @@ import ../core/gesture { Gesture }
 import ../core/ladder { Blend }
 import ../core/library { Assets }
 
-pub data HeardCue { source: Source, id: Int, after: F64 }
+// `grain` is how long a microsecond of its clip took to play.
+pub data HeardCue { source: Source, id: Int, after: F64, grain: F64 = 0.001 }
 
 // What a tick yields, apart from the pose.
 pub data Heard { distance: F64 = 0.0, footfalls: List<(Foot, F64)> = [], cues: List<HeardCue> = [] }
@@ -61,7 +62,7 @@ pub data Playback {
   // How long each clip has been showing.
   clocks: List<Int>,
   // Each blend's pace, and the clip that leads it.
-  paces: List<Int>,
+  paces: List<F64>,
   leaders: List<Int>,
   // The latest tick's speed.
   speed: F32 = 0.0,
@@ -87,16 +88,16 @@ pub fn Playback.new(assets: Assets, clip: Int) -> Playback {
   playback
 }
 
-fn thousandths(speed: F32) -> Int { (speed * 1000.0).to_int() else panic("a speed is finite") }
+fn thousandths(speed: F32) -> F64 { F64(speed) * 1000.0 }
 
-fn Playback.goal_of(self, blend: Blend, speed: F32) -> Int {
+fn Playback.goal_of(self, blend: Blend, speed: F32) -> F64 {
   speeds = blend.points.map(point => thousandths(point.speed))
-  if not @is_gait(blend.points[0].clip) and 100 * thousandths(speed) < speeds[1] { return 0 }
+  if not @is_gait(blend.points[0].clip) and 100.0 * thousandths(speed) < speeds[1] { return 0.0 }
   thousandths(speed).clamp(speeds[0], speeds[speeds.size - 1])
 }
 
 fn Playback.pace(self, blend: Int, later: F64) -> F64 {
-  (pace, goal) = (F64(@paces[blend]), F64(@goal_of(@assets.blends[blend], @speed)))
+  (pace, goal) = (@paces[blend], @goal_of(@assets.blends[blend], @speed))
   change = F64(@assets.blends[blend].acceleration) * later
   if pace < goal { min(pace + change, goal) } else { max(pace - change, goal) }
 }
@@ -104,7 +105,7 @@ fn Playback.pace(self, blend: Int, later: F64) -> F64 {
 fn Playback.choose_leader(edit self, blend: Int, later: F64) {
   pace = @pace(blend, later)
   gaits = @assets.blends[blend].points.filter(point => @is_gait(point.clip))
-  by_nearness = gaits.sorted_by(point => (F64(thousandths(point.speed)) - pace).abs())
+  by_nearness = gaits.sorted_by(point => (thousandths(point.speed) - pace).abs())
   @leaders[blend] = by_nearness[0].clip
 }
 
@@ -120,12 +121,12 @@ fn Playback.own_weight(self, number: Int, later: F64 = 0.0) -> F64 {
 fn Playback.weight_through(self, blend: Int, clip: Int, later: F64) -> F64 {
   points = @assets.blends[blend].points
   at = points.find_where(point => point.clip == clip) else return 0.0
-  (pace, own) = (@pace(blend, later), F64(thousandths(points[at].speed)))
+  (pace, own) = (@pace(blend, later), thousandths(points[at].speed))
   var share = 1.0
   if pace != own {
     neighbor =
       points.get(if pace < own { at - 1 } else { at + 1 }) else panic("the pace is in range")
-    share = max(1.0 - (pace - own) / (F64(thousandths(neighbor.speed)) - own), 0.0)
+    share = max(1.0 - (pace - own) / (thousandths(neighbor.speed) - own), 0.0)
   }
 
   share * @own_weight(@assets.clips.size + blend, later)
@@ -162,7 +163,8 @@ fn Playback.even_ms(self, longest: Int) -> Int {
     (pace, goal) = (@paces[number], @goal_of(blend, @speed))
     for stop in blend.points.map(point => thousandths(point.speed)) + [goal] {
       if min(pace, goal) <= stop <= max(pace, goal) {
-        ends.push((stop - pace).abs() * 1000 / thousandths(blend.acceleration))
+        ms = (stop - pace).abs() / F64(blend.acceleration)
+        ends.push(ms.to_int() else panic("a pace is finite"))
       }
     }
   }
@@ -280,10 +282,7 @@ fn Playback.run(edit self, from: Int, to: Int, edit heard: Heard) {
     now = until
   }
 
-  @paces = List.filled_by(
-    @paces.size,
-    blend => @pace(blend, F64(to - from)).to_int() else panic("a pace is finite"),
-  )
+  @paces = List.filled_by(@paces.size, blend => @pace(blend, F64(to - from)))
   @faded_ms += to - from
 }
 
@@ -309,7 +308,11 @@ fn Playback.hear_cues(self, clip: Int, was: F64, from: F64, to: F64, edit heard:
     var at = F64(mark)
     while at <= time {
       after = from + (to - from) * (at - was) / (time - was)
-      if at > was { heard.cues.push(HeardCue { source: :clip(clip), id, after }) }
+      grain = 0.001 * (to - from) / (time - was)
+      if at > was {
+        heard.cues.push(HeardCue { source: :clip(clip), id, after, grain })
+      }
+
       at += F64(lap)
     }
   }

@@ -20,7 +20,7 @@ fn rank(source: Source) -> Int {
   }
 }
 
-fn expect_events(frame: Frame, heard: Heard) {
+fn expect_events(frame: Frame, heard: Heard, speed: F32) {
   expect frame.distance.is_near(heard.distance, 1e-7)
   expect frame.footfalls.map(footfall => footfall.foot) == heard.footfalls.map(((foot, _)) => foot)
   for i, (_, after) in heard.footfalls {
@@ -31,7 +31,11 @@ fn expect_events(frame: Frame, heard: Heard) {
   cues = frame.cues.sorted_by(cue => (rank(cue.source), cue.id, cue.after))
   expected = heard.cues.sorted_by(cue => (rank(cue.source), cue.id, cue.after))
   expect cues.map(cue => (cue.source, cue.id)) == expected.map(cue => (cue.source, cue.id))
-  for i, cue in cues { expect ms_of(cue.after).is_near(expected[i].after, 0.1) }
+  for i, cue in cues {
+    // A clip's time is in whole microseconds, each of which is long at a creeping speed.
+    grain = if 0.0 < speed < 0.1 { expected[i].grain } else { 0.0 }
+    expect ms_of(cue.after).is_near(expected[i].after, 0.1 + grain)
+  }
 }
 
 // The parts of a transform that are blended in a straight line.
@@ -113,7 +117,7 @@ fn compare_with_model(game: Game) {
     match action {
       :play(gesture) => model.play(gesture)
       :stop(gesture, ms) => model.stop(gesture, ms)
-      :tick(ms, speed) => expect_events(character.frame(), model.tick(ms, speed))
+      :tick(ms, speed) => expect_events(character.frame(), model.tick(ms, speed), speed)
     }
 
     expect character.frame().clip == model.target
@@ -241,7 +245,10 @@ test "on any rig, a lone blend that has settled covers just the ground that the 
   speed = F32(hundredths % 1000) / 100.0
   character.tick(20s, speed)
   character.tick(3s, speed)
-  expect character.frame().distance.is_near(3.0 * F64(speed), 1e-9)
+  points = game.assets.blends[0].points
+  has_stand = game.assets.clips[points[0].clip].footfalls.is_empty()
+  is_standing = has_stand and F32(hundredths % 1000) < points[1].speed
+  expect character.frame().distance.is_near(if is_standing { 0.0 } else { 3.0 * F64(speed) }, 1e-9)
 }
 
 test "in any blend with a standing clip, a character whose speed dies away comes to stand" (

@@ -582,7 +582,7 @@ test "a lone blend mixes its neighbors by one way around, which only the assets 
     :tick(clip, ms) = action else continue
     character.tick(ms * 1ms, speed_for(clip))
     _ = playback.tick(ms, speed_for(clip))
-    slower = playback.paces[0] / 1000
+    slower = (playback.paces[0] / 1000.0).to_int() else panic("a pace is finite")
     for bone, shown in character.frame().pose {
       both = neighbors(game, playback, bone)
       for sign in [1, -1] {
