@@ -464,3 +464,30 @@ test "a gesture keeps its side over a blend whose pace passes a point, with tick
   if each(false, true) { character.tick(1999ms, 2.0) } else { character.glide(1999, 2.0) }
   expect character.is_at(-80.0)
 }
+
+// Begins in the pacer's blend, whose walk has these keys.
+fn pacing(keys: [(Int, F32)]) -> Character {
+  var assets = pacer_assets()
+  assets.clips[walk].tracks = [turning(0, keys)]
+  Character.new(Rig.new(assets), moving)
+}
+
+test "a bone with large stepped keys takes the shorter way in a blend" {
+  (degrees, ms) = (each(F32(100.0), 85.0), each(1, 250))
+  var character = pacing([(0, degrees), (500, degrees), (500, -degrees), (1000, -degrees)])
+  for _ in 0..750 / ms { character.tick(ms * 1ms, 0.7) }
+  for keyed in [degrees, -degrees, degrees, -degrees] {
+    for _ in 0..500 / ms { character.tick(ms * 1ms, 0.7) }
+    expect character.is_at(keyed / 2.0)
+  }
+}
+
+test "a blend keeps its side if its clips pass half a turn apart between their jumps" {
+  var character = pacing([(0, 40.0), (500, -40.0), (500, 40.0), (1000, -40.0)])
+  for _ in 0..5000 {
+    before = character.frame().pose[0]
+    character.tick(1ms, 2.7)
+    frame = character.frame()
+    expect degrees_between(before, frame.pose[0]) <= 3.0 or not frame.footfalls.is_empty()
+  }
+}
