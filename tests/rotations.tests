@@ -26,12 +26,21 @@ fn any_rotation(edit rng: Rng, is_flat: Bool) -> Rotation {
   vec4(rng.normal() * tilt, rng.normal() * tilt, rng.normal(), rng.normal()).normalize_or_zero()
 }
 
+fn any_rotation_near(edit rng: Rng, center: Rotation, degrees: F64, is_flat: Bool) -> Rotation {
+  toward = any_rotation(edit rng, is_flat)
+  across = (toward - center * toward.dot(center)).normalize_or_zero()
+  half = (degrees * rng.float().sqrt()).to_radians() / 2.0
+  center * half.cos() + across * half.sin()
+}
+
 // What kind of rig and game to draw. A track's keys are within `reach` degrees of its center.
 data Style {
   reach: F64,
   shares_center: Bool = false,
   has_jumps: Bool = false,
   has_wheels: Bool = false,
+  // Stepped tracks have no center. They jump anywhere, and drift by `reach` at most between keys.
+  is_stepped: Bool = false,
   fades: List<Int>,
   longest_tick: Int,
   tick_count: Int = 40,
@@ -46,18 +55,15 @@ const lap_ms = 1500
 const clip_count = 4
 const gesture_count = 3
 
-// Keys at pairs of milliseconds and rotations. Except in a wheel, they all have the sign that's
-// nearer to the center.
+// Keys at pairs of milliseconds and rotations. Except in a wheel or a stepped track, they all have
+// the sign that's nearer to the center.
 data Swing { keys: List<(Int, Rotation)> }
 
 fn any_swing(edit rng: Rng, style: Style, center: Rotation, is_flat: Bool) -> Swing {
   times: List<Int> = if style.has_jumps { [0, 500, 500, 1000, lap_ms] } else { [0, 500, 1000] }
   var keys = List<(Int, Rotation)>()
   for ms in times {
-    toward = any_rotation(edit rng, is_flat)
-    across = (toward - center * toward.dot(center)).normalize_or_zero()
-    half = (style.reach * rng.float().sqrt()).to_radians() / 2.0
-    keys.push((ms, center * half.cos() + across * half.sin()))
+    keys.push((ms, any_rotation_near(edit rng, center, style.reach, is_flat)))
   }
 
   if not style.has_jumps { keys.push((lap_ms, keys[0].1)) }
@@ -72,6 +78,21 @@ fn any_wheel(edit rng: Rng, center: Rotation, is_flat: Bool) -> Swing {
     half = F64(third * 60).to_radians()
     (third * lap_ms / 3, center * half.cos() + across * half.sin())
   })
+
+  Swing { keys }
+}
+
+fn any_stepped_swing(edit rng: Rng, style: Style, is_flat: Bool) -> Swing {
+  var q = any_rotation(edit rng, is_flat), keys: List<(Int, Rotation)> = [(0, q)]
+  for ms in 100..=lap_ms by 100 {
+    if ms < lap_ms and rng.chance(0.8) { continue }
+    if rng.chance(0.5) { q = any_rotation_near(edit rng, q, style.reach, is_flat) }
+    keys.push((ms, q))
+    if ms < lap_ms and rng.chance(0.6) {
+      q = any_rotation_near(edit rng, q, 179.0, is_flat)
+      keys.push((ms, q))
+    }
+  }
 
   Swing { keys }
 }
@@ -120,6 +141,8 @@ fn any_game(seed: u32, style: Style) -> Game {
       swings[bone].push(
         if style.has_wheels and rng.chance(0.5) {
           any_wheel(edit rng, center, is_flat)
+        } else if style.is_stepped {
+          any_stepped_swing(edit rng, style, is_flat)
         } else {
           any_swing(edit rng, style, center, is_flat)
         }
@@ -488,10 +511,14 @@ test "rotations that stay well under half a turn apart are just averaged" (seed:
   expect compare_with_model(any_game(seed, style.on_each_body())).all(bone => bone.restarts == 0)
 }
 
+fn any_game_with_blends(seed: u32, style: Style) -> Game {
+  with_blends(any_game(seed, style.on_each_body()), seed)
+}
+
 // Has the game's transitions head for blends of its clips, in place of the first three clips.
 // Clip 0 stands, and the rest are gaits.
-fn any_game_with_blends(seed: u32, style: Style) -> Game {
-  var game = any_game(seed, style.on_each_body()), rng = random.new(seed ^ 0x5555_5555)
+fn with_blends(take game: Game, seed: u32) -> Game {
+  var rng = random.new(seed ^ 0x5555_5555)
   for number, edit clip in game.assets.clips {
     clip.footfalls = if number == 0 { [] } else { any_footfalls(edit rng, clip.duration) }
     clip.distance = if number == 0 { 0.0 } else { F32(5.0 + 3.0 * rng.float()) }
@@ -610,4 +637,102 @@ test "a blend's rotation has a length of 1, however wild the keys and the ticks 
   }
 
   expect_valid_rotations(any_game_with_blends(seed, style))
+}
+
+// A bone's rotations in two neighboring points.
+data Pair { slower: Rotation, faster: Rotation }
+
+fn Pair.nearness(self) -> F64 { @slower.dot(@faster) }
+
+fn Pair.has_jumped(self, from: Pair, degrees: F64) -> Bool {
+  min(@slower.dot(from.slower), @faster.dot(from.faster)) < (degrees.to_radians() / 2.0).cos()
+}
+
+// Returns times in order, with one on each side of any stepped key that's in the stretch.
+fn times_through(from: F64, to: F64) -> List<F64> {
+  List
+    .filled_by(lap_ms * 7 / 20, i => F64(i * 20))
+    .flat_map(ms => [ms - 1e-9, ms + 1e-9])
+    .filter(ms => from < ms < to)
+}
+
+// Returns every run of rotations that two clips can play side by side.
+fn runs_of(game: Game, bone: Int, slower: Int, faster: Int) -> List<List<Pair>> {
+  (ours, theirs) = (game.swings[bone][slower], game.swings[bone][faster])
+  if game.assets.clips[slower].footfalls.is_empty() {
+    lap = times_through(0.0, F64(lap_ms + 1))
+    return lap.map(a => lap.map(b => Pair { slower: ours.at(a), faster: theirs.at(b) }))
+      + lap.map(b => lap.map(a => Pair { slower: ours.at(a), faster: theirs.at(b) }))
+  }
+
+  var begun = Playback.new(game.assets, 0), ended = copy begun, run = List<Pair>()
+  for step in 0..=12 {
+    (begun.steps, ended.steps) = (step, step + 1)
+    (a, a_ms) = (begun.time(slower), ended.time(slower) - begun.time(slower))
+    (b, b_ms) = (begun.time(faster), ended.time(faster) - begun.time(faster))
+    shares = times_through(a, a + a_ms).map(ms => (ms - a) / a_ms)
+      + times_through(b, b + b_ms).map(ms => (ms - b) / b_ms)
+    for share in shares.sorted() {
+      run.push(Pair { slower: ours.at(a + a_ms * share), faster: theirs.at(b + b_ms * share) })
+    }
+  }
+
+  [run]
+}
+
+// Whether it passes half a turn apart, or comes close to it, other than by a jump of over 60°.
+fn may_pass_between_jumps(run: [Pair]) -> Bool {
+  any i in 1..run.size {
+    run[i].nearness().abs() < 0.01
+      or (run[i].nearness() * run[i - 1].nearness() < 0.0
+        and not run[i].has_jumped(run[i - 1], 60.1))
+  }
+}
+
+// Holds a blend of stepped tracks halfway between two of its points, and watches one bone. Returns
+// how often the bone had to change sides.
+fn watch_stepped_blend(seed: u32, lower: Int) -> Int {
+  game = with_blends(any_game(seed, Style { ..gentle(), reach: 50.0, is_stepped: true }), seed)
+  points = game.assets.blends[0].points
+  keeps_a_side = runs_of(game, 0, points[lower].clip, points[lower + 1].clip)
+    .any(run => may_pass_between_jumps(run))
+  has_wheel = points[lower..lower + 2].any(point => game.swings[0][point.clip].is_wheel())
+
+  var character = game.alone(), last: (Pair, Bool)? = none, changes = 0
+  var playback = Playback.new(Assets { ..game.assets, transitions: [] }, clip_count)
+  for ms in [1001] + List.filled(1000, 4) {
+    character.tick(ms * 1ms, speed_for(lower))
+    _ = playback.tick(ms, speed_for(lower))
+    [(slower, _), (faster, _)] = neighbors(game, playback, 0) else panic("two points are showing")
+    (pair, shown) = (Pair { slower, faster }, character.frame().pose[0])
+
+    // The model's times are rounded differently, so it can't say which side of a key this is.
+    times = points[lower..lower + 2].map(point => playback.time(point.clip))
+    if times.any(time => (time + 0.01).floor_mod(100.0) < 0.02) { continue }
+
+    is_negated = degrees_between(shown, transform_of(slower - faster)) < 90.0
+    if (has_wheel or not keeps_a_side) and pair.nearness().abs() > 0.001 {
+      expect is_negated == (pair.nearness() < 0.0)
+    }
+
+    if last is some((was, was_negated)) and is_negated != was_negated and not has_wheel {
+      expect pair.has_jumped(was, 50.0)
+      changes += 1
+    }
+
+    last = (pair, is_negated)
+  }
+
+  changes
+}
+
+test "a blend changes sides only at a large jump, and takes the shorter way if that's enough" (
+  seed: u32,
+) {
+  _ = watch_stepped_blend(seed, each(0, 1))
+}
+
+test "the drawn blends of stepped tracks include some that have to change sides" {
+  expect List.filled_by(100, seed => watch_stepped_blend(u32(seed), seed % 2)).count(n => n > 0)
+    >= 5
 }
