@@ -141,6 +141,10 @@ character.tick(1s, 2.7f);  // The walk and the run now weigh 0.5 each, and the b
 - **Rotations.** Between two neighboring points, a bone keeps to one side, which is chosen when the rig
   is made. It's the shorter way if their rotations never pass half a turn apart. Otherwise it's the
   side on which they stay closer, going by 64 moments of each clip.
+- **Stepped keys.** If two neighboring points pass half a turn apart only by keyed jumps of more than
+  60°, the bone takes the shorter way throughout. If they also pass it between such jumps, however
+  briefly, it keeps to one side as above. Gaits are compared in step, and any moment of a standing clip
+  is compared with any of its neighbor.
 - **A bone that turns right around** has no side to keep, so next to such a clip **it takes the shorter
   way at each moment.** That means a track that ends each lap one turn from where it began, or any odd
   number of turns, with each keyed jump counted by its shorter way.
@@ -148,9 +152,10 @@ character.tick(1s, 2.7f);  // The walk and the run now weigh 0.5 each, and the b
 **The limits in a blend:** a bone that turns right around jumps whenever its two rotations pass half a
 turn apart, so it's only smooth if both clips turn it together. Any other bone is smooth while its two
 rotations are within 300° of each other on its side. Nearer to a whole turn apart, as a wheel with two
-turns to a lap gets, it stays valid but can whip around like a snap. Keyed jumps still jump. And the
-pace crosses from one point to the next in their speeds' difference over the acceleration, so too high
-an acceleration looks like a cut.
+turns to a lap gets, it stays valid but can whip around like a snap. Keyed jumps still jump, and a bone
+that keeps to one side may be left the long way around by one, pointing backward. And the pace crosses
+from one point to the next in their speeds' difference over the acceleration, so too high an
+acceleration looks like a cut.
 
 ### Bones that turn right around in a fade
 Blended rotations cancel out as they near a whole turn apart, as a wheel's do on each lap. So once
@@ -209,7 +214,7 @@ Random games on random rigs compare these with plain models:
   matrices.
 - Each bone's rotation, with gaits, masks, stops and wheels, including after a fade starts again.
   That model leaves out jumps of more than 60° among rotations that are far apart, and has no blends.
-- A lone blend's rotations, apart from wheels and jumps, which have fixed cases.
+- A lone blend's rotations, and the way that it takes with stepped keys. Smooth wheels have fixed cases.
 
 Other tests cover:
 - That no bone snaps, and that one keeps its side within the limits above. Jumps that let a fade

@@ -27,7 +27,7 @@ pub type Ladder {
   // There's one for each bone.
   sides: List<Sides>,
 } where points.size >= 2
-  claim every side in @sides { side.signs.size == @points.size }
+  claim every side in @sides { side.points.size == @points.size }
   claim have_rising_speeds(@points), @acceleration > 0.0, @acceleration.is_finite()
 
 spec fn have_rising_speeds(points: [BlendPoint]) -> Bool {
@@ -221,18 +221,17 @@ pub fn Ladder.sample(self, clips: [Loop], bone: Int, stance: Stance) -> Transfor
   slower = clips[@points[lower].clip].curves[bone]
   faster = clips[@points[upper].clip].curves[bone]
   var from = slower.sample(stance.lower_time), to = faster.sample(stance.upper_time)
-  from.rotation *= @sides[bone].signs[lower]
-  to.rotation *= @sides[bone].signs[upper]
+  from.rotation *= @sides[bone].points[lower].sign
+  to.rotation *= @sides[bone].points[upper].sign
   if stance.upper_share == 0.0 { return from }
   if stance.upper_share == 1.0 { return to }
 
-  // A wheel is on the other side after each lap, and the times don't say which lap it is.
-  share = F32(stance.upper_share)
-  if slower.is_wheel or faster.is_wheel {
-    from.toward(to, share)
-  } else {
-    from.toward_as_signed(to, share)
+  if @sides[bone].points[upper].flip_below is some(level)
+      and from.rotation.dot(to.rotation) < level {
+    to.rotation *= -1.0
   }
+
+  from.toward_as_signed(to, F32(stance.upper_share))
 }
 
 // Returns the link between any two of the bone's samples.

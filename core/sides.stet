@@ -5,11 +5,20 @@
 
 import ./clip { Loop }
 import ./gait { Stride, whole_step }
+import ./passing { pass_between_jumps }
 import ./transform { Link, Quat }
 
-// One bone's way through a blend. Both of a point's neighbors see it with the same sign, so the
-// blend's own sign runs on as the pace passes it. `link` is between any two of the blend's poses.
-pub data Sides { signs: List<F32>, link: Link }
+// How one of a blend's points joins the others.
+pub data Side {
+  // Both of its neighbors see it with this sign, so the blend's own runs on as the pace passes it.
+  sign: F32 = 1.0,
+  // If it takes the shorter way from the point before, it's negated while their dot product is
+  // below this.
+  flip_below: F32? = none,
+}
+
+// One bone's way through a blend. `link` is between any two of the blend's poses.
+pub data Sides { points: List<Side>, link: Link }
 
 // `numbers` has the clip of each of the blend's points.
 pub fn Sides.new(clips: [Loop], numbers: [Int], bone: Int) -> Sides {
@@ -17,16 +26,41 @@ pub fn Sides.new(clips: [Loop], numbers: [Int], bone: Int) -> Sides {
     0 <= number < clips.size and 0 <= bone < clips[number].curves.size
   }
 
-  claim result.signs.size == numbers.size
+  claim result.points.size == numbers.size
 
-  var signs = List<F32>(), sign: F32 = 1.0
+  var points = List<Side>(), side = Side {}
   for i, number in numbers {
-    if i > 0 and are_opposed(clips[numbers[i - 1]], clips[number], bone) { sign = -sign }
-    signs.push(sign)
+    if i > 0 {
+      slower = clips[numbers[i - 1]]
+      faster = clips[number]
+      side.flip_below = flip_level(slower, faster, bone)
+      if side.flip_below is none and are_opposed(slower, faster, bone) { side.sign = -side.sign }
+    }
+
+    points.push(side)
   }
 
   is_smooth = numbers.all(number => clips[number].curves[bone].link == :kept)
-  Sides { signs, link: if is_smooth { :kept } else { :unknown } }
+  Sides { points, link: if is_smooth { :kept } else { :unknown } }
+}
+
+// This is well over the rounding error in a dot product, and is about a thousandth of a degree.
+const hair: F32 = 1e-5
+
+// Returns the dot product at which the bone changes sides, or none if it has to keep to one.
+fn flip_level(slower: Loop, faster: Loop, bone: Int) -> F32? {
+  proved require 0 <= bone < slower.curves.size, bone < faster.curves.size
+
+  // A wheel is on the other side after each lap, and the times don't say which lap it is.
+  if slower.curves[bone].is_wheel or faster.curves[bone].is_wheel { return 0.0 }
+  if slower.curves[bone].link == :kept and faster.curves[bone].link == :kept { return none }
+
+  // Rotations may get just half a turn apart and go back. At 0, rounding could flip the bone there.
+  for level in [-hair, hair] {
+    if not pass_between_jumps(slower, faster, bone, level) { return level }
+  }
+
+  none
 }
 
 // Whether negating one clip's rotations leaves the two closer when they're farthest apart. If they

@@ -1,7 +1,7 @@
 // The keyframes of one bone.
 
 import ./fault { Fault }
-import ./transform { Link, Transform, jump_limit }
+import ./transform { Chord, Link, Transform, jump_limit }
 
 // A bone's local pose at one time in a clip.
 pub data Key { at: Duration, transform: Transform }
@@ -85,6 +85,18 @@ pub fn Curve.sample(self, time: Duration) -> Transform {
   before = @keys[next - 1]
   after = @keys.get(next) else return before.transform
   before.transform.toward(after.transform, F32(ratio(time - before.at, after.at - before.at)))
+}
+
+// Returns the chord that the rotation follows from this time, and for how long. That's until the
+// next key, or for `longest` if that's sooner.
+pub fn Curve.chord_from(self, time: Duration, longest: Duration) -> (Chord, Duration) {
+  next = @first_key_after(time)
+  (before, after) = (@keys[max(next - 1, 0)], @keys[min(next, @keys.size - 1)])
+  chord = Chord { from: before.transform.rotation, to: after.transform.rotation }
+  lasts = if time < after.at { min(after.at - time, longest) } else { longest }
+  (gap, done) = (after.at - before.at, time - before.at)
+  if gap == 0s { return (chord, lasts) }
+  (chord.between(ratio(done, gap), ratio(done + lasts, gap)), lasts)
 }
 
 // Most clips are baked at an even rate, and for those, a guess saves a binary search.

@@ -14,6 +14,13 @@ pub fn Quat.dot(self, other: Quat) -> F32 {
 
 pub fn Quat.unit(self) -> Quat { self * (1.0 / @dot(self).sqrt()) }
 
+// A straight line that a rotation follows at an even rate, before it's scaled to a length of 1.
+pub data Chord { from: Quat, to: Quat }
+
+pub fn Chord.at(self, fraction: F64) -> Quat { @from * F32(1.0 - fraction) + @to * F32(fraction) }
+
+pub fn Chord.between(self, from: F64, to: F64) -> Chord { Chord { from: @at(from), to: @at(to) } }
+
 // How a quaternion follows from the one that the same bone had on the tick before. q and -q are the
 // same rotation, so this is what tells a turn of 10° from one of 350° the other way.
 pub type Link =

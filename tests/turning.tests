@@ -491,3 +491,85 @@ test "a blend keeps its side if its clips pass half a turn apart between their j
     expect degrees_between(before, frame.pose[0]) <= 3.0 or not frame.footfalls.is_empty()
   }
 }
+
+// Follows the keys for half a second, and holds the bone at -100° for the other half.
+fn half_stepped(keys: [(Int, F32)]) -> Clip {
+  looping(
+    1s,
+    [(0, F32(100.0))] + keys + [(500, F32(100.0)), (500, F32(-100.0)), (1000, F32(-100.0))],
+  )
+}
+
+test "even the briefest pass, or one by a small jump, has a blend keep to one side" {
+  smooth: List<(Int, F32)> = [(100, 179.0), (101, 181.0), (102, 179.0)]
+  jumping: List<(Int, F32)> = [(101, 179.0), (101, 181.0), (102, 181.0), (102, 179.0)]
+  var character =
+    halfway(each(still(0.0), stepping(still(0.0))), half_stepped(each(smooth, jumping)))
+  character.glide(200, 1.0)
+}
+
+test "clips that get just half a turn apart between their jumps still take the shorter way" {
+  way = each(F32(1.0), -1.0)
+  keys: List<(Int, F32)> = [
+    (0, 100.0),
+    (200, 180.0),
+    (300, 180.0),
+    (500, 100.0),
+    (500, -100.0),
+    (1000, -100.0),
+  ]
+  touching = looping(1s, keys.map(((ms, degrees)) => (ms, degrees * way)))
+
+  // Next to a standing clip, the gait plays twice as fast.
+  (slower, ms) = each((still(0.0), 125), (still(360.0), 125), (stepping(still(0.0)), 250))
+  var character = halfway(slower, touching)
+  character.glide(ms, 1.0)
+  expect character.is_at(90.0 * way)
+  character.glide(ms - 1, 1.0)
+  character.tick(1ms, 1.0)
+  expect character.is_at(-50.0 * way)
+}
+
+test "gaits that pass half a turn apart only between their keys keep to one side" {
+  // They're 179° apart at 0 and at 400 ms, but a long chord turns less evenly than a short one.
+  slower = looping(1s, [(0, -79.0), (800, 79.0)])
+  var character = halfway(stepping(slower), half_stepped([(400, 179.0)]))
+  character.glide(499, 1.0)
+}
+
+test "gaits that pass half a turn apart only on a later lap keep to one side" {
+  // The slower dips in the third of its four steps, and the faster peaks in the first of its six.
+  slower = Clip {
+    ..looping(2s, [(1000, 0.0), (1250, -20.0), (1500, 0.0)]),
+    footfalls: [left(0), right(500), left(1000), right(1500)],
+    distance: 2.0,
+  }
+
+  faster = Clip {
+    ..looping(3s, [
+      (0, 100.0),
+      (250, 170.0),
+      (500, 100.0),
+      (2500, 100.0),
+      (2500, -100.0),
+      (3000, -100.0),
+    ]),
+    footfalls: slower.footfalls + [left(2000), right(2500)],
+    distance: 3.0,
+  }
+
+  blends: List<Blend> = [blend_of([(0, 0.0), (1, 2.0)], 1e9)]
+  var character =
+    Character.new(Rig.new(Assets { bones: chain(1), clips: [slower, faster], blends }), 2)
+  character.tick(3001ms, 1.0)
+  character.glide(500, 1.0)
+}
+
+test "gaits that jump at the same moment take the shorter way, though one's jump is small" {
+  // The small jump by itself would take them past half a turn apart.
+  slower = looping(2s, [(0, -60.0), (1000, -60.0), (1000, -90.0), (2000, -90.0)])
+  var character = halfway(stepping(slower), half_stepped([]))
+  expect character.is_at(20.0)
+  character.tick(1s, 1.0)
+  expect character.is_at(-95.0)
+}
