@@ -328,3 +328,25 @@ test "a blend's standing clip reports its cues just while it shows, and then beg
   expect sounds_at(character.go(3000, 4.0, tick), [(idle, 100.0)])
   expect sounds_at(character.go(1000, 0.0, tick), [(idle, 750.0)])
 }
+
+// Transitions to the stand below speed 1, to the walk below 2, and to the blend from there up.
+fn by_speed() -> List<Transition> {
+  [
+    Transition { from: none, to: idle, max_speed: 1.0, fade: 300ms },
+    Transition { from: none, to: walk, min_speed: 1.0, max_speed: 2.0, fade: 300ms },
+    Transition { from: none, to: moving, min_speed: 2.0, fade: 300ms },
+  ]
+}
+
+test "a blend keeps its pace however many fades away from it are interrupted, until one ends" {
+  (tick, stretches) = (each(1ms, 10ms, 20ms, 40ms), each(7, 41, 401))
+  (last_ms, weight, distance) = each((280, 0.077, 0.766), (320, 1.0, 1.0))
+  var character = pacer(moving, by_speed())
+  for i in 1..stretches {
+    _ = character.go(280, if i % 2 == 0 { 1.4 } else { 0.0 }, tick)
+  }
+
+  _ = character.go(last_ms, 0.0, tick)
+  expect character.go(400, 4.0, tick).distance.is_near(distance, 0.001)
+  expect character.weight(run).is_near(weight, 0.001)
+}
