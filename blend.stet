@@ -226,6 +226,9 @@ export fn Character.tick(edit self, elapsed: Duration, speed: F32) fails Refusal
     }
   }
 
+  // **Still showing.** However faint a clip or blend gets, it stays until a fade's time is up.
+  claim if @motion.mix.fade_left > 0s { @motion.mix.shows_all(before.layers) }
+
   // **No trace.** A fade whose time is up leaves its clip showing alone.
   claim if succeeds and elapsed > 0s and @motion.mix.fade_left == 0s {
     @motion.mix.layers is [only] and only.clip == @frame().clip

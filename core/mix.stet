@@ -61,6 +61,10 @@ pub spec fn Mix.adds_just_target(self, before: [Layer]) -> Bool {
   }
 }
 
+pub spec fn Mix.shows_all(self, before: [Layer]) -> Bool {
+  @layers.size >= before.size and every i, was in before { @layers[i].clip == was.clip }
+}
+
 pub spec fn Mix.shows_target(self) -> Bool {
   any layer in @layers { layer.clip == @target }
 }

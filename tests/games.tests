@@ -9,6 +9,7 @@ import ../core/gait { FootfallMarker }
 import ../core/gesture { Gesture }
 import ../core/ladder { Blend, BlendPoint }
 import ../core/library { Assets }
+import ../core/samples { fades_by_speed }
 import ../core/skeleton { Bone }
 import ../core/track { Key, Track }
 import ../core/transform { Quat, Transform }
@@ -102,6 +103,23 @@ pub fn Game.creeping(self, seed: u32) -> Game {
   for edit blend in game.assets.blends { blend.acceleration = 1000.0 / 256.0 }
   for edit action in game.actions {
     if action is :tick(ms, speed) and speed <= 1.0 { action = :tick(ms, F32(rng.below(8)) / 256.0) }
+  }
+
+  game
+}
+
+// Returns the game with hardly any fade left to end. For long spells it goes back and forth between
+// two clips or blends, so that all the others get very faint.
+pub fn Game.restless(self, seed: u32) -> Game {
+  var game = Game { ..self, actions: [] }, rng = random.new(seed ^ 0x00ff_00ff)
+  game.assets.transitions = fades_by_speed(5, 300ms)
+  for edit transition in game.assets.transitions {
+    transition.to = rng.below(@assets.clips.size + @assets.blends.size)
+  }
+
+  for _ in 0..4 {
+    speeds = [F32(rng.below(5)), F32(rng.below(5))]
+    for i in 0..rng.below(20) { game.actions.push(:tick(250 + rng.below(40), speeds[i % 2])) }
   }
 
   game

@@ -106,6 +106,10 @@ test "on any rig with blends, they agree with the model at the slowest speeds" (
   compare_with_model(any_game_with_blends(seed).creeping(seed))
 }
 
+test "on any rig, they agree with the model however many fades are interrupted" (seed: u32) {
+  compare_with_model(any_game_with_blends(seed).restless(seed))
+}
+
 test "a standing clip begins again if one fade hides it just as a blend shows it" {
   compare_with_model(any_game_with_blends(16388))
 }
@@ -207,6 +211,7 @@ test "on any rig with blends, the ticks' lengths don't affect the weights or the
   seed: u32,
 ) {
   var game = any_game_with_blends(seed), rng = random.new(seed)
+  if each(false, true) { game = game.restless(seed) }
 
   // Unlike the model's, these paces meet their points between one microsecond and the next.
   for edit blend in game.assets.blends { blend.acceleration *= F32(0.5 + rng.float()) }
