@@ -25,6 +25,7 @@
     footfalls or the distance.
 13. In a blend with a standing clip, a character whose speed dies away comes to stand, and its
     footfalls end.
+14. The ticks' lengths don't affect the weights or the distance, however many fades are interrupted.
 
 ## Other rules that a user would notice
 - The speed chooses the transitions, and also sets how fast a gait plays, so that the feet cover just
@@ -35,7 +36,8 @@
 - A gait has to cover ground, so a character can't step on the spot.
 - A character begins a gait with its left foot already down, so its first footfall is the right's.
 - After a stop, the stride resumes where it left off, so the feet always alternate.
-- Footfalls are reported while any gait is showing, however faintly.
+- Footfalls are reported while any gait is showing, however faintly, even if its weight is reported as
+  0. In averaging the steps' lengths, a fade gives nothing a weight below 1e-100.
 - A marker at the very end of a tick belongs to that tick. One that's at both ends of a loop counts
   once.
 - A clip's cues at the same time are reported in order of id, and those with the same id count once. A
@@ -65,7 +67,6 @@
   another picks its own, and so do a gesture's fade out and a stop that brings a play's end nearer. One
   that's over within a tick is a cut.
 - While the gaits' weights are changing, the length of the ticks slightly affects when the feet land.
-  It doesn't affect the weights or the distance.
 - A new character's pace is its blend's first speed. Any other blend takes its pace from the speed of
   the first tick that shows it, which is never a tick of no time. One that's still showing keeps its
   pace, which goes on moving while it fades out.

@@ -79,6 +79,9 @@ It prints `right`, `left`, `right` and then `4.0 m, with the arm at 1.0`.
 - **A transition** is eligible if its `from` is empty or is the clip that the character is in or
   fading to, and `min_speed <= speed < max_speed`. The highest priority wins, and the first listed
   wins a tie. If the winner leads to the present clip, the character stays there.
+- **A clip or blend that's fading out** counts as showing, however faint it gets, until some fade away
+  from it runs its full time, or there's a cut. Until then it keeps its pace and its time, and reports
+  its markers.
 - **A gesture** plays once, on just the bones in its mask, over any gestures that began earlier.
 - **A fade turns a bone** by the shorter way from what's shown, and keeps to that side even if the
   clips or gestures then move more than half a turn apart. Cuts and keyed jumps still jump, and one
@@ -183,8 +186,9 @@ only tested. So is working out a pose from the keys, times and weights, and so a
   only tested.
 - **Fades.** A fade lasts as long as the transition that won says. Each tick shrinks the other clips and
   blends from their present weights, in proportion to the time that's left, to within two parts in
-  2^32. The weights add up to the whole, with each blend counted as one item. How a blend shares its
-  weight among its clips is only tested.
+  2^32. The weights add up to the whole, with each blend counted as one item. Nothing stops showing
+  until a fade's time is up. That it goes on playing meanwhile is only tested, and so is how a blend
+  shares its weight among its clips.
 - **Blends.** A blend passes its check just if its acceleration and points are as Assets says above.
   That an error names the right blend is only tested. A pace stays within its points' speeds. Two
   characters that show just the same blend and no gesture, at the same pace and with the same times in
@@ -219,8 +223,8 @@ Random games on random rigs compare these with plain models:
 Other tests cover:
 - That no bone snaps, and that one keeps its side within the limits above. Jumps that let a fade
   choose its side again have only fixed cases, and a random test that the rotation stays valid.
-- That the ticks' lengths don't affect a blend's weights or distance, and that a settled blend covers
-  the ground that the speed asks for, or stands if that's too slow.
+- That the ticks' lengths don't affect the weights or the distance, however many fades are interrupted.
+- That a settled blend covers the ground that the speed asks for, or stands if that's too slow.
 - That the clips and the other gestures report just the same cues after a stop.
 - Which other assets are refused, and which ticks are too far.
 - That a call ends, and the C++ classes.

@@ -11,17 +11,24 @@ pub const whole_weight = 1 << 32
 // A share of the pose, in parts of `whole_weight`.
 pub type Weight = Int where 0 <= it <= whole_weight
 
-// A clip that's showing.
-pub data Layer { clip: Int, weight: Weight }
+// No unrounded share gets smaller than this, so that a product with one is never rounded to 0.
+const faintest = 1e-100
+
+// A clip that's showing, however faintly.
+pub data Layer {
+  clip: Int,
+  // It's rounded, even to 0, so that the pose's weights add up to just the whole.
+  weight: Weight,
+  // The clips play by this share, since even the faintest gaits set the stride if no others show.
+  unrounded: F64,
+} where faintest <= unrounded <= 1.0
 
 // `target` is the clip that the character is in, or is fading to.
 pub data Mix { layers: List<Layer>, target: Int, fade_left: Duration = 0s } where fade_left >= 0s
 
 // Whether each clip that's showing has just one layer, and their weights add up to the whole.
 pub spec fn are_whole(layers: [Layer]) -> Bool {
-  layers.sum(layer => layer.weight) == whole_weight
-    and every layer in layers { layer.weight > 0 }
-    and are_distinct(layers)
+  layers.sum(layer => layer.weight) == whole_weight and are_distinct(layers)
 }
 
 spec fn are_distinct(layers: [Layer]) -> Bool {
@@ -70,8 +77,10 @@ pub spec fn Mix.shows_target(self) -> Bool {
 }
 
 pub fn Mix.of(clip: Int) -> Mix {
-  Mix { layers: [Layer { clip, weight: whole_weight }], target: clip }
+  Mix { layers: [Layer { clip, weight: whole_weight, unrounded: 1.0 }], target: clip }
 }
+
+pub fn Mix.shows(self, clip: Int) -> Bool { @layers.any(layer => layer.clip == clip) }
 
 pub fn Mix.weight_of(self, clip: Int) -> Int {
   claim result == weight_in(@layers, clip)
@@ -81,15 +90,15 @@ pub fn Mix.weight_of(self, clip: Int) -> Int {
 
 pub fn Layer.share(self) -> F64 { F64(@weight) / F64(whole_weight) }
 
-// Returns the share that the fade gives a layer this many microseconds later, or earlier.
-pub fn Mix.share_after(self, layer: Layer, micros: F64) -> F64 {
-  proved require micros.abs() <= 1e20
+// Returns the unrounded share this many microseconds later, or earlier, in a fade to `target`.
+pub fn Layer.share_after(self, target: Int, fade_left: Duration, micros: F64) -> F64 {
+  proved require fade_left >= 0s, micros.abs() <= 1e20
 
-  claim 0.0 <= result <= 1.0
+  claim faintest <= result <= 1.0
 
-  if @fade_left == 0s { return layer.share() }
-  goal = if layer.clip == @target { 1.0 } else { 0.0 }
-  (layer.share() + (goal - layer.share()) * micros / F64(@fade_left.micros())).clamp(0.0, 1.0)
+  if fade_left == 0s { return @unrounded }
+  goal = if @clip == target { 1.0 } else { 0.0 }
+  (@unrounded + (goal - @unrounded) * micros / F64(fade_left.micros())).clamp(faintest, 1.0)
 }
 
 // Returns the position of the target's layer.
@@ -132,41 +141,35 @@ pub fn Mix.fade(edit self, elapsed: Duration) {
 
   claim are_whole(@layers), @adds_just_target(old @layers)
   claim @has_faded(old @layers, old @fade_left, elapsed, 0)
-  claim if elapsed > 0s or (old self).shows_target() { @shows_target() }
+  claim @shows_target(), if @fade_left > 0s { @shows_all(old @layers) }
   claim if @fade_left == 0s { @layers is [only] and only.clip == @target }
 
   // The clips that are fading out lose just the share that the time calls for.
   claim @fade_left == max(old @fade_left - elapsed, 0s), @target == old @target
-  claim every before in old @layers {
-    weight = faded(before.weight, old @fade_left, @fade_left)
-    before.clip == @target or weight == 0 or @layers.has(Layer { ..before, weight })
+  claim if @fade_left > 0s {
+    every i, was in old @layers {
+      was.clip == @target or @layers[i].weight == faded(was.weight, old @fade_left, @fade_left)
+    }
   }
 
-  left = max(@fade_left - elapsed, 0s)
-  spec before = @layers
-  for at, edit layer in @layers {
-    invariant if elapsed > 0s and at > 0 and before[0].clip != @target {
-      @layers[..at].sum(one => one.weight) < before[..at].sum(one => one.weight)
-    }
+  if elapsed >= @fade_left {
+    self = Mix.of(@target)
+    return
+  }
 
+  if not @shows(@target) {
+    @layers.push(Layer { clip: @target, weight: 0, unrounded: faintest })
+  }
+
+  left = @fade_left - elapsed
+  for edit layer in @layers {
+    layer.unrounded = layer.share_after(@target, @fade_left, F64(elapsed.micros()))
     if layer.clip != @target { layer.weight = faded(layer.weight, @fade_left, left) }
   }
 
-  @layers.retain(layer => layer.weight > 0)
   spec showing = @layers
-  prove are_distinct(showing)
-  prove showing.sum(layer => layer.weight) <= whole_weight
-  prove if left == 0s {
-    every layer in showing { layer.clip == @target }
-  }
-
   prove every n in 0..=showing.size { 0 <= showing[..n].sum(layer => layer.weight) <= whole_weight }
   lost = whole_weight - @layers.sum(layer => layer.weight)
-  if @layers.find_where(layer => layer.clip == @target) is some(index) {
-    @layers[index].weight += lost
-  } else if lost != 0 {
-    @layers.push(Layer { clip: @target, weight: lost })
-  }
-
+  @layers[@target_layer()].weight += lost
   @fade_left = left
 }

@@ -8,7 +8,7 @@ import ./gait { Stride, foot_of, whole_step }
 import ./ladder { Stance, Tempo }
 import ./library { Library }
 import ./mix { Layer, Mix, are_whole, fades_add_up }
-import ./parts { Part, all_fit, parts_of, share_of }
+import ./parts { Part, all_fit, is_showing, parts_of }
 import ./route { Route, Source }
 import ./sampler { Sampler, sample_layers }
 import ./transform { Link, Transform }
@@ -112,6 +112,7 @@ pub fn Motion.advance(
     @mix.has_faded(old @mix.layers, old @mix.fade_left, elapsed, 1) and @mix.shows_target()
   }
 
+  claim if @mix.fade_left > 0s { @mix.shows_all(old @mix.layers) }
   claim if elapsed > 0s and @mix.fade_left == 0s {
     @mix.layers is [only] and only.clip == @mix.target
   }
@@ -122,7 +123,7 @@ pub fn Motion.advance(
     @routes = List.filled(library.skeleton.bones.size, Route.at(shown))
   }
 
-  if library.blend_at(@mix.target) is some(blend) and @mix.weight_of(@mix.target) == 0 {
+  if library.blend_at(@mix.target) is some(blend) and not @mix.shows(@mix.target) {
     @tempos[blend] = library.blends[blend].first_tempo(speed)
   }
 
@@ -146,13 +147,12 @@ fn Motion.play(edit self, library: Library, span: Span, speed: F32, edit events:
   claim @is_playable(library), @mix.shows_target(), @mix.adds_just_target(old @mix.layers)
   claim identical(@routes, old @routes)
   claim @mix.has_faded(old @mix.layers, old @mix.fade_left, span.duration(), 1)
+  claim if @mix.fade_left > 0s { @mix.shows_all(old @mix.layers) }
   claim if @mix.fade_left == 0s { @mix.layers is [only] and only.clip == @mix.target }
   claim stays_heard_once(old events.footfalls, old @stride.step, events.footfalls, @stride.step)
   claim if are_from_clips(old events.cues) { are_from_clips(events.cues) }
 
-  // Even in a span of 1 µs, a new target has to be showing by the middle, or it wouldn't play.
-  is_showing = @mix.weight_of(@mix.target) > 0
-  first_half = max(span.duration() / 2, if is_showing { 0s } else { 1us })
+  first_half = span.duration() / 2
   @mix.fade(first_half)
   spec middle = @mix
   var now = span.from
@@ -180,7 +180,7 @@ fn Motion.play(edit self, library: Library, span: Span, speed: F32, edit events:
 fn Motion.forget_hidden_clips(edit self, library: Library) {
   proved require library.can_play(@mix.layers, @tempos)
 
-  @playheads.retain(playhead => share_of(playhead.clip, @mix, @tempos, library) > 0.0)
+  @playheads.retain(playhead => is_showing(playhead.clip, @mix, @tempos, library))
 }
 
 // Returns how long the shares in every blend that's showing go on changing evenly, up to `longest`.

@@ -56,6 +56,16 @@ pub fn share_of(number: Int, mix: Mix, tempos: [Tempo], library: Library) -> F64
   total
 }
 
+// Whether a clip is showing, alone or through a blend, even if its share has been rounded to 0.
+pub fn is_showing(clip: Int, mix: Mix, tempos: [Tempo], library: Library) -> Bool {
+  proved require library.can_play(mix.layers, tempos)
+
+  mix.layers.any(layer => match library.blend_at(layer.clip) {
+    some(blend) => library.blends[blend].share_of(clip, tempos[blend].pace) > 0.0
+    none => layer.clip == clip
+  })
+}
+
 // Returns the clips that show during a stretch of a span, in which the paces change evenly. The mix
 // is as it is in the middle of the span. `tempos` has each blend's at the start of the stretch.
 pub fn parts_of(
@@ -81,7 +91,7 @@ pub fn parts_of(
     blend = library.blend_at(layer.clip) else {
       parts.push(Part {
         clip: layer.clip,
-        weight: mix.share_after(layer, (from + to) / 2.0),
+        weight: layer.share_after(mix.target, mix.fade_left, (from + to) / 2.0),
         speed,
       })
 
@@ -92,7 +102,11 @@ pub fn parts_of(
     first = tempos[blend].pace
     last = ladder.pace_after(first, speed, stretch.duration())
     lower = ladder.lower_point((first + last) / 2.0)
-    fade = Ramp { from: mix.share_after(layer, from), to: mix.share_after(layer, to) }
+    fade = Ramp {
+      from: layer.share_after(mix.target, mix.fade_left, from),
+      to: layer.share_after(mix.target, mix.fade_left, to),
+    }
+
     upper = Ramp { from: ladder.upper_share(lower, first), to: ladder.upper_share(lower, last) }
     for i, share in [upper.rest(), upper] {
       invariant all_fit(parts, library)

@@ -350,3 +350,12 @@ test "a blend keeps its pace however many fades away from it are interrupted, un
   expect character.go(400, 4.0, tick).distance.is_near(distance, 0.001)
   expect character.weight(run).is_near(weight, 0.001)
 }
+
+test "a gait keeps its time and reports its markers, however faint it gets" {
+  assets = Assets { ..pacer_assets(), blends: [blend_of([(idle, 0.0), (run, 1000.0)])] }
+  there = Transition { from: none, to: idle, fade: 300ms }
+  back = Transition { from: idle, to: moving, priority: 1, fade: 300ms }
+  var fading = pacer(walk, [there, back], assets), plain = pacer(walk)
+  (heard, expected) = (fading.go(280_000, 1.4, 280ms), plain.go(280_000, 1.4, 280ms))
+  expect heard.footfalls == expected.footfalls and heard.cues == expected.cues
+}
