@@ -145,6 +145,38 @@ test "a cut lets a later gesture choose its side again, even if the play was alr
   expect character.is_at(-80.0)
 }
 
+fn reaching_back() -> Gesture {
+  Gesture { ..wave([(0, -160.0)]), duration: 3s, fade_in: 400ms, fade_out: 0s }
+}
+
+test "a play that ends in a cut lets a later one choose its side again, however it was stopped" {
+  lower = Gesture { ..wave([(0, 100.0)]), duration: 1s, fade_in: 0s, fade_out: each(0s, 1ms) }
+  var character = fading([stepping(still(0.0))], 0s, [lower, reaching_back()])
+  character.play(0)
+  for _ in 0..900 { character.tick(1ms, 1.4) }
+  if each(some(400ms), some(0s), none) is some(fade) { character.stop(0, fade) }
+  character.play(1)
+  for _ in 0..200 { character.tick(1ms, 1.4) }
+  expect character.is_at(-80.0)
+}
+
+test "a cut lets a gesture choose its side again, even to the clip of a fade that was under way" {
+  transitions: List<Transition> = [
+    Transition { from: 0, to: 1, min_speed: 1.0, max_speed: 2.0, fade: 1s },
+    Transition { from: 2, to: 1, min_speed: 1.0, max_speed: 2.0, fade: 0s },
+    Transition { from: 1, to: 2, min_speed: 2.0, fade: 1s },
+  ]
+
+  clips: List<Clip> = [still(100.0), still(0.0), still(100.0)]
+  rig = Rig.new(Assets { bones: chain(1), clips, transitions, gestures: [reaching_back()] })
+  var character = Character.new(rig, 0)
+  character.play(0)
+  character.glide(199, 1.4)
+  character.tick(each(0s, 1us), 2.0)
+  character.tick(1ms, 1.4)
+  expect character.is_at(-80.0)
+}
+
 test "a fade back to a clip that's still showing takes the shorter way from what's shown" {
   var character = fading([still(0.0), still(150.0), still(300.0)], 1s)
   character.glide(950, 1.0)
