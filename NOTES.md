@@ -14,7 +14,8 @@
 4. A transition starts from the pose that's on the screen, even in the middle of another.
 5. A gesture never changes the local pose of a bone outside its mask.
 6. A bad asset or a bad tick is refused, changes nothing, and doesn't crash the game.
-7. No bone snaps in a fade or a blend, however abruptly the speed changes, within README.md's limits.
+7. Away from cuts and keyed jumps, no bone snaps in a fade or a blend, however abruptly the speed
+   changes, within README.md's limits.
 8. Once a fade or a gesture has ended, it leaves no trace in the pose.
 9. Once its pace has settled, a blend that's showing alone covers just the ground that the speed asks
    for, unless it counts that speed as 0 (README.md).
@@ -65,7 +66,7 @@
   unevenly. From one key to the next, a bone takes the shorter way around.
 - A fade picks its way around at the end of the first tick that shows it. A fade that interrupts
   another picks its own, and so do a gesture's fade out and a stop that brings a play's end nearer. One
-  that's over within a tick is a cut.
+  that's over within a tick is a cut. A change in a blend's pace is never one, however quick it is.
 - While the gaits' weights are changing, the length of the ticks slightly affects when the feet land.
 - A new character's pace is its blend's first speed. Any other blend takes its pace from the speed of
   the first tick that shows it, which is never a tick of no time. One that's still showing keeps its

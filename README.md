@@ -85,7 +85,8 @@ It prints `right`, `left`, `right` and then `4.0 m, with the arm at 1.0`.
 - **A gesture** plays once, on just the bones in its mask, over any gestures that began earlier.
 - **A fade turns a bone** by the shorter way from what's shown, and keeps to that side even if the
   clips or gestures then move more than half a turn apart. Cuts and keyed jumps still jump, and one
-  of more than 60° lets the fade choose its side again.
+  of more than 60° lets the fade choose its side again. So does any such cut beneath a gesture that's
+  fading, however it came about.
 - **Cues** are markers other than footfalls. Every clip and gesture that's showing reports its own,
   except that a blend's gaits take turns (below).
 - **Errors** are thrown as `blend::Error`. A tick is refused if its time or speed is negative, its
@@ -221,8 +222,10 @@ Random games on random rigs compare these with plain models:
 - A lone blend's rotations, and the way that it takes with stepped keys. Smooth wheels have fixed cases.
 
 Other tests cover:
-- That no bone snaps, and that one keeps its side within the limits above. Jumps that let a fade
+- That no bone snaps, and that one keeps its side within the limits above. Keyed jumps that let a fade
   choose its side again have only fixed cases, and a random test that the rotation stays valid.
+- That a gesture that's fading in chooses its side again after just the large cuts, in random games
+  with still poses.
 - That the ticks' lengths don't affect the weights or the distance, however many fades are interrupted.
 - That a settled blend covers the ground that the speed asks for, or stands if that's too slow.
 - That the clips and the other gestures report just the same cues after a stop.

@@ -99,8 +99,10 @@ pub fn Overlay.apply(
 
   // The fade in has still ended if one tick passes over all of the time at full weight.
   skips_hold = playing.stop is none and time - elapsed < @fade_in <= @duration - @fade_out < time
+  is_cut_off = @is_cut_off(playing, elapsed)
   for i, BoneCurve { bone, curve } in @curves {
     edit route = playing.routes[i]
+    if is_cut_off { route.interrupt() }
     var sources = [
       Source { id: beneath, weight: 0.0, transform: pose[bone], link: links[bone] },
       Source { id: own, weight: 1.0, transform: curve.sample(time), link: curve.link },
@@ -111,6 +113,17 @@ pub fn Overlay.apply(
     links[bone] = route.follow(sources, heading(route, sources))
     if is_showing { pose[bone] = route.blend(sources) }
   }
+}
+
+// Whether a stopped play has come to its own end in a cut, rather than by its stop's fade.
+fn Overlay.is_cut_off(self, playing: Playing, elapsed: Duration) -> Bool {
+  stop = playing.stop else return false
+  (tick_start, stop_end) = (playing.time - elapsed, playing.time + stop.left)
+  skips_fade_out = tick_start <= @duration - @fade_out and playing.time >= @duration
+
+  // A stop that's over within the tick is no fade either.
+  has_faded = stop_end <= @duration and stop_end - stop.fade < tick_start
+  skips_fade_out and stop.weight > 0.0 and not has_faded
 }
 
 pub fn Overlay.has_time_left(self, playing: Playing) -> Bool {

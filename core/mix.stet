@@ -23,8 +23,14 @@ pub data Layer {
   unrounded: F64,
 } where faintest <= unrounded <= 1.0
 
-// `target` is the clip that the character is in, or is fading to.
-pub data Mix { layers: List<Layer>, target: Int, fade_left: Duration = 0s } where fade_left >= 0s
+pub data Mix {
+  layers: List<Layer>,
+  // The clip that the character is in, or is fading to.
+  target: Int,
+  fade_left: Duration = 0s,
+  // Whether the fade has yet to show. After ticks of no time, it may have the last one's target.
+  is_new: Bool = false,
+} where fade_left >= 0s
 
 // Whether each clip that's showing has just one layer, and their weights add up to the whole.
 pub spec fn are_whole(layers: [Layer]) -> Bool {
@@ -117,7 +123,7 @@ pub fn Mix.head_for(edit self, clip: Int, fade: Duration) {
   claim @layers == old @layers, @target == clip
   claim @fade_left == if clip == old @target { old @fade_left } else { fade }
 
-  if clip != @target { (@target, @fade_left) = (clip, fade) }
+  if clip != @target { (@target, @fade_left, @is_new) = (clip, fade, true) }
 }
 
 // Returns what remains of an outgoing clip's weight, when a fade that had `before` left to run now
@@ -171,5 +177,5 @@ pub fn Mix.fade(edit self, elapsed: Duration) {
   prove every n in 0..=showing.size { 0 <= showing[..n].sum(layer => layer.weight) <= whole_weight }
   lost = whole_weight - @layers.sum(layer => layer.weight)
   @layers[@target_layer()].weight += lost
-  @fade_left = left
+  (@fade_left, @is_new) = (left, false)
 }

@@ -118,6 +118,10 @@ pub fn Motion.advance(
   }
 
   if elapsed == 0s { return }
+  if @mix.is_new {
+    for edit route in @routes { route.interrupt() }
+  }
+
   shown = @mix.layers[0].clip
   if @routes.is_empty() and shown != @mix.target {
     @routes = List.filled(library.skeleton.bones.size, Route.at(shown))

@@ -177,6 +177,27 @@ test "a cut lets a gesture choose its side again, even to the clip of a fade tha
   expect character.is_at(-80.0)
 }
 
+test "a fade picks its own way, even if only a tick of no time came between it and the last" {
+  drifting = looping(3s, [(0, 170.0), (50, 230.0), (2000, 230.0)])
+  var character = fading([still(0.0), drifting], 1s)
+  character.glide(100, 1.0)
+  character.tick(each(0s, 1us), 0.0)
+  character.glide(900, 1.0)
+  expect 230.0 < degrees_of(character.frame().pose[0]) < 250.0
+}
+
+test "a long tick that ends a stop's fade isn't a cut, even at the play's own end" {
+  lower = Gesture { ..wave([(0, 100.0)]), duration: 1s, fade_in: 0s, fade_out: 0s }
+  var character = fading([still(0.0)], 0s, [lower, reaching_back()])
+  character.play(0)
+  character.tick(900ms, 0.0)
+  character.stop(0, each(90ms, 100ms))
+  character.play(1)
+  character.tick(1ms, 0.0)
+  character.tick(199ms, 0.0)
+  expect character.is_at(100.0)
+}
+
 test "a fade back to a clip that's still showing takes the shorter way from what's shown" {
   var character = fading([still(0.0), still(150.0), still(300.0)], 1s)
   character.glide(950, 1.0)
