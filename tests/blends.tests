@@ -301,6 +301,15 @@ test "a cue on a footfall belongs to the step that ends there" {
   expect events.cues == [Cue { id: 7, source: :clip(walk), after: events.footfalls[0].after }]
 }
 
+test "a sound that ends and begins again on each lap does so in that order" {
+  var assets = pacer_assets()
+  assets.clips[walk].cues = [CueMarker { at: 999_999us, id: 2 }, CueMarker { at: 0s, id: 1 }]
+  (speed, laps) = each((F32(1.4), 2), (F32(2.8), 4), (F32(4.0), 6))
+  var character = pacer(walk, [], assets)
+  events = character.go(2200, speed, each(1ms, 2200ms))
+  expect events.cues.map(cue => cue.id) == List.filled_by(2 * laps, i => 2 - i % 2)
+}
+
 test "a gait that shows alone and through a blend reports each cue once" {
   var leading = pacer(walk, [into_blend(2s)]), following = copy leading
   expect leading.go(400, 2.0).cues.map(cue => cue.source) == [Source.clip(walk)]
