@@ -4,6 +4,7 @@
 import random { Rng }
 import ../blend { Character, Frame, Rig, max_repeats }
 import ../core/clip { Clip }
+import ../core/events { CueMarker }
 import ../core/gait { Foot }
 import ../core/library { Assets }
 import ../core/samples { left, right }
@@ -19,11 +20,14 @@ const game_length = 5s
 // A gait takes this many hundredths of its own time. Each makes a speed that an F32 holds exactly.
 const paces = [25, 50, 100, 125, 200]
 
+fn start_of(clip: Clip) -> Duration {
+  lefts = clip.footfalls.filter(marker => marker.foot == :left)
+  lefts.map(marker => marker.at % clip.duration).min() else 0s
+}
+
 // Returns each marker that's crossed in the game, and when.
 fn schedule(clip: Clip, pace: Int) -> List<Due> {
-  lap = clip.duration
-  lefts = clip.footfalls.filter(marker => marker.foot == :left)
-  start = lefts.map(marker => marker.at % lap).min() else 0s
+  (lap, start) = (clip.duration, start_of(clip))
   markers = clip.footfalls.map(marker => Due { at: marker.at % lap, sound: :footfall(marker.foot) })
     + clip.cues.map(marker => Due { at: marker.at % lap, sound: :cue(marker.id) })
 
@@ -88,6 +92,38 @@ test "each marker is heard in just the tick that reaches it" (seed: u32) {
     expected = due.filter(marker => now < marker.at <= end).map(marker => marker.sound)
     expect heard.map(sound => "{sound}").sorted() == expected.map(sound => "{sound}").sorted()
     now = end
+  }
+}
+
+test "at any speed, a clip's cues come around in the order of their times, and then of their ids" (
+  seed: u32,
+) {
+  var rng = random.new(seed), clip = copy any_game(seed).assets.clips[0]
+  clip.tracks.clear()
+
+  // The cues crowd around the end of the loop, and around each footfall.
+  lap = clip.duration
+  for center in clip.footfalls.map(marker => marker.at) + [lap] {
+    for _ in 0..3 {
+      at = (center + lap + (rng.below(5) - 2) * 1us) % lap
+      clip.cues.push(CueMarker { at, id: rng.below(100) })
+    }
+  }
+
+  // A cue at the point where the clip begins to play comes last.
+  order = Set.of(clip.cues.map(cue => ((cue.at + lap - start_of(clip) - 1us) % lap, cue.id)))
+    .keys()
+    .sorted()
+
+  var character = any_start(edit rng, clip), heard = 0
+  while heard < 5 * order.size {
+    // In the shortest ticks, a gait plays whole laps in a microsecond.
+    micros = 1 << rng.below(21)
+    character.tick(micros * 1us, F32(5e6 * rng.float()) / F32(micros))
+    for cue in character.frame().cues {
+      expect cue.id == order[heard % order.size].1
+      heard += 1
+    }
   }
 }
 
