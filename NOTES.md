@@ -41,7 +41,7 @@
   0. In averaging the steps' lengths, a fade gives nothing a weight below 1e-100.
 - A marker at the very end of a tick belongs to that tick. One that's at both ends of a loop counts
   once.
-- A clip's cues at the same time are reported in order of id, and those with the same id count once. A
+- Cues at the same time in a clip are reported in order of id, and those with the same id count once. A
   gesture's are all reported, as they're listed.
 - Whether a tick is too far goes by the rig's shortest gait and its shortest loop with cues, even if
   they aren't showing. While a blend with a standing clip is showing or being faded to, the speed

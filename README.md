@@ -88,7 +88,8 @@ It prints `right`, `left`, `right` and then `4.0 m, with the arm at 1.0`.
   of more than 60° lets the fade choose its side again. So does any such cut beneath a gesture that's
   fading, however it came about.
 - **Cues** are markers other than footfalls. Every clip and gesture that's showing reports its own,
-  except that a blend's gaits take turns (below).
+  except that a blend's gaits take turns (below). A clip's cues come in the order in which they're
+  crossed, even when their reported times are equal.
 - **Errors** are thrown as `blend::Error`. A tick is refused if its time or speed is negative, its
   speed isn't finite, or it could cover more than 100,000 steps, or as many laps of a loop with cues.
 - **Threads.** A rig and its characters share memory, so use them from one thread at a time. Give
@@ -228,6 +229,7 @@ Other tests cover:
   with still poses.
 - That the ticks' lengths don't affect the weights or the distance, however many fades are interrupted.
 - That a settled blend covers the ground that the speed asks for, or stands if that's too slow.
+- That a clip's cues come in the order in which they're crossed.
 - That the clips and the other gestures report just the same cues after a stop.
 - Which other assets are refused, and which ticks are too far.
 - That a call ends, and the C++ classes.

@@ -274,6 +274,8 @@ export fn Character.tick(edit self, elapsed: Duration, speed: F32) fails Refusal
   if elapsed == 0s { return }
   @motion.advance(@library, elapsed, speed, edit @events)
   advance_gestures(edit @gestures, @library.gestures, elapsed, edit @events.cues)
+
+  // The sort is stable, so a clip's cues stay in the order that they were crossed.
   @events.cues.sort_by(cue => cue.after)
   write_pose(@library, edit @motion, edit @gestures, elapsed, edit @pose)
 }

@@ -84,8 +84,8 @@ pub fn Loop.time_in_step(self, stride: Stride) -> Duration? {
   @time_after(step.start, step.played(stride.progress))
 }
 
-// Reports the cues that are crossed as `played` of the clip goes by during the span. One that's
-// exactly at `from` belongs to the stretch before. `clip` is this clip's number.
+// Reports the cues that are crossed as `played` of the clip goes by during the span, in order. One
+// that's exactly at `from` belongs to the stretch before. `clip` is this clip's number.
 pub fn Loop.cross_cues(
   self,
   clip: Int,
@@ -98,13 +98,17 @@ pub fn Loop.cross_cues(
 
   claim if are_from_clips(old cues) { are_from_clips(cues) }
 
-  lap = @duration.micros()
-  for marker in @cues {
-    var ahead = (marker.at.micros() - from.micros() - 1).floor_mod(lap) + 1
-    while ahead <= played.micros() {
+  // A loop without cues may have any number of laps in a tick.
+  if @cues.is_empty() { return }
+  var lap_start = -from.micros()
+  while lap_start <= played.micros() {
+    for marker in @cues {
+      ahead = lap_start + marker.at.micros()
+      if not 0 < ahead <= played.micros() { continue }
       after = span.at(F64(ahead) / F64(played.micros()))
       cues.push(Cue { id: marker.id, source: :clip(clip), after })
-      ahead += lap
     }
+
+    lap_start += @duration.micros()
   }
 }
