@@ -1,10 +1,7 @@
 # Notes
 
 ## Open questions about the spec
-- **What should a stopped play weigh if it isn't at full weight?** The ticket says the share of the
-  stop's time that's left. That would snap a bone (rule 7) if the play is fading in, fading out or
-  already stopped, or if the stop outlasts it. So today that share is multiplied by the weight that the
-  play had at the stop, and the play never weighs more than it would have without the stop.
+None.
 
 ## Rules that must always hold
 1. Each footfall is heard exactly once, in a fade or a blend of any number of clips, and even when a
@@ -67,6 +64,7 @@
 - A fade picks its way around at the end of the first tick that shows it. A fade that interrupts
   another picks its own, and so do a gesture's fade out and a stop that brings a play's end nearer. One
   that's over within a tick is a cut. A change in a blend's pace is never one, however quick it is.
+- After a stop that outlasts it, a gesture's own fade out keeps to the way that the stop's fade took.
 - While the gaits' weights are changing, the length of the ticks slightly affects when the feet land.
 - A new character's pace is its blend's first speed. Any other blend takes its pace from the speed of
   the first tick that shows it, which is never a tick of no time. One that's still showing keeps its

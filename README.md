@@ -78,11 +78,15 @@ It prints `right`, `left`, `right` and then `4.0 m, with the arm at 1.0`.
 - **Distance** is the speed times the time, scaled by the gaits' share of the pose.
 - **A transition** is eligible if its `from` is empty or is the clip that the character is in or
   fading to, and `min_speed <= speed < max_speed`. The highest priority wins, and the first listed
-  wins a tie. If the winner leads to the present clip, the character stays there.
+  wins a tie. If the winner leads to the present clip, the character stays there. So a winner doesn't
+  change a fade that's already heading for its clip, whatever its priority.
+- **Two transitions that lead back and forth** at the same speed are taken in turn, and hold a
+  character halfway. If their fades differ, it's nearer to the end of the quicker one.
 - **A clip or blend that's fading out** counts as showing, however faint it gets, until some fade away
   from it runs its full time, or there's a cut. Until then it keeps its pace and its time, and reports
   its markers.
-- **A gesture** plays once, on just the bones in its mask, over any gestures that began earlier.
+- **A gesture** plays once, on just the bones in its mask, over any gestures that began earlier. One
+  whose fades overlap never shows in full.
 - **A fade turns a bone** by the shorter way from what's shown, and keeps to that side even if the
   clips or gestures then move more than half a turn apart. Cuts and keyed jumps still jump, and one
   of more than 60° lets the fade choose its side again. So does any such cut beneath a gesture that's
@@ -110,8 +114,10 @@ A stop takes every play of that gesture that's under way. Each reports no more c
 ends when the stop's time is up, or sooner if it would have anyway. Meanwhile its keys go on playing,
 and it keeps its place among the other gestures. A time of 0 is a cut. A later play runs in full.
 - **Its weight** is the share of the stop's time that's left, times the weight that it had at the
-  stop. It's never more than it would have been without the stop. So a stop in the middle of a fade,
-  or one that outlasts the gesture, doesn't snap a bone.
+  stop. It's never more than it would have been without the stop. So a stop in the middle of a fade
+  doesn't snap a bone.
+- **A stop that outlasts the gesture** gives way to the gesture's own fade out. If there's none, the
+  gesture still ends in a cut.
 - **Errors.** A stop is refused if the gesture doesn't exist or the time is negative, whether or not
   anything is playing. Stopping a gesture that isn't under way does nothing.
 
@@ -140,6 +146,8 @@ character.tick(1s, 2.7f);  // The walk and the run now weigh 0.5 each, and the b
   as 0,** for its pace, distance, footfalls and cues, and for whether a tick is too far. So a character
   whose speed dies away comes to stand. This is a deliberate exception to covering the ground that the
   speed asks for. Transitions, gaits that show by themselves, and other blends get the true speed.
+- **A speed that flickers loses distance** in a blend, since the pace can't follow it, so a game should
+  smooth its speed. Above, a minute of 16 ms ticks at 2.8 and 0 in turn covers 2.88, and not 84.
 - **Cues.** The gait whose speed is nearest the pace as a step begins *leads* that step. While any of
   its gaits shows, a blend reports its leader's cues, and no other gait's. A standing clip reports its
   own while it shows.
@@ -186,11 +194,11 @@ only tested. So is working out a pose from the keys, times and weights, and so a
 - **No jump.** A tick of no time leaves the pose and the weights exactly as they were, even if it
   takes a transition. So does beginning or stopping a gesture. That the pose then moves smoothly is
   only tested.
-- **Fades.** A fade lasts as long as the transition that won says. Each tick shrinks the other clips and
-  blends from their present weights, in proportion to the time that's left, to within two parts in
-  2^32. The weights add up to the whole, with each blend counted as one item. Nothing stops showing
-  until a fade's time is up. That it goes on playing meanwhile is only tested, and so is how a blend
-  shares its weight among its clips.
+- **Fades.** A fade lasts as long as the transition that began it says. Each tick shrinks the other
+  clips and blends from their present weights, in proportion to the time that's left, to within two
+  parts in 2^32. The weights add up to the whole, with each blend counted as one item. None of these
+  items stops showing until a fade's time is up. That it goes on playing meanwhile is only tested, and
+  so is how a blend shares its weight among its clips.
 - **Blends.** A blend passes its check just if its acceleration and points are as Assets says above.
   That an error names the right blend is only tested. A pace stays within its points' speeds. Two
   characters that show just the same blend and no gesture, at the same pace and with the same times in

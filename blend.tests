@@ -144,6 +144,28 @@ test "a winning transition to the present clip keeps the character there" {
   expect character.weight(walk) == 1.0
 }
 
+test "a winning transition doesn't change a fade that's already heading for its clip" {
+  var assets = walker_assets()
+  assets.transitions.push(Transition { from: none, to: run, min_speed: 6.0, priority: 9, fade: 0s })
+  var character = Character.new(Rig.new(assets), walk)
+  character.tick(100ms, 3.0)
+  character.tick(100ms, 7.0)
+  expect character.weight(run).is_near(0.25, 1e-6)
+}
+
+test "two transitions that lead back and forth at the same speed hold a character between clips" {
+  (fade_back, weight) = each((300ms, 0.5), (100ms, 0.25))
+  var assets = walker_assets()
+  assets.transitions = [
+    Transition { from: walk, to: run, min_speed: 2.0, priority: 1, fade: 300ms },
+    Transition { from: run, to: walk, max_speed: 2.5, fade: fade_back },
+  ]
+
+  var character = Character.new(Rig.new(assets), walk)
+  for _ in 0..10_000 { character.tick(1ms, 2.2) }
+  expect character.weight(run).is_near(weight, 0.002)
+}
+
 test "a transition with no fade is a cut, as soon as any time passes" {
   var assets = walker_assets()
   assets.transitions = [Transition { from: idle, to: run, fade: 0s }]

@@ -164,6 +164,16 @@ test "a blend with no standing clip slows down with the speed, and stops with it
   expect character.go(1000, 0.0) == Events {} and character.weight(walk) == 1.0
 }
 
+test "a speed that flickers loses distance in a blend, but not in a gait" {
+  (start, expected) = each((walk, 84.0), (moving, 2.88))
+  var character = pacer(start), distance = 0.0
+  for tick in 0..3750 {
+    distance += character.go(16, if tick % 2 == 0 { 2.8 } else { 0.0 }, 16ms).distance
+  }
+
+  expect distance.is_near(expected, 0.001)
+}
+
 test "a character that eases to a stop comes to stand, and its footfalls end" {
   var character = pacer(moving), speed: F32 = 1.4, footfalls = List<Footfall>()
   _ = character.go(150 * 16, speed, 16ms)

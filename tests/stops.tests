@@ -162,6 +162,14 @@ test "a stop that outlasts the play gives way to its own fade out, but still sil
   expect scene.cues == [(500, 1), (600, 2)]
 }
 
+test "a stop that outlasts a play with no fade out still ends in a cut" {
+  var assets = waver_assets()
+  assets.gestures[point].fade_out = 0s
+  var scene = playing([point], assets)
+  scene.stop_at(1900, point, 400ms)
+  scene.expect_arm([(1999, 7.525), (2000, 0.0)])
+}
+
 test "a second stop that ends sooner carries on from the weight that's left" {
   var scene = wave_stopped_at(500, 400ms)
   scene.stop_at(700, wave, 100ms)

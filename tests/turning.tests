@@ -132,6 +132,16 @@ test "a gesture that's stopped as it fades in never gets to its middle, even in 
   expect character.is_at(110.0)
 }
 
+test "after a stop that outlasts it, a gesture's own fade out keeps to the stop's way" {
+  var character = gesturing(still(0.0), wave([(400, 0.0), (800, 110.0), (1200, 220.0)]))
+  character.play(0)
+  character.glide(400, 0.0)
+  (is_stopped, degrees) = each((false, F32(-70.0)), (true, F32(110.0)))
+  if is_stopped { character.stop(0, 10s) }
+  character.glide(1050, 0.0)
+  expect character.is_at(degrees)
+}
+
 test "a cut lets a later gesture choose its side again, even if the play was already fading out" {
   lower = Gesture { ..wave([(0, 90.0)]), fade_out: each(300ms, 1200ms) }
   upper = Gesture { ..wave([(0, 200.0)]), fade_in: 400ms }
