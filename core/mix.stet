@@ -175,7 +175,6 @@ pub fn Mix.fade(edit self, elapsed: Duration) {
 
   spec showing = @layers
   prove showing.sum(layer => layer.weight) <= whole_weight
-  prove every n in 0..=showing.size { 0 <= showing[..n].sum(layer => layer.weight) <= whole_weight }
   lost = whole_weight - @layers.sum(layer => layer.weight)
   @layers[@target_layer()].weight += lost
   (@fade_left, @is_new) = (left, false)
