@@ -36,6 +36,8 @@ None.
 - After a stop, the stride resumes where it left off, so the feet always alternate.
 - Footfalls are reported while any gait is showing, however faintly, even if its weight is reported as
   0. In averaging the steps' lengths, a fade gives nothing a weight below 1e-100.
+- A cue's reported time is only as fine as a microsecond of its clip, which can take much longer than
+  that if a gait is barely moving.
 - A marker at the very end of a tick belongs to that tick. One that's at both ends of a loop counts
   once.
 - Cues at the same time in a clip are reported in order of id, and those with the same id count once. A

@@ -20,7 +20,7 @@ fn rank(source: Source) -> Int {
   }
 }
 
-fn expect_events(frame: Frame, heard: Heard, speed: F32) {
+fn expect_events(frame: Frame, heard: Heard) {
   expect frame.distance.is_near(heard.distance, 1e-7)
   expect frame.footfalls.map(footfall => footfall.foot) == heard.footfalls.map(((foot, _)) => foot)
   for i, (_, after) in heard.footfalls {
@@ -32,9 +32,9 @@ fn expect_events(frame: Frame, heard: Heard, speed: F32) {
   expected = heard.cues.sorted_by(cue => (rank(cue.source), cue.id, cue.after))
   expect cues.map(cue => (cue.source, cue.id)) == expected.map(cue => (cue.source, cue.id))
   for i, cue in cues {
-    // A clip's time is in whole microseconds, each of which is long at a creeping speed.
-    grain = if 0.0 < speed < 0.1 { expected[i].grain } else { 0.0 }
-    expect ms_of(cue.after).is_near(expected[i].after, 0.1 + grain)
+    // A clip's time is in whole microseconds, each of which is long if a gait is barely moving.
+    // The stride's own rounding adds a little to that.
+    expect ms_of(cue.after).is_near(expected[i].after, max(0.1, 1.1 * expected[i].grain))
   }
 }
 
@@ -114,6 +114,10 @@ test "a standing clip begins again if one fade hides it just as a blend shows it
   compare_with_model(any_game_with_blends(16388))
 }
 
+test "a gait's cue is on time if just a faint blend keeps the stride moving" {
+  compare_with_model(any_game_with_blends(2299241975).restless(2299241975))
+}
+
 fn compare_with_model(game: Game) {
   var character = game.character(), model = Playback.new(game.assets, game.first_clip)
   for action in game.actions {
@@ -121,7 +125,7 @@ fn compare_with_model(game: Game) {
     match action {
       :play(gesture) => model.play(gesture)
       :stop(gesture, ms) => model.stop(gesture, ms)
-      :tick(ms, speed) => expect_events(character.frame(), model.tick(ms, speed), speed)
+      :tick(ms, speed) => expect_events(character.frame(), model.tick(ms, speed))
     }
 
     expect character.frame().clip == model.target
