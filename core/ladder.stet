@@ -211,7 +211,7 @@ pub fn Ladder.first_tempo(self, speed: F32) -> Tempo {
 // All that a blend's pose depends on: two neighboring points, and the times in their clips.
 pub data Stance { lower: Int, upper_share: F64, lower_time: Duration, upper_time: Duration }
 
-pub fn Ladder.sample(self, clips: [Loop], bone: Int, stance: Stance) -> Transform {
+pub simd fn Ladder.sample(self, clips: [Loop], bone: Int, stance: Stance) -> Transform {
   proved require 0 <= bone < @sides.size, 0 <= stance.lower < @points.size - 1
   proved require every point in @points {
     0 <= point.clip < clips.size and bone < clips[point.clip].curves.size

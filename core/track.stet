@@ -100,7 +100,7 @@ pub fn Curve.chord_from(self, time: Duration, longest: Duration) -> (Chord, Dura
 }
 
 // Most clips are baked at an even rate, and for those, a guess saves a binary search.
-fn Curve.first_key_after(self, time: Duration) -> Int {
+inline fn Curve.first_key_after(self, time: Duration) -> Int {
   last = @keys.size - 1
   if time < @keys[0].at { return 0 }
   if time >= @keys[last].at { return last + 1 }
