@@ -157,7 +157,8 @@ character.tick(1s, 2.7f);  // The walk and the run now weigh 0.5 each, and the b
 - **Stepped keys.** If two neighboring points pass half a turn apart only by keyed jumps of more than
   60°, the bone takes the shorter way throughout. If they also pass it between such jumps, however
   briefly, it keeps to one side as above. Gaits are compared in step, and any moment of a standing clip
-  is compared with any of its neighbor.
+  is compared with any of its neighbor. For a bone with such jumps, that slows the making of a rig: a
+  stand and a walk take about 0.4 ms with 300 keys each, and 4 s with 30,000.
 - **A bone that turns right around** has no side to keep, so next to such a clip **it takes the shorter
   way at each moment.** That means a track that ends each lap one turn from where it began, or any odd
   number of turns, with each keyed jump counted by its shorter way.

@@ -40,7 +40,7 @@ The cases have one bone, at rest at 0°, with angles about z. Ticks are 1 ms at 
 says otherwise. The clips have no tracks. The *stand* lasts 2 s. The *walk* covers 1.4 in 1 s, and the
 *run* 2.8 in 700 ms, each in two even steps. The *blend* is README's, and gestures play over the walk.
 
-### Bugs found, not yet fixed
+### Bugs found, both since fixed
 1. **After many interrupted fades, the ticks' lengths change the weights and the distance.**
    - Input: transitions lead from any clip to the stand below speed 1, to the walk from 1 to below 2,
      and to the blend from 2 up. Each fades for 300 ms. Start in the blend. Tick for 280 ms at each of
@@ -99,7 +99,7 @@ these gaps.
 ## 2027-01-06: third review, where the second didn't look
 The cases use the second review's bone, ticks, clips and blend. The code hasn't changed since then.
 
-### Bugs found, not yet fixed
+### Bugs found, both since fixed
 1. **In a blend, a bone with large stepped keys goes the long way around, and points backward.**
    - Input: the walk holds the bone at 100° for its first step and at −100° for its second. Its keys
      are 100° at 0 and 500 ms, and −100° at 500 ms and 1 s. Start in the blend, and tick at speed 0.7,
