@@ -1,12 +1,13 @@
 // Plays the pacer's blend of standing, walking and running.
 
 import ../blend { Character, Rig, max_repeats }
-import ../core/events { Cue, CueMarker, Events, Footfall, Source }
+import ../core/events { Cue, CueMarker, Events, Source }
 import ../core/fault { BadRig }
 import ../core/ladder { Blend }
 import ../core/library { Assets }
 import ../core/samples { blend_of, idle, moving, pacer_assets, run, sliding, walk }
 import ../core/transition { Transition }
+import ./watching { gather, go, lands_at, sounds_at }
 
 fn pacer(start: Int, transitions: [Transition] = [], assets: Assets = pacer_assets()) -> Character {
   Character.new(Rig.new(Assets { ..assets, transitions }), start)
@@ -16,27 +17,10 @@ fn into_blend(fade: Duration) -> Transition { Transition { from: walk, to: movin
 
 fn cut_in(assets: Assets = pacer_assets()) -> Character { pacer(walk, [into_blend(0s)], assets) }
 
-// Plays in ticks of one length, and returns their events as if they had been one tick's.
-fn Character.go(edit self, ms: Int, speed: F32, tick: Duration = 1ms) -> Events {
-  var events = Events {}, now = 0s
-  while now < ms * 1ms {
-    @tick(min(tick, ms * 1ms - now), speed)
-    frame = @frame()
-    events.distance += frame.distance
-    events.footfalls.extend(frame.footfalls.map(one => Footfall { ..one, after: now + one.after }))
-    events.cues.extend(frame.cues.map(one => Cue { ..one, after: now + one.after }))
-    now += tick
-  }
-
-  events
-}
-
 // The weights are the stand's, the walk's, the run's and the blend's.
 fn Character.weighs(self, weights: [F64; 4]) -> Bool {
   [idle, walk, run, moving].all(number => @weight(number).is_near(weights[number], 0.001))
 }
-
-fn is_at(time: Duration, ms: F64) -> Bool { (time.float_seconds() * 1000.0).is_near(ms, 1.0) }
 
 test "a blend holds a character between the walk and the run" {
   to_stand = Transition { from: run, to: idle, priority: Int.max_value(), fade: 0s }
@@ -46,15 +30,15 @@ test "a blend holds a character between the walk and the run" {
     expect twin.frame().clip == moving and twin.weighs([0.0, 0.5, 0.5, 1.0])
   }
 
-  events = character.go(10_000, 2.7)
+  events = go(edit character, 10_000, 2.7)
   expect events.distance.is_near(27.0, 0.001)
-  expect events.footfalls.size == 25 and events.footfalls[0].foot == :right
-  for i, footfall in events.footfalls { expect is_at(footfall.after, F64(i + 1) * 388.889) }
+  expect lands_at(events, List.filled_by(25, i => F64(i + 1) * 388.889))
+  expect events.footfalls[0].foot == :right
 }
 
 test "past its last point, a blend plays that gait faster" {
   var character = cut_in()
-  events = character.go(10_000, 6.0)
+  events = go(edit character, 10_000, 6.0)
   expect character.weighs([0.0, 0.0, 1.0, 1.0])
   expect events.distance.is_near(60.0, 0.001) and events.footfalls.size == 42
 }
@@ -63,13 +47,13 @@ test "a new character's pace begins at the first point, and follows the speed" {
   var character = pacer(moving)
   tick = each(1ms, 7ms, 1s)
   expect character.weighs([1.0, 0.0, 0.0, 1.0])
-  _ = character.go(175, 4.0, tick)
+  _ = go(edit character, 175, 4.0, tick)
   expect character.weighs([0.5, 0.5, 0.0, 1.0])
-  _ = character.go(500, 4.0, tick)
+  _ = go(edit character, 500, 4.0, tick)
   expect character.weighs([0.0, 0.5, 0.5, 1.0])
-  _ = character.go(325, 4.0, tick)
+  _ = go(edit character, 325, 4.0, tick)
   expect character.weight(run) == 1.0
-  _ = character.go(1000, 0.0, tick)
+  _ = go(edit character, 1000, 0.0, tick)
   expect character.weight(idle) == 1.0
 }
 
@@ -83,11 +67,11 @@ fn there_and_back() -> List<Transition> {
 test "a blend fades as a clip does, and its pace keeps moving as it fades out" {
   var character = pacer(walk, there_and_back())
   tick = each(1ms, 1s)
-  expect character.go(500, 2.7, tick).distance.is_near(1.35, 0.001)
+  expect go(edit character, 500, 2.7, tick).distance.is_near(1.35, 0.001)
   expect character.weighs([0.0, 0.75, 0.25, 0.5])
-  expect character.go(250, 1.4, tick).distance.is_near(0.35, 0.001)
+  expect go(edit character, 250, 1.4, tick).distance.is_near(0.35, 0.001)
   expect character.weighs([0.0, 0.957, 0.043, 0.375])
-  expect character.go(250, 4.0, tick).distance.is_near(1.0, 0.001)
+  expect go(edit character, 250, 4.0, tick).distance.is_near(1.0, 0.001)
   expect character.weighs([0.0, 0.734, 0.266, 0.531])
 }
 
@@ -121,36 +105,33 @@ test "a number past the last blend's is refused" {
   }
 }
 
-fn lands_at(events: Events, times: [F64]) -> Bool {
-  events.footfalls.size == times.size
-    and every i in 0..times.size { is_at(events.footfalls[i].after, times[i]) }
-}
-
 test "a slow walk takes short steps at the usual rate" {
   var character = cut_in()
-  events = character.go(10_200, 0.35, each(1ms, 10_200ms))
+  events = go(edit character, 10_200, 0.35, each(1ms, 10_200ms))
   expect character.weighs([0.75, 0.25, 0.0, 1.0]) and events.distance.is_near(3.57, 0.001)
   expect lands_at(events, List.filled_by(20, i => F64(i + 1) * 500.0))
 }
 
 test "the legs keep stepping through a start and a stop, and then stand" {
   var character = pacer(moving)
-  start = character.go(1000, 4.0)
+  start = go(edit character, 1000, 4.0)
   expect start.distance.is_near(3.3, 0.001) and lands_at(start, [175.0, 350.0, 551.0, 814.0])
-  stop = character.go(1000, 0.0)
+  stop = go(edit character, 1000, 0.0)
   expect stop.distance.is_near(1.155, 0.001) and lands_at(stop, [363.0, 912.0])
-  expect character.weight(idle) == 1.0 and character.go(2000, 0.0) == Events {}
+  expect character.weight(idle) == 1.0 and go(edit character, 2000, 0.0) == Events {}
 }
 
 test "one long tick covers the same ground as many short ones" {
   var character = pacer(moving)
-  expect character.go(1000, 4.0, 1s).distance.is_near(3.3, 1e-6) and character.weight(run) == 1.0
-  expect character.go(1000, 0.0, 1s).distance.is_near(1.155, 1e-6) and character.weight(idle) == 1.0
+  expect go(edit character, 1000, 4.0, 1s).distance.is_near(3.3, 1e-6)
+    and character.weight(run) == 1.0
+  expect go(edit character, 1000, 0.0, 1s).distance.is_near(1.155, 1e-6)
+    and character.weight(idle) == 1.0
 }
 
 test "in a fade, each side covers its share of the ground at its own speed" {
   var character = pacer(walk, [into_blend(1s)])
-  events = character.go(1000, 0.7)
+  events = go(edit character, 1000, 0.7)
   expect events.distance.is_near(0.7, 0.001) and character.weighs([0.5, 0.5, 0.0, 1.0])
   expect lands_at(events, [787.0]) and events.footfalls[0].foot == :right
 }
@@ -159,41 +140,41 @@ test "a blend with no standing clip slows down with the speed, and stops with it
   var character =
     pacer(moving, [], Assets { ..pacer_assets(), blends: [blend_of([(walk, 1.4), (run, 4.0)])] })
 
-  events = character.go(2000, 0.7)
+  events = go(edit character, 2000, 0.7)
   expect events.distance.is_near(1.4, 1e-6) and lands_at(events, [1000.0, 2000.0])
-  expect character.go(1000, 0.0) == Events {} and character.weight(walk) == 1.0
+  expect go(edit character, 1000, 0.0) == Events {} and character.weight(walk) == 1.0
 }
 
 test "a speed that flickers loses distance in a blend, but not in a gait" {
   (start, expected) = each((walk, 84.0), (moving, 2.88))
   var character = pacer(start), distance = 0.0
   for tick in 0..3750 {
-    distance += character.go(16, if tick % 2 == 0 { 2.8 } else { 0.0 }, 16ms).distance
+    distance += go(edit character, 16, if tick % 2 == 0 { 2.8 } else { 0.0 }, 16ms).distance
   }
 
   expect distance.is_near(expected, 0.001)
 }
 
 test "a character that eases to a stop comes to stand, and its footfalls end" {
-  var character = pacer(moving), speed: F32 = 1.4, footfalls = List<Footfall>()
-  _ = character.go(150 * 16, speed, 16ms)
+  var character = pacer(moving), speed: F32 = 1.4, events = Events {}
+  _ = go(edit character, 150 * 16, speed, 16ms)
   for tick in 0..3750 {
     speed *= 0.9
     character.tick(16ms, speed)
     frame = character.frame()
-    footfalls.extend(frame.footfalls.map(one => Footfall { ..one, after: tick * 16ms + one.after }))
+    gather(edit events, frame, tick * 16ms)
     expect frame.cues.is_empty()
     expect (character.weight(walk) == 0.0) == (tick >= 43)
     expect (frame.distance == 0.0) == (tick > 43)
   }
 
-  expect lands_at(Events { footfalls }, [100.0, 600.0])
+  expect lands_at(events, [100.0, 600.0])
 }
 
 test "a blend stands below a hundredth of its second point's speed" {
   var character = pacer(moving)
-  expect character.go(10_200, 0.013) == Events {} and character.weight(idle) == 1.0
-  events = character.go(10_200, 0.015)
+  expect go(edit character, 10_200, 0.013) == Events {} and character.weight(idle) == 1.0
+  events = go(edit character, 10_200, 0.015)
   expect events.footfalls.size == 20 and events.distance.is_near(0.153, 0.001)
   expect character.weighs([0.989, 0.011, 0.0, 1.0])
 }
@@ -201,16 +182,16 @@ test "a blend stands below a hundredth of its second point's speed" {
 test "a gait by itself, or a blend with no standing clip, gets even the slowest speed" {
   assets = Assets { ..pacer_assets(), blends: [blend_of([(walk, 0.0), (run, 4.0)])] }
   var character = pacer(each(walk, moving), [], assets)
-  expect character.go(10_200, 0.013).distance.is_near(0.133, 0.001)
+  expect go(edit character, 10_200, 0.013).distance.is_near(0.133, 0.001)
 }
 
 test "a transition, and a gait that's fading out, get a speed at which the blend stands" {
   var character = pacer(walk, [Transition { ..into_blend(1s), min_speed: 0.01 }])
-  var distance = character.go(1, 0.013).distance
+  var distance = go(edit character, 1, 0.013).distance
   expect character.frame().clip == moving
-  distance += character.go(499, 0.013).distance
+  distance += go(edit character, 499, 0.013).distance
   expect character.weighs([0.5, 0.5, 0.0, 0.5])
-  distance += character.go(500, 0.013).distance
+  distance += go(edit character, 500, 0.013).distance
   expect character.weight(idle) == 1.0 and distance.is_near(0.0065, 1e-6)
 }
 
@@ -228,20 +209,20 @@ test "a tick is too far if a blend's gaits would play too fast, and then changes
 test "a speed at which a blend stands is only too far if something else would play at it" {
   speed = each(F32(1.0), 9e6)
   var standing = pacer(moving, [], far_apart()), slowing = copy standing
-  expect standing.go(1000, speed, 1s) == Events {} and standing.weight(idle) == 1.0
+  expect go(edit standing, 1000, speed, 1s) == Events {} and standing.weight(idle) == 1.0
   slowing.tick(1us, 2e7)
   expect slowing.tick(1s, speed) fails :too_far
 
   (from, to) = each((walk, moving), (moving, walk))
   var fading = pacer(from, [Transition { from, to, fade: 1s }], far_apart())
   expect fading.tick(1s, 9e6) fails :too_far
-  expect fading.go(1000, 1.0, 1s).distance.is_near(0.5, 1e-6)
+  expect go(edit fading, 1000, 1.0, 1s).distance.is_near(0.5, 1e-6)
 }
 
 test "a blend that isn't showing, or is standing still, doesn't make a tick too far" {
   var walking = pacer(walk, [], far_apart()), standing = pacer(moving, [], far_apart())
-  expect walking.go(1000, 1.4, 1s).footfalls.size == 2
-  expect standing.go(1000, 0.0, 1s) == Events {}
+  expect go(edit walking, 1000, 1.4, 1s).footfalls.size == 2
+  expect go(edit standing, 1000, 0.0, 1s) == Events {}
 }
 
 test "a slow walk may take as many steps in a tick as any other, and no more" {
@@ -259,22 +240,15 @@ test "at just a hundredth of its second point's speed, a blend covers the ground
   expect (character.frame().distance / F64(speed)).is_near(0.00001, 1e-15)
 }
 
-// Whether the cues are just these pairs of clips and milliseconds.
-fn sounds_at(events: Events, cues: [(Int, F64)]) -> Bool {
-  events.cues.size == cues.size and every i, (clip, ms) in cues {
-    events.cues[i].source == :clip(clip) and is_at(events.cues[i].after, ms)
-  }
-}
-
 test "the gait that leads a step keeps the lead, though the other gets heavier" {
   var character = cut_in()
-  expect sounds_at(character.go(200, 2.6), [(walk, 157.0)])
-  expect sounds_at(character.go(1000, 4.0), [(run, 674.0)])
+  expect sounds_at(go(edit character, 200, 2.6), [(walk, 157.0)])
+  expect sounds_at(go(edit character, 1000, 4.0), [(run, 674.0)])
 }
 
 test "a step's leader goes by the pace as it begins, even in the middle of a long tick" {
   var character = pacer(moving)
-  events = character.go(1500, 4.0, each(1ms, 1500ms))
+  events = go(edit character, 1500, 4.0, each(1ms, 1500ms))
 
   // The left foot begins steps at paces of 0, 1.4 and over 3.
   expect events.cues.map(cue => cue.source) == [Source.clip(walk), :clip(walk), :clip(run)]
@@ -283,7 +257,7 @@ test "a step's leader goes by the pace as it begins, even in the middle of a lon
 test "the slower gait wins a tie for the lead" {
   (speed, leader) = each((F32(2.7), walk), (F32(2.700001), run))
   var character = cut_in()
-  expect character.go(700, speed).cues.map(cue => cue.source) == [Source.clip(leader)]
+  expect go(edit character, 700, speed).cues.map(cue => cue.source) == [Source.clip(leader)]
 }
 
 // The pacer, with a pace that takes only 4 ms to go from end to end.
@@ -295,9 +269,9 @@ fn abrupt() -> Assets {
 
 test "a leader reports its cues after its own weight has gone, and through a stop" {
   var character = cut_in(abrupt())
-  _ = character.go(1, 4.0)
-  if each(false, true) { expect character.go(1000, 0.0).cues.is_empty() }
-  events = character.go(400, 1.4)
+  _ = go(edit character, 1, 4.0)
+  if each(false, true) { expect go(edit character, 1000, 0.0).cues.is_empty() }
+  events = go(edit character, 400, 1.4)
   expect events.cues.map(cue => cue.source) == [Source.clip(run)] and character.weight(run) == 0.0
 }
 
@@ -306,8 +280,8 @@ test "a cue on a footfall belongs to the step that ends there" {
   assets.clips[walk].cues = [CueMarker { at: 500ms, id: 7 }]
   assets.clips[run].cues = [CueMarker { at: 350ms, id: 7 }]
   var character = cut_in(assets)
-  _ = character.go(1, 1.4)
-  events = character.go(400, 4.0)
+  _ = go(edit character, 1, 1.4)
+  events = go(edit character, 400, 4.0)
   expect events.cues == [Cue { id: 7, source: :clip(walk), after: events.footfalls[0].after }]
 }
 
@@ -316,14 +290,14 @@ test "a sound that ends and begins again on each lap does so in that order" {
   assets.clips[walk].cues = [CueMarker { at: 999_999us, id: 2 }, CueMarker { at: 0s, id: 1 }]
   (speed, laps) = each((F32(1.4), 2), (F32(2.8), 4), (F32(4.0), 6))
   var character = pacer(walk, [], assets)
-  events = character.go(2200, speed, each(1ms, 2200ms))
+  events = go(edit character, 2200, speed, each(1ms, 2200ms))
   expect events.cues.map(cue => cue.id) == List.filled_by(2 * laps, i => 2 - i % 2)
 }
 
 test "a gait that shows alone and through a blend reports each cue once" {
   var leading = pacer(walk, [into_blend(2s)]), following = copy leading
-  expect leading.go(400, 2.0).cues.map(cue => cue.source) == [Source.clip(walk)]
-  expect following.go(400, 3.0).cues.map(cue => cue.source) == [Source.clip(walk), :clip(run)]
+  expect go(edit leading, 400, 2.0).cues.map(cue => cue.source) == [Source.clip(walk)]
+  expect go(edit following, 400, 3.0).cues.map(cue => cue.source) == [Source.clip(walk), :clip(run)]
 }
 
 // The pacer, whose stand has a cue at 100 ms, and is the only clip that has one.
@@ -337,15 +311,15 @@ fn breathing() -> Assets {
 test "a standing clip that shows alone and through a blend has one time" {
   transition = Transition { from: idle, to: moving, min_speed: 0.1, fade: each(0s, 3s) }
   var character = pacer(idle, [transition], breathing())
-  _ = character.go(50, 0.0)
-  expect sounds_at(character.go(2500, 0.5), [(idle, 50.0), (idle, 2050.0)])
+  _ = go(edit character, 50, 0.0)
+  expect sounds_at(go(edit character, 2500, 0.5), [(idle, 50.0), (idle, 2050.0)])
 }
 
 test "a blend's standing clip reports its cues just while it shows, and then begins again" {
   var character = pacer(moving, [], breathing())
   tick = each(1ms, 3s)
-  expect sounds_at(character.go(3000, 4.0, tick), [(idle, 100.0)])
-  expect sounds_at(character.go(1000, 0.0, tick), [(idle, 750.0)])
+  expect sounds_at(go(edit character, 3000, 4.0, tick), [(idle, 100.0)])
+  expect sounds_at(go(edit character, 1000, 0.0, tick), [(idle, 750.0)])
 }
 
 // Transitions to the stand below speed 1, to the walk below 2, and to the blend from there up.
@@ -362,11 +336,11 @@ test "a blend keeps its pace however many fades away from it are interrupted, un
   (last_ms, weight, distance) = each((280, 0.077, 0.766), (320, 1.0, 1.0))
   var character = pacer(moving, by_speed())
   for i in 1..stretches {
-    _ = character.go(280, if i % 2 == 0 { 1.4 } else { 0.0 }, tick)
+    _ = go(edit character, 280, if i % 2 == 0 { 1.4 } else { 0.0 }, tick)
   }
 
-  _ = character.go(last_ms, 0.0, tick)
-  expect character.go(400, 4.0, tick).distance.is_near(distance, 0.001)
+  _ = go(edit character, last_ms, 0.0, tick)
+  expect go(edit character, 400, 4.0, tick).distance.is_near(distance, 0.001)
   expect character.weight(run).is_near(weight, 0.001)
 }
 
@@ -375,6 +349,6 @@ test "a gait keeps its time and reports its markers, however faint it gets" {
   there = Transition { from: none, to: idle, fade: 300ms }
   back = Transition { from: idle, to: moving, priority: 1, fade: 300ms }
   var fading = pacer(walk, [there, back], assets), plain = pacer(walk)
-  (heard, expected) = (fading.go(280_000, 1.4, 280ms), plain.go(280_000, 1.4, 280ms))
+  (heard, expected) = (go(edit fading, 280_000, 1.4, 280ms), go(edit plain, 280_000, 1.4, 280ms))
   expect heard.footfalls == expected.footfalls and heard.cues == expected.cues
 }

@@ -2,11 +2,12 @@
 
 import ../blend { Character, Rig }
 import ../core/clip { Clip }
-import ../core/events { CueMarker }
+import ../core/events { CueMarker, Events }
 import ../core/gesture { Gesture }
 import ../core/library { Assets }
 import ../core/samples { chain, left, moved, point, right, sliding, wave }
 import ../core/skeleton { Bone }
+import ./watching { gather }
 
 const arm = 1
 
@@ -34,13 +35,10 @@ fn waver_assets() -> Assets {
 }
 
 // A character, and all that it has reported. Times are in milliseconds from the start.
-data Scene {
-  character: Character,
-  now: Int = 0,
-  cues: List<(Int, Int)> = [],
-  footfalls: List<Int> = [],
-  distance: F64 = 0.0,
-}
+data Scene { character: Character, now: Int = 0, events: Events = Events {} }
+
+// Returns pairs of milliseconds and ids.
+fn Scene.cues(self) -> List<(Int, Int)> { @events.cues.map(cue => (cue.after.ms(), cue.id)) }
 
 fn playing(gestures: [Int], assets: Assets = waver_assets()) -> Scene {
   var character = Character.new(Rig.new(assets), 0)
@@ -50,10 +48,7 @@ fn playing(gestures: [Int], assets: Assets = waver_assets()) -> Scene {
 
 fn Scene.tick(edit self, ms: Int) {
   @character.tick(ms * 1ms, 1.4)
-  (frame, now) = (@character.frame(), @now)
-  @cues.extend(frame.cues.map(cue => (now + cue.after.ms(), cue.id)))
-  @footfalls.extend(frame.footfalls.map(footfall => now + footfall.after.ms()))
-  @distance += frame.distance
+  gather(edit @events, @character.frame(), @now * 1ms)
   @now += ms
 }
 
@@ -86,8 +81,9 @@ test "a stopped wave fades out, reports no more cues, and leaves the walk alone"
   scene.tick(0)
   scene.expect_arm([(500, 1.5), (600, 1.2), (700, 0.85), (800, 0.45)])
   for ms in 900..=2200 { scene.expect_arm([(ms, 0.0)]) }
-  expect scene.cues == [(500, 1)]
-  expect scene.footfalls == [500, 1000, 1500, 2000] and scene.distance.is_near(3.08, 0.001)
+  expect scene.cues() == [(500, 1)]
+  expect scene.events.footfalls.map(footfall => footfall.after.ms()) == [500, 1000, 1500, 2000]
+  expect scene.events.distance.is_near(3.08, 0.001)
 }
 
 test "one long tick may cover part of a stop, or all of it" {
@@ -95,7 +91,7 @@ test "one long tick may cover part of a stop, or all of it" {
   var scene = wave_stopped_at(500, 400ms)
   scene.tick(ms)
   scene.expect_arm([(500 + ms, x)])
-  expect scene.cues == [(500, 1)]
+  expect scene.cues() == [(500, 1)]
 }
 
 test "a stop with no time is a cut, as soon as any time passes" {
@@ -111,28 +107,28 @@ test "a stop takes every play of the gesture" {
   scene.stop_at(700, wave, 400ms)
   scene.expect_arm([(900, 1.275)])
   for ms in 1100..=2500 { scene.expect_arm([(ms, 0.0)]) }
-  expect scene.cues == [(500, 1), (600, 2)]
+  expect scene.cues() == [(500, 1), (600, 2)]
 }
 
 test "a stopped gesture fades out to the one beneath it" {
   var scene = playing([point, wave])
   scene.stop_at(500, wave, 400ms)
   scene.expect_arm([(700, 5.85), (900, 10.0), (2000, 0.0)])
-  expect scene.cues == [(500, 1), (800, 4)]
+  expect scene.cues() == [(500, 1), (800, 4)]
 }
 
 test "a stopped gesture stays beneath a later one" {
   var scene = playing([point, wave])
   scene.stop_at(500, point, 400ms)
   scene.expect_arm([(700, 1.7), (900, 1.9), (2000, 0.0)])
-  expect scene.cues == [(500, 1), (600, 2), (2000, 3)]
+  expect scene.cues() == [(500, 1), (600, 2), (2000, 3)]
 }
 
 test "a play that begins after the stop runs in full" {
   var scene = wave_stopped_at(500, 400ms)
   scene.character.play(wave)
   scene.expect_arm([(600, 1.15), (900, 1.4), (3000, 0.0)])
-  expect scene.cues == [(500, 1), (1000, 1), (1100, 2), (2500, 3)]
+  expect scene.cues() == [(500, 1), (1000, 1), (1100, 2), (2500, 3)]
 }
 
 test "a stop does nothing if the gesture isn't under way, or if it's refused" {
@@ -143,7 +139,7 @@ test "a stop does nothing if the gesture isn't under way, or if it's refused" {
   expect scene.character.stop(each(2, -1), 400ms) fails :unknown_gesture
   expect scene.character.stop(each(wave, point), -1us) fails :negative_time
   scene.expect_arm([(1000, 2.0), (2000, 0.0)])
-  expect scene.cues == [(500, 1), (600, 2), (2000, 3)]
+  expect scene.cues() == [(500, 1), (600, 2), (2000, 3)]
 }
 
 test "a play that's stopped as it fades in goes down from the weight that it had" {
@@ -159,7 +155,7 @@ test "a play that's stopped as it fades out goes down from the weight that it ha
 test "a stop that outlasts the play gives way to its own fade out, but still silences it" {
   var scene = wave_stopped_at(1500, 1s)
   scene.expect_arm([(1800, 1.96), (1850, 1.8525), (1900, 1.45), (1999, 0.015), (2000, 0.0)])
-  expect scene.cues == [(500, 1), (600, 2)]
+  expect scene.cues() == [(500, 1), (600, 2)]
 }
 
 test "a stop that outlasts a play with no fade out still ends in a cut" {
@@ -195,5 +191,5 @@ test "a play that's stopped at once is silent, and shows only if it has no fade 
   var scene = playing([point], assets)
   scene.character.stop(point, 400ms)
   scene.expect_arm([(0, 0.0), (100, x), (400, 0.0)])
-  expect scene.cues == []
+  expect scene.cues() == []
 }
