@@ -12,6 +12,7 @@ import ../core/track { Key, Track }
 import ../core/transform { Quat, Transform }
 import ./games { any_footfalls }
 import ./playback { Play, Playback }
+import ./watching { glide, sweep }
 
 type Rotation = Vec4<F64>
 
@@ -213,13 +214,7 @@ fn expect_no_snap(game: Game) {
         shown = copy character.frame().pose
         character.tick(0s, speed_for(clip))
         expect character.frame().pose == shown
-        for _ in 0..ms {
-          before = copy character.frame().pose
-          character.tick(1ms, speed_for(clip))
-          for bone, now in character.frame().pose {
-            expect degrees_between(before[bone], now) <= 3.0
-          }
-        }
+        glide(edit character, ms, speed_for(clip))
       }
     }
   }
@@ -549,38 +544,10 @@ test "no bone snaps in a blend, however abruptly the speed changes" (seed: u32, 
     match action {
       :play(gesture) => character.play(gesture)
       :stop(gesture, ms) => character.stop(gesture, ms * 1ms)
-      :tick(clip, ms) => for _ in 0..ms { sweep(edit character, speed_for(clip)) }
+      // Uneven steps may turn a bone fast.
+      :tick(clip, ms) => sweep(edit character, ms, speed_for(clip), 1.0)
     }
   }
-}
-
-// Plays 1 ms. Uneven steps can turn a bone by over 3° in that time, but unlike a jump, such a turn
-// shrinks with the tick.
-fn sweep(edit character: Character, speed: F32) {
-  before = copy character
-  character.tick(1ms, speed)
-  expect widest_turn(before, character) <= 3.0 or widest_turn_in_10us(before, speed) <= 1.0
-}
-
-// Plays 1 ms in a hundred ticks.
-fn widest_turn_in_10us(take character: Character, speed: F32) -> F32 {
-  var widest: F32 = 0.0
-  for _ in 0..100 {
-    before = copy character
-    character.tick(10us, speed)
-    widest = max(widest, widest_turn(before, character))
-  }
-
-  widest
-}
-
-fn widest_turn(from: Character, to: Character) -> F32 {
-  var widest: F32 = 0.0
-  for bone, was in from.frame().pose {
-    widest = max(widest, degrees_between(was, to.frame().pose[bone]))
-  }
-
-  widest
 }
 
 // Returns the rotations of the two points that are showing, with their weights, or of just one.

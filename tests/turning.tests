@@ -14,6 +14,7 @@ import ../core/samples {
 import ../core/track { Track }
 import ../core/transform { Transform }
 import ../core/transition { Transition }
+import ./watching { glide, sweep }
 
 fn looping(duration: Duration, keys: [(Int, F32)]) -> Clip {
   Clip { duration, tracks: [turning(0, keys)] }
@@ -43,102 +44,93 @@ fn Character.is_at(self, degrees: F32) -> Bool {
   degrees_between(@frame().pose[0], turned(degrees)) < 0.05
 }
 
-// Plays in ticks of 1 ms, none of which may turn the bone by more than 3°.
-fn Character.glide(edit self, ms: Int, speed: F32) {
-  for _ in 0..ms {
-    before = @frame().pose[0]
-    @tick(1ms, speed)
-    expect degrees_between(before, @frame().pose[0]) <= 3.0
-  }
-}
-
 test "a runner's arm rises smoothly into a wave, holds it, and comes back to the run" {
   var waving = gesturing(run(), wave([(0, 160.0)])), plain = copy waving
-  waving.glide(100, 4.0)
+  glide(edit waving, 100, 4.0)
   waving.play(0)
-  waving.glide(299, 4.0)
+  glide(edit waving, 299, 4.0)
   for _ in 300..=1300 {
-    waving.glide(1, 4.0)
+    glide(edit waving, 1, 4.0)
     expect waving.is_at(160.0)
   }
 
-  waving.glide(300, 4.0)
-  plain.glide(1700, 4.0)
+  glide(edit waving, 300, 4.0)
+  glide(edit plain, 1700, 4.0)
   expect waving.is_at(-29.1) and waving.frame().pose == plain.frame().pose
 }
 
 test "a wave is smooth wherever in the run it begins" {
   var character = gesturing(run(), wave([(0, 160.0)]))
-  character.glide(each(0..70) * 10, 4.0)
+  glide(edit character, each(0..70) * 10, 4.0)
   character.play(0)
-  character.glide(1600, 4.0)
+  glide(edit character, 1600, 4.0)
 }
 
 test "a fade to a still clip is smooth wherever in the run it begins" {
   transitions: List<Transition> = [Transition { from: 0, to: 1, max_speed: 3.0, fade: 300ms }]
   rig = Rig.new(Assets { bones: chain(1), clips: [run(), still(160.0)], transitions })
   var character = Character.new(rig, 0)
-  character.glide(each(0..70) * 10, 4.0)
-  character.glide(300, 2.8)
+  glide(edit character, each(0..70) * 10, 4.0)
+  glide(edit character, 300, 2.8)
   expect character.is_at(160.0)
 }
 
 test "interrupted fades among three still clips are smooth" {
   var character = fading([still(0.0), still(100.0), still(-100.0)], 1s)
-  character.glide(900, 1.0)
-  character.glide(400, 2.0)
-  character.glide(1000, 0.0)
+  glide(edit character, 900, 1.0)
+  glide(edit character, 400, 2.0)
+  glide(edit character, 1000, 0.0)
   expect character.is_at(0.0)
 }
 
 test "a fade between still clips takes the shorter way" {
   var character = fading([still(170.0), still(-170.0)], 1s)
-  character.glide(500, 1.0)
+  glide(edit character, 500, 1.0)
   expect character.is_at(180.0)
 }
 
 test "a gesture is halfway there in the middle of each of its fades" {
   var character = gesturing(still(0.0), wave([(0, 90.0)]))
   character.play(0)
-  character.glide(150, 0.0)
+  glide(edit character, 150, 0.0)
   expect character.is_at(45.0)
-  character.glide(1300, 0.0)
+  glide(edit character, 1300, 0.0)
   expect character.is_at(45.0)
 }
 
 test "a gesture's fade out picks its own way, even after a tick that skips its middle" {
   var character = gesturing(still(0.0), wave([(300, 20.0), (800, 180.0), (1300, 340.0)]))
   character.play(0)
-  character.glide(150, 0.0)
-  if each(false, true) { character.tick(1300ms, 0.0) } else { character.glide(1300, 0.0) }
+  glide(edit character, 150, 0.0)
+  if each(false, true) { character.tick(1300ms, 0.0) } else { glide(edit character, 1300, 0.0) }
   expect character.is_at(-10.0)
 }
 
 test "a stopped wave is smooth wherever in the wave the stop comes" {
   var character = gesturing(run(), wave([(0, 160.0)]))
   character.play(0)
-  character.glide(each(0..32) * 50, 4.0)
+  glide(edit character, each(0..32) * 50, 4.0)
   character.stop(0, 400ms)
-  character.glide(401, 4.0)
+  glide(edit character, 401, 4.0)
 }
 
 test "a gesture that's stopped as it fades in never gets to its middle, even in a long tick" {
   var character = gesturing(still(0.0), wave([(300, 20.0), (800, 120.0), (1300, 220.0)]))
   character.play(0)
-  character.glide(150, 0.0)
+  glide(edit character, 150, 0.0)
   character.stop(0, 10h)
-  character.glide(10, 0.0)
-  if each(false, true) { character.tick(1200ms, 0.0) } else { character.glide(1200, 0.0) }
+  glide(edit character, 10, 0.0)
+  if each(false, true) { character.tick(1200ms, 0.0) } else { glide(edit character, 1200, 0.0) }
   expect character.is_at(110.0)
 }
 
 test "after a stop that outlasts it, a gesture's own fade out keeps to the stop's way" {
   var character = gesturing(still(0.0), wave([(400, 0.0), (800, 110.0), (1200, 220.0)]))
   character.play(0)
-  character.glide(400, 0.0)
+  glide(edit character, 400, 0.0)
   (is_stopped, degrees) = each((false, F32(-70.0)), (true, F32(110.0)))
   if is_stopped { character.stop(0, 10s) }
-  character.glide(1050, 0.0)
+  glide(edit character, 1050, 0.0)
   expect character.is_at(degrees)
 }
 
@@ -147,9 +139,9 @@ test "a cut lets a later gesture choose its side again, even if the play was alr
   upper = Gesture { ..wave([(0, 200.0)]), fade_in: 400ms }
   var character = fading([still(0.0)], 0s, [lower, upper])
   character.play(0)
-  character.glide(300, 0.0)
+  glide(edit character, 300, 0.0)
   character.play(1)
-  character.glide(199, 0.0)
+  glide(edit character, 199, 0.0)
   character.stop(0, 0s)
   character.tick(1ms, 0.0)
   expect character.is_at(-80.0)
@@ -181,7 +173,7 @@ test "a cut lets a gesture choose its side again, even to the clip of a fade tha
   rig = Rig.new(Assets { bones: chain(1), clips, transitions, gestures: [reaching_back()] })
   var character = Character.new(rig, 0)
   character.play(0)
-  character.glide(199, 1.4)
+  glide(edit character, 199, 1.4)
   character.tick(each(0s, 1us), 2.0)
   character.tick(1ms, 1.4)
   expect character.is_at(-80.0)
@@ -190,9 +182,9 @@ test "a cut lets a gesture choose its side again, even to the clip of a fade tha
 test "a fade picks its own way, even if only a tick of no time came between it and the last" {
   drifting = looping(3s, [(0, 170.0), (50, 230.0), (2000, 230.0)])
   var character = fading([still(0.0), drifting], 1s)
-  character.glide(100, 1.0)
+  glide(edit character, 100, 1.0)
   character.tick(each(0s, 1us), 0.0)
-  character.glide(900, 1.0)
+  glide(edit character, 900, 1.0)
   expect 230.0 < degrees_of(character.frame().pose[0]) < 250.0
 }
 
@@ -210,16 +202,16 @@ test "a long tick that ends a stop's fade isn't a cut, even at the play's own en
 
 test "a fade back to a clip that's still showing takes the shorter way from what's shown" {
   var character = fading([still(0.0), still(150.0), still(300.0)], 1s)
-  character.glide(950, 1.0)
-  character.glide(950, 2.0)
-  character.glide(500, 0.0)
+  glide(edit character, 950, 1.0)
+  glide(edit character, 950, 2.0)
+  glide(edit character, 500, 0.0)
   expect degrees_between(character.frame().pose[0], turned(330.0)) < 5.0
 }
 
 test "a keyed jump still jumps in a fade, which then takes the shorter way" {
   jumping = looping(1s, [(0, 100.0), (500, 100.0), (500, -100.0), (1000, -100.0)])
   var character = fading([still(0.0), jumping], 1s)
-  character.glide(499, 1.0)
+  glide(edit character, 499, 1.0)
   character.tick(1ms, 1.0)
   expect character.is_at(-50.0)
 }
@@ -227,7 +219,7 @@ test "a keyed jump still jumps in a fade, which then takes the shorter way" {
 test "a small keyed jump doesn't send a bone to the other side" {
   jumping = looping(1s, [(0, 170.0), (500, 170.0), (500, 200.0), (1000, 200.0)])
   var character = fading([still(0.0), jumping], 1s)
-  character.glide(499, 1.0)
+  glide(edit character, 499, 1.0)
   character.tick(1ms, 1.0)
   expect character.is_at(100.0)
 }
@@ -235,7 +227,7 @@ test "a small keyed jump doesn't send a bone to the other side" {
 test "a long tick takes a bone the same way as short ones" {
   swinging = looping(1s, [(0, 100.0), (500, 220.0)])
   var character = fading([still(0.0), swinging], 1s)
-  character.glide(1, 1.0)
+  glide(edit character, 1, 1.0)
   character.tick(499ms, 1.0)
   expect character.is_at(110.0)
 }
@@ -283,8 +275,8 @@ test "a wheel doesn't snap as it fades in or out" {
   (wheel_first, delay) = (each(false, true), each(0..6) * 50)
   var character =
     fading(if wheel_first { [wheel(), still(0.0)] } else { [still(0.0), wheel()] }, 900ms)
-  character.glide(delay, 0.0)
-  character.glide(900, 1.0)
+  glide(edit character, delay, 0.0)
+  glide(edit character, 900, 1.0)
 }
 
 test "a bone keeps to its side while its rotations drift up to 320° apart" {
@@ -294,7 +286,7 @@ test "a bone keeps to its side while its rotations drift up to 320° apart" {
   var character =
     fading([still(0.0), looping(3s, [(0, 170.0), (ms, farthest), (2000, farthest)])], 2s)
   for _ in 0..2000 {
-    character.glide(1, 1.0)
+    glide(edit character, 1, 1.0)
     expect 0.0 < degrees_of(character.frame().pose[0]) < farthest + 0.05
   }
 
@@ -305,7 +297,7 @@ test "rotations that stop a whole turn apart don't make a bone snap" {
   ms = each(1..10) * 200
   keys: List<(Int, F32)> = [(0, 170.0), (ms / 2, 265.0), (ms, 360.0), (2000, 360.0)]
   var character = fading([still(0.0), looping(3s, keys)], 2s)
-  character.glide(2000, 1.0)
+  glide(edit character, 2000, 1.0)
   expect character.is_at(0.0)
 }
 
@@ -320,7 +312,7 @@ test "wheels that turn together blend as any close rotations do, with ticks of a
 test "a bone goes just one way between keys that are half a turn apart" {
   from = F32(each(0..36) * 10)
   var character = fading([looping(400ms, [(0, from), (200, from + 180.0)])], 0s)
-  character.glide(400, 0.0)
+  glide(edit character, 400, 0.0)
 }
 
 // Angles at every 250 ms, which may wander around any number of times, at up to 0.4° a millisecond.
@@ -338,19 +330,6 @@ fn Character.angle_near(self, near: F32) -> F32 {
   near + (degrees_of(@frame().pose[0]) - near + 180.0).floor_mod(360.0) - 180.0
 }
 
-// Plays 1 ms. A fade that has started again may turn the bone by over 3° in that time, but unlike a
-// jump, such a turn shrinks with the tick.
-fn Character.sweep(edit self, speed: F32) {
-  var finer = copy self
-  @tick(1ms, speed)
-  if degrees_between(finer.frame().pose[0], @frame().pose[0]) <= 3.0 { return }
-  for _ in 0..100 {
-    before = finer.frame().pose[0]
-    finer.tick(10us, speed)
-    expect degrees_between(before, finer.frame().pose[0]) <= 0.1
-  }
-}
-
 // Watches a fade of 2 s between two paths, with no model. Returns the most degrees that its ends
 // were apart, or none if it ever had over 300° left to go.
 fn watch_fade(seed: u32, is_gesture: Bool) -> F32? {
@@ -363,7 +342,8 @@ fn watch_fade(seed: u32, is_gesture: Bool) -> F32? {
 
   var shown: F32 = 0.0, source: F32 = 0.0, target: F32 = 0.0, widest: F32 = 0.0, is_in_limit = true
   for ms in 1..=2000 {
-    character.sweep(if is_gesture { 0.0 } else { 1.0 })
+    // A fade that has started again may turn the bone fast.
+    sweep(edit character, 1, if is_gesture { 0.0 } else { 1.0 }, 0.1)
     leaving.tick(1ms, 0.0)
     arriving.tick(1ms, 0.0)
     was = shown
@@ -404,7 +384,7 @@ test "the drawn fades include some past the limit, and some within it that get a
 // Plays on to the next left footfall, and returns the bone's pose there.
 fn Character.at_left_foot(edit self, speed: F32) -> Transform {
   loop {
-    @glide(1, speed)
+    glide(edit self, 1, speed)
     if @frame().footfalls.any(footfall => footfall.foot == :left) { return @frame().pose[0] }
   }
 }
@@ -416,11 +396,11 @@ test "a blend keeps to one side, however its speed has jumped" (seed: u32) {
   character.tick(1ms, 2.7)
   first = character.at_left_foot(2.7)
   expect degrees_between(first, turned(100.0)) < 1.0
-  character.glide(3000, 2.7)
+  glide(edit character, 3000, 2.7)
   speeds: List<F32> = [0.0, 2.7, 4.0]
   for _ in 0..3 {
-    for _ in 0..4 { character.glide(rng.below(1200), speeds[rng.below(3)]) }
-    character.glide(675, 2.7)
+    for _ in 0..4 { glide(edit character, rng.below(1200), speeds[rng.below(3)]) }
+    glide(edit character, 675, 2.7)
     expect degrees_between(character.at_left_foot(2.7), first) < 1.0
   }
 }
@@ -460,7 +440,7 @@ test "a blend takes the shorter way between clips that never pass half a turn ap
   var character = halfway(stepping(looping(1s, path)), looping(1s, ahead))
   for (_, degrees) in path {
     expect character.is_at(degrees + gap / 2.0)
-    character.glide(250, 1.0)
+    glide(edit character, 250, 1.0)
   }
 }
 
@@ -468,12 +448,12 @@ test "a blend takes the side on which its clips stay closer, though the other be
   swinging = looping(1s, [(0, 170.0), (500, 345.0)])
   var character = halfway(each(still(0.0), stepping(still(0.0))), swinging)
   expect character.is_at(-95.0)
-  character.glide(2000, 1.0)
+  glide(edit character, 2000, 1.0)
 }
 
 test "a keyed jump doesn't stop a blend from keeping its side in between" {
   var character = halfway(stepping(still(0.0)), looping(1s, [(0, 120.0), (1000, 220.0)]))
-  character.glide(999, 1.0)
+  glide(edit character, 999, 1.0)
   expect character.is_at(109.95)
   character.tick(1ms, 1.0)
   expect character.is_at(60.0)
@@ -482,17 +462,17 @@ test "a keyed jump doesn't stop a blend from keeping its side in between" {
 test "wheels that turn together are smooth in a blend" {
   ahead = looping(300ms, [(0, 100.0), (100, 220.0), (200, 340.0)])
   var character = halfway(stepping(wheel()), ahead)
-  character.glide(900, 1.0)
+  glide(edit character, 900, 1.0)
   expect character.is_at(50.0)
 }
 
 test "a wheel takes the shorter way in a blend, and jumps just as it passes half a turn apart" {
   var character = halfway(stepping(looping(300ms, [(0, 0.0)])), wheel())
-  character.glide(149, 1.0)
+  glide(edit character, 149, 1.0)
   expect degrees_between(character.frame().pose[0], turned(90.0)) < 1.0
   character.tick(1ms, 1.0)
   expect degrees_between(character.frame().pose[0], turned(-90.0)) < 1.0
-  character.glide(299, 1.0)
+  glide(edit character, 299, 1.0)
 }
 
 test "a blend's rotation is valid even where its clips cancel out" {
@@ -524,7 +504,7 @@ test "a gesture keeps its side over a blend whose pace passes a point, with tick
   var character = Character.new(Rig.new(Assets { bones: chain(1), clips, gestures, blends }), 3)
   character.play(0)
   character.tick(1ms, 2.0)
-  if each(false, true) { character.tick(1999ms, 2.0) } else { character.glide(1999, 2.0) }
+  if each(false, true) { character.tick(1999ms, 2.0) } else { glide(edit character, 1999, 2.0) }
   expect character.is_at(-80.0)
 }
 
@@ -568,7 +548,7 @@ test "even the briefest pass, or one by a small jump, has a blend keep to one si
   jumping: List<(Int, F32)> = [(101, 179.0), (101, 181.0), (102, 181.0), (102, 179.0)]
   var character =
     halfway(each(still(0.0), stepping(still(0.0))), half_stepped(each(smooth, jumping)))
-  character.glide(200, 1.0)
+  glide(edit character, 200, 1.0)
 }
 
 test "clips that get just half a turn apart between their jumps still take the shorter way" {
@@ -586,9 +566,9 @@ test "clips that get just half a turn apart between their jumps still take the s
   // Next to a standing clip, the gait plays twice as fast.
   (slower, ms) = each((still(0.0), 125), (still(360.0), 125), (stepping(still(0.0)), 250))
   var character = halfway(slower, touching)
-  character.glide(ms, 1.0)
+  glide(edit character, ms, 1.0)
   expect character.is_at(90.0 * way)
-  character.glide(ms - 1, 1.0)
+  glide(edit character, ms - 1, 1.0)
   character.tick(1ms, 1.0)
   expect character.is_at(-50.0 * way)
 }
@@ -597,7 +577,7 @@ test "gaits that pass half a turn apart only between their keys keep to one side
   // They're 179° apart at 0 and at 400 ms, but a long chord turns less evenly than a short one.
   slower = looping(1s, [(0, -79.0), (800, 79.0)])
   var character = halfway(stepping(slower), half_stepped([(400, 179.0)]))
-  character.glide(499, 1.0)
+  glide(edit character, 499, 1.0)
 }
 
 test "gaits that pass half a turn apart only on a later lap keep to one side" {
@@ -625,7 +605,7 @@ test "gaits that pass half a turn apart only on a later lap keep to one side" {
   var character =
     Character.new(Rig.new(Assets { bones: chain(1), clips: [slower, faster], blends }), 2)
   character.tick(3001ms, 1.0)
-  character.glide(500, 1.0)
+  glide(edit character, 500, 1.0)
 }
 
 test "gaits that jump at the same moment take the shorter way, though one's jump is small" {
