@@ -22,6 +22,11 @@ pub data Game { assets: Assets, first_clip: Int, actions: List<Action> }
 
 pub fn Game.character(self) -> Character { Character.new(Rig.new(@assets), @first_clip) }
 
+// Returns the game with the character kept in its first blend, whatever the speed.
+pub fn Game.in_lone_blend(self) -> Game {
+  Game { ..self, assets: Assets { ..@assets, transitions: [] }, first_clip: @assets.clips.size }
+}
+
 pub fn perform(edit character: Character, action: Action) {
   match action {
     :play(gesture) => character.play(gesture)

@@ -246,8 +246,7 @@ test "on any rig, a lone blend that has settled covers just the ground that the 
   seed: u32,
   hundredths: u16,
 ) {
-  var game = any_game_with_blends(seed)
-  (game.assets.transitions, game.first_clip) = ([], game.assets.clips.size)
+  game = any_game_with_blends(seed).in_lone_blend()
   var character = game.character()
   for action in game.actions { perform(edit character, action) }
 
@@ -263,12 +262,11 @@ test "on any rig, a lone blend that has settled covers just the ground that the 
 test "in any blend with a standing clip, a character whose speed dies away comes to stand" (
   seed: u32,
 ) {
-  var game = any_game_with_blends(seed), rng = random.new(seed)
+  var game = any_game_with_blends(seed).in_lone_blend(), rng = random.new(seed)
   stand = game.assets.blends[0].points[0].clip
   game.assets.clips[stand] = Clip { ..game.assets.clips[stand], footfalls: [], distance: 0.0 }
   game.assets.blends.truncate(1)
   game.assets.blends[0].points[0].speed = 0.0
-  (game.assets.transitions, game.first_clip) = ([], game.assets.clips.size)
   var character = game.character()
   for action in game.actions { perform(edit character, action) }
 

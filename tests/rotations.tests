@@ -2,7 +2,6 @@
 
 import random { Rng }
 import vectors { Vec4, vec4 }
-import ../blend { Character, Rig }
 import ../core/clip { Clip }
 import ../core/gesture { Gesture }
 import ../core/ladder { Blend, BlendPoint }
@@ -10,7 +9,7 @@ import ../core/library { Assets }
 import ../core/samples { chain, degrees_between, fades_by_speed }
 import ../core/track { Key, Track }
 import ../core/transform { Quat, Transform }
-import ./games { any_footfalls }
+import ./games { Action, Game, any_footfalls, perform }
 import ./playback { Play, Playback }
 import ./watching { glide, sweep }
 
@@ -119,15 +118,14 @@ fn Swing.track(self, edit rng: Rng, bone: Int) -> Track {
   Track { bone, keys }
 }
 
-// A stop has a gesture and milliseconds. A tick has a clip to head for, and milliseconds.
-type Action = play(Int) | stop(Int, Int) | tick(Int, Int)
-
+// Returns a speed whose transition leads to the clip.
 fn speed_for(clip: Int) -> F32 { F32(clip) + 0.5 }
 
-// For each bone, `swings` has the clips' and then the gestures'.
-data Game { swings: List<List<Swing>>, assets: Assets, actions: List<Action> }
+// A game, and the swings that its tracks were made from. For each bone, `swings` has the clips' and
+// then the gestures'.
+data SwingGame { game: Game, swings: List<List<Swing>> }
 
-fn any_game(seed: u32, style: Style) -> Game {
+fn any_swing_game(seed: u32, style: Style) -> SwingGame {
   bones = chain(if style.is_whole_body { 3 } else { 1 })
   var rng = random.new(seed), swings = List.filled(bones.size, List<Swing>())
   is_flat = rng.chance(0.5)
@@ -170,24 +168,25 @@ fn any_game(seed: u32, style: Style) -> Game {
   for _ in 0..style.tick_count {
     if rng.chance(0.12 / calm) { actions.push(:play(rng.below(gesture_count))) }
     if rng.chance(0.3 / calm) { clip = rng.below(clip_count) }
-    actions.push(:tick(clip, 1 + rng.below(style.longest_tick)))
+    actions.push(:tick(1 + rng.below(style.longest_tick), speed_for(clip)))
   }
 
-  Game { swings, assets, actions }
+  SwingGame { game: Game { assets, first_clip: 0, actions }, swings }
 }
 
 // A stop takes as long as any other fade.
-fn any_game_with_stops(seed: u32, style: Style) -> Game {
-  game = any_game(seed, style.on_each_body())
+fn any_swing_game_with_stops(seed: u32, style: Style) -> SwingGame {
+  var drawn = any_swing_game(seed, style.on_each_body())
   var actions = List<Action>(), rng = random.new(seed ^ 0x3333_3333)
-  for action in game.actions {
+  for action in drawn.game.actions {
     actions.push(action)
     while rng.chance(10.0 / F64(style.tick_count)) {
       actions.push(:stop(rng.below(gesture_count), style.any_fade(edit rng).ms()))
     }
   }
 
-  Game { ..game, actions }
+  drawn.game.actions = actions
+  drawn
 }
 
 fn Style.any_fade(self, edit rng: Rng) -> Duration { @fades[rng.below(@fades.size)] * 1ms }
@@ -197,49 +196,41 @@ fn gentle() -> Style {
 }
 
 test "no bone snaps, whatever fades and gestures are under way" (seed: u32) {
-  expect_no_snap(any_game(seed, gentle().on_each_body()))
+  expect_no_snap(any_swing_game(seed, gentle().on_each_body()).game)
 }
 
 test "no bone snaps, whenever gestures are stopped" (seed: u32) {
-  expect_no_snap(any_game_with_stops(seed, gentle()))
+  expect_no_snap(any_swing_game_with_stops(seed, gentle()).game)
 }
 
 fn expect_no_snap(game: Game) {
-  var character = Character.new(Rig.new(game.assets), 0)
+  var character = game.character()
   for action in game.actions {
-    match action {
-      :play(gesture) => character.play(gesture)
-      :stop(gesture, ms) => character.stop(gesture, ms * 1ms)
-      :tick(clip, ms) => {
-        shown = copy character.frame().pose
-        character.tick(0s, speed_for(clip))
-        expect character.frame().pose == shown
-        glide(edit character, ms, speed_for(clip))
-      }
+    if action is :tick(ms, speed) {
+      shown = copy character.frame().pose
+      character.tick(0s, speed)
+      expect character.frame().pose == shown
+      glide(edit character, ms, speed)
+    } else {
+      perform(edit character, action)
     }
   }
 }
 
 test "fades and gestures that have ended leave no trace" (seed: u32) {
   game = if each(false, true) {
-    any_game_with_stops(seed, gentle())
+    any_swing_game_with_stops(seed, gentle()).game
   } else {
-    any_game(seed, gentle().on_each_body())
+    any_swing_game(seed, gentle().on_each_body()).game
   }
 
   // The twin has the same timing, but only the first clip turns its bones.
-  var bare = copy game.assets
-  for edit clip in bare.clips[1..] { clip.tracks.clear() }
-  var character = Character.new(Rig.new(game.assets), 0), twin = Character.new(Rig.new(bare), 0)
-  for action in game.actions + List.filled(lap_ms / 50, Action.tick(0, 50)) {
-    match action {
-      :play(gesture) => character.play(gesture)
-      :stop(gesture, ms) => character.stop(gesture, ms * 1ms)
-      :tick(clip, ms) => {
-        character.tick(ms * 1ms, speed_for(clip))
-        twin.tick(ms * 1ms, speed_for(clip))
-      }
-    }
+  var bare = copy game
+  for edit clip in bare.assets.clips[1..] { clip.tracks.clear() }
+  var character = game.character(), twin = bare.character()
+  for action in game.actions + List.filled(lap_ms / 50, Action.tick(50, speed_for(0))) {
+    perform(edit character, action)
+    if action is :tick(_, _) { perform(edit twin, action) }
   }
 
   expect character.frame().pose == twin.frame().pose
@@ -255,22 +246,17 @@ test "a rotation has a length of 1, however wild the keys and the ticks are" (se
 
   expect_valid_rotations(
     if each(false, true) {
-      any_game_with_stops(seed, style)
+      any_swing_game_with_stops(seed, style).game
     } else {
-      any_game(seed, style.on_each_body())
+      any_swing_game(seed, style.on_each_body()).game
     }
   )
 }
 
 fn expect_valid_rotations(game: Game) {
-  var character = Character.new(Rig.new(game.assets), 0)
+  var character = game.character()
   for action in game.actions {
-    match action {
-      :play(gesture) => character.play(gesture)
-      :stop(gesture, ms) => character.stop(gesture, ms * 1ms)
-      :tick(clip, ms) => character.tick(ms * 1ms, speed_for(clip))
-    }
-
+    perform(edit character, action)
     for bone in character.frame().pose {
       expect bone.rotation.dot(bone.rotation).is_near(1.0, 0.00001)
     }
@@ -343,19 +329,35 @@ fn Fades.fade(edit self, rotations: [Rotation], to: Int, kept: F64) -> Rotation 
 // A gesture, which stays in the model after it ends. It fades in and out as two terms.
 data Layered { play: Play, weight: F64 = 0.0, fades: Fades }
 
-// One bone's rotation.
-data Model {
+// One bone's rotation. `swings` has the bone's in each clip, and then in each gesture.
+data RotationModel {
   bone: Int,
+  swings: List<Swing>,
+  playback: Playback,
   clips: Fades,
   left_ms: Int = 0,
   gestures: List<Layered> = [],
   last_rotations: List<Rotation> = [],
 }
 
-fn Model.stop(edit self, game: Game, number: Int, ms: Int) {
+// A sum that's shorter than `shortest` starts a fade again.
+fn RotationModel.new(drawn: SwingGame, bone: Int, shortest: F64) -> RotationModel {
+  playback = Playback.new(drawn.game.assets, drawn.game.first_clip)
+  RotationModel { bone, swings: drawn.swings[bone], playback, clips: Fades { shortest } }
+}
+
+// Returns the clips' fades, and each play's.
+fn RotationModel.all_fades(self) -> List<Fades> { @gestures.map(one => one.fades) + [@clips] }
+
+fn RotationModel.play(edit self, gesture: Int) {
+  if not @playback.assets.gestures[gesture].mask.has(@bone) { return }
+  @gestures.push(Layered { play: Play { gesture }, fades: Fades { shortest: @clips.shortest } })
+}
+
+fn RotationModel.stop(edit self, number: Int, ms: Int) {
   for edit one in @gestures {
     if one.play.gesture != number { continue }
-    if one.play.ms + ms < one.play.end(game.assets.gestures[number]) {
+    if one.play.ms + ms < one.play.end(@playback.assets.gestures[number]) {
       one.fades.is_interrupted = true
     }
 
@@ -363,28 +365,28 @@ fn Model.stop(edit self, game: Game, number: Int, ms: Int) {
   }
 }
 
-// `playback` has already had the tick.
-fn Model.tick(edit self, game: Game, playback: Playback, ms: Int) -> Rotation {
-  if playback.target != @clips.target() { @left_ms = playback.fade_ms }
+fn RotationModel.tick(edit self, ms: Int, speed: F32) -> Rotation {
+  _ = @playback.tick(ms, speed)
+  if @playback.target != @clips.target() { @left_ms = @playback.fade_ms }
   kept = if ms >= @left_ms { 0.0 } else { 1.0 - F64(ms) / F64(@left_ms) }
   @left_ms = max(@left_ms - ms, 0)
 
-  rotations = List.filled_by(clip_count, clip => game.swings[@bone][clip].at(playback.time(clip)))
+  rotations = List.filled_by(clip_count, clip => @swings[clip].at(@playback.time(clip)))
 
   // A tick that turns a wheel by more than 60° counts as a jump.
   for clip, last in replace(edit @last_rotations, rotations) {
-    if game.swings[@bone][clip].is_wheel() and last.dot(rotations[clip]).abs() < 0.866 {
+    if @swings[clip].is_wheel() and last.dot(rotations[clip]).abs() < 0.866 {
       @clips.rejoin(rotations, clip)
     }
   }
 
-  var shown = @clips.fade(rotations, playback.target, kept)
+  var shown = @clips.fade(rotations, @playback.target, kept)
   for edit one in @gestures {
     edit play = one.play
-    gesture = game.assets.gestures[play.gesture]
+    gesture = @playback.assets.gestures[play.gesture]
     (rise, fall, was) = (gesture.fade_in.ms(), gesture.fade_out.ms(), play.ms)
     play.ms = min(play.ms + ms, lap_ms)
-    both = [shown, game.swings[@bone][clip_count + play.gesture].at(F64(min(play.ms, lap_ms - 1)))]
+    both = [shown, @swings[clip_count + play.gesture].at(F64(min(play.ms, lap_ms - 1)))]
     if play.stops.is_empty() and was < rise <= lap_ms - fall < play.ms {
       _ = one.fades.fade(both, 1, 0.0)
       one.weight = 1.0
@@ -410,25 +412,16 @@ fn Model.tick(edit self, game: Game, playback: Playback, ms: Int) -> Rotation {
 // `miss` is the most degrees by which the library and the model differed.
 data Comparison { miss: F32, restarts: Int, turns_back: Int }
 
-fn compare(game: Game, bone: Int, shortest: F64) -> Comparison {
-  var character = Character.new(Rig.new(game.assets), 0), playback = Playback.new(game.assets, 0)
-  var model = Model { bone, clips: Fades { shortest } }, miss: F32 = 0.0
-  for action in game.actions {
+fn compare(drawn: SwingGame, bone: Int, shortest: F64) -> Comparison {
+  var character = drawn.game.character(), model = RotationModel.new(drawn, bone, shortest)
+  var miss: F32 = 0.0
+  for action in drawn.game.actions {
+    perform(edit character, action)
     match action {
-      :play(gesture) => {
-        character.play(gesture)
-        if game.assets.gestures[gesture].mask.has(bone) {
-          model.gestures.push(Layered { play: Play { gesture }, fades: Fades { shortest } })
-        }
-      }
-      :stop(gesture, ms) => {
-        character.stop(gesture, ms * 1ms)
-        model.stop(game, gesture, ms)
-      }
-      :tick(clip, ms) => {
-        character.tick(ms * 1ms, speed_for(clip))
-        _ = playback.tick(ms, speed_for(clip))
-        expected = transform_of(model.tick(game, playback, ms))
+      :play(gesture) => model.play(gesture)
+      :stop(gesture, ms) => model.stop(gesture, ms)
+      :tick(ms, speed) => {
+        expected = transform_of(model.tick(ms, speed))
         degrees = degrees_between(character.frame().pose[bone], expected)
         expect degrees.is_finite()
         miss = max(miss, degrees)
@@ -436,7 +429,7 @@ fn compare(game: Game, bone: Int, shortest: F64) -> Comparison {
     }
   }
 
-  fades = model.gestures.map(one => one.fades) + [model.clips]
+  fades = model.all_fades()
   Comparison {
     miss,
     restarts: fades.sum(one => one.restarts),
@@ -446,11 +439,11 @@ fn compare(game: Game, bone: Int, shortest: F64) -> Comparison {
 
 // The sum of two rotations that are 240° apart has a length of 0.5. When one is within a rounding
 // error of that, the library's F32s may put the restart a tick to either side of the model's.
-fn compare_with_model(game: Game) -> List<Comparison> {
-  List.filled_by(game.assets.bones.size, bone => {
-    var comparison = compare(game, bone, 0.5)
+fn compare_with_model(drawn: SwingGame) -> List<Comparison> {
+  List.filled_by(drawn.swings.size, bone => {
+    var comparison = compare(drawn, bone, 0.5)
     for error in [2e-7, -2e-7, 1e-6, -1e-6] {
-      if comparison.miss >= 0.01 { comparison = compare(game, bone, 0.5 + error) }
+      if comparison.miss >= 0.01 { comparison = compare(drawn, bone, 0.5 + error) }
     }
 
     expect comparison.miss < 0.01
@@ -459,11 +452,11 @@ fn compare_with_model(game: Game) -> List<Comparison> {
 }
 
 test "each fade keeps to the way that was shorter when it first showed" (seed: u32) {
-  _ = compare_with_model(any_game(seed, gentle().on_each_body()))
+  _ = compare_with_model(any_swing_game(seed, gentle().on_each_body()))
 }
 
 // A gesture has the same weight on both sides of its peak, as its rotations get too far apart.
-expect compare_with_model(any_game(4169945953, gentle()))[0].restarts > 0
+expect compare_with_model(any_swing_game(4169945953, gentle()))[0].restarts > 0
 
 // The ticks are short enough that they seldom turn a bone by 60°, which counts as a jump.
 fn spinning() -> Style {
@@ -477,18 +470,19 @@ fn spinning() -> Style {
 }
 
 test "a fade whose rotations drift too far apart starts again from what's shown" (seed: u32) {
-  _ = compare_with_model(any_game(seed, spinning().on_each_body()))
+  _ = compare_with_model(any_swing_game(seed, spinning().on_each_body()))
 }
 
 // A gait's uneven steps turn a wheel by 65° in one tick.
-expect compare_with_model(any_game(196609, Style { ..spinning(), is_whole_body: true })).size == 3
+expect compare_with_model(any_swing_game(196609, Style { ..spinning(), is_whole_body: true })).size
+  == 3
 
 test "a stop picks its way and keeps to it, as any other fade does" (seed: u32) {
-  _ = compare_with_model(any_game_with_stops(seed, each(gentle(), spinning())))
+  _ = compare_with_model(any_swing_game_with_stops(seed, each(gentle(), spinning())))
 }
 
 test "the games with wheels do start fades again, and some of those turn back" {
-  games = List.filled_by(200, seed => compare_with_model(any_game(u32(seed), spinning()))[0])
+  games = List.filled_by(200, seed => compare_with_model(any_swing_game(u32(seed), spinning()))[0])
   expect games.count(game => game.restarts > 0) >= 100
   expect games.count(game => game.turns_back > 0) >= 10
 }
@@ -503,17 +497,14 @@ test "rotations that stay well under half a turn apart are just averaged" (seed:
     longest_tick: each(30, 300, 2000),
   }
 
-  expect compare_with_model(any_game(seed, style.on_each_body())).all(bone => bone.restarts == 0)
-}
-
-fn any_game_with_blends(seed: u32, style: Style) -> Game {
-  with_blends(any_game(seed, style.on_each_body()), seed)
+  expect compare_with_model(any_swing_game(seed, style.on_each_body()))
+    .all(bone => bone.restarts == 0)
 }
 
 // Has the game's transitions head for blends of its clips, in place of the first three clips.
 // Clip 0 stands, and the rest are gaits.
-fn with_blends(take game: Game, seed: u32) -> Game {
-  var rng = random.new(seed ^ 0x5555_5555)
+fn SwingGame.with_blends(self, seed: u32) -> SwingGame {
+  var game = @game, rng = random.new(seed ^ 0x5555_5555)
   for number, edit clip in game.assets.clips {
     clip.footfalls = if number == 0 { [] } else { any_footfalls(edit rng, clip.duration) }
     clip.distance = if number == 0 { 0.0 } else { F32(5.0 + 3.0 * rng.float()) }
@@ -528,37 +519,27 @@ fn with_blends(take game: Game, seed: u32) -> Game {
     game.assets.blends.push(Blend { acceleration: 2.0, points })
   }
 
-  game
-}
-
-// Has the game stay in its first blend, whatever the speed.
-fn Game.alone(self) -> Character {
-  Character.new(Rig.new(Assets { ..@assets, transitions: [] }), clip_count)
+  SwingGame { ..self, game }
 }
 
 test "no bone snaps in a blend, however abruptly the speed changes" (seed: u32, is_alone: Bool) {
   // Rotations that are within 60° of their centers stay within 300° of each other.
-  game = any_game_with_blends(seed, Style { ..gentle(), reach: 60.0 })
-  var character = if is_alone { game.alone() } else { Character.new(Rig.new(game.assets), 0) }
+  game =
+    any_swing_game(seed, Style { ..gentle(), reach: 60.0 }.on_each_body()).with_blends(seed).game
+  var character = if is_alone { game.in_lone_blend().character() } else { game.character() }
   for action in game.actions {
-    match action {
-      :play(gesture) => character.play(gesture)
-      :stop(gesture, ms) => character.stop(gesture, ms * 1ms)
-      // Uneven steps may turn a bone fast.
-      :tick(clip, ms) => sweep(edit character, ms, speed_for(clip), 1.0)
+    if action is :tick(ms, speed) {
+      sweep(edit character, ms, speed, 1.0)  // Uneven steps may turn a bone fast.
+    } else {
+      perform(edit character, action)
     }
   }
 }
 
 // Returns the rotations of the two points that are showing, with their weights, or of just one.
-fn neighbors(game: Game, playback: Playback, bone: Int) -> List<(Rotation, F64)> {
-  game.assets.blends[0].points
-    .map(
-      point => (
-        game.swings[bone][point.clip].at(playback.time(point.clip)),
-        playback.weight(point.clip),
-      )
-    )
+fn neighbors(swings: [Swing], playback: Playback) -> List<(Rotation, F64)> {
+  playback.assets.blends[0].points
+    .map(point => (swings[point.clip].at(playback.time(point.clip)), playback.weight(point.clip)))
     .filter(((_, weight)) => weight > 0.0)
 }
 
@@ -566,19 +547,19 @@ test "a lone blend mixes its neighbors by one way around, which only the assets 
   seed: u32,
 ) {
   style = Style { ..gentle(), reach: 74.0, shares_center: each(false, true), longest_tick: 700 }
-  game = any_game_with_blends(seed, style)
-  var character = game.alone()
-  var playback = Playback.new(Assets { ..game.assets, transitions: [] }, clip_count)
+  drawn = any_swing_game(seed, style.on_each_body()).with_blends(seed)
+  game = drawn.game.in_lone_blend()
+  var character = game.character(), playback = Playback.new(game.assets, game.first_clip)
 
   // For each bone and slower point, these signs have been seen to be wrong.
   var ruled_out = Set<(Int, Int, Int)>()
   for action in game.actions {
-    :tick(clip, ms) = action else continue
-    character.tick(ms * 1ms, speed_for(clip))
-    _ = playback.tick(ms, speed_for(clip))
+    :tick(ms, speed) = action else continue
+    perform(edit character, action)
+    _ = playback.tick(ms, speed)
     slower = (playback.paces[0] / 1000.0).to_int() else panic("a pace is finite")
     for bone, shown in character.frame().pose {
-      both = neighbors(game, playback, bone)
+      both = neighbors(drawn.swings[bone], playback)
       for sign in [1, -1] {
         var sum = both[0].0 * both[0].1
         if both.get(1) is some((rotation, weight)) { sum += rotation * (weight * F64(sign)) }
@@ -603,7 +584,7 @@ test "a blend's rotation has a length of 1, however wild the keys and the ticks 
     longest_tick: each(30, 1000),
   }
 
-  expect_valid_rotations(any_game_with_blends(seed, style))
+  expect_valid_rotations(any_swing_game(seed, style.on_each_body()).with_blends(seed).game)
 }
 
 // A bone's rotations in two neighboring points.
@@ -624,15 +605,15 @@ fn times_through(from: F64, to: F64) -> List<F64> {
 }
 
 // Returns every run of rotations that two clips can play side by side.
-fn runs_of(game: Game, bone: Int, slower: Int, faster: Int) -> List<List<Pair>> {
-  (ours, theirs) = (game.swings[bone][slower], game.swings[bone][faster])
-  if game.assets.clips[slower].footfalls.is_empty() {
+fn runs_of(assets: Assets, swings: [Swing], slower: Int, faster: Int) -> List<List<Pair>> {
+  (ours, theirs) = (swings[slower], swings[faster])
+  if assets.clips[slower].footfalls.is_empty() {
     lap = times_through(0.0, F64(lap_ms + 1))
     return lap.map(a => lap.map(b => Pair { slower: ours.at(a), faster: theirs.at(b) }))
       + lap.map(b => lap.map(a => Pair { slower: ours.at(a), faster: theirs.at(b) }))
   }
 
-  var begun = Playback.new(game.assets, 0), ended = copy begun, run = List<Pair>()
+  var begun = Playback.new(assets, 0), ended = copy begun, run = List<Pair>()
   for step in 0..=12 {
     (begun.steps, ended.steps) = (step, step + 1)
     (a, a_ms) = (begun.time(slower), ended.time(slower) - begun.time(slower))
@@ -659,18 +640,20 @@ fn may_pass_between_jumps(run: [Pair]) -> Bool {
 // Holds a blend of stepped tracks halfway between two of its points, and watches one bone. Returns
 // how often the bone had to change sides.
 fn watch_stepped_blend(seed: u32, lower: Int) -> Int {
-  game = with_blends(any_game(seed, Style { ..gentle(), reach: 50.0, is_stepped: true }), seed)
+  drawn =
+    any_swing_game(seed, Style { ..gentle(), reach: 50.0, is_stepped: true }).with_blends(seed)
+  (game, swings) = (drawn.game.in_lone_blend(), drawn.swings[0])
   points = game.assets.blends[0].points
-  keeps_a_side = runs_of(game, 0, points[lower].clip, points[lower + 1].clip)
+  keeps_a_side = runs_of(game.assets, swings, points[lower].clip, points[lower + 1].clip)
     .any(run => may_pass_between_jumps(run))
-  has_wheel = points[lower..lower + 2].any(point => game.swings[0][point.clip].is_wheel())
+  has_wheel = points[lower..lower + 2].any(point => swings[point.clip].is_wheel())
 
-  var character = game.alone(), last: (Pair, Bool)? = none, changes = 0
-  var playback = Playback.new(Assets { ..game.assets, transitions: [] }, clip_count)
+  var character = game.character(), last: (Pair, Bool)? = none, changes = 0
+  var playback = Playback.new(game.assets, game.first_clip)
   for ms in [1001] + List.filled(1000, 4) {
     character.tick(ms * 1ms, speed_for(lower))
     _ = playback.tick(ms, speed_for(lower))
-    [(slower, _), (faster, _)] = neighbors(game, playback, 0) else panic("two points are showing")
+    [(slower, _), (faster, _)] = neighbors(swings, playback) else panic("two points are showing")
     (pair, shown) = (Pair { slower, faster }, character.frame().pose[0])
 
     // The model's times are rounded differently, so it can't say which side of a key this is.
