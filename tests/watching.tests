@@ -3,7 +3,6 @@
 import ../blend { Character, Frame }
 import ../core/events { Cue, Events, Footfall }
 import ../core/samples { degrees_between }
-import ../core/transform { Transform }
 
 // Adds the events of a tick that began at `start`.
 pub fn gather(edit events: Events, frame: Frame, start: Duration) {
@@ -42,28 +41,18 @@ pub fn sounds_at(events: Events, cues: [(Int, F64)]) -> Bool {
 // No bone may turn by more than this many degrees in a millisecond, or it counts as a snap.
 const snap: F32 = 3.0
 
-fn is_within(degrees: F32, before: [Transform], after: [Transform]) -> Bool {
-  every bone, was in before { degrees_between(was, after[bone]) <= degrees }
-}
-
-// Plays in ticks of one length, none of which may turn a bone by more than `degrees`.
-fn expect_turns_within(
-  degrees: F32,
-  edit character: Character,
-  tick: Duration,
-  tick_count: Int,
-  speed: F32,
-) {
-  for _ in 0..tick_count {
-    before = copy character.frame().pose
-    character.tick(tick, speed)
-    expect is_within(degrees, before, character.frame().pose)
+// Plays one tick, and returns whether it turned no bone by more than `degrees`.
+fn ticks_within(degrees: F32, edit character: Character, tick: Duration, speed: F32) -> Bool {
+  before = copy character.frame().pose
+  character.tick(tick, speed)
+  every bone, was in before {
+    degrees_between(was, character.frame().pose[bone]) <= degrees
   }
 }
 
 // Plays in ticks of 1 ms, none of which may snap a bone.
 pub fn glide(edit character: Character, ms: Int, speed: F32) {
-  expect_turns_within(snap, edit character, 1ms, ms, speed)
+  for _ in 0..ms { expect ticks_within(snap, edit character, 1ms, speed) }
 }
 
 // As `glide`, for a bone that may really turn fast. Unlike a jump, such a turn shrinks with the
@@ -71,9 +60,17 @@ pub fn glide(edit character: Character, ms: Int, speed: F32) {
 // `fine_degrees`.
 pub fn sweep(edit character: Character, ms: Int, speed: F32, fine_degrees: F32) {
   for _ in 0..ms {
-    var before = copy character
-    character.tick(1ms, speed)
-    if is_within(snap, before.frame().pose, character.frame().pose) { continue }
-    expect_turns_within(fine_degrees, edit before, 10us, 100, speed)
+    before = copy character
+    expect ticks_within(snap, edit character, 1ms, speed)
+      or is_smooth_in_10us(before, speed, fine_degrees)
   }
+}
+
+// Plays 1 ms in a hundred ticks.
+fn is_smooth_in_10us(take character: Character, speed: F32, degrees: F32) -> Bool {
+  for _ in 0..100 {
+    if not ticks_within(degrees, edit character, 10us, speed) { return false }
+  }
+
+  true
 }
