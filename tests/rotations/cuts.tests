@@ -2,14 +2,14 @@
 // and gesture holds still, and no fade is quick, so any large turn in one short tick is a cut.
 
 import random { Rng }
-import ../blend { Character, Rig }
-import ../core/clip { Clip }
-import ../core/gesture { Gesture }
-import ../core/library { Assets }
-import ../core/samples { chain, degrees_between, turning }
-import ../core/track { Track }
-import ../core/transform { Quat, Transform }
-import ../core/transition { Transition }
+import ../../blend { Character, Rig }
+import ../../core/clip { Clip }
+import ../../core/gesture { Gesture }
+import ../../core/library { Assets }
+import ../../core/samples { chain, degrees_between, turning }
+import ../../core/track { Track }
+import ../../core/transform { Quat, Transform }
+import ../../core/transition { Transition }
 
 const round = 100ms
 const clip_count = 3
