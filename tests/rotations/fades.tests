@@ -1,35 +1,21 @@
 // Fades bones between rotations about z that are around half a turn apart.
 
 import random { Rng }
-import ../blend { Character, Rig }
-import ../core/clip { Clip }
-import ../core/gait { FootfallMarker }
-import ../core/gesture { Gesture }
-import ../core/ladder { Blend }
-import ../core/library { Assets }
-import ../core/samples {
-  blend_of, chain, degrees_between, degrees_of, fades_by_speed, left, moving, pacer_assets, right,
-  walk, turned, turning,
+import ../../blend { Character, Rig }
+import ../../core/clip { Clip }
+import ../../core/gesture { Gesture }
+import ../../core/library { Assets }
+import ../../core/samples {
+  chain, degrees_between, degrees_of, fades_by_speed, left, right, turned, turning,
 }
-import ../core/track { Track }
-import ../core/transform { Transform }
-import ../core/transition { Transition }
-import ./watching { glide, sweep }
-
-fn looping(duration: Duration, keys: [(Int, F32)]) -> Clip {
-  Clip { duration, tracks: [turning(0, keys)] }
-}
-
-fn still(degrees: F32) -> Clip { looping(1s, [(0, degrees)]) }
+import ../../core/track { Track }
+import ../../core/transition { Transition }
+import ../watching { glide, sweep }
+import ./one_bone { is_at, looping, stepping, still, wave, wheel }
 
 fn run() -> Clip {
   swing = looping(700ms, [(0, 40.0), (350, -40.0)])
   Clip { ..swing, footfalls: [left(0), right(350)], distance: 2.8 }
-}
-
-fn wave(keys: [(Int, F32)]) -> Gesture {
-  tracks: List<Track> = [turning(0, keys)]
-  Gesture { duration: 1600ms, tracks, mask: [0], fade_in: 300ms, fade_out: 300ms }
 }
 
 // The character begins in the first clip, and a speed of n fades it to clip n.
@@ -40,10 +26,6 @@ fn fading(clips: [Clip], fade: Duration, gestures: [Gesture] = []) -> Character 
 
 fn gesturing(clip: Clip, gesture: Gesture) -> Character { fading([clip], 0s, [gesture]) }
 
-fn Character.is_at(self, degrees: F32) -> Bool {
-  degrees_between(@frame().pose[0], turned(degrees)) < 0.05
-}
-
 test "a runner's arm rises smoothly into a wave, holds it, and comes back to the run" {
   var waving = gesturing(run(), wave([(0, 160.0)])), plain = copy waving
   glide(edit waving, 100, 4.0)
@@ -51,12 +33,12 @@ test "a runner's arm rises smoothly into a wave, holds it, and comes back to the
   glide(edit waving, 299, 4.0)
   for _ in 300..=1300 {
     glide(edit waving, 1, 4.0)
-    expect waving.is_at(160.0)
+    expect is_at(waving, 160.0)
   }
 
   glide(edit waving, 300, 4.0)
   glide(edit plain, 1700, 4.0)
-  expect waving.is_at(-29.1) and waving.frame().pose == plain.frame().pose
+  expect is_at(waving, -29.1) and waving.frame().pose == plain.frame().pose
 }
 
 test "a wave is smooth wherever in the run it begins" {
@@ -72,7 +54,7 @@ test "a fade to a still clip is smooth wherever in the run it begins" {
   var character = Character.new(rig, 0)
   glide(edit character, each(0..70) * 10, 4.0)
   glide(edit character, 300, 2.8)
-  expect character.is_at(160.0)
+  expect is_at(character, 160.0)
 }
 
 test "interrupted fades among three still clips are smooth" {
@@ -80,22 +62,22 @@ test "interrupted fades among three still clips are smooth" {
   glide(edit character, 900, 1.0)
   glide(edit character, 400, 2.0)
   glide(edit character, 1000, 0.0)
-  expect character.is_at(0.0)
+  expect is_at(character, 0.0)
 }
 
 test "a fade between still clips takes the shorter way" {
   var character = fading([still(170.0), still(-170.0)], 1s)
   glide(edit character, 500, 1.0)
-  expect character.is_at(180.0)
+  expect is_at(character, 180.0)
 }
 
 test "a gesture is halfway there in the middle of each of its fades" {
   var character = gesturing(still(0.0), wave([(0, 90.0)]))
   character.play(0)
   glide(edit character, 150, 0.0)
-  expect character.is_at(45.0)
+  expect is_at(character, 45.0)
   glide(edit character, 1300, 0.0)
-  expect character.is_at(45.0)
+  expect is_at(character, 45.0)
 }
 
 test "a gesture's fade out picks its own way, even after a tick that skips its middle" {
@@ -103,7 +85,7 @@ test "a gesture's fade out picks its own way, even after a tick that skips its m
   character.play(0)
   glide(edit character, 150, 0.0)
   if each(false, true) { character.tick(1300ms, 0.0) } else { glide(edit character, 1300, 0.0) }
-  expect character.is_at(-10.0)
+  expect is_at(character, -10.0)
 }
 
 test "a stopped wave is smooth wherever in the wave the stop comes" {
@@ -121,7 +103,7 @@ test "a gesture that's stopped as it fades in never gets to its middle, even in 
   character.stop(0, 10h)
   glide(edit character, 10, 0.0)
   if each(false, true) { character.tick(1200ms, 0.0) } else { glide(edit character, 1200, 0.0) }
-  expect character.is_at(110.0)
+  expect is_at(character, 110.0)
 }
 
 test "after a stop that outlasts it, a gesture's own fade out keeps to the stop's way" {
@@ -131,7 +113,7 @@ test "after a stop that outlasts it, a gesture's own fade out keeps to the stop'
   (is_stopped, degrees) = each((false, F32(-70.0)), (true, F32(110.0)))
   if is_stopped { character.stop(0, 10s) }
   glide(edit character, 1050, 0.0)
-  expect character.is_at(degrees)
+  expect is_at(character, degrees)
 }
 
 test "a cut lets a later gesture choose its side again, even if the play was already fading out" {
@@ -144,7 +126,7 @@ test "a cut lets a later gesture choose its side again, even if the play was alr
   glide(edit character, 199, 0.0)
   character.stop(0, 0s)
   character.tick(1ms, 0.0)
-  expect character.is_at(-80.0)
+  expect is_at(character, -80.0)
 }
 
 fn reaching_back() -> Gesture {
@@ -159,7 +141,7 @@ test "a play that ends in a cut lets a later one choose its side again, however 
   if each(some(400ms), some(0s), none) is some(fade) { character.stop(0, fade) }
   character.play(1)
   for _ in 0..200 { character.tick(1ms, 1.4) }
-  expect character.is_at(-80.0)
+  expect is_at(character, -80.0)
 }
 
 test "a cut lets a gesture choose its side again, even to the clip of a fade that was under way" {
@@ -176,7 +158,7 @@ test "a cut lets a gesture choose its side again, even to the clip of a fade tha
   glide(edit character, 199, 1.4)
   character.tick(each(0s, 1us), 2.0)
   character.tick(1ms, 1.4)
-  expect character.is_at(-80.0)
+  expect is_at(character, -80.0)
 }
 
 test "a fade picks its own way, even if only a tick of no time came between it and the last" {
@@ -197,7 +179,7 @@ test "a long tick that ends a stop's fade isn't a cut, even at the play's own en
   character.play(1)
   character.tick(1ms, 0.0)
   character.tick(199ms, 0.0)
-  expect character.is_at(100.0)
+  expect is_at(character, 100.0)
 }
 
 test "a fade back to a clip that's still showing takes the shorter way from what's shown" {
@@ -213,7 +195,7 @@ test "a keyed jump still jumps in a fade, which then takes the shorter way" {
   var character = fading([still(0.0), jumping], 1s)
   glide(edit character, 499, 1.0)
   character.tick(1ms, 1.0)
-  expect character.is_at(-50.0)
+  expect is_at(character, -50.0)
 }
 
 test "a small keyed jump doesn't send a bone to the other side" {
@@ -221,7 +203,7 @@ test "a small keyed jump doesn't send a bone to the other side" {
   var character = fading([still(0.0), jumping], 1s)
   glide(edit character, 499, 1.0)
   character.tick(1ms, 1.0)
-  expect character.is_at(100.0)
+  expect is_at(character, 100.0)
 }
 
 test "a long tick takes a bone the same way as short ones" {
@@ -229,7 +211,7 @@ test "a long tick takes a bone the same way as short ones" {
   var character = fading([still(0.0), swinging], 1s)
   glide(edit character, 1, 1.0)
   character.tick(499ms, 1.0)
-  expect character.is_at(110.0)
+  expect is_at(character, 110.0)
 }
 
 test "each bone keeps to its own side" {
@@ -258,8 +240,6 @@ test "each bone keeps to its own side" {
   expect character.frame().pose.map(bone => degrees_of(bone).round()) == [0.0, 100.0, 260.0]
 }
 
-fn wheel() -> Clip { looping(300ms, [(0, 0.0), (100, 120.0), (200, 240.0)]) }
-
 test "a wheel's rotation stays valid as it fades to a still clip" {
   var character = fading([wheel(), still(0.0)], 900ms)
   for _ in 0..900 {
@@ -268,7 +248,7 @@ test "a wheel's rotation stays valid as it fades to a still clip" {
     expect (q.x * q.x + q.y * q.y + q.z * q.z + q.w * q.w).is_near(1.0, 0.00001)
   }
 
-  expect character.is_at(0.0)
+  expect is_at(character, 0.0)
 }
 
 test "a wheel doesn't snap as it fades in or out" {
@@ -290,7 +270,7 @@ test "a bone keeps to its side while its rotations drift up to 320° apart" {
     expect 0.0 < degrees_of(character.frame().pose[0]) < farthest + 0.05
   }
 
-  expect character.is_at(farthest)
+  expect is_at(character, farthest)
 }
 
 test "rotations that stop a whole turn apart don't make a bone snap" {
@@ -298,7 +278,7 @@ test "rotations that stop a whole turn apart don't make a bone snap" {
   keys: List<(Int, F32)> = [(0, 170.0), (ms / 2, 265.0), (ms, 360.0), (2000, 360.0)]
   var character = fading([still(0.0), looping(3s, keys)], 2s)
   glide(edit character, 2000, 1.0)
-  expect character.is_at(0.0)
+  expect is_at(character, 0.0)
 }
 
 test "wheels that turn together blend as any close rotations do, with ticks of any length" {
@@ -306,7 +286,7 @@ test "wheels that turn together blend as any close rotations do, with ticks of a
   var character = fading([wheel(), ahead], 3s)
   ms = each(1, 20, 100, 150, 250, 500)
   for _ in 0..1500 / ms { character.tick(ms * 1ms, 1.0) }
-  expect character.is_at(50.0)
+  expect is_at(character, 50.0)
 }
 
 test "a bone goes just one way between keys that are half a turn apart" {
@@ -379,240 +359,4 @@ test "the drawn fades include some past the limit, and some within it that get a
   fades = List.filled_by(100, seed => watch_fade(u32(seed), seed % 2 == 0))
   expect fades.count(widest => widest is none) >= 5
   expect fades.count(widest => (widest else 0.0) > 360.0) >= 10
-}
-
-// Plays on to the next left footfall, and returns the bone's pose there.
-fn Character.at_left_foot(edit self, speed: F32) -> Transform {
-  loop {
-    glide(edit self, 1, speed)
-    if @frame().footfalls.any(footfall => footfall.foot == :left) { return @frame().pose[0] }
-  }
-}
-
-test "a blend keeps to one side, however its speed has jumped" (seed: u32) {
-  transitions: List<Transition> = [Transition { from: walk, to: moving, fade: 0s }]
-  var character = Character.new(Rig.new(Assets { ..pacer_assets(), transitions }), walk)
-  var rng = random.new(seed)
-  character.tick(1ms, 2.7)
-  first = character.at_left_foot(2.7)
-  expect degrees_between(first, turned(100.0)) < 1.0
-  glide(edit character, 3000, 2.7)
-  speeds: List<F32> = [0.0, 2.7, 4.0]
-  for _ in 0..3 {
-    for _ in 0..4 { glide(edit character, rng.below(1200), speeds[rng.below(3)]) }
-    glide(edit character, 675, 2.7)
-    expect degrees_between(character.at_left_foot(2.7), first) < 1.0
-  }
-}
-
-// Makes a gait of the clip, which plays at its own rate at a speed of 1.
-fn stepping(clip: Clip) -> Clip {
-  footfalls: List<FootfallMarker> = [left(0), right(clip.duration.ms() / 2)]
-  Clip { ..clip, footfalls, distance: F32(clip.duration.float_seconds()) }
-}
-
-// The character has just begun in a blend that a speed of 1 holds halfway between the clips.
-fn halfway(slower: Clip, faster: Clip) -> Character {
-  var character = Character.new(
-    Rig.new(Assets {
-      bones: chain(1),
-      clips: [slower, stepping(faster)],
-      blends: [blend_of([(0, 0.0), (1, 2.0)], 1e9)],
-    }),
-    2,
-  )
-
-  character.tick(1us, 1.0)
-  character
-}
-
-test "a blend takes the shorter way between clips that never pass half a turn apart" {
-  // The gaits swing together, through most of a turn.
-  gap = each(F32(-170.0), -20.0, 170.0)
-  from = F32(each(0..6) * 60)
-  path: List<(Int, F32)> = [
-    (0, from),
-    (250, from + 170.0),
-    (500, from + 340.0),
-    (750, from + 170.0),
-  ]
-  ahead = path.map(((ms, degrees)) => (ms, degrees + gap))
-  var character = halfway(stepping(looping(1s, path)), looping(1s, ahead))
-  for (_, degrees) in path {
-    expect character.is_at(degrees + gap / 2.0)
-    glide(edit character, 250, 1.0)
-  }
-}
-
-test "a blend takes the side on which its clips stay closer, though the other begins shorter" {
-  swinging = looping(1s, [(0, 170.0), (500, 345.0)])
-  var character = halfway(each(still(0.0), stepping(still(0.0))), swinging)
-  expect character.is_at(-95.0)
-  glide(edit character, 2000, 1.0)
-}
-
-test "a keyed jump doesn't stop a blend from keeping its side in between" {
-  var character = halfway(stepping(still(0.0)), looping(1s, [(0, 120.0), (1000, 220.0)]))
-  glide(edit character, 999, 1.0)
-  expect character.is_at(109.95)
-  character.tick(1ms, 1.0)
-  expect character.is_at(60.0)
-}
-
-test "wheels that turn together are smooth in a blend" {
-  ahead = looping(300ms, [(0, 100.0), (100, 220.0), (200, 340.0)])
-  var character = halfway(stepping(wheel()), ahead)
-  glide(edit character, 900, 1.0)
-  expect character.is_at(50.0)
-}
-
-test "a wheel takes the shorter way in a blend, and jumps just as it passes half a turn apart" {
-  var character = halfway(stepping(looping(300ms, [(0, 0.0)])), wheel())
-  glide(edit character, 149, 1.0)
-  expect degrees_between(character.frame().pose[0], turned(90.0)) < 1.0
-  character.tick(1ms, 1.0)
-  expect degrees_between(character.frame().pose[0], turned(-90.0)) < 1.0
-  glide(edit character, 299, 1.0)
-}
-
-test "a blend's rotation is valid even where its clips cancel out" {
-  // On either side, they stop a whole turn apart.
-  var keys = List.filled_by(7, i => (i * 50, F32(i * 120)))
-  keys.extend([
-    (400, 720.0),
-    (450, 600.0),
-    (500, 480.0),
-    (550, 360.0),
-    (700, 360.0),
-    (750, 240.0),
-    (800, 120.0),
-    (850, 0.0),
-  ])
-  var character = halfway(stepping(still(0.0)), looping(1s, keys))
-  for _ in 0..1000 {
-    character.tick(1ms, 1.0)
-    q = character.frame().pose[0].rotation
-    expect q.dot(q).is_near(1.0, 0.00001)
-  }
-}
-
-test "a gesture keeps its side over a blend whose pace passes a point, with ticks of any length" {
-  // The last clip's rotation is written with the opposite sign.
-  clips: List<Clip> = [still(0.0), stepping(still(-100.0)), stepping(still(160.0))]
-  gestures: List<Gesture> = [Gesture { ..wave([(0, 40.0)]), duration: 5s, fade_in: 4s }]
-  blends: List<Blend> = [blend_of([(0, 0.0), (1, 1.0), (2, 2.0)], 1.0)]
-  var character = Character.new(Rig.new(Assets { bones: chain(1), clips, gestures, blends }), 3)
-  character.play(0)
-  character.tick(1ms, 2.0)
-  if each(false, true) { character.tick(1999ms, 2.0) } else { glide(edit character, 1999, 2.0) }
-  expect character.is_at(-80.0)
-}
-
-// Begins in the pacer's blend, whose walk has these keys.
-fn pacing(keys: [(Int, F32)]) -> Character {
-  var assets = pacer_assets()
-  assets.clips[walk].tracks = [turning(0, keys)]
-  Character.new(Rig.new(assets), moving)
-}
-
-test "a bone with large stepped keys takes the shorter way in a blend" {
-  (degrees, ms) = (each(F32(100.0), 85.0), each(1, 250))
-  var character = pacing([(0, degrees), (500, degrees), (500, -degrees), (1000, -degrees)])
-  for _ in 0..750 / ms { character.tick(ms * 1ms, 0.7) }
-  for keyed in [degrees, -degrees, degrees, -degrees] {
-    for _ in 0..500 / ms { character.tick(ms * 1ms, 0.7) }
-    expect character.is_at(keyed / 2.0)
-  }
-}
-
-test "a blend keeps its side if its clips pass half a turn apart between their jumps" {
-  var character = pacing([(0, 40.0), (500, -40.0), (500, 40.0), (1000, -40.0)])
-  for _ in 0..5000 {
-    before = character.frame().pose[0]
-    character.tick(1ms, 2.7)
-    frame = character.frame()
-    expect degrees_between(before, frame.pose[0]) <= 3.0 or not frame.footfalls.is_empty()
-  }
-}
-
-// Follows the keys for half a second, and holds the bone at -100° for the other half.
-fn half_stepped(keys: [(Int, F32)]) -> Clip {
-  looping(
-    1s,
-    [(0, F32(100.0))] + keys + [(500, F32(100.0)), (500, F32(-100.0)), (1000, F32(-100.0))],
-  )
-}
-
-test "even the briefest pass, or one by a small jump, has a blend keep to one side" {
-  smooth: List<(Int, F32)> = [(100, 179.0), (101, 181.0), (102, 179.0)]
-  jumping: List<(Int, F32)> = [(101, 179.0), (101, 181.0), (102, 181.0), (102, 179.0)]
-  var character =
-    halfway(each(still(0.0), stepping(still(0.0))), half_stepped(each(smooth, jumping)))
-  glide(edit character, 200, 1.0)
-}
-
-test "clips that get just half a turn apart between their jumps still take the shorter way" {
-  way = each(F32(1.0), -1.0)
-  keys: List<(Int, F32)> = [
-    (0, 100.0),
-    (200, 180.0),
-    (300, 180.0),
-    (500, 100.0),
-    (500, -100.0),
-    (1000, -100.0),
-  ]
-  touching = looping(1s, keys.map(((ms, degrees)) => (ms, degrees * way)))
-
-  // Next to a standing clip, the gait plays twice as fast.
-  (slower, ms) = each((still(0.0), 125), (still(360.0), 125), (stepping(still(0.0)), 250))
-  var character = halfway(slower, touching)
-  glide(edit character, ms, 1.0)
-  expect character.is_at(90.0 * way)
-  glide(edit character, ms - 1, 1.0)
-  character.tick(1ms, 1.0)
-  expect character.is_at(-50.0 * way)
-}
-
-test "gaits that pass half a turn apart only between their keys keep to one side" {
-  // They're 179° apart at 0 and at 400 ms, but a long chord turns less evenly than a short one.
-  slower = looping(1s, [(0, -79.0), (800, 79.0)])
-  var character = halfway(stepping(slower), half_stepped([(400, 179.0)]))
-  glide(edit character, 499, 1.0)
-}
-
-test "gaits that pass half a turn apart only on a later lap keep to one side" {
-  // The slower dips in the third of its four steps, and the faster peaks in the first of its six.
-  slower = Clip {
-    ..looping(2s, [(1000, 0.0), (1250, -20.0), (1500, 0.0)]),
-    footfalls: [left(0), right(500), left(1000), right(1500)],
-    distance: 2.0,
-  }
-
-  faster = Clip {
-    ..looping(3s, [
-      (0, 100.0),
-      (250, 170.0),
-      (500, 100.0),
-      (2500, 100.0),
-      (2500, -100.0),
-      (3000, -100.0),
-    ]),
-    footfalls: slower.footfalls + [left(2000), right(2500)],
-    distance: 3.0,
-  }
-
-  blends: List<Blend> = [blend_of([(0, 0.0), (1, 2.0)], 1e9)]
-  var character =
-    Character.new(Rig.new(Assets { bones: chain(1), clips: [slower, faster], blends }), 2)
-  character.tick(3001ms, 1.0)
-  glide(edit character, 500, 1.0)
-}
-
-test "gaits that jump at the same moment take the shorter way, though one's jump is small" {
-  // The small jump by itself would take them past half a turn apart.
-  slower = looping(2s, [(0, -60.0), (1000, -60.0), (1000, -90.0), (2000, -90.0)])
-  var character = halfway(stepping(slower), half_stepped([]))
-  expect character.is_at(20.0)
-  character.tick(1s, 1.0)
-  expect character.is_at(-95.0)
 }
