@@ -9,7 +9,7 @@ import ../core/skeleton { Bone }
 import ../core/track { Key }
 import ../core/transform { Transform }
 import ./games { Game, any_game, any_game_with_blends, perform }
-import ./playback { Heard, Playback }
+import ./playback_model { Heard, Playback }
 
 fn ms_of(time: Duration) -> F64 { F64(time.micros()) / 1000.0 }
 

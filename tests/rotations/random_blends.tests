@@ -3,7 +3,7 @@
 import ../../core/library { Assets }
 import ../../core/samples { degrees_between }
 import ../games { perform }
-import ../playback { Playback }
+import ../playback_model { Playback }
 import ./swings { Rotation, Style, Swing, any_swing_game, gentle, lap_ms, speed_for, transform_of }
 
 // Returns the rotations of the two points that are showing, with their weights, or of just one.

@@ -2,7 +2,7 @@
 // the library, and keeps a term for every fade, where the library keeps one for each clip.
 
 import vectors { Vec4 }
-import ../playback { Play, Playback }
+import ../playback_model { Play, Playback }
 import ./swings { Rotation, Swing, SwingGame, clip_count, lap_ms }
 
 // A fade that has begun. `sign` is the way around that it took, and `weight` is what's left of it.

@@ -1,12 +1,13 @@
-// Plays random games on the library and on a plain model, and compares what they yield.
+// Plays generated games on the walker, whose rig is fixed, so that a game that fails can be shrunk.
 
 import ../blend { Character, Rig }
 import ../core/events { CueMarker }
 import ../core/gait { Foot }
 import ../core/library { Assets }
 import ../core/samples { arm, badge, idle, legs, left, right, run, sliding, walk, walker_assets }
+import ./games { Action, perform }
 
-table Pace  | speed: F32 {
+table Going | speed: F32 {
   standing  | 0.0
   strolling | 0.7
   walking   | 1.9
@@ -16,25 +17,35 @@ table Pace  | speed: F32 {
 type TickLength = Int where 0 <= it <= 1500  // In milliseconds.
 type GestureNumber = Int where 0 <= it <= 1
 type StopLength = Int where 100 <= it <= 3000  // None is quicker than the gestures' own fades.
-type Action = tick(Pace, TickLength) | play(GestureNumber) | stop(GestureNumber, StopLength)
-type Actions = List<Action> where it.size <= 24
+
+// An action that's in the walker's range, for Stet to generate.
+type Choice = tick(TickLength, Going) | play(GestureNumber) | stop(GestureNumber, StopLength)
+type Choices = List<Choice> where it.size <= 24
+
+fn actions_of(choices: [Choice]) -> List<Action> {
+  choices.map(choice => match choice {
+    :play(gesture) => Action.play(gesture)
+    :stop(gesture, ms) => Action.stop(gesture, ms)
+    :tick(ms, going) => Action.tick(ms, going.speed)
+  })
+}
 
 // The walker's clips, a millisecond at a time. It keeps each fade's starting weights, where the
 // library keeps only the present ones.
-type Model {
+type WalkerModel {
   target: Int = idle,
   start_weights: List<F64> = [1.0, 0.0, 0.0],
   fade_ms: Int = 1,
   faded_ms: F64 = 0.0,
 }
 
-fn Model.weight(self, clip: Int) -> F64 {
+fn WalkerModel.weight(self, clip: Int) -> F64 {
   done = min(@faded_ms / F64(@fade_ms), 1.0)
   @start_weights[clip] * (1.0 - done) + if clip == @target { done } else { 0.0 }
 }
 
 // Returns the distance.
-fn Model.tick(edit self, ms: Int, speed: F32) -> F64 {
+fn WalkerModel.tick(edit self, ms: Int, speed: F32) -> F64 {
   (target, fade_ms) = if speed >= 2.5 {
     (run, 800)
   } else if speed >= 0.1 {
@@ -45,7 +56,7 @@ fn Model.tick(edit self, ms: Int, speed: F32) -> F64 {
 
   if target != @target {
     start_weights = List.filled_by(3, clip => @weight(clip))
-    self = Model { target, start_weights, fade_ms }
+    self = WalkerModel { target, start_weights, fade_ms }
   }
 
   var distance = 0.0
@@ -58,16 +69,12 @@ fn Model.tick(edit self, ms: Int, speed: F32) -> F64 {
   distance
 }
 
-test "the weights, the distance and the pose agree with a plain model" (actions: Actions) {
-  var character = Character.new(Rig.new(walker_assets()), idle), model = Model {}
-  for action in actions {
-    match action {
-      :play(gesture) => character.play(gesture)
-      :stop(gesture, ms) => character.stop(gesture, ms * 1ms)
-      :tick(pace, ms) => {
-        character.tick(ms * 1ms, pace.speed)
-        expect character.frame().distance.is_near(model.tick(ms, pace.speed), 1e-6)
-      }
+test "the weights, the distance and the pose agree with a plain model" (choices: Choices) {
+  var character = Character.new(Rig.new(walker_assets()), idle), model = WalkerModel {}
+  for action in actions_of(choices) {
+    perform(edit character, action)
+    if action is :tick(ms, speed) {
+      expect character.frame().distance.is_near(model.tick(ms, speed), 1e-6)
     }
 
     expect [idle, walk, run].all(clip => character.weight(clip).is_near(model.weight(clip), 1e-6))
@@ -95,11 +102,11 @@ fn marked_gaits() -> Assets {
   assets
 }
 
-test "every marker that a blended gait crosses is heard as one footfall" (actions: Actions) {
+test "every marker that a blended gait crosses is heard as one footfall" (choices: Choices) {
   var character = Character.new(Rig.new(marked_gaits()), walk), planted = Foot.left
-  for action in actions {
-    :tick(pace, ms) = action else continue
-    character.tick(ms * 1ms, pace.speed)
+  for action in actions_of(choices) {
+    :tick(ms, _) = action else continue
+    perform(edit character, action)
     frame = character.frame()
 
     for footfall in frame.footfalls {
@@ -136,15 +143,10 @@ test "the length of the ticks doesn't change the footfalls" (lengths: List<TickL
   }
 }
 
-test "the pose never jumps, whatever is interrupted" (actions: Actions, next: Pace) {
+test "the pose never jumps, whatever is interrupted" (choices: Choices, next: Going) {
   var character = Character.new(Rig.new(walker_assets()), idle), played = 0
-  for action in actions {
-    match action {
-      :play(gesture) => character.play(gesture)
-      :stop(gesture, ms) => character.stop(gesture, ms * 1ms)
-      :tick(pace, ms) => character.tick(ms * 1ms, pace.speed)
-    }
-
+  for action in actions_of(choices) {
+    perform(edit character, action)
     if action is :play(_) { played += 1 }
     var later = copy character
     later.tick(0s, next.speed)
@@ -161,19 +163,12 @@ test "the pose never jumps, whatever is interrupted" (actions: Actions, next: Pa
   }
 }
 
-test "gestures change nothing outside their masks" (actions: Actions) {
+test "gestures change nothing outside their masks" (choices: Choices) {
   rig = Rig.new(walker_assets())
   var gesturing = Character.new(rig, idle), plain = Character.new(rig, idle)
-  for action in actions {
-    match action {
-      :play(gesture) => gesturing.play(gesture)
-      :stop(gesture, ms) => gesturing.stop(gesture, ms * 1ms)
-      :tick(pace, ms) => {
-        gesturing.tick(ms * 1ms, pace.speed)
-        plain.tick(ms * 1ms, pace.speed)
-      }
-    }
-
+  for action in actions_of(choices) {
+    perform(edit gesturing, action)
+    if action is :tick(_, _) { perform(edit plain, action) }
     expect gesturing.frame().pose[..arm] == plain.frame().pose[..arm]
     expect gesturing.frame().footfalls == plain.frame().footfalls
   }
