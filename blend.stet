@@ -114,7 +114,7 @@ export fn Character.new(rig: Rig, clip: Int) -> Character fails Refusal {
   claim if succeeds { identical(result.library, rig.library) }
 
   library = rig.library
-  if not library.has(clip) { fail :unknown_clip }
+  if not library.has_state(clip) { fail :unknown_clip }
   motion = Motion.new(library, clip)
   pose = List.filled_by(library.skeleton.bones.size, bone => motion.bone_pose(library, bone))
   Character { library, motion, pose }
@@ -198,7 +198,7 @@ export fn Character.tick(edit self, elapsed: Duration, speed: F32) fails Refusal
     @frame().distance == 0.0 and @frame().footfalls.is_empty() and @frame().cues.is_empty()
   }
 
-  // **Fades.** A winner that leads to another clip begins a fade of its own length. Any other tick
+  // **Fades.** A winner that leads to another state begins a fade of its own length. Any other tick
   // carries on with the fade that's under way.
   spec before = old @motion.mix
   claim if succeeds and elapsed > 0s {
@@ -229,9 +229,9 @@ export fn Character.tick(edit self, elapsed: Duration, speed: F32) fails Refusal
   // **Still showing.** However faint a clip or blend gets, it stays until a fade's time is up.
   claim if @motion.mix.fade_left > 0s { @motion.mix.shows_all(before.layers) }
 
-  // **No trace.** A fade whose time is up leaves its clip showing alone.
+  // **No trace.** A fade whose time is up leaves its state showing alone.
   claim if succeeds and elapsed > 0s and @motion.mix.fade_left == 0s {
-    @motion.mix.layers is [only] and only.clip == @frame().clip
+    @motion.mix.layers is [only] and only.state == @frame().clip
   }
 
   // Each gesture moves on by the tick's time, and is forgotten just when its time is up, or its
@@ -247,11 +247,11 @@ export fn Character.tick(edit self, elapsed: Duration, speed: F32) fails Refusal
 
   // A clip that's showing alone has just its own pose, whatever came before.
   claim if @motion.mix.layers is [only]
-      and only.clip < @library.clips.size
+      and only.state < @library.clips.size
       and @gestures.is_empty() {
     every bone in 0..@pose.size {
-      if @library.clips[only.clip].curves.get(bone) is some(curve) {
-        identical(@pose[bone], curve.sample(@motion.time_in(@library.clips, only.clip)))
+      if @library.clips[only.state].curves.get(bone) is some(curve) {
+        identical(@pose[bone], curve.sample(@motion.time_in(@library.clips, only.state)))
       }
     }
   }
@@ -351,11 +351,11 @@ export fn Character.weight(self, clip: Int) -> F64 fails Refusal {
   // A blend has just the weight that the fades give it, and so does a clip if no blend is showing.
   claim if succeeds
       and (clip >= @library.clips.size
-        or @motion.mix.layers.all(layer => layer.clip < @library.clips.size)) {
+        or @motion.mix.layers.all(layer => layer.state < @library.clips.size)) {
     result == F64(weight_in(@motion.mix.layers, clip)) / F64(whole_weight)
   }
 
-  if not @library.has(clip) { fail :unknown_clip }
+  if not @library.has_state(clip) { fail :unknown_clip }
   share_of(clip, @motion.mix, @motion.tempos, @library)
 }
 

@@ -102,16 +102,16 @@ pub fn Library.new(assets: Assets) -> Library fails BadRig {
 }
 
 // Whether the number is a clip's or a blend's.
-pub fn Library.has(self, number: Int) -> Bool { 0 <= number < @clips.size + @blends.size }
+pub fn Library.has_state(self, state: Int) -> Bool { 0 <= state < @clips.size + @blends.size }
 
 // Whether each layer is a clip or a blend, and each blend has a pace within its points' speeds.
 pub spec fn Library.can_play(self, layers: [Layer], tempos: [Tempo]) -> Bool {
   tempos.size == @blends.size
     and every i in 0..tempos.size { @blends[i].holds(tempos[i].pace) }
-    and every layer in layers { @has(layer.clip) }
+    and every layer in layers { @has_state(layer.state) }
 }
 
-// Returns the position in `blends` of the blend with this number, or none for a clip's number.
-pub fn Library.blend_at(self, number: Int) -> Int? {
-  if number >= @clips.size { number - @clips.size } else { none }
+// Returns the position in `blends` of a state that's a blend, or none for a clip.
+pub fn Library.blend_at(self, state: Int) -> Int? {
+  if state >= @clips.size { state - @clips.size } else { none }
 }

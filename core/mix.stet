@@ -1,8 +1,9 @@
-// How much of each clip is showing. A blend fades as a clip does, so here it counts as one.
+// How much of each state is showing. A *state* is a clip or a blend, which is what a character can
+// be in. The caller's `clip` parameters and `Frame.clip` are states' numbers.
 //
 // A fade only remembers where it's going and how long it has left. It always proceeds from the
-// present weights, so interrupting one needs no snapshot of the pose, and the clips that are fading
-// out keep playing in step.
+// present weights, so interrupting one needs no snapshot of the pose, and the states that are
+// fading out keep playing in step.
 
 part proofs/mix
 
@@ -14,9 +15,9 @@ pub type Weight = Int where 0 <= it <= whole_weight
 // No unrounded share gets smaller than this, so that a product with one is never rounded to 0.
 const faintest = 1e-100
 
-// A clip that's showing, however faintly.
+// A state that's showing, however faintly.
 pub data Layer {
-  clip: Int,
+  state: Int,
   // It's rounded, even to 0, so that the pose's weights add up to just the whole.
   weight: Weight,
   // The clips play by this share, since even the faintest gaits set the stride if no others show.
@@ -25,27 +26,27 @@ pub data Layer {
 
 pub data Mix {
   layers: List<Layer>,
-  // The clip that the character is in, or is fading to.
+  // The state that the character is in, or is fading to.
   target: Int,
   fade_left: Duration = 0s,
   // Whether the fade has yet to show. After ticks of no time, it may have the last one's target.
   is_new: Bool = false,
 } where fade_left >= 0s
 
-// Whether each clip that's showing has just one layer, and their weights add up to the whole.
+// Whether each state that's showing has just one layer, and their weights add up to the whole.
 pub spec fn are_whole(layers: [Layer]) -> Bool {
   layers.sum(layer => layer.weight) == whole_weight and are_distinct(layers)
 }
 
 spec fn are_distinct(layers: [Layer]) -> Bool {
   every j in 0..layers.size {
-    every i in 0..j { layers[i].clip != layers[j].clip }
+    every i in 0..j { layers[i].state != layers[j].state }
   }
 }
 
 // Whether this is what `elapsed` makes of the layers, in a fade to the target that had `fade` left.
-// Each other clip keeps the share of its weight that the fade has of its time, less at most `slack`
-// parts for rounding.
+// Each other state keeps the share of its weight that the fade has of its time, less at most
+// `slack` parts for rounding.
 pub spec fn Mix.has_faded(
   self,
   before: [Layer],
@@ -53,45 +54,45 @@ pub spec fn Mix.has_faded(
   elapsed: Duration,
   slack: Int,
 ) -> Bool {
-  @fade_left == max(fade - elapsed, 0s) and every clip: Int {
-    exact = kept(weight_in(before, clip), fade, @fade_left)
-    clip == @target or exact - slack <= weight_in(@layers, clip) <= exact
+  @fade_left == max(fade - elapsed, 0s) and every state: Int {
+    exact = kept(weight_in(before, state), fade, @fade_left)
+    state == @target or exact - slack <= weight_in(@layers, state) <= exact
   }
 }
 
-pub spec fn weight_in(layers: [Layer], clip: Int) -> Int {
-  if layers.find_where(layer => layer.clip == clip) is some(i) { layers[i].weight } else { 0 }
+pub spec fn weight_in(layers: [Layer], state: Int) -> Int {
+  if layers.find_where(layer => layer.state == state) is some(i) { layers[i].weight } else { 0 }
 }
 
 spec fn kept(weight: Int, before: Duration, after: Duration) -> Int {
   if after <= 0s or before <= 0s { 0 } else { weight * after.micros() / before.micros() }
 }
 
-// Whether the only clip that may have begun to show since `before` is the target.
+// Whether the only state that may have begun to show since `before` is the target.
 pub spec fn Mix.adds_just_target(self, before: [Layer]) -> Bool {
   every layer in @layers {
-    layer.clip == @target or any was in before { was.clip == layer.clip }
+    layer.state == @target or any was in before { was.state == layer.state }
   }
 }
 
 pub spec fn Mix.shows_all(self, before: [Layer]) -> Bool {
-  @layers.size >= before.size and every i, was in before { @layers[i].clip == was.clip }
+  @layers.size >= before.size and every i, was in before { @layers[i].state == was.state }
 }
 
 pub spec fn Mix.shows_target(self) -> Bool {
-  any layer in @layers { layer.clip == @target }
+  any layer in @layers { layer.state == @target }
 }
 
-pub fn Mix.of(clip: Int) -> Mix {
-  Mix { layers: [Layer { clip, weight: whole_weight, unrounded: 1.0 }], target: clip }
+pub fn Mix.of(state: Int) -> Mix {
+  Mix { layers: [Layer { state: state, weight: whole_weight, unrounded: 1.0 }], target: state }
 }
 
-pub fn Mix.shows(self, clip: Int) -> Bool { @layers.any(layer => layer.clip == clip) }
+pub fn Mix.shows(self, state: Int) -> Bool { @layers.any(layer => layer.state == state) }
 
-pub fn Mix.weight_of(self, clip: Int) -> Int {
-  claim result == weight_in(@layers, clip)
+pub fn Mix.weight_of(self, state: Int) -> Int {
+  claim result == weight_in(@layers, state)
 
-  @layers.first_where(layer => layer.clip == clip)?.weight else 0
+  @layers.first_where(layer => layer.state == state)?.weight else 0
 }
 
 pub fn Layer.share(self) -> F64 { F64(@weight) / F64(whole_weight) }
@@ -103,7 +104,7 @@ pub fn Layer.share_after(self, target: Int, fade_left: Duration, micros: F64) ->
   claim faintest <= result <= 1.0
 
   if fade_left == 0s { return @unrounded }
-  goal = if @clip == target { 1.0 } else { 0.0 }
+  goal = if @state == target { 1.0 } else { 0.0 }
   (@unrounded + (goal - @unrounded) * micros / F64(fade_left.micros())).clamp(faintest, 1.0)
 }
 
@@ -111,22 +112,22 @@ pub fn Layer.share_after(self, target: Int, fade_left: Duration, micros: F64) ->
 pub fn Mix.target_layer(self) -> Int {
   proved require @shows_target()
 
-  claim 0 <= result < @layers.size and @layers[result].clip == @target
+  claim 0 <= result < @layers.size and @layers[result].state == @target
 
-  @layers.find_where(layer => layer.clip == @target) else never
+  @layers.find_where(layer => layer.state == @target) else never
 }
 
-// Begins a fade to `clip`. A fade that's already going there isn't restarted.
-pub fn Mix.head_for(edit self, clip: Int, fade: Duration) {
+// Begins a fade to `state`. A fade that's already going there isn't restarted.
+pub fn Mix.head_for(edit self, state: Int, fade: Duration) {
   require fade >= 0s
 
-  claim @layers == old @layers, @target == clip
-  claim @fade_left == if clip == old @target { old @fade_left } else { fade }
+  claim @layers == old @layers, @target == state
+  claim @fade_left == if state == old @target { old @fade_left } else { fade }
 
-  if clip != @target { (@target, @fade_left, @is_new) = (clip, fade, true) }
+  if state != @target { (@target, @fade_left, @is_new) = (state, fade, true) }
 }
 
-// Returns what remains of an outgoing clip's weight, when a fade that had `before` left to run now
+// Returns what remains of an outgoing state's weight, when a fade that had `before` left to run now
 // has `after`.
 pub fn faded(weight: Weight, before: Duration, after: Duration) -> Weight {
   require 0s <= after, after == 0s or after <= before
@@ -139,7 +140,7 @@ pub fn faded(weight: Weight, before: Duration, after: Duration) -> Weight {
   weight.mul_div(after.micros(), before.micros(), :floor) else never
 }
 
-// Moves the fade on at an even rate. The other clips shrink in proportion, and the target takes up
+// Moves the fade on at an even rate. The other states shrink in proportion, and the target takes up
 // what they lose.
 pub fn Mix.fade(edit self, elapsed: Duration) {
   require elapsed >= 0s
@@ -148,13 +149,13 @@ pub fn Mix.fade(edit self, elapsed: Duration) {
   claim are_whole(@layers), @adds_just_target(old @layers)
   claim @has_faded(old @layers, old @fade_left, elapsed, 0)
   claim @shows_target(), if @fade_left > 0s { @shows_all(old @layers) }
-  claim if @fade_left == 0s { @layers is [only] and only.clip == @target }
+  claim if @fade_left == 0s { @layers is [only] and only.state == @target }
 
-  // The clips that are fading out lose just the share that the time calls for.
+  // The states that are fading out lose just the share that the time calls for.
   claim @fade_left == max(old @fade_left - elapsed, 0s), @target == old @target
   claim if @fade_left > 0s {
     every i, was in old @layers {
-      was.clip == @target or @layers[i].weight == faded(was.weight, old @fade_left, @fade_left)
+      was.state == @target or @layers[i].weight == faded(was.weight, old @fade_left, @fade_left)
     }
   }
 
@@ -164,13 +165,13 @@ pub fn Mix.fade(edit self, elapsed: Duration) {
   }
 
   if not @shows(@target) {
-    @layers.push(Layer { clip: @target, weight: 0, unrounded: faintest })
+    @layers.push(Layer { state: @target, weight: 0, unrounded: faintest })
   }
 
   left = @fade_left - elapsed
   for edit layer in @layers {
     layer.unrounded = layer.share_after(@target, @fade_left, F64(elapsed.micros()))
-    if layer.clip != @target { layer.weight = faded(layer.weight, @fade_left, left) }
+    if layer.state != @target { layer.weight = faded(layer.weight, @fade_left, left) }
   }
 
   spec showing = @layers

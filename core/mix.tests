@@ -1,8 +1,8 @@
 fn Mix.sixteenths(self) -> List<Int> {
-  List.filled_by(3, clip => @weight_of(clip) * 16 / whole_weight)
+  List.filled_by(3, state => @weight_of(state) * 16 / whole_weight)
 }
 
-test "a fade goes at an even rate, and then drops the old clip" {
+test "a fade goes at an even rate, and then drops the old state" {
   var mix = Mix.of(0)
   mix.head_for(1, 400ms)
   expect mix.sixteenths() == [16, 0, 0]
@@ -27,7 +27,7 @@ test "a new fade starts from the weights that the last one had reached" {
   expect mix.sixteenths() == [11, 1, 4]
 }
 
-test "heading for the same clip again doesn't hold its fade up" {
+test "heading for the same state again doesn't hold its fade up" {
   var mix = Mix.of(0)
   for _ in 0..4 {
     mix.head_for(1, 400ms)
@@ -37,16 +37,16 @@ test "heading for the same clip again doesn't hold its fade up" {
   expect mix == Mix.of(1)
 }
 
-type ClipNumber = Int where 0 <= it <= 2
+type State = Int where 0 <= it <= 2
 
-test "each clip has one layer, and the weights add up to the whole" (
-  fades: List<(ClipNumber, u16, u8)>,
+test "each state has one layer, and the weights add up to the whole" (
+  fades: List<(State, u16, u8)>,
 ) {
   var mix = Mix.of(0)
-  for (clip, fade, elapsed) in fades {
-    mix.head_for(clip, Int(fade) * 1us)
+  for (state, fade, elapsed) in fades {
+    mix.head_for(state, Int(fade) * 1us)
     mix.fade(Int(elapsed) * 1us)
     expect mix.layers.sum(layer => layer.weight) == whole_weight
-    expect Set.of(mix.layers.map(layer => layer.clip)).size == mix.layers.size
+    expect Set.of(mix.layers.map(layer => layer.state)).size == mix.layers.size
   }
 }

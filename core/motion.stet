@@ -29,7 +29,9 @@ pub data Motion {
 }
 
 spec fn Motion.is_playable(self, library: Library) -> Bool {
-  are_whole(@mix.layers) and library.can_play(@mix.layers, @tempos) and library.has(@mix.target)
+  are_whole(@mix.layers)
+    and library.can_play(@mix.layers, @tempos)
+    and library.has_state(@mix.target)
 }
 
 // Whether the weights are whole, and every clip, tempo and route that the motion needs is there.
@@ -56,12 +58,12 @@ spec fn stays_heard_once(before: [Footfall], from: Int, after: [Footfall], to: I
   if are_heard_once(before, first, from) { are_heard_once(after, first, to) }
 }
 
-pub fn Motion.new(library: Library, clip: Int) -> Motion {
-  require library.has(clip)
+pub fn Motion.new(library: Library, state: Int) -> Motion {
+  require library.has_state(state)
 
   claim result.fits(library), result.mix.layers.size == 1
 
-  Motion { mix: Mix.of(clip), tempos: library.blends.map(ladder => ladder.first_tempo(0.0)) }
+  Motion { mix: Mix.of(state), tempos: library.blends.map(ladder => ladder.first_tempo(0.0)) }
 }
 
 // Returns the time in a clip. A gait begins at its first left footfall, and any other clip at its
@@ -76,7 +78,7 @@ pub fn Motion.time_in(self, clips: [Loop], clip: Int) -> Duration {
 
 // Returns the fastest that a gait could play in a tick at this speed that heads for `target`.
 pub fn Motion.top_speed(self, library: Library, target: Int, speed: F32) -> F32 {
-  proved require library.can_play(@mix.layers, @tempos), library.has(target)
+  proved require library.can_play(@mix.layers, @tempos), library.has_state(target)
 
   // The target has no pace to lose, unless it's one of the layers too.
   var top = match library.blend_at(target) {
@@ -85,7 +87,7 @@ pub fn Motion.top_speed(self, library: Library, target: Int, speed: F32) -> F32 
   }
 
   for layer in @mix.layers {
-    top = match library.blend_at(layer.clip) {
+    top = match library.blend_at(layer.state) {
       some(blend) => max(top, library.blends[blend].top_speed(@tempos[blend].pace, speed))
       none => max(top, speed)
     }
@@ -114,7 +116,7 @@ pub fn Motion.advance(
 
   claim if @mix.fade_left > 0s { @mix.shows_all(old @mix.layers) }
   claim if elapsed > 0s and @mix.fade_left == 0s {
-    @mix.layers is [only] and only.clip == @mix.target
+    @mix.layers is [only] and only.state == @mix.target
   }
 
   if elapsed == 0s { return }
@@ -122,7 +124,7 @@ pub fn Motion.advance(
     for edit route in @routes { route.interrupt() }
   }
 
-  shown = @mix.layers[0].clip
+  shown = @mix.layers[0].state
   if @routes.is_empty() and shown != @mix.target {
     @routes = List.filled(library.skeleton.bones.size, Route.at(shown))
   }
@@ -152,7 +154,7 @@ fn Motion.play(edit self, library: Library, span: Span, speed: F32, edit events:
   claim identical(@routes, old @routes)
   claim @mix.has_faded(old @mix.layers, old @mix.fade_left, span.duration(), 1)
   claim if @mix.fade_left > 0s { @mix.shows_all(old @mix.layers) }
-  claim if @mix.fade_left == 0s { @mix.layers is [only] and only.clip == @mix.target }
+  claim if @mix.fade_left == 0s { @mix.layers is [only] and only.state == @mix.target }
   claim stays_heard_once(old events.footfalls, old @stride.step, events.footfalls, @stride.step)
   claim if are_from_clips(old events.cues) { are_from_clips(events.cues) }
 
@@ -166,7 +168,7 @@ fn Motion.play(edit self, library: Library, span: Span, speed: F32, edit events:
     run_clocks(edit @playheads, parts, library, stretch, edit events.cues)
     @walk(parts, library, stretch, speed, edit events)
     for layer in @mix.layers {
-      blend = library.blend_at(layer.clip) else continue
+      blend = library.blend_at(layer.state) else continue
       edit tempo = @tempos[blend]
       tempo.pace = library.blends[blend].pace_after(tempo.pace, speed, stretch.duration())
     }
@@ -195,7 +197,7 @@ fn Motion.steady_time(self, library: Library, speed: F32, longest: Duration) -> 
 
   var time = longest
   for layer in @mix.layers {
-    blend = library.blend_at(layer.clip) else continue
+    blend = library.blend_at(layer.state) else continue
     time = library.blends[blend].steady_time(@tempos[blend].pace, speed, time)
   }
 
@@ -295,7 +297,7 @@ fn Motion.choose_leaders(edit self, library: Library, speed: F32, after: Duratio
   claim library.can_play(@mix.layers, @tempos)
 
   for layer in @mix.layers {
-    blend = library.blend_at(layer.clip) else continue
+    blend = library.blend_at(layer.state) else continue
     edit tempo = @tempos[blend]
     tempo.step_pace = library.blends[blend].pace_after(tempo.pace, speed, after)
   }
@@ -432,12 +434,12 @@ fn Motion.samplers(self, library: Library) -> List<Sampler> {
 }
 
 fn Motion.sampler(self, library: Library, layer: Layer) -> Sampler {
-  proved require library.has(layer.clip), library.can_play(@mix.layers, @tempos)
+  proved require library.has_state(layer.state), library.can_play(@mix.layers, @tempos)
 
   claim result.fits(library)
 
   clips = library.clips
-  blend = library.blend_at(layer.clip) else return :clip(layer, @time_in(clips, layer.clip))
+  blend = library.blend_at(layer.state) else return :clip(layer, @time_in(clips, layer.state))
   ladder = library.blends[blend]
   lower = ladder.lower_point(@tempos[blend].pace)
   :blend(layer, Stance {

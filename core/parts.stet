@@ -39,18 +39,18 @@ pub spec fn all_fit(parts: [Part], library: Library) -> Bool {
 }
 
 // Returns a blend's share of the pose, or all that a clip has, alone and through blends.
-pub fn share_of(number: Int, mix: Mix, tempos: [Tempo], library: Library) -> F64 {
+pub fn share_of(state: Int, mix: Mix, tempos: [Tempo], library: Library) -> F64 {
   proved require library.can_play(mix.layers, tempos)
 
-  claim if number >= library.clips.size
-      or mix.layers.all(layer => layer.clip < library.clips.size) {
-    result == F64(weight_in(mix.layers, number)) / F64(whole_weight)
+  claim if state >= library.clips.size
+      or mix.layers.all(layer => layer.state < library.clips.size) {
+    result == F64(weight_in(mix.layers, state)) / F64(whole_weight)
   }
 
-  var total = F64(mix.weight_of(number)) / F64(whole_weight)
+  var total = F64(mix.weight_of(state)) / F64(whole_weight)
   for layer in mix.layers {
-    blend = library.blend_at(layer.clip) else continue
-    total += layer.share() * library.blends[blend].share_of(number, tempos[blend].pace)
+    blend = library.blend_at(layer.state) else continue
+    total += layer.share() * library.blends[blend].share_of(state, tempos[blend].pace)
   }
 
   total
@@ -60,9 +60,9 @@ pub fn share_of(number: Int, mix: Mix, tempos: [Tempo], library: Library) -> F64
 pub fn is_showing(clip: Int, mix: Mix, tempos: [Tempo], library: Library) -> Bool {
   proved require library.can_play(mix.layers, tempos)
 
-  mix.layers.any(layer => match library.blend_at(layer.clip) {
+  mix.layers.any(layer => match library.blend_at(layer.state) {
     some(blend) => library.blends[blend].share_of(clip, tempos[blend].pace) > 0.0
-    none => layer.clip == clip
+    none => layer.state == clip
   })
 }
 
@@ -88,9 +88,9 @@ pub fn parts_of(
   for layer in mix.layers {
     invariant all_fit(parts, library)
 
-    blend = library.blend_at(layer.clip) else {
+    blend = library.blend_at(layer.state) else {
       parts.push(Part {
-        clip: layer.clip,
+        clip: layer.state,
         weight: layer.share_after(mix.target, mix.fade_left, (from + to) / 2.0),
         speed,
       })

@@ -10,8 +10,8 @@ pub type Sampler = clip(Layer, Duration) | blend(Layer, Stance)
 
 pub spec fn Sampler.fits(self, library: Library) -> Bool {
   match self {
-    :clip(layer, _) => 0 <= layer.clip < library.clips.size
-    :blend(layer, stance) => library.blends.get(layer.clip - library.clips.size) is some(ladder)
+    :clip(layer, _) => 0 <= layer.state < library.clips.size
+    :blend(layer, stance) => library.blends.get(layer.state - library.clips.size) is some(ladder)
       and 0 <= stance.lower < ladder.points.size - 1
   }
 }
@@ -21,18 +21,18 @@ pub inline fn Sampler.source(self, library: Library, bone: Int) -> Source {
 
   match self {
     :clip(layer, time) => {
-      curve = library.clips[layer.clip].curves[bone]
+      curve = library.clips[layer.state].curves[bone]
       Source {
-        id: layer.clip,
+        id: layer.state,
         weight: layer.share(),
         transform: curve.sample(time),
         link: curve.link,
       }
     }
     :blend(layer, stance) => {
-      ladder = library.blends[layer.clip - library.clips.size]
+      ladder = library.blends[layer.state - library.clips.size]
       transform = ladder.sample(library.clips, bone, stance)
-      Source { id: layer.clip, weight: layer.share(), transform, link: ladder.link(bone) }
+      Source { id: layer.state, weight: layer.share(), transform, link: ladder.link(bone) }
     }
   }
 }

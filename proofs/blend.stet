@@ -84,6 +84,6 @@ pub proof fn a_lone_blend_has_no_history(a: Character, b: Character, blend: Int)
   }
 }
 
-spec fn shows_just(character: Character, number: Int) -> Bool {
-  character.gestures.is_empty() and character.motion.mix.layers is [only] and only.clip == number
+spec fn shows_just(character: Character, state: Int) -> Bool {
+  character.gestures.is_empty() and character.motion.mix.layers is [only] and only.state == state
 }

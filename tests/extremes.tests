@@ -24,8 +24,8 @@ test "any assets are either refused or playable" (assets: Assets, speed: F32) {
     return
   }
 
-  for clip in 0..assets.clips.size + assets.blends.size {
-    var character = Character.new(rig, clip)
+  for state in 0..assets.clips.size + assets.blends.size {
+    var character = Character.new(rig, state)
     for gesture in 0..assets.gestures.size { character.play(gesture) }
     character.tick(1us, speed) catch _ {}
   }

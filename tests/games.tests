@@ -18,13 +18,13 @@ import ../core/transition { Transition }
 // A stop has a gesture and milliseconds, and a tick has milliseconds and a speed.
 pub type Action = play(Int) | stop(Int, Int) | tick(Int, F32)
 
-pub data Game { assets: Assets, first_clip: Int, actions: List<Action> }
+pub data Game { assets: Assets, first_state: Int, actions: List<Action> }
 
-pub fn Game.character(self) -> Character { Character.new(Rig.new(@assets), @first_clip) }
+pub fn Game.character(self) -> Character { Character.new(Rig.new(@assets), @first_state) }
 
 // Returns the game with the character kept in its first blend, whatever the speed.
 pub fn Game.in_lone_blend(self) -> Game {
-  Game { ..self, assets: Assets { ..@assets, transitions: [] }, first_clip: @assets.clips.size }
+  Game { ..self, assets: Assets { ..@assets, transitions: [] }, first_state: @assets.clips.size }
 }
 
 pub fn perform(edit character: Character, action: Action) {
@@ -64,7 +64,7 @@ pub fn any_game(seed: u32) -> Game {
     actions.push(:tick(ms, speed))
   }
 
-  Game { first_clip: rng.below(assets.clips.size), assets, actions }
+  Game { first_state: rng.below(assets.clips.size), assets, actions }
 }
 
 // Returns a game whose rig also has blends, which most of its transitions lead to.
@@ -84,7 +84,7 @@ pub fn any_game_with_blends(seed: u32) -> Game {
     }
   }
 
-  if rng.chance(0.5) { game.first_clip = first + rng.below(count) }
+  if rng.chance(0.5) { game.first_state = first + rng.below(count) }
   game
 }
 

@@ -73,12 +73,12 @@ pub data Playback {
   gestures: List<Play> = [],
 }
 
-pub fn Playback.new(assets: Assets, clip: Int) -> Playback {
+pub fn Playback.new(assets: Assets, state: Int) -> Playback {
   count = assets.clips.size + assets.blends.size
   var playback = Playback {
     assets,
-    target: clip,
-    start_weights: List.filled_by(count, other => if other == clip { 1.0 } else { 0.0 }),
+    target: state,
+    start_weights: List.filled_by(count, other => if other == state { 1.0 } else { 0.0 }),
     clocks: List.filled(assets.clips.size, 0),
     paces: assets.blends.map(blend => thousandths(blend.points[0].speed)),
     leaders: List.filled(assets.blends.size, 0),

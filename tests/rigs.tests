@@ -119,7 +119,7 @@ test "a gait's cue is on time if just a faint blend keeps the stride moving" {
 }
 
 fn compare_with_model(game: Game) {
-  var character = game.character(), model = Playback.new(game.assets, game.first_clip)
+  var character = game.character(), model = Playback.new(game.assets, game.first_state)
   for action in game.actions {
     perform(edit character, action)
     match action {
@@ -129,8 +129,8 @@ fn compare_with_model(game: Game) {
     }
 
     expect character.frame().clip == model.target
-    for clip in 0..game.assets.clips.size + game.assets.blends.size {
-      expect character.weight(clip).is_near(model.weight(clip), 1e-7)
+    for state in 0..game.assets.clips.size + game.assets.blends.size {
+      expect character.weight(state).is_near(model.weight(state), 1e-7)
     }
 
     for bone, shown in character.frame().pose {

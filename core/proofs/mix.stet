@@ -11,13 +11,13 @@ pub proof fn fades_add_up(start: Mix, first: Duration, middle: Mix, second: Dura
 
   claim end.has_faded(start.layers, start.fade_left, first + second, 1)
 
-  prove every clip: Int {
-    exact = kept(weight_in(start.layers, clip), start.fade_left, end.fade_left)
-    clip == end.target or exact - 1 <= weight_in(end.layers, clip) <= exact
+  prove every state: Int {
+    exact = kept(weight_in(start.layers, state), start.fade_left, end.fade_left)
+    state == end.target or exact - 1 <= weight_in(end.layers, state) <= exact
   } by {
     if end.fade_left > 0s {
       (a, b, c) = (start.fade_left.micros(), middle.fade_left.micros(), end.fade_left.micros())
-      rounding_twice(weight_in(start.layers, clip), a, b, c)
+      rounding_twice(weight_in(start.layers, state), a, b, c)
     }
   }
 }

@@ -16,9 +16,9 @@ static blend::Assets with_bones(blend::Assets assets, int count) {
 
 static void time_ticks(int character_count, int bone_count, int tick_count, bool has_blend) {
   blend::Rig rig(with_bones(has_blend ? figure::blended_assets() : figure::assets(), bone_count));
-  int64_t first_clip = has_blend ? int64_t{figure::moving} : int64_t{figure::walk};
+  int64_t first_state = has_blend ? int64_t{figure::moving} : int64_t{figure::walk};
   std::vector<blend::Character> crowd;
-  for (int i = 0; i < character_count; i++) crowd.emplace_back(rig, first_clip);
+  for (int i = 0; i < character_count; i++) crowd.emplace_back(rig, first_state);
   std::vector<blend::Matrix> matrices(bone_count);
 
   // The speed keeps changing, so that walking and running are always blended.

@@ -19,7 +19,7 @@ test "a lone blend mixes its neighbors by one way around, which only the assets 
   style = Style { ..gentle(), reach: 74.0, shares_center: each(false, true), longest_tick: 700 }
   drawn = any_swing_game(seed, style.on_each_body()).with_blends(seed)
   game = drawn.game.in_lone_blend()
-  var character = game.character(), playback = Playback.new(game.assets, game.first_clip)
+  var character = game.character(), playback = Playback.new(game.assets, game.first_state)
 
   // For each bone and slower point, these signs have been seen to be wrong.
   var ruled_out = Set<(Int, Int, Int)>()
@@ -107,7 +107,7 @@ fn watch_stepped_blend(seed: u32, lower: Int) -> Int {
   has_wheel = points[lower..lower + 2].any(point => swings[point.clip].is_wheel())
 
   var character = game.character(), last: (Pair, Bool)? = none, changes = 0
-  var playback = Playback.new(game.assets, game.first_clip)
+  var playback = Playback.new(game.assets, game.first_state)
   for ms in [1001] + List.filled(1000, 4) {
     character.tick(ms * 1ms, speed_for(lower))
     _ = playback.tick(ms, speed_for(lower))

@@ -84,7 +84,7 @@ pub data RotationModel {
 
 // A sum that's shorter than `shortest` starts a fade again.
 pub fn RotationModel.new(drawn: SwingGame, bone: Int, shortest: F64) -> RotationModel {
-  playback = Playback.new(drawn.game.assets, drawn.game.first_clip)
+  playback = Playback.new(drawn.game.assets, drawn.game.first_state)
   RotationModel { bone, swings: drawn.swings[bone], playback, clips: Fades { shortest } }
 }
 

@@ -169,7 +169,7 @@ pub fn any_swing_game(seed: u32, style: Style) -> SwingGame {
     actions.push(:tick(1 + rng.below(style.longest_tick), speed_for(clip)))
   }
 
-  SwingGame { game: Game { assets, first_clip: 0, actions }, swings }
+  SwingGame { game: Game { assets, first_state: 0, actions }, swings }
 }
 
 // A stop takes as long as any other fade.
