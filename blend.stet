@@ -14,7 +14,7 @@ import ./core/gesture {
 import ./core/library { Assets, Library }
 import ./core/mix { weight_in, whole_weight }
 import ./core/motion { Motion, are_heard_once, out_of_steps }
-import ./core/parts { share_of }
+import ./core/active { share_of }
 import ./core/transform { Link, Matrix, Transform }
 import ./core/transition { choose, wins }
 
@@ -84,11 +84,11 @@ pub type Character {
   // **In step.**
   claim @motion.is_in_step(@library.clips)
   // **Masks.**
-  claim is_blend_outside_masks(@pose, @library, @motion, @gestures)
+  claim shows_clips_outside_masks(@pose, @library, @motion, @gestures)
 
 // Whether each bone that's in no playing gesture's mask has exactly the pose that the clips give
 // it.
-spec fn is_blend_outside_masks(
+spec fn shows_clips_outside_masks(
   pose: [Transform],
   library: Library,
   motion: Motion,
@@ -292,7 +292,7 @@ fn write_pose(
   proved require motion.fits(library), motion.mix.shows_target()
 
   claim are_playable(gestures, library.gestures)
-  claim is_blend_outside_masks(pose, library, motion, gestures)
+  claim shows_clips_outside_masks(pose, library, motion, gestures)
   claim identical(motion, Motion { ..old motion, routes: motion.routes })
   claim motion.has_routes_after(old motion.routes, library)
   claim times_of(gestures) == unfinished(times_of(old gestures), library.gestures)

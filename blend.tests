@@ -176,7 +176,7 @@ test "a transition with no fade is a cut, as soon as any time passes" {
   expect character.xs()[badge] == 20.0
 }
 
-test "walking and running land on the same foot at once, all through their blend" {
+test "walking and running land on the same foot at once, all through a fade between them" {
   var character = walker(walk), landed = 0
   character.tick(each(0..10) * 100ms, 1.0)
   for _ in 0..790 {
@@ -271,7 +271,7 @@ test "a clip that fades in for just a microsecond plays from the start of the ti
   expect starting.landings() == [(:right, 500)]
 }
 
-test "both clips of a blend report their cues, until one has faded out" {
+test "both clips of a fade report their cues, until one has faded out" {
   var assets = walker_assets()
   assets.clips[idle].cues = cues_at([300, 401])
   assets.clips[walk].cues = cues_at([200])

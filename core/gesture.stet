@@ -2,7 +2,7 @@
 
 import ./events { Cue, CueMarker, are_from_clips }
 import ./fault { Fault }
-import ./route { Route, Source }
+import ./route { Route, Input }
 import ./skeleton { are_below }
 import ./track { Curve, Track, curves_by_bone, ratio }
 import ./transform { Link, Transform }
@@ -62,7 +62,7 @@ pub fn Overlay.new(gesture: Gesture, bone_count: Size) -> Overlay fails Fault {
   }
 }
 
-// The ids of a gesture's two sources.
+// The ids of a gesture's two inputs.
 const beneath = 0
 const own = 1
 
@@ -103,15 +103,15 @@ pub fn Overlay.apply(
   for i, BoneCurve { bone, curve } in @curves {
     edit route = playing.routes[i]
     if is_cut_off { route.interrupt() }
-    var sources = [
-      Source { id: beneath, weight: 0.0, transform: pose[bone], link: links[bone] },
-      Source { id: own, weight: 1.0, transform: curve.sample(time), link: curve.link },
+    var inputs = [
+      Input { id: beneath, weight: 0.0, transform: pose[bone], link: links[bone] },
+      Input { id: own, weight: 1.0, transform: curve.sample(time), link: curve.link },
     ]
 
-    if skips_hold { sources[own].link = route.follow(sources, own) }
-    (sources[beneath].weight, sources[own].weight) = (1.0 - weight, weight)
-    links[bone] = route.follow(sources, heading(route, sources))
-    if is_showing { pose[bone] = route.blend(sources) }
+    if skips_hold { inputs[own].link = route.follow(inputs, own) }
+    (inputs[beneath].weight, inputs[own].weight) = (1.0 - weight, weight)
+    links[bone] = route.follow(inputs, heading(route, inputs))
+    if is_showing { pose[bone] = route.mixed(inputs) }
   }
 }
 
@@ -156,10 +156,10 @@ pub fn Overlay.stop(self, edit playing: Playing, fade: Duration) {
   }
 }
 
-// Returns the source that's being faded to. While the weights hold still, that doesn't change.
-fn heading(route: Route, sources: [Source; 2]) -> Int {
-  if route.is_gaining(sources[own]) { return own }
-  if route.target == own and not route.is_gaining(sources[beneath]) { own } else { beneath }
+// Returns the input that's being faded to. While the weights hold still, that doesn't change.
+fn heading(route: Route, inputs: [Input; 2]) -> Int {
+  if route.is_gaining(inputs[own]) { return own }
+  if route.target == own and not route.is_gaining(inputs[beneath]) { own } else { beneath }
 }
 
 fn ramp(time: Duration, fade: Duration) -> F64 {

@@ -8,8 +8,8 @@ import ./gait { Stride, foot_of, whole_step }
 import ./ladder { Stance, Tempo }
 import ./library { Library }
 import ./mix { Layer, Mix, are_whole, fades_add_up }
-import ./parts { Part, all_fit, is_showing, parts_of }
-import ./route { Route, Source }
+import ./active { ActiveClip, all_fit, is_showing, active_clips_in }
+import ./route { Route, Input }
 import ./sampler { Sampler, sample_layers }
 import ./transform { Link, Transform }
 
@@ -164,9 +164,9 @@ fn Motion.play(edit self, library: Library, span: Span, speed: F32, edit events:
   var now = span.from
   while now < span.to {
     stretch = Span { from: now, to: now + @steady_time(library, speed, span.to - now) }
-    parts = parts_of(@mix, @tempos, library, span, stretch, speed)
-    run_clocks(edit @playheads, parts, library, stretch, edit events.cues)
-    @walk(parts, library, stretch, speed, edit events)
+    actives = active_clips_in(@mix, @tempos, library, span, stretch, speed)
+    run_clocks(edit @playheads, actives, library, stretch, edit events.cues)
+    @walk(actives, library, stretch, speed, edit events)
     for layer in @mix.layers {
       blend = library.blend_at(layer.state) else continue
       edit tempo = @tempos[blend]
@@ -207,23 +207,26 @@ fn Motion.steady_time(self, library: Library, speed: F32, longest: Duration) -> 
 // Plays the clips that aren't gaits, each at its own rate.
 fn run_clocks(
   edit playheads: List<Playhead>,
-  parts: [Part],
+  actives: [ActiveClip],
   library: Library,
   span: Span,
   edit cues: List<Cue>,
 ) {
-  proved require all_fit(parts, library), 0s <= span.from <= span.to
+  proved require all_fit(actives, library), 0s <= span.from <= span.to
 
   claim if are_from_clips(old cues) { are_from_clips(cues) }
 
-  playheads.retain(playhead => parts.any(part => part.clip == playhead.clip))
-  for i, part in parts {
-    clip = library.clips[part.clip]
-    if clip.gait is not none or parts[..i].any(earlier => earlier.clip == part.clip) { continue }
-    time = time_at(playheads, part.clip)
-    clip.cross_cues(part.clip, time, span.duration(), span, edit cues)
-    playheads.retain(playhead => playhead.clip != part.clip)
-    playheads.push(Playhead { clip: part.clip, time: clip.time_after(time, span.duration()) })
+  playheads.retain(playhead => actives.any(active => active.clip == playhead.clip))
+  for i, active in actives {
+    clip = library.clips[active.clip]
+    if clip.gait is not none or actives[..i].any(earlier => earlier.clip == active.clip) {
+      continue
+    }
+
+    time = time_at(playheads, active.clip)
+    clip.cross_cues(active.clip, time, span.duration(), span, edit cues)
+    playheads.retain(playhead => playhead.clip != active.clip)
+    playheads.push(Playhead { clip: active.clip, time: clip.time_after(time, span.duration()) })
   }
 }
 
@@ -234,28 +237,28 @@ fn time_at(playheads: [Playhead], clip: Int) -> Duration {
 // The most by which rounding can overstate the sum of a tick's steps, as a share of that sum.
 const sum_error = 1e-11
 
-// Moves the stride on until the blended gait has covered the ground that the speed asks for. It
+// Moves the stride on until the gaits together have covered the ground that the speed asks for. It
 // goes a step at a time, since steps may differ in length.
 fn Motion.walk(
   edit self,
-  parts: [Part],
+  actives: [ActiveClip],
   library: Library,
   span: Span,
   speed: F32,
   edit events: Events,
 ) {
-  proved require all_fit(parts, library), 0s <= span.from < span.to
+  proved require all_fit(actives, library), 0s <= span.from < span.to
   proved require library.can_play(@mix.layers, @tempos), speed >= 0.0
 
   claim library.can_play(@mix.layers, @tempos)
   claim stays_heard_once(old events.footfalls, old @stride.step, events.footfalls, @stride.step)
   claim if are_from_clips(old events.cues) { are_from_clips(events.cues) }
 
-  gaits_weight = weight_of_gaits(parts, library)
+  gaits_weight = weight_of_gaits(actives, library)
   if gaits_weight == 0.0 { return }
-  mean_speed = F64(speed) + weighted_extra_speed(parts, library, speed) / gaits_weight
+  mean_speed = F64(speed) + weighted_extra_speed(actives, library, speed) / gaits_weight
 
-  // Blending with a standing clip shortens the steps, and doesn't slow them down.
+  // Mixing with a standing clip shortens the steps, and doesn't slow them down.
   ground = mean_speed * span.duration().float_seconds()
   if not ground > 0.0 { return }
   events.distance += ground * gaits_weight
@@ -264,7 +267,7 @@ fn Motion.walk(
   loop {
     invariant covered >= 0.0, span.from <= now <= span.at(covered / ground)
 
-    length = weighted_step_length(parts, library, @stride.step) / gaits_weight
+    length = weighted_step_length(actives, library, @stride.step) / gaits_weight
     rest = whole_step - @stride.progress
 
     // Rounding up means that the stride never falls short of a marker at the very end of the span.
@@ -273,7 +276,7 @@ fn Motion.walk(
     gain = (steps_left * F64(whole_step)).ceil().to_int_clamped(0, rest)
     if gain < rest {
       last_part = Span { from: now, to: span.to }
-      @cross_gait_cues(parts, library, gain, last_part, edit events.cues)
+      @cross_gait_cues(actives, library, gain, last_part, edit events.cues)
       @stride.progress += gain
       return
     }
@@ -281,7 +284,7 @@ fn Motion.walk(
     proof landings_are_in_order(span, ground, covered, length, rest)
     covered += length * F64(rest) / F64(whole_step)
     landing = span.at(covered / ground)
-    @cross_gait_cues(parts, library, rest, Span { from: now, to: landing }, edit events.cues)
+    @cross_gait_cues(actives, library, rest, Span { from: now, to: landing }, edit events.cues)
     @stride = Stride { step: Size.of(@stride.step + 1) else out_of_steps() }
     events.footfalls.push(Footfall { foot: foot_of(@stride.step), after: landing })
     @choose_leaders(library, speed, landing - span.from)
@@ -309,20 +312,20 @@ pub fn out_of_steps() -> never { panic("a character has taken 2^56 steps") }
 // Reports the gaits' cues as the stride goes `gain` further, at most to the end of its step.
 fn Motion.cross_gait_cues(
   self,
-  parts: [Part],
+  actives: [ActiveClip],
   library: Library,
   gain: Int,
   span: Span,
   edit cues: List<Cue>,
 ) {
-  proved require all_fit(parts, library), 0s <= span.from <= span.to
+  proved require all_fit(actives, library), 0s <= span.from <= span.to
   proved require 0 <= gain <= whole_step - @stride.progress, @tempos.size == library.blends.size
 
   claim if are_from_clips(old cues) { are_from_clips(cues) }
 
-  for i, part in parts {
-    voice = part.voice(@tempos, library) else continue
-    if parts[..i].any(earlier => earlier.voice(@tempos, library) == voice) { continue }
+  for i, active in actives {
+    voice = active.voice(@tempos, library) else continue
+    if actives[..i].any(earlier => earlier.voice(@tempos, library) == voice) { continue }
     clip = library.clips[voice]
     step = (clip.gait else continue).step(@stride.step)
     before = step.played(@stride.progress)
@@ -331,46 +334,51 @@ fn Motion.cross_gait_cues(
   }
 }
 
-fn weight_of_gaits(parts: [Part], library: Library) -> F64 {
-  proved require all_fit(parts, library)
+fn weight_of_gaits(actives: [ActiveClip], library: Library) -> F64 {
+  proved require all_fit(actives, library)
 
   claim 0.0 <= result <= 1e18
   claim result
-    == parts.sum(one => if library.clips[one.clip].gait is none { 0.0 } else { one.weight })
+    == actives.sum(one => if library.clips[one.clip].gait is none { 0.0 } else { one.weight })
 
   var total = 0.0
-  for at, part in parts {
+  for at, active in actives {
     invariant 0.0 <= total <= 4.0 * F64(at)
-    invariant total
-      == parts[..at].sum(one => if library.clips[one.clip].gait is none { 0.0 } else { one.weight })
+    invariant total == actives[..at].sum(one => if library.clips[one.clip].gait is none {
+      0.0
+    } else {
+      one.weight
+    })
 
-    if library.clips[part.clip].gait is not none { total += part.weight }
+    if library.clips[active.clip].gait is not none { total += active.weight }
   }
 
   total
 }
 
 // Adds up how much faster than the tick's speed the gaits play, by their weights.
-fn weighted_extra_speed(parts: [Part], library: Library, speed: F32) -> F64 {
-  proved require all_fit(parts, library)
+fn weighted_extra_speed(actives: [ActiveClip], library: Library, speed: F32) -> F64 {
+  proved require all_fit(actives, library)
 
   var total = 0.0
-  for part in parts {
-    if library.clips[part.clip].gait is none { continue }
-    total += (F64(part.speed) - F64(speed)) * part.weight
+  for active in actives {
+    if library.clips[active.clip].gait is none { continue }
+    total += (F64(active.speed) - F64(speed)) * active.weight
   }
 
   total
 }
 
-fn weighted_step_length(parts: [Part], library: Library, step: Size) -> F64 {
-  proved require all_fit(parts, library)
+fn weighted_step_length(actives: [ActiveClip], library: Library, step: Size) -> F64 {
+  proved require all_fit(actives, library)
 
   claim result >= 0.0
 
   var total = 0.0
-  for part in parts {
-    if library.clips[part.clip].gait is some(gait) { total += gait.step(step).length * part.weight }
+  for active in actives {
+    if library.clips[active.clip].gait is some(gait) {
+      total += gait.step(step).length * active.weight
+    }
   }
 
   total
@@ -390,11 +398,11 @@ pub fn Motion.write_pose(edit self, library: Library, edit pose: [Transform], ed
   if @mix.layers is [only] {
     sampler = @sampler(library, only)
     for bone in 0..pose.size {
-      source = sampler.source(library, bone)
-      pose[bone] = source.transform
+      input = sampler.input(library, bone)
+      pose[bone] = input.transform
 
       // In the tick in which a fade ends, the link depends on the way that it took.
-      links[bone] = if @routes.is_empty() { source.link } else { @routes[bone].follow([source], 0) }
+      links[bone] = if @routes.is_empty() { input.link } else { @routes[bone].follow([input], 0) }
     }
 
     @routes.clear()
@@ -402,12 +410,12 @@ pub fn Motion.write_pose(edit self, library: Library, edit pose: [Transform], ed
   }
 
   (samplers, to) = (@samplers(library), @mix.target_layer())
-  var sources = List<Source>()
+  var inputs = List<Input>()
   for bone in 0..pose.size {
-    sources.clear()
-    sample_layers(samplers, library, bone, edit sources)
-    links[bone] = @routes[bone].follow(sources, to)
-    pose[bone] = @routes[bone].blend(sources)
+    inputs.clear()
+    sample_layers(samplers, library, bone, edit inputs)
+    links[bone] = @routes[bone].follow(inputs, to)
+    pose[bone] = @routes[bone].mixed(inputs)
   }
 }
 
@@ -416,12 +424,12 @@ pub fn Motion.bone_pose(self, library: Library, bone: Int) -> Transform {
   proved require @fits(library), 0 <= bone < library.skeleton.bones.size
 
   if @mix.layers is [only] {
-    return @sampler(library, only).source(library, bone).transform
+    return @sampler(library, only).input(library, bone).transform
   }
 
-  var sources = List<Source>()
-  sample_layers(@samplers(library), library, bone, edit sources)
-  @routes[bone].blend(sources)
+  var inputs = List<Input>()
+  sample_layers(@samplers(library), library, bone, edit inputs)
+  @routes[bone].mixed(inputs)
 }
 
 // Returns one for each layer.

@@ -1,14 +1,14 @@
-// Blends one bone's transforms from tick to tick, and remembers which way around it's going.
+// Mixes one bone's transforms from tick to tick, and remembers which way around it's going.
 //
-// A blended rotation is a weighted sum of quaternions, scaled to a length of 1. Since q and -q are
+// A mixed rotation is a weighted sum of quaternions, scaled to a length of 1. Since q and -q are
 // the same rotation, each term's sign picks a way around. A fade picks the shorter way once, when
 // it first shows, and the term keeps that sign however its rotation moves afterward.
 
 import vectors { Vec3 }
 import ./transform { Link, Quat, Transform, jump_limit }
 
-// One of the transforms to blend. Its id is the same on every tick. The weights add up to 1.
-pub data Source { id: Int, weight: F64, transform: Transform, link: Link }
+// One of the transforms to mix. Its id is the same on every tick. The weights add up to 1.
+pub data Input { id: Int, weight: F64, transform: Transform, link: Link }
 
 const zero = Quat { x: 0.0, y: 0.0, z: 0.0, w: 0.0 }
 
@@ -19,10 +19,10 @@ const shortest_sum: F32 = 0.5
 // The dot product of two rotations that are five sixths of a turn apart.
 const longest_way: F32 = -0.866
 
-// No source has this id.
-const no_source = -1
+// No input has this id.
+const no_input = -1
 
-// What's remembered of a source.
+// What's remembered of an input.
 data Term {
   id: Int,
   weight: F64 = 0.0,
@@ -30,7 +30,7 @@ data Term {
   // How much of `rotation` is in the sum. It can be smaller than the weight, as when a fade comes
   // back to a clip from the other side.
   share: F64 = 0.0,
-  // The sign with which the latest fade to this source adds to its share.
+  // The sign with which the latest fade to this input adds to its share.
   way: F64 = 1.0,
   has_jumped: Bool = false,
 }
@@ -39,63 +39,63 @@ fn Term.value(self) -> Quat { @rotation * F32(@share) }
 
 fn Term.reverse(edit self) { (@share, @way) = (-@share, -@way) }
 
-// Moves on to the source's present rotation, so that the term's value changes smoothly if it can.
-fn Term.follow(edit self, source: Source) {
-  nearness = @rotation.dot(source.transform.rotation)
-  if source.link == :flipped or (source.link == :unknown and nearness < 0.0) { @reverse() }
-  @has_jumped = source.link == :unknown and nearness.abs() < jump_limit
-  (@weight, @rotation) = (source.weight, source.transform.rotation)
+// Moves on to the input's present rotation, so that the term's value changes smoothly if it can.
+fn Term.follow(edit self, input: Input) {
+  nearness = @rotation.dot(input.transform.rotation)
+  if input.link == :flipped or (input.link == :unknown and nearness < 0.0) { @reverse() }
+  @has_jumped = input.link == :unknown and nearness.abs() < jump_limit
+  (@weight, @rotation) = (input.weight, input.transform.rotation)
 }
 
 pub type Route {
   terms: List<Term>,
   // The part of the sum that holds still, which is what's left of the pose at a restart.
   held: Quat = zero,
-  // The id of the source that's being faded to.
+  // The id of the input that's being faded to.
   pub readonly target: Int,
-  // The latest blend's rotation.
+  // The latest tick's rotation.
   rotation: Quat = zero,
 }
 
-// Begins wholly at one source.
+// Begins wholly at one input.
 pub fn Route.at(id: Int) -> Route {
   Route { terms: [Term { id, weight: 1.0, share: 1.0 }], target: id }
 }
 
-// Has the next tick begin a new fade, which picks its own way even if it's to the same source.
-pub fn Route.interrupt(edit self) { @target = no_source }
+// Has the next tick begin a new fade, which picks its own way even if it's to the same input.
+pub fn Route.interrupt(edit self) { @target = no_input }
 
-// Whether the source has more weight than it had on the last tick.
-pub fn Route.is_gaining(self, source: Source) -> Bool {
-  source.weight > (@terms.first_where(term => term.id == source.id)?.weight else 0.0)
+// Whether the input has more weight than it had on the last tick.
+pub fn Route.is_gaining(self, input: Input) -> Bool {
+  input.weight > (@terms.first_where(term => term.id == input.id)?.weight else 0.0)
 }
 
-// Moves on by one tick, in which only `sources[to]` may have gained weight, and the others have
-// lost it in proportion. The sources stay in order, though some may leave, and new ones may come at
-// the end. Returns the link from the last tick's blend to this one's.
-pub fn Route.follow(edit self, sources: [Source], to: Int) -> Link {
-  require 0 <= to < sources.size
+// Moves on by one tick, in which only `inputs[to]` may have gained weight, and the others have
+// lost it in proportion. The inputs stay in order, though some may leave, and new ones may come at
+// the end. Returns the link from the last tick's rotation to this one's.
+pub fn Route.follow(edit self, inputs: [Input], to: Int) -> Link {
+  require 0 <= to < inputs.size
 
-  is_new = sources[to].id != @target
-  @target = sources[to].id
-  for i, source in sources {
-    while i < @terms.size and @terms[i].id != source.id { _ = @terms.remove(i) }
-    if i == @terms.size { @terms.push(Term { id: source.id }) }
+  is_new = inputs[to].id != @target
+  @target = inputs[to].id
+  for i, input in inputs {
+    while i < @terms.size and @terms[i].id != input.id { _ = @terms.remove(i) }
+    if i == @terms.size { @terms.push(Term { id: input.id }) }
   }
 
-  @terms.truncate(sources.size)
-  has_arrived = sources[to].weight == 1.0
-  kept = if has_arrived { 0.0 } else { (1.0 - sources[to].weight) / (1.0 - @terms[to].weight) }
+  @terms.truncate(inputs.size)
+  has_arrived = inputs[to].weight == 1.0
+  kept = if has_arrived { 0.0 } else { (1.0 - inputs[to].weight) / (1.0 - @terms[to].weight) }
 
   @held *= F32(kept)
   var sum = @held
   for i, edit term in @terms {
-    term.follow(sources[i])
+    term.follow(inputs[i])
     term.share *= kept
     if not term.has_jumped { sum += term.value() }
   }
 
-  // A source that has jumped joins the rest by the shorter way.
+  // An input that has jumped joins the rest by the shorter way.
   for edit term in @terms {
     if not term.has_jumped { continue }
     if sum.dot(term.value()) < 0.0 { term.reverse() }
@@ -118,7 +118,7 @@ pub fn Route.follow(edit self, sources: [Source], to: Int) -> Link {
   @rotation = if has_arrived { @terms[to].rotation } else { sum.unit() }
 
   is_cut = is_new and has_arrived
-  may_jump = is_cut or sources.any(source => source.weight > 0.0 and source.link == :unknown)
+  may_jump = is_cut or inputs.any(input => input.weight > 0.0 and input.link == :unknown)
   if may_jump { :unknown } else if is_flipped { :flipped } else { :kept }
 }
 
@@ -135,12 +135,12 @@ fn Route.restart(edit self, to: Int, kept: F64) -> Quat {
   @held + goal.value()
 }
 
-// Returns the blend of the sources that it last followed.
-pub fn Route.blend(self, sources: [Source]) -> Transform {
+// Returns the transform that comes of mixing the inputs that it last followed.
+pub fn Route.mixed(self, inputs: [Input]) -> Transform {
   var translation = Vec3<F32>.zero(), scale = Vec3<F32>.zero()
-  for source in sources {
-    translation += source.transform.translation * F32(source.weight)
-    scale += source.transform.scale * F32(source.weight)
+  for input in inputs {
+    translation += input.transform.translation * F32(input.weight)
+    scale += input.transform.scale * F32(input.weight)
   }
 
   Transform { translation, rotation: @rotation, scale }

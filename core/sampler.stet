@@ -3,7 +3,7 @@
 import ./ladder { Stance }
 import ./library { Library }
 import ./mix { Layer }
-import ./route { Source }
+import ./route { Input }
 
 // What's the same for all of a layer's bones, which is worked out once in a tick.
 pub type Sampler = clip(Layer, Duration) | blend(Layer, Stance)
@@ -16,13 +16,13 @@ pub spec fn Sampler.fits(self, library: Library) -> Bool {
   }
 }
 
-pub inline fn Sampler.source(self, library: Library, bone: Int) -> Source {
+pub inline fn Sampler.input(self, library: Library, bone: Int) -> Input {
   proved require @fits(library), 0 <= bone < library.skeleton.bones.size
 
   match self {
     :clip(layer, time) => {
       curve = library.clips[layer.state].curves[bone]
-      Source {
+      Input {
         id: layer.state,
         weight: layer.share(),
         transform: curve.sample(time),
@@ -32,17 +32,17 @@ pub inline fn Sampler.source(self, library: Library, bone: Int) -> Source {
     :blend(layer, stance) => {
       ladder = library.blends[layer.state - library.clips.size]
       transform = ladder.sample(library.clips, bone, stance)
-      Source { id: layer.state, weight: layer.share(), transform, link: ladder.link(bone) }
+      Input { id: layer.state, weight: layer.share(), transform, link: ladder.link(bone) }
     }
   }
 }
 
-// Adds the bone's pose in each layer to the sources. Returning a new list would be slower.
-pub fn sample_layers(samplers: [Sampler], library: Library, bone: Int, edit sources: List<Source>) {
+// Adds the bone's pose in each layer to the inputs. Returning a new list would be slower.
+pub fn sample_layers(samplers: [Sampler], library: Library, bone: Int, edit inputs: List<Input>) {
   proved require every sampler in samplers { sampler.fits(library) }
   proved require 0 <= bone < library.skeleton.bones.size
 
-  claim sources.size == old sources.size + samplers.size
+  claim inputs.size == old inputs.size + samplers.size
 
-  for sampler in samplers { sources.push(sampler.source(library, bone)) }
+  for sampler in samplers { inputs.push(sampler.input(library, bone)) }
 }

@@ -1,4 +1,4 @@
-// A bone's place relative to its parent, and how to blend several of them.
+// A bone's place relative to its parent, and how to mix several of them.
 
 import vectors { Vec3, vec3 }
 import extra/space

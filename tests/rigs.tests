@@ -38,7 +38,7 @@ fn expect_events(frame: Frame, heard: Heard) {
   }
 }
 
-// The parts of a transform that are blended in a straight line.
+// The parts of a transform that are mixed in a straight line.
 data Place { translation: Vec3<F32>, scale: Vec3<F32> }
 
 fn place_of(transform: Transform) -> Place {

@@ -102,7 +102,7 @@ fn marked_gaits() -> Assets {
   assets
 }
 
-test "every marker that a blended gait crosses is heard as one footfall" (choices: Choices) {
+test "every marker that a gait in a fade crosses is heard as one footfall" (choices: Choices) {
   var character = Character.new(Rig.new(marked_gaits()), walk), planted = Foot.left
   for action in actions_of(choices) {
     :tick(ms, _) = action else continue

@@ -58,8 +58,8 @@ fn next_route(
   proved require every sampler in samplers { sampler.fits(library) }
   proved require 0 <= bone < library.skeleton.bones.size, 0 <= to < samplers.size
 
-  var sources = List<Source>()
-  sample_layers(samplers, library, bone, edit sources)
-  _ = route.follow(sources, to)
+  var inputs = List<Input>()
+  sample_layers(samplers, library, bone, edit inputs)
+  _ = route.follow(inputs, to)
   route
 }

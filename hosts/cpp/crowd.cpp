@@ -21,7 +21,7 @@ static void time_ticks(int character_count, int bone_count, int tick_count, bool
   for (int i = 0; i < character_count; i++) crowd.emplace_back(rig, first_state);
   std::vector<blend::Matrix> matrices(bone_count);
 
-  // The speed keeps changing, so that walking and running are always blended.
+  // The speed keeps changing, so that walking and running are always mixed.
   auto start = std::chrono::steady_clock::now();
   for (int tick = 0; tick < tick_count; tick++) {
     for (int i = 0; i < character_count; i++) {

@@ -42,7 +42,7 @@ static void a_character_outlives_its_rig_and_assets() {
   EXPECT(std::abs(position_of(character, figure::left_foot).y) < 1e-5);
 }
 
-// The speed keeps changing before a fade can end, so the two gaits are blended throughout.
+// The speed keeps changing before a fade can end, so the two gaits are mixed throughout.
 static void each_footfall_is_the_foot_that_is_in_front() {
   blend::Character character(blend::Rig(figure::assets()), figure::walk);
   blend_Foot last = blend::left;

@@ -281,7 +281,7 @@ test "rotations that stop a whole turn apart don't make a bone snap" {
   expect is_at(character, 0.0)
 }
 
-test "wheels that turn together blend as any close rotations do, with ticks of any length" {
+test "wheels that turn together fade as any close rotations do, with ticks of any length" {
   ahead = looping(300ms, [(0, 100.0), (100, 220.0), (200, 340.0)])
   var character = fading([wheel(), ahead], 3s)
   ms = each(1, 20, 100, 150, 250, 500)

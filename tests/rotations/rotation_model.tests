@@ -45,7 +45,7 @@ fn Fades.rejoin(edit self, rotations: [Rotation], swing: Int) {
   if @target() == swing { @is_interrupted = true }
 }
 
-// Keeps `kept` of what's showing, gives the rest to `to`, and returns the blend.
+// Keeps `kept` of what's showing, gives the rest to `to`, and returns the mixed rotation.
 fn Fades.fade(edit self, rotations: [Rotation], to: Int, kept: F64) -> Rotation {
   if @target() != to or @is_interrupted {
     @is_interrupted = false

@@ -6,7 +6,7 @@ import ./library { Library }
 import ./mix { Mix, weight_in, whole_weight }
 
 // One way in which a clip is showing, alone or through a blend.
-pub data Part {
+pub data ActiveClip {
   clip: Int,
   // Its mean share of the pose.
   weight: F64,
@@ -16,9 +16,9 @@ pub data Part {
   blend: Int? = none,
 }
 
-// Returns the gait whose cues are reported for this part, or none if it isn't a gait. That's its
+// Returns the gait whose cues are reported for this one, or none if it isn't a gait. That's its
 // own clip, or its blend's leader.
-pub fn Part.voice(self, tempos: [Tempo], library: Library) -> Int? {
+pub fn ActiveClip.voice(self, tempos: [Tempo], library: Library) -> Int? {
   proved require @fits(library), tempos.size == library.blends.size
 
   claim if result is some(clip) { 0 <= clip < library.clips.size }
@@ -28,14 +28,14 @@ pub fn Part.voice(self, tempos: [Tempo], library: Library) -> Int? {
   library.blends[blend].nearest_gait(tempos[blend].step_pace)
 }
 
-spec fn Part.fits(self, library: Library) -> Bool {
+spec fn ActiveClip.fits(self, library: Library) -> Bool {
   0 <= @clip < library.clips.size
     and 0.0 <= @weight <= 2.0  // This leaves room for rounding.
     and if @blend is some(blend) { 0 <= blend < library.blends.size }
 }
 
-pub spec fn all_fit(parts: [Part], library: Library) -> Bool {
-  every part in parts { part.fits(library) }
+pub spec fn all_fit(actives: [ActiveClip], library: Library) -> Bool {
+  every active in actives { active.fits(library) }
 }
 
 // Returns a blend's share of the pose, or all that a clip has, alone and through blends.
@@ -68,14 +68,14 @@ pub fn is_showing(clip: Int, mix: Mix, tempos: [Tempo], library: Library) -> Boo
 
 // Returns the clips that show during a stretch of a span, in which the paces change evenly. The mix
 // is as it is in the middle of the span. `tempos` has each blend's at the start of the stretch.
-pub fn parts_of(
+pub fn active_clips_in(
   mix: Mix,
   tempos: [Tempo],
   library: Library,
   span: Span,
   stretch: Span,
   speed: F32,
-) -> List<Part> {
+) -> List<ActiveClip> {
   proved require library.can_play(mix.layers, tempos), speed >= 0.0, stretch.from <= stretch.to
 
   claim all_fit(result, library)
@@ -84,12 +84,12 @@ pub fn parts_of(
   from = F64((stretch.from - span.from).micros()) - half
   to = half - F64((span.to - stretch.to).micros())
 
-  var parts = List<Part>()
+  var actives = List<ActiveClip>()
   for layer in mix.layers {
-    invariant all_fit(parts, library)
+    invariant all_fit(actives, library)
 
     blend = library.blend_at(layer.state) else {
-      parts.push(Part {
+      actives.push(ActiveClip {
         clip: layer.state,
         weight: layer.share_after(mix.target, mix.fade_left, (from + to) / 2.0),
         speed,
@@ -109,17 +109,17 @@ pub fn parts_of(
 
     upper = Ramp { from: ladder.upper_share(lower, first), to: ladder.upper_share(lower, last) }
     for i, share in [upper.rest(), upper] {
-      invariant all_fit(parts, library)
+      invariant all_fit(actives, library)
 
       weight = fade.mean_product(share)
       clip = ladder.points[lower + i].clip
       if weight > 0.0 {
-        parts.push(Part { clip, weight, speed: max(speed, ladder.least_speed), blend })
+        actives.push(ActiveClip { clip, weight, speed: max(speed, ladder.least_speed), blend })
       }
     }
   }
 
-  parts
+  actives
 }
 
 // A share that changes evenly.
