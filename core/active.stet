@@ -50,7 +50,7 @@ pub fn share_of(state: Int, mix: Mix, tempos: [Tempo], library: Library) -> F64 
   var total = F64(mix.weight_of(state)) / F64(whole_weight)
   for layer in mix.layers {
     blend = library.blend_at(layer.state) else continue
-    total += layer.share() * library.blends[blend].share_of(state, tempos[blend].pace)
+    total += layer.rounded_share() * library.blends[blend].share_of(state, tempos[blend].pace)
   }
 
   total
@@ -91,7 +91,7 @@ pub fn active_clips_in(
     blend = library.blend_at(layer.state) else {
       actives.push(ActiveClip {
         clip: layer.state,
-        weight: layer.share_after(mix.target, mix.fade_left, (from + to) / 2.0),
+        weight: layer.unrounded_share_after(mix.target, mix.fade_left, (from + to) / 2.0),
         speed,
       })
 
@@ -103,8 +103,8 @@ pub fn active_clips_in(
     last = ladder.pace_after(first, speed, stretch.duration())
     lower = ladder.lower_point((first + last) / 2.0)
     fade = Ramp {
-      from: layer.share_after(mix.target, mix.fade_left, from),
-      to: layer.share_after(mix.target, mix.fade_left, to),
+      from: layer.unrounded_share_after(mix.target, mix.fade_left, from),
+      to: layer.unrounded_share_after(mix.target, mix.fade_left, to),
     }
 
     upper = Ramp { from: ladder.upper_share(lower, first), to: ladder.upper_share(lower, last) }

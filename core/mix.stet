@@ -15,14 +15,16 @@ pub type Weight = Int where 0 <= it <= whole_weight
 // No unrounded share gets smaller than this, so that a product with one is never rounded to 0.
 const faintest = 1e-100
 
-// A state that's showing, however faintly.
+// A state that's showing, however faintly. Its share of the pose is kept twice, since no one number
+// can both add up exactly and stay above 0.
 pub data Layer {
   state: Int,
-  // It's rounded, even to 0, so that the pose's weights add up to just the whole.
+  // The pose and the reported weights go by this. It's rounded, even to 0, so that the layers' add
+  // up to just the whole.
   weight: Weight,
-  // The clips play by this share, since even the faintest gaits set the stride if no others show.
-  unrounded: F64,
-} where faintest <= unrounded <= 1.0
+  // The clips play by this, since even the faintest gaits set the stride if no others show.
+  unrounded_share: F64,
+} where faintest <= unrounded_share <= 1.0
 
 pub data Mix {
   layers: List<Layer>,
@@ -84,7 +86,10 @@ pub spec fn Mix.shows_target(self) -> Bool {
 }
 
 pub fn Mix.of(state: Int) -> Mix {
-  Mix { layers: [Layer { state: state, weight: whole_weight, unrounded: 1.0 }], target: state }
+  Mix {
+    layers: [Layer { state: state, weight: whole_weight, unrounded_share: 1.0 }],
+    target: state,
+  }
 }
 
 pub fn Mix.shows(self, state: Int) -> Bool { @layers.any(layer => layer.state == state) }
@@ -95,17 +100,18 @@ pub fn Mix.weight_of(self, state: Int) -> Int {
   @layers.first_where(layer => layer.state == state)?.weight else 0
 }
 
-pub fn Layer.share(self) -> F64 { F64(@weight) / F64(whole_weight) }
+pub fn Layer.rounded_share(self) -> F64 { F64(@weight) / F64(whole_weight) }
 
 // Returns the unrounded share this many microseconds later, or earlier, in a fade to `target`.
-pub fn Layer.share_after(self, target: Int, fade_left: Duration, micros: F64) -> F64 {
+pub fn Layer.unrounded_share_after(self, target: Int, fade_left: Duration, micros: F64) -> F64 {
   proved require fade_left >= 0s, micros.abs() <= 1e20
 
   claim faintest <= result <= 1.0
 
-  if fade_left == 0s { return @unrounded }
+  if fade_left == 0s { return @unrounded_share }
   goal = if @state == target { 1.0 } else { 0.0 }
-  (@unrounded + (goal - @unrounded) * micros / F64(fade_left.micros())).clamp(faintest, 1.0)
+  change = (goal - @unrounded_share) * micros / F64(fade_left.micros())
+  (@unrounded_share + change).clamp(faintest, 1.0)
 }
 
 // Returns the position of the target's layer.
@@ -165,12 +171,12 @@ pub fn Mix.fade(edit self, elapsed: Duration) {
   }
 
   if not @shows(@target) {
-    @layers.push(Layer { state: @target, weight: 0, unrounded: faintest })
+    @layers.push(Layer { state: @target, weight: 0, unrounded_share: faintest })
   }
 
   left = @fade_left - elapsed
   for edit layer in @layers {
-    layer.unrounded = layer.share_after(@target, @fade_left, F64(elapsed.micros()))
+    layer.unrounded_share = layer.unrounded_share_after(@target, @fade_left, F64(elapsed.micros()))
     if layer.state != @target { layer.weight = faded(layer.weight, @fade_left, left) }
   }
 

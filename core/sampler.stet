@@ -24,7 +24,7 @@ pub inline fn Sampler.input(self, library: Library, bone: Int) -> Input {
       curve = library.clips[layer.state].curves[bone]
       Input {
         id: layer.state,
-        weight: layer.share(),
+        weight: layer.rounded_share(),
         transform: curve.sample(time),
         link: curve.link,
       }
@@ -32,7 +32,7 @@ pub inline fn Sampler.input(self, library: Library, bone: Int) -> Input {
     :blend(layer, stance) => {
       ladder = library.blends[layer.state - library.clips.size]
       transform = ladder.sample(library.clips, bone, stance)
-      Input { id: layer.state, weight: layer.share(), transform, link: ladder.link(bone) }
+      Input { id: layer.state, weight: layer.rounded_share(), transform, link: ladder.link(bone) }
     }
   }
 }
