@@ -138,9 +138,7 @@ pub fn Mix.head_for(edit self, state: Int, fade: Duration) {
 pub fn faded(weight: Weight, before: Duration, after: Duration) -> Weight {
   require 0s <= after, after == 0s or after <= before
 
-  claim result <= weight, if after == 0s { result == 0 }
-  claim if after < before and weight > 0 { result < weight }
-  claim if after > 0s { result == weight * after.micros() / before.micros() }
+  claim result == kept(weight, before, after)
 
   if after == 0s { return 0 }
   weight.mul_div(after.micros(), before.micros(), :floor) else never
@@ -152,18 +150,10 @@ pub fn Mix.fade(edit self, elapsed: Duration) {
   require elapsed >= 0s
   proved require are_whole(@layers)
 
-  claim are_whole(@layers), @adds_just_target(old @layers)
+  claim @target == old @target, are_whole(@layers), @adds_just_target(old @layers)
   claim @has_faded(old @layers, old @fade_left, elapsed, 0)
   claim @shows_target(), if @fade_left > 0s { @shows_all(old @layers) }
   claim if @fade_left == 0s { @layers is [only] and only.state == @target }
-
-  // The states that are fading out lose just the share that the time calls for.
-  claim @fade_left == max(old @fade_left - elapsed, 0s), @target == old @target
-  claim if @fade_left > 0s {
-    every i, was in old @layers {
-      was.state == @target or @layers[i].weight == faded(was.weight, old @fade_left, @fade_left)
-    }
-  }
 
   if elapsed >= @fade_left {
     self = Mix.of(@target)
