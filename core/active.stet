@@ -114,7 +114,7 @@ pub fn active_clips_in(
       weight = fade.mean_product(share)
       clip = ladder.points[lower + i].clip
       if weight > 0.0 {
-        actives.push(ActiveClip { clip, weight, speed: max(speed, ladder.least_speed), blend })
+        actives.push(ActiveClip { clip, weight, speed: ladder.gait_speed(speed), blend })
       }
     }
   }

@@ -22,8 +22,8 @@ pub data Blend {
 pub type Ladder {
   pub readonly acceleration: F32,
   pub readonly points: List<BlendPoint>,
-  // Its gaits play as if the speed were at least this. It's 0 unless there's a standing clip.
-  pub readonly least_speed: F32,
+  // Whether the first point is a standing clip.
+  has_stand: Bool,
   // There's one for each bone.
   sides: List<Sides>,
 } where points.size >= 2
@@ -82,10 +82,10 @@ pub fn Ladder.new(blend: Blend, clips: [Loop], bone_count: Size) -> Ladder fails
     seen.add(clip)
   }
 
-  least_speed = if clips[points[0].clip].gait is none { points[1].speed } else { 0.0 }
+  has_stand = clips[points[0].clip].gait is none
   numbers = points.map(point => point.clip)
   sides = List.filled_by(bone_count, bone => Sides.new(clips, numbers, bone))
-  Ladder { acceleration, points, least_speed, sides }
+  Ladder { acceleration, points, has_stand, sides }
 }
 
 // A speed in millionths. An acceleration times a count of microseconds then adds to it with no
@@ -99,15 +99,21 @@ pub spec fn Ladder.holds(self, pace: Pace) -> Bool {
   F64(@points[0].speed) * 1e6 <= pace <= F64(@points[@points.size - 1].speed) * 1e6
 }
 
-// Returns the speed that the blend goes by. A speed that decays never quite gets to 0, so with a
+// Returns the speed at which its gaits play. Next to a standing clip they keep their usual rate,
+// and take shorter steps.
+pub fn Ladder.gait_speed(self, speed: F32) -> F32 {
+  if @has_stand { max(speed, @points[1].speed) } else { speed }
+}
+
+// Returns the speed that the pace follows. A speed that decays never quite gets to 0, so with a
 // standing clip, one below a hundredth of the second point's counts as 0.
 fn Ladder.counted_speed(self, speed: F32) -> F32 {
-  if speed < @least_speed / 100.0 { 0.0 } else { speed }
+  if @has_stand and speed < @points[1].speed / 100.0 { 0.0 } else { speed }
 }
 
 // Returns the fastest that its gaits could play in a tick that begins at this pace.
 pub fn Ladder.top_speed(self, pace: Pace, speed: F32) -> F32 {
-  if pace == 0.0 and @counted_speed(speed) == 0.0 { 0.0 } else { max(speed, @least_speed) }
+  if pace == 0.0 and @counted_speed(speed) == 0.0 { 0.0 } else { @gait_speed(speed) }
 }
 
 // Returns the pace that a steady speed leads to.
@@ -183,12 +189,12 @@ pub fn Ladder.nearest_gait(self, pace: Pace) -> Int {
 
   lower = @lower_point(pace)
   (slower, faster) = (@points[lower], @points[lower + 1])
-  is_standing = slower.speed < @least_speed
+  if @has_stand and lower == 0 { return faster.clip }
 
   // Halfway is rounded as a speed is, or 2.7 would be nearer to 4 than to 1.4.
   halfway = F32((F64(slower.speed) + F64(faster.speed)) / 2.0)
   is_faster = pace > pace_of(halfway) or pace == pace_of(faster.speed)
-  if is_standing or is_faster { faster.clip } else { slower.clip }
+  if is_faster { faster.clip } else { slower.clip }
 }
 
 // How fast a blend is going.
@@ -226,11 +232,7 @@ pub simd fn Ladder.sample(self, clips: [Loop], bone: Int, stance: Stance) -> Tra
   if stance.upper_share == 0.0 { return from }
   if stance.upper_share == 1.0 { return to }
 
-  if @sides[bone].points[upper].flip_below is some(level)
-      and from.rotation.dot(to.rotation) < level {
-    to.rotation *= -1.0
-  }
-
+  if @sides[bone].points[upper].way.flips(from.rotation, to.rotation) { to.rotation *= -1.0 }
   from.toward_as_signed(to, F32(stance.upper_share))
 }
 

@@ -450,7 +450,7 @@ fn Motion.sampler(self, library: Library, layer: Layer) -> Sampler {
   blend = library.blend_at(layer.state) else return :clip(layer, @time_in(clips, layer.state))
   ladder = library.blends[blend]
   lower = ladder.lower_point(@tempos[blend].pace)
-  :blend(layer, Stance {
+  :blend(layer, blend, Stance {
     lower,
     upper_share: ladder.upper_share(lower, @tempos[blend].pace),
     lower_time: @time_in(clips, ladder.points[lower].clip),

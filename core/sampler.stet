@@ -5,13 +5,15 @@ import ./library { Library }
 import ./mix { Layer }
 import ./route { Input }
 
-// What's the same for all of a layer's bones, which is worked out once in a tick.
-pub type Sampler = clip(Layer, Duration) | blend(Layer, Stance)
+// What's the same for all of a layer's bones, which is worked out once in a tick. A blend's has its
+// position in the library's `blends`.
+pub type Sampler = clip(Layer, Duration) | blend(Layer, Int, Stance)
 
 pub spec fn Sampler.fits(self, library: Library) -> Bool {
   match self {
     :clip(layer, _) => 0 <= layer.state < library.clips.size
-    :blend(layer, stance) => library.blends.get(layer.state - library.clips.size) is some(ladder)
+    :blend(layer, blend, stance) => library.blend_at(layer.state) == blend
+      and library.blends.get(blend) is some(ladder)
       and 0 <= stance.lower < ladder.points.size - 1
   }
 }
@@ -29,8 +31,8 @@ pub inline fn Sampler.input(self, library: Library, bone: Int) -> Input {
         link: curve.link,
       }
     }
-    :blend(layer, stance) => {
-      ladder = library.blends[layer.state - library.clips.size]
+    :blend(layer, blend, stance) => {
+      ladder = library.blends[blend]
       transform = ladder.sample(library.clips, bone, stance)
       Input { id: layer.state, weight: layer.rounded_share(), transform, link: ladder.link(bone) }
     }

@@ -8,13 +8,31 @@ import ./gait { Stride, whole_step }
 import ./passing { pass_between_jumps }
 import ./transform { Link, Quat }
 
+// The rule by which a bone gets from one of a blend's points to the next.
+pub type Way =
+  // It keeps to the side that the points' signs give.
+  | one_side
+  // It takes the shorter way at each moment, since a wheel has no side to keep.
+  | shorter_for_wheel
+  // It takes the shorter way, since that changes only at large jumps. This has the dot product at
+  // which it changes, which is a hair to one side of 0.
+  | shorter_between_jumps(F32)
+
+// Whether the faster point's rotation has to be negated at this moment.
+pub fn Way.flips(self, slower: Quat, faster: Quat) -> Bool {
+  match self {
+    :one_side => false
+    :shorter_for_wheel => slower.dot(faster) < 0.0
+    :shorter_between_jumps(level) => slower.dot(faster) < level
+  }
+}
+
 // How one of a blend's points joins the others.
 pub data Side {
   // Both of its neighbors see it with this sign, so the blend's own runs on as the pace passes it.
   sign: F32 = 1.0,
-  // If it takes the shorter way from the point before, it's negated while their dot product is
-  // below this.
-  flip_below: F32? = none,
+  // The way to it from the point before.
+  way: Way = :one_side,
 }
 
 // One bone's way through a blend. `link` is between any two of the blend's poses.
@@ -33,8 +51,8 @@ pub fn Sides.new(clips: [Loop], numbers: [Int], bone: Int) -> Sides {
     if i > 0 {
       slower = clips[numbers[i - 1]]
       faster = clips[number]
-      side.flip_below = flip_level(slower, faster, bone)
-      if side.flip_below is none and are_opposed(slower, faster, bone) { side.sign = -side.sign }
+      side.way = way_between(slower, faster, bone)
+      if side.way is :one_side and are_opposed(slower, faster, bone) { side.sign = -side.sign }
     }
 
     points.push(side)
@@ -47,20 +65,19 @@ pub fn Sides.new(clips: [Loop], numbers: [Int], bone: Int) -> Sides {
 // This is well over the rounding error in a dot product, and is about a thousandth of a degree.
 const hair: F32 = 1e-5
 
-// Returns the dot product at which the bone changes sides, or none if it has to keep to one.
-fn flip_level(slower: Loop, faster: Loop, bone: Int) -> F32? {
+fn way_between(slower: Loop, faster: Loop, bone: Int) -> Way {
   proved require 0 <= bone < slower.curves.size, bone < faster.curves.size
 
   // A wheel is on the other side after each lap, and the times don't say which lap it is.
-  if slower.curves[bone].is_wheel or faster.curves[bone].is_wheel { return 0.0 }
-  if slower.curves[bone].link == :kept and faster.curves[bone].link == :kept { return none }
+  if slower.curves[bone].is_wheel or faster.curves[bone].is_wheel { return :shorter_for_wheel }
+  if slower.curves[bone].link == :kept and faster.curves[bone].link == :kept { return :one_side }
 
   // Rotations may get just half a turn apart and go back. At 0, rounding could flip the bone there.
   for level in [-hair, hair] {
-    if not pass_between_jumps(slower, faster, bone, level) { return level }
+    if not pass_between_jumps(slower, faster, bone, level) { return :shorter_between_jumps(level) }
   }
 
-  none
+  :one_side
 }
 
 // Whether negating one clip's rotations leaves the two closer when they're farthest apart. If they
