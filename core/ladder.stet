@@ -217,6 +217,8 @@ pub fn Ladder.first_tempo(self, speed: F32) -> Tempo {
 // All that a blend's pose depends on: two neighboring points, and the times in their clips.
 pub data Stance { lower: Int, upper_share: F64, lower_time: Duration, upper_time: Duration }
 
+// This runs for every bone in every tick. Without `simd`, the compiler builds it with no vector
+// instructions, and a tick is slower.
 pub simd fn Ladder.sample(self, clips: [Loop], bone: Int, stance: Stance) -> Transform {
   proved require 0 <= bone < @sides.size, 0 <= stance.lower < @points.size - 1
   proved require every point in @points {

@@ -5,7 +5,7 @@
 
 import ./clip { Loop }
 import ./track { ratio }
-import ./transform { Chord, Quat, jump_limit }
+import ./transform { Chord, Quat, is_large_jump }
 
 // Whether the rotations' dot product ever crosses `level`, other than by a jump of more than 60°.
 // It's 0 at half a turn apart. The faster clip is a gait, and neither turns the bone right around.
@@ -54,14 +54,15 @@ fn arcs_in(clip: Loop, bone: Int) -> List<Arc> {
   arcs
 }
 
-fn is_jump(from: Quat, to: Quat) -> Bool { from.unit().dot(to.unit()).abs() < jump_limit }
+// A point partway along a chord is shorter than 1, so it has to be scaled first.
+fn chords_jump(from: Quat, to: Quat) -> Bool { is_large_jump(from.unit(), to.unit()) }
 
 // Returns each move that the bone makes in a lap, apart from the large jumps.
 fn moves_in(arcs: [Arc]) -> List<Chord> {
   var moves = arcs.map(arc => arc.chord)
   for i, arc in arcs {
     (from, to) = (arc.chord.to, arcs[(i + 1) % arcs.size].chord.from)
-    if from != to and not is_jump(from, to) { moves.push(Chord { from, to }) }
+    if from != to and not chords_jump(from, to) { moves.push(Chord { from, to }) }
   }
 
   moves
@@ -85,7 +86,7 @@ fn pass_in_step(ours: [Arc], theirs: [Arc], level: F32) -> Bool {
     (a, b) = (ours[i].between(from, to), theirs[j].between(from, to))
     is_below = a.from.dot(b.from) < level
     has_switched = (our_last.dot(their_last) < level) != is_below
-    if has_switched and not (is_jump(our_last, a.from) or is_jump(their_last, b.from)) {
+    if has_switched and not (chords_jump(our_last, a.from) or chords_jump(their_last, b.from)) {
       return true
     }
 

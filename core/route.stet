@@ -5,7 +5,7 @@
 // it first shows, and the term keeps that sign however its rotation moves afterward.
 
 import vectors { Vec3 }
-import ./transform { Link, Quat, Transform, jump_limit }
+import ./transform { Link, Quat, Transform, is_large_jump }
 
 // One of the transforms to mix. Its id is the same on every tick. The weights add up to 1.
 pub data Input { id: Int, weight: F64, transform: Transform, link: Link }
@@ -43,7 +43,7 @@ fn Term.reverse(edit self) { (@share, @way) = (-@share, -@way) }
 fn Term.follow(edit self, input: Input) {
   nearness = @rotation.dot(input.transform.rotation)
   if input.link == :flipped or (input.link == :unknown and nearness < 0.0) { @reverse() }
-  @has_jumped = input.link == :unknown and nearness.abs() < jump_limit
+  @has_jumped = input.link == :unknown and is_large_jump(@rotation, input.transform.rotation)
   (@weight, @rotation) = (input.weight, input.transform.rotation)
 }
 

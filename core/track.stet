@@ -1,7 +1,7 @@
 // The keyframes of one bone.
 
 import ./fault { Fault }
-import ./transform { Chord, Link, Transform, jump_limit }
+import ./transform { Chord, Link, Transform, is_large_jump }
 
 // A bone's local pose at one time in a clip.
 pub data Key { at: Duration, transform: Transform }
@@ -38,9 +38,9 @@ fn Curve.through(take keys: List<Key>) -> Curve {
 
   var link = Link.kept
   for i in 1..keys.size {
-    nearness = keys[i - 1].transform.rotation.dot(keys[i].transform.rotation)
-    if nearness < 0.0 { keys[i].transform.rotation *= -1.0 }
-    if keys[i - 1].at == keys[i].at and nearness.abs() < jump_limit { link = :unknown }
+    (from, to) = (keys[i - 1].transform.rotation, keys[i].transform.rotation)
+    if from.dot(to) < 0.0 { keys[i].transform.rotation *= -1.0 }
+    if keys[i - 1].at == keys[i].at and is_large_jump(from, to) { link = :unknown }
   }
 
   Curve { keys, link }
@@ -71,10 +71,10 @@ pub fn Curve.looped(self, duration: Duration) -> Curve {
   if last.at < duration { keys.push(Key { ..first, at: first.at + duration }) }
   var curve = Curve.through(keys)
 
-  // A lap may end in a jump, and a wheel ends each one with the opposite sign.
-  nearness = curve.sample(duration).rotation.dot(curve.sample(0s).rotation)
-  if nearness < jump_limit { curve.link = :unknown }
-  curve.is_wheel = nearness < 0.0
+  // A lap may end in a jump. Even if a wheel's doesn't, its sign changes there.
+  (end, start) = (curve.sample(duration).rotation, curve.sample(0s).rotation)
+  curve.is_wheel = end.dot(start) < 0.0
+  if curve.is_wheel or is_large_jump(end, start) { curve.link = :unknown }
   curve
 }
 
@@ -99,7 +99,8 @@ pub fn Curve.chord_from(self, time: Duration, longest: Duration) -> (Chord, Dura
   (chord.between(ratio(done, gap), ratio(done + lasts, gap)), lasts)
 }
 
-// Most clips are baked at an even rate, and for those, a guess saves a binary search.
+// Most clips are baked at an even rate, and for those, a guess saves a binary search. It's
+// `inline` since it has two callers, and without that, a tick pays for a call in every sample.
 inline fn Curve.first_key_after(self, time: Duration) -> Int {
   last = @keys.size - 1
   if time < @keys[0].at { return 0 }

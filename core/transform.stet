@@ -28,9 +28,12 @@ pub type Link =
   | flipped  // Its negation did.
   | unknown
 
-// The dot product of two rotations that are 60° apart. After a larger jump, a fade has no side to
-// keep.
-pub const jump_limit: F32 = 0.866
+// The dot product of two rotations that are 60° apart.
+const jump_limit: F32 = 0.866
+
+// Whether two rotations are more than 60° apart by the shorter way. After such a jump, a fade has
+// no side to keep. Both have to have a length of 1.
+pub fn is_large_jump(from: Quat, to: Quat) -> Bool { from.dot(to).abs() < jump_limit }
 
 // Scales, then rotates, and then translates.
 pub data Transform {
