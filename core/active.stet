@@ -1,9 +1,9 @@
 // Breaks the layers of a mix down into the clips that they play.
 
 import ./events { Span }
-import ./ladder { Tempo }
 import ./library { Library }
 import ./mix { Mix, weight_in, whole_weight }
+import ./tempo { Tempo, are_tempos_of }
 
 // One way in which a clip is showing, alone or through a blend.
 pub data ActiveClip {
@@ -17,15 +17,14 @@ pub data ActiveClip {
 }
 
 // Returns the gait whose cues are reported for this one, or none if it isn't a gait. That's its
-// own clip, or its blend's leader.
-pub fn ActiveClip.voice(self, tempos: [Tempo], library: Library) -> Int? {
-  proved require @fits(library), tempos.size == library.blends.size
+// blend's leader, and a gait that's showing by itself is its own.
+pub fn ActiveClip.leader(self, tempos: [Tempo], library: Library) -> Int? {
+  proved require @fits(library), are_tempos_of(tempos, library)
 
   claim if result is some(clip) { 0 <= clip < library.clips.size }
 
   if library.clips[@clip].gait is none { return none }
-  blend = @blend else return @clip
-  library.blends[blend].nearest_gait(tempos[blend].step_pace)
+  if @blend is some(blend) { tempos[blend].leader } else { @clip }
 }
 
 spec fn ActiveClip.fits(self, library: Library) -> Bool {

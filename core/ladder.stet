@@ -117,7 +117,7 @@ pub fn Ladder.top_speed(self, pace: Pace, speed: F32) -> F32 {
 }
 
 // Returns the pace that a steady speed leads to.
-fn Ladder.settled_pace(self, speed: F32) -> Pace {
+pub fn Ladder.settled_pace(self, speed: F32) -> Pace {
   proved require speed >= 0.0
 
   claim @holds(result)
@@ -195,23 +195,6 @@ pub fn Ladder.nearest_gait(self, pace: Pace) -> Int {
   halfway = F32((F64(slower.speed) + F64(faster.speed)) / 2.0)
   is_faster = pace > pace_of(halfway) or pace == pace_of(faster.speed)
   if is_faster { faster.clip } else { slower.clip }
-}
-
-// How fast a blend is going.
-pub data Tempo {
-  pace: Pace,
-  // The pace when the step began, or when the blend began to show. The nearest gait leads the step.
-  step_pace: Pace,
-}
-
-// Returns the tempo with which the blend begins to show at this speed.
-pub fn Ladder.first_tempo(self, speed: F32) -> Tempo {
-  proved require speed >= 0.0
-
-  claim @holds(result.pace)
-
-  pace = @settled_pace(speed)
-  Tempo { pace, step_pace: pace }
 }
 
 // All that a blend's pose depends on: two neighboring points, and the times in their clips.

@@ -3,9 +3,10 @@
 import ./clip { Clip, Loop }
 import ./fault { BadRig }
 import ./gesture { Gesture, Overlay }
-import ./ladder { Blend, Ladder, Tempo }
+import ./ladder { Blend, Ladder }
 import ./mix { Layer }
 import ./skeleton { Bone, Skeleton, are_below }
+import ./tempo { Tempo, are_tempos_of }
 import ./transition { Transition }
 
 // Everything refers to a bone, a clip or a gesture by its position in these lists. Blends are
@@ -104,14 +105,21 @@ pub fn Library.new(assets: Assets) -> Library fails BadRig {
 // Whether the number is a clip's or a blend's.
 pub fn Library.has_state(self, state: Int) -> Bool { 0 <= state < @clips.size + @blends.size }
 
-// Whether each layer is a clip or a blend, and each blend has a pace within its points' speeds.
+// Whether each layer is a clip or a blend, and each blend has a tempo that it could play at.
 pub spec fn Library.can_play(self, layers: [Layer], tempos: [Tempo]) -> Bool {
-  tempos.size == @blends.size
-    and every i in 0..tempos.size { @blends[i].holds(tempos[i].pace) }
-    and every layer in layers { @has_state(layer.state) }
+  are_tempos_of(tempos, self) and every layer in layers { @has_state(layer.state) }
 }
 
 // Returns the position in `blends` of a state that's a blend, or none for a clip.
 pub fn Library.blend_at(self, state: Int) -> Int? {
   if state >= @clips.size { state - @clips.size } else { none }
+}
+
+// Returns the positions in `blends` of the layers that are blends.
+pub fn Library.blends_in(self, layers: [Layer]) -> List<Int> {
+  proved require every layer in layers { @has_state(layer.state) }
+
+  claim are_below(result, @blends.size)
+
+  layers.filter_map(layer => @blend_at(layer.state))
 }

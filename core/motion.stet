@@ -5,12 +5,14 @@ part proofs/motion
 import ./clip { Loop }
 import ./events { Cue, Events, Footfall, Span, are_from_clips }
 import ./gait { Stride, foot_of, whole_step }
-import ./ladder { Stance, Tempo }
+import ./ladder { Stance }
 import ./library { Library }
 import ./mix { Layer, Mix, are_whole, fades_add_up }
 import ./active { ActiveClip, all_fit, is_showing, active_clips_in }
 import ./route { Route, Input }
 import ./sampler { Sampler, sample_layers }
+import ./skeleton { are_below }
+import ./tempo { Tempo, are_tempos_of, choose_leaders, move_paces, steady_time }
 import ./transform { Link, Transform }
 
 // The time in a clip that isn't a gait.
@@ -63,7 +65,7 @@ pub fn Motion.new(library: Library, state: Int) -> Motion {
 
   claim result.fits(library), result.mix.layers.size == 1
 
-  Motion { mix: Mix.of(state), tempos: library.blends.map(ladder => ladder.first_tempo(0.0)) }
+  Motion { mix: Mix.of(state), tempos: library.blends.map(ladder => Tempo.new(ladder, 0.0)) }
 }
 
 // Returns the time in a clip. A gait begins at its first left footfall, and any other clip at its
@@ -86,11 +88,11 @@ pub fn Motion.top_speed(self, library: Library, target: Int, speed: F32) -> F32 
     none => speed
   }
 
-  for layer in @mix.layers {
-    top = match library.blend_at(layer.state) {
-      some(blend) => max(top, library.blends[blend].top_speed(@tempos[blend].pace, speed))
-      none => max(top, speed)
-    }
+  blends = library.blends_in(@mix.layers)
+  shows_a_clip = blends.size < @mix.layers.size
+  if shows_a_clip { top = max(top, speed) }
+  for blend in blends {
+    top = max(top, library.blends[blend].top_speed(@tempos[blend].pace, speed))
   }
 
   top
@@ -130,7 +132,7 @@ pub fn Motion.advance(
   }
 
   if library.blend_at(@mix.target) is some(blend) and not @mix.shows(@mix.target) {
-    @tempos[blend] = library.blends[blend].first_tempo(speed)
+    @tempos[blend] = Tempo.new(library.blends[blend], speed)
   }
 
   // A fade may end partway through the tick.
@@ -161,18 +163,18 @@ fn Motion.play(edit self, library: Library, span: Span, speed: F32, edit events:
   first_half = span.duration() / 2
   @mix.fade(first_half)
   spec middle = @mix
+  blends = library.blends_in(@mix.layers)
   var now = span.from
   while now < span.to {
-    stretch = Span { from: now, to: now + @steady_time(library, speed, span.to - now) }
-    actives = active_clips_in(@mix, @tempos, library, span, stretch, speed)
-    run_clocks(edit @playheads, actives, library, stretch, edit events.cues)
-    @walk(actives, library, stretch, speed, edit events)
-    for layer in @mix.layers {
-      blend = library.blend_at(layer.state) else continue
-      edit tempo = @tempos[blend]
-      tempo.pace = library.blends[blend].pace_after(tempo.pace, speed, stretch.duration())
+    stretch = Span {
+      from: now,
+      to: now + steady_time(@tempos, blends, library, speed, span.to - now),
     }
 
+    actives = active_clips_in(@mix, @tempos, library, span, stretch, speed)
+    run_clocks(edit @playheads, actives, library, stretch, edit events.cues)
+    @walk(actives, blends, library, stretch, speed, edit events)
+    move_paces(edit @tempos, blends, library, speed, stretch.duration())
     @forget_hidden_clips(library)
     now = stretch.to
   }
@@ -187,21 +189,6 @@ fn Motion.forget_hidden_clips(edit self, library: Library) {
   proved require library.can_play(@mix.layers, @tempos)
 
   @playheads.retain(playhead => is_showing(playhead.clip, @mix, @tempos, library))
-}
-
-// Returns how long the shares in every blend that's showing go on changing evenly, up to `longest`.
-fn Motion.steady_time(self, library: Library, speed: F32, longest: Duration) -> Duration {
-  proved require library.can_play(@mix.layers, @tempos), longest > 0s, speed >= 0.0
-
-  claim 0s < result <= longest
-
-  var time = longest
-  for layer in @mix.layers {
-    blend = library.blend_at(layer.state) else continue
-    time = library.blends[blend].steady_time(@tempos[blend].pace, speed, time)
-  }
-
-  time
 }
 
 // Plays the clips that aren't gaits, each at its own rate.
@@ -242,6 +229,7 @@ const sum_error = 1e-11
 fn Motion.walk(
   edit self,
   actives: [ActiveClip],
+  blends: [Int],
   library: Library,
   span: Span,
   speed: F32,
@@ -249,6 +237,7 @@ fn Motion.walk(
 ) {
   proved require all_fit(actives, library), 0s <= span.from < span.to
   proved require library.can_play(@mix.layers, @tempos), speed >= 0.0
+  proved require are_below(blends, library.blends.size)
 
   claim library.can_play(@mix.layers, @tempos)
   claim stays_heard_once(old events.footfalls, old @stride.step, events.footfalls, @stride.step)
@@ -287,22 +276,8 @@ fn Motion.walk(
     @cross_gait_cues(actives, library, rest, Span { from: now, to: landing }, edit events.cues)
     @stride = Stride { step: Size.of(@stride.step + 1) else out_of_steps() }
     events.footfalls.push(Footfall { foot: foot_of(@stride.step), after: landing })
-    @choose_leaders(library, speed, landing - span.from)
+    choose_leaders(edit @tempos, blends, library, speed, landing - span.from)
     now = landing
-  }
-}
-
-// Has each blend choose the leader of a step that begins this long after its pace was last moved
-// on.
-fn Motion.choose_leaders(edit self, library: Library, speed: F32, after: Duration) {
-  proved require library.can_play(@mix.layers, @tempos), speed >= 0.0, after >= 0s
-
-  claim library.can_play(@mix.layers, @tempos)
-
-  for layer in @mix.layers {
-    blend = library.blend_at(layer.state) else continue
-    edit tempo = @tempos[blend]
-    tempo.step_pace = library.blends[blend].pace_after(tempo.pace, speed, after)
   }
 }
 
@@ -319,18 +294,18 @@ fn Motion.cross_gait_cues(
   edit cues: List<Cue>,
 ) {
   proved require all_fit(actives, library), 0s <= span.from <= span.to
-  proved require 0 <= gain <= whole_step - @stride.progress, @tempos.size == library.blends.size
+  proved require 0 <= gain <= whole_step - @stride.progress, are_tempos_of(@tempos, library)
 
   claim if are_from_clips(old cues) { are_from_clips(cues) }
 
   for i, active in actives {
-    voice = active.voice(@tempos, library) else continue
-    if actives[..i].any(earlier => earlier.voice(@tempos, library) == voice) { continue }
-    clip = library.clips[voice]
+    leader = active.leader(@tempos, library) else continue
+    if actives[..i].any(earlier => earlier.leader(@tempos, library) == leader) { continue }
+    clip = library.clips[leader]
     step = (clip.gait else continue).step(@stride.step)
     before = step.played(@stride.progress)
     played = step.played(@stride.progress + gain) - before
-    clip.cross_cues(voice, clip.time_after(step.start, before), played, span, edit cues)
+    clip.cross_cues(leader, clip.time_after(step.start, before), played, span, edit cues)
   }
 }
 
