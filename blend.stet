@@ -188,7 +188,7 @@ export fn Character.tick(edit self, elapsed: Duration, speed: F32) fails Refusal
     identical(@frame().pose, (old self).frame().pose)
       and @motion.mix.layers == old @motion.mix.layers
       and @motion.stride == old @motion.stride
-      and @motion.playheads == old @motion.playheads
+      and @motion.clocks == old @motion.clocks
       and identical(@motion.tempos, old @motion.tempos)
       and identical(@motion.routes, old @motion.routes)
       and identical(@gestures, old @gestures)

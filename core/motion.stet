@@ -3,27 +3,24 @@
 part proofs/motion
 
 import ./clip { Loop }
+import ./clocks { Clocks }
 import ./events { Cue, Events, Footfall, Span, are_from_clips }
 import ./gait { Stride, foot_of, whole_step }
 import ./ladder { Stance }
 import ./library { Library }
 import ./mix { Layer, Mix, are_whole, fades_add_up }
-import ./active { ActiveClip, all_fit, is_showing, active_clips_in }
+import ./active { ActiveClip, all_fit, active_clips_in }
 import ./route { Route, Input }
 import ./sampler { Sampler, sample_layers }
 import ./skeleton { are_below }
 import ./tempo { Tempo, are_tempos_of, choose_leaders, move_paces, steady_time }
 import ./transform { Link, Transform }
 
-// The time in a clip that isn't a gait.
-pub data Playhead { clip: Int, time: Duration }
-
 // Everything that decides a character's pose, apart from its gestures.
 pub data Motion {
   mix: Mix,
   stride: Stride = Stride {},
-  // There's one for each clip that's showing, isn't a gait, and has begun to play.
-  playheads: List<Playhead> = [],
+  clocks: Clocks = Clocks {},
   // There's one for each of the library's blends. It only matters while that blend is showing.
   tempos: List<Tempo>,
   // There's one for each bone during a fade, and otherwise none.
@@ -75,7 +72,7 @@ pub fn Motion.time_in(self, clips: [Loop], clip: Int) -> Duration {
 
   claim clips[clip].is_in_step(result, @stride)
 
-  clips[clip].time_in_step(@stride) else time_at(@playheads, clip)
+  clips[clip].time_in_step(@stride) else @clocks.time_in(clip)
 }
 
 // Returns the fastest that a gait could play in a tick at this speed that heads for `target`.
@@ -172,53 +169,16 @@ fn Motion.play(edit self, library: Library, span: Span, speed: F32, edit events:
     }
 
     actives = active_clips_in(@mix, @tempos, library, span, stretch, speed)
-    run_clocks(edit @playheads, actives, library, stretch, edit events.cues)
+    @clocks.run(actives, library, stretch, edit events.cues)
     @walk(actives, blends, library, stretch, speed, edit events)
     move_paces(edit @tempos, blends, library, speed, stretch.duration())
-    @forget_hidden_clips(library)
+    @clocks.forget_hidden(@mix, @tempos, library)
     now = stretch.to
   }
 
   @mix.fade(span.duration() - first_half)
   proof fades_add_up(old @mix, first_half, middle, span.duration() - first_half, @mix)
-  @forget_hidden_clips(library)
-}
-
-// A clip that stops showing begins again, even if that's for an instant in the middle of a tick.
-fn Motion.forget_hidden_clips(edit self, library: Library) {
-  proved require library.can_play(@mix.layers, @tempos)
-
-  @playheads.retain(playhead => is_showing(playhead.clip, @mix, @tempos, library))
-}
-
-// Plays the clips that aren't gaits, each at its own rate.
-fn run_clocks(
-  edit playheads: List<Playhead>,
-  actives: [ActiveClip],
-  library: Library,
-  span: Span,
-  edit cues: List<Cue>,
-) {
-  proved require all_fit(actives, library), 0s <= span.from <= span.to
-
-  claim if are_from_clips(old cues) { are_from_clips(cues) }
-
-  playheads.retain(playhead => actives.any(active => active.clip == playhead.clip))
-  for i, active in actives {
-    clip = library.clips[active.clip]
-    if clip.gait is not none or actives[..i].any(earlier => earlier.clip == active.clip) {
-      continue
-    }
-
-    time = time_at(playheads, active.clip)
-    clip.cross_cues(active.clip, time, span.duration(), span, edit cues)
-    playheads.retain(playhead => playhead.clip != active.clip)
-    playheads.push(Playhead { clip: active.clip, time: clip.time_after(time, span.duration()) })
-  }
-}
-
-fn time_at(playheads: [Playhead], clip: Int) -> Duration {
-  playheads.first_where(playhead => playhead.clip == clip)?.time else 0s
+  @clocks.forget_hidden(@mix, @tempos, library)
 }
 
 // The most by which rounding can overstate the sum of a tick's steps, as a share of that sum.

@@ -322,6 +322,23 @@ test "a blend's standing clip reports its cues just while it shows, and then beg
   expect sounds_at(go(edit character, 1000, 0.0, tick), [(idle, 750.0)])
 }
 
+test "a standing clip begins again if a cut hides it just as a blend's pace brings it back" {
+  var assets = breathing()
+  assets.blends[0].acceleration = 1e9
+  var character = pacer(
+    moving,
+    [
+      Transition { from: moving, to: idle, min_speed: 3.0, fade: 1s },
+      Transition { from: idle, to: moving, max_speed: 3.0, fade: 0s },
+    ],
+    assets,
+  )
+
+  // The pace then falls from 4 to 0 in one microsecond, whose middle is above the walk's speed.
+  _ = go(edit character, 50, 4.0)
+  expect sounds_at(go(edit character, 200, 0.0), [(idle, 100.0)])
+}
+
 // Transitions to the stand below speed 1, to the walk below 2, and to the blend from there up.
 fn by_speed() -> List<Transition> {
   [
