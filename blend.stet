@@ -5,6 +5,7 @@ must only panic explicitly
 
 part proofs/blend
 
+import ./core/active { share_of }
 import ./core/events { Cue, Events, Footfall }
 import ./core/fault { BadRig }
 import ./core/gesture {
@@ -13,10 +14,10 @@ import ./core/gesture {
 }
 import ./core/library { Assets, Library }
 import ./core/mix { weight_in, whole_weight }
-import ./core/motion { Motion, are_heard_once, out_of_steps }
-import ./core/active { share_of }
+import ./core/motion { Motion }
 import ./core/transform { Link, Matrix, Transform }
 import ./core/transition { choose, wins }
+import ./core/walk { are_heard_once, out_of_steps }
 
 // Checked assets, which any number of characters can share.
 pub type Rig { library: Frozen<Library> }
