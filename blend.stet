@@ -15,6 +15,7 @@ import ./core/gesture {
 import ./core/library { Assets, Library }
 import ./core/mix { weight_in, whole_weight }
 import ./core/motion { Motion }
+import ./core/posing { has_routes_after, mixed_pose, write_mixed_pose }
 import ./core/transform { Link, Matrix, Transform }
 import ./core/transition { choose, wins }
 import ./core/walk { are_heard_once, out_of_steps }
@@ -96,7 +97,7 @@ spec fn shows_clips_outside_masks(
   gestures: [Playing],
 ) -> Bool {
   motion.fits(library) and pose.size == library.skeleton.bones.size and every bone in 0..pose.size {
-    is_masked(bone, library, gestures) or identical(pose[bone], motion.bone_pose(library, bone))
+    is_masked(bone, library, gestures) or identical(pose[bone], mixed_pose(motion, library, bone))
   }
 }
 
@@ -117,7 +118,7 @@ export fn Character.new(rig: Rig, clip: Int) -> Character fails Refusal {
   library = rig.library
   if not library.has_state(clip) { fail :unknown_clip }
   motion = Motion.new(library, clip)
-  pose = List.filled_by(library.skeleton.bones.size, bone => motion.bone_pose(library, bone))
+  pose = List.filled_by(library.skeleton.bones.size, bone => mixed_pose(motion, library, bone))
   Character { library, motion, pose }
 }
 
@@ -295,11 +296,11 @@ fn write_pose(
   claim are_playable(gestures, library.gestures)
   claim shows_clips_outside_masks(pose, library, motion, gestures)
   claim identical(motion, Motion { ..old motion, routes: motion.routes })
-  claim motion.has_routes_after(old motion.routes, library)
+  claim has_routes_after(motion, old motion.routes, library)
   claim times_of(gestures) == unfinished(times_of(old gestures), library.gestures)
 
   var links = List.filled(pose.size, Link.unknown)
-  motion.write_pose(library, edit pose, edit links)
+  write_mixed_pose(edit motion, library, edit pose, edit links)
   for edit playing in gestures {
     library.gestures[playing.gesture].apply(edit playing, elapsed, edit pose, edit links)
   }

@@ -1,19 +1,15 @@
-// Plays the clips of a mix together.
-
-part proofs/motion
+// Plays the clips of a mix together, by splitting a tick into stretches for the clocks, the stride
+// and the paces. posing.stet turns the result into a pose.
 
 import ./active { active_clips_in }
 import ./clip { Loop }
 import ./clocks { Clocks }
 import ./events { Events, Span, are_from_clips }
 import ./gait { Stride }
-import ./ladder { Stance }
 import ./library { Library }
-import ./mix { Layer, Mix, are_whole, fades_add_up }
-import ./route { Input, Route }
-import ./sampler { Sampler, sample_layers }
+import ./mix { Mix, are_whole, fades_add_up }
+import ./route { Route }
 import ./tempo { Tempo, move_paces, steady_time }
-import ./transform { Link, Transform }
 import ./walk { are_heard_once, stays_heard_once, walk }
 
 // Everything that decides a character's pose, apart from its gestures.
@@ -167,78 +163,4 @@ fn Motion.play(edit self, library: Library, span: Span, speed: F32, edit events:
   @mix.fade(span.duration() - first_half)
   proof fades_add_up(old @mix, first_half, middle, span.duration() - first_half, @mix)
   @clocks.forget_hidden(@mix, @tempos, library)
-}
-
-// Writes each bone's local pose in the mix, and its link to the last one that was written.
-pub fn Motion.write_pose(edit self, library: Library, edit pose: [Transform], edit links: [Link]) {
-  proved require @fits(library), @mix.shows_target()
-  proved require pose.size == library.skeleton.bones.size, links.size == pose.size
-
-  claim identical(self, Motion { ..old self, routes: @routes }), @fits(library)
-  claim every bone in 0..pose.size { identical(pose[bone], @bone_pose(library, bone)) }
-
-  // The routes don't depend on the pose that's overwritten, which may have had gestures in it.
-  claim @has_routes_after(old @routes, library)
-
-  if @mix.layers is [only] {
-    sampler = @sampler(library, only)
-    for bone in 0..pose.size {
-      input = sampler.input(library, bone)
-      pose[bone] = input.transform
-
-      // In the tick in which a fade ends, the link depends on the way that it took.
-      links[bone] = if @routes.is_empty() { input.link } else { @routes[bone].follow([input], 0) }
-    }
-
-    @routes.clear()
-    return
-  }
-
-  (samplers, to) = (@samplers(library), @mix.target_layer())
-  var inputs = List<Input>()
-  for bone in 0..pose.size {
-    inputs.clear()
-    sample_layers(samplers, library, bone, edit inputs)
-    links[bone] = @routes[bone].follow(inputs, to)
-    pose[bone] = @routes[bone].mixed(inputs)
-  }
-}
-
-// Returns the bone's local pose in the mix, as it was last written.
-pub fn Motion.bone_pose(self, library: Library, bone: Int) -> Transform {
-  proved require @fits(library), 0 <= bone < library.skeleton.bones.size
-
-  if @mix.layers is [only] {
-    return @sampler(library, only).input(library, bone).transform
-  }
-
-  var inputs = List<Input>()
-  sample_layers(@samplers(library), library, bone, edit inputs)
-  @routes[bone].mixed(inputs)
-}
-
-// Returns one for each layer.
-fn Motion.samplers(self, library: Library) -> List<Sampler> {
-  proved require library.can_play(@mix.layers, @tempos)
-
-  claim result.size == @mix.layers.size, every sampler in result { sampler.fits(library) }
-
-  @mix.layers.map(layer => @sampler(library, layer))
-}
-
-fn Motion.sampler(self, library: Library, layer: Layer) -> Sampler {
-  proved require library.has_state(layer.state), library.can_play(@mix.layers, @tempos)
-
-  claim result.fits(library)
-
-  clips = library.clips
-  blend = library.blend_at(layer.state) else return :clip(layer, @time_in(clips, layer.state))
-  ladder = library.blends[blend]
-  lower = ladder.lower_point(@tempos[blend].pace)
-  :blend(layer, blend, Stance {
-    lower,
-    upper_share: ladder.upper_share(lower, @tempos[blend].pace),
-    lower_time: @time_in(clips, ladder.points[lower].clip),
-    upper_time: @time_in(clips, ladder.points[lower + 1].clip),
-  })
 }

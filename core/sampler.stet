@@ -3,6 +3,7 @@
 import ./ladder { Stance }
 import ./library { Library }
 import ./mix { Layer }
+import ./motion { Motion }
 import ./route { Input }
 
 // What's the same for all of a layer's bones, which is worked out once in a tick. A blend's has its
@@ -18,6 +19,33 @@ pub spec fn Sampler.fits(self, library: Library) -> Bool {
   }
 }
 
+// Returns one for each layer.
+pub fn samplers_of(motion: Motion, library: Library) -> List<Sampler> {
+  proved require library.can_play(motion.mix.layers, motion.tempos)
+
+  claim result.size == motion.mix.layers.size, every sampler in result { sampler.fits(library) }
+
+  motion.mix.layers.map(layer => sampler_of(motion, library, layer))
+}
+
+pub fn sampler_of(motion: Motion, library: Library, layer: Layer) -> Sampler {
+  proved require library.has_state(layer.state), library.can_play(motion.mix.layers, motion.tempos)
+
+  claim result.fits(library)
+
+  clips = library.clips
+  blend = library.blend_at(layer.state) else return :clip(layer, motion.time_in(clips, layer.state))
+  ladder = library.blends[blend]
+  lower = ladder.lower_point(motion.tempos[blend].pace)
+  :blend(layer, blend, Stance {
+    lower,
+    upper_share: ladder.upper_share(lower, motion.tempos[blend].pace),
+    lower_time: motion.time_in(clips, ladder.points[lower].clip),
+    upper_time: motion.time_in(clips, ladder.points[lower + 1].clip),
+  })
+}
+
+// This is `inline` since it runs for every bone of every layer.
 pub inline fn Sampler.input(self, library: Library, bone: Int) -> Input {
   proved require @fits(library), 0 <= bone < library.skeleton.bones.size
 

@@ -1,15 +1,20 @@
 // Says what a tick does to the routes.
 
-part of motion
+part of posing
 
 // Whether the routes are those that were there before, each moved on to the clips' present poses.
-pub spec fn Motion.has_routes_after(self, before: [Route], library: Library) -> Bool {
-  if @mix.layers.size == 1 { return @routes.is_empty() }
-  if not @fits(library) or not @mix.shows_target() or @routes.size != before.size { return false }
-  (samplers, to) = (@samplers(library), @mix.target_layer())
+pub spec fn has_routes_after(motion: Motion, before: [Route], library: Library) -> Bool {
+  if motion.mix.layers.size == 1 { return motion.routes.is_empty() }
+  if not motion.fits(library)
+      or not motion.mix.shows_target()
+      or motion.routes.size != before.size {
+    return false
+  }
+
+  (samplers, to) = (samplers_of(motion, library), motion.mix.target_layer())
   every bone in 0..before.size {
     next_route(before[bone], samplers, library, bone, to) returns _
-      and identical(@routes[bone], next_route(before[bone], samplers, library, bone, to))
+      and identical(motion.routes[bone], next_route(before[bone], samplers, library, bone, to))
   }
 }
 

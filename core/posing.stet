@@ -1,0 +1,66 @@
+// Works out the pose that a motion's layers give, before any gestures.
+
+part proofs/posing
+
+import ./library { Library }
+import ./motion { Motion }
+import ./route { Input, Route }
+import ./sampler { Sampler, sample_layers, sampler_of, samplers_of }
+import ./transform { Link, Transform }
+
+// Writes each bone's local pose in the mix, and its link to the last one that was written.
+pub fn write_mixed_pose(
+  edit motion: Motion,
+  library: Library,
+  edit pose: [Transform],
+  edit links: [Link],
+) {
+  proved require motion.fits(library), motion.mix.shows_target()
+  proved require pose.size == library.skeleton.bones.size, links.size == pose.size
+
+  claim identical(motion, Motion { ..old motion, routes: motion.routes }), motion.fits(library)
+  claim every bone in 0..pose.size { identical(pose[bone], mixed_pose(motion, library, bone)) }
+
+  // The routes don't depend on the pose that's overwritten, which may have had gestures in it.
+  claim has_routes_after(motion, old motion.routes, library)
+
+  if motion.mix.layers is [only] {
+    sampler = sampler_of(motion, library, only)
+    for bone in 0..pose.size {
+      input = sampler.input(library, bone)
+      pose[bone] = input.transform
+
+      // In the tick in which a fade ends, the link depends on the way that it took.
+      links[bone] = if motion.routes.is_empty() {
+        input.link
+      } else {
+        motion.routes[bone].follow([input], 0)
+      }
+    }
+
+    motion.routes.clear()
+    return
+  }
+
+  (samplers, to) = (samplers_of(motion, library), motion.mix.target_layer())
+  var inputs = List<Input>()
+  for bone in 0..pose.size {
+    inputs.clear()
+    sample_layers(samplers, library, bone, edit inputs)
+    links[bone] = motion.routes[bone].follow(inputs, to)
+    pose[bone] = motion.routes[bone].mixed(inputs)
+  }
+}
+
+// Returns the bone's local pose in the mix, as it was last written.
+pub fn mixed_pose(motion: Motion, library: Library, bone: Int) -> Transform {
+  proved require motion.fits(library), 0 <= bone < library.skeleton.bones.size
+
+  if motion.mix.layers is [only] {
+    return sampler_of(motion, library, only).input(library, bone).transform
+  }
+
+  var inputs = List<Input>()
+  sample_layers(samplers_of(motion, library), library, bone, edit inputs)
+  motion.routes[bone].mixed(inputs)
+}
