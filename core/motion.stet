@@ -86,23 +86,16 @@ pub fn Motion.advance(
   speed: F32,
   edit events: Events,
 ) {
-  require elapsed >= 0s, events.footfalls.is_empty()
+  require elapsed > 0s, events.footfalls.is_empty()
   proved require @fits(library), speed >= 0.0, speed.is_finite()
 
   claim are_heard_once(events.footfalls, old @stride.step, @stride.step)
   claim if are_from_clips(old events.cues) { are_from_clips(events.cues) }
-  claim if elapsed == 0s { identical(self, old self) }
   claim @mix.target == old @mix.target, @fits(library)
-  claim if elapsed > 0s {
-    @mix.has_faded(old @mix.layers, old @mix.fade_left, elapsed, 1) and @mix.shows_target()
-  }
-
+  claim @mix.has_faded(old @mix.layers, old @mix.fade_left, elapsed, 1), @mix.shows_target()
   claim if @mix.fade_left > 0s { @mix.shows_all(old @mix.layers) }
-  claim if elapsed > 0s and @mix.fade_left == 0s {
-    @mix.layers is [only] and only.state == @mix.target
-  }
+  claim if @mix.fade_left == 0s { @mix.layers is [only] and only.state == @mix.target }
 
-  if elapsed == 0s { return }
   if @mix.is_new {
     for edit route in @routes { route.interrupt() }
   }
