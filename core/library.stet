@@ -115,11 +115,9 @@ pub fn Library.blend_at(self, state: Int) -> Int? {
   if state >= @clips.size { state - @clips.size } else { none }
 }
 
-// Returns the positions in `blends` of the layers that are blends.
-pub fn Library.blends_in(self, layers: [Layer]) -> List<Int> {
-  proved require every layer in layers { @has_state(layer.state) }
-
-  claim are_below(result, @blends.size)
-
-  layers.filter_map(layer => @blend_at(layer.state))
+// Visits each layer that's a blend, by its position in `blends`. Returning a list would be slower.
+pub inline fn Library.each_blend_in(self, layers: [Layer], visit: fn(Int)) {
+  for layer in layers {
+    if @blend_at(layer.state) is some(blend) { visit(blend) }
+  }
 }

@@ -69,12 +69,10 @@ pub fn Motion.top_speed(self, library: Library, target: Int, speed: F32) -> F32 
     none => speed
   }
 
-  blends = library.blends_in(@mix.layers)
-  shows_a_clip = blends.size < @mix.layers.size
-  if shows_a_clip { top = max(top, speed) }
-  for blend in blends {
+  if @mix.layers.any(layer => library.blend_at(layer.state) is none) { top = max(top, speed) }
+  library.each_blend_in(@mix.layers, blend => {
     top = max(top, library.blends[blend].top_speed(@tempos[blend].pace, speed))
-  }
+  })
 
   top
 }
@@ -137,18 +135,17 @@ fn Motion.play(edit self, library: Library, span: Span, speed: F32, edit events:
   first_half = span.duration() / 2
   @mix.fade(first_half)
   spec middle = @mix
-  blends = library.blends_in(@mix.layers)
   var now = span.from
   while now < span.to {
     stretch = Span {
       from: now,
-      to: now + steady_time(@tempos, blends, library, speed, span.to - now),
+      to: now + steady_time(@tempos, @mix.layers, library, speed, span.to - now),
     }
 
     actives = active_clips_in(@mix, @tempos, library, span, stretch, speed)
     @clocks.run(actives, library, stretch, edit events.cues)
-    walk(edit @stride, edit @tempos, blends, actives, library, stretch, speed, edit events)
-    move_paces(edit @tempos, blends, library, speed, stretch.duration())
+    walk(edit @stride, edit @tempos, @mix.layers, actives, library, stretch, speed, edit events)
+    move_paces(edit @tempos, @mix.layers, library, speed, stretch.duration())
     @clocks.forget_hidden(@mix, @tempos, library)
     now = stretch.to
   }

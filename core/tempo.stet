@@ -1,11 +1,11 @@
 // Moves the blends' paces on, and chooses the gait that leads each step.
 //
 // A character has a tempo for each of the library's blends, but it only matters while that blend is
-// showing. `showing` always has those blends' positions, from `Library.blends_in`.
+// one of the mix's layers.
 
 import ./ladder { Ladder, Pace }
 import ./library { Library }
-import ./skeleton { are_below }
+import ./mix { Layer }
 
 // How a blend is playing.
 pub data Tempo {
@@ -35,56 +35,53 @@ pub fn Tempo.new(ladder: Ladder, speed: F32) -> Tempo {
 // Chooses the leaders of a step that begins this long after the paces were last moved on.
 pub fn choose_leaders(
   edit tempos: [Tempo],
-  showing: [Int],
+  layers: [Layer],
   library: Library,
   speed: F32,
   after: Duration,
 ) {
-  proved require are_tempos_of(tempos, library), are_below(showing, library.blends.size)
-  proved require speed >= 0.0, after >= 0s
+  proved require library.can_play(layers, tempos), speed >= 0.0, after >= 0s
 
   claim are_tempos_of(tempos, library)
 
-  for blend in showing {
+  library.each_blend_in(layers, blend => {
     ladder = library.blends[blend]
     tempos[blend].leader = ladder.nearest_gait(ladder.pace_after(tempos[blend].pace, speed, after))
-  }
+  })
 }
 
 pub fn move_paces(
   edit tempos: [Tempo],
-  showing: [Int],
+  layers: [Layer],
   library: Library,
   speed: F32,
   elapsed: Duration,
 ) {
-  proved require are_tempos_of(tempos, library), are_below(showing, library.blends.size)
-  proved require speed >= 0.0, elapsed >= 0s
+  proved require library.can_play(layers, tempos), speed >= 0.0, elapsed >= 0s
 
   claim are_tempos_of(tempos, library)
 
-  for blend in showing {
+  library.each_blend_in(layers, blend => {
     tempos[blend].pace = library.blends[blend].pace_after(tempos[blend].pace, speed, elapsed)
-  }
+  })
 }
 
 // Returns how long the shares in every blend go on changing evenly, up to `longest`.
 pub fn steady_time(
   tempos: [Tempo],
-  showing: [Int],
+  layers: [Layer],
   library: Library,
   speed: F32,
   longest: Duration,
 ) -> Duration {
-  proved require are_tempos_of(tempos, library), are_below(showing, library.blends.size)
-  proved require speed >= 0.0, longest > 0s
+  proved require library.can_play(layers, tempos), speed >= 0.0, longest > 0s
 
   claim 0s < result <= longest
 
   var time = longest
-  for blend in showing {
+  library.each_blend_in(layers, blend => {
     time = library.blends[blend].steady_time(tempos[blend].pace, speed, time)
-  }
+  })
 
   time
 }

@@ -6,7 +6,7 @@ import ./active { ActiveClip, all_fit }
 import ./events { Cue, Events, Footfall, Span, are_from_clips }
 import ./gait { Stride, foot_of, whole_step }
 import ./library { Library }
-import ./skeleton { are_below }
+import ./mix { Layer }
 import ./tempo { Tempo, are_tempos_of, choose_leaders }
 
 // Whether there's one footfall for each step that began after `first` and up to `last`. Left begins
@@ -25,11 +25,11 @@ pub spec fn stays_heard_once(before: [Footfall], from: Int, after: [Footfall], t
 const sum_error = 1e-11
 
 // Moves the stride on until the gaits together have covered the ground that the speed asks for. It
-// goes a step at a time, since steps may differ in length. `blends` has those that are showing.
+// goes a step at a time, since steps may differ in length.
 pub fn walk(
   edit stride: Stride,
   edit tempos: [Tempo],
-  blends: [Int],
+  layers: [Layer],
   actives: [ActiveClip],
   library: Library,
   span: Span,
@@ -37,8 +37,7 @@ pub fn walk(
   edit events: Events,
 ) {
   proved require all_fit(actives, library), 0s <= span.from < span.to
-  proved require are_tempos_of(tempos, library), speed >= 0.0
-  proved require are_below(blends, library.blends.size)
+  proved require library.can_play(layers, tempos), speed >= 0.0
 
   claim are_tempos_of(tempos, library)
   claim stays_heard_once(old events.footfalls, old stride.step, events.footfalls, stride.step)
@@ -85,7 +84,7 @@ pub fn walk(
     )
     stride = Stride { step: Size.of(stride.step + 1) else out_of_steps() }
     events.footfalls.push(Footfall { foot: foot_of(stride.step), after: landing })
-    choose_leaders(edit tempos, blends, library, speed, landing - span.from)
+    choose_leaders(edit tempos, layers, library, speed, landing - span.from)
     now = landing
   }
 }
