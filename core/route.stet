@@ -39,6 +39,17 @@ fn Term.value(self) -> Quat { @rotation * F32(@share) }
 
 fn Term.reverse(edit self) { (@share, @way) = (-@share, -@way) }
 
+// Takes the shorter way from the sum.
+fn Term.pick_way(edit self, sum: Quat) {
+  @way = if sum.dot(@rotation) < 0.0 { -1.0 } else { 1.0 }
+}
+
+// Adds to the share by the term's way, and returns what that adds to the sum.
+fn Term.gain(edit self, weight: F64) -> Quat {
+  @share += @way * weight
+  @rotation * F32(@way * weight)
+}
+
 // Moves on to the input's present rotation, so that the term's value changes smoothly if it can.
 fn Term.follow(edit self, input: Input) {
   nearness = @rotation.dot(input.transform.rotation)
@@ -71,21 +82,47 @@ pub fn Route.is_gaining(self, input: Input) -> Bool {
 }
 
 // Moves on by one tick, in which only `inputs[to]` may have gained weight, and the others have
-// lost it in proportion. The inputs stay in order, though some may leave, and new ones may come at
-// the end. Returns the link from the last tick's rotation to this one's.
+// lost it in proportion. Returns the link from the last tick's rotation to this one's.
 pub fn Route.follow(edit self, inputs: [Input], to: Int) -> Link {
   require 0 <= to < inputs.size
 
   is_new = inputs[to].id != @target
   @target = inputs[to].id
+  @match_terms(inputs)
+  has_arrived = inputs[to].weight == 1.0
+  kept = if has_arrived { 0.0 } else { (1.0 - inputs[to].weight) / (1.0 - @terms[to].weight) }
+  var sum = @carry_over(inputs, kept)
+  @rejoin_jumps(edit sum)
+
+  edit goal = @terms[to]
+  if is_new or goal.has_jumped { goal.pick_way(sum) }
+  sum += goal.gain(1.0 - kept)
+  if sum.dot(sum) < shortest_sum * shortest_sum { sum = @restart(to, kept) }
+
+  // A fade that has ended leaves nothing behind, not even its sign.
+  is_flipped = has_arrived and @terms[to].way < 0.0
+  if is_flipped { @terms[to].reverse() }
+  @rotation = if has_arrived { @terms[to].rotation } else { sum.unit() }
+  link_of(inputs, is_new and has_arrived, is_flipped)
+}
+
+// Gives each input a term at its own position. The inputs stay in order from tick to tick, though
+// some may leave, and new ones may come at the end.
+inline fn Route.match_terms(edit self, inputs: [Input]) {
+  claim @terms.size == inputs.size
+
   for i, input in inputs {
     while i < @terms.size and @terms[i].id != input.id { _ = @terms.remove(i) }
     if i == @terms.size { @terms.push(Term { id: input.id }) }
   }
 
   @terms.truncate(inputs.size)
-  has_arrived = inputs[to].weight == 1.0
-  kept = if has_arrived { 0.0 } else { (1.0 - inputs[to].weight) / (1.0 - @terms[to].weight) }
+}
+
+// Moves each term on to its input, and keeps this much of every share. Returns the sum of all but
+// the terms that have jumped.
+inline fn Route.carry_over(edit self, inputs: [Input], kept: F64) -> Quat {
+  require @terms.size == inputs.size
 
   @held *= F32(kept)
   var sum = @held
@@ -95,29 +132,19 @@ pub fn Route.follow(edit self, inputs: [Input], to: Int) -> Link {
     if not term.has_jumped { sum += term.value() }
   }
 
-  // An input that has jumped joins the rest by the shorter way.
+  sum
+}
+
+// Adds each term that has jumped to the sum, by the shorter way.
+inline fn Route.rejoin_jumps(edit self, edit sum: Quat) {
   for edit term in @terms {
     if not term.has_jumped { continue }
     if sum.dot(term.value()) < 0.0 { term.reverse() }
     sum += term.value()
   }
+}
 
-  edit goal = @terms[to]
-  if is_new or goal.has_jumped {
-    goal.way = if sum.dot(goal.rotation) < 0.0 { -1.0 } else { 1.0 }
-  }
-
-  gain = goal.way * (1.0 - kept)
-  goal.share += gain
-  sum += goal.rotation * F32(gain)
-  if sum.dot(sum) < shortest_sum * shortest_sum { sum = @restart(to, kept) }
-
-  // A fade that has ended leaves nothing behind, not even its sign.
-  is_flipped = has_arrived and @terms[to].way < 0.0
-  if is_flipped { @terms[to].reverse() }
-  @rotation = if has_arrived { @terms[to].rotation } else { sum.unit() }
-
-  is_cut = is_new and has_arrived
+fn link_of(inputs: [Input], is_cut: Bool, is_flipped: Bool) -> Link {
   may_jump = is_cut or inputs.any(input => input.weight > 0.0 and input.link == :unknown)
   if may_jump { :unknown } else if is_flipped { :flipped } else { :kept }
 }
