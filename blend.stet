@@ -269,7 +269,7 @@ export fn Character.tick(edit self, elapsed: Duration, speed: F32) fails Refusal
 
   if winner is some(index) {
     transition = @library.transitions[index]
-    @motion.mix.head_for(transition.to, transition.fade)
+    @motion.head_for(transition.to, transition.fade)
   }
 
   @events.clear()
@@ -295,8 +295,8 @@ fn write_pose(
 
   claim are_playable(gestures, library.gestures)
   claim shows_clips_outside_masks(pose, library, motion, gestures)
-  claim identical(motion, Motion { ..old motion, routes: motion.routes })
-  claim has_routes_after(motion, old motion.routes, library)
+  claim identical(motion, Motion { ..old motion, routes: motion.routes, has_new_target: false })
+  claim has_routes_after(motion, old motion, library)
   claim times_of(gestures) == unfinished(times_of(old gestures), library.gestures)
 
   var links = List.filled(pose.size, Link.unknown)

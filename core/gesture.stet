@@ -1,8 +1,9 @@
 // One-off clips that are layered onto chosen bones.
 
 import ./events { Cue, CueMarker, are_from_clips }
+import ./fade { Trend, beneath, fade_of_play, own, skips_hold }
 import ./fault { Fault }
-import ./route { Route, Input }
+import ./route { Input, Route }
 import ./skeleton { are_below }
 import ./track { Curve, Track, curves_by_bone, ratio }
 import ./transform { Link, Transform }
@@ -27,7 +28,7 @@ pub type Overlay {
   pub readonly duration: Duration,
   pub readonly mask: List<Int>,
   curves: List<BoneCurve>,
-  fade_in: Duration,
+  pub readonly fade_in: Duration,
   fade_out: Duration,
   cues: List<CueMarker>,
 } where duration > 0s
@@ -62,10 +63,6 @@ pub fn Overlay.new(gesture: Gesture, bone_count: Size) -> Overlay fails Fault {
   }
 }
 
-// The ids of a gesture's two inputs.
-const beneath = 0
-const own = 1
-
 // Returns the routes that the gesture begins with, one for each bone that it moves.
 pub fn Overlay.routes(self) -> List<Route> {
   claim @has_routes(result)
@@ -96,35 +93,23 @@ pub fn Overlay.apply(
   time = playing.time
   is_showing = time > 0s and @has_time_left(playing)
   weight = if is_showing { @weight(playing) } else { 0.0 }
-
-  // The fade in has still ended if one tick passes over all of the time at full weight.
-  skips_hold = playing.stop is none and time - elapsed < @fade_in <= @duration - @fade_out < time
-  is_cut_off = @is_cut_off(playing, elapsed)
+  fade = fade_of_play(self, playing, elapsed, weight)
+  leaves_from_own = skips_hold(self, playing, elapsed)
+  playing.trend = Trend { weight, is_rising: fade.to == own }
   for i, BoneCurve { bone, curve } in @curves {
-    edit route = playing.routes[i]
-    if is_cut_off { route.interrupt() }
-    var inputs = [
-      Input { id: beneath, weight: 0.0, transform: pose[bone], link: links[bone] },
-      Input { id: own, weight: 1.0, transform: curve.sample(time), link: curve.link },
+    inputs = [
+      Input { id: beneath, weight: 1.0 - weight, transform: pose[bone], link: links[bone] },
+      Input { id: own, weight, transform: curve.sample(time), link: curve.link },
     ]
 
-    if skips_hold { inputs[own].link = route.follow(inputs, own) }
-    (inputs[beneath].weight, inputs[own].weight) = (1.0 - weight, weight)
-    links[bone] = route.follow(inputs, heading(route, inputs))
+    edit route = playing.routes[i]
+    if leaves_from_own { route.skip_to(inputs, own) }
+    links[bone] = route.follow(inputs, fade)
     if is_showing { pose[bone] = route.mixed(inputs) }
   }
 }
 
-// Whether a stopped play has come to its own end in a cut, rather than by its stop's fade.
-fn Overlay.is_cut_off(self, playing: Playing, elapsed: Duration) -> Bool {
-  stop = playing.stop else return false
-  (tick_start, stop_end) = (playing.time - elapsed, playing.time + stop.left)
-  skips_fade_out = tick_start <= @duration - @fade_out and playing.time >= @duration
-
-  // A stop that's over within the tick is no fade either.
-  has_faded = stop_end <= @duration and stop_end - stop.fade < tick_start
-  skips_fade_out and stop.weight > 0.0 and not has_faded
-}
+pub fn Overlay.fade_out_start(self) -> Duration { @duration - @fade_out }
 
 pub fn Overlay.has_time_left(self, playing: Playing) -> Bool {
   playing.time < @duration and not (playing.stop is some(stop) and stop.left <= 0s)
@@ -147,30 +132,25 @@ pub fn Overlay.stop(self, edit playing: Playing, fade: Duration) {
   claim playing.routes.size == old playing.routes.size
 
   if playing.stop is some(earlier) and earlier.left <= fade { return }
-  weight = @weight(playing)
-  playing.stop = Stop { weight, fade, left: fade }
-
-  // There's no fade to interrupt if the play isn't showing, or will run to its own end.
-  if playing.time > 0s and weight > 0.0 and fade < @duration - playing.time {
-    for edit route in playing.routes { route.interrupt() }
-  }
-}
-
-// Returns the input that's being faded to. While the weights hold still, that doesn't change.
-fn heading(route: Route, inputs: [Input; 2]) -> Int {
-  if route.is_gaining(inputs[own]) { return own }
-  if route.target == own and not route.is_gaining(inputs[beneath]) { own } else { beneath }
+  playing.stop = Stop { at: playing.time, weight: @weight(playing), fade, left: fade }
 }
 
 fn ramp(time: Duration, fade: Duration) -> F64 {
   if time >= fade { 1.0 } else { ratio(time, fade) }
 }
 
-// A fade from the weight that a play had when it was stopped. `left` of it is still to come.
-pub data Stop { weight: F64, fade: Duration, left: Duration }
+// A fade from the weight that a play had when it was stopped, `at` this time in the play. `left` of
+// it is still to come.
+pub data Stop { at: Duration, weight: F64, fade: Duration, left: Duration }
 
 // A gesture that's under way.
-pub data Playing { gesture: Int, time: Duration = 0s, stop: Stop? = none, routes: List<Route> }
+pub data Playing {
+  gesture: Int,
+  time: Duration = 0s,
+  stop: Stop? = none,
+  trend: Trend = Trend {},
+  routes: List<Route>,
+}
 
 // Whether each of these is one of the overlays, and has a route for each bone that it moves.
 pub spec fn are_playable(playing: [Playing], overlays: [Overlay]) -> Bool {

@@ -31,8 +31,6 @@ pub data Mix {
   // The state that the character is in, or is fading to.
   target: Int,
   fade_left: Duration = 0s,
-  // Whether the fade has yet to show. After ticks of no time, it may have the last one's target.
-  is_new: Bool = false,
 } where fade_left >= 0s
 
 // Whether each state that's showing has just one layer, and their weights add up to the whole.
@@ -130,7 +128,7 @@ pub fn Mix.head_for(edit self, state: Int, fade: Duration) {
   claim @layers == old @layers, @target == state
   claim @fade_left == if state == old @target { old @fade_left } else { fade }
 
-  if state != @target { (@target, @fade_left, @is_new) = (state, fade, true) }
+  if state != @target { (@target, @fade_left) = (state, fade) }
 }
 
 // Returns what remains of an outgoing state's weight, when a fade that had `before` left to run now
@@ -174,5 +172,5 @@ pub fn Mix.fade(edit self, elapsed: Duration) {
   prove showing.sum(layer => layer.weight) <= whole_weight
   lost = whole_weight - @layers.sum(layer => layer.weight)
   @layers[@target_layer()].weight += lost
-  (@fade_left, @is_new) = (left, false)
+  @fade_left = left
 }

@@ -21,6 +21,9 @@ pub data Motion {
   tempos: List<Tempo>,
   // There's one for each bone during a fade, and otherwise none.
   routes: List<Route> = [],
+  // Whether the target has changed since the pose was last written. After ticks of no time, it may
+  // have changed back.
+  has_new_target: Bool = false,
 }
 
 spec fn Motion.is_playable(self, library: Library) -> Bool {
@@ -77,6 +80,15 @@ pub fn Motion.top_speed(self, library: Library, target: Int, speed: F32) -> F32 
   top
 }
 
+// Takes a transition, which changes nothing that's shown.
+pub fn Motion.head_for(edit self, state: Int, fade: Duration) {
+  require fade >= 0s
+
+  if state != @mix.target { @has_new_target = true }
+  @mix.head_for(state, fade)
+}
+
+// Plays the clips for a tick, and adds what happens to the events.
 pub fn Motion.advance(
   edit self,
   library: Library,
@@ -93,10 +105,6 @@ pub fn Motion.advance(
   claim @mix.has_faded(old @mix.layers, old @mix.fade_left, elapsed, 1), @mix.shows_target()
   claim if @mix.fade_left > 0s { @mix.shows_all(old @mix.layers) }
   claim if @mix.fade_left == 0s { @mix.layers is [only] and only.state == @mix.target }
-
-  if @mix.is_new {
-    for edit route in @routes { route.interrupt() }
-  }
 
   shown = @mix.layers[0].state
   if @routes.is_empty() and shown != @mix.target {

@@ -2,6 +2,7 @@
 
 part proofs/posing
 
+import ./fade { Fade, fade_of_states }
 import ./library { Library }
 import ./motion { Motion }
 import ./route { Input, Route }
@@ -18,12 +19,15 @@ pub fn write_mixed_pose(
   proved require motion.fits(library), motion.mix.shows_target()
   proved require pose.size == library.skeleton.bones.size, links.size == pose.size
 
-  claim identical(motion, Motion { ..old motion, routes: motion.routes }), motion.fits(library)
+  claim identical(motion, Motion { ..old motion, routes: motion.routes, has_new_target: false })
+  claim motion.fits(library)
   claim every bone in 0..pose.size { identical(pose[bone], mixed_pose(motion, library, bone)) }
 
   // The routes don't depend on the pose that's overwritten, which may have had gestures in it.
-  claim has_routes_after(motion, old motion.routes, library)
+  claim has_routes_after(motion, old motion, library)
 
+  fade = fade_of_states(motion)
+  motion.has_new_target = false
   if motion.mix.layers is [only] {
     sampler = sampler_of(motion, library, only)
     for bone in 0..pose.size {
@@ -34,7 +38,7 @@ pub fn write_mixed_pose(
       links[bone] = if motion.routes.is_empty() {
         input.link
       } else {
-        motion.routes[bone].follow([input], 0)
+        motion.routes[bone].follow([input], fade)
       }
     }
 
@@ -42,12 +46,12 @@ pub fn write_mixed_pose(
     return
   }
 
-  (samplers, to) = (samplers_of(motion, library), motion.mix.target_layer())
+  samplers = samplers_of(motion, library)
   var inputs = List<Input>()
   for bone in 0..pose.size {
     inputs.clear()
     sample_layers(samplers, library, bone, edit inputs)
-    links[bone] = motion.routes[bone].follow(inputs, to)
+    links[bone] = motion.routes[bone].follow(inputs, fade)
     pose[bone] = motion.routes[bone].mixed(inputs)
   }
 }

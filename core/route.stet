@@ -2,9 +2,11 @@
 //
 // A mixed rotation is a weighted sum of quaternions, scaled to a length of 1. Since q and -q are
 // the same rotation, each term's sign picks a way around. A fade picks the shorter way once, when
-// it first shows, and the term keeps that sign however its rotation moves afterward.
+// it first shows, and the term keeps that sign however its rotation moves afterward. fade.stet
+// says when one begins.
 
 import vectors { Vec3 }
+import ./fade { Fade }
 import ./transform { Link, Quat, Transform, is_large_jump }
 
 // One of the transforms to mix. Its id is the same on every tick. The weights add up to 1.
@@ -18,9 +20,6 @@ const shortest_sum: F32 = 0.5
 
 // The dot product of two rotations that are five sixths of a turn apart.
 const longest_way: F32 = -0.866
-
-// No input has this id.
-const no_input = -1
 
 // What's remembered of an input.
 data Term {
@@ -62,32 +61,36 @@ pub type Route {
   terms: List<Term>,
   // The part of the sum that holds still, which is what's left of the pose at a restart.
   held: Quat = zero,
-  // The id of the input that's being faded to.
-  pub readonly target: Int,
   // The latest tick's rotation.
   rotation: Quat = zero,
 }
 
 // Begins wholly at one input.
-pub fn Route.at(id: Int) -> Route {
-  Route { terms: [Term { id, weight: 1.0, share: 1.0 }], target: id }
+pub fn Route.at(id: Int) -> Route { Route { terms: [Term { id, weight: 1.0, share: 1.0 }] } }
+
+// Leaves the route wholly at `inputs[at]`, for a tick in which a fade ends there and another
+// begins.
+pub fn Route.skip_to(edit self, inputs: [Input], at: Int) {
+  require 0 <= at < inputs.size
+
+  @match_terms(inputs)
+
+  // The rotation's sign only runs on if its input's does.
+  way = if inputs[at].link == :kept { @terms[at].way } else { 1.0 }
+  for i, input in inputs {
+    @terms[i] = Term { id: input.id, rotation: input.transform.rotation }
+  }
+
+  @terms[at] = Term { ..@terms[at], weight: 1.0, share: way, way }
+  @held = zero
 }
 
-// Has the next tick begin a new fade, which picks its own way even if it's to the same input.
-pub fn Route.interrupt(edit self) { @target = no_input }
-
-// Whether the input has more weight than it had on the last tick.
-pub fn Route.is_gaining(self, input: Input) -> Bool {
-  input.weight > (@terms.first_where(term => term.id == input.id)?.weight else 0.0)
-}
-
-// Moves on by one tick, in which only `inputs[to]` may have gained weight, and the others have
+// Moves on by one tick, in which only the fade's input may have gained weight, and the others have
 // lost it in proportion. Returns the link from the last tick's rotation to this one's.
-pub fn Route.follow(edit self, inputs: [Input], to: Int) -> Link {
-  require 0 <= to < inputs.size
+pub fn Route.follow(edit self, inputs: [Input], fade: Fade) -> Link {
+  require 0 <= fade.to < inputs.size
 
-  is_new = inputs[to].id != @target
-  @target = inputs[to].id
+  Fade { to, is_new } = fade
   @match_terms(inputs)
   has_arrived = inputs[to].weight == 1.0
   kept = if has_arrived { 0.0 } else { (1.0 - inputs[to].weight) / (1.0 - @terms[to].weight) }
