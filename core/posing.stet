@@ -10,7 +10,8 @@ import ./sampler { Sampler, sample_layers, sampler_of, samplers_of }
 import ./transform { Link, Transform }
 
 // Writes each bone's local pose in the mix, and its link to the last one that was written.
-pub fn write_mixed_pose(
+// It's `inline` since a call would slow a small rig's tick.
+pub inline fn write_mixed_pose(
   edit motion: Motion,
   library: Library,
   edit pose: [Transform],
@@ -32,14 +33,13 @@ pub fn write_mixed_pose(
     sampler = sampler_of(motion, library, only)
     for bone in 0..pose.size {
       input = sampler.input(library, bone)
-      pose[bone] = input.transform
+      (pose[bone], links[bone]) = (input.transform, input.link)
+    }
 
-      // In the tick in which a fade ends, the link depends on the way that it took.
-      links[bone] = if motion.routes.is_empty() {
-        input.link
-      } else {
-        motion.routes[bone].follow([input], fade)
-      }
+    // In the tick in which a fade ends, each link depends on the way that it took.
+    for bone, edit route in motion.routes {
+      input = Input { id: only.state, weight: 1.0, transform: pose[bone], link: links[bone] }
+      links[bone] = route.follow([input], fade)
     }
 
     motion.routes.clear()

@@ -109,6 +109,8 @@ pub fn Route.follow(edit self, inputs: [Input], fade: Fade) -> Link {
   link_of(inputs, is_new and has_arrived, is_flipped)
 }
 
+// These three steps are `inline` since they run for every bone that's fading.
+
 // Gives each input a term at its own position. The inputs stay in order from tick to tick, though
 // some may leave, and new ones may come at the end.
 inline fn Route.match_terms(edit self, inputs: [Input]) {

@@ -28,7 +28,8 @@ pub fn samplers_of(motion: Motion, library: Library) -> List<Sampler> {
   motion.mix.layers.map(layer => sampler_of(motion, library, layer))
 }
 
-pub fn sampler_of(motion: Motion, library: Library, layer: Layer) -> Sampler {
+// This is `inline` since a new character calls it for every bone.
+pub inline fn sampler_of(motion: Motion, library: Library, layer: Layer) -> Sampler {
   proved require library.has_state(layer.state), library.can_play(motion.mix.layers, motion.tempos)
 
   claim result.fits(library)

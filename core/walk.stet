@@ -1,4 +1,6 @@
 // Moves the stride on, and reports the footfalls and the gaits' cues that it crosses.
+//
+// The functions that are `inline` take so many arguments that a call would slow a small rig's tick.
 
 part proofs/walk
 
@@ -26,7 +28,7 @@ const sum_error = 1e-11
 
 // Moves the stride on until the gaits together have covered the ground that the speed asks for. It
 // goes a step at a time, since steps may differ in length.
-pub fn walk(
+pub inline fn walk(
   edit stride: Stride,
   edit tempos: [Tempo],
   layers: [Layer],
@@ -93,7 +95,7 @@ pub fn walk(
 pub fn out_of_steps() -> never { panic("a character has taken 2^56 steps") }
 
 // Reports the gaits' cues as the stride goes `gain` further, at most to the end of its step.
-fn cross_gait_cues(
+inline fn cross_gait_cues(
   stride: Stride,
   tempos: [Tempo],
   actives: [ActiveClip],
