@@ -1,12 +1,12 @@
 # Skeleton Animation Blender
 
-A library for C++ games that blends a character's walking, running and one-off gestures, with the
-footfalls kept in step. The game supplies bones, keyframed clips, any blends of them, the allowed
-transitions and the current speed. Each tick yields a pose, the distance traveled and the markers that
-were crossed. Loading and drawing stay with the game. The library is written in Stet.
+This is a library for C++ games. It blends a character's walking, running and one-off gestures, and
+keeps the footfalls in step. Your game supplies the bones, the keyframed clips, the allowed
+transitions and the current speed. Each tick gives back a pose, the distance traveled and the markers
+that were crossed. Loading and drawing stay with your game. The library is written in Stet.
 
 ## Building it
-This builds the library and the demo, with a C++20 compiler such as g++ 12.
+These commands build the library and run the demo. They need Stet and a C++20 compiler, such as g++ 12.
 
 ```sh
 stet release blend.stet --lib c -o out
@@ -17,11 +17,13 @@ c++ -std=c++20 -O2 -iquote out -iquote hosts/cpp hosts/cpp/demo.cpp \
 out/demo out/demo.svg
 ```
 
-The demo plays a stick figure with fades, and then with a blend. It prints the transitions and
-footfalls, and draws the figure in out/demo.svg. Build your own program in the same way.
-`test/hosts.sh` runs the C++ tests, and times a crowd.
+The demo prints a stick figure's transitions and footfalls, and draws it in out/demo.svg. To build your
+own program, put its file in place of demo.cpp. `stet prove` proves the claims, and
+`stet test --scripts` runs all of the tests.
 
 ## Using it
+This character starts to jog and wave, and then stops waving early.
+
 ```cpp
 #include <cstdio>
 
@@ -30,23 +32,22 @@ footfalls, and draws the figure in out/demo.svg. Build your own program in the s
 using namespace std::chrono_literals;
 
 int main() {
-  // Bones, clips and gestures are known by their positions. Times are in microseconds.
+  // Everything is known by its position. Blends are numbered after the clips.
   enum { body, arm };
-  enum { walk, run };
+  enum { stand, walk, run, moving };
   enum { wave };
   blend::Transform raised = blend::identity;
   raised.translation.y = 1;
 
+  // Times in assets are in microseconds.
   blend::Rig rig({
       .bones = {blend::root_bone(), blend::child_bone(body)},
       .clips = {
+          {.duration = 2'000'000},
           {.duration = 1'000'000, .footfalls = {{0, blend::left}, {500'000, blend::right}}, .distance = 1.4f},
           {.duration = 700'000, .footfalls = {{100'000, blend::right}, {450'000, blend::left}}, .distance = 2.8f},
       },
-      .transitions = {
-          {.from = walk, .to = run, .min_speed = 2.5f, .fade = 300'000},
-          {.from = run, .to = walk, .max_speed = 2.0f, .fade = 300'000},
-      },
+      .transitions = {{.from = stand, .to = moving, .min_speed = 0.1f, .fade = 200'000}},
       .gestures = {{
           .duration = 2'000'000,
           .tracks = {{.bone = arm, .keys = {{0, raised}}}},
@@ -54,134 +55,109 @@ int main() {
           .fade_in = 200'000,
           .fade_out = 200'000,
       }},
+      .blends = {{.acceleration = 4, .points = {{stand, 0}, {walk, 1.4f}, {run, 4}}}},
   });
 
-  blend::Character character(rig, walk);
+  blend::Character character(rig, stand);
   character.play(wave);
   double distance = 0;
   for (int tick = 0; tick < 50; tick++) {
-    blend::Frame frame = character.tick(20ms, 4.0f);  // It's valid until the character next changes.
+    if (tick == 45) character.stop(wave, 400ms);
+    blend::Frame frame = character.tick(20ms, 2.7f);  // It's valid until the character next changes.
     distance += frame.distance;
     for (blend::Footfall footfall : frame.footfalls) std::puts(footfall.foot == blend::left ? "left" : "right");
   }
 
   blend::Matrix matrices[2];  // These are in the model's space, a column at a time.
   character.model_pose(matrices);
-  std::printf("%.1f m, with the arm at %.1f\n", distance, matrices[arm].columns.data[3].data[1]);
+  std::printf("%.2f m, with the run weighing %.2f\n", distance, character.weight(run));
+  std::printf("The arm is at %.2f\n", matrices[arm].columns.data[3].data[1]);
 }
 ```
-It prints `right`, `left`, `right` and then `4.0 m, with the arm at 1.0`.
 
-- **Clips** loop, and have tracks of keys as a gesture does. One with footfalls is a *gait*. Gaits
-  are lined up step by step, even if they differ in duration, number of steps or first foot, and play
-  as fast as the speed calls for. Any other clip, such as standing, plays at its own rate.
-- **Distance** is the speed times the time, scaled by the gaits' share of the pose.
-- **A transition** is eligible if its `from` is empty or is the clip that the character is in or
-  fading to, and `min_speed <= speed < max_speed`. The highest priority wins, and the first listed
-  wins a tie. If the winner leads to the present clip, the character stays there. So a winner doesn't
-  change a fade that's already heading for its clip, whatever its priority.
-- **Two transitions that lead back and forth** at the same speed are taken in turn, and hold a
-  character halfway. If their fades differ, it's nearer to the end of the quicker one.
-- **A clip or blend that's fading out** counts as showing, however faint it gets, until some fade away
-  from it runs its full time, or there's a cut. Until then it keeps its pace and its time, and reports
-  its markers.
-- **A gesture** plays once, on just the bones in its mask, over any gestures that began earlier. One
-  whose fades overlap never shows in full.
-- **A fade turns a bone** by the shorter way from what's shown, and keeps to that side even if the
-  clips or gestures then move more than half a turn apart. Cuts and keyed jumps still jump, and one
-  of more than 60° lets the fade choose its side again. So does any such cut beneath a gesture that's
-  fading, however it came about.
-- **Cues** are markers other than footfalls. Every clip and gesture that's showing reports its own,
-  except that a blend's gaits take turns (below). A clip's cues come in the order in which they're
-  crossed, even when their reported times are equal.
-- **Errors** are thrown as `blend::Error`. A tick is refused if its time or speed is negative, its
-  speed isn't finite, or it could cover more than 100,000 steps, or as many laps of a loop with cues.
-- **Threads.** A rig and its characters share memory, so use them from one thread at a time. Give
-  each worker thread its own rig.
+It prints this.
 
-The generated out/blend.h documents each field, and can be called from C too. NOTES.md has the finer
-rules. With two gaits blended, a tick and its matrices take about 20 µs for 100 bones.
-
-### Stopping a gesture
-```cpp
-character.play(wave);
-character.tick(500ms, 1.4f);
-character.stop(wave, 400ms);  // Nothing that's shown changes until a tick takes some time.
-character.tick(100ms, 1.4f);  // The wave now weighs 0.75.
-character.tick(300ms, 1.4f);  // It's over.
+```text
+right
+left
+2.43 m, with the run weighing 0.50
+The arm is at 0.75
 ```
-A stop takes every play of that gesture that's under way. Each reports no more cues, fades out, and
-ends when the stop's time is up, or sooner if it would have anyway. Meanwhile its keys go on playing,
-and it keeps its place among the other gestures. A time of 0 is a cut. A later play runs in full.
-- **Its weight** is the share of the stop's time that's left, times the weight that it had at the
-  stop. It's never more than it would have been without the stop. So a stop in the middle of a fade
-  doesn't snap a bone.
-- **A stop that outlasts the gesture** gives way to the gesture's own fade out. If there's none, the
-  gesture still ends in a cut.
-- **Errors.** A stop is refused if the gesture doesn't exist or the time is negative, whether or not
-  anything is playing. Stopping a gesture that isn't under way does nothing.
 
-### Blends
-A *blend* holds a character between clips, according to its speed. Blends are numbered after the
-clips, and a blend's number serves as a character's start, either end of a transition, and the clip
-that a tick reports. Being in a blend isn't being in any of its clips.
-```cpp
-enum { stand, walk, run, moving };  // Three clips, and then the first blend.
-assets.blends = {{.acceleration = 4, .points = {{stand, 0}, {walk, 1.4f}, {run, 4}}}};
-blend::Character character(blend::Rig(assets), moving);
-character.tick(1s, 2.7f);  // The walk and the run now weigh 0.5 each, and the blend weighs 1.
-```
-- **Assets.** The acceleration is finite and above 0. There are two or more points, whose speeds are
-  finite, not negative and strictly rising. Their clips are different gaits, except that the first may
-  be a *standing* clip, without footfalls, at speed 0. An error names a blend by its position in
-  `blends`.
-- **Weights.** A blend's *pace* stays within its points' speeds, and moves toward the tick's speed by
-  the acceleration each second. The points on either side of it share the blend linearly. A blend
-  fades as a clip does. A clip's weight is all that it has, alone and through blends.
-- **Feet.** The gaits are lined up, and their steps' lengths averaged, as in a fade. A blend with a
-  standing clip plays its gaits as if the speed were at least its second point's, so a slow walk takes
-  short steps at the usual rate, and the legs don't freeze in a stop. Its distance is that speed times
-  the time, scaled by the gaits' share.
-- **Standing.** A blend with a standing clip **counts any speed below a hundredth of its second point's
-  as 0,** for its pace, distance, footfalls and cues, and for whether a tick is too far. So a character
-  whose speed dies away comes to stand. This is a deliberate exception to covering the ground that the
-  speed asks for. Transitions, gaits that show by themselves, and other blends get the true speed.
-- **A speed that flickers loses distance** in a blend, since the pace can't follow it, so a game should
-  smooth its speed. Above, a minute of 16 ms ticks at 2.8 and 0 in turn covers 2.88, and not 84.
-- **Cues.** The gait whose speed is nearest the pace as a step begins *leads* that step. While any of
-  its gaits shows, a blend reports its leader's cues, and no other gait's. A standing clip reports its
-  own while it shows.
-- **Rotations.** Between two neighboring points, a bone keeps to one side, which is chosen when the rig
-  is made. It's the shorter way if their rotations never pass half a turn apart. Otherwise it's the
-  side on which they stay closer, going by 64 moments of each clip.
-- **Stepped keys.** If two neighboring points pass half a turn apart only by keyed jumps of more than
-  60°, the bone takes the shorter way throughout. If they also pass it between such jumps, however
-  briefly, it keeps to one side as above. Gaits are compared in step, and any moment of a standing clip
-  is compared with any of its neighbor. For a bone with such jumps, that slows the making of a rig: a
-  stand and a walk take about 0.4 ms with 300 keys each, and 4 s with 30,000.
-- **A bone that turns right around** has no side to keep, so next to such a clip **it takes the shorter
-  way at each moment.** That means a track that ends each lap one turn from where it began, or any odd
-  number of turns, with each keyed jump counted by its shorter way.
+The generated out/blend.h documents each field, and C can call it too. NOTES.md has the finer rules.
+With two gaits showing, a tick and its matrices take about 20 µs for 100 bones.
 
-**The limits in a blend:** a bone that turns right around jumps whenever its two rotations pass half a
-turn apart, so it's only smooth if both clips turn it together. Any other bone is smooth while its two
-rotations are within 300° of each other on its side. Nearer to a whole turn apart, as a wheel with two
-turns to a lap gets, it stays valid but can whip around like a snap. Keyed jumps still jump, and a bone
-that keeps to one side may be left the long way around by one, pointing backward. And the pace crosses
-from one point to the next in their speeds' difference over the acceleration, so too high an
-acceleration looks like a cut.
+**Clips** loop. One with footfalls is a *gait*. Gaits are lined up step by step, even if they differ
+in duration, number of steps or first foot, and they play as fast as the speed calls for. Any other
+clip plays at its own rate. A tick's distance is the speed times the time, scaled by the gaits' share
+of the pose.
 
-### Bones that turn right around in a fade
-Blended rotations cancel out as they near a whole turn apart, as a wheel's do on each lap. So once
-they've drifted more than 240° apart, counted the way that the fade took, **that bone's fade may start
-again from the rotation that's shown.** It still ends on time, but what's fading out no longer turns
-that bone. The rotation stays valid and doesn't jump, but it can turn fast enough to look like a snap.
-At the end of a 1 s fade to a wheel that turns 6° a frame, the bone can turn over 100° in one frame.
+**A transition** fades the character to another clip or blend, starting from the pose that's shown. It's
+eligible if `min_speed <= speed < max_speed`, and its `from` is empty or is what the character is in or
+fading to. The highest priority wins, and the first listed wins a tie. If the winner leads where the
+character is already heading, nothing changes. A fade of 0 is a cut.
 
-**The limit:** a bone keeps to its side while it has at most 300° left to go. Past that, it may turn
-back and take the shorter way. And in a track that turns right around on each lap, or has a jump of
-more than 60°, any tick that turns the bone by more than 60° counts as a jump. The same goes for a
-blend that has such a track at any of its points.
+**A blend** holds a character between clips, according to its speed. It has two or more *points*, each
+of which is a clip and a speed. Its *pace* moves toward the tick's speed by its acceleration each
+second, within its points' speeds, and the points on either side of the pace share the blend linearly.
+A blend fades as a clip does, and its number serves wherever a character or a transition takes or
+reports a clip's. Being in a blend isn't being in any of its clips, but a clip's weight is all that it
+has, alone and through blends.
+
+A blend's first point may be a *standing* clip, without footfalls, at speed 0. Its gaits then play as
+if the speed were at least the second point's, so a slow walk takes short steps at the usual rate. It
+also counts any speed below a hundredth of the second point's as 0, so a character whose speed dies
+away comes to stand.
+
+**A gesture** plays once, on just the bones in its mask, over any gestures that began earlier. A *stop*
+takes every play of that gesture that's under way. Each reports no more cues, and fades out over the
+stop's time, or sooner if it would have ended anyway. A time of 0 is a cut. A later play runs in full.
+
+**Cues** are markers other than footfalls. Every clip and gesture that's showing reports its own,
+except among a blend's gaits. There, the gait whose speed is nearest the pace as a step begins *leads*
+that step, and only its cues are reported.
+
+**Errors** are thrown as `blend::Error`, and a call that's refused changes nothing. A rig refuses bad
+assets, and says which is at fault. A character refuses a number that doesn't exist, a negative time,
+and a speed that's negative or isn't finite.
+
+## Limits
+### Calls
+- A rig and its characters share memory, so use them from one thread at a time. Give each worker thread
+  its own rig.
+- A tick is refused if it could cover more than 100,000 steps, or as many laps of a loop with cues.
+- A time has to be within 2^60 µs of zero, and a foot has to be left or right. The C++ classes throw if
+  one isn't. A plain call from C aborts, which C can avoid by calling the `blend_try_` functions.
+- The process aborts if memory runs out, or if a character takes 2^56 steps.
+- Keyed jumps of more than 60° in a blend's clips slow the making of a rig. For one such bone, a stand
+  and a walk take about 0.4 ms with 300 keys each, and 4 s with 30,000.
+
+### Speeds, fades and cues
+- Smooth your speed before a blend gets it, since one that flickers loses distance. In the example's
+  blend, a minute of 16 ms ticks at 2.8 and 0 in turn covers 2.88, and not 84.
+- Too high an acceleration looks like a cut, since the pace crosses between two points in their speeds'
+  difference over the acceleration.
+- A change of leader can double or drop a cue that two gaits have near a footfall. Say that the walk
+  has it just before, and the run just after. It sounds twice as the run takes the lead, and not at all
+  as the walk takes it back.
+- Two transitions that lead back and forth at the same speed are taken in turn, and hold a character
+  halfway. If their fades differ, it's nearer to the end of the quicker one.
+- A gesture whose fades overlap never shows in full. One with no fade out ends in a cut, even if a stop
+  outlasts it.
+
+### Rotations that are far apart
+A fade or a blend normally turns a bone by the shorter way, and then keeps to that side, even if its
+clips move more than half a turn apart. Cuts and keyed jumps still jump. Otherwise a rotation is
+smooth, with these exceptions, which mostly affect bones that turn right around, as a wheel does.
+- In a fade, once two rotations have drifted more than 240° apart, the bone's fade may start again from
+  what's shown. It ends on time and doesn't jump, but it can look like a snap. At the end of a 1 s fade
+  to a wheel that turns 6° a frame, the bone can turn over 100° in one frame.
+- In a fade, a bone with more than 300° left to go may turn back and take the shorter way.
+- In a blend, a bone that turns right around takes the shorter way at each moment. So it jumps whenever
+  its two rotations pass half a turn apart, and is only smooth if both clips turn it together.
+- In a blend, any other bone is smooth while its two rotations are within 300° of each other on its
+  side. Nearer to a whole turn apart, as a wheel with two turns to a lap gets, it can whip around. A
+  keyed jump may also leave it the long way around, pointing backward.
 
 ## What's proved
 These hold for every rig, tick and gesture that's accepted. That good rigs and ticks are accepted is
@@ -200,8 +176,8 @@ only tested. So is working out a pose from the keys, times and weights, and so a
   parts in 2^32. The weights add up to the whole, with each blend counted as one item. None of these
   items stops showing until a fade's time is up. That it goes on playing meanwhile is only tested, and
   so is how a blend shares its weight among its clips.
-- **Blends.** A blend passes its check just if its acceleration and points are as Assets says above.
-  That an error names the right blend is only tested. A pace stays within its points' speeds. Two
+- **Blends.** A blend passes its check just if its acceleration and points keep NOTES.md's rule for
+  them. That an error names the right blend is only tested. A pace stays within its points' speeds. Two
   characters that show just the same blend and no gesture, at the same pace and with the same times in
   its clips, have exactly the same pose.
 - **Masks.** Take two characters that are alike and get the same ticks, whatever gestures either
@@ -219,10 +195,10 @@ only tested. So is working out a pose from the keys, times and weights, and so a
   a stop just if its gesture doesn't exist or its time is negative. That a rig refuses every bad time
   and number in its assets is only tested.
 - **No crash.** No index is out of range, no integer overflows, and no call on a rig or a character
-  panics, whatever the assets are. The exceptions are under "What's checked at run time".
+  panics, whatever the assets are. The exceptions are the aborts under Limits.
 
 ## What's only tested
-Random games on random rigs compare these with plain models:
+Random games on random rigs compare these things with plain models:
 - The distance, the times of footfalls and cues, and which tick reports each of them.
 - How a blend's pace moves, the weights that it gives its clips, and which gait leads each step.
 - Each bone's translation and scale, through sampling, blends, fades, gestures and stops, and the
@@ -231,7 +207,7 @@ Random games on random rigs compare these with plain models:
   That model leaves out jumps of more than 60° among rotations that are far apart, and has no blends.
 - A lone blend's rotations, and the way that it takes with stepped keys. Smooth wheels have fixed cases.
 
-Other tests cover:
+Other tests check these things:
 - That no bone snaps, and that one keeps its side within the limits above. Keyed jumps that let a fade
   choose its side again have only fixed cases, and a random test that the rotation stays valid.
 - That a gesture that's fading in chooses its side again after just the large cuts, in random games
@@ -241,9 +217,4 @@ Other tests cover:
 - That a clip's cues come in the order in which they're crossed.
 - That the clips and the other gestures report just the same cues after a stop.
 - Which other assets are refused, and which ticks are too far.
-- That a call ends, and the C++ classes.
-
-## What's checked at run time
-A character's count of steps has to stay below 2^56. Passing that would abort the process, and so
-would running out of memory. A time has to be within 2^60 µs of zero, and a foot has to be left or
-right. The C++ classes throw if one isn't, but a plain call from C aborts.
+- That a call ends, that the C++ classes work, and that the example above prints what's shown.

@@ -7,16 +7,24 @@ cc -O2 -c dist/c/blend_rt.c -o dist/blend_rt.o
 cc -O2 -c dist/c/blend_try.c -o dist/blend_try.o
 
 compile() {
-  c++ -std=c++20 -O2 -Wall -Wextra -Werror -iquote dist/c "hosts/cpp/$1.cpp" \
-    dist/blend_rt.o dist/blend_try.o dist/c/libblend.a -pthread -o "dist/$1"
+  c++ -std=c++20 -O2 -Wall -Wextra -Werror -iquote dist/c -iquote hosts/cpp "$1" \
+    dist/blend_rt.o dist/blend_try.o dist/c/libblend.a -pthread -o "dist/$(basename "$1" .cpp)"
 }
 
-compile tests
+compile hosts/cpp/tests.cpp
 dist/tests
 
-compile demo
+compile hosts/cpp/demo.cpp
 dist/demo dist/demo.svg | diff test/demo.expected -
 grep -q '</svg>' dist/demo.svg
 
-compile crowd
+# Prints README.md's block of code in this language.
+readme_block() { sed -n "/^\`\`\`$1\$/,/^\`\`\`\$/p" README.md | sed '1d;$d'; }
+
+readme_block cpp > dist/example.cpp
+readme_block text > dist/example.expected
+compile dist/example.cpp
+dist/example | diff dist/example.expected -
+
+compile hosts/cpp/crowd.cpp
 dist/crowd
